@@ -1,0 +1,14 @@
+// Points and line segments, in pixels. x grows to the right and y grows downward, and the center of
+// the top left pixel is (0, 0).
+
+pub data Point { x: F64, y: F64 }
+pub data Segment { start: Point, end: Point }
+
+pub fn Point.plus(self, other: Point) -> Point { Point { x: @x + other.x, y: @y + other.y } }
+pub fn Point.minus(self, other: Point) -> Point { Point { x: @x - other.x, y: @y - other.y } }
+pub fn Point.dot(self, other: Point) -> F64 { @x * other.x + @y * other.y }
+pub fn Point.length(self) -> F64 { @dot(self).sqrt() }
+
+// The vector from the segment's start to its end.
+pub fn Segment.span(self) -> Point { @end.minus(@start) }
+pub fn Segment.length(self) -> F64 { @span().length() }
