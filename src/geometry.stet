@@ -12,3 +12,6 @@ pub fn Point.length(self) -> F64 { @dot(self).sqrt() }
 // The vector from the segment's start to its end.
 pub fn Segment.span(self) -> Point { @end.minus(@start) }
 pub fn Segment.length(self) -> F64 { @span().length() }
+
+// The number that's `time` of the way from `first` to `second`, for a time from 0 to 1.
+pub fn mix(first: F64, second: F64, time: F64) -> F64 { first + (second - first) * time }

@@ -1,0 +1,59 @@
+fn pose_of(text: Str, time: F64) -> List<Segment> { pose_at(guides.parse(text), time) }
+
+fn is_at(point: Point, x: F64, y: F64) -> Bool { point.minus(Point { x, y }).length() < 1e-6 }
+
+test "a guide that doesn't turn slides and stretches steadily" {
+  [guide] = pose_of("0,0 10,0 -> 8,4 58,4", 0.25) else panic("expected one guide")
+  expect is_at(guide.start, 2.0, 1.0) and is_at(guide.end, 22.0, 1.0)
+}
+
+test "an arm keeps its length as it swings the shorter way round" {
+  // It points left and a little up, and then left and a little down.
+  expect is_at(pose_of("0,0 -4,-3 -> 0,0 -4,3", 0.5)[0].end, -5.0, 0.0)
+  expect is_at(pose_of("0,0 3,-4 -> 0,0 3,4", 0.5)[0].end, 5.0, 0.0)
+}
+
+test "a guide that's reversed doesn't shrink to nothing" {
+  expect pose_of("0,0 10,0 -> 10,0 0,0", 0.5)[0].length().is_near(10.0, 1e-9)
+}
+
+test "a forearm stays on the elbow, whichever way it was drawn" {
+  upper_arm = "0,0 3,-4 -> 0,0 3,4"
+  outward = pose_of("{upper_arm}\n3,-4 13,-4 -> 3,4 13,4", 0.5)[1]
+  expect is_at(outward.start, 5.0, 0.0) and is_at(outward.end, 15.0, 0.0)
+  inward = pose_of("{upper_arm}\n13,-4 3,-4 -> 13,4 3,4", 0.5)[1]
+  expect is_at(inward.start, 15.0, 0.0) and is_at(inward.end, 5.0, 0.0)
+}
+
+test "a forearm follows the upper arm round, even past half a turn" {
+  forearm = pose_of("0,0 3,-4 -> 0,0 3,4\n3,-4 0,-8 -> 3,4 0,8", 0.5)[1]
+  expect is_at(forearm.end, 10.0, 0.0)
+}
+
+test "a hem between two placed ends joins them" {
+  pose = pose_of("0,0 -3,9 -> 0,0 -9,3\n4,0 7,9 -> 4,0 9,9\n-3,9 7,9 -> -9,3 9,9", 0.3)
+  expect pose[2] == Segment { start: pose[0].end, end: pose[1].end }
+}
+
+// With so few places, generated guides often share an end.
+type Place = Int where 0 <= it < 4
+
+fn point_at(place: Place) -> Point { Point { x: F64(place % 2 * 30), y: F64(place / 2 * 20) } }
+
+test "the guides start in the first pose and end in the second" (ends: List<[Place; 4]>) {
+  all = ends.filter(places => places[0] != places[1] and places[2] != places[3]).map(places => {
+    Guide {
+      name: "",
+      first: Segment { start: point_at(places[0]), end: point_at(places[1]) },
+      second: Segment { start: point_at(places[2]), end: point_at(places[3]) },
+    }
+  })
+
+  for time in [0.0, 1.0] {
+    for i, now in pose_at(all, time) {
+      drawn = if time == 0.0 { all[i].first } else { all[i].second }
+      expect is_at(now.start, drawn.start.x, drawn.start.y)
+      expect is_at(now.end, drawn.end.x, drawn.end.y)
+    }
+  }
+}
