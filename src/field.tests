@@ -1,0 +1,47 @@
+import arrays
+import ./plain { Coordinate, Scene }
+
+fn offsets_at(text: Str, time: F64, x: F32, y: F32) -> Offsets {
+  Field(guides.parse(text), time).at([x; lanes], [y; lanes])[0]
+}
+
+fn is_near(offset: Offset, x: F32, y: F32) -> Bool { (offset.x - x).hypot(offset.y - y) < 1e-3 }
+
+test "one sliding guide carries the whole picture" {
+  offsets = offsets_at("0,0 10,0 -> 8,4 18,4", 0.25, 500.0, -70.0)
+  expect is_near(offsets.first, -2.0, -1.0) and is_near(offsets.second, 6.0, 3.0)
+}
+
+test "a guide that turns and doubles stretches what's along it, and not what's beside it" {
+  // The point is at the guide's tip, and 3 to its side.
+  offsets = offsets_at("0,0 10,0 -> 0,0 0,20", 0.0, 10.0, 3.0)
+  expect is_near(offsets.first, 0.0, 0.0) and is_near(offsets.second, -13.0, 17.0)
+}
+
+test "a guide that shrinks to nothing between two joints is left out" {
+  legs = "0,0 0,9 -> 8,0 8,9\n8,0 8,9 -> 0,0 0,9"
+  expect offsets_at("{legs}\n0,0 8,0 -> 8,0 0,0", 0.5, 1.0, 2.0) == offsets_at(legs, 0.5, 1.0, 2.0)
+}
+
+test "the most extreme guides still give finite offsets" {
+  extreme = "-32768,-32768 32768,32768 -> 0,0 1,0\n9,9 9,10 -> 32768,-32768 -32768,32768"
+  offsets = offsets_at(extreme, each(0.0, 1e-4, 0.5, 1.0), 8192.0, 0.0)
+  expect [offsets.first, offsets.second].all(
+    offset => offset.x.is_finite() and offset.y.is_finite()
+  )
+}
+
+test "every lane agrees with the paper's formulas" (
+  scene: Scene,
+  xs: [Coordinate; lanes],
+  ys: [Coordinate; lanes],
+) {
+  all = scene.guides()
+  offsets = Field(all, scene.time()).at(arrays.map(xs, x => F32(x)), arrays.map(ys, y => F32(y)))
+  for k in 0..lanes {
+    point = Point { x: F64(xs[k]), y: F64(ys[k]) }
+    (first, second) = plain.sources(all, scene.time(), point)
+    expect plain.miss(point, offsets[k].first, first) < 0.01
+    expect plain.miss(point, offsets[k].second, second) < 0.01
+  }
+}

@@ -1,0 +1,68 @@
+// Slow and obvious versions of the fast code, and generated inputs, for the other modules' tests.
+import ./field { Offset }
+import ./geometry { Point, Segment }
+import ./guides { Guide }
+import ./motion
+
+// Returns the source of a point in each picture, by the formulas in Beier and Neely's paper, with
+// a = 1, b = 2 and p = 0.5.
+pub fn sources(all: [Guide], time: F64, point: Point) -> (Point, Point) {
+  pose = motion.pose_at(all, time)
+  (
+    source(pose, all.map(guide => guide.first), point),
+    source(pose, all.map(guide => guide.second), point),
+  )
+}
+
+fn source(pose: [Segment], drawn: [Segment], point: Point) -> Point {
+  var x = 0.0, y = 0.0, total = 0.0
+  for i, now in pose {
+    (p, q) = (now.start, now.end)
+    length = (q.x - p.x).hypot(q.y - p.y)
+    u = ((point.x - p.x) * (q.x - p.x) + (point.y - p.y) * (q.y - p.y)) / (length * length)
+    v = ((point.x - p.x) * (p.y - q.y) + (point.y - p.y) * (q.x - p.x)) / length
+    distance = if u < 0.0 {
+      (point.x - p.x).hypot(point.y - p.y)
+    } else if u > 1.0 {
+      (point.x - q.x).hypot(point.y - q.y)
+    } else {
+      v.abs()
+    }
+
+    weight = (length.pow(0.5) / (1.0 + distance)).pow(2.0)
+    (a, b) = (drawn[i].start, drawn[i].end)
+    drawn_length = (b.x - a.x).hypot(b.y - a.y)
+    x += weight * (a.x + u * (b.x - a.x) + v * (a.y - b.y) / drawn_length)
+    y += weight * (a.y + u * (b.y - a.y) + v * (b.x - a.x) / drawn_length)
+    total += weight
+  }
+
+  Point { x: x / total, y: y / total }
+}
+
+// How far the offset from the point lands from the source.
+pub fn miss(point: Point, offset: Offset, source: Point) -> F64 {
+  (point.x + F64(offset.x) - source.x).hypot(point.y + F64(offset.y) - source.y)
+}
+
+pub type Coordinate = Int where -8 <= it < 72
+pub type Percent = Int where 0 <= it <= 100
+
+// The stuff of one to four guides around a small picture, and a time.
+pub data Scene { lines: [[Coordinate; 8]; 4], extra_guides: u8, percent: Percent }
+
+pub fn Scene.time(self) -> F64 { F64(@percent) / 100.0 }
+
+pub fn Scene.guides(self) -> List<Guide> {
+  List.filled_by(1 + Int(@extra_guides) % 4, i => {
+    Guide { name: "{i}", first: segment(@lines[i][..4], i), second: segment(@lines[i][4..], i) }
+  })
+}
+
+// The nudges give every segment a length, and keep the guides from sharing joints.
+fn segment(numbers: [Coordinate], index: Int) -> Segment {
+  nudge = F64(index) / 8.0
+  start = Point { x: F64(numbers[0]) + nudge, y: F64(numbers[1]) }
+  end = Point { x: F64(numbers[2]) + nudge, y: F64(numbers[3]) }
+  Segment { start, end: if start == end { Point { ..end, y: end.y + 1.0 } } else { end } }
+}
