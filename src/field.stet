@@ -116,3 +116,21 @@ pub simd fn Field.at(self, xs: [F32; lanes], ys: [F32; lanes]) -> [Offsets; lane
 pub fn Offsets.zero() -> Offsets {
   Offsets { first: Offset { x: 0.0, y: 0.0 }, second: Offset { x: 0.0, y: 0.0 } }
 }
+
+pub fn Offsets.halfway_to(self, other: Offsets) -> Offsets {
+  Offsets { first: @first.halfway_to(other.first), second: @second.halfway_to(other.second) }
+}
+
+fn Offset.halfway_to(self, other: Offset) -> Offset {
+  Offset { x: (@x + other.x) * 0.5, y: (@y + other.y) * 0.5 }
+}
+
+// Whether the sources are no further apart than `distance`, in both pictures.
+pub fn Offsets.is_within(self, distance: F32, other: Offsets) -> Bool {
+  @first.is_within(distance, other.first) and @second.is_within(distance, other.second)
+}
+
+fn Offset.is_within(self, distance: F32, other: Offset) -> Bool {
+  (x, y) = (@x - other.x, @y - other.y)
+  x * x + y * y <= distance * distance
+}

@@ -41,7 +41,7 @@ test "every lane agrees with the paper's formulas" (
   for k in 0..lanes {
     point = Point { x: F64(xs[k]), y: F64(ys[k]) }
     (first, second) = plain.sources(all, scene.time(), point)
-    expect plain.miss(point, offsets[k].first, first) < 0.01
-    expect plain.miss(point, offsets[k].second, second) < 0.01
+    expect plain.miss(point, offsets[k].first, first) < plain.rounding
+    expect plain.miss(point, offsets[k].second, second) < plain.rounding
   }
 }

@@ -4,6 +4,9 @@ import ./geometry { Point, Segment }
 import ./guides { Guide }
 import ./motion
 
+// How far, in pixels, F32's rounding may take the fast code from the plain code in a Scene.
+pub const rounding = 0.01
+
 // Returns the source of a point in each picture, by the formulas in Beier and Neely's paper, with
 // a = 1, b = 2 and p = 0.5.
 pub fn sources(all: [Guide], time: F64, point: Point) -> (Point, Point) {

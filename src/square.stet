@@ -1,0 +1,41 @@
+// Squares of pixels, which the grid halves again and again.
+
+// The side of the largest square. A frame is covered by rows of these tiles.
+pub const tile_size = 32
+
+pub type Side = Int where it is 1 | 2 | 4 | 8 | 16 | 32
+
+// It holds the pixels from (x, y) up to (x + size, y + size), without that last row and column. Its
+// corners are pixel centers, which it shares with its neighbors.
+pub data Square { x: Int, y: Int, size: Side }
+
+// Returns them in reading order: top left, top right, bottom left and bottom right.
+pub fn Square.quarters(self) -> [Square; 4] {
+  require @size > 1
+
+  size = @size / 2
+  [
+    Square { x: @x, y: @y, size },
+    Square { x: @x + size, y: @y, size },
+    Square { x: @x, y: @y + size, size },
+    Square { x: @x + size, y: @y + size, size },
+  ]
+}
+
+// The square that this is a quarter of.
+pub fn Square.parent(self) -> Square {
+  require @size < tile_size
+
+  size = @size * 2
+  Square { x: @x & -size, y: @y & -size, size }
+}
+
+// The squares of the same size that are above, left, right and below.
+pub fn Square.neighbors(self) -> [Square; 4] {
+  [
+    Square { ..self, y: @y - @size },
+    Square { ..self, x: @x - @size },
+    Square { ..self, x: @x + @size },
+    Square { ..self, y: @y + @size },
+  ]
+}
