@@ -3,6 +3,7 @@ import ./field { Offset }
 import ./geometry { Point, Segment }
 import ./guides { Guide }
 import ./motion
+import ./patches { Patch }
 
 // How far, in pixels, F32's rounding may take the fast code from the plain code in a Scene.
 pub const rounding = 0.01
@@ -43,9 +44,29 @@ fn source(pose: [Segment], drawn: [Segment], point: Point) -> Point {
   Point { x: x / total, y: y / total }
 }
 
+// Returns the sources of a point that's in a patch or on its edge, by bilinear interpolation.
+pub fn patch_sources(patch: Patch, point: Point) -> (Point, Point) {
+  u = (point.x - F64(patch.square.x)) / F64(patch.square.size)
+  v = (point.y - F64(patch.square.y)) / F64(patch.square.size)
+  var first = point, second = point
+  for i, weight in [(1.0 - u) * (1.0 - v), u * (1.0 - v), (1.0 - u) * v, u * v] {
+    corner = patch.corners[i]
+    first = first.plus(Point { x: weight * F64(corner.first.x), y: weight * F64(corner.first.y) })
+    second =
+      second.plus(Point { x: weight * F64(corner.second.x), y: weight * F64(corner.second.y) })
+  }
+
+  (first, second)
+}
+
 // How far the offset from the point lands from the source.
 pub fn miss(point: Point, offset: Offset, source: Point) -> F64 {
   (point.x + F64(offset.x) - source.x).hypot(point.y + F64(offset.y) - source.y)
+}
+
+// The greater of the distances in the two pictures.
+pub fn distance(a: (Point, Point), b: (Point, Point)) -> F64 {
+  max(a.0.minus(b.0).length(), a.1.minus(b.1).length())
 }
 
 pub type Coordinate = Int where -8 <= it < 72

@@ -9,6 +9,10 @@ pub type Side = Int where it is 1 | 2 | 4 | 8 | 16 | 32
 // corners are pixel centers, which it shares with its neighbors.
 pub data Square { x: Int, y: Int, size: Side }
 
+pub spec fn Square.has(self, x: Int, y: Int) -> Bool {
+  @x <= x < @x + @size and @y <= y < @y + @size
+}
+
 // Returns them in reading order: top left, top right, bottom left and bottom right.
 pub fn Square.quarters(self) -> [Square; 4] {
   require @size > 1

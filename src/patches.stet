@@ -1,0 +1,62 @@
+// Turns the grid's cells into patches that meet without tearing.
+//
+// Where a cell meets two smaller ones, they have an exact corner in the middle of its edge, and its
+// straight edge would miss that. So such a cell is drawn as four patches. The middle of an edge is
+// exact if the cell across it is split, and otherwise stays on the straight line. Both sides of
+// each edge then agree, and no test point gets any further from the field.
+import ./field { Offsets }
+import ./grid { Grid, straight_middles }
+import ./square { Square }
+
+// Inside a patch, the offsets are interpolated between its corners, which are in reading order.
+pub data Patch { square: Square, corners: [Offsets; 4] }
+
+// Returns the patches that one of the grid's tiles is drawn with.
+pub fn of_tile(grid: Grid, tile: Square) -> List<Patch> {
+  // Each pixel of the tile is in exactly one patch, and no other pixel is in any.
+  claim every x: Int, y: Int { times_covered(result, x, y) == Int(tile.has(x, y)) }
+
+  var patches = List<Patch>()
+  add_square(grid, tile, edit patches)
+  patches
+}
+
+spec fn times_covered(patches: [Patch], x: Int, y: Int) -> Int {
+  patches.count(patch => patch.square.has(x, y))
+}
+
+fn add_square(grid: Grid, square: Square, edit patches: List<Patch>) {
+  claim every x: Int, y: Int {
+    times_covered(patches, x, y) == times_covered(old patches, x, y) + Int(square.has(x, y))
+  }
+
+  if grid.is_split(square) {
+    for quarter in square.quarters() { add_square(grid, quarter, edit patches) }
+  } else if square.size > 1 and square.neighbors().any(neighbor => grid.is_split(neighbor)) {
+    corners = stitched_corners(grid, square)
+    for i, quarter in square.quarters() {
+      patches.push(Patch { square: quarter, corners: corners[i] })
+    }
+  } else {
+    patches.push(Patch { square, corners: grid.corners(square) })
+  }
+}
+
+// Returns the corners for each quarter of a cell that has smaller neighbors.
+fn stitched_corners(grid: Grid, cell: Square) -> [[Offsets; 4]; 4] {
+  corners = grid.corners(cell)
+  exact = grid.exact_middles(cell)
+  var middles = straight_middles(corners)
+  for side, neighbor in cell.neighbors() {
+    if grid.is_split(neighbor) { middles[side] = exact[side] }
+  }
+
+  [top, left, right, bottom] = middles
+  center = grid.exact_center(cell)
+  [
+    [corners[0], top, left, center],
+    [top, corners[1], center, right],
+    [left, center, corners[2], bottom],
+    [center, right, bottom, corners[3]],
+  ]
+}

@@ -1,0 +1,61 @@
+import ./field { Field }
+import ./geometry { Point }
+import ./guides
+import ./plain { Scene }
+
+fn all_patches(grid: Grid) -> List<Patch> { grid.tiles().flat_map(tile => of_tile(grid, tile)) }
+
+// Returns the widest disagreement between two patches about a point that they both touch.
+fn widest_tear(patches: [Patch]) -> F64 {
+  var seen = Map<(Int, Int), (Point, Point)>(), widest = 0.0
+  for patch in patches {
+    Square { x, y, size } = patch.square
+    for i in 0..=size {
+      for at in [(x + i, y), (x + i, y + size), (x, y + i), (x + size, y + i)] {
+        sources = plain.patch_sources(patch, Point { x: F64(at.0), y: F64(at.1) })
+        widest = max(widest, plain.distance(sources, seen.get_or_insert(at, sources)))
+      }
+    }
+  }
+
+  widest
+}
+
+test "patches agree all along their edges" (scene: Scene, halves: u8) {
+  max_error = 0.5 + F32(halves % 8) / 2.0
+  expect widest_tear(all_patches(Grid(Field(scene.guides(), scene.time()), 64, 64, max_error)))
+    < 1e-3
+}
+
+test "patches of every size agree, where the cells alone would tear" {
+  all = guides.parse("10,10 10,30 -> 14,30 14,50\n20,30 20,50 -> 22,10 22,30")
+  grid = Grid(Field(all, 0.5), 256, 64, 0.25)
+  patches = all_patches(grid)
+  expect Set.of(patches.map(patch => Int(patch.square.size))) == Set.of([1, 2, 4, 8, 16, 32])
+  expect widest_tear(patches) < 1e-4
+
+  cells = patches.map(patch => {
+    square = patch.square
+    cell = if square.size == 32 or grid.is_split(square.parent()) {
+      square
+    } else {
+      square.parent()
+    }
+
+    Patch { square: cell, corners: grid.corners(cell) }
+  })
+
+  expect widest_tear(cells) > 0.1
+}
+
+test "every corner of a patch is within the allowed error" (scene: Scene) {
+  (all, time) = (scene.guides(), scene.time())
+  for patch in all_patches(Grid(Field(all, time), 40, 20, 1.0)) {
+    Square { x, y, size } = patch.square
+    for at in [(x, y), (x + size, y), (x, y + size), (x + size, y + size)] {
+      point = Point { x: F64(at.0), y: F64(at.1) }
+      expect plain.distance(plain.patch_sources(patch, point), plain.sources(all, time, point))
+        <= 1.0 + plain.rounding
+    }
+  }
+}
