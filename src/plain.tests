@@ -1,9 +1,11 @@
 // Slow and obvious versions of the fast code, and generated inputs, for the other modules' tests.
+import random
 import ./field { Offset }
 import ./geometry { Point, Segment }
 import ./guides { Guide }
 import ./motion
 import ./patches { Patch }
+import ./picture { Extent, Picture }
 
 // How far, in pixels, F32's rounding may take the fast code from the plain code in a Scene.
 pub const rounding = 0.01
@@ -57,6 +59,30 @@ pub fn patch_sources(patch: Patch, point: Point) -> (Point, Point) {
   }
 
   (first, second)
+}
+
+// Returns the channels of an opaque picture at any point, by bilinear interpolation.
+pub fn sample(source: Picture, point: Point) -> [F64; 4] {
+  x = point.x.clamp(0.0, F64(source.width - 1))
+  y = point.y.clamp(0.0, F64(source.height - 1))
+  var channels = [0.0; 4]
+  for row in [y.floor(), y.floor() + 1.0] {
+    for column in [x.floor(), x.floor() + 1.0] {
+      weight = (1.0 - (x - column).abs()) * (1.0 - (y - row).abs())
+      if weight <= 0.0 { continue }
+      index = (row * F64(source.width) + column).to_int() else panic("it's a whole number")
+      for c, channel in source.pixels[index].le_bytes() { channels[c] += weight * F64(channel) }
+    }
+  }
+
+  channels
+}
+
+// An opaque picture of random colors.
+pub fn noise(width: Extent, height: Extent, seed: u8) -> Picture {
+  var rng = random.new(seed)
+  pixels = List.filled_by(width * height, _ => u32(rng.below(1 << 24)) | 0xff00_0000)
+  Picture { width, height, pixels }
 }
 
 // How far the offset from the point lands from the source.

@@ -1,0 +1,50 @@
+// Pictures in memory.
+
+// Enough for an 8K screen. F32 still places a point to 1/256 of a pixel at this size.
+pub const max_extent = 8192
+
+pub type Extent = Int where 1 <= it <= max_extent
+
+// From its lowest byte up, a pixel has red, green, blue and alpha. They're in reading order.
+pub data Picture { width: Extent, height: Extent, pixels: List<u32> }
+  where pixels.size == width * height
+
+pub fn rgba(red: u8, green: u8, blue: u8, alpha: u8) -> u32 {
+  u32(red) | (u32(green) << 8) | (u32(blue) << 16) | (u32(alpha) << 24)
+}
+
+pub fn Picture.is_opaque(self) -> Bool { @pixels.all(pixel => pixel >= 0xff00_0000) }
+
+// How far to go from one pixel to another, in 256ths.
+pub type Weight = u32 where it <= 256
+
+// Mixes two channels at a time, each in 16 bits of a word. No sum can wrap or carry into the next
+// channel, so the wrapping operators only spare vector code its guards.
+pub inline fn mix(a: u32, b: u32, weight: Weight) -> u32 {
+  rest = 256 - weight
+  even = (a & 0x00ff_00ff) *% rest +% (b & 0x00ff_00ff) *% weight +% 0x0080_0080
+  odd = ((a >> 8) & 0x00ff_00ff) *% rest +% ((b >> 8) & 0x00ff_00ff) *% weight +% 0x0080_0080
+  ((even >> 8) & 0x00ff_00ff) | (odd & 0xff00_ff00)
+}
+
+// Scales the colors by the alpha. Pixels are mixed in this form, so that the unseen color of a
+// clear pixel can't leave a fringe around a figure.
+pub fn premultiply(pixel: u32) -> u32 {
+  [red, green, blue, alpha] = pixel.le_bytes()
+  rgba(scale(red, alpha), scale(green, alpha), scale(blue, alpha), alpha)
+}
+
+fn scale(color: u8, alpha: u8) -> u8 { u8((Int(color) * Int(alpha) + 127) / 255) }
+
+// Undoes `premultiply`, for a pixel that it made or any mix of those.
+pub fn unpremultiply(pixel: u32) -> u32 {
+  [red, green, blue, alpha] = pixel.le_bytes()
+  if alpha == 0 or alpha == 255 { return pixel }
+  rgba(unscale(red, alpha), unscale(green, alpha), unscale(blue, alpha), alpha)
+}
+
+fn unscale(color: u8, alpha: u8) -> u8 {
+  require color <= alpha, alpha > 0
+
+  u8((u32(color) * 255 + u32(alpha) / 2) / u32(alpha))
+}
