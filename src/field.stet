@@ -134,3 +134,21 @@ fn Offset.is_within(self, distance: F32, other: Offset) -> Bool {
   (x, y) = (@x - other.x, @y - other.y)
   x * x + y * y <= distance * distance
 }
+
+pub fn Offsets.plus(self, other: Offsets) -> Offsets {
+  Offsets { first: @first.plus(other.first), second: @second.plus(other.second) }
+}
+
+fn Offset.plus(self, other: Offset) -> Offset { Offset { x: @x + other.x, y: @y + other.y } }
+
+// The step that covers `fraction` of the way to `other`.
+pub fn Offsets.step_to(self, other: Offsets, fraction: F32) -> Offsets {
+  Offsets {
+    first: @first.step_to(other.first, fraction),
+    second: @second.step_to(other.second, fraction),
+  }
+}
+
+fn Offset.step_to(self, other: Offset, fraction: F32) -> Offset {
+  Offset { x: (other.x - @x) * fraction, y: (other.y - @y) * fraction }
+}

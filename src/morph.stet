@@ -1,0 +1,91 @@
+// Makes the frames that lead from one picture to another.
+import ./field { Field }
+import ./grid { Grid }
+import ./guides { Guide }
+import ./paint { TilePixels, paint_tile }
+import ./patches
+import ./picture { Picture, Weight, unpremultiply }
+import ./square { tile_size }
+import ./texture { Texture }
+
+// Frames are numbered with four digits, so that their names sort in order.
+pub type FrameCount = Int where 2 <= it <= 10_000
+
+pub type Morph {
+  pub readonly first: Picture,
+  pub readonly second: Picture,
+  pub readonly frame_count: FrameCount,
+  pub readonly is_opaque: Bool,
+  guides: List<Guide>,
+  max_error: F32,
+  first_texture: Texture,
+  second_texture: Texture,
+}
+
+// `max_error` is how many pixels the grid may be off by at a test point.
+pub fn Morph.new(
+  take first: Picture,
+  take second: Picture,
+  take guides: List<Guide>,
+  frame_count: FrameCount,
+  max_error: F32,
+) -> Morph {
+  require first.width == second.width, first.height == second.height, not guides.is_empty()
+  claim result.first == old first and result.second == old second
+  claim result.frame_count == frame_count
+
+  Morph {
+    first_texture: Texture(first),
+    second_texture: Texture(second),
+    is_opaque: first.is_opaque() and second.is_opaque(),
+    first,
+    second,
+    frame_count,
+    guides,
+    max_error,
+  }
+}
+
+// Frames are numbered from 0.
+pub fn Morph.frame(self, number: Int) -> Picture {
+  require 0 <= number < @frame_count
+  claim if number == 0 { result == @first }
+  claim if number == @frame_count - 1 { result == @second }
+
+  // Drawing these would round the colors of pixels that are partly clear.
+  if number == 0 { return @first }
+  if number == @frame_count - 1 { return @second }
+  @draw(F64(number) / F64(@frame_count - 1))
+}
+
+fn Morph.draw(self, time: F64) -> Picture {
+  Picture { width, height, .. } = @first
+  grid = Grid(Field(@guides, time), width, height, @max_error)
+  weight: Weight = u32((time * 256.0).round().to_int(0, 256) else panic("time is from 0 to 1"))
+
+  // The frame only ever grows at its end, so no pixel of it can be written twice.
+  var pixels = List<u32>()
+  pixels.reserve(width * height)
+  var strip = List.filled(width.ceil_div(tile_size), [[u32(0); tile_size]; tile_size])
+  for tiles in grid.tiles().chunks(strip.size) {
+    for i, tile in tiles {
+      tile_patches = patches.of_tile(grid, tile)
+      paint_tile(tile, tile_patches, @first_texture, @second_texture, weight, edit strip[i])
+    }
+
+    for row in 0..min(tile_size, height - tiles[0].y) { add_row(strip, row, width, edit pixels) }
+  }
+
+  if not @is_opaque {
+    for edit pixel in pixels { pixel = unpremultiply(pixel) }
+  }
+
+  Picture { width, height, pixels }
+}
+
+// Adds one row of pixels from tiles that are side by side. The last tile may overhang the frame.
+fn add_row(strip: [TilePixels], row: Int, width: Int, edit pixels: List<u32>) {
+  for i, tile in strip {
+    pixels.extend(tile[row][..min(tile_size, width - i * tile_size)])
+  }
+}
