@@ -1,0 +1,125 @@
+// Builds a file from its chunks' names and bodies, without the program's own writer.
+fn file_of(chunks: [(Str, List<u8>)]) -> List<u8> {
+  var file = signature.list()
+  for (name, body) in chunks {
+    file.put_be32(u32(body.size))
+    file.extend(concat([name, body]))
+    file.put_be32(crc.crc32(0, concat([name, body])))
+  }
+
+  file
+}
+
+fn header_of(width: u32, height: u32, depth: u8, color: u8, interlacing: u8 = 0) -> List<u8> {
+  concat([width.be_bytes(), height.be_bytes(), [depth, color, 0, 0, interlacing]])
+}
+
+fn png_of(header: [u8], rows: [u8], extra: [(Str, List<u8>)] = []) -> List<u8> {
+  var chunks: List<(Str, List<u8>)> = [("IHDR", header.list())]
+  chunks.extend(extra)
+  data = gzip.compress(rows, :zlib)
+  chunks.extend([("IDAT", data[..3].list()), ("IDAT", data[3..].list()), ("IEND", [])])
+  file_of(chunks)
+}
+
+fn pixels_of(file: [u8]) -> List<u32> { decode(file).picture.pixels }
+fn grays(levels: [u8]) -> List<u32> { levels.map(level => rgba(level, level, level, 255)) }
+
+test "each filter, worked by hand" {
+  rows: List<u8> = [0, 10, 20, 30, 1, 5, 5, 250, 2, 1, 1, 1, 3, 10, 10, 10, 4, 7, 1, 1]
+  expect pixels_of(png_of(header_of(3, 5, 8, 0), rows))
+    == grays([10, 20, 30, 5, 10, 4, 6, 11, 5, 13, 22, 23, 20, 23, 24])
+  expect paeth(10, 30, 20) == 20 and paeth(10, 30, 12) == 30 and paeth(10, 30, 28) == 10
+}
+
+test "gray at each depth, with a clear level" {
+  expect pixels_of(png_of(header_of(3, 1, 1, 0), [0, 0b1010_0000])) == grays([255, 0, 255])
+  expect pixels_of(png_of(header_of(3, 1, 2, 0), [0, 0b0110_1100])) == grays([85, 170, 255])
+  expect pixels_of(png_of(header_of(3, 1, 4, 0), [0, 0x1f, 0x20], [("tRNS", [0, 2])]))
+    == grays([17, 255]) + [rgba(34, 34, 34, 0)]
+  expect pixels_of(png_of(header_of(2, 1, 8, 4), [1, 9, 8, 1, 1]))
+    == [rgba(9, 9, 9, 8), rgba(10, 10, 10, 9)]
+}
+
+test "a palette, whose alphas may stop short" {
+  extra: List<(Str, List<u8>)> = [("PLTE", [1, 2, 3, 4, 5, 6]), ("tRNS", [7])]
+  expect pixels_of(png_of(header_of(2, 1, 2, 3), [0, 0b0100_0000], extra))
+    == [rgba(4, 5, 6, 255), rgba(1, 2, 3, 7)]
+  expect decode(png_of(header_of(1, 1, 8, 3), [0, 2], extra)) fails :damaged
+}
+
+test "color, with a clear color or with alpha" {
+  expect pixels_of(
+    png_of(header_of(2, 1, 8, 2), [1, 1, 2, 3, 1, 1, 1], [("tRNS", [0, 2, 0, 3, 0, 4])])
+  ) == [rgba(1, 2, 3, 255), rgba(2, 3, 4, 0)]
+  expect pixels_of(png_of(header_of(1, 1, 8, 6), [0, 1, 2, 3, 4])) == [rgba(1, 2, 3, 4)]
+}
+
+// The pass of each pixel, as the specification draws it.
+const adam7 = [
+  "16462646", "77777777", "56565656", "77777777", "36463646", "77777777", "56565656", "77777777",
+]
+
+test "interlaced pictures of every small size" {
+  (width, height) = (each(1..12), each(1..12))
+  var rows = List<u8>()
+  for pass in "1234567".bytes {
+    for y in 0..height {
+      row = List.filled_by(width, x => x).filter(x => adam7[y % 8][x % 8] == pass)
+      if row.size > 0 { rows.extend([u8(0)] + row.map(x => u8(y * width + x))) }
+    }
+  }
+
+  expect pixels_of(png_of(header_of(u32(width), u32(height), 8, 0, 1), rows))
+    == grays(List.filled_by(width * height, i => u8(i)))
+}
+
+test "chunks about color are kept, and other optional ones are skipped" {
+  extra: List<(Str, List<u8>)> = [("tEXt", [1]), ("gAMA", [0, 0, 1, 2]), ("iCCP", [3])]
+  expect decode(png_of(header_of(1, 1, 8, 2), [0, 0, 0, 0], extra)).color_chunks
+    == file_of(extra[1..])[8..]
+  expect decode(png_of(header_of(1, 1, 8, 0), [0, 0], extra)).color_chunks
+    == file_of(extra[1..2])[8..]
+}
+
+test "each kind of file that's refused" {
+  expect decode("GIF89a") fails :not_png
+  expect decode(png_of(header_of(8193, 1, 8, 0), [])) fails :too_large
+  expect decode(png_of(header_of(1, 1, 16, 0), [0, 0, 0])) fails :too_deep
+  expect decode(png_of(header_of(1, 1, 8, 0), [0, 0], [("NEWS", [])])) fails :unknown_chunk
+  for header in [
+    header_of(0, 1, 8, 0),
+    header_of(1, 1, 3, 0),
+    header_of(1, 1, 4, 2),
+    header_of(1, 1, 8, 5),
+  ] {
+    expect decode(png_of(header, [0, 0])) fails :damaged
+  }
+
+  // Too few pixels, too many, and an unknown filter.
+  rows: List<List<u8>> = [[0], [0, 0, 0], [5, 0]]
+  for row in rows {
+    expect decode(png_of(header_of(1, 1, 8, 0), row)) fails :damaged
+  }
+}
+
+test "a file that's cut short or has any byte changed is refused" {
+  var file = png_of(header_of(2, 1, 8, 0), [0, 1, 2])
+  for size in 8..file.size { expect decode(file[..size]) fails :truncated }
+  file[each(0..file.size)] ^= 1
+  expect decode(file) fails _
+}
+
+// The checksums are right here, so that the damage gets past them.
+test "any header and rows are either read or refused" (
+  shape: [u8; 5],
+  rows: List<u8>,
+  palette: List<u8>,
+  alphas: List<u8>,
+) {
+  header =
+    header_of(shape[0] % 4, shape[1] % 3, u8(1) << (shape[2] % 5), shape[3] % 7, shape[4] % 2)
+  for size in 0..=min(rows.size, 30) {
+    _ = decode(png_of(header, rows[..size], [("PLTE", palette), ("tRNS", alphas)])) catch _ {}
+  }
+}

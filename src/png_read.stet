@@ -1,0 +1,208 @@
+// Reads any PNG with up to 8 bits a channel. A deeper one is refused, since the first and last
+// frames couldn't equal it.
+part of png
+
+import crc
+import cursor
+import gzip
+import ./picture { Extent, rgba }
+
+pub table Error | message: Str {
+  not_png       | "it isn't a PNG file"
+  truncated     | "the PNG file is cut short"
+  damaged       | "the PNG file is damaged"
+  too_large     | "it's more than 8192 pixels wide or high"
+  too_deep      | "it has 16 bits a channel, and frames have 8, so save it with 8"
+  unknown_chunk | "the PNG file needs an extension that this program doesn't have"
+}
+
+Error is Shown {
+  fn text(self) -> Text { @message }
+}
+
+table ColorType | code: u8 | channels: Int | min_depth: Int {
+  gray          | 0        | 1             | 1
+  rgb           | 2        | 3             | 8
+  indexed       | 3        | 1             | 1
+  gray_alpha    | 4        | 2             | 8
+  rgb_alpha     | 6        | 4             | 8
+}
+
+type Depth = Int where it is 1 | 2 | 4 | 8
+
+data Header { width: Extent, height: Extent, depth: Depth, color: ColorType, is_interlaced: Bool }
+
+// `whole` has the chunk's length and checksum too.
+data Chunk { name: [u8], body: [u8], whole: [u8] }
+
+pub fn decode(file: [u8]) -> Png fails Error {
+  chunks = read_chunks(file)
+  header = read_header(chunks[0])
+  var compressed = List<u8>(), color_chunks = List<u8>()
+  for chunk in chunks[1..] {
+    match chunk.name.utf8() else fail :damaged {
+      "IDAT" => compressed.extend(chunk.body)
+      "PLTE" | "IEND" => {}
+      "gAMA" | "cHRM" | "sRGB" | "cICP" => color_chunks.extend(chunk.whole)
+
+      // Frames are in color, and a profile for gray isn't valid there.
+      "iCCP" => if header.color is not :gray | :gray_alpha { color_chunks.extend(chunk.whole) }
+
+      // A small first letter says that the chunk can be skipped.
+      else => if chunk.name[0] is not 'a'..='z' { fail :unknown_chunk }
+    }
+  }
+
+  colors = Colors(header, body_of(chunks, "PLTE"), body_of(chunks, "tRNS"))
+  Png { picture: read_pixels(header, colors, compressed), color_chunks }
+}
+
+// Returns the chunks up to and including IEND.
+fn read_chunks(file: [u8]) -> List<Chunk> fails Error {
+  var input = cursor.new(file.strip_prefix(signature) else fail :not_png), chunks = List<Chunk>()
+  loop {
+    size = input.rest.be32(0) else fail :truncated
+    whole = input.bytes(Int(size) + 12) catch _ { fail :truncated }
+    checked = whole[4..whole.size - 4]
+    if crc.crc32(0, checked) != whole.load_be32(whole.size - 4) { fail :damaged }
+    chunks.push(Chunk { name: checked[..4], body: checked[4..], whole })
+    if checked.starts_with("IEND") { return chunks }
+  }
+}
+
+fn body_of(chunks: [Chunk], name: Str) -> [u8] {
+  chunks.first_where(chunk => chunk.name == name.bytes)?.body else []
+}
+
+fn read_header(chunk: Chunk) -> Header fails Error {
+  if chunk.name != "IHDR".bytes or chunk.body.size != 13 { fail :damaged }
+  (width, height) = (chunk.body.load_be32(0), chunk.body.load_be32(4))
+  [depth, color_code, 0, 0, interlacing] = chunk.body[8..] else fail :damaged
+  color = ColorType.all.first_where(color => color.code == color_code) else fail :damaged
+  if width == 0 or height == 0 or depth < color.min_depth or interlacing > 1 { fail :damaged }
+  if depth == 16 { fail :too_deep }
+  Header {
+    width: Extent.of(width) else fail :too_large,
+    height: Extent.of(height) else fail :too_large,
+    depth: Depth.of(depth) else fail :damaged,
+    color,
+    is_interlaced: interlacing == 1,
+  }
+}
+
+// What turns samples into pixels. Gray is read through a palette too. `clear` is the one color of
+// an RGB picture that's to be seen through.
+data Colors { palette: List<u32> = [], clear: u32? = none }
+
+fn Colors.new(header: Header, palette: [u8], alphas: [u8]) -> Colors fails Error {
+  match header.color {
+    :indexed => {
+      if palette.size % 3 != 0 { fail :damaged }
+      Colors {
+        palette: List.filled_by(palette.size / 3, i => {
+          rgba(palette[3 * i], palette[3 * i + 1], palette[3 * i + 2], alphas.get(i) else 255)
+        }),
+      }
+    }
+    :gray => {
+      white = (1 << header.depth) - 1
+      Colors {
+        palette: List.filled_by(white + 1, i => {
+          level = u8(i * 255 / white)
+          rgba(level, level, level, if alphas.be16(0) == u16(i) { 0 } else { 255 })
+        }),
+      }
+    }
+    :rgb if alphas is [0, red, 0, green, 0, blue] => Colors { clear: rgba(red, green, blue, 255) }
+    :rgb | :gray_alpha | :rgb_alpha => Colors {}
+  }
+}
+
+// A file stores its pixels in passes. Each has every `dx`th pixel of every `dy`th row, from (x, y).
+data Pass { x: Int, y: Int, dx: Int, dy: Int }
+
+const interlaced_passes = [
+  Pass { x: 0, y: 0, dx: 8, dy: 8 },
+  Pass { x: 4, y: 0, dx: 8, dy: 8 },
+  Pass { x: 0, y: 4, dx: 4, dy: 8 },
+  Pass { x: 2, y: 0, dx: 4, dy: 4 },
+  Pass { x: 0, y: 2, dx: 2, dy: 4 },
+  Pass { x: 1, y: 0, dx: 2, dy: 2 },
+  Pass { x: 0, y: 1, dx: 1, dy: 2 },
+]
+
+// Returns the passes that have any pixels.
+fn Header.passes(self) -> List<Pass> {
+  if not @is_interlaced { return [Pass { x: 0, y: 0, dx: 1, dy: 1 }] }
+  interlaced_passes.filter(pass => pass.x < @width and pass.y < @height)
+}
+
+fn Header.columns(self, pass: Pass) -> Int { (@width - pass.x).ceil_div(pass.dx) }
+fn Header.rows(self, pass: Pass) -> Int { (@height - pass.y).ceil_div(pass.dy) }
+
+// This leaves out the filter's byte, which comes before each row.
+fn Header.row_bytes(self, pass: Pass) -> Int {
+  (@columns(pass) * @color.channels * @depth).ceil_div(8)
+}
+
+fn read_pixels(header: Header, colors: Colors, compressed: [u8]) -> Picture fails Error {
+  size = header.passes().sum(pass => header.rows(pass) * (1 + header.row_bytes(pass)))
+  stored = gzip.decompress(compressed, size, :zlib) catch _ { fail :damaged }
+  if stored.size != size { fail :damaged }
+
+  var pixels = List.filled(header.width * header.height, u32(0)), at = 0
+  for pass in header.passes() {
+    var row = List.filled(header.row_bytes(pass), u8(0)), above = copy row
+    for y in pass.y..header.height by pass.dy {
+      swap(edit row, edit above)
+      filter = Filter.all.get(Int(stored[at])) else fail :damaged
+      row.copy_from(stored[at + 1..at + 1 + row.size])
+      at += 1 + row.size
+      unfilter(filter, edit row, above, header.color.channels)
+      for i in 0..header.columns(pass) {
+        pixels[y * header.width + pass.x + i * pass.dx] = pixel_at(header, colors, row, i)
+      }
+    }
+  }
+
+  Picture { width: header.width, height: header.height, pixels }
+}
+
+// `step` is how many bytes back the pixel to the left is. Those outside the picture count as 0.
+fn unfilter(filter: Filter, edit row: [u8], above: [u8], step: Int) {
+  for i in 0..row.size {
+    (left, corner) = if i < step { (u8(0), u8(0)) } else { (row[i - step], above[i - step]) }
+    row[i] = row[i] +% match filter {
+      :unfiltered => 0
+      :sub => left
+      :up => above[i]
+      :average => u8((Int(left) + Int(above[i])) / 2)
+      :paeth => paeth(left, above[i], corner)
+    }
+  }
+}
+
+// Returns the one of the three that's nearest to left + above - corner.
+fn paeth(left: u8, above: u8, corner: u8) -> u8 {
+  from_left = (Int(above) - Int(corner)).abs()
+  from_above = (Int(left) - Int(corner)).abs()
+  from_corner = (Int(left) + Int(above) - 2 * Int(corner)).abs()
+  if from_left <= from_above and from_left <= from_corner { return left }
+  if from_above <= from_corner { above } else { corner }
+}
+
+inline fn pixel_at(header: Header, colors: Colors, row: [u8], i: Int) -> u32 fails Error {
+  match header.color {
+    :gray | :indexed => {
+      bit = i * header.depth
+      sample = (Int(row[bit / 8]) >> (8 - header.depth - bit % 8)) & ((1 << header.depth) - 1)
+      colors.palette.get(sample) else fail :damaged
+    }
+    :gray_alpha => rgba(row[2 * i], row[2 * i], row[2 * i], row[2 * i + 1])
+    :rgb => {
+      pixel = rgba(row[3 * i], row[3 * i + 1], row[3 * i + 2], 255)
+      if colors.clear == pixel { pixel & 0x00ff_ffff } else { pixel }
+    }
+    :rgb_alpha => row.load_le32(4 * i)
+  }
+}
