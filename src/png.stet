@@ -1,5 +1,5 @@
-// PNG files, as the W3C's PNG specification describes them.
-part png_read
+// Reads and writes PNG files, as the W3C's PNG specification describes them.
+part png_read, png_write
 
 import ./picture { Picture }
 

@@ -123,3 +123,13 @@ test "any header and rows are either read or refused" (
     _ = decode(png_of(header, rows[..size], [("PLTE", palette), ("tRNS", alphas)])) catch _ {}
   }
 }
+
+test "what's written reads back the same" (colors: List<u32>, columns: u8, has_alpha: Bool) {
+  all = [u32(0xff00_0000)]
+    + colors.map(color => if has_alpha { color } else { color | 0xff00_0000 })
+  width = 1 + Int(columns) % all.size
+  height = all.size / width
+  source = Picture { width, height, pixels: all[..width * height].list() }
+  color_chunks = file_of([("sRGB", [0])])[8..].list()
+  expect decode(encode(source, has_alpha, color_chunks)) == Png { picture: source, color_chunks }
+}
