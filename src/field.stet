@@ -1,7 +1,8 @@
 // Says where each point of a frame comes from in the two pictures (Beier and Neely, 1992).
 //
 // Each guide proposes a source: the point that's as far along the guide in the picture, and as far
-// to its side. The proposals are averaged, with a weight of length / (1 + distance)^2 for each.
+// to its side. The proposals are averaged, with a weight of length / (1 + distance)^4 for each.
+// With the more usual square, a long guide on a skirt drags a distant hand out of shape.
 import ./geometry { Point, Segment }
 import ./guides { Guide }
 import ./motion
@@ -84,7 +85,7 @@ pub simd fn Field.at(self, xs: [F32; lanes], ys: [F32; lanes]) -> [Offsets; lane
       }
 
       reach = 1.0 + (beyond * beyond + aside * aside).sqrt()
-      weight = pull.length / (reach * reach)
+      weight = pull.length / ((reach * reach) * (reach * reach))
       first = pull.first.at(along, aside)
       second = pull.second.at(along, aside)
       total[k] += weight

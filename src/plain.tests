@@ -11,7 +11,7 @@ import ./picture { Extent, Picture }
 pub const rounding = 0.01
 
 // Returns the source of a point in each picture, by the formulas in Beier and Neely's paper, with
-// a = 1, b = 2 and p = 0.5.
+// a = 1, b = 4 and p = 0.25.
 pub fn sources(all: [Guide], time: F64, point: Point) -> (Point, Point) {
   pose = motion.pose_at(all, time)
   (
@@ -35,7 +35,7 @@ fn source(pose: [Segment], drawn: [Segment], point: Point) -> Point {
       v.abs()
     }
 
-    weight = (length.pow(0.5) / (1.0 + distance)).pow(2.0)
+    weight = (length.pow(0.25) / (1.0 + distance)).pow(4.0)
     (a, b) = (drawn[i].start, drawn[i].end)
     drawn_length = (b.x - a.x).hypot(b.y - a.y)
     x += weight * (a.x + u * (b.x - a.x) + v * (a.y - b.y) / drawn_length)
