@@ -153,3 +153,9 @@ pub fn Offsets.step_to(self, other: Offsets, fraction: F32) -> Offsets {
 fn Offset.step_to(self, other: Offset, fraction: F32) -> Offset {
   Offset { x: (other.x - @x) * fraction, y: (other.y - @y) * fraction }
 }
+
+pub fn Offsets.times(self, n: F32) -> Offsets {
+  Offsets { first: @first.times(n), second: @second.times(n) }
+}
+
+fn Offset.times(self, n: F32) -> Offset { Offset { x: @x * n, y: @y * n } }

@@ -5,7 +5,7 @@ import ./guides { Guide }
 import ./paint { TilePixels, paint_tile }
 import ./patches
 import ./picture { Picture, Weight, unpremultiply }
-import ./square { tile_size }
+import ./square { tile_area, tile_size }
 import ./texture { Texture }
 
 // Frames are numbered with four digits, so that their names sort in order.
@@ -66,7 +66,7 @@ fn Morph.draw(self, time: F64) -> Picture {
   // The frame only ever grows at its end, so no pixel of it can be written twice.
   var pixels = List<u32>()
   pixels.reserve(width * height)
-  var strip = List.filled(width.ceil_div(tile_size), [[u32(0); tile_size]; tile_size])
+  var strip = List.filled(width.ceil_div(tile_size), [u32(0); tile_area])
   for tiles in grid.tiles().chunks(strip.size) {
     for i, tile in tiles {
       tile_patches = patches.of_tile(grid, tile)
@@ -86,6 +86,6 @@ fn Morph.draw(self, time: F64) -> Picture {
 // Adds one row of pixels from tiles that are side by side. The last tile may overhang the frame.
 fn add_row(strip: [TilePixels], row: Int, width: Int, edit pixels: List<u32>) {
   for i, tile in strip {
-    pixels.extend(tile[row][..min(tile_size, width - i * tile_size)])
+    pixels.extend(tile.chunk(row, tile_size)[..min(tile_size, width - i * tile_size)])
   }
 }

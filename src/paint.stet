@@ -1,15 +1,15 @@
 // Warps and blends the two pictures into one tile of a frame.
 //
-// It first steps across each patch, noting every pixel's offsets. It then samples and blends whole
-// rows of the tile, so that vector lanes stay full however small the patches are.
-import ./field { Offsets, lanes }
+// It first steps across each patch, noting every pixel's sources. It then samples and blends the
+// whole tile, so that vector lanes stay full however small the patches are.
+import ./field { Offsets }
 import ./patches { Patch }
 import ./picture { Weight, mix }
-import ./square { Square, tile_size }
-import ./texture { Texture }
+import ./square { Square, tile_area, tile_size }
+import ./texture { Points, Texture }
 
-// Premultiplied pixels, by row and then column.
-pub type TilePixels = [[u32; tile_size]; tile_size]
+// Premultiplied pixels, in reading order.
+pub type TilePixels = [u32; tile_area]
 
 // `weight` is the second picture's share of the blend.
 pub simd fn paint_tile(
@@ -20,31 +20,24 @@ pub simd fn paint_tile(
   weight: Weight,
   edit pixels: TilePixels,
 ) {
-  var offsets = [[Offsets.zero(); tile_size]; tile_size]
+  var in_first = Points {}, in_second = Points {}
   for patch in patches {
-    step_across(patch, (x, y, here) => { offsets[y - tile.y][x - tile.x] = here })
+    step_across(patch, (x, y, offsets) => {
+      i = (y - tile.y) * tile_size + x - tile.x
+      (in_first.xs[i], in_first.ys[i]) = (F32(i32(x)) + offsets.first.x, F32(y) + offsets.first.y)
+      (in_second.xs[i], in_second.ys[i]) =
+        (F32(i32(x)) + offsets.second.x, F32(y) + offsets.second.y)
+    })
   }
 
-  for row in 0..tile_size {
-    for start in 0..tile_size by lanes {
-      var first_x = [F32(0); lanes], first_y = [F32(0); lanes]
-      var second_x = [F32(0); lanes], second_y = [F32(0); lanes]
-      (left, y) = (F32(tile.x + start), F32(tile.y + row))
-      for k in 0..lanes {
-        here = offsets[row][start + k]
-        x = left + F32(k)
-        (first_x[k], first_y[k]) = (x + here.first.x, y + here.first.y)
-        (second_x[k], second_y[k]) = (x + here.second.x, y + here.second.y)
-      }
-
-      from = first.sample(first_x, first_y)
-      to = second.sample(second_x, second_y)
-      for k in 0..lanes { pixels[row][start + k] = mix(from[k], to[k], weight) }
-    }
-  }
+  var second_pixels = [u32(0); tile_area]
+  first.sample(in_first, edit pixels)
+  second.sample(in_second, edit second_pixels)
+  for i in 0..tile_area { pixels[i] = mix(pixels[i], second_pixels[i], weight) }
 }
 
-// Visits each pixel of the patch with its offsets, which take one addition to find.
+// Visits each pixel of the patch with its offsets. Along a row it multiplies the step rather than
+// adding it up, so that the pixels don't wait for each other.
 inline fn step_across(patch: Patch, visit: fn(Int, Int, Offsets)) {
   Square { x: left, y: top, size } = patch.square
   fraction = 1.0 / F32(size)
@@ -53,12 +46,7 @@ inline fn step_across(patch: Patch, visit: fn(Int, Int, Offsets)) {
   end_step = row_end.step_to(patch.corners[3], fraction)
   for y in top..top + size {
     step = row_start.step_to(row_end, fraction)
-    var here = row_start
-    for x in left..left + size {
-      visit(x, y, here)
-      here = here.plus(step)
-    }
-
+    for k in 0..size { visit(left + k, y, row_start.plus(step.times(F32(i32(k))))) }
     row_start = row_start.plus(start_step)
     row_end = row_end.plus(end_step)
   }

@@ -2,6 +2,7 @@
 
 // The side of the largest square. A frame is covered by rows of these tiles.
 pub const tile_size = 32
+pub const tile_area = tile_size * tile_size
 
 pub type Side = Int where it is 1 | 2 | 4 | 8 | 16 | 32
 

@@ -1,44 +1,65 @@
 // A picture that's laid out to be sampled between its pixels.
-import cpu/simd
-import ./field { lanes }
 import ./picture { Extent, Picture, mix, premultiply }
+import ./square { tile_area, tile_size }
 
-// The texels are premultiplied. The last column and row are there twice, so that every pixel of
-// the picture has neighbors to its right and below.
-pub type Texture { width: Extent, height: Extent, texels: List<u32> }
-  where texels.size == (width + 1) * (height + 1)
+// The texels are premultiplied, and are kept as bytes so that one load can fetch two. The last
+// column and row are there twice, so that every pixel has neighbors to its right and below.
+pub type Texture { width: Extent, height: Extent, texels: List<u8> }
+  where texels.size == 4 * (width + 1) * (height + 1)
+
+// A point in a picture for each pixel of a tile.
+pub data Points { xs: [F32; tile_area] = [0.0; tile_area], ys: [F32; tile_area] = [0.0; tile_area] }
 
 pub fn Texture.new(source: Picture) -> Texture {
   Picture { width, height, .. } = source
-  var texels = List<u32>()
-  texels.reserve((width + 1) * (height + 1))
+  var texels = List<u8>()
+  texels.reserve(4 * (width + 1) * (height + 1))
   for y in 0..=height {
     row = source.pixels.chunk(min(y, height - 1), width)
-    for pixel in row { texels.push(premultiply(pixel)) }
-    texels.push(premultiply(row[width - 1]))
+    for pixel in row { texels.put_le32(premultiply(pixel)) }
+    texels.put_le32(premultiply(row[width - 1]))
   }
 
   Texture { width, height, texels }
 }
 
-// Returns the color at each point, mixed from the four pixels around it. A point outside the
-// picture gets the color of the nearest edge.
-pub inline fn Texture.sample(self, xs: [F32; lanes], ys: [F32; lanes]) -> [u32; lanes] {
-  simd.enable_gathers()
-  stride = u32(@width + 1)
-  var colors = [u32(0); lanes]
-  for k in 0..lanes {
-    x = to_256ths(xs[k], @width)
-    y = to_256ths(ys[k], @height)
-    at = (y >> 8) * stride + (x >> 8)
-    above = mix(@texels[Int(at)], @texels[Int(at + 1)], x & 255)
-    below = mix(@texels[Int(at + stride)], @texels[Int(at + stride + 1)], x & 255)
-    colors[k] = mix(above, below, y & 255)
+// Finds the color at each point, mixed from the four pixels around it. A point outside the picture
+// gets the color of the nearest edge.
+pub simd fn Texture.sample(self, points: Points, edit colors: [u32; tile_area]) {
+  stride = 4 * (@width + 1)
+  (last_x, last_y) = (F32(@width - 1), F32(@height - 1))
+  var starts = [u32(0); tile_area], fractions = [u32(0); tile_area]
+  for i in 0..tile_area {
+    x = to_256ths(points.xs[i], last_x)
+    y = to_256ths(points.ys[i], last_y)
+    starts[i] = (y >> 8) * u32(stride) + (x >> 8) * 4
+    fractions[i] = (x & 255) | ((y & 255) << 8)
   }
 
-  colors
+  // The loads have a short loop to themselves, so that many cache misses are waited for at once.
+  // That's much faster than gathering them in the middle of the arithmetic.
+  var above = [u64(0); tile_area], below = [u64(0); tile_area]
+  for i in 0..tile_area {
+    above[i] = @texels.load_le64(Int(starts[i]))
+    below[i] = @texels.load_le64(Int(starts[i]) + stride)
+  }
+
+  // The next tile is likely to need what's just to the right. The processor won't fetch that early
+  // by itself, since it's in so many rows.
+  for i in 0..tile_area by tile_size / 4 { @texels.prefetch(Int(starts[i]) + 4 * tile_size + 32) }
+
+  for i in 0..tile_area {
+    across = fractions[i] & 255
+    upper = mix(u32.wrap(above[i]), u32(above[i] >> 32), across)
+    lower = mix(u32.wrap(below[i]), u32(below[i] >> 32), across)
+    colors[i] = mix(upper, lower, (fractions[i] >> 8) & 255)
+  }
 }
 
-inline fn to_256ths(coordinate: F32, extent: Extent) -> u32 {
-  u32((coordinate * 256.0 + 0.5).to_int_clamped(0, (extent - 1) * 256))
+// Clamps a coordinate, and rounds it to 256ths of a pixel. From 2^15 to 2^16, F32s are 1/256 apart,
+// so adding 2^15 leaves the answer in the low bits. Unlike `to_int`, that stays in vector lanes.
+inline fn to_256ths(coordinate: F32, last: F32) -> u32 {
+  above_zero = if coordinate > 0.0 { coordinate } else { 0.0 }
+  inside = if above_zero < last { above_zero } else { last }
+  (inside + 32768.0).bits() & 0x007f_ffff
 }
