@@ -1,0 +1,100 @@
+// Finds where a frame folds over, which is where it shows a part of either picture mirrored.
+//
+// That's where the Jacobian determinant of the warp is negative. It's taken from the patches and
+// not from the exact field, so that what's flagged is what's drawn.
+import arrays
+import ./field { Offset }
+import ./geometry { Point }
+import ./patches { Patch }
+import ./picture { Extent, Picture, mix, premultiply, rgba }
+import ./square { Square }
+
+pub type Folds {
+  width: Extent,
+  height: Extent,
+  pub readonly indexes: List<u32> = [],  // of the frame's pixels that fold
+  worst_start: Size = 0,                 // where those of the most folded tile are in `indexes`
+  worst_count: Size = 0,
+}
+
+// Starts with no folds.
+pub fn Folds.new(width: Extent, height: Extent) -> Folds { Folds { width, height } }
+
+// Adds the folds in one tile's patches.
+pub fn Folds.add_tile(edit self, patches: [Patch]) {
+  start = @indexes.size
+  for patch in patches { @add_patch(patch) }
+  count = @indexes.size - start
+  if count > @worst_count { (@worst_start, @worst_count) = (start, count) }
+}
+
+fn Folds.add_patch(edit self, patch: Patch) {
+  Square { x, y, size } = patch.square
+  first = Determinant(arrays.map(patch.corners, corner => corner.first), size)
+  second = Determinant(arrays.map(patch.corners, corner => corner.second), size)
+  if first.least(0, 0, size) >= 0.0 and second.least(0, 0, size) >= 0.0 { return }
+
+  for j in 0..min(size, @height - y) {
+    for i in 0..min(size, @width - x) {
+      if first.least(i, j, 1) < 0.0 or second.least(i, j, 1) < 0.0 {
+        @indexes.push(u32((y + j) * @width + x + i))
+      }
+    }
+  }
+}
+
+// Across a bilinear patch, the determinant is linear in x and y.
+data Determinant { at_corner: F64, per_x: F64, per_y: F64 }
+
+inline fn Determinant.new(corners: [Offset; 4], size: Int) -> Determinant {
+  side = F64(size)
+  top = edge(corners[0], corners[1], Point { x: side, y: 0.0 })
+  bottom = edge(corners[2], corners[3], Point { x: side, y: 0.0 })
+  left = edge(corners[0], corners[2], Point { x: 0.0, y: side })
+  right = edge(corners[1], corners[3], Point { x: 0.0, y: side })
+  at_corner = top.cross(left)
+  Determinant {
+    at_corner,
+    per_x: (top.cross(right) - at_corner) / side,
+    per_y: (bottom.cross(left) - at_corner) / side,
+  }
+}
+
+// What an edge of a patch, which runs along `span` in the frame, runs along in the picture.
+fn edge(from: Offset, to: Offset, span: Point) -> Point {
+  Point { x: span.x + F64(to.x) - F64(from.x), y: span.y + F64(to.y) - F64(from.y) }
+}
+
+// The least value in a square part of the patch, scaled by the patch's area.
+fn Determinant.least(self, x: Int, y: Int, size: Int) -> F64 {
+  lowest_x = if @per_x < 0.0 { x + size } else { x }
+  lowest_y = if @per_y < 0.0 { y + size } else { y }
+  @at_corner + @per_x * F64(lowest_x) + @per_y * F64(lowest_y)
+}
+
+// Returns a pixel that folds, in the tile that has the most of them.
+pub fn Folds.worst_spot(self) -> (Int, Int)? {
+  if @worst_count == 0 { return none }
+  index = Int(@indexes[@worst_start + @worst_count / 2])
+  (index % @width, index / @width)
+}
+
+// Returns an opaque copy of the frame that's washed out, with its folds in magenta.
+pub fn Folds.highlight(self, take frame: Picture) -> Picture {
+  require frame.width == @width, frame.height == @height
+
+  for edit pixel in frame.pixels {
+    pixel = mix(over_white(pixel), rgba(255, 255, 255, 255), 128)
+  }
+
+  for index in @indexes {
+    frame.pixels[Int(index)] = mix(frame.pixels[Int(index)], rgba(255, 0, 255, 255), 176)
+  }
+
+  frame
+}
+
+fn over_white(pixel: u32) -> u32 {
+  clearness = 255 - (pixel >> 24)
+  if clearness == 0 { pixel } else { premultiply(pixel) + clearness * 0x0101_0101 }
+}
