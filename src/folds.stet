@@ -13,22 +13,12 @@ pub type Folds {
   width: Extent,
   height: Extent,
   pub readonly indexes: List<u32> = [],  // of the frame's pixels that fold
-  worst_start: Size = 0,                 // where those of the most folded tile are in `indexes`
-  worst_count: Size = 0,
 }
 
 // Starts with no folds.
 pub fn Folds.new(width: Extent, height: Extent) -> Folds { Folds { width, height } }
 
-// Adds the folds in one tile's patches.
-pub fn Folds.add_tile(edit self, patches: [Patch]) {
-  start = @indexes.size
-  for patch in patches { @add_patch(patch) }
-  count = @indexes.size - start
-  if count > @worst_count { (@worst_start, @worst_count) = (start, count) }
-}
-
-fn Folds.add_patch(edit self, patch: Patch) {
+pub fn Folds.add_patch(edit self, patch: Patch) {
   Square { x, y, size } = patch.square
   first = Determinant(arrays.map(patch.corners, corner => corner.first), size)
   second = Determinant(arrays.map(patch.corners, corner => corner.second), size)
@@ -72,11 +62,28 @@ fn Determinant.least(self, x: Int, y: Int, size: Int) -> F64 {
   @at_corner + @per_x * F64(lowest_x) + @per_y * F64(lowest_y)
 }
 
-// Returns a pixel that folds, in the tile that has the most of them.
-pub fn Folds.worst_spot(self) -> (Int, Int)? {
-  if @worst_count == 0 { return none }
-  index = Int(@indexes[@worst_start + @worst_count / 2])
+// Returns the folded pixel where the frame has the sharpest edge. The largest folds are often in
+// blank background, where nobody would see them.
+pub fn Folds.most_visible_spot(self, frame: Picture) -> (Int, Int)? {
+  require frame.width == @width, frame.height == @height
+  claim (result is none) == @indexes.is_empty()
+
+  index = Int(try @indexes.max_by(index => contrast(frame, Int(index))))
   (index % @width, index / @width)
+}
+
+// How much a pixel differs from those to its left and above.
+fn contrast(frame: Picture, index: Int) -> Int {
+  left = if index % frame.width > 0 { index - 1 } else { index }
+  above = if index >= frame.width { index - frame.width } else { index }
+  pixel = frame.pixels[index]
+  difference(pixel, frame.pixels[left]) + difference(pixel, frame.pixels[above])
+}
+
+fn difference(a: u32, b: u32) -> Int {
+  var total = 0
+  for k, channel in a.le_bytes() { total += (Int(channel) - Int(b.le_bytes()[k])).abs() }
+  total
 }
 
 // Returns an opaque copy of the frame that's washed out, with its folds in magenta.

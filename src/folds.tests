@@ -5,7 +5,7 @@ import ./plain { Scene }
 
 fn folds_of(grid: Grid, width: Extent, height: Extent) -> Folds {
   var folds = Folds(width, height)
-  for tile in grid.tiles() { folds.add_tile(patches.of_tile(grid, tile)) }
+  for patch in grid.tiles().flat_map(tile => patches.of_tile(grid, tile)) { folds.add_patch(patch) }
   folds
 }
 
@@ -15,14 +15,13 @@ fn folds_at(text: Str, time: F64) -> Folds {
 
 test "sliding, turning right round and shrinking don't fold" {
   folds = folds_at("9,9 60,9 -> 40,30 35,30", each(0.1, 0.5, 0.9))
-  expect folds.indexes.is_empty() and folds.worst_spot() is none
+  expect folds.indexes.is_empty()
 }
 
 test "guides that pass each other fold the space between them, in either picture" {
   folds = folds_at("36,-50 36,90 -> 56,-50 56,90\n56,-50 56,90 -> 36,-50 36,90", each(0.1, 0.9))
   expect every y in 0..40 { folds.indexes.has(u32(y * 70 + 46)) }
   expect folds.indexes.all(index => 38 <= index % 70 < 54)
-  expect folds.worst_spot() is some((x, y)) and 38 <= x < 54 and y < 32
 }
 
 // The least area, in either picture, of the four triangles at the corners of a pixel's square.
@@ -47,8 +46,6 @@ test "a pixel is flagged just when its square is turned over" (scene: Scene) {
   folds = folds_of(grid, 50, 25)
   var flagged = Set.of(folds.indexes)
   expect flagged.size == folds.indexes.size
-  expect (folds.worst_spot() is none) == flagged.is_empty()
-  if folds.worst_spot() is some((x, y)) { expect flagged.has(u32(y * 50 + x)) }
 
   for patch in grid.tiles().flat_map(tile => patches.of_tile(grid, tile)) {
     Square { x: left, y: top, size } = patch.square
@@ -62,6 +59,13 @@ test "a pixel is flagged just when its square is turned over" (scene: Scene) {
   }
 
   expect flagged.is_empty()
+}
+
+test "the spot that's reported is a folded one on the drawing, if there's one" {
+  frame = Picture { width: 4, height: 2, pixels: [0, 0, 0, 255, 0, 9, 0, 0] }
+  expect Folds { width: 4, height: 2, indexes: [0, 1, 4, 5] }.most_visible_spot(frame) == (1, 1)
+  expect Folds { width: 4, height: 2, indexes: [4] }.most_visible_spot(frame) == (0, 1)
+  expect Folds(4, 2).most_visible_spot(frame) is none
 }
 
 test "whatever a frame's colors, its folds stand out and nothing else does" (colors: [u32; 4]) {

@@ -15,5 +15,13 @@ pub fn Point.length(self) -> F64 { @dot(self).sqrt() }
 pub fn Segment.span(self) -> Point { @end.minus(@start) }
 pub fn Segment.length(self) -> F64 { @span().length() }
 
+pub fn Segment.distance_to(self, point: Point) -> F64 {
+  from_start = point.minus(@start)
+  along = from_start.dot(@span())
+  if along <= 0.0 { return from_start.length() }
+  if along >= @span().dot(@span()) { return point.minus(@end).length() }
+  from_start.cross(@span()).abs() / @length()
+}
+
 // The number that's `time` of the way from `first` to `second`, for a time from 0 to 1.
 pub fn mix(first: F64, second: F64, time: F64) -> F64 { first + (second - first) * time }

@@ -2,9 +2,11 @@
 import cli
 import cores
 import io
+import printf
 import system
+import ./geometry { Point }
 import ./guides
-import ./morph { FrameCount, Morph }
+import ./morph { Frame, FrameCount, Morph }
 import ./png { Png }
 
 // Morphs one drawing into another, along matched line segments.
@@ -55,26 +57,50 @@ fn read_job(options: Options) -> Job {
   Job { morph, first_colors, second_colors }
 }
 
-// Returns a frame's file, which has the color profile of the nearer picture.
-fn Job.encode(self, number: Int) -> List<u8> {
-  colors = if 2 * number < @morph.frame_count { @first_colors } else { @second_colors }
-  png.encode(@morph.frame(number), not @morph.is_opaque, colors)
+// Saves a frame. If it folds, this also saves a picture of the folds, and returns a line about
+// them.
+fn write_frame(job: Job, number: Int, folder: Path) -> Text? {
+  Frame { picture, folds } = job.morph.frame(number)
+
+  // A frame has the color profile of the nearer picture.
+  colors = if 2 * number < job.morph.frame_count {
+    job.first_colors[..]
+  } else {
+    job.second_colors[..]
+  }
+
+  io.save(
+    "{folder}/frame-{number.zero_pad(4)}.png",
+    png.encode(picture, not job.morph.is_opaque, colors),
+  )
+
+  (x, y) = try folds.most_visible_spot(picture)
+  name = "folds-{number.zero_pad(4)}.png"
+  io.save("{folder}/{name}", png.encode(folds.highlight(picture), false))
+  nearest = job.morph.guides_by_distance(number, Point { x: F64(x), y: F64(y) }).first_items(2)
+  names = printf.replace_control_chars(nearest.map(guide => "\"{guide}\"").join(" and "))
+  "{name}: {folds.indexes.size.with_noun("pixel", "pixels")} folded, most visibly at {x},{y} near {names}"
 }
 
-fn write_frames(job: Job, folder: Path) {
+// Returns a line for each frame that folds.
+fn write_frames(job: Job, folder: Path) -> List<Text> {
   io.make_folders(folder)
   numbers = List.filled_by(job.morph.frame_count, number => number)
+  var lines = List<Text>()
   for batch in numbers.chunks(max_pixels_at_once / job.morph.first.pixels.size) {
-    _ = cores.map(batch, number => {
-      io.save("{folder}/frame-{number.zero_pad(4)}.png", job.encode(number))
-    })
+    lines.append(
+      cores.map(batch, number => write_frame(job, number, folder)).filter_map(line => line)
+    )
   }
+
+  lines
 }
 
 fn run(options: Options) {
   job = read_job(options)
-  write_frames(job, options.out.path()) catch e { fail Failure.write_failed(e.unquoted()) }
-  Console.print("Wrote {options.frames} frames.")
+  lines = write_frames(job, options.out.path()) catch e { fail Failure.write_failed(e.unquoted()) }
+  for line in lines { Console.print(line) }
+  Console.print("Wrote {options.frames} frames, {lines.size} with folds.")
 }
 
 // Prints the message on standard error, with any control characters escaped, and returns the code.

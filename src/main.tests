@@ -4,9 +4,14 @@ import ./plain
 
 fn pose(seed: u8) -> Png { Png { picture: plain.noise(12, 9, seed) } }
 
-// Runs a test's commands on a machine that has two pictures and a guide that slides.
+// Runs a test's commands on a machine that has two pictures and two sets of guides.
 fn with_tool(scene: fn()) {
-  scenarios.run(main, autostart: false, files: [("slide", "2,2 2,7 -> 6,2 6,7\n")], () => {
+  files: List<(Str, [u8])> = [
+    ("slide", "2,2 2,7 -> 6,2 6,7\n"),
+    ("cross", "fan: 2,-9 2,19 -> 9,-9 9,19\n9,-9 9,19 -> 2,-9 2,19\nfar: 90,0 90,1 -> 90,0 90,1\n"),
+  ]
+
+  scenarios.run(main, autostart: false, files: files, () => {
     write_file("a.png", png.encode(pose(1).picture, false))
     write_file("b.png", png.encode(pose(2).picture, true))
     scene()
@@ -22,9 +27,9 @@ fn refusal(message: Str) -> CommandResult {
 test "the frames lead from the first picture to the second" with scenarios {
   with_tool(() => {
     expect run_command("a.png b.png slide -o out -n 3")
-      == CommandResult { stdout: "Wrote 3 frames.\n" }
+      == CommandResult { stdout: "Wrote 3 frames, 0 with folds.\n" }
     expect saved("out/frame-0000.png") == pose(1) and saved("out/frame-0002.png") == pose(2)
-    expect saved("out/frame-0003.png") is none
+    expect saved("out/frame-0003.png") is none and saved("out/folds-0001.png") is none
 
     // Halfway, a pixel is the average of one that's 2 to its left and one that's 2 to its right.
     middle = saved("out/frame-0001.png") else panic("the frame is missing")
@@ -45,6 +50,28 @@ test "the end frames keep their pictures' clear pixels and color chunks" with sc
     expect saved("out/frame-0000.png") == pose(1) and saved("out/frame-0001.png") == clear
     expect run_command("clear.png a.png slide -o out -n 3").exit_code == 0
     expect saved("out/frame-0000.png") == clear and saved("out/frame-0002.png") == pose(1)
+  })
+}
+
+test "folds are reported, and shown in pictures of their own" with scenarios {
+  with_tool(() => {
+    expect run_command("a.png b.png cross -o out -n 4") == CommandResult {
+      stdout: """
+        folds-0001.png: 27 pixels folded, most visibly at 5,2 near "fan" and "line 2"
+        folds-0002.png: 27 pixels folded, most visibly at 4,1 near "line 2" and "fan"
+        Wrote 4 frames, 2 with folds.
+
+        """,
+    }
+
+    shown = saved("out/folds-0001.png") else panic("the picture of the folds is missing")
+
+    // The guides have come to x = 4.33 and x = 6.67, and what's between them is mirrored.
+    for i, pixel in shown.picture.pixels {
+      expect (pixel.le_bytes()[1] < 128) == (4 <= i % 12 <= 6)
+    }
+
+    expect saved("out/folds-0000.png") is none and saved("out/folds-0003.png") is none
   })
 }
 

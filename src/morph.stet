@@ -1,7 +1,10 @@
 // Makes the frames that lead from one picture to another.
 import ./field { Field }
+import ./folds { Folds }
+import ./geometry { Point }
 import ./grid { Grid }
 import ./guides { Guide }
+import ./motion
 import ./paint { TilePixels, paint_tile }
 import ./patches
 import ./picture { Picture, Weight, unpremultiply }
@@ -46,31 +49,46 @@ pub fn Morph.new(
   }
 }
 
+pub data Frame { picture: Picture, folds: Folds }
+
 // Frames are numbered from 0.
-pub fn Morph.frame(self, number: Int) -> Picture {
+pub fn Morph.frame(self, number: Int) -> Frame {
   require 0 <= number < @frame_count
-  claim if number == 0 { result == @first }
-  claim if number == @frame_count - 1 { result == @second }
+  claim if number == 0 { result.picture == @first }
+  claim if number == @frame_count - 1 { result.picture == @second }
 
   // Drawing these would round the colors of pixels that are partly clear.
-  if number == 0 { return @first }
-  if number == @frame_count - 1 { return @second }
-  @draw(F64(number) / F64(@frame_count - 1))
+  if number == 0 { return Frame.unwarped(@first) }
+  if number == @frame_count - 1 { return Frame.unwarped(@second) }
+  @draw(@time_of(number))
 }
 
-fn Morph.draw(self, time: F64) -> Picture {
+fn Frame.unwarped(take picture: Picture) -> Frame {
+  Frame { folds: Folds(picture.width, picture.height), picture }
+}
+
+fn Morph.time_of(self, number: Int) -> F64 { F64(number) / F64(@frame_count - 1) }
+
+// Returns the names of the guides, starting with the one that's nearest to a point of a frame.
+pub fn Morph.guides_by_distance(self, number: Int, point: Point) -> List<Text> {
+  distances = motion.pose_at(@guides, @time_of(number)).map(now => now.distance_to(point))
+  distances.sorted_indexes((a, b) => a < b).map(i => @guides[i].name)
+}
+
+fn Morph.draw(self, time: F64) -> Frame {
   Picture { width, height, .. } = @first
   grid = Grid(Field(@guides, time), width, height, @max_error)
   weight: Weight = u32((time * 256.0).round().to_int(0, 256) else panic("time is from 0 to 1"))
 
   // The frame only ever grows at its end, so no pixel of it can be written twice.
-  var pixels = List<u32>()
+  var pixels = List<u32>(), folds = Folds(width, height)
   pixels.reserve(width * height)
   var strip = List.filled(width.ceil_div(tile_size), [u32(0); tile_area])
   for tiles in grid.tiles().chunks(strip.size) {
     for i, tile in tiles {
       tile_patches = patches.of_tile(grid, tile)
       paint_tile(tile, tile_patches, @first_texture, @second_texture, weight, edit strip[i])
+      for patch in tile_patches { folds.add_patch(patch) }
     }
 
     for row in 0..min(tile_size, height - tiles[0].y) { add_row(strip, row, width, edit pixels) }
@@ -80,7 +98,7 @@ fn Morph.draw(self, time: F64) -> Picture {
     for edit pixel in pixels { pixel = unpremultiply(pixel) }
   }
 
-  Picture { width, height, pixels }
+  Frame { picture: Picture { width, height, pixels }, folds }
 }
 
 // Adds one row of pixels from tiles that are side by side. The last tile may overhang the frame.
