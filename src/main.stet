@@ -7,6 +7,7 @@ import system
 import ./geometry { Point }
 import ./guides
 import ./morph { Frame, FrameCount, Morph }
+import ./output { Folder }
 import ./png { Png }
 
 // Morphs one drawing into another, along matched line segments.
@@ -57,48 +58,48 @@ fn read_job(options: Options) -> Job {
   Job { morph, first_colors, second_colors }
 }
 
-// Saves a frame. If it folds, this also saves a picture of the folds, and returns a line about
-// them.
-fn write_frame(job: Job, number: Int, folder: Path) -> Text? {
+// A frame has the color profile of the nearer picture.
+fn Job.colors_of(self, number: Int) -> [u8] {
+  if 2 * number < @morph.frame_count { @first_colors } else { @second_colors }
+}
+
+// Saves a frame. If it folds, this saves a picture of that too, and returns a line about it.
+fn write_frame(job: Job, number: Int, folder: Folder) -> Text? {
   Frame { picture, folds } = job.morph.frame(number)
-
-  // A frame has the color profile of the nearer picture.
-  colors = if 2 * number < job.morph.frame_count {
-    job.first_colors[..]
-  } else {
-    job.second_colors[..]
-  }
-
-  io.save(
-    "{folder}/frame-{number.zero_pad(4)}.png",
-    png.encode(picture, not job.morph.is_opaque, colors),
-  )
+  folder.save(:frame, number, png.encode(picture, not job.morph.is_opaque, job.colors_of(number)))
 
   (x, y) = try folds.most_visible_spot(picture)
-  name = "folds-{number.zero_pad(4)}.png"
-  io.save("{folder}/{name}", png.encode(folds.highlight(picture), false))
+  folder.save(:folds, number, png.encode(folds.highlight(picture), false))
   nearest = job.morph.guides_by_distance(number, Point { x: F64(x), y: F64(y) }).first_items(2)
   names = printf.replace_control_chars(nearest.map(guide => "\"{guide}\"").join(" and "))
-  "{name}: {folds.indexes.size.with_noun("pixel", "pixels")} folded, most visibly at {x},{y} near {names}"
+  count = folds.indexes.size.with_noun("pixel", "pixels")
+  "{output.file_name(:folds, number)}: {count} folded, most visibly at {x},{y} near {names}"
 }
 
 // Returns a line for each frame that folds.
-fn write_frames(job: Job, folder: Path) -> List<Text> {
-  io.make_folders(folder)
+fn write_frames(job: Job, options: Options) -> List<Text> {
+  inputs = [options.first.path(), options.second.path(), options.guides.path()]
+  folder = Folder.prepare(options.out.path(), inputs)
   numbers = List.filled_by(job.morph.frame_count, number => number)
-  var lines = List<Text>()
+  var lines = List<Text?>()
   for batch in numbers.chunks(max_pixels_at_once / job.morph.first.pixels.size) {
-    lines.append(
-      cores.map(batch, number => write_frame(job, number, folder)).filter_map(line => line)
-    )
+    lines.append(cores.map(batch, number => write_frame(job, number, folder)))
   }
 
-  lines
+  lines.filter_map(line => line)
 }
 
 fn run(options: Options) {
   job = read_job(options)
-  lines = write_frames(job, options.out.path()) catch e { fail Failure.write_failed(e.unquoted()) }
+  lines = write_frames(job, options) catch e {
+    match e {
+      io.Error(error) => fail Failure.write_failed(error.unquoted())
+      output.InputInTheWay(input) => {
+        fail Failure.bad_input("{input.name} is an input, so --out has to be another folder")
+      }
+    }
+  }
+
   for line in lines { Console.print(line) }
   Console.print("Wrote {options.frames} frames, {lines.size} with folds.")
 }

@@ -1,5 +1,7 @@
 // These tests run the real main on a simulated machine.
-import server/scenarios { CommandResult, read_file_bytes, run_command, write_file }
+import server/scenarios {
+  CommandResult, check_concurrent, read_file, read_file_bytes, run_command, write_file,
+}
 import ./plain
 
 fn pose(seed: u8) -> Png { Png { picture: plain.noise(12, 9, seed) } }
@@ -97,4 +99,33 @@ test "a folder that can't be written ends the run with 3" with scenarios {
   with_tool(() => {
     expect run_command("a.png b.png slide -o slide/out").exit_code == 3
   })
+}
+
+test "a run clears out an earlier one's pictures, and nothing else" with scenarios {
+  others = ["notes.txt", "frame-001.png", "frame-00001.png", "frame-000a.png", "frame-0001.jpg"]
+  with_tool(() => {
+    expect run_command("a.png b.png cross -o out -n 4").exit_code == 0
+    for name in others { write_file("out/{name}", "mine") }
+    expect run_command("a.png b.png slide -o out -n 3").exit_code == 0
+    expect saved("out/frame-0002.png") == pose(2)
+    expect saved("out/frame-0003.png") is none and saved("out/folds-0001.png") is none
+    for name in others { expect read_file("out/{name}") == "mine" }
+  })
+}
+
+test "an earlier frame can't be morphed into its own folder, where it would be lost"
+    with scenarios {
+  with_tool(() => {
+    expect run_command("a.png b.png slide -o out -n 2").exit_code == 0
+    expect run_command("a.png ./out/frame-0001.png slide -o out -n 3")
+      == refusal("frame-0001.png is an input, so --out has to be another folder")
+    expect saved("out/frame-0000.png") == pose(1) and saved("out/frame-0001.png") == pose(2)
+    expect run_command("a.png out/frame-0001.png slide -o . -n 2").exit_code == 0
+  })
+}
+
+test "two runs at once don't mix their frames" with scenarios {
+  with_tool(
+    () => check_concurrent("a.png b.png slide -o out -n 3", "b.png a.png slide -o out -n 2")
+  )
 }

@@ -1,0 +1,58 @@
+// The folder that frames are written to. It may hold other files, which are left alone.
+import io
+
+pub type Kind = frame | folds
+
+// One of the run's inputs has the name of an output, and would be lost.
+pub data InputInTheWay { name: Text }
+
+// Other runs are kept out of the folder until this is dropped.
+pub type Folder { path: Path, _lock: io.Lock }
+
+pub fn file_name(kind: Kind, number: Int) -> Text {
+  require 0 <= number <= 9999
+
+  "{kind.name}-{number.zero_pad(4)}.png"
+}
+
+fn is_output_name(name: Str) -> Bool {
+  claim result == looks_like_output(name.bytes)
+
+  (name.starts_with("frame-") or name.starts_with("folds-"))
+    and name.size == 14
+    and name.ends_with(".png")
+    and name.bytes[6..10].all(byte => byte.is_digit())
+}
+
+// frame-NNNN.png or folds-NNNN.png
+spec fn looks_like_output(name: [u8]) -> Bool {
+  name.size == 14
+    and (name[..6] == "frame-".bytes or name[..6] == "folds-".bytes)
+    and (every i in 6..10 { '0' <= name[i] <= '9' })
+    and name[10..] == ".png".bytes
+}
+
+// Makes or opens the folder, and removes an earlier run's pictures from it. Otherwise the screen
+// would play the end of a longer morph, and folds that have been mended would still be shown.
+pub fn Folder.prepare(path: Path, inputs: [Path]) -> Folder {
+  claim before remove(name: removed) { looks_like_output(removed.bytes) }
+  claim never uses files except [files.read, io.make_folders, io.lock, remove]
+
+  io.make_folders(path)
+  lock = io.lock("{path}/")
+  earlier = io.list_names(path).filter(name => is_output_name(name))
+  for name in earlier {
+    for input in inputs {
+      if io.is_same_file(input, "{path}/{name}") { fail InputInTheWay { name } }
+    }
+  }
+
+  for name in earlier { remove(path, name) }
+  Folder { path, _lock: lock }
+}
+
+fn remove(folder: Path, name: Str) { io.remove("{folder}/{name}") }
+
+pub fn Folder.save(self, kind: Kind, number: Int, bytes: [u8]) {
+  io.save("{@path}/{file_name(kind, number)}", bytes)
+}
