@@ -1,0 +1,93 @@
+#!/usr/bin/env python3
+"""Runs the built program, $PROGRAM, on the example and on the largest pictures that it takes.
+
+It reads the PNG files with a decoder of its own, so a slip that the program's reader and writer
+share can't hide.
+"""
+import os
+import pathlib
+import struct
+import subprocess
+import zlib
+
+EXAMPLE = pathlib.Path(__file__).resolve().parent.parent / "example"
+
+
+def morph(*args):
+    command = [os.environ["PROGRAM"], *map(str, args)]
+    return subprocess.run(command, check=True, stdout=subprocess.PIPE, text=True).stdout
+
+
+def save(path, width, rows):
+    def chunk(name, body):
+        return struct.pack(">I", len(body)) + name + body + struct.pack(">I", zlib.crc32(name + body))
+
+    header = struct.pack(">IIBBBBB", width, len(rows), 8, 2, 0, 0, 0)
+    data = zlib.compress(b"".join(b"\0" + row for row in rows), 1)
+    chunks = chunk(b"IHDR", header) + chunk(b"IDAT", data) + chunk(b"IEND", b"")
+    pathlib.Path(path).write_bytes(b"\x89PNG\r\n\x1a\n" + chunks)
+
+
+def load(path):
+    """Returns the rows of an RGB file whose filters are None or Up."""
+    file, at, data = pathlib.Path(path).read_bytes(), 8, b""
+    while at < len(file):
+        end = at + 8 + int.from_bytes(file[at : at + 4], "big")
+        assert zlib.crc32(file[at + 4 : end]) == int.from_bytes(file[end : end + 4], "big")
+        if file[at + 4 : at + 8] == b"IDAT":
+            data += file[at + 8 : end]
+        at = end + 4
+
+    width, height, depth, color = struct.unpack(">IIBB", file[16:26])
+    stored, size = zlib.decompress(data), 3 * width
+    assert (depth, color, len(stored)) == (8, 2, height * (size + 1))
+    rows = [bytes(size)]
+    for at in range(0, len(stored), size + 1):
+        row = stored[at + 1 : at + 1 + size]
+        assert stored[at] in (0, 2)
+        if stored[at] == 2 and row == bytes(size):
+            row = rows[-1]
+        elif stored[at] == 2:
+            row = bytes((a + b) & 255 for a, b in zip(row, rows[-1]))
+        rows.append(row)
+    return rows[1:]
+
+
+def test_example():
+    inputs = [EXAMPLE / "first.png", EXAMPLE / "second.png", EXAMPLE / "guides.txt"]
+    report = morph(*inputs, "--out", "dance")
+    assert report.endswith("Wrote 49 frames, 47 with folds.\n"), report
+    assert load("dance/frame-0000.png") == load(inputs[0])
+    assert load("dance/frame-0048.png") == load(inputs[1])
+
+    # Halfway, the right forearm is solid skin at a place where neither picture has any.
+    def color(path):
+        return tuple(load(path)[180][3 * 372 : 3 * 373])
+
+    assert color("dance/frame-0024.png") == (206, 140, 98)
+    assert color(inputs[0]) == color(inputs[1]) == (248, 232, 200)
+
+    # Being a quarter of a pixel off can change a color by about a quarter of its range.
+    morph(*inputs, "--out", "exact", "--frames", 3, "--error", 0)
+    grid, exact = (b"".join(load(path)) for path in ["dance/frame-0024.png", "exact/frame-0001.png"])
+    assert 0 < max(abs(a - b) for a, b in zip(grid, exact)) <= 64
+
+
+def test_largest():
+    """A white square near the far corner slides diagonally."""
+    side = 8192
+
+    def square_at(start):
+        lit = bytes(3 * start) + b"\xff" * (3 * 50) + bytes(3 * (side - start - 50))
+        return [bytes(3 * side)] * start + [lit] * 50 + [bytes(3 * side)] * (side - start - 50)
+
+    save("a.png", side, square_at(7000))
+    save("b.png", side, square_at(8100))
+    pathlib.Path("slide").write_text("7000,7000 7049,7000 -> 8100,8100 8149,8100\n")
+    assert morph("a.png", "b.png", "slide", "-o", "big", "-n", 3) == "Wrote 3 frames, 0 with folds.\n"
+    for number, start in enumerate([7000, 7550, 8100]):
+        assert load(f"big/frame-{number:04}.png") == square_at(start)
+
+
+test_example()
+test_largest()
