@@ -1,4 +1,3 @@
-import arrays
 import ./plain { Coordinate, Scene }
 
 fn offsets_at(text: Str, time: F64, x: F32, y: F32) -> Offsets {
@@ -37,7 +36,9 @@ test "every lane agrees with the paper's formulas" (
   ys: [Coordinate; lanes],
 ) {
   all = scene.guides()
-  offsets = Field(all, scene.time()).at(arrays.map(xs, x => F32(x)), arrays.map(ys, y => F32(y)))
+  var lane_xs = [F32(0); lanes], lane_ys = [F32(0); lanes]
+  for k in 0..lanes { (lane_xs[k], lane_ys[k]) = (F32(xs[k]), F32(ys[k])) }
+  offsets = Field(all, scene.time()).at(lane_xs, lane_ys)
   for k in 0..lanes {
     point = Point { x: F64(xs[k]), y: F64(ys[k]) }
     (first, second) = plain.sources(all, scene.time(), point)

@@ -2,7 +2,6 @@
 //
 // That's where the Jacobian determinant of the warp is negative. It's taken from the patches and
 // not from the exact field, so that what's flagged is what's drawn.
-import arrays
 import ./field { Offset }
 import ./geometry { Point }
 import ./patches { Patch }
@@ -20,8 +19,9 @@ pub fn Folds.new(width: Extent, height: Extent) -> Folds { Folds { width, height
 
 pub fn Folds.add_patch(edit self, patch: Patch) {
   Square { x, y, size } = patch.square
-  first = Determinant(arrays.map(patch.corners, corner => corner.first), size)
-  second = Determinant(arrays.map(patch.corners, corner => corner.second), size)
+  [a, b, c, d] = patch.corners
+  first = Determinant([a.first, b.first, c.first, d.first], size)
+  second = Determinant([a.second, b.second, c.second, d.second], size)
   if first.least(0, 0, size) >= 0.0 and second.least(0, 0, size) >= 0.0 { return }
 
   for j in 0..min(size, @height - y) {
