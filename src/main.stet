@@ -10,6 +10,9 @@ import ./morph { Frame, FrameCount, Morph }
 import ./output { Folder }
 import ./png { Png }
 
+// Files are changed only by clearing the output folder and by saving pictures in it.
+claim never uses files except [files.read, Folder.prepare, Folder.save]
+
 // Morphs one drawing into another, along matched line segments.
 data Options {
   first: cli.File,             // the first pose, as a PNG file

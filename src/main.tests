@@ -95,6 +95,12 @@ test "bad input is refused before anything is written" with scenarios {
   })
 }
 
+test "the help shows what a guide looks like" with scenarios {
+  with_tool(() => {
+    expect run_command("--help").stdout.contains("arm: 10,80 40,20 -> ")
+  })
+}
+
 test "a folder that can't be written ends the run with 3" with scenarios {
   with_tool(() => {
     expect run_command("a.png b.png slide -o slide/out").exit_code == 3
