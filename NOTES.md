@@ -6,6 +6,9 @@
   swings, so guides turn about their ends, as limbs do.
 - It doesn't say what a fold should do to the run. Folds are highlighted in pictures of their own,
   so the frames stay fit to show, and the run still succeeds.
+- It gives no sizes. Pictures stop at 8192 pixels a side, for the sake of F32's precision, and
+  frames at 10,000, so that their names sort. A 16-bit PNG is refused, since 8-bit frames couldn't
+  equal it.
 
 ## Rules that must always hold
 1. The first frame is my first picture and the last frame is my second, pixel for pixel.
@@ -15,3 +18,18 @@
 5. Wherever a frame folds over, I'm shown the place, and nothing else is marked.
 6. A run never harms my pictures, my guides or my other files, and never mixes its frames with an
    earlier run's.
+
+## Other rules
+- Time moves at a steady rate, with no easing, and colors are blended as they're stored.
+- A guide turns the shorter way round, unless it hangs from a joint that swings. Then it turns the
+  way that bends the joint less. A guide whose ends were both placed by earlier ones just joins them.
+- A guide's coordinates run from -32768 to 32768, and it's at least a pixel long in both pictures.
+  A file with no guides is refused. A guide with no name is called by its line number.
+- A source that's outside a picture gets the color of the nearest edge.
+- The allowed error is a distance in the pictures' pixels, and applies to each picture.
+- A fold is a place where the frame shows either picture mirrored, however faintly. The first and
+  last frames never have any.
+- Frames have an alpha channel only if a picture has a pixel that isn't opaque. Each has the color
+  profile of the nearer picture, unless that's a profile for gray. Colors aren't converted.
+- Bad input leaves the folder as it was. A run that fails while writing leaves some of its own
+  frames. A second run into the same folder waits for the first.
