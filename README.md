@@ -54,7 +54,8 @@ with `--error 0`. At 8192x8192 they take 14 s and 2.3 GB, and `--error 0` needs 
   reaches outside its tile. That the tiles cover the frame, and that stepping visits each pixel of a
   patch once, is only tested.
 - Clearing the folder removes only files named frame-NNNN.png or folds-NNNN.png. Apart from that,
-  and making and locking the folder, the program changes files only by saving its pictures.
+  and making and locking the folder, the program changes files only by saving whole ones. The names
+  that it saves under are only tested.
 
 ## What's only tested
 - No cell is left whole if a test point strays, and patches agree all along their edges.

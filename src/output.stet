@@ -54,5 +54,7 @@ pub fn Folder.prepare(path: Path, inputs: [Path]) -> Folder {
 fn remove(folder: Path, name: Str) { io.remove("{folder}/{name}") }
 
 pub fn Folder.save(self, kind: Kind, number: Int, bytes: [u8]) {
+  claim never uses files except [io.save]
+
   io.save("{@path}/{file_name(kind, number)}", bytes)
 }
