@@ -1,6 +1,7 @@
 import ./geometry { Point }
 import ./picture { Extent, rgba }
-import ./plain { Scene }
+import ./model
+import ./plain { Scene, Style }
 
 const crossing = "3,3 3,30 -> 30,9 9,20\n20,5 30,5 -> 4,4 4,12"
 
@@ -57,6 +58,34 @@ test "with no error allowed, a frame is what a plain morph of each pixel gives" 
       expect (F64(channel) - (from[c] * (1.0 - time) + to[c] * time)).abs() <= 2.0
     }
   }
+}
+
+fn expect_as_model(first: Picture, second: Picture, all: [Guide], time: F64, max_error: F32) {
+  expected = model.draw(first, second, Field(all, time), time, max_error)
+  Frame { picture, folds } = Morph(first, second, all.list(), 2, max_error).draw(time)
+  expect picture == expected.picture
+  expect folds.indexes.size == expected.folded.size
+  expect folds.most_visible_spot(picture) == expected.most_visible_spot()
+  expect folds.highlight(picture) == expected.highlighted()
+}
+
+test "a frame and its folds are exactly the model's" (
+  scene: Scene,
+  styles: [Style; 2],
+  numbers: [u8; 4],
+) {
+  (width, height) = (1 + Int(numbers[0]) % 80, 1 + Int(numbers[1]) % 70)
+  first = plain.drawing(width, height, styles[0], numbers[2])
+  second = plain.drawing(width, height, styles[1], numbers[2] +% 1)
+  max_error = [F32(0.25), 0.0, 2.0, 50.0][Int(numbers[3]) % 4]
+  expect_as_model(first, second, scene.guides(), scene.time(), max_error)
+}
+
+test "so are wider frames, where the guides cross or are extreme" {
+  extreme = "-32768,-32768 32768,32768 -> 0,0 1,0\n9,9 9,10 -> 32768,-32768 -32768,32768"
+  style = each(Style.all)
+  (first, second) = (plain.drawing(161, 70, style, 3), plain.drawing(161, 70, style, 5))
+  expect_as_model(first, second, guides.parse(each(crossing, extreme)), 0.4, 0.25)
 }
 
 test "guides are listed by their distance from a point, where they are in that frame" {

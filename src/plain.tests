@@ -85,6 +85,30 @@ pub fn noise(width: Extent, height: Extent, seed: u8) -> Picture {
   Picture { width, height, pixels }
 }
 
+// What the pixels of a generated picture are like.
+pub type Style = flat | clear | grainy | noisy
+
+// A few rectangles on a ground.
+pub fn drawing(width: Extent, height: Extent, style: Style, seed: u8) -> Picture {
+  if style is :noisy { return noise(width, height, seed) }
+  var rng = random.new(seed)
+  ground: u32 = if style is :clear { 0x0012_3456 } else { 0xffc8_e6f4 }
+  var pixels = List.filled(width * height, ground)
+  for _ in 0..rng.below(4) {
+    alpha = if style is :clear { [1, 128, 255][rng.below(3)] } else { 255 }
+    color = u32((alpha << 24) | [0, 0xff_ffff, rng.below(1 << 24)][rng.below(3)])
+    (left, top) = (rng.below(width), rng.below(height))
+    right = left + 1 + rng.below(width - left)
+    for y in top..=top + rng.below(height - top) { pixels.chunk(y, width)[left..right].fill(color) }
+  }
+
+  if style is :grainy {
+    for edit pixel in pixels { pixel ^= u32(rng.below(1 << 24)) & 0x0007_0707 }
+  }
+
+  Picture { width, height, pixels }
+}
+
 // How far the offset from the point lands from the source.
 pub fn miss(point: Point, offset: Offset, source: Point) -> F64 {
   (point.x + F64(offset.x) - source.x).hypot(point.y + F64(offset.y) - source.y)
