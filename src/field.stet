@@ -7,7 +7,7 @@ import ./geometry { Point, Segment }
 import ./guides { Guide }
 import ./motion
 
-// How many points are computed side by side. Splitting a cell calls for just this many new ones.
+// How many points are computed side by side.
 pub const lanes = 16
 
 // A guide that joins two moving ends can shrink until it has no direction. It's left out then.
@@ -58,60 +58,81 @@ fn proposal(now: Segment, drawn: Segment) -> Proposal {
   }
 }
 
+// A number for each of the points that are computed side by side.
+type Row = [F32; lanes]
+
+// Where the points are, as seen from one guide.
+data Places { along: Row, aside: Row, distance: Row }
+
+// Their Places fit in a quarter of the fastest cache.
+const pulls_at_once = 64
+
+// Adds the offsets at each of the points to `offsets`. A point gets the same answer in every lane.
+//
+// One loop would have to wait for a square root and then for a division. Two loops wait for only
+// one each, and so the processor can overlap more guides.
+pub simd fn Field.add_offsets(self, xs: [F32], ys: [F32], edit offsets: List<Offsets>) {
+  require xs.size == ys.size, xs.size % lanes == 0
+
+  zeros = [F32(0); lanes]
+  var places = [Places { along: zeros, aside: zeros, distance: zeros }; pulls_at_once]
+  for at in 0..xs.size by lanes {
+    var row_xs = copy zeros, row_ys = copy zeros, total = copy zeros, sums = [zeros; 4]
+    for k in 0..lanes { (row_xs[k], row_ys[k]) = (xs[at + k], ys[at + k]) }
+    for first in 0..@pulls.size by pulls_at_once {
+      pulls = @pulls[first..min(first + pulls_at_once, @pulls.size)]
+      for i, pull in pulls { pull.locate(row_xs, row_ys, edit places[i]) }
+      for i, pull in pulls { pull.propose(places[i], edit total, edit sums) }
+    }
+
+    for part in 0..4 {
+      for k in 0..lanes { sums[part][k] /= total[k] }
+    }
+
+    var row = [Offsets.zero(); lanes]
+    for k in 0..lanes {
+      row[k] = Offsets {
+        first: Offset { x: sums[0][k], y: sums[1][k] },
+        second: Offset { x: sums[2][k], y: sums[3][k] },
+      }
+    }
+
+    offsets.extend(row)
+  }
+}
+
+inline fn Pull.locate(self, xs: Row, ys: Row, edit places: Places) {
+  Pull { start, direction, length, .. } = self
+  for k in 0..lanes {
+    (x, y) = (xs[k] - start.x, ys[k] - start.y)
+    along = x * direction.x + y * direction.y
+    aside = y * direction.x - x * direction.y
+    past_start = if along > 0.0 { along } else { 0.0 }
+    beyond = along - (if past_start < length { past_start } else { length })
+    (places.along[k], places.aside[k]) = (along, aside)
+    places.distance[k] = (beyond * beyond + aside * aside).sqrt()
+  }
+}
+
+inline fn Pull.propose(self, places: Places, edit total: Row, edit sums: [Row; 4]) {
+  for k in 0..lanes {
+    reach = 1.0 + places.distance[k]
+    weight = @length / ((reach * reach) * (reach * reach))
+    first = @first.at(places.along[k], places.aside[k])
+    second = @second.at(places.along[k], places.aside[k])
+    total[k] += weight
+    sums[0][k] += weight * first.x
+    sums[1][k] += weight * first.y
+    sums[2][k] += weight * second.x
+    sums[3][k] += weight * second.y
+  }
+}
+
 inline fn Proposal.at(self, along: F32, aside: F32) -> Offset {
   Offset {
     x: @at_start.x + along * @along.x + aside * @aside.x,
     y: @at_start.y + along * @along.y + aside * @aside.y,
   }
-}
-
-// Returns the offsets at each of the points. A point gets the same answer in every lane.
-pub simd fn Field.at(self, xs: [F32; lanes], ys: [F32; lanes]) -> [Offsets; lanes] {
-  var total = [F32(0); lanes]
-  var first_x = [F32(0); lanes], first_y = [F32(0); lanes]
-  var second_x = [F32(0); lanes], second_y = [F32(0); lanes]
-  for pull in @pulls {
-    for k in 0..lanes {
-      x = xs[k] - pull.start.x
-      y = ys[k] - pull.start.y
-      along = x * pull.direction.x + y * pull.direction.y
-      aside = y * pull.direction.x - x * pull.direction.y
-      beyond = if along < 0.0 {
-        along
-      } else if along > pull.length {
-        along - pull.length
-      } else {
-        0.0
-      }
-
-      reach = 1.0 + (beyond * beyond + aside * aside).sqrt()
-      weight = pull.length / ((reach * reach) * (reach * reach))
-      first = pull.first.at(along, aside)
-      second = pull.second.at(along, aside)
-      total[k] += weight
-      first_x[k] += weight * first.x
-      first_y[k] += weight * first.y
-      second_x[k] += weight * second.x
-      second_y[k] += weight * second.y
-    }
-  }
-
-  for k in 0..lanes {
-    first_x[k] /= total[k]
-    first_y[k] /= total[k]
-    second_x[k] /= total[k]
-    second_y[k] /= total[k]
-  }
-
-  var offsets = [Offsets.zero(); lanes]
-  for k in 0..lanes {
-    offsets[k] = Offsets {
-      first: Offset { x: first_x[k], y: first_y[k] },
-      second: Offset { x: second_x[k], y: second_y[k] },
-    }
-  }
-
-  offsets
 }
 
 pub fn Offsets.zero() -> Offsets {

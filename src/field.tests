@@ -1,7 +1,7 @@
 import ./plain { Coordinate, Scene }
 
 fn offsets_at(text: Str, time: F64, x: F32, y: F32) -> Offsets {
-  Field(guides.parse(text), time).at([x; lanes], [y; lanes])[0]
+  plain.offsets_at(Field(guides.parse(text), time), x, y)
 }
 
 fn is_near(offset: Offset, x: F32, y: F32) -> Bool { (offset.x - x).hypot(offset.y - y) < 1e-3 }
@@ -38,11 +38,49 @@ test "every lane agrees with the paper's formulas" (
   all = scene.guides()
   var lane_xs = [F32(0); lanes], lane_ys = [F32(0); lanes]
   for k in 0..lanes { (lane_xs[k], lane_ys[k]) = (F32(xs[k]), F32(ys[k])) }
-  offsets = Field(all, scene.time()).at(lane_xs, lane_ys)
+  var offsets = List<Offsets>()
+  Field(all, scene.time()).add_offsets(lane_xs, lane_ys, edit offsets)
   for k in 0..lanes {
     point = Point { x: F64(xs[k]), y: F64(ys[k]) }
     (first, second) = plain.sources(all, scene.time(), point)
     expect plain.miss(point, offsets[k].first, first) < plain.rounding
     expect plain.miss(point, offsets[k].second, second) < plain.rounding
+  }
+}
+
+// The same sums, a point and a guide at a time.
+fn Field.plain_at(self, point_x: F32, point_y: F32) -> List<F32> {
+  var total = F32(0), sums = [F32(0); 4]
+  for pull in @pulls {
+    (x, y) = (point_x - pull.start.x, point_y - pull.start.y)
+    along = x * pull.direction.x + y * pull.direction.y
+    aside = y * pull.direction.x - x * pull.direction.y
+    beyond = if along < 0.0 {
+      along
+    } else if along > pull.length {
+      along - pull.length
+    } else {
+      0.0
+    }
+
+    reach = 1.0 + (beyond * beyond + aside * aside).sqrt()
+    weight = pull.length / ((reach * reach) * (reach * reach))
+    (first, second) = (pull.first.at(along, aside), pull.second.at(along, aside))
+    total += weight
+    for i, proposed in [first.x, first.y, second.x, second.y] { sums[i] += weight * proposed }
+  }
+
+  sums.map(sum => sum / total)
+}
+
+test "any number of guides gives exactly the plain sums" {
+  lines = List.filled_by(each(1, 63, 64, 65, 129), i => "{i},{i % 7} {2 * i},9 -> 3,{i} {i % 5},-4")
+  field = Field(guides.parse(lines.join("\n")), 0.3)
+  xs = List.filled_by(2 * lanes, i => F32(5 * i))
+  var offsets = List<Offsets>()
+  field.add_offsets(xs, xs.reversed(), edit offsets)
+  for i, at in offsets {
+    expect field.plain_at(xs[i], xs[xs.size - 1 - i])
+      == [at.first.x, at.first.y, at.second.x, at.second.y]
   }
 }

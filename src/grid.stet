@@ -4,156 +4,251 @@
 // middles of its edges. If interpolating the corners misses a test point by more than the allowed
 // error, the cell is split in four. A cell is also split if a neighbor would otherwise be under
 // half its size, so an edge never meets more than two others.
+//
+// Computing the field takes most of the time, so no point is computed twice.
 import ./field { Field, Offsets, lanes }
-import ./square { Square, tile_size }
+import ./square { Quarter, Square, tile_size }
 
-// Both lists of points have an item for each pixel of the tiles, and for their last row and column
-// of corners.
-pub type Grid {
-  width: Size,  // a whole number of tiles, like the height
-  height: Size,
-  is_split_center: List<Bool>,  // No two squares have the same center.
-  slots: List<u32>,             // where in `exact` a point's offsets are, if they've been computed
-  exact: List<Offsets>,
+// A node's position in the grid's list. The first node is a blank, which stands for none.
+type NodeId = u32
+
+const no_node: NodeId = 0
+
+// A square that has been split, whose quarters are cells. Each root has four tiles as its quarters.
+// A square of two pixels needs no node, since single pixels have no test points.
+data Node {
+  x: u16 = 0,
+  y: u16 = 0,
+  size: u16 = 0,
+
+  // Bit q is set if quarter q is split.
+  split: u8 = 0,
+
+  // Where in `exact` the quarters' corners and test points are: five by five, in reading order.
+  points: [u32; 25] = [0; 25],
+  parent: NodeId = no_node,
+  children: [NodeId; 4] = [no_node; 4],
+
+  // The nodes of the same size that are above, left, right and below.
+  neighbors: [NodeId; 4] = [no_node; 4],
 }
 
-// The points that splitting a cell adds, in quarters of its side. They're the five by five points
-// of its quarters, less the three by three of its own.
-const new_columns = [1, 3, 0, 1, 2, 3, 4, 1, 3, 0, 1, 2, 3, 4, 1, 3]
-const new_rows = [0, 0, 1, 1, 1, 1, 1, 2, 2, 3, 3, 3, 3, 3, 4, 4]
+const root_size = 2 * tile_size
+
+// The roots are the first nodes after the blank, in reading order.
+pub type Grid {
+  pub readonly columns: Size,  // of tiles, like the rows
+  pub readonly rows: Size,
+  nodes: List<Node> = [],
+  exact: List<Offsets> = [],
+
+  // The points that are to be computed next, and so to be added to `exact`.
+  waiting_xs: List<F32> = [],
+  waiting_ys: List<F32> = [],
+}
+
+// One of a node's quarters, whether or not it's split itself.
+pub type Cell { node: NodeId, quarter: Quarter }
 
 // Makes the grid for a frame. `max_error` is in pixels.
 pub fn Grid.new(field: Field, width: Size, height: Size, max_error: F32) -> Grid {
-  var grid = Grid.of_tiles(field, width.round_up(tile_size), height.round_up(tile_size))
-  var untested = grid.tiles()
-  while untested.pop() is some(cell) {
-    if grid.strays(cell, max_error) { grid.split(cell, field, edit untested) }
+  var grid = Grid { columns: width.ceil_div(tile_size), rows: height.ceil_div(tile_size) }
+  grid.add_roots()
+  var tested = 1
+  while tested < grid.nodes.size {
+    grid.compute_waiting(field)
+    untested = grid.nodes.size
+    for id in tested..untested { grid.split_strays(u32(id), max_error) }
+    tested = untested
   }
 
   grid
 }
 
-// Returns a grid in which each tile is one cell.
-fn Grid.of_tiles(field: Field, width: Size, height: Size) -> Grid {
-  points = (width + 1) * (height + 1)
-  var grid = Grid {
-    width,
-    height,
-    is_split_center: List.filled(points, false),
-    slots: List.filled(points, u32(0)),
-    exact: [],
+fn Grid.add_roots(edit self) {
+  (across, down) = (@columns.ceil_div(2), @rows.ceil_div(2))
+  for y in 0..=4 * down {
+    for x in 0..=4 * across { _ = @add_point(x * root_size / 4, y * root_size / 4) }
   }
 
-  step = tile_size / 2
-  for y in 0..=height by step {
-    for x in 0..=width by step * lanes {
-      // Lanes that are past the end of the row repeat its last point.
-      grid.compute(field, k => (min(x + k * step, width), y))
+  @nodes.push(Node {})
+  for y in 0..down {
+    for x in 0..across {
+      var node = Node { x: u16(x * root_size), y: u16(y * root_size), size: root_size }
+      for i in 0..25 {
+        node.points[i] = u32((4 * y + i / 5) * (4 * across + 1) + 4 * x + i % 5)
+      }
+
+      node.neighbors = [@root(x, y - 1), @root(x - 1, y), @root(x + 1, y), @root(x, y + 1)]
+      @nodes.push(node)
+    }
+  }
+}
+
+fn Grid.root(self, x: Int, y: Int) -> NodeId {
+  across = @columns.ceil_div(2)
+  if 0 <= x < across and 0 <= 2 * y < @rows { u32(1 + y * across + x) } else { no_node }
+}
+
+// Returns where in `exact` the point will be.
+inline fn Grid.add_point(edit self, x: Int, y: Int) -> u32 {
+  @waiting_xs.push(F32(x))
+  @waiting_ys.push(F32(y))
+  u32(@exact.size + @waiting_xs.size - 1)
+}
+
+fn Grid.compute_waiting(edit self, field: Field) {
+  while @waiting_xs.size % lanes != 0 { _ = @add_point(0, 0) }
+  field.add_offsets(@waiting_xs, @waiting_ys, edit @exact)
+  @waiting_xs.clear()
+  @waiting_ys.clear()
+}
+
+// Where a quarter's top left corner is among its node's points.
+fn corner_of(quarter: Quarter) -> Int { (quarter & 1) * 2 + (quarter >> 1) * 10 }
+
+// Splits each of the node's quarters that has a test point that strays.
+fn Grid.split_strays(edit self, id: NodeId, max_error: F32) {
+  for quarter in 0..4 {
+    cell = Cell { node: id, quarter }
+    if @strays(cell, max_error) { @split(cell) }
+  }
+}
+
+inline fn Grid.strays(self, cell: Cell, max_error: F32) -> Bool {
+  straight = straight_middles(@corners(cell))
+  exact = @exact_middles(cell)
+  var is_close = straight[0].halfway_to(straight[3]).is_within(max_error, @exact_center(cell))
+  for side in 0..4 {
+    is_close = is_close & straight[side].is_within(max_error, exact[side])
+  }
+
+  not is_close
+}
+
+// Splits the cell, and first any larger neighbors. It leaves alone a tile that's outside the frame,
+// as those of the last roots may be.
+fn Grid.split(edit self, cell: Cell) {
+  Node { x: left, y: top, size: double, .. } = @nodes[cell.node]
+  size = Int(double) / 2
+  (x, y) = (left + (cell.quarter & 1) * size, top + (cell.quarter >> 1) * size)
+  if @is_split(cell) or x >= @columns * tile_size or y >= @rows * tile_size { return }
+
+  if size < tile_size {
+    parent = @cell_of(cell.node)
+    for side in [if cell.quarter < 2 { 0 } else { 3 }, 1 + (cell.quarter & 1)] {
+      if @nodes[cell.node].neighbors[side] != no_node { continue }
+      beside = @neighbor(parent, side)
+      if beside.node != no_node { @split(beside) }
     }
   }
 
-  grid
+  @nodes[cell.node].split |= u8(1) << cell.quarter
+  if size > 2 { @add_node(cell, x, y, size) }
+}
+
+fn Grid.cell_of(self, id: NodeId) -> Cell {
+  Node { x, y, size, parent, .. } = @nodes[id]
+  Cell { node: parent, quarter: Int(x & size != 0) + 2 * Int(y & size != 0) }
+}
+
+// Returns the cell of the same size that's on a side. If there's none, its node is the blank.
+inline fn Grid.neighbor(self, cell: Cell, side: Quarter) -> Cell {
+  flip = if side == 0 or side == 3 { 2 } else { 1 }
+  is_sibling = (cell.quarter & flip != 0) == (side < 2)
+  node = if is_sibling { cell.node } else { @nodes[cell.node].neighbors[side] }
+  Cell { node, quarter: cell.quarter ^ flip }
+}
+
+// The points that a node has and its parent doesn't: those inside, and two on each side.
+const inner_points = [6, 7, 8, 11, 13, 16, 17, 18]
+const side_points = [[1, 3], [5, 15], [9, 19], [21, 23]]
+
+fn Grid.add_node(edit self, cell: Cell, x: Int, y: Int, size: Int) {
+  id = u32(@nodes.size)
+  var node = Node { x: u16(x), y: u16(y), size: u16(size), parent: cell.node }
+  for i in 0..9 {
+    place = i / 3 * 5 + i % 3
+    node.points[2 * place] = @nodes[cell.node].points[corner_of(cell.quarter) + place]
+  }
+
+  step = size / 4
+  for i in inner_points {
+    node.points[i] = @add_point(x + i % 5 * step, y + i / 5 * step)
+  }
+
+  for side in 0..4 {
+    beside = @neighbor(cell, side)
+    other = @nodes[beside.node].children[beside.quarter]
+    node.neighbors[side] = other
+    if other == no_node {
+      for i in side_points[side] {
+        node.points[i] = @add_point(x + i % 5 * step, y + i / 5 * step)
+      }
+    } else {
+      @nodes[other].neighbors[3 - side] = id
+      for k in 0..2 {
+        node.points[side_points[side][k]] = @nodes[other].points[side_points[3 - side][k]]
+      }
+    }
+  }
+
+  @nodes[cell.node].children[cell.quarter] = id
+  @nodes.push(node)
+}
+
+// The cell that's a whole tile.
+pub fn Grid.cell_at(self, tile: Square) -> Cell {
+  (column, row) = (tile.x / tile_size, tile.y / tile_size)
+  Cell { node: @root(column / 2, row / 2), quarter: (column & 1) + 2 * (row & 1) }
 }
 
 // Returns the tiles in reading order.
 pub fn Grid.tiles(self) -> List<Square> {
-  var tiles = List<Square>()
-  for y in 0..@height by tile_size {
-    for x in 0..@width by tile_size { tiles.push(Square { x, y, size: tile_size }) }
-  }
-
-  tiles
+  List.filled_by(@columns * @rows, i => {
+    Square { x: i % @columns * tile_size, y: i / @columns * tile_size, size: tile_size }
+  })
 }
 
-fn Grid.index(self, x: Int, y: Int) -> Int { y * (@width + 1) + x }
-
-fn Grid.center_index(self, square: Square) -> Int {
-  @index(square.x + square.size / 2, square.y + square.size / 2)
+pub inline fn Grid.is_split(self, cell: Cell) -> Bool {
+  (@nodes[cell.node].split >> cell.quarter) & 1 != 0
 }
 
-fn Grid.has(self, square: Square) -> Bool { 0 <= square.x < @width and 0 <= square.y < @height }
-
-pub fn Grid.is_split(self, square: Square) -> Bool {
-  square.size > 1 and @has(square) and @is_split_center[@center_index(square)]
+// A quarter of a split cell that's larger than two pixels.
+pub inline fn Grid.quarter_of(self, cell: Cell, quarter: Quarter) -> Cell {
+  Cell { node: @nodes[cell.node].children[cell.quarter], quarter }
 }
 
-// The field's value at a corner or a test point of a cell.
-fn Grid.exact_at(self, x: Int, y: Int) -> Offsets { @exact[Int(@slots[@index(x, y)])] }
+// Whether the cells of the same size that are above, left, right and below are split.
+pub inline fn Grid.split_sides(self, cell: Cell) -> [Bool; 4] {
+  var sides = [false; 4]
+  for side in 0..4 { sides[side] = @is_split(@neighbor(cell, side)) }
+  sides
+}
 
-// Computes the field at the point that `place` gives for each lane.
-inline fn Grid.compute(edit self, field: Field, place: fn(Int) -> (Int, Int)) {
-  var xs = [F32(0); lanes], ys = [F32(0); lanes]
-  for k in 0..lanes {
-    (x, y) = place(k)
-    (xs[k], ys[k]) = (F32(x), F32(y))
-    @slots[@index(x, y)] = u32(@exact.size + k)
-  }
-
-  @exact.extend(field.at(xs, ys))
+// The field's value at a corner or a test point, which is counted in halves of the cell's side.
+inline fn Grid.exact_at(self, cell: Cell, x: Int, y: Int) -> Offsets {
+  @exact[@nodes[cell.node].points[corner_of(cell.quarter) + 5 * y + x]]
 }
 
 // The field's values at the corners, in the order of `Square.quarters`.
-pub fn Grid.corners(self, cell: Square) -> [Offsets; 4] {
-  (right, bottom) = (cell.x + cell.size, cell.y + cell.size)
-  [
-    @exact_at(cell.x, cell.y),
-    @exact_at(right, cell.y),
-    @exact_at(cell.x, bottom),
-    @exact_at(right, bottom),
-  ]
+pub inline fn Grid.corners(self, cell: Cell) -> [Offsets; 4] {
+  [@exact_at(cell, 0, 0), @exact_at(cell, 2, 0), @exact_at(cell, 0, 2), @exact_at(cell, 2, 2)]
 }
 
-// The field's values at the middles of the edges, in the order of `Square.neighbors`.
-pub fn Grid.exact_middles(self, cell: Square) -> [Offsets; 4] {
-  half = cell.size / 2
-  [
-    @exact_at(cell.x + half, cell.y),
-    @exact_at(cell.x, cell.y + half),
-    @exact_at(cell.x + cell.size, cell.y + half),
-    @exact_at(cell.x + half, cell.y + cell.size),
-  ]
+// The field's values at the middles of the edges, in the order of `split_sides`.
+pub inline fn Grid.exact_middles(self, cell: Cell) -> [Offsets; 4] {
+  [@exact_at(cell, 1, 0), @exact_at(cell, 0, 1), @exact_at(cell, 2, 1), @exact_at(cell, 1, 2)]
 }
 
-pub fn Grid.exact_center(self, cell: Square) -> Offsets {
-  @exact_at(cell.x + cell.size / 2, cell.y + cell.size / 2)
-}
+pub inline fn Grid.exact_center(self, cell: Cell) -> Offsets { @exact_at(cell, 1, 1) }
 
 // What interpolating the corners gives at the middles of the edges.
-pub fn straight_middles(corners: [Offsets; 4]) -> [Offsets; 4] {
+pub inline fn straight_middles(corners: [Offsets; 4]) -> [Offsets; 4] {
   [
     corners[0].halfway_to(corners[1]),
     corners[0].halfway_to(corners[2]),
     corners[1].halfway_to(corners[3]),
     corners[2].halfway_to(corners[3]),
   ]
-}
-
-// A cell of one pixel never strays, since that pixel is its corner.
-fn Grid.strays(self, cell: Square, max_error: F32) -> Bool {
-  if cell.size == 1 { return false }
-  straight = straight_middles(@corners(cell))
-  for side, exact in @exact_middles(cell) {
-    if not straight[side].is_within(max_error, exact) { return true }
-  }
-
-  not straight[0].halfway_to(straight[3]).is_within(max_error, @exact_center(cell))
-}
-
-// Splits the cell, and first any larger neighbors. It adds each new cell to `untested`.
-fn Grid.split(edit self, cell: Square, field: Field, edit untested: List<Square>) {
-  require cell.size > 1
-
-  if @is_split(cell) { return }
-  if cell.size < tile_size {
-    for neighbor in cell.neighbors() {
-      if @has(neighbor) { @split(neighbor.parent(), field, edit untested) }
-    }
-  }
-
-  @is_split_center[@center_index(cell)] = true
-  if cell.size > 2 {  // Single pixels have no test points.
-    step = cell.size / 4
-    @compute(field, k => (cell.x + new_columns[k] * step, cell.y + new_rows[k] * step))
-    untested.extend(cell.quarters())
-  }
 }

@@ -2,12 +2,7 @@ import ./geometry { Point }
 import ./guides
 import ./plain { Scene }
 
-fn cells(grid: Grid) -> List<Square> { grid.tiles().flat_map(tile => cells_in(grid, tile)) }
-
-fn cells_in(grid: Grid, square: Square) -> List<Square> {
-  if not grid.is_split(square) { return [square] }
-  square.quarters().flat_map(quarter => cells_in(grid, quarter))
-}
+fn cells(grid: Grid) -> List<Square> { plain.cells(grid).map(((square, _)) => square) }
 
 const passing_hands = "10,10 10,30 -> 14,30 14,50\n20,30 20,50 -> 22,10 22,30"
 
@@ -70,6 +65,17 @@ test "no cell is more than twice the size of one beside it" (scene: Scene) {
       for (a, b) in [(sizes[i][j - 1], sizes[i][j]), (sizes[j - 1][i], sizes[j][i])] {
         expect max(a, b) <= 2 * min(a, b)
       }
+    }
+  }
+}
+
+test "no point is computed twice" {
+  grid = grid_of(passing_hands, 128, 64, 0.1)
+  var seen = Map<(Int, Int), u32>()
+  for node in grid.nodes[1..] {
+    for i, point in node.points {
+      place = (node.x + i % 5 * node.size / 4, node.y + i / 5 * node.size / 4)
+      expect seen.get_or_insert(place, point) == point
     }
   }
 }

@@ -1,9 +1,10 @@
 // A slow, plain way to draw a frame, which the program has to match bit for bit. It's the method
 // that the program used before it was tuned, a point and a pixel at a time.
-import ./field { Field, Offset, Offsets, lanes }
+import ./field { Field, Offset, Offsets }
 import ./geometry { Point }
 import ./patches { Patch }
 import ./picture { Picture, mix, premultiply, rgba, unpremultiply }
+import ./plain
 import ./square { Square, tile_size }
 
 // The width and height are whole numbers of tiles.
@@ -39,7 +40,7 @@ fn Grid.tiles(self) -> List<Square> {
 fn Grid.exact(edit self, field: Field, cell: Square, places: [(Int, Int)]) -> List<Offsets> {
   places.map(((i, j)) => {
     (x, y) = (cell.x + i * cell.size / 2, cell.y + j * cell.size / 2)
-    @known.get_or_insert_by((x, y), () => field.at([F32(x); lanes], [F32(y); lanes])[0])
+    @known.get_or_insert_by((x, y), () => plain.offsets_at(field, F32(x), F32(y)))
   })
 }
 

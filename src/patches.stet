@@ -5,7 +5,7 @@
 // exact if the cell across it is split, and otherwise stays on the straight line. Both sides of
 // each edge then agree, and no test point gets any further from the field.
 import ./field { Offsets }
-import ./grid { Grid, straight_middles }
+import ./grid { Cell, Grid, straight_middles }
 import ./square { Square }
 
 // Inside a patch, the offsets are interpolated between its corners, which are in reading order.
@@ -14,10 +14,10 @@ pub data Patch { square: Square, corners: [Offsets; 4] }
 // Returns the patches that one of the grid's tiles is drawn with.
 pub fn of_tile(grid: Grid, tile: Square) -> List<Patch> {
   // Each pixel of the tile is in exactly one patch, and no other pixel is in any.
-  claim every x: Int, y: Int { times_covered(result, x, y) == Int(tile.has(x, y)) }
+  tested claim every x: Int, y: Int { times_covered(result, x, y) == Int(tile.has(x, y)) }
 
   var patches = List<Patch>()
-  add_square(grid, tile, edit patches)
+  add_square(grid, grid.cell_at(tile), tile, edit patches)
   patches
 }
 
@@ -25,30 +25,39 @@ spec fn times_covered(patches: [Patch], x: Int, y: Int) -> Int {
   patches.count(patch => patch.square.has(x, y))
 }
 
-fn add_square(grid: Grid, square: Square, edit patches: List<Patch>) {
-  claim every x: Int, y: Int {
+fn add_square(grid: Grid, cell: Cell, square: Square, edit patches: List<Patch>) {
+  tested claim every x: Int, y: Int {
     times_covered(patches, x, y) == times_covered(old patches, x, y) + Int(square.has(x, y))
   }
 
-  if grid.is_split(square) {
-    for quarter in square.quarters() { add_square(grid, quarter, edit patches) }
-  } else if square.size > 1 and square.neighbors().any(neighbor => grid.is_split(neighbor)) {
-    corners = stitched_corners(grid, square)
+  is_split = grid.is_split(cell)
+  if is_split and square.size > 2 {
+    for i, quarter in square.quarters() {
+      add_square(grid, grid.quarter_of(cell, i), quarter, edit patches)
+    }
+
+    return
+  }
+
+  // The pixels of a split cell of two have its test points as their corners.
+  exact_sides = if is_split { [true; 4] } else { grid.split_sides(cell) }
+  if exact_sides.has(true) {
+    corners = stitched_corners(grid, cell, exact_sides)
     for i, quarter in square.quarters() {
       patches.push(Patch { square: quarter, corners: corners[i] })
     }
   } else {
-    patches.push(Patch { square, corners: grid.corners(square) })
+    patches.push(Patch { square, corners: grid.corners(cell) })
   }
 }
 
 // Returns the corners for each quarter of a cell that has smaller neighbors.
-fn stitched_corners(grid: Grid, cell: Square) -> [[Offsets; 4]; 4] {
+fn stitched_corners(grid: Grid, cell: Cell, exact_sides: [Bool; 4]) -> [[Offsets; 4]; 4] {
   corners = grid.corners(cell)
   exact = grid.exact_middles(cell)
   var middles = straight_middles(corners)
-  for side, neighbor in cell.neighbors() {
-    if grid.is_split(neighbor) { middles[side] = exact[side] }
+  for side in 0..4 {
+    if exact_sides[side] { middles[side] = exact[side] }
   }
 
   [top, left, right, bottom] = middles

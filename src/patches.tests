@@ -1,6 +1,7 @@
 import ./field { Field }
 import ./geometry { Point }
 import ./guides
+import ./model
 import ./plain { Scene }
 
 fn all_patches(grid: Grid) -> List<Patch> { grid.tiles().flat_map(tile => of_tile(grid, tile)) }
@@ -34,15 +35,8 @@ test "patches of every size agree, where the cells alone would tear" {
   expect Set.of(patches.map(patch => Int(patch.square.size))) == Set.of([1, 2, 4, 8, 16, 32])
   expect widest_tear(patches) < 1e-4
 
-  cells = patches.map(patch => {
-    square = patch.square
-    cell = if square.size == 32 or grid.is_split(square.parent()) {
-      square
-    } else {
-      square.parent()
-    }
-
-    Patch { square: cell, corners: grid.corners(cell) }
+  cells = plain.cells(grid).filter_map(((square, cell)) => {
+    cell.map(whole => Patch { square, corners: grid.corners(whole) })
   })
 
   expect widest_tear(cells) > 0.1
@@ -58,4 +52,12 @@ test "every corner of a patch is within the allowed error" (scene: Scene) {
         <= 1.0 + plain.rounding
     }
   }
+}
+
+test "the patches are exactly the model's" (scene: Scene, numbers: [u8; 3]) {
+  (width, height) = (1 + Int(numbers[0]) % 160, 1 + Int(numbers[1]) % 100)
+  max_error = F32(numbers[2] % 16) / 8.0
+  field = Field(scene.guides(), scene.time())
+  expect all_patches(Grid(field, width, height, max_error))
+    == model.patches_of(field, width, height, max_error)
 }

@@ -1,11 +1,13 @@
 // Slow and obvious versions of the fast code, and generated inputs, for the other modules' tests.
 import random
-import ./field { Offset }
+import ./field { Field, Offset, Offsets, lanes }
 import ./geometry { Point, Segment }
+import ./grid { Cell, Grid }
 import ./guides { Guide }
 import ./motion
 import ./patches { Patch }
 import ./picture { Extent, Picture }
+import ./square { Square }
 
 // How far, in pixels, F32's rounding may take the fast code from the plain code in a Scene.
 pub const rounding = 0.01
@@ -44,6 +46,32 @@ fn source(pose: [Segment], drawn: [Segment], point: Point) -> Point {
   }
 
   Point { x: x / total, y: y / total }
+}
+
+// The program's own offsets at one point.
+pub fn offsets_at(field: Field, x: F32, y: F32) -> Offsets {
+  var offsets = List<Offsets>()
+  field.add_offsets([x; lanes], [y; lanes], edit offsets)
+  offsets[0]
+}
+
+// Returns the squares that aren't split. Each has its Cell, unless it's a single pixel.
+pub fn cells(grid: Grid) -> List<(Square, Cell?)> {
+  grid.tiles().flat_map(tile => cells_in(grid, grid.cell_at(tile), tile))
+}
+
+fn cells_in(grid: Grid, cell: Cell, square: Square) -> List<(Square, Cell?)> {
+  if not grid.is_split(cell) { return [(square, cell)] }
+  var found = List<(Square, Cell?)>()
+  for i, quarter in square.quarters() {
+    if quarter.size == 1 {
+      found.push((quarter, none))
+    } else {
+      found.append(cells_in(grid, grid.quarter_of(cell, i), quarter))
+    }
+  }
+
+  found
 }
 
 // Returns the sources of a point that's in a patch or on its edge, by bilinear interpolation.

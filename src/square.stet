@@ -6,6 +6,9 @@ pub const tile_area = tile_size * tile_size
 
 pub type Side = Int where it is 1 | 2 | 4 | 8 | 16 | 32
 
+// A quarter of a square, in reading order.
+pub type Quarter = Int where 0 <= it < 4
+
 // It holds the pixels from (x, y) up to (x + size, y + size), without that last row and column. Its
 // corners are pixel centers, which it shares with its neighbors.
 pub data Square { x: Int, y: Int, size: Side }
