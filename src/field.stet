@@ -15,7 +15,9 @@ const min_length = 1e-3
 
 // The step from a point of the frame to its source in one picture, in pixels.
 pub data Offset { x: F32, y: F32 }
-pub data Offsets { first: Offset, second: Offset }
+
+// The steps to a point's sources: x and y in the first picture, and then in the second.
+pub type Offsets = [F32; 4]
 
 // A guide's proposal is linear in a point's distances along the guide and to its side.
 data Proposal { at_start: Offset, along: Offset, aside: Offset }
@@ -89,14 +91,8 @@ pub simd fn Field.add_offsets(self, xs: [F32], ys: [F32], edit offsets: List<Off
       for k in 0..lanes { sums[part][k] /= total[k] }
     }
 
-    var row = [Offsets.zero(); lanes]
-    for k in 0..lanes {
-      row[k] = Offsets {
-        first: Offset { x: sums[0][k], y: sums[1][k] },
-        second: Offset { x: sums[2][k], y: sums[3][k] },
-      }
-    }
-
+    var row = [[F32(0); 4]; lanes]
+    for k in 0..4 * lanes { row[k / 4][k % 4] = sums[k % 4][k / 4] }
     offsets.extend(row)
   }
 }
@@ -135,48 +131,19 @@ inline fn Proposal.at(self, along: F32, aside: F32) -> Offset {
   }
 }
 
-pub fn Offsets.zero() -> Offsets {
-  Offsets { first: Offset { x: 0.0, y: 0.0 }, second: Offset { x: 0.0, y: 0.0 } }
-}
-
-pub fn Offsets.halfway_to(self, other: Offsets) -> Offsets {
-  Offsets { first: @first.halfway_to(other.first), second: @second.halfway_to(other.second) }
-}
-
-fn Offset.halfway_to(self, other: Offset) -> Offset {
-  Offset { x: (@x + other.x) * 0.5, y: (@y + other.y) * 0.5 }
+pub inline fn halfway(a: Offsets, b: Offsets) -> Offsets {
+  var middle = [F32(0); 4]
+  for k in 0..4 { middle[k] = (a[k] + b[k]) * 0.5 }
+  middle
 }
 
 // Whether the sources are no further apart than `distance`, in both pictures.
-pub fn Offsets.is_within(self, distance: F32, other: Offsets) -> Bool {
-  @first.is_within(distance, other.first) and @second.is_within(distance, other.second)
-}
-
-fn Offset.is_within(self, distance: F32, other: Offset) -> Bool {
-  (x, y) = (@x - other.x, @y - other.y)
-  x * x + y * y <= distance * distance
-}
-
-pub fn Offsets.plus(self, other: Offsets) -> Offsets {
-  Offsets { first: @first.plus(other.first), second: @second.plus(other.second) }
-}
-
-fn Offset.plus(self, other: Offset) -> Offset { Offset { x: @x + other.x, y: @y + other.y } }
-
-// The step that covers `fraction` of the way to `other`.
-pub fn Offsets.step_to(self, other: Offsets, fraction: F32) -> Offsets {
-  Offsets {
-    first: @first.step_to(other.first, fraction),
-    second: @second.step_to(other.second, fraction),
+pub inline fn are_within(distance: F32, a: Offsets, b: Offsets) -> Bool {
+  var squares = [F32(0); 4], near = 0
+  for k in 0..4 { squares[k] = (a[k] - b[k]) * (a[k] - b[k]) }
+  for k in 0..4 {
+    near |= if squares[k] + squares[k ^ 1] <= distance * distance { 1 << k } else { 0 }
   }
-}
 
-fn Offset.step_to(self, other: Offset, fraction: F32) -> Offset {
-  Offset { x: (other.x - @x) * fraction, y: (other.y - @y) * fraction }
+  near == 15
 }
-
-pub fn Offsets.times(self, n: F32) -> Offsets {
-  Offsets { first: @first.times(n), second: @second.times(n) }
-}
-
-fn Offset.times(self, n: F32) -> Offset { Offset { x: @x * n, y: @y * n } }

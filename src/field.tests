@@ -4,17 +4,17 @@ fn offsets_at(text: Str, time: F64, x: F32, y: F32) -> Offsets {
   plain.offsets_at(Field(guides.parse(text), time), x, y)
 }
 
-fn is_near(offset: Offset, x: F32, y: F32) -> Bool { (offset.x - x).hypot(offset.y - y) < 1e-3 }
+fn is_near(offset: [F32], x: F32, y: F32) -> Bool { (offset[0] - x).hypot(offset[1] - y) < 1e-3 }
 
 test "one sliding guide carries the whole picture" {
   offsets = offsets_at("0,0 10,0 -> 8,4 18,4", 0.25, 500.0, -70.0)
-  expect is_near(offsets.first, -2.0, -1.0) and is_near(offsets.second, 6.0, 3.0)
+  expect is_near(offsets[..2], -2.0, -1.0) and is_near(offsets[2..], 6.0, 3.0)
 }
 
 test "a guide that turns and doubles stretches what's along it, and not what's beside it" {
   // The point is at the guide's tip, and 3 to its side.
   offsets = offsets_at("0,0 10,0 -> 0,0 0,20", 0.0, 10.0, 3.0)
-  expect is_near(offsets.first, 0.0, 0.0) and is_near(offsets.second, -13.0, 17.0)
+  expect is_near(offsets[..2], 0.0, 0.0) and is_near(offsets[2..], -13.0, 17.0)
 }
 
 test "a guide that shrinks to nothing between two joints is left out" {
@@ -25,9 +25,7 @@ test "a guide that shrinks to nothing between two joints is left out" {
 test "the most extreme guides still give finite offsets" {
   extreme = "-32768,-32768 32768,32768 -> 0,0 1,0\n9,9 9,10 -> 32768,-32768 -32768,32768"
   offsets = offsets_at(extreme, each(0.0, 1e-4, 0.5, 1.0), 8192.0, 0.0)
-  expect [offsets.first, offsets.second].all(
-    offset => offset.x.is_finite() and offset.y.is_finite()
-  )
+  expect offsets.all(offset => offset.is_finite())
 }
 
 test "every lane agrees with the paper's formulas" (
@@ -42,9 +40,8 @@ test "every lane agrees with the paper's formulas" (
   Field(all, scene.time()).add_offsets(lane_xs, lane_ys, edit offsets)
   for k in 0..lanes {
     point = Point { x: F64(xs[k]), y: F64(ys[k]) }
-    (first, second) = plain.sources(all, scene.time(), point)
-    expect plain.miss(point, offsets[k].first, first) < plain.rounding
-    expect plain.miss(point, offsets[k].second, second) < plain.rounding
+    exact = plain.sources(all, scene.time(), point)
+    expect plain.distance(plain.sources_by(offsets[k], point), exact) < plain.rounding
   }
 }
 
@@ -80,7 +77,6 @@ test "any number of guides gives exactly the plain sums" {
   var offsets = List<Offsets>()
   field.add_offsets(xs, xs.reversed(), edit offsets)
   for i, at in offsets {
-    expect field.plain_at(xs[i], xs[xs.size - 1 - i])
-      == [at.first.x, at.first.y, at.second.x, at.second.y]
+    expect field.plain_at(xs[i], xs[xs.size - 1 - i]) == at.list()
   }
 }

@@ -2,7 +2,7 @@
 //
 // That's where the Jacobian determinant of the warp is negative. It's taken from the patches and
 // not from the exact field, so that what's flagged is what's drawn.
-import ./field { Offset }
+import ./field { Offset, Offsets }
 import ./geometry { Point }
 import ./patches { Patch }
 import ./picture { Extent, Picture, mix, premultiply, rgba }
@@ -20,8 +20,8 @@ pub fn Folds.new(width: Extent, height: Extent) -> Folds { Folds { width, height
 pub fn Folds.add_patch(edit self, patch: Patch) {
   Square { x, y, size } = patch.square
   [a, b, c, d] = patch.corners
-  first = Determinant([a.first, b.first, c.first, d.first], size)
-  second = Determinant([a.second, b.second, c.second, d.second], size)
+  first = Determinant([part(a, 0), part(b, 0), part(c, 0), part(d, 0)], size)
+  second = Determinant([part(a, 2), part(b, 2), part(c, 2), part(d, 2)], size)
   if first.least(0, 0, size) >= 0.0 and second.least(0, 0, size) >= 0.0 { return }
 
   for j in 0..min(size, @height - y) {
@@ -32,6 +32,8 @@ pub fn Folds.add_patch(edit self, patch: Patch) {
     }
   }
 }
+
+fn part(offsets: Offsets, at: Int) -> Offset { Offset { x: offsets[at], y: offsets[at + 1] } }
 
 // Across a bilinear patch, the determinant is linear in x and y.
 data Determinant { at_corner: F64, per_x: F64, per_y: F64 }

@@ -6,7 +6,7 @@
 // half its size, so an edge never meets more than two others.
 //
 // Computing the field takes most of the time, so no point is computed twice.
-import ./field { Field, Offsets, lanes }
+import ./field { Field, Offsets, are_within, halfway, lanes }
 import ./square { Quarter, Square, tile_size }
 
 // A node's position in the grid's list. The first node is a blank, which stands for none.
@@ -108,7 +108,7 @@ fn Grid.compute_waiting(edit self, field: Field) {
 fn corner_of(quarter: Quarter) -> Int { (quarter & 1) * 2 + (quarter >> 1) * 10 }
 
 // Splits each of the node's quarters that has a test point that strays.
-fn Grid.split_strays(edit self, id: NodeId, max_error: F32) {
+simd fn Grid.split_strays(edit self, id: NodeId, max_error: F32) {
   for quarter in 0..4 {
     cell = Cell { node: id, quarter }
     if @strays(cell, max_error) { @split(cell) }
@@ -118,9 +118,9 @@ fn Grid.split_strays(edit self, id: NodeId, max_error: F32) {
 inline fn Grid.strays(self, cell: Cell, max_error: F32) -> Bool {
   straight = straight_middles(@corners(cell))
   exact = @exact_middles(cell)
-  var is_close = straight[0].halfway_to(straight[3]).is_within(max_error, @exact_center(cell))
+  var is_close = are_within(max_error, halfway(straight[0], straight[3]), @exact_center(cell))
   for side in 0..4 {
-    is_close = is_close & straight[side].is_within(max_error, exact[side])
+    is_close = is_close & are_within(max_error, straight[side], exact[side])
   }
 
   not is_close
@@ -246,9 +246,9 @@ pub inline fn Grid.exact_center(self, cell: Cell) -> Offsets { @exact_at(cell, 1
 // What interpolating the corners gives at the middles of the edges.
 pub inline fn straight_middles(corners: [Offsets; 4]) -> [Offsets; 4] {
   [
-    corners[0].halfway_to(corners[1]),
-    corners[0].halfway_to(corners[2]),
-    corners[1].halfway_to(corners[3]),
-    corners[2].halfway_to(corners[3]),
+    halfway(corners[0], corners[1]),
+    halfway(corners[0], corners[2]),
+    halfway(corners[1], corners[3]),
+    halfway(corners[2], corners[3]),
   ]
 }

@@ -47,11 +47,10 @@ fn Grid.exact(edit self, field: Field, cell: Square, places: [(Int, Int)]) -> Li
 const corner_places = [(0, 0), (2, 0), (0, 2), (2, 2)]
 const test_places = [(1, 0), (0, 1), (2, 1), (1, 2), (1, 1)]
 
+fn part(offsets: Offsets, at: Int) -> Offset { Offset { x: offsets[at], y: offsets[at + 1] } }
+
 fn halfway(a: Offsets, b: Offsets) -> Offsets {
-  Offsets {
-    first: Offset { x: (a.first.x + b.first.x) * 0.5, y: (a.first.y + b.first.y) * 0.5 },
-    second: Offset { x: (a.second.x + b.second.x) * 0.5, y: (a.second.y + b.second.y) * 0.5 },
-  }
+  [(a[0] + b[0]) * 0.5, (a[1] + b[1]) * 0.5, (a[2] + b[2]) * 0.5, (a[3] + b[3]) * 0.5]
 }
 
 // What interpolating the corners gives at the test points.
@@ -63,7 +62,7 @@ fn straight(corners: [Offsets]) -> List<Offsets> {
 fn Grid.strays(edit self, field: Field, cell: Square, max_error: F32) -> Bool {
   exact = @exact(field, cell, test_places)
   for i, guess in straight(@exact(field, cell, corner_places)) {
-    for (a, b) in [(guess.first, exact[i].first), (guess.second, exact[i].second)] {
+    for (a, b) in [0, 2].map(at => (part(guess, at), part(exact[i], at))) {
       if (a.x - b.x) * (a.x - b.x) + (a.y - b.y) * (a.y - b.y) > max_error * max_error {
         return true
       }
@@ -118,8 +117,8 @@ pub fn draw(first: Picture, second: Picture, field: Field, time: F64, max_error:
   var frame = Frame { picture: first }
   for patch in patches_of(field, width, height, max_error) {
     Square { x: left, y: top, size } = patch.square
-    to_first = patch.corners.map(corner => corner.first)
-    to_second = patch.corners.map(corner => corner.second)
+    to_first = patch.corners.map(corner => part(corner, 0))
+    to_second = patch.corners.map(corner => part(corner, 2))
     for y in top..min(top + size, height) {
       for x in left..min(left + size, width) {
         from = color(first, to_first, patch.square, x, y)

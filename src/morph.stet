@@ -5,7 +5,8 @@ import ./geometry { Point }
 import ./grid { Grid }
 import ./guides { Guide }
 import ./motion
-import ./paint { TilePixels, paint_tile }
+import ./paint { Painter }
+import ./strip { Strip }
 import ./patches
 import ./picture { Picture, Weight, unpremultiply }
 import ./square { tile_area, tile_size }
@@ -37,10 +38,12 @@ pub fn Morph.new(
   claim result.first == old first and result.second == old second
   claim result.frame_count == frame_count
 
+  is_opaque = first.is_opaque() and second.is_opaque()
+  channels = if is_opaque { 3 } else { 4 }
   Morph {
-    first_texture: Texture(first),
-    second_texture: Texture(second),
-    is_opaque: first.is_opaque() and second.is_opaque(),
+    first_texture: Texture(first, channels),
+    second_texture: Texture(second, channels),
+    is_opaque,
     first,
     second,
     frame_count,
@@ -83,15 +86,19 @@ fn Morph.draw(self, time: F64) -> Frame {
   // The frame only ever grows at its end, so no pixel of it can be written twice.
   var pixels = List<u32>(), folds = Folds(width, height)
   pixels.reserve(width * height)
-  var strip = List.filled(width.ceil_div(tile_size), [u32(0); tile_area])
-  for tiles in grid.tiles().chunks(strip.size) {
-    for i, tile in tiles {
+  stride = grid.columns * 128 + 64
+  var strip = Strip { stride: u16(stride), bytes: List.filled(stride * 32, u8(0)) }
+  var painter = Painter()
+  for tiles in grid.tiles().chunks(grid.columns) {
+    for tile in tiles {
       tile_patches = patches.of_tile(grid, tile)
-      paint_tile(tile, tile_patches, @first_texture, @second_texture, weight, edit strip[i])
+      painter.paint(tile, tile_patches, @first_texture, @second_texture, weight, edit strip)
       for patch in tile_patches { folds.add_patch(patch) }
     }
 
-    for row in 0..min(tile_size, height - tiles[0].y) { add_row(strip, row, width, edit pixels) }
+    for row in 0..min(tile_size, height - tiles[0].y) {
+      pixels.append(strip.bytes[row * stride..][..4 * width].load_le32s(p => p))
+    }
   }
 
   if not @is_opaque {
@@ -99,11 +106,4 @@ fn Morph.draw(self, time: F64) -> Frame {
   }
 
   Frame { picture: Picture { width, height, pixels }, folds }
-}
-
-// Adds one row of pixels from tiles that are side by side. The last tile may overhang the frame.
-fn add_row(strip: [TilePixels], row: Int, width: Int, edit pixels: List<u32>) {
-  for i, tile in strip {
-    pixels.extend(tile.chunk(row, tile_size)[..min(tile_size, width - i * tile_size)])
-  }
 }

@@ -5,16 +5,20 @@ import ./plain { Scene }
 
 test "stepping reaches each pixel once, with the offsets that interpolation gives" (scene: Scene) {
   grid = Grid(Field(scene.guides(), scene.time()), 64, 32, 0.5)
-  var visits = [[0; 64]; 32]
+  unset: F32 = 1e30
+  var visits = [[0; 64]; 32], painter = Painter { xs: [unset; 2 * tile_area] }
   for tile in grid.tiles() {
     for patch in patches.of_tile(grid, tile) {
-      step_across(patch, (x, y, here) => {
+      painter.step_across([patch])
+      for i in 0..tile_area {
+        if painter.xs[2 * i] == unset { continue }
+        (x, y) = (tile.x + i % tile_size, tile.y + i / tile_size)
         visits[y][x] += 1
-        point = Point { x: F64(x), y: F64(y) }
-        (first, second) = plain.patch_sources(patch, point)
-        expect plain.miss(point, here.first, first) < plain.rounding
-        expect plain.miss(point, here.second, second) < plain.rounding
-      })
+        noted = [2 * i, 2 * i + 1].map(k => Point { x: F64(painter.xs[k]), y: F64(painter.ys[k]) })
+        exact = plain.patch_sources(patch, Point { x: F64(x), y: F64(y) })
+        expect plain.distance((noted[0], noted[1]), exact) < plain.rounding
+        painter.xs[2 * i] = unset
+      }
     }
   }
 

@@ -5,6 +5,9 @@ pub const max_extent = 8192
 
 pub type Extent = Int where 1 <= it <= max_extent
 
+// Red, green and blue, and then perhaps alpha.
+pub type Channels = Int where 3 <= it <= 4
+
 // From its lowest byte up, a pixel has red, green, blue and alpha. They're in reading order.
 pub data Picture { width: Extent, height: Extent, pixels: List<u32> }
   where pixels.size == width * height

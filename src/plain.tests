@@ -1,6 +1,6 @@
 // Slow and obvious versions of the fast code, and generated inputs, for the other modules' tests.
 import random
-import ./field { Field, Offset, Offsets, lanes }
+import ./field { Field, Offsets, lanes }
 import ./geometry { Point, Segment }
 import ./grid { Cell, Grid }
 import ./guides { Guide }
@@ -81,9 +81,8 @@ pub fn patch_sources(patch: Patch, point: Point) -> (Point, Point) {
   var first = point, second = point
   for i, weight in [(1.0 - u) * (1.0 - v), u * (1.0 - v), (1.0 - u) * v, u * v] {
     corner = patch.corners[i]
-    first = first.plus(Point { x: weight * F64(corner.first.x), y: weight * F64(corner.first.y) })
-    second =
-      second.plus(Point { x: weight * F64(corner.second.x), y: weight * F64(corner.second.y) })
+    first = first.plus(Point { x: weight * F64(corner[0]), y: weight * F64(corner[1]) })
+    second = second.plus(Point { x: weight * F64(corner[2]), y: weight * F64(corner[3]) })
   }
 
   (first, second)
@@ -137,9 +136,12 @@ pub fn drawing(width: Extent, height: Extent, style: Style, seed: u8) -> Picture
   Picture { width, height, pixels }
 }
 
-// How far the offset from the point lands from the source.
-pub fn miss(point: Point, offset: Offset, source: Point) -> F64 {
-  (point.x + F64(offset.x) - source.x).hypot(point.y + F64(offset.y) - source.y)
+// The sources that the offsets lead to from a point.
+pub fn sources_by(offsets: Offsets, point: Point) -> (Point, Point) {
+  (
+    point.plus(Point { x: F64(offsets[0]), y: F64(offsets[1]) }),
+    point.plus(Point { x: F64(offsets[2]), y: F64(offsets[3]) }),
+  )
 }
 
 // The greater of the distances in the two pictures.

@@ -1,65 +1,202 @@
-// A picture that's laid out to be sampled between its pixels.
-import ./picture { Extent, Picture, mix, premultiply }
-import ./square { tile_area, tile_size }
+// Pictures that are laid out to be sampled between their pixels.
+//
+// The arithmetic is `picture.mix` of each channel, in a form that takes two vector instructions.
+// Those need signed colors, and weights that fit in a byte. So a channel c is kept as 127 - c, and
+// a weight of 256 is given as 255, which `mix_pairs` rounds to the same answer.
+import ./picture { Channels, Extent, Picture, Weight, premultiply }
 
-// The texels are premultiplied, and are kept as bytes so that one load can fetch two. The last
-// column and row are there twice, so that every pixel has neighbors to its right and below.
-pub type Texture { width: Extent, height: Extent, texels: List<u8> }
-  where texels.size == 4 * (width + 1) * (height + 1)
+// The texels are premultiplied. A sample loads 8 bytes from a row and from the one below, even at
+// an edge, where their weight is 0. So there's a spare row and 8 more bytes at the end.
+pub type Texture {
+  pub readonly width: Extent,
+  pub readonly height: Extent,
+  pub readonly channels: Channels,
+  texels: List<u8>,
+}
 
-// A point in a picture for each pixel of a tile.
-pub data Points { xs: [F32; tile_area] = [0.0; tile_area], ys: [F32; tile_area] = [0.0; tile_area] }
+// Turns a channel into the form that it's kept in, and back.
+const flip: u8 = 127
 
-pub fn Texture.new(source: Picture) -> Texture {
+// With 3 channels, the picture has to be opaque.
+pub fn Texture.new(source: Picture, channels: Channels) -> Texture {
   Picture { width, height, .. } = source
-  var texels = List<u8>()
-  texels.reserve(4 * (width + 1) * (height + 1))
-  for y in 0..=height {
-    row = source.pixels.chunk(min(y, height - 1), width)
-    for pixel in row { texels.put_le32(premultiply(pixel)) }
-    texels.put_le32(premultiply(row[width - 1]))
+  var texels = List.filled(channels * width * (height + 1) + 8, u8(0))
+  for i, pixel in source.pixels {
+    texels.store_le32(i * channels, premultiply(pixel) ^ 0x7f7f_7f7f)
   }
 
-  Texture { width, height, texels }
+  Texture { width, height, channels, texels }
 }
 
-// Finds the color at each point, mixed from the four pixels around it. A point outside the picture
-// gets the color of the nearest edge.
-pub simd fn Texture.sample(self, points: Points, edit colors: [u32; tile_area]) {
-  stride = 4 * (@width + 1)
+// Returns the texels, and the same from a row further down. One bounds check then covers both.
+pub inline fn Texture.rows(self) -> Rows {
+  stride = @channels * @width
+  size = @texels.size - stride
+  Rows { above: @texels[..size], below: @texels[stride..][..size] }
+}
+
+pub type Rows { above: [u8], below: [u8] }
+
+// Pixels are sampled in blocks of 8 by 8, a row at a time. Each pixel has a sample from the first
+// picture and then one from the second.
+pub const block_size = 8
+pub const row_samples = 2 * block_size
+const block_samples = row_samples * block_size
+
+pub type BlockRow = Int where 0 <= it < block_size
+
+// Where a block's samples are: the first byte of each one's top left texel, and the weights of the
+// texels to its left, to its right, above it and below it.
+pub data Spots {
+  starts: [u32; block_samples] = [0; block_samples],
+  weights: [Bytes64; block_size] = [[0; 64]; block_size],
+}
+
+// For each of a block's samples, 8 bytes from its start and 8 from the row below.
+pub data Texels {
+  above: [u8; 8 * block_samples] = [0; 8 * block_samples],
+  below: [u8; 8 * block_samples] = [0; 8 * block_samples],
+}
+
+type Bytes64 = [u8; 64]
+
+// A point that's outside the picture gets the color of the nearest edge.
+pub inline fn Texture.locate(
+  self,
+  row: BlockRow,
+  xs: [F32; row_samples],
+  ys: [F32; row_samples],
+  edit spots: Spots,
+) {
   (last_x, last_y) = (F32(@width - 1), F32(@height - 1))
-  var starts = [u32(0); tile_area], fractions = [u32(0); tile_area]
-  for i in 0..tile_area {
-    x = to_256ths(points.xs[i], last_x)
-    y = to_256ths(points.ys[i], last_y)
-    starts[i] = (y >> 8) * u32(stride) + (x >> 8) * 4
-    fractions[i] = (x & 255) | ((y & 255) << 8)
+  var wholes = [u32(0); row_samples], fractions = [u32(0); row_samples]
+  for k in 0..row_samples {
+    (x, y) = (to_256ths(xs[k], last_x), to_256ths(ys[k], last_y))
+    wholes[k] = ((x >> 8) & 0xffff) | ((y <<% 8) & 0xffff_0000)
+    fractions[k] = (x & 255) | ((y & 255) << 16)
   }
 
-  // The loads have a short loop to themselves, so that many cache misses are waited for at once.
-  // That's much faster than gathering them in the middle of the arithmetic.
-  var above = [u64(0); tile_area], below = [u64(0); tile_area]
-  for i in 0..tile_area {
-    above[i] = @texels.load_le64(Int(starts[i]))
-    below[i] = @texels.load_le64(Int(starts[i]) + stride)
+  // One instruction does both products if they're of i16s, and the widest row fits only negated.
+  (column_step, row_step) = (i16(-@channels), i16(-@channels * @width))
+  var halves = [i16(0); 32], steps = [i16(0); 32], weights = [u16(0); 32]
+  for k in 0..32 {
+    halves[k] = i16.wrap(wholes[k / 2] >> (16 * (k % 2)))
+    steps[k] = if k % 2 == 0 { column_step } else { row_step }
+    weights[k] = u16.wrap(fractions[k / 2] >> (16 * (k % 2)))
   }
 
-  // The next tile is likely to need what's just to the right. The processor won't fetch that early
-  // by itself, since it's in so many rows.
-  for i in 0..tile_area by tile_size / 4 { @texels.prefetch(Int(starts[i]) + 4 * tile_size + 32) }
+  for k in 0..row_samples {
+    back = i32(halves[2 * k]) * i32(steps[2 * k]) +% i32(halves[2 * k + 1]) * i32(steps[2 * k + 1])
+    spots.starts[row_samples * row + k] = u32.wrap(0 -% back)
+  }
 
-  for i in 0..tile_area {
-    across = fractions[i] & 255
-    upper = mix(u32.wrap(above[i]), u32(above[i] >> 32), across)
-    lower = mix(u32.wrap(below[i]), u32(below[i] >> 32), across)
-    colors[i] = mix(upper, lower, (fractions[i] >> 8) & 255)
+  for k in 0..32 {
+    weights[k] = (weights[k] <<% 8) +% (256 -% max(weights[k], 1))
+  }
+
+  for k in 0..64 {
+    spots.weights[row][k] = u8.wrap(weights[k / 2] >> (8 * (k % 2)))
   }
 }
 
-// Clamps a coordinate, and rounds it to 256ths of a pixel. From 2^15 to 2^16, F32s are 1/256 apart,
-// so adding 2^15 leaves the answer in the low bits. Unlike `to_int`, that stays in vector lanes.
+// Clamps a coordinate, and rounds it to 256ths of a pixel, which it leaves in the low 24 bits. From
+// 2^15 to 2^16, F32s are 1/256 apart, so adding 2^15 does that in one instruction.
 inline fn to_256ths(coordinate: F32, last: F32) -> u32 {
   above_zero = if coordinate > 0.0 { coordinate } else { 0.0 }
   inside = if above_zero < last { above_zero } else { last }
-  (inside + 32768.0).bits() & 0x007f_ffff
+  (inside + 32768.0).bits()
+}
+
+// Starts loading the texels of one of the block's pixels into the cache.
+pub inline fn Spots.prefetch(self, pixel: Int, first: Rows, second: Rows) {
+  first.below.prefetch(Int(@starts[2 * pixel]))
+  second.below.prefetch(Int(@starts[2 * pixel + 1]))
+}
+
+pub inline fn Spots.fetch(self, first: Rows, second: Rows, edit texels: Texels) {
+  last = min(min(first.above.size, first.below.size), min(second.above.size, second.below.size)) - 8
+  var furthest: u32 = 0
+  for i in 0..block_samples {
+    invariant every j in 0..i { @starts[j] <= furthest }
+
+    furthest = max(furthest, @starts[i])
+  }
+
+  if furthest > last { panic("every spot is inside the pictures") }
+
+  for k in 0..block_samples by 2 {
+    (in_first, in_second) = (Int(@starts[k]), Int(@starts[k + 1]))
+    texels.above.store_le64(8 * k, first.above.load_le64(in_first))
+    texels.above.store_le64(8 * k + 8, second.above.load_le64(in_second))
+    texels.below.store_le64(8 * k, first.below.load_le64(in_first))
+    texels.below.store_le64(8 * k + 8, second.below.load_le64(in_second))
+  }
+}
+
+// Returns a row's premultiplied pixels. `weight` is the second picture's share of them.
+pub inline fn Spots.blend(
+  self,
+  row: BlockRow,
+  texels: Texels,
+  channels: Channels,
+  weight: Weight,
+) -> [u8; 32] {
+  var weights = [u8(0); 64], colors = [[u8(0); 64]; 2]
+  for k in 0..64 { weights[k] = @weights[row][k] }
+  for half in 0..2 {
+    var above = [u8(0); 64], below = [u8(0); 64], across = [u8(0); 64], down = [u8(0); 64]
+    for k in 0..64 {
+      (above[k], below[k]) =
+        (texels.above[128 * row + 64 * half + k], texels.below[128 * row + 64 * half + k])
+    }
+
+    for k in 0..64 {
+      across[k] = weights[32 * half + k / 8 * 4 + k % 2]
+      down[k] = weights[32 * half + k / 8 * 4 + k % 2 + 2]
+    }
+
+    upper = mix_pairs(side_by_side(above, channels), across)
+    lower = mix_pairs(side_by_side(below, channels), across)
+    var pairs = [u8(0); 64]
+    for k in 0..64 {
+      pairs[k] = if k % 2 == 0 { upper[k + 1] } else { lower[k] }
+    }
+
+    colors[half] = mix_pairs(pairs, down)
+  }
+
+  var pairs = [u8(0); 64], shares = [u8(0); 64], pixels = [u8(0); 32]
+  (first_share, second_share) = (u8(min(256 - weight, 255)), u8(min(weight, 255)))
+  for k in 0..64 {
+    pairs[k] = colors[k / 32][k % 32 / 8 * 16 + k % 2 * 8 + k % 8 / 2 * 2 + 1]
+    shares[k] = if k % 2 == 0 { first_share } else { second_share }
+  }
+
+  mixed = mix_pairs(pairs, shares)
+  for k in 0..32 {
+    pixels[k] = if k % 4 == channels { 255 } else { mixed[2 * k + 1] ^ flip }
+  }
+
+  pixels
+}
+
+// Each 8 bytes start with two texels. This puts each channel of one beside the other's.
+inline fn side_by_side(texels: Bytes64, channels: Channels) -> Bytes64 {
+  var pairs = [u8(0); 64]
+  for k in 0..64 { pairs[k] = texels[k / 8 * 8 + k % 8 / 2 + k % 2 * channels] }
+  pairs
+}
+
+// Mixes each pair of channels by its pair of weights, and leaves the answer in the second byte of
+// the pair. The sums fit in 16 bits, and the clamp is only there because the instruction has it.
+inline fn mix_pairs(pairs: Bytes64, weights: Bytes64) -> Bytes64 {
+  var sums = [i16(0); 32], mixed = [u8(0); 64]
+  for k in 0..32 {
+    sum = i32(weights[2 * k]) * i32(i8.wrap(pairs[2 * k]))
+      + i32(weights[2 * k + 1]) * i32(i8.wrap(pairs[2 * k + 1]))
+    sums[k] = i16(sum.clamp(-32768, 32767)) +% 127
+  }
+
+  for k in 0..64 { mixed[k] = u8.wrap(sums[k / 2] >> (8 * (k % 2))) }
+  mixed
 }

@@ -1,0 +1,1 @@
+pub data Strip { stride: u16, bytes: List<u8> }
