@@ -1,3 +1,6 @@
+import random
+import ./plain { Style }
+
 // Builds a file from its chunks' names and bodies, without the program's own writer.
 fn file_of(chunks: [(Str, List<u8>)]) -> List<u8> {
   var file = signature.list()
@@ -132,4 +135,54 @@ test "what's written reads back the same" (colors: List<u32>, columns: u8, has_a
   source = Picture { width, height, pixels: all[..width * height].list() }
   color_chunks = file_of([("sRGB", [0])])[8..].list()
   expect decode(encode(source, has_alpha, color_chunks)) == Png { picture: source, color_chunks }
+}
+
+test "drawings and scans read back the same" (style: Style, numbers: [u8; 3]) {
+  source = plain.drawing(1 + 2 * Int(numbers[0]), 1 + Int(numbers[1]) % 24, style, numbers[2])
+  expect decode(encode(source, style is :clear or numbers[2] % 2 == 0)).picture == source
+}
+
+test "so do runs of every length" {
+  pixels = List.filled_by(400 * 400, i => rgba(u8(i / 400 % 2), u8(i % 400 > i / 400), 0, 255))
+  source = Picture { width: 400, height: 400, pixels }
+  expect decode(encode(source, each(false, true))).picture == source
+}
+
+test "so do the widest rows, over several chunks, and with the largest sums" {
+  var source = plain.noise(8192, 10, 1)
+  source.pixels[..8192].fill(rgba(255, 255, 255, 255))
+  expect decode(encode(source, each(false, true))).picture == source
+}
+
+test "flat colors and fine grain are written compactly" {
+  expect encode(plain.drawing(640, 200, :flat, 3), false).size < 2_000
+  expect encode(plain.drawing(640, 200, :grainy, 3), false).size < 640 * 200 * 3 / 2
+}
+
+test "only the spans that changed are read" (seed: u8, width: u8, channels: Channels) {
+  var source = Picture {
+    width: 1 + Int(width),
+    height: 9,
+    pixels: List.filled(9 + 9 * Int(width), u32(0)),
+  }
+
+  var writer = Writer(source.width, source.height, channels, []), file = List<u8>()
+  var rng = random.new(seed), row = List.filled(4 * source.width.round_up(32), u8(0))
+  for y in 0..source.height {
+    var changed = List<Span>()
+    for x in 0..source.width by 32 {
+      if y > 0 and rng.below(2) == 0 { continue }
+      for i in x..x + 32 {
+        row.store_le32(4 * i, (row.load_le32(4 * i) +% u32(rng.below(8) / 7 + y % 2)) | 0xff00_0000)
+      }
+
+      Span.add_tile(edit changed, x)
+    }
+
+    for x in 0..source.width { source.pixels[y * source.width + x] = row.load_le32(4 * x) }
+    writer.add_row(row, changed, bytes => file.extend(bytes))
+  }
+
+  writer.finish(bytes => file.extend(bytes))
+  expect decode(file).picture == source
 }

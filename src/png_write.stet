@@ -1,20 +1,45 @@
-// Writes PNG files with 8 bits a channel.
+// Writes PNG files with 8 bits a channel, a row at a time.
 part of png
 
-// Without `has_alpha`, the picture has to be opaque.
-pub fn encode(source: Picture, has_alpha: Bool, color_chunks: [u8] = []) -> List<u8> {
-  color: ColorType = if has_alpha { :rgb_alpha } else { :rgb }
-  var header = List<u8>()
-  header.put_be32(u32(source.width))
-  header.put_be32(u32(source.height))
-  header.extend([8, color.code, 0, 0, 0])
+import masks
+import ./adler { Adler }
+import ./deflate { Stream }
+import ./picture { Channels }
+import ./square { tile_size }
+import ./strip { Span }
 
-  var file = signature.list()
-  add_chunk(edit file, "IHDR", header)
-  file.extend(color_chunks)
-  add_chunk(edit file, "IDAT", gzip.compress(filtered_rows(source, color.channels), :zlib, :fast))
-  add_chunk(edit file, "IEND", [])
-  file
+// About how much is written at once. It's small enough to stay in the cache until then.
+const piece_size = 128 * 1024
+
+pub type Writer {
+  width: Extent,
+  channels: Channels,
+  stream: Stream,
+  checksum: Adler = Adler(),
+  output: List<u8>,    // whole chunks that are yet to be passed on
+  above: List<u8>,     // the last row's pixels
+  filtered: List<u8>,  // the row as it's stored, and room for 64 zeros after it
+  starts: List<u16>,   // the pixels that aren't stored the same as the one to their left
+}
+
+// With 3 channels, the picture has to be opaque.
+pub fn Writer.new(width: Extent, height: Extent, channels: Channels, color_chunks: [u8]) -> Writer {
+  color: ColorType = if channels == 4 { :rgb_alpha } else { :rgb }
+  var output = signature.list()
+  size = concat([u32(width).be_bytes(), u32(height).be_bytes()])
+  add_chunk(edit output, "IHDR", concat([size, [8, color.code, 0, 0, 0]]))
+  output.extend(color_chunks)
+
+  padded = width.round_up(tile_size)
+  Writer {
+    width,
+    channels,
+    stream: Stream(channels, width, min(piece_size, 8 * (width + 32) * height)),
+    output,
+    above: List.filled(4 * padded, u8(0)),
+    filtered: List.filled(4 * padded + 64, u8(0)),
+    starts: List.filled(padded + 8, u16(0)),
+  }
 }
 
 fn add_chunk(edit file: List<u8>, name: Str, body: [u8]) {
@@ -25,20 +50,170 @@ fn add_chunk(edit file: List<u8>, name: Str, body: [u8]) {
   file.put_be32(crc.crc32(0, file[start..]))
 }
 
-// Stores each row as its difference from the one above, which is quick and suits flat drawings.
-simd fn filtered_rows(source: Picture, channels: Int) -> List<u8> {
-  size = source.width * channels
-  var stored = List<u8>()
-  stored.reserve(source.height * (1 + size))
+// Adds a row that has 4 bytes for each pixel, and is a whole number of tiles wide. Outside the
+// `changed` spans it has to be the same as the last row, or zeros if it's the first. Some of the
+// file may be passed to `write`.
+pub fn Writer.add_row<E>(edit self, pixels: [u8], changed: [Span], write: fn([u8]) fails E) {
+  @compress(pixels, changed)
+  if @stream.piece().size >= piece_size {
+    @end_chunk()
+    write(@output)
+    @output.clear()
+  }
+}
 
-  // Each pixel is stored as four bytes, so with three channels the last needs one to spare.
-  var row = List.filled(size + 1, u8(0)), above = copy row
-  for pixels in source.pixels.chunks(source.width) {
-    swap(edit row, edit above)
-    for x, pixel in pixels { row.store_le32(x * channels, pixel) }
-    stored.push(u8(Int(Filter.up)))
-    for i in 0..size { stored.push(row[i] -% above[i]) }
+// Passes on the rest of the file, once all the rows have been added.
+pub fn Writer.finish<E>(edit self, write: fn([u8]) fails E) {
+  @stream.finish(@checksum.value())
+  @end_chunk()
+  add_chunk(edit @output, "IEND", [])
+  write(@output)
+}
+
+fn Writer.end_chunk(edit self) {
+  add_chunk(edit @output, "IDAT", @stream.piece())
+  @stream.take_piece()
+}
+
+// A drawing's row is stored as its difference from the one above, which is mostly runs of zeros.
+// Grain has no runs, and its differences are smaller from the average of above and left.
+fn Writer.compress(edit self, pixels: [u8], changed: [Span]) {
+  size = @width * @channels
+  if @is_grainy(pixels, changed) {
+    filter = u8(Int(Filter.average))
+    @filter_by_average(pixels)
+    @filtered[size..].fill(0)
+    @checksum.add_row(filter, @filtered, size, [Span.whole(@width)], @channels)
+    @stream.add_bytes(filter, @filtered[..size])
+  } else {
+    filter = u8(Int(Filter.up))
+    runs = @filter_by_above(pixels, changed)
+    @filtered[size..].fill(0)
+    @checksum.add_row(filter, @filtered, size, changed, @channels)
+    @stream.add_runs(filter, @filtered, @starts[..runs], @width)
+  }
+}
+
+// Guesses from a few pixels whether most would start a run. Either answer gives a correct file.
+fn Writer.is_grainy(self, pixels: [u8], changed: [Span]) -> Bool {
+  if @width < 2 or 2 * changed.sum(span => Int(span.end) - span.start) < @width { return false }
+  var starts = 0
+  for i in 0..16 {
+    at = 4 * ((2 * i + 1) * (@width - 1) / 32)
+    (now, before) = (pixels.load_le64(at), @above.load_le64(at))
+    starts += Int(u32.wrap(now) -% u32.wrap(before) != u32(now >> 32) -% u32(before >> 32))
   }
 
-  stored
+  starts >= 10
+}
+
+// 16 pixels.
+type Group = [u8; 64]
+
+inline fn load_group(pixels: [u8], x: Int) -> Group {
+  var group = [u8(0); 64]
+  from = pixels[4 * x..4 * x + 64]
+  for k in 0..64 { group[k] = from[k] }
+  group
+}
+
+// With 3 channels this leaves out the alphas, and then writes 16 bytes that don't matter.
+inline fn store_group(group: Group, channels: Channels, x: Int, edit row: [u8]) {
+  edit into = row[channels * x..channels * x + 64]
+  if channels == 3 {
+    for k in 0..64 { into[k] = group[(k + k / 3) % 64] }
+  } else {
+    for k in 0..64 { into[k] = group[k] }
+  }
+}
+
+// The pixels to the left of a group's.
+inline fn left_of(group: Group, before: Group) -> Group {
+  var left = [u8(0); 64]
+  for k in 0..64 {
+    left[k] = if k < 4 { before[60 + k] } else { group[k - 4] }
+  }
+
+  left
+}
+
+simd fn Writer.filter_by_average(edit self, pixels: [u8]) {
+  var before = [u8(0); 64]
+  for x in 0..@width by 16 {
+    (now, above) = (load_group(pixels, x), load_group(@above, x))
+    left = left_of(now, before)
+    var difference = [u8(0); 64]
+    for k in 0..64 {
+      difference[k] = now[k] -% u8((u16(left[k]) + u16(above[k])) >> 1)
+    }
+
+    store_group(now, 4, x, edit @above)
+    store_group(difference, @channels, x, edit @filtered)
+    before = now
+  }
+}
+
+// For each mask of 8 pixels, the positions of its bits.
+const bit_positions = positions_of_bits()
+
+fn positions_of_bits() -> [[u16; 8]; 256] {
+  var positions = [[u16(0); 8]; 256]
+  for mask in 0..256 {
+    for i, bit in [0, 1, 2, 3, 4, 5, 6, 7].filter(bit => (mask >> bit) & 1 == 1) {
+      positions[mask][i] = u16(bit)
+    }
+  }
+
+  positions
+}
+
+// Filters the spans, and notes the pixels that start runs. Returns how many there are.
+simd fn Writer.filter_by_above(edit self, pixels: [u8], spans: [Span]) -> Size {
+  var count = 1
+  @filtered[..4].fill(0)
+  for span in spans {
+    var before = [u8(0); 64]
+    for x in span.start..span.end by 16 {
+      (now, above) = (load_group(pixels, x), load_group(@above, x))
+      var difference = [u8(0); 64]
+      for k in 0..64 { difference[k] = now[k] -% above[k] }
+      store_group(now, 4, x, edit @above)
+      store_group(difference, @channels, x, edit @filtered)
+
+      // The first pixel is always a start, and has been counted.
+      left = left_of(difference, before)
+      differs = masks.bitmask_x16(k => difference.load_le32(4 * k) != left.load_le32(4 * k))
+      mask = differs & ~u16(x == 0)
+      edit starts = @starts[count..count + 16]
+      (low, high) = (u8.wrap(mask), u8(mask >> 8))
+      for k in 0..8 { starts[k] = bit_positions[low][k] +% x }
+      for k in 0..8 {
+        starts[low.count_ones() + k] = bit_positions[high][k] +% (x +% 8)
+      }
+
+      count += mask.count_ones()
+      before = difference
+    }
+
+    // A run of zeros starts after the span, unless it ended with one.
+    store_group([0; 64], 4, 0, edit @filtered[@channels * span.end..])
+    @starts[count] = span.end
+    count += Int(before.load_le32(60) != 0)
+  }
+
+  while @starts[count - 1] >= @width { count -= 1 }
+  count
+}
+
+// Returns a whole picture's file.
+pub fn encode(source: Picture, has_alpha: Bool, color_chunks: [u8] = []) -> List<u8> {
+  var writer = Writer(source.width, source.height, if has_alpha { 4 } else { 3 }, color_chunks)
+  var file = List<u8>(), row = List.filled(4 * source.width.round_up(tile_size), u8(0))
+  for pixels in source.pixels.chunks(source.width) {
+    for x, pixel in pixels { row.store_le32(4 * x, pixel) }
+    writer.add_row(row, [Span.whole(source.width)], bytes => file.extend(bytes))
+  }
+
+  writer.finish(bytes => file.extend(bytes))
+  file
 }

@@ -29,7 +29,7 @@ def save(path, width, rows):
 
 
 def load(path):
-    """Returns the rows of an RGB file whose filters are None or Up."""
+    """Returns the rows of an RGB file whose filters are None, Up or Average."""
     file, at, data = pathlib.Path(path).read_bytes(), 8, b""
     while at < len(file):
         end = at + 8 + int.from_bytes(file[at : at + 4], "big")
@@ -44,12 +44,16 @@ def load(path):
     rows = [bytes(size)]
     for at in range(0, len(stored), size + 1):
         row = stored[at + 1 : at + 1 + size]
-        assert stored[at] in (0, 2)
+        assert stored[at] in (0, 2, 3)
         if stored[at] == 2 and row == bytes(size):
             row = rows[-1]
         elif stored[at] == 2:
             row = bytes((a + b) & 255 for a, b in zip(row, rows[-1]))
-        rows.append(row)
+        elif stored[at] == 3:
+            row = bytearray(row)
+            for i, above in enumerate(rows[-1]):
+                row[i] = (row[i] + ((row[i - 3] if i >= 3 else 0) + above) // 2) & 255
+        rows.append(bytes(row))
     return rows[1:]
 
 
