@@ -2,108 +2,192 @@
 //
 // That's where the Jacobian determinant of the warp is negative. It's taken from the patches and
 // not from the exact field, so that what's flagged is what's drawn.
-import ./field { Offset, Offsets }
-import ./geometry { Point }
+import masks
+import ./group
 import ./patches { Patch }
-import ./picture { Extent, Picture, mix, premultiply, rgba }
-import ./square { Square }
+import ./picture { Extent }
+import ./square { Square, tile_area, tile_size }
+import ./strip { Strip }
 
-pub type Folds {
+// For each row of a tile, a bit for each pixel that folds. The lowest is the leftmost.
+pub type Marks = [u32; tile_size]
+
+pub const no_marks: Marks = [0; tile_size]
+
+// Marks the pixels of a tile that fold and are inside the frame. Returns how many there are.
+pub simd fn mark(
+  tile: Square,
+  patches: [Patch],
   width: Extent,
   height: Extent,
-  pub readonly indexes: List<u32> = [],  // of the frame's pixels that fold
+  edit marks: Marks,
+) -> Int {
+  marks = no_marks
+  var is_clean = true
+  for patch in patches {
+    areas = corner_areas(patch)
+    if may_fold(areas) {
+      is_clean = false
+      mark_patch(patch.square, areas, edit marks)
+    }
+  }
+
+  if is_clean { return 0 }
+  columns = u32((1 << min(tile_size, width - tile.x)) - 1)
+  var count = 0
+  for row in 0..tile_size {
+    marks[row] &= if tile.y + row < height { columns } else { 0 }
+    count += marks[row].count_ones()
+  }
+
+  count
 }
 
-// Starts with no folds.
-pub fn Folds.new(width: Extent, height: Extent) -> Folds { Folds { width, height } }
+// The determinant at each corner of the patch, scaled by its area: in the first picture, and then
+// in the second. It's the cross product of what the two edges there run along in the picture.
+inline fn corner_areas(patch: Patch) -> [F64; 8] {
+  side = F64(patch.square.size)
+  var xs = [0.0; 8], ys = [0.0; 8], areas = [0.0; 8]
+  for k in 0..8 {
+    (xs[k], ys[k]) =
+      (F64(patch.corners[k % 4][k / 4 * 2]), F64(patch.corners[k % 4][k / 4 * 2 + 1]))
+  }
 
-pub fn Folds.add_patch(edit self, patch: Patch) {
-  Square { x, y, size } = patch.square
-  [a, b, c, d] = patch.corners
-  first = Determinant([part(a, 0), part(b, 0), part(c, 0), part(d, 0)], size)
-  second = Determinant([part(a, 2), part(b, 2), part(c, 2), part(d, 2)], size)
-  if first.least(0, 0, size) >= 0.0 and second.least(0, 0, size) >= 0.0 { return }
+  for k in 0..8 {
+    (across_x, across_y) = (side + xs[k | 1] - xs[k & 6], ys[k | 1] - ys[k & 6])
+    (down_x, down_y) = (xs[k | 2] - xs[k & 5], side + ys[k | 2] - ys[k & 5])
+    areas[k] = across_x * down_y - across_y * down_x
+  }
 
-  for j in 0..min(size, @height - y) {
-    for i in 0..min(size, @width - x) {
-      if first.least(i, j, 1) < 0.0 or second.least(i, j, 1) < 0.0 {
-        @indexes.push(u32((y + j) * @width + x + i))
+  areas
+}
+
+// Whether the least value in the patch is negative. This is `Determinant.least`, for both pictures.
+inline fn may_fold(areas: [F64; 8]) -> Bool {
+  var drops = [0.0; 8], negative: u8 = 0
+  for k in 0..8 {
+    change = areas[k] - areas[k & 4]
+    drops[k] = if change < 0.0 { change } else { 0.0 }
+  }
+
+  for k in 0..8 {
+    least = areas[k & 4] + drops[(k & 4) + 1] + drops[(k & 4) + 2]
+    negative |= if least < 0.0 { u8(1) << k } else { 0 }
+  }
+
+  negative != 0
+}
+
+// Across a bilinear patch, the determinant is linear in x and y.
+data Determinant { at_corner: F64, per_x: F64, per_y: F64 }
+
+// The least value in the square of the pixel at (x, y) in the patch.
+inline fn Determinant.least(self, x: F64, y: F64) -> F64 {
+  lowest_x = x + if @per_x < 0.0 { 1.0 } else { 0.0 }
+  lowest_y = y + if @per_y < 0.0 { 1.0 } else { 0.0 }
+  @at_corner + @per_x * lowest_x + @per_y * lowest_y
+}
+
+inline fn mark_patch(square: Square, areas: [F64; 8], edit marks: Marks) {
+  (left, top, size) = (square.x & (tile_size - 1), square.y & (tile_size - 1), square.size)
+  (fraction, last, whole_row) = (1.0 / F64(size), F64(size - 1), u32((1 << size) - 1))
+  for at in [0, 4] {
+    (per_x, per_y) =
+      ((areas[at + 1] - areas[at]) * fraction, (areas[at + 2] - areas[at]) * fraction)
+    determinant = Determinant { at_corner: areas[at], per_x, per_y }
+
+    // The values only rise from one corner pixel to the opposite one.
+    (low_x, low_y) = (if per_x < 0.0 { last } else { 0.0 }, if per_y < 0.0 { last } else { 0.0 })
+    if determinant.least(low_x, low_y) >= 0.0 { continue }
+    if determinant.least(last - low_x, last - low_y) < 0.0 {
+      for edit row in marks[top..top + size] { row |= whole_row << left }
+      return
+    }
+
+    for y in 0..size {
+      folded = masks.bitmask_x32(x => determinant.least(F64(i32(x)), F64(y)) < 0.0)
+      marks[top + y] |= (folded & whole_row) << left
+    }
+  }
+}
+
+// What has been found in a frame so far.
+pub type Folds {
+  pub readonly count: Int = 0,  // of the pixels that fold
+
+  // The first of them where the frame has its sharpest edge. The largest folds are often in blank
+  // background, where nobody would see them.
+  pub readonly most_visible: (Int, Int)? = none,
+  visibility: u32 = 0,
+}
+
+pub fn Folds.none_yet() -> Folds { Folds {} }
+
+// Adds the `count` marks of a tile that has just been drawn in the strip.
+pub fn Folds.add(
+  edit self,
+  tile: Square,
+  patches: [Patch],
+  marks: Marks,
+  count: Int,
+  strip: Strip,
+) {
+  @count += count
+  var visibilities = [u32(0); tile_area]
+  greatest = measure(tile, marks, strip, edit visibilities)
+  if greatest <= @visibility { return }
+  for patch in patches {
+    Square { x: left, y: top, size } = patch.square
+    for y in top..top + size {
+      if visibilities[(y - tile.y) * tile_size + left - tile.x..][..size].find(greatest)
+          is some(i) {
+        (@most_visible, @visibility) = ((left + i, y), greatest)
+        return
       }
     }
   }
 }
 
-fn part(offsets: Offsets, at: Int) -> Offset { Offset { x: offsets[at], y: offsets[at + 1] } }
+// A marked pixel's visibility is 1, plus how much it differs from those to its left and above.
+// Returns the greatest.
+simd fn measure(
+  tile: Square,
+  marks: Marks,
+  strip: Strip,
+  edit visibilities: [u32; tile_area],
+) -> u32 {
+  var greatest = [u32(0); 16]
+  for y in 0..tile_size {
+    if marks[y] == 0 { continue }
+    (row, row_above) = (strip.row(y), strip.row(if tile.y + y > 0 { y - 1 } else { y }))
+    var before = [u8(0); 64]
+    edge = row.load_le32(4 * max(tile.x - 1, 0))
+    for k in 0..16 { before.store_le32(4 * k, edge) }
+    for x in 0..tile_size by 16 {
+      (now, above) = (group.load(row, tile.x + x), group.load(row_above, tile.x + x))
+      left = group.left_of(now, before)
+      var changes = [u16(0); 64]
+      for k in 0..64 {
+        changes[k] = u16(difference(now[k], left[k])) + u16(difference(now[k], above[k]))
+      }
 
-// Across a bilinear patch, the determinant is linear in x and y.
-data Determinant { at_corner: F64, per_x: F64, per_y: F64 }
+      for k in 0..16 {
+        contrast = u32(changes[4 * k])
+          + u32(changes[4 * k + 1])
+          + u32(changes[4 * k + 2])
+          + u32(changes[4 * k + 3])
+        visibility = if (marks[y] >> x) & (u32(1) << k) != 0 { 1 + contrast } else { 0 }
+        visibilities[y * tile_size + x + k] = visibility
+        greatest[k] = max(greatest[k], visibility)
+      }
 
-inline fn Determinant.new(corners: [Offset; 4], size: Int) -> Determinant {
-  side = F64(size)
-  top = edge(corners[0], corners[1], Point { x: side, y: 0.0 })
-  bottom = edge(corners[2], corners[3], Point { x: side, y: 0.0 })
-  left = edge(corners[0], corners[2], Point { x: 0.0, y: side })
-  right = edge(corners[1], corners[3], Point { x: 0.0, y: side })
-  at_corner = top.cross(left)
-  Determinant {
-    at_corner,
-    per_x: (top.cross(right) - at_corner) / side,
-    per_y: (bottom.cross(left) - at_corner) / side,
-  }
-}
-
-// What an edge of a patch, which runs along `span` in the frame, runs along in the picture.
-fn edge(from: Offset, to: Offset, span: Point) -> Point {
-  Point { x: span.x + F64(to.x) - F64(from.x), y: span.y + F64(to.y) - F64(from.y) }
-}
-
-// The least value in a square part of the patch, scaled by the patch's area.
-fn Determinant.least(self, x: Int, y: Int, size: Int) -> F64 {
-  lowest_x = if @per_x < 0.0 { x + size } else { x }
-  lowest_y = if @per_y < 0.0 { y + size } else { y }
-  @at_corner + @per_x * F64(lowest_x) + @per_y * F64(lowest_y)
-}
-
-// Returns the folded pixel where the frame has the sharpest edge. The largest folds are often in
-// blank background, where nobody would see them.
-pub fn Folds.most_visible_spot(self, frame: Picture) -> (Int, Int)? {
-  require frame.width == @width, frame.height == @height
-  claim (result is none) == @indexes.is_empty()
-
-  index = Int(try @indexes.max_by(index => contrast(frame, Int(index))))
-  (index % @width, index / @width)
-}
-
-// How much a pixel differs from those to its left and above.
-fn contrast(frame: Picture, index: Int) -> Int {
-  left = if index % frame.width > 0 { index - 1 } else { index }
-  above = if index >= frame.width { index - frame.width } else { index }
-  pixel = frame.pixels[index]
-  difference(pixel, frame.pixels[left]) + difference(pixel, frame.pixels[above])
-}
-
-fn difference(a: u32, b: u32) -> Int {
-  var total = 0
-  for k, channel in a.le_bytes() { total += (Int(channel) - Int(b.le_bytes()[k])).abs() }
-  total
-}
-
-// Returns an opaque copy of the frame that's washed out, with its folds in magenta.
-pub fn Folds.highlight(self, take frame: Picture) -> Picture {
-  require frame.width == @width, frame.height == @height
-
-  for edit pixel in frame.pixels {
-    pixel = mix(over_white(pixel), rgba(255, 255, 255, 255), 128)
+      before = copy now
+    }
   }
 
-  for index in @indexes {
-    frame.pixels[Int(index)] = mix(frame.pixels[Int(index)], rgba(255, 0, 255, 255), 176)
-  }
-
-  frame
+  var most: u32 = 0
+  for k in 0..16 { most = max(most, greatest[k]) }
+  most
 }
 
-fn over_white(pixel: u32) -> u32 {
-  clearness = 255 - (pixel >> 24)
-  if clearness == 0 { pixel } else { premultiply(pixel) + clearness * 0x0101_0101 }
-}
+inline fn difference(a: u8, b: u8) -> u8 { max(a, b) -% min(a, b) }

@@ -1,27 +1,39 @@
 import ./field { Field }
+import ./geometry { Point }
 import ./grid { Grid }
 import ./guides
 import ./plain { Scene }
 
-fn folds_of(grid: Grid, width: Extent, height: Extent) -> Folds {
-  var folds = Folds(width, height)
-  for patch in grid.tiles().flat_map(tile => patches.of_tile(grid, tile)) { folds.add_patch(patch) }
-  folds
+// Returns the indexes of the pixels that are marked.
+fn folds_of(grid: Grid, width: Extent, height: Extent) -> List<u32> {
+  var indexes = List<u32>(), marks = copy no_marks
+  for tile in grid.tiles() {
+    before = indexes.size
+    count = mark(tile, plain.patches_in(grid, tile), width, height, edit marks)
+    for i in 0..tile_area {
+      (x, y) = (i % tile_size, i / tile_size)
+      if (marks[y] >> x) & 1 == 1 { indexes.push(u32((tile.y + y) * width + tile.x + x)) }
+    }
+
+    expect indexes.size == before + count
+  }
+
+  indexes
 }
 
-fn folds_at(text: Str, time: F64) -> Folds {
+fn folds_at(text: Str, time: F64) -> List<u32> {
   folds_of(Grid(Field(guides.parse(text), time), 70, 40, 0.25), 70, 40)
 }
 
 test "sliding, turning right round and shrinking don't fold" {
   folds = folds_at("9,9 60,9 -> 40,30 35,30", each(0.1, 0.5, 0.9))
-  expect folds.indexes.is_empty()
+  expect folds.is_empty()
 }
 
 test "guides that pass each other fold the space between them, in either picture" {
   folds = folds_at("36,-50 36,90 -> 56,-50 56,90\n56,-50 56,90 -> 36,-50 36,90", each(0.1, 0.9))
-  expect every y in 0..40 { folds.indexes.has(u32(y * 70 + 46)) }
-  expect folds.indexes.all(index => 38 <= index % 70 < 54)
+  expect every y in 0..40 { folds.has(u32(y * 70 + 46)) }
+  expect folds.all(index => 38 <= index % 70 < 54)
 }
 
 // The least area, in either picture, of the four triangles at the corners of a pixel's square.
@@ -44,10 +56,10 @@ fn least_area(patch: Patch, x: Int, y: Int) -> F64 {
 test "a pixel is flagged just when its square is turned over" (scene: Scene) {
   grid = Grid(Field(scene.guides(), scene.time()), 50, 25, 1.0)
   folds = folds_of(grid, 50, 25)
-  var flagged = Set.of(folds.indexes)
-  expect flagged.size == folds.indexes.size
+  var flagged = Set.of(folds)
+  expect flagged.size == folds.size
 
-  for patch in grid.tiles().flat_map(tile => patches.of_tile(grid, tile)) {
+  for patch in grid.tiles().flat_map(tile => plain.patches_in(grid, tile)) {
     Square { x: left, y: top, size } = patch.square
     for y in top..min(top + size, 25) {
       for x in left..min(left + size, 50) {
@@ -61,18 +73,19 @@ test "a pixel is flagged just when its square is turned over" (scene: Scene) {
   expect flagged.is_empty()
 }
 
-test "the spot that's reported is a folded one on the drawing, if there's one" {
-  frame = Picture { width: 4, height: 2, pixels: [0, 0, 0, 255, 0, 9, 0, 0] }
-  expect Folds { width: 4, height: 2, indexes: [0, 1, 4, 5] }.most_visible_spot(frame) == (1, 1)
-  expect Folds { width: 4, height: 2, indexes: [4] }.most_visible_spot(frame) == (0, 1)
-  expect Folds(4, 2).most_visible_spot(frame) is none
+// The spot that's reported if a frame of 4 by 2 pixels has these marks in its two rows.
+fn spot_of(upper: u32, lower: u32) -> (Int, Int)? {
+  var strip = Strip(4), marks = copy no_marks, found = Folds.none_yet()
+  stride = strip.stride
+  strip.paint(0).store_le32(4 * 3, 255)
+  strip.paint(0).store_le32(stride + 4, 9)
+  (marks[0], marks[1]) = (upper, lower)
+  tile = Square { x: 0, y: 0, size: tile_size }
+  patch = Patch { square: tile, corners: [[0.0; 4]; 4] }
+  found.add(tile, [patch], marks, upper.count_ones() + lower.count_ones(), strip)
+  found.most_visible
 }
 
-test "whatever a frame's colors, its folds stand out and nothing else does" (colors: [u32; 4]) {
-  folds = Folds { width: 2, height: 2, indexes: [2] }
-  for i, pixel in folds.highlight(Picture { width: 2, height: 2, pixels: colors.list() }).pixels {
-    [red, green, blue, alpha] = pixel.le_bytes()
-    expect alpha == 255
-    expect if i == 2 { red > 200 and green <= 80 and blue > 200 } else { green >= 128 }
-  }
+test "the spot that's reported is a folded one on the drawing, if there's one" {
+  expect spot_of(0b11, 0b11) == (1, 1) and spot_of(0, 0b1) == (0, 1) and spot_of(0, 0) is none
 }

@@ -4,11 +4,12 @@ import cores
 import io
 import printf
 import system
+import ./folds { Folds }
 import ./geometry { Point }
 import ./guides
-import ./morph { Frame, FrameCount, Morph }
+import ./morph { FrameCount, Morph }
 import ./output { Folder }
-import ./png { Png }
+import ./png { Png, Writer }
 
 // Files are changed only by clearing the output folder and by saving pictures in it.
 claim never uses files except [files.read, Folder.prepare, Folder.save]
@@ -68,14 +69,47 @@ fn Job.colors_of(self, number: Int) -> [u8] {
 
 // Saves a frame. If it folds, this saves a picture of that too, and returns a line about it.
 fn write_frame(job: Job, number: Int, folder: Folder) -> Text? {
-  Frame { picture, folds } = job.morph.frame(number)
-  folder.save(:frame, number, png.encode(picture, not job.morph.is_opaque, job.colors_of(number)))
+  if number == 0 or number == job.morph.frame_count - 1 {
+    picture = if number == 0 { job.morph.first } else { job.morph.second }
+    folder.save(
+      :frame,
+      number,
+      write => write(png.encode(picture, not job.morph.is_opaque, job.colors_of(number))),
+    )
+    return none
+  }
 
-  (x, y) = try folds.most_visible_spot(picture)
-  folder.save(:folds, number, png.encode(folds.highlight(picture), false))
+  warp = job.morph.warp(number)
+  (width, height) = (job.morph.first.width, job.morph.first.height)
+  var folds = Folds.none_yet()
+  folder.save(:frame, number, write_frame => {
+    var frame =
+      Writer(width, height, if job.morph.is_opaque { 3 } else { 4 }, job.colors_of(number))
+    if warp.has_folds {
+      folder.save(:folds, number, write_folds => {
+        var shown = Writer(width, height, 3, [])
+        folds = job.morph.draw(
+          warp,
+          (row, changed) => frame.add_row(row, changed, write_frame),
+          (row, changed) => shown.add_row(row, changed, write_folds),
+        )
+        shown.finish(write_folds)
+      })
+    } else {
+      _ = job.morph.draw(
+        warp,
+        (row, changed) => frame.add_row(row, changed, write_frame),
+        (_, _) => {},
+      )
+    }
+
+    frame.finish(write_frame)
+  })
+
+  (x, y) = try folds.most_visible
   nearest = job.morph.guides_by_distance(number, Point { x: F64(x), y: F64(y) }).first_items(2)
   names = printf.replace_control_chars(nearest.map(guide => "\"{guide}\"").join(" and "))
-  count = folds.indexes.size.with_noun("pixel", "pixels")
+  count = folds.count.with_noun("pixel", "pixels")
   "{output.file_name(:folds, number)}: {count} folded, most visibly at {x},{y} near {names}"
 }
 

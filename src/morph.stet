@@ -1,15 +1,16 @@
 // Makes the frames that lead from one picture to another.
 import ./field { Field }
-import ./folds { Folds }
+import ./folds { Folds, no_marks }
 import ./geometry { Point }
 import ./grid { Grid }
 import ./guides { Guide }
 import ./motion
-import ./paint { Painter }
-import ./strip { Strip }
-import ./patches
-import ./picture { Picture, Weight, unpremultiply }
-import ./square { tile_area, tile_size }
+import ./paint { Blend, Painter }
+import ./strip { Span, Strip }
+import ./highlight { Highlight }
+import ./patches { Patch }
+import ./picture { Picture, Weight }
+import ./square { Square, tile_size }
 import ./texture { Texture }
 
 // Frames are numbered with four digits, so that their names sort in order.
@@ -52,22 +53,28 @@ pub fn Morph.new(
   }
 }
 
-pub data Frame { picture: Picture, folds: Folds }
+// How a frame is warped.
+pub type Warp { grid: Grid, weight: Weight, pub readonly has_folds: Bool }
 
 // Frames are numbered from 0.
-pub fn Morph.frame(self, number: Int) -> Frame {
-  require 0 <= number < @frame_count
-  claim if number == 0 { result.picture == @first }
-  claim if number == @frame_count - 1 { result.picture == @second }
+pub fn Morph.warp(self, number: Int) -> Warp { @warp_at(@time_of(number)) }
 
-  // Drawing these would round the colors of pixels that are partly clear.
-  if number == 0 { return Frame.unwarped(@first) }
-  if number == @frame_count - 1 { return Frame.unwarped(@second) }
-  @draw(@time_of(number))
+fn Morph.warp_at(self, time: F64) -> Warp {
+  grid = Grid(Field(@guides, time), @first.width, @first.height, @max_error)
+  weight: Weight = u32((time * 256.0).round().to_int(0, 256) else panic("time is from 0 to 1"))
+  Warp { has_folds: @has_folds(grid), grid, weight }
 }
 
-fn Frame.unwarped(take picture: Picture) -> Frame {
-  Frame { folds: Folds(picture.width, picture.height), picture }
+// It starts where the grid is finest, since a fold is likely to be near there.
+fn Morph.has_folds(self, grid: Grid) -> Bool {
+  var tiles = grid.tiles(), tile_patches = List<Patch>(), marks = copy no_marks
+  tiles.rotate_left(grid.finest_tile())
+  for tile in tiles {
+    patches.of_tile(grid, tile, edit tile_patches)
+    if folds.mark(tile, tile_patches, @first.width, @first.height, edit marks) > 0 { return true }
+  }
+
+  false
 }
 
 fn Morph.time_of(self, number: Int) -> F64 { F64(number) / F64(@frame_count - 1) }
@@ -78,32 +85,37 @@ pub fn Morph.guides_by_distance(self, number: Int, point: Point) -> List<Text> {
   distances.sorted_indexes((a, b) => a < b).map(i => @guides[i].name)
 }
 
-fn Morph.draw(self, time: F64) -> Frame {
-  Picture { width, height, .. } = @first
-  grid = Grid(Field(@guides, time), width, height, @max_error)
-  weight: Weight = u32((time * 256.0).round().to_int(0, 256) else panic("time is from 0 to 1"))
-
-  // The frame only ever grows at its end, so no pixel of it can be written twice.
-  var pixels = List<u32>(), folds = Folds(width, height)
-  pixels.reserve(width * height)
-  stride = grid.columns * 128 + 64
-  var strip = Strip { stride: u16(stride), bytes: List.filled(stride * 32, u8(0)) }
-  var painter = Painter()
-  for tiles in grid.tiles().chunks(grid.columns) {
-    for tile in tiles {
-      tile_patches = patches.of_tile(grid, tile)
-      painter.paint(tile, tile_patches, @first_texture, @second_texture, weight, edit strip)
-      for patch in tile_patches { folds.add_patch(patch) }
+// Passes each row of the frame to `add_row`, from the top, with the spans that may differ from the
+// row above. If the frame folds, it does the same for a picture of that, with `add_highlighted`.
+pub fn Morph.draw<E>(
+  self,
+  warp: Warp,
+  add_row: fn([u8], [Span]) fails E,
+  add_highlighted: fn([u8], [Span]) fails E,
+) -> Folds {
+  Texture { width, height, channels, .. } = @first_texture
+  blend = Blend { first: @first_texture, second: @second_texture, weight: warp.weight }
+  var strip = Strip(width), painter = Painter(), tile_patches = List<Patch>()
+  var found = Folds.none_yet(), highlight = Highlight(width, channels), marks = copy no_marks
+  for y in 0..height by tile_size {
+    strip.advance()
+    for x in 0..width by tile_size {
+      tile = Square { x, y, size: tile_size }
+      patches.of_tile(warp.grid, tile, edit tile_patches)
+      painter.paint(tile, tile_patches, blend, edit strip)
+      if not warp.has_folds { continue }
+      count = folds.mark(tile, tile_patches, width, height, edit marks)
+      if count > 0 { found.add(tile, tile_patches, marks, count, strip) }
+      highlight.add_tile(x, marks, count, strip)
     }
 
-    for row in 0..min(tile_size, height - tiles[0].y) {
-      pixels.append(strip.bytes[row * stride..][..4 * width].load_le32s(p => p))
+    for row in 0..min(tile_size, height - y) {
+      add_row(strip.row(row), strip.changed)
+      if not warp.has_folds { continue }
+      highlight.make_row(strip, row)
+      add_highlighted(highlight.row, highlight.changed)
     }
   }
 
-  if not @is_opaque {
-    for edit pixel in pixels { pixel = unpremultiply(pixel) }
-  }
-
-  Frame { picture: Picture { width, height, pixels }, folds }
+  found
 }

@@ -12,21 +12,41 @@ fn slopes(width: Extent, height: Extent, blue: u8) -> Picture {
   Picture { width, height, pixels }
 }
 
-test "the first and last frames are the pictures, whatever their pixels" (
-  a: [u32; 6],
-  b: [u32; 6],
-) {
-  first = Picture { width: 3, height: 2, pixels: a.list() }
-  second = Picture { width: 3, height: 2, pixels: b.list() }
-  morph = Morph(first, second, guides.parse(crossing), 3, 0.5)
-  expect morph.frame(0).picture == first and morph.frame(2).picture == second
+data Drawn { picture: Picture, highlighted: Picture?, folds: Folds }
+
+// Only the spans that are said to have changed are read from each row, as the PNG writer may do.
+fn add_row(row: [u8], changed: [Span], width: Int, edit pixels: List<u32>) {
+  for x in 0..width {
+    has_changed = changed.any(span => span.start <= x < span.end)
+    pixels.push(if has_changed { row.load_le32(4 * x) } else { pixels[pixels.size - width] })
+    expect pixels.last() == row.load_le32(4 * x)
+  }
+}
+
+fn Morph.drawn(self, time: F64) -> Drawn {
+  (width, height, warp) = (@first.width, @first.height, @warp_at(time))
+  var pixels = List<u32>(), shown = List<u32>()
+  folds = @draw(
+    warp,
+    (row, changed) => add_row(row, changed, width, edit pixels),
+    (row, changed) => add_row(row, changed, width, edit shown),
+  )
+
+  expect warp.has_folds == (folds.count > 0)
+  highlighted: Picture? = if warp.has_folds {
+    Picture { width, height, pixels: shown }
+  } else {
+    none
+  }
+
+  Drawn { picture: Picture { width, height, pixels }, highlighted, folds }
 }
 
 test "drawing leads all the way to the pictures, so there's no jump at either end" {
   (width, height) = each((1, 1), (1, 40), (31, 2), (32, 32), (33, 33), (70, 5))
   (first, second) = (plain.noise(width, height, 1), plain.noise(width, height, 2))
   morph = Morph(first, second, guides.parse(crossing), 2, 0.5)
-  expect morph.draw(0.0).picture == first and morph.draw(1.0).picture == second
+  expect morph.drawn(0.0).picture == first and morph.drawn(1.0).picture == second
 }
 
 // A red dot on a clear ground, in the second row.
@@ -37,19 +57,21 @@ fn dot_at(x: Int) -> Picture {
 
 test "a dot travels with its guide, and leaves no ghost" {
   morph = Morph(dot_at(2), dot_at(38), guides.parse("2,0 2,2 -> 38,0 38,2"), 5, 0.5)
-  for number in 0..5 { expect morph.frame(number).picture == dot_at(2 + 9 * number) }
+  for number in 0..5 {
+    expect morph.drawn(morph.time_of(number)).picture == dot_at(2 + 9 * number)
+  }
 }
 
 test "a figure fades into a clear picture without darkening" {
   clear = Picture { width: 41, height: 3, pixels: List.filled(41 * 3, u32(0)) }
   morph = Morph(dot_at(2), clear, guides.parse("2,0 2,2 -> 2,0 2,2"), 3, 0.5)
-  expect morph.frame(1).picture.pixels[41 + 2] == rgba(255, 0, 0, 128)
+  expect morph.drawn(0.5).picture.pixels[41 + 2] == rgba(255, 0, 0, 128)
 }
 
 test "with no error allowed, a frame is what a plain morph of each pixel gives" (scene: Scene) {
   (all, time) = (scene.guides(), scene.time())
   (first, second) = (slopes(37, 34, 0), slopes(37, 34, 200))
-  for i, pixel in Morph(first, second, all, 2, 0.0).draw(time).picture.pixels {
+  for i, pixel in Morph(first, second, all, 2, 0.0).drawn(time).picture.pixels {
     sources = plain.sources(all, time, Point { x: F64(i % 37), y: F64(i / 37) })
     (from, to) = (plain.sample(first, sources.0), plain.sample(second, sources.1))
 
@@ -62,11 +84,11 @@ test "with no error allowed, a frame is what a plain morph of each pixel gives" 
 
 fn expect_as_model(first: Picture, second: Picture, all: [Guide], time: F64, max_error: F32) {
   expected = model.draw(first, second, Field(all, time), time, max_error)
-  Frame { picture, folds } = Morph(first, second, all.list(), 2, max_error).draw(time)
+  Drawn { picture, highlighted, folds } = Morph(first, second, all.list(), 2, max_error).drawn(time)
   expect picture == expected.picture
-  expect folds.indexes.size == expected.folded.size
-  expect folds.most_visible_spot(picture) == expected.most_visible_spot()
-  expect folds.highlight(picture) == expected.highlighted()
+  expect folds.count == expected.folded.size
+  expect folds.most_visible == expected.most_visible_spot()
+  if folds.count > 0 { expect highlighted == expected.highlighted() }
 }
 
 test "a frame and its folds are exactly the model's" (

@@ -53,8 +53,12 @@ pub fn Folder.prepare(path: Path, inputs: [Path]) -> Folder {
 
 fn remove(folder: Path, name: Str) { io.remove("{folder}/{name}") }
 
-pub fn Folder.save(self, kind: Kind, number: Int, bytes: [u8]) {
-  claim never uses files except [io.save]
-
-  io.save("{@path}/{file_name(kind, number)}", bytes)
+// Saves a picture, whole or not at all, from the pieces that `fill` passes to its function.
+pub fn Folder.save(
+  self,
+  kind: Kind,
+  number: Int,
+  fill: fn(fn([u8]) fails io.Error) fails io.Error,
+) {
+  io.save_with("{@path}/{file_name(kind, number)}", write => fill(write))
 }

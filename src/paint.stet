@@ -2,10 +2,11 @@
 //
 // It first steps across each patch, noting every pixel's sources. It then samples and blends blocks
 // of 8 by 8 pixels, so that vector lanes stay full however small the patches are.
+import ./group
 import ./patches { Patch }
-import ./picture { Channels, Weight }
+import ./picture { Channels, Weight, mix, unpremultiply }
 import ./square { Square, tile_area, tile_size }
-import ./strip { Strip }
+import ./strip { Strip, fill_square }
 import ./texture { Spots, Texels, Texture, block_size, row_samples }
 
 // For each pixel of a tile, in reading order, a coordinate in the first picture and in the second.
@@ -21,19 +22,119 @@ pub type Painter {
 
 pub fn Painter.new() -> Painter { Painter {} }
 
-// `weight` is the second picture's share of the blend.
-pub fn Painter.paint(
-  edit self,
-  tile: Square,
-  patches: [Patch],
-  first: Texture,
-  second: Texture,
-  weight: Weight,
-  edit strip: Strip,
-) {
-  @step_across(patches)
-  @locate(0xffff, first, second)
-  @sample(0xffff, first, second, weight, strip.stride, edit strip.bytes[4 * tile.x..])
+// The two pictures, and the second one's share of the blend.
+pub data Blend { first: read Texture, second: read Texture, weight: Weight }
+
+pub fn Painter.paint(edit self, tile: Square, patches: [Patch], blend: Blend, edit strip: Strip) {
+  if blend.flat_color(patches) is some(color) {
+    strip.fill(tile.x, unpremultiply(color))
+    return
+  }
+
+  // A piece is a patch that's at least as large as a block, or the smaller patches of one block.
+  var to_sample: Blocks = 0, colors = [u32(0); 16], start = 0, area = 0
+  for i, patch in patches {
+    area += patch.square.size * patch.square.size
+    if area < block_size * block_size { continue }
+    piece = patches[start..=i]
+    blocks = blocks_of(piece[0].square)
+    if blend.flat_color(piece) is some(color) {
+      for block in 0..16 {
+        colors[block] = if (blocks >> block) & 1 == 1 { color } else { colors[block] }
+      }
+    } else {
+      to_sample |= blocks
+      @step_across(piece)
+    }
+
+    (start, area) = (i + 1, 0)
+  }
+
+  if to_sample == 0 and colors.all(color => color == colors[0]) {
+    strip.fill(tile.x, unpremultiply(colors[0]))
+    return
+  }
+
+  stride = strip.stride
+  edit pixels = strip.paint(tile.x)
+  @locate(to_sample, blend.first, blend.second)
+  each_block(~to_sample, block => {
+    fill_square(colors[block], block_size, stride, edit pixels[start_of(block, stride)..])
+  })
+
+  @sample(to_sample, blend, stride, edit pixels)
+  if blend.first.channels == 4 { unpremultiply_tile(stride, edit pixels) }
+}
+
+// A bit for each of a tile's blocks, in reading order.
+type Blocks = u16
+type Block = Int where 0 <= it < 16
+
+// The blocks that a square covers, or the one that it's in.
+fn blocks_of(square: Square) -> Blocks {
+  shape: Blocks = if square.size == 32 { 0xffff } else if square.size == 16 { 0x33 } else { 1 }
+  shape << ((square.y & 24) / 2 + (square.x & 24) / 8)
+}
+
+inline fn each_block(blocks: Blocks, visit: fn(Block)) {
+  var left = copy blocks
+  while left != 0 {
+    visit(left.trailing_zeros())
+    left &= left - 1
+  }
+}
+
+// Where a block's pixels start among its tile's.
+fn start_of(block: Block, stride: u16) -> Size { block_size * (block / 4 * stride + block % 4 * 4) }
+
+// Returns the premultiplied color of all the patches' pixels, if it's plain that they have just
+// one. A patch's sources are never outside the bounds of its corners'.
+simd fn Blend.flat_color(self, patches: [Patch]) -> u32? {
+  var least = [F32.infinity(); 16], greatest = [-F32.infinity(); 16]
+  for patch in patches {
+    (x, y, size) = (F32(patch.square.x), F32(patch.square.y), F32(patch.square.size))
+    for k in 0..16 {
+      corner = (if k % 2 == 0 { x } else { y }) + size * far_sides[k]
+      source = corner + patch.corners[k / 4][k % 4]
+      least[k] = if source < least[k] { source } else { least[k] }
+      greatest[k] = if source > greatest[k] { source } else { greatest[k] }
+    }
+  }
+
+  var low = [F32(0); 4], high = [F32(0); 4]
+  for k in 0..4 {
+    low[k] = lesser(lesser(least[k], least[k + 8]), lesser(least[k + 4], least[k + 12]))
+    high[k] =
+      greater(greater(greatest[k], greatest[k + 8]), greater(greatest[k + 4], greatest[k + 12]))
+  }
+
+  (first, second) = try texture.flat_colors(@first, @second, low, high)
+  mix(first, second, @weight)
+}
+
+// For each number of a patch's corners, whether it's an x on the right or a y at the bottom.
+const far_sides: [F32; 16] = [
+  0.0, 0.0, 0.0, 0.0, 1.0, 0.0, 1.0, 0.0, 0.0, 1.0, 0.0, 1.0, 1.0, 1.0, 1.0, 1.0,
+]
+
+inline fn lesser(a: F32, b: F32) -> F32 {
+  if a < b { a } else { b }
+}
+
+inline fn greater(a: F32, b: F32) -> F32 {
+  if a > b { a } else { b }
+}
+
+simd fn unpremultiply_tile(stride: u16, edit pixels: [u8]) {
+  for y in 0..tile_size {
+    edit row = pixels[y * stride..][..4 * tile_size]
+    for x in 0..tile_size by 16 {
+      mixed = group.load(row, x)
+      if not group.is_solid_or_clear(mixed) {
+        group.store(group.unpremultiply(mixed), 4, x, edit row)
+      }
+    }
+  }
 }
 
 simd fn Painter.step_across(edit self, patches: [Patch]) {
@@ -86,52 +187,34 @@ inline fn step_along<n>(patch: Patch, size: Int, axis: Int, edit coordinates: Co
   }
 }
 
-// A bit for each of a tile's blocks, in reading order.
-type Blocks = u16
-
 // Works out where the blocks' samples are, and starts loading them. They're in too many rows for
 // the processor to do that by itself.
 simd fn Painter.locate(edit self, blocks: Blocks, first: Texture, second: Texture) {
   (first_rows, second_rows) = (first.rows(), second.rows())
-  var left = blocks
-  while left != 0 {
-    block = left.trailing_zeros()
-    left &= left - 1
-    for row in 0..8 {
+  each_block(blocks, block => {
+    for row in 0..block_size {
       var xs = [F32(0); row_samples], ys = [F32(0); row_samples]
       at = row_samples * (block / 4 * 32 + block % 4 + 4 * row)
       for k in 0..row_samples { (xs[k], ys[k]) = (@xs[at + k], @ys[at + k]) }
       first.locate(row, xs, ys, edit @spots[block])
     }
 
-    for row in 0..8 {
+    for row in 0..block_size {
       @spots[block].prefetch(8 * row + 7 - row % 2 * (row / 2 + 1), first_rows, second_rows)
     }
-  }
+  })
 }
 
-simd fn Painter.sample(
-  edit self,
-  blocks: Blocks,
-  first: Texture,
-  second: Texture,
-  weight: Weight,
-  stride: u16,
-  edit pixels: [u8],
-) {
-  (first_rows, second_rows) = (first.rows(), second.rows())
-  var left = blocks
-  while left != 0 {
-    block = left.trailing_zeros()
-    left &= left - 1
+simd fn Painter.sample(edit self, blocks: Blocks, blend: Blend, stride: u16, edit pixels: [u8]) {
+  (first_rows, second_rows) = (blend.first.rows(), blend.second.rows())
+  each_block(blocks, block => {
     @spots[block].fetch(first_rows, second_rows, edit @texels)
-    at = block / 4 * 8 * stride + block % 4 * 32
-    if first.channels == 3 {
-      @blend(block, 3, weight, stride, edit pixels[at..])
+    if blend.first.channels == 3 {
+      @blend(block, 3, blend.weight, stride, edit pixels[start_of(block, stride)..])
     } else {
-      @blend(block, 4, weight, stride, edit pixels[at..])
+      @blend(block, 4, blend.weight, stride, edit pixels[start_of(block, stride)..])
     }
-  }
+  })
 }
 
 inline fn Painter.blend(

@@ -8,7 +8,7 @@ test "stepping reaches each pixel once, with the offsets that interpolation give
   unset: F32 = 1e30
   var visits = [[0; 64]; 32], painter = Painter { xs: [unset; 2 * tile_area] }
   for tile in grid.tiles() {
-    for patch in patches.of_tile(grid, tile) {
+    for patch in plain.patches_in(grid, tile) {
       painter.step_across([patch])
       for i in 0..tile_area {
         if painter.xs[2 * i] == unset { continue }

@@ -11,14 +11,13 @@ import ./square { Square }
 // Inside a patch, the offsets are interpolated between its corners, which are in reading order.
 pub data Patch { square: Square, corners: [Offsets; 4] }
 
-// Returns the patches that one of the grid's tiles is drawn with.
-pub fn of_tile(grid: Grid, tile: Square) -> List<Patch> {
+// Finds the patches that one of the grid's tiles is drawn with.
+pub fn of_tile(grid: Grid, tile: Square, edit patches: List<Patch>) {
   // Each pixel of the tile is in exactly one patch, and no other pixel is in any.
-  tested claim every x: Int, y: Int { times_covered(result, x, y) == Int(tile.has(x, y)) }
+  tested claim every x: Int, y: Int { times_covered(patches, x, y) == Int(tile.has(x, y)) }
 
-  var patches = List<Patch>()
+  patches.clear()
   add_square(grid, grid.cell_at(tile), tile, edit patches)
-  patches
 }
 
 spec fn times_covered(patches: [Patch], x: Int, y: Int) -> Int {

@@ -4,7 +4,9 @@ import ./guides
 import ./model
 import ./plain { Scene }
 
-fn all_patches(grid: Grid) -> List<Patch> { grid.tiles().flat_map(tile => of_tile(grid, tile)) }
+fn all_patches(grid: Grid) -> List<Patch> {
+  grid.tiles().flat_map(tile => plain.patches_in(grid, tile))
+}
 
 // Returns the widest disagreement between two patches about a point that they both touch.
 fn widest_tear(patches: [Patch]) -> F64 {

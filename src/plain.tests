@@ -55,6 +55,12 @@ pub fn offsets_at(field: Field, x: F32, y: F32) -> Offsets {
   offsets[0]
 }
 
+pub fn patches_in(grid: Grid, tile: Square) -> List<Patch> {
+  var found = List<Patch>()
+  patches.of_tile(grid, tile, edit found)
+  found
+}
+
 // Returns the squares that aren't split. Each has its Cell, unless it's a single pixel.
 pub fn cells(grid: Grid) -> List<(Square, Cell?)> {
   grid.tiles().flat_map(tile => cells_in(grid, grid.cell_at(tile), tile))

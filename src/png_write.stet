@@ -4,6 +4,7 @@ part of png
 import masks
 import ./adler { Adler }
 import ./deflate { Stream }
+import ./group
 import ./picture { Channels }
 import ./square { tile_size }
 import ./strip { Span }
@@ -107,48 +108,18 @@ fn Writer.is_grainy(self, pixels: [u8], changed: [Span]) -> Bool {
   starts >= 10
 }
 
-// 16 pixels.
-type Group = [u8; 64]
-
-inline fn load_group(pixels: [u8], x: Int) -> Group {
-  var group = [u8(0); 64]
-  from = pixels[4 * x..4 * x + 64]
-  for k in 0..64 { group[k] = from[k] }
-  group
-}
-
-// With 3 channels this leaves out the alphas, and then writes 16 bytes that don't matter.
-inline fn store_group(group: Group, channels: Channels, x: Int, edit row: [u8]) {
-  edit into = row[channels * x..channels * x + 64]
-  if channels == 3 {
-    for k in 0..64 { into[k] = group[(k + k / 3) % 64] }
-  } else {
-    for k in 0..64 { into[k] = group[k] }
-  }
-}
-
-// The pixels to the left of a group's.
-inline fn left_of(group: Group, before: Group) -> Group {
-  var left = [u8(0); 64]
-  for k in 0..64 {
-    left[k] = if k < 4 { before[60 + k] } else { group[k - 4] }
-  }
-
-  left
-}
-
 simd fn Writer.filter_by_average(edit self, pixels: [u8]) {
   var before = [u8(0); 64]
   for x in 0..@width by 16 {
-    (now, above) = (load_group(pixels, x), load_group(@above, x))
-    left = left_of(now, before)
+    (now, above) = (group.load(pixels, x), group.load(@above, x))
+    left = group.left_of(now, before)
     var difference = [u8(0); 64]
     for k in 0..64 {
       difference[k] = now[k] -% u8((u16(left[k]) + u16(above[k])) >> 1)
     }
 
-    store_group(now, 4, x, edit @above)
-    store_group(difference, @channels, x, edit @filtered)
+    group.store(now, 4, x, edit @above)
+    group.store(difference, @channels, x, edit @filtered)
     before = now
   }
 }
@@ -174,14 +145,14 @@ simd fn Writer.filter_by_above(edit self, pixels: [u8], spans: [Span]) -> Size {
   for span in spans {
     var before = [u8(0); 64]
     for x in span.start..span.end by 16 {
-      (now, above) = (load_group(pixels, x), load_group(@above, x))
+      (now, above) = (group.load(pixels, x), group.load(@above, x))
       var difference = [u8(0); 64]
       for k in 0..64 { difference[k] = now[k] -% above[k] }
-      store_group(now, 4, x, edit @above)
-      store_group(difference, @channels, x, edit @filtered)
+      group.store(now, 4, x, edit @above)
+      group.store(difference, @channels, x, edit @filtered)
 
       // The first pixel is always a start, and has been counted.
-      left = left_of(difference, before)
+      left = group.left_of(difference, before)
       differs = masks.bitmask_x16(k => difference.load_le32(4 * k) != left.load_le32(4 * k))
       mask = differs & ~u16(x == 0)
       edit starts = @starts[count..count + 16]
@@ -196,7 +167,7 @@ simd fn Writer.filter_by_above(edit self, pixels: [u8], spans: [Span]) -> Size {
     }
 
     // A run of zeros starts after the span, unless it ended with one.
-    store_group([0; 64], 4, 0, edit @filtered[@channels * span.end..])
+    group.store([0; 64], 4, 0, edit @filtered[@channels * span.end..])
     @starts[count] = span.end
     count += Int(before.load_le32(60) != 0)
   }

@@ -3,7 +3,9 @@
 // The arithmetic is `picture.mix` of each channel, in a form that takes two vector instructions.
 // Those need signed colors, and weights that fit in a byte. So a channel c is kept as 127 - c, and
 // a weight of 256 is given as 255, which `mix_pairs` rounds to the same answer.
-import ./picture { Channels, Extent, Picture, Weight, premultiply }
+import ./field { Offsets }
+import ./flats { Flats, cell_bits }
+import ./picture { Channels, Extent, Picture, Weight, max_extent, premultiply }
 
 // The texels are premultiplied. A sample loads 8 bytes from a row and from the one below, even at
 // an edge, where their weight is 0. So there's a spare row and 8 more bytes at the end.
@@ -12,6 +14,7 @@ pub type Texture {
   pub readonly height: Extent,
   pub readonly channels: Channels,
   texels: List<u8>,
+  flats: Flats,
 }
 
 // Turns a channel into the form that it's kept in, and back.
@@ -25,7 +28,31 @@ pub fn Texture.new(source: Picture, channels: Channels) -> Texture {
     texels.store_le32(i * channels, premultiply(pixel) ^ 0x7f7f_7f7f)
   }
 
-  Texture { width, height, channels, texels }
+  Texture { width, height, channels, flats: Flats(width, height, channels, texels), texels }
+}
+
+// Returns the color of every sample between the least and the greatest offsets from (0, 0), in each
+// picture, if each has only one there.
+pub inline fn flat_colors(
+  first: Texture,
+  second: Texture,
+  least: Offsets,
+  greatest: Offsets,
+) -> (u32, u32)? {
+  var lows = [i32(0); 4], highs = [i32(0); 4]
+  for k in 0..4 {
+    // This allows for the rounding in stepping across a patch, and in `to_256ths`.
+    margin = 0.125 + (least[k].abs() + greatest[k].abs()) * (1.0 / 32768.0)
+    last = i32(if k % 2 == 0 { first.width - 1 } else { first.height - 1 })
+    lows[k] = min(i32((least[k] - margin).to_int_clamped(0, max_extent)), last) >> cell_bits
+    highs[k] =
+      min(i32((greatest[k] + margin + 1.0).to_int_clamped(0, max_extent)), last) >> cell_bits
+  }
+
+  in_first = try first.flats.color_of(lows[0], lows[1], highs[0], highs[1])
+  in_second = try second.flats.color_of(lows[2], lows[3], highs[2], highs[3])
+  mask: u32 = if first.channels == 3 { 0xff7f_7f7f } else { 0x7f7f_7f7f }
+  (in_first ^ mask, in_second ^ mask)
 }
 
 // Returns the texels, and the same from a row further down. One bounds check then covers both.

@@ -1,0 +1,20 @@
+import ./picture { rgba }
+
+test "a group is premultiplied and restored just as its pixels are, for every color and alpha" {
+  for alpha in 0..256 {
+    for first in 0..256 by 16 {
+      var pixels = [u8(0); 64]
+      for k in 0..16 {
+        pixels.store_le32(4 * k, rgba(u8(first + k), 255, u8(k), u8(alpha)))
+      }
+
+      scaled = premultiply(pixels)
+      restored = unpremultiply(scaled)
+      expect is_solid_or_clear(pixels) == (alpha == 0 or alpha == 255)
+      for at in 0..64 by 4 {
+        expect scaled.load_le32(at) == picture.premultiply(pixels.load_le32(at))
+        expect restored.load_le32(at) == picture.unpremultiply(scaled.load_le32(at))
+      }
+    }
+  }
+}
