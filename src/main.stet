@@ -2,14 +2,12 @@
 import cli
 import cores
 import io
-import printf
 import system
-import ./folds { Folds }
-import ./geometry { Point }
-import ./guides
-import ./morph { FrameCount, Morph }
+import ./frames
+import ./guides { Guide }
+import ./morph { FrameCount }
 import ./output { Folder }
-import ./png { Png, Writer }
+import ./png { Packed, Png }
 
 // Files are changed only by clearing the output folder and by saving pictures in it.
 claim never uses files except [files.read, Folder.prepare, Folder.save]
@@ -38,97 +36,55 @@ Options is cli.Cli {
 // Each case holds the message for the user.
 type Failure = bad_input(Text) | write_failed(Text)
 
-// Frames are drawn side by side, but only this many pixels at once, however many cores there are.
-const max_pixels_at_once = 1 << 27
+data Inputs { first: Png, second: Png, guides: List<Guide> }
 
-data Job { morph: Morph, first_colors: List<u8>, second_colors: List<u8> }
+// A failure is returned and not raised, so that it can't cancel the reading of the other picture.
+type Reading = picture(Png) | refused(Text)
 
-fn read_picture(file: cli.File) -> Png {
-  bytes = io.read(file.path()) catch e { fail Failure.bad_input(e.unquoted()) }
-  png.decode(bytes) catch e { fail Failure.bad_input("{file.text()}: {e}") }
+fn read_picture(file: cli.File) -> Reading {
+  :picture(read_packed(file).unpack()) catch failure {
+    match failure {
+      io.Error(e) => :refused(e.unquoted())
+      png.Error(e) => :refused("{file.text()}: {e}")
+    }
+  }
 }
 
-fn read_job(options: Options) -> Job {
+fn read_packed(file: cli.File) -> Packed { Packed.read(io.read(file.path())) }
+
+fn accept(take reading: Reading) -> Png {
+  match take reading {
+    :picture(picture) => picture
+    :refused(message) => fail Failure.bad_input(message)
+  }
+}
+
+fn read_inputs(options: Options) -> Inputs {
   text = io.read_text(options.guides.path()) catch e { fail Failure.bad_input(e.unquoted()) }
   all = guides.parse(text) catch e { fail Failure.bad_input("{options.guides.text()}: {e}") }
-  Png { picture: first, color_chunks: first_colors } = read_picture(options.first)
-  Png { picture: second, color_chunks: second_colors } = read_picture(options.second)
-  if first.width != second.width or first.height != second.height {
-    sizes = "{first.width}x{first.height} and {second.width}x{second.height}"
+  var readings = cores.map([options.first, options.second], file => read_picture(file))
+  (first, second) = (accept(readings.remove(0)), accept(readings.remove(0)))
+  (a, b) = (first.picture, second.picture)
+  if a.width != b.width or a.height != b.height {
+    sizes = "{a.width}x{a.height} and {b.width}x{b.height}"
     fail Failure.bad_input("the pictures have to be the same size, but they're {sizes}")
   }
 
-  morph = Morph(first, second, all, options.frames, options.max_error)
-  Job { morph, first_colors, second_colors }
-}
-
-// A frame has the color profile of the nearer picture.
-fn Job.colors_of(self, number: Int) -> [u8] {
-  if 2 * number < @morph.frame_count { @first_colors } else { @second_colors }
-}
-
-// Saves a frame. If it folds, this saves a picture of that too, and returns a line about it.
-fn write_frame(job: Job, number: Int, folder: Folder) -> Text? {
-  if number == 0 or number == job.morph.frame_count - 1 {
-    picture = if number == 0 { job.morph.first } else { job.morph.second }
-    folder.save(
-      :frame,
-      number,
-      write => write(png.encode(picture, not job.morph.is_opaque, job.colors_of(number))),
-    )
-    return none
-  }
-
-  warp = job.morph.warp(number)
-  (width, height) = (job.morph.first.width, job.morph.first.height)
-  var folds = Folds.none_yet()
-  folder.save(:frame, number, write_frame => {
-    var frame =
-      Writer(width, height, if job.morph.is_opaque { 3 } else { 4 }, job.colors_of(number))
-    if warp.has_folds {
-      folder.save(:folds, number, write_folds => {
-        var shown = Writer(width, height, 3, [])
-        folds = job.morph.draw(
-          warp,
-          (row, changed) => frame.add_row(row, changed, write_frame),
-          (row, changed) => shown.add_row(row, changed, write_folds),
-        )
-        shown.finish(write_folds)
-      })
-    } else {
-      _ = job.morph.draw(
-        warp,
-        (row, changed) => frame.add_row(row, changed, write_frame),
-        (_, _) => {},
-      )
-    }
-
-    frame.finish(write_frame)
-  })
-
-  (x, y) = try folds.most_visible
-  nearest = job.morph.guides_by_distance(number, Point { x: F64(x), y: F64(y) }).first_items(2)
-  names = printf.replace_control_chars(nearest.map(guide => "\"{guide}\"").join(" and "))
-  count = folds.count.with_noun("pixel", "pixels")
-  "{output.file_name(:folds, number)}: {count} folded, most visibly at {x},{y} near {names}"
+  Inputs { first, second, guides: all }
 }
 
 // Returns a line for each frame that folds.
-fn write_frames(job: Job, options: Options) -> List<Text> {
-  inputs = [options.first.path(), options.second.path(), options.guides.path()]
-  folder = Folder.prepare(options.out.path(), inputs)
-  numbers = List.filled_by(job.morph.frame_count, number => number)
-  var lines = List<Text?>()
-  for batch in numbers.chunks(max_pixels_at_once / job.morph.first.pixels.size) {
-    lines.append(cores.map(batch, number => write_frame(job, number, folder)))
-  }
-
-  lines.filter_map(line => line)
+fn write_frames(take inputs: Inputs, options: Options) -> List<Text> {
+  paths = [options.first.path(), options.second.path(), options.guides.path()]
+  folder = Folder.prepare(options.out.path(), paths)
+  Inputs { first, second, guides: all } = take inputs
+  frames.save_ends(first, second, options.frames, folder)
+  frames.save_between(first, second, all, options.frames, options.max_error, folder)
 }
 
 fn run(options: Options) {
-  job = read_job(options)
-  lines = write_frames(job, options) catch e {
+  inputs = read_inputs(options)
+  lines = write_frames(inputs, options) catch e {
     match e {
       io.Error(error) => fail Failure.write_failed(error.unquoted())
       output.InputInTheWay(input) => {

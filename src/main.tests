@@ -2,9 +2,9 @@
 import server/scenarios {
   CommandResult, check_concurrent, read_file, read_file_bytes, run_command, write_file,
 }
-import ./plain
+import ./plain { Image }
 
-fn pose(seed: u8) -> Png { Png { picture: plain.noise(12, 9, seed) } }
+fn pose(seed: u8) -> Png { Png { picture: plain.noise(12, 9, seed).picture() } }
 
 // Runs a test's commands on a machine that has two pictures and two sets of guides.
 fn with_tool(scene: fn()) {
@@ -14,13 +14,15 @@ fn with_tool(scene: fn()) {
   ]
 
   scenarios.run(main, autostart: false, files: files, () => {
-    write_file("a.png", png.encode(pose(1).picture, false))
-    write_file("b.png", png.encode(pose(2).picture, true))
+    write_file("a.png", plain.encode(pose(1), 3))
+    write_file("b.png", plain.encode(pose(2), 4))
     scene()
   })
 }
 
-fn saved(path: Str) -> Png? { png.decode(try read_file_bytes(path)) }
+fn saved(path: Str) -> Png? { plain.decode(try read_file_bytes(path)) }
+
+fn pixels_of(source: Png) -> List<u32> { Image.of(source.picture).pixels }
 
 fn refusal(message: Str) -> CommandResult {
   CommandResult { exit_code: 2, stderr: "inbetween: {message}\n" }
@@ -35,23 +37,36 @@ test "the frames lead from the first picture to the second" with scenarios {
 
     // Halfway, a pixel is the average of one that's 2 to its left and one that's 2 to its right.
     middle = saved("out/frame-0001.png") else panic("the frame is missing")
-    (from, to) = (pose(1).picture.pixels[12 + 3], pose(2).picture.pixels[12 + 7])
-    for c, channel in middle.picture.pixels[12 + 5].le_bytes() {
+    (from, to) = (pixels_of(pose(1))[12 + 3], pixels_of(pose(2))[12 + 7])
+    for c, channel in pixels_of(middle)[12 + 5].le_bytes() {
       expect channel == (Int(from.le_bytes()[c]) + Int(to.le_bytes()[c]) + 1) / 2
     }
   })
 }
 
 test "the end frames keep their pictures' clear pixels and color chunks" with scenarios {
-  var clear = pose(2)
-  clear.picture.pixels[..3].copy_from([0x0012_3456, 0x0112_3456, 0xfe12_3456])
+  var image = plain.noise(12, 9, 2)
+  image.pixels[..3].copy_from([0x0012_3456, 0x0112_3456, 0xfe12_3456])
+  var clear = Png { picture: image.picture() }
   clear.color_chunks = concat([[0, 0, 0, 1], "sRGB", [0, 0xae, 0xce, 0x1c, 0xe9]])
   with_tool(() => {
-    write_file("clear.png", png.encode(clear.picture, true, clear.color_chunks))
+    write_file("clear.png", plain.encode(clear, 4))
     expect run_command("a.png clear.png slide -o out -n 2").exit_code == 0
     expect saved("out/frame-0000.png") == pose(1) and saved("out/frame-0001.png") == clear
     expect run_command("clear.png a.png slide -o out -n 3").exit_code == 0
     expect saved("out/frame-0000.png") == clear and saved("out/frame-0002.png") == pose(1)
+  })
+}
+
+test "the first and last frames are the pictures, whatever their pixels" (a: [u32; 6], b: [u32; 6])
+    with scenarios {
+  first = Png { picture: Image { width: 3, height: 2, pixels: a.list() }.picture() }
+  second = Png { picture: Image { width: 3, height: 2, pixels: b.list() }.picture() }
+  with_tool(() => {
+    write_file("first.png", plain.encode(first, 4))
+    write_file("second.png", plain.encode(second, 4))
+    expect run_command("first.png second.png cross -o out -n 3").exit_code == 0
+    expect saved("out/frame-0000.png") == first and saved("out/frame-0002.png") == second
   })
 }
 
@@ -69,9 +84,7 @@ test "folds are reported, and shown in pictures of their own" with scenarios {
     shown = saved("out/folds-0001.png") else panic("the picture of the folds is missing")
 
     // The guides have come to x = 4.33 and x = 6.67, and what's between them is mirrored.
-    for i, pixel in shown.picture.pixels {
-      expect (pixel.le_bytes()[1] < 128) == (4 <= i % 12 <= 6)
-    }
+    for i, pixel in pixels_of(shown) { expect (pixel.le_bytes()[1] < 128) == (4 <= i % 12 <= 6) }
 
     expect saved("out/folds-0000.png") is none and saved("out/folds-0003.png") is none
   })
@@ -79,9 +92,10 @@ test "folds are reported, and shown in pictures of their own" with scenarios {
 
 test "bad input is refused before anything is written" with scenarios {
   with_tool(() => {
-    write_file("small.png", png.encode(plain.noise(12, 8, 0), false))
+    write_file("small.png", plain.encode(Png { picture: plain.noise(12, 8, 0).picture() }, 3))
     write_file("typo", "\narm: 2,2 2,7 -> 6,2\n")
     expect run_command("x b.png slide -o out") == refusal("x: no such file or folder")
+    expect run_command("slide x slide -o out") == refusal("slide: it isn't a PNG file")
     expect run_command("a.png slide slide -o out") == refusal("slide: it isn't a PNG file")
     expect run_command("a.png b.png typo -o out")
       == refusal("typo: line 2: expected NAME: X,Y X,Y -> X,Y X,Y")

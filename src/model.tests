@@ -3,8 +3,8 @@
 import ./field { Field, Offset, Offsets }
 import ./geometry { Point }
 import ./patches { Patch }
-import ./picture { Picture, mix, premultiply, rgba, unpremultiply }
-import ./plain
+import ./picture { mix, premultiply, rgba, unpremultiply }
+import ./plain { Image }
 import ./square { Square, tile_size }
 
 // The width and height are whole numbers of tiles.
@@ -109,10 +109,10 @@ fn Grid.add_patches(edit self, field: Field, cell: Square, edit all: List<Patch>
 }
 
 // `folded` has the indexes of the pixels that fold, patch by patch.
-pub data Frame { picture: Picture, folded: List<Int> = [] }
+pub data Frame { picture: Image, folded: List<Int> = [] }
 
-pub fn draw(first: Picture, second: Picture, field: Field, time: F64, max_error: F32) -> Frame {
-  Picture { width, height, .. } = first
+pub fn draw(first: Image, second: Image, field: Field, time: F64, max_error: F32) -> Frame {
+  Image { width, height, .. } = first
   weight = u32((time * 256.0).round().to_int() else panic("time is from 0 to 1"))
   var frame = Frame { picture: first }
   for patch in patches_of(field, width, height, max_error) {
@@ -136,7 +136,7 @@ pub fn draw(first: Picture, second: Picture, field: Field, time: F64, max_error:
 }
 
 // The premultiplied color that a pixel of a patch gets from one picture.
-fn color(source: Picture, corners: [Offset], square: Square, x: Int, y: Int) -> u32 {
+fn color(source: Image, corners: [Offset], square: Square, x: Int, y: Int) -> u32 {
   (i, j) = (x - square.x, y - square.y)
   (left, right, across) =
     between(F32(x) + step(corners.map(corner => corner.x), square.size, i, j), source.width)
@@ -186,7 +186,7 @@ fn is_mirrored(corners: [Offset], size: Int, i: Int, j: Int) -> Bool {
 
 // The first of the folded pixels that differ most from those to their left and above.
 pub fn Frame.most_visible_spot(self) -> (Int, Int)? {
-  Picture { width, pixels, .. } = @picture
+  Image { width, pixels, .. } = @picture
   index = try @folded.max_by(i => {
     difference(pixels[i], pixels[if i % width > 0 { i - 1 } else { i }])
       + difference(pixels[i], pixels[if i >= width { i - width } else { i }])
@@ -199,7 +199,7 @@ fn difference(a: u32, b: u32) -> Int {
   [0, 1, 2, 3].sum(k => (Int(a.le_bytes()[k]) - Int(b.le_bytes()[k])).abs())
 }
 
-pub fn Frame.highlighted(self) -> Picture {
+pub fn Frame.highlighted(self) -> Image {
   var pixels = @picture.pixels.map(pixel => {
     mix(premultiply(pixel) + (255 - (pixel >> 24)) * 0x0101_0101, rgba(255, 255, 255, 255), 128)
   })
@@ -208,5 +208,5 @@ pub fn Frame.highlighted(self) -> Picture {
     pixels[index] = mix(pixels[index], rgba(255, 0, 255, 255), 176)
   }
 
-  Picture { width: @picture.width, height: @picture.height, pixels }
+  Image { width: @picture.width, height: @picture.height, pixels }
 }

@@ -9,7 +9,7 @@ import ./paint { Blend, Painter }
 import ./strip { Span, Strip }
 import ./highlight { Highlight }
 import ./patches { Patch }
-import ./picture { Picture, Weight }
+import ./picture { Channels, Picture, Weight }
 import ./square { Square, tile_size }
 import ./texture { Texture }
 
@@ -17,14 +17,16 @@ import ./texture { Texture }
 pub type FrameCount = Int where 2 <= it <= 10_000
 
 pub type Morph {
-  pub readonly first: Picture,
-  pub readonly second: Picture,
-  pub readonly frame_count: FrameCount,
-  pub readonly is_opaque: Bool,
+  pub readonly first: Texture,
+  second: Texture,
   guides: List<Guide>,
+  frame_count: FrameCount,
   max_error: F32,
-  first_texture: Texture,
-  second_texture: Texture,
+}
+
+// Frames have an alpha channel only if a picture has one.
+pub fn channels_for(first: Picture, second: Picture) -> Channels {
+  max(first.channels, second.channels)
 }
 
 // `max_error` is how many pixels the grid may be off by at a test point.
@@ -36,21 +38,15 @@ pub fn Morph.new(
   max_error: F32,
 ) -> Morph {
   require first.width == second.width, first.height == second.height, not guides.is_empty()
-  claim result.first == old first and result.second == old second
-  claim result.frame_count == frame_count
 
-  is_opaque = first.is_opaque() and second.is_opaque()
-  channels = if is_opaque { 3 } else { 4 }
-  Morph {
-    first_texture: Texture(first, channels),
-    second_texture: Texture(second, channels),
-    is_opaque,
-    first,
-    second,
-    frame_count,
-    guides,
-    max_error,
-  }
+  channels = channels_for(first, second)
+  var pictures: List<(Picture?, Texture?)> = [(first, none), (second, none)]
+  pictures.parallel_each((_, edit pair) => {
+    pair.1 = Texture(pair.0.take() else panic("it's taken once"), channels)
+  })
+
+  (some(from), some(to)) = (pictures[0].1.take(), pictures[1].1.take()) else panic("both were made")
+  Morph { first: from, second: to, guides, frame_count, max_error }
 }
 
 // How a frame is warped.
@@ -93,8 +89,8 @@ pub fn Morph.draw<E>(
   add_row: fn([u8], [Span]) fails E,
   add_highlighted: fn([u8], [Span]) fails E,
 ) -> Folds {
-  Texture { width, height, channels, .. } = @first_texture
-  blend = Blend { first: @first_texture, second: @second_texture, weight: warp.weight }
+  Texture { width, height, channels, .. } = @first
+  blend = Blend { first: @first, second: @second, weight: warp.weight }
   var strip = Strip(width), painter = Painter(), tile_patches = List<Patch>()
   var found = Folds.none_yet(), highlight = Highlight(width, channels), marks = copy no_marks
   for y in 0..height by tile_size {

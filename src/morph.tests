@@ -1,18 +1,22 @@
 import ./geometry { Point }
 import ./picture { Extent, rgba }
 import ./model
-import ./plain { Scene, Style }
+import ./plain { Image, Scene, Style }
 
 const crossing = "3,3 3,30 -> 30,9 9,20\n20,5 30,5 -> 4,4 4,12"
 
 // A picture that changes gently enough for a small error in a source to be a small one in a color.
-fn slopes(width: Extent, height: Extent, blue: u8) -> Picture {
+fn slopes(width: Extent, height: Extent, blue: u8) -> Image {
   pixels =
     List.filled_by(width * height, i => rgba(u8(i % width * 5), u8(i / width * 5), blue, 255))
-  Picture { width, height, pixels }
+  Image { width, height, pixels }
 }
 
-data Drawn { picture: Picture, highlighted: Picture?, folds: Folds }
+fn morph_of(first: Image, second: Image, all: [Guide], count: FrameCount, max_error: F32) -> Morph {
+  Morph(first.picture(), second.picture(), all.list(), count, max_error)
+}
+
+data Drawn { picture: Image, highlighted: Image?, folds: Folds }
 
 // Only the spans that are said to have changed are read from each row, as the PNG writer may do.
 fn add_row(row: [u8], changed: [Span], width: Int, edit pixels: List<u32>) {
@@ -33,45 +37,41 @@ fn Morph.drawn(self, time: F64) -> Drawn {
   )
 
   expect warp.has_folds == (folds.count > 0)
-  highlighted: Picture? = if warp.has_folds {
-    Picture { width, height, pixels: shown }
-  } else {
-    none
-  }
+  highlighted: Image? = if warp.has_folds { Image { width, height, pixels: shown } } else { none }
 
-  Drawn { picture: Picture { width, height, pixels }, highlighted, folds }
+  Drawn { picture: Image { width, height, pixels }, highlighted, folds }
 }
 
 test "drawing leads all the way to the pictures, so there's no jump at either end" {
   (width, height) = each((1, 1), (1, 40), (31, 2), (32, 32), (33, 33), (70, 5))
   (first, second) = (plain.noise(width, height, 1), plain.noise(width, height, 2))
-  morph = Morph(first, second, guides.parse(crossing), 2, 0.5)
+  morph = morph_of(first, second, guides.parse(crossing), 2, 0.5)
   expect morph.drawn(0.0).picture == first and morph.drawn(1.0).picture == second
 }
 
 // A red dot on a clear ground, in the second row.
-fn dot_at(x: Int) -> Picture {
+fn dot_at(x: Int) -> Image {
   pixels = List.filled_by(41 * 3, i => if i == 41 + x { rgba(255, 0, 0, 255) } else { 0 })
-  Picture { width: 41, height: 3, pixels }
+  Image { width: 41, height: 3, pixels }
 }
 
 test "a dot travels with its guide, and leaves no ghost" {
-  morph = Morph(dot_at(2), dot_at(38), guides.parse("2,0 2,2 -> 38,0 38,2"), 5, 0.5)
+  morph = morph_of(dot_at(2), dot_at(38), guides.parse("2,0 2,2 -> 38,0 38,2"), 5, 0.5)
   for number in 0..5 {
     expect morph.drawn(morph.time_of(number)).picture == dot_at(2 + 9 * number)
   }
 }
 
 test "a figure fades into a clear picture without darkening" {
-  clear = Picture { width: 41, height: 3, pixels: List.filled(41 * 3, u32(0)) }
-  morph = Morph(dot_at(2), clear, guides.parse("2,0 2,2 -> 2,0 2,2"), 3, 0.5)
+  clear = Image { width: 41, height: 3, pixels: List.filled(41 * 3, u32(0)) }
+  morph = morph_of(dot_at(2), clear, guides.parse("2,0 2,2 -> 2,0 2,2"), 3, 0.5)
   expect morph.drawn(0.5).picture.pixels[41 + 2] == rgba(255, 0, 0, 128)
 }
 
 test "with no error allowed, a frame is what a plain morph of each pixel gives" (scene: Scene) {
   (all, time) = (scene.guides(), scene.time())
   (first, second) = (slopes(37, 34, 0), slopes(37, 34, 200))
-  for i, pixel in Morph(first, second, all, 2, 0.0).drawn(time).picture.pixels {
+  for i, pixel in morph_of(first, second, all, 2, 0.0).drawn(time).picture.pixels {
     sources = plain.sources(all, time, Point { x: F64(i % 37), y: F64(i / 37) })
     (from, to) = (plain.sample(first, sources.0), plain.sample(second, sources.1))
 
@@ -82,9 +82,9 @@ test "with no error allowed, a frame is what a plain morph of each pixel gives" 
   }
 }
 
-fn expect_as_model(first: Picture, second: Picture, all: [Guide], time: F64, max_error: F32) {
+fn expect_as_model(first: Image, second: Image, all: [Guide], time: F64, max_error: F32) {
   expected = model.draw(first, second, Field(all, time), time, max_error)
-  Drawn { picture, highlighted, folds } = Morph(first, second, all.list(), 2, max_error).drawn(time)
+  Drawn { picture, highlighted, folds } = morph_of(first, second, all, 2, max_error).drawn(time)
   expect picture == expected.picture
   expect folds.count == expected.folded.size
   expect folds.most_visible == expected.most_visible_spot()
@@ -113,7 +113,7 @@ test "so are wider frames, where the guides cross or are extreme" {
 test "guides are listed by their distance from a point, where they are in that frame" {
   text =
     "left: 0,0 0,9 -> 0,0 0,9\nmoving: 90,0 90,9 -> 10,0 10,9\nlong: 30,20 30,90 -> 30,20 30,90"
-  morph = Morph(dot_at(0), dot_at(0), guides.parse(text), 5, 0.5)
+  morph = morph_of(dot_at(0), dot_at(0), guides.parse(text), 5, 0.5)
   expect morph.guides_by_distance(1, Point { x: 25.0, y: 2.0 }) == ["long", "left", "moving"]
   expect morph.guides_by_distance(3, Point { x: 25.0, y: 2.0 }) == ["moving", "long", "left"]
 }

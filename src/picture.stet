@@ -1,4 +1,5 @@
 // Pictures in memory.
+import ./group
 
 // Enough for an 8K screen. F32 still places a point to 1/256 of a pixel at this size.
 pub const max_extent = 8192
@@ -8,15 +9,59 @@ pub type Extent = Int where 1 <= it <= max_extent
 // Red, green and blue, and then perhaps alpha.
 pub type Channels = Int where 3 <= it <= 4
 
-// From its lowest byte up, a pixel has red, green, blue and alpha. They're in reading order.
-pub data Picture { width: Extent, height: Extent, pixels: List<u32> }
-  where pixels.size == width * height
+// The pixels are in reading order.
+pub data Picture { width: Extent, height: Extent, channels: Channels, bytes: List<u8> }
+  where bytes.size == channels * width * height
 
+// Leaves out the alpha channel if every pixel is opaque.
+pub fn Picture.without_idle_alpha(take self) -> Picture {
+  if @channels == 3 or not are_opaque(@bytes) { return self }
+  Picture { width, height, bytes: all, .. } = take self
+  var bytes = all
+  for i in 1..width * height { bytes.store_le32(3 * i, bytes.load_le32(4 * i)) }
+  bytes.truncate(3 * width * height)
+  bytes.shrink_to_fit()
+  Picture { width, height, channels: 3, bytes }
+}
+
+simd fn are_opaque(bytes: [u8]) -> Bool {
+  for some_bytes in bytes.chunks(4096) {
+    var common = u32.max_value()
+    for i in 0..some_bytes.size / 4 { common &= some_bytes.load_le32(4 * i) }
+    if common < 0xff00_0000 { return false }
+  }
+
+  true
+}
+
+// Copies a row into `pixels`, with 4 bytes for each.
+pub simd fn Picture.copy_row(self, y: Int, edit pixels: [u8]) {
+  row = @bytes.chunk(y, @channels * @width)
+  if @channels == 4 {
+    pixels[..row.size].copy_from(row)
+    return
+  }
+
+  grouped = max(row.size - 16, 0) / 48 * 16
+  for x in 0..grouped by 16 {
+    var widened = [u8(0); 64]
+    from = group.load(row[3 * x..], 0)
+    for k in 0..64 {
+      widened[k] = if k % 4 == 3 { 255 } else { from[k - k / 4] }
+    }
+
+    group.store(widened, 4, x, edit pixels)
+  }
+
+  for x in grouped..@width {
+    pixels.store_le32(4 * x, rgba(row[3 * x], row[3 * x + 1], row[3 * x + 2], 255))
+  }
+}
+
+// From its lowest byte up, a pixel has red, green, blue and alpha.
 pub fn rgba(red: u8, green: u8, blue: u8, alpha: u8) -> u32 {
   u32(red) | (u32(green) << 8) | (u32(blue) << 16) | (u32(alpha) << 24)
 }
-
-pub fn Picture.is_opaque(self) -> Bool { @pixels.all(pixel => pixel >= 0xff00_0000) }
 
 // How far to go from one pixel to another, in 256ths.
 pub type Weight = u32 where it <= 256

@@ -6,8 +6,36 @@ import ./grid { Cell, Grid }
 import ./guides { Guide }
 import ./motion
 import ./patches { Patch }
-import ./picture { Extent, Picture }
+import ./picture { Channels, Extent, Picture }
+import ./png { Packed, Png }
 import ./square { Square }
+
+// A picture with a number for each pixel, which is easier to write and to look at.
+pub data Image { width: Extent, height: Extent, pixels: List<u32> }
+
+pub fn Image.of(source: Picture) -> Image {
+  pixels = source.bytes.chunks(source.channels).map(bytes => {
+    picture.rgba(bytes[0], bytes[1], bytes[2], if source.channels == 4 { bytes[3] } else { 255 })
+  })
+
+  Image { width: source.width, height: source.height, pixels }
+}
+
+// It has an alpha channel only if it needs one.
+pub fn Image.picture(self) -> Picture {
+  channels = if @pixels.all(pixel => pixel >= 0xff00_0000) { 3 } else { 4 }
+  var bytes = List<u8>()
+  for pixel in @pixels { bytes.extend(pixel.le_bytes()[..channels]) }
+  Picture { width: @width, height: @height, channels, bytes }
+}
+
+pub fn decode(file: [u8]) -> Png { Packed.read(file).unpack() }
+
+pub fn encode(source: Png, channels: Channels) -> List<u8> {
+  var file = List<u8>()
+  png.encode(source, channels, bytes => file.extend(bytes))
+  file
+}
 
 // How far, in pixels, F32's rounding may take the fast code from the plain code in a Scene.
 pub const rounding = 0.01
@@ -95,7 +123,7 @@ pub fn patch_sources(patch: Patch, point: Point) -> (Point, Point) {
 }
 
 // Returns the channels of an opaque picture at any point, by bilinear interpolation.
-pub fn sample(source: Picture, point: Point) -> [F64; 4] {
+pub fn sample(source: Image, point: Point) -> [F64; 4] {
   x = point.x.clamp(0.0, F64(source.width - 1))
   y = point.y.clamp(0.0, F64(source.height - 1))
   var channels = [0.0; 4]
@@ -112,17 +140,17 @@ pub fn sample(source: Picture, point: Point) -> [F64; 4] {
 }
 
 // An opaque picture of random colors.
-pub fn noise(width: Extent, height: Extent, seed: u8) -> Picture {
+pub fn noise(width: Extent, height: Extent, seed: u8) -> Image {
   var rng = random.new(seed)
   pixels = List.filled_by(width * height, _ => u32(rng.below(1 << 24)) | 0xff00_0000)
-  Picture { width, height, pixels }
+  Image { width, height, pixels }
 }
 
 // What the pixels of a generated picture are like.
 pub type Style = flat | clear | grainy | noisy
 
 // A few rectangles on a ground.
-pub fn drawing(width: Extent, height: Extent, style: Style, seed: u8) -> Picture {
+pub fn drawing(width: Extent, height: Extent, style: Style, seed: u8) -> Image {
   if style is :noisy { return noise(width, height, seed) }
   var rng = random.new(seed)
   ground: u32 = if style is :clear { 0x0012_3456 } else { 0xffc8_e6f4 }
@@ -139,7 +167,7 @@ pub fn drawing(width: Extent, height: Extent, style: Style, seed: u8) -> Picture
     for edit pixel in pixels { pixel ^= u32(rng.below(1 << 24)) & 0x0007_0707 }
   }
 
-  Picture { width, height, pixels }
+  Image { width, height, pixels }
 }
 
 // The sources that the offsets lead to from a point.

@@ -1,5 +1,5 @@
 import random
-import ./plain { Style }
+import ./plain { Image, Style, decode }
 
 // Builds a file from its chunks' names and bodies, without the program's own writer.
 fn file_of(chunks: [(Str, List<u8>)]) -> List<u8> {
@@ -25,14 +25,13 @@ fn png_of(header: [u8], rows: [u8], extra: [(Str, List<u8>)] = []) -> List<u8> {
   file_of(chunks)
 }
 
-fn pixels_of(file: [u8]) -> List<u32> { decode(file).picture.pixels }
+fn pixels_of(file: [u8]) -> List<u32> { Image.of(decode(file).picture).pixels }
 fn grays(levels: [u8]) -> List<u32> { levels.map(level => rgba(level, level, level, 255)) }
 
 test "each filter, worked by hand" {
   rows: List<u8> = [0, 10, 20, 30, 1, 5, 5, 250, 2, 1, 1, 1, 3, 10, 10, 10, 4, 7, 1, 1]
   expect pixels_of(png_of(header_of(3, 5, 8, 0), rows))
     == grays([10, 20, 30, 5, 10, 4, 6, 11, 5, 13, 22, 23, 20, 23, 24])
-  expect paeth(10, 30, 20) == 20 and paeth(10, 30, 12) == 30 and paeth(10, 30, 28) == 10
 }
 
 test "gray at each depth, with a clear level" {
@@ -132,35 +131,41 @@ test "what's written reads back the same" (colors: List<u32>, columns: u8, has_a
     + colors.map(color => if has_alpha { color } else { color | 0xff00_0000 })
   width = 1 + Int(columns) % all.size
   height = all.size / width
-  source = Picture { width, height, pixels: all[..width * height].list() }
+  source = Image { width, height, pixels: all[..width * height].list() }
   color_chunks = file_of([("sRGB", [0])])[8..].list()
-  expect decode(encode(source, has_alpha, color_chunks)) == Png { picture: source, color_chunks }
+  whole = Png { picture: source.picture(), color_chunks }
+  expect decode(plain.encode(whole, if has_alpha { 4 } else { 3 })) == whole
+}
+
+fn file_for(source: Image, has_alpha: Bool) -> List<u8> {
+  plain.encode(Png { picture: source.picture() }, if has_alpha { 4 } else { 3 })
 }
 
 test "drawings and scans read back the same" (style: Style, numbers: [u8; 3]) {
   source = plain.drawing(1 + 2 * Int(numbers[0]), 1 + Int(numbers[1]) % 24, style, numbers[2])
-  expect decode(encode(source, style is :clear or numbers[2] % 2 == 0)).picture == source
+  expect decode(file_for(source, style is :clear or numbers[2] % 2 == 0)).picture
+    == source.picture()
 }
 
 test "so do runs of every length" {
   pixels = List.filled_by(400 * 400, i => rgba(u8(i / 400 % 2), u8(i % 400 > i / 400), 0, 255))
-  source = Picture { width: 400, height: 400, pixels }
-  expect decode(encode(source, each(false, true))).picture == source
+  source = Image { width: 400, height: 400, pixels }
+  expect decode(file_for(source, each(false, true))).picture == source.picture()
 }
 
 test "so do the widest rows, over several chunks, and with the largest sums" {
   var source = plain.noise(8192, 10, 1)
   source.pixels[..8192].fill(rgba(255, 255, 255, 255))
-  expect decode(encode(source, each(false, true))).picture == source
+  expect decode(file_for(source, each(false, true))).picture == source.picture()
 }
 
 test "flat colors and fine grain are written compactly" {
-  expect encode(plain.drawing(640, 200, :flat, 3), false).size < 2_000
-  expect encode(plain.drawing(640, 200, :grainy, 3), false).size < 640 * 200 * 3 / 2
+  expect file_for(plain.drawing(640, 200, :flat, 3), false).size < 2_000
+  expect file_for(plain.drawing(640, 200, :grainy, 3), false).size < 640 * 200 * 3 / 2
 }
 
 test "only the spans that changed are read" (seed: u8, width: u8, channels: Channels) {
-  var source = Picture {
+  var source = Image {
     width: 1 + Int(width),
     height: 9,
     pixels: List.filled(9 + 9 * Int(width), u32(0)),
@@ -184,5 +189,5 @@ test "only the spans that changed are read" (seed: u8, width: u8, channels: Chan
   }
 
   writer.finish(bytes => file.extend(bytes))
-  expect decode(file).picture == source
+  expect Image.of(decode(file).picture) == source
 }

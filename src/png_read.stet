@@ -35,10 +35,14 @@ data Header { width: Extent, height: Extent, depth: Depth, color: ColorType, is_
 // `whole` has the chunk's length and checksum too.
 data Chunk { name: [u8], body: [u8], whole: [u8] }
 
-pub fn decode(file: [u8]) -> Png fails Error {
+// What's needed from a file, so that the file can be dropped before its pixels take up memory.
+pub type Packed { header: Header, colors: Colors, compressed: List<u8>, color_chunks: List<u8> }
+
+pub fn Packed.read(file: [u8]) -> Packed fails Error {
   chunks = read_chunks(file)
   header = read_header(chunks[0])
   var compressed = List<u8>(), color_chunks = List<u8>()
+  compressed.reserve_exact(file.size)
   for chunk in chunks[1..] {
     match chunk.name.utf8() else fail :damaged {
       "IDAT" => compressed.extend(chunk.body)
@@ -54,7 +58,7 @@ pub fn decode(file: [u8]) -> Png fails Error {
   }
 
   colors = Colors(header, body_of(chunks, "PLTE"), body_of(chunks, "tRNS"))
-  Png { picture: read_pixels(header, colors, compressed), color_chunks }
+  Packed { header, colors, compressed, color_chunks }
 }
 
 // Returns the chunks up to and including IEND.
@@ -145,50 +149,66 @@ fn Header.row_bytes(self, pass: Pass) -> Int {
   (@columns(pass) * @color.channels * @depth).ceil_div(8)
 }
 
-fn read_pixels(header: Header, colors: Colors, compressed: [u8]) -> Picture fails Error {
+// The picture has an alpha channel only if it needs one.
+pub fn Packed.unpack(take self) -> Png fails Error {
+  Packed { header, colors, compressed, color_chunks } = take self
   size = header.passes().sum(pass => header.rows(pass) * (1 + header.row_bytes(pass)))
+  var stored = inflate(compressed, size)
+  unfilter_rows(header, edit stored)
+
+  Header { width, height, color, .. } = header
+  is_ready = color is :rgb | :rgb_alpha and colors.clear is none and not header.is_interlaced
+  picture = if is_ready {
+    Picture { width, height, channels: color.channels, bytes: stored }
+  } else {
+    Picture { width, height, channels: 4, bytes: read_pixels(header, colors, stored) }
+  }
+
+  Png { picture: picture.without_idle_alpha(), color_chunks }
+}
+
+fn inflate(take compressed: List<u8>, size: Int) -> List<u8> fails Error {
   stored = gzip.decompress(compressed, size, :zlib) catch _ { fail :damaged }
   if stored.size != size { fail :damaged }
+  stored
+}
 
-  var pixels = List.filled(header.width * header.height, u32(0)), at = 0
+// Undoes the filters in place, and closes the gaps that their bytes leave.
+fn unfilter_rows(header: Header, edit stored: List<u8>) fails Error {
+  var from = 0, to = 0
   for pass in header.passes() {
-    var row = List.filled(header.row_bytes(pass), u8(0)), above = copy row
-    for y in pass.y..header.height by pass.dy {
+    size = header.row_bytes(pass)
+    var row = List.filled(size + unfilter.spare_bytes, u8(0)), above = copy row, packed = copy row
+    for _ in 0..header.rows(pass) {
       swap(edit row, edit above)
-      filter = Filter.all.get(Int(stored[at])) else fail :damaged
-      row.copy_from(stored[at + 1..at + 1 + row.size])
-      at += 1 + row.size
-      unfilter(filter, edit row, above, header.color.channels)
+      filter = Filter.all.get(Int(stored[from])) else fail :damaged
+      packed[..size].copy_from(stored[from + 1..from + 1 + size])
+      unfilter.row(filter, header.color.channels, packed, above, edit row)
+      stored[to..to + size].copy_from(row[..size])
+      (from, to) = (from + 1 + size, to + size)
+    }
+  }
+
+  stored.truncate(to)
+}
+
+// Returns 4 bytes for each pixel, from the unfiltered rows of any kind of file.
+fn read_pixels(header: Header, colors: Colors, rows: [u8]) -> List<u8> fails Error {
+  var bytes = List.filled(4 * header.width * header.height, u8(0)), at = 0
+  for pass in header.passes() {
+    for y in pass.y..header.height by pass.dy {
+      row = rows[at..at + header.row_bytes(pass)]
+      at += row.size
       for i in 0..header.columns(pass) {
-        pixels[y * header.width + pass.x + i * pass.dx] = pixel_at(header, colors, row, i)
+        bytes.store_le32(
+          4 * (y * header.width + pass.x + i * pass.dx),
+          pixel_at(header, colors, row, i),
+        )
       }
     }
   }
 
-  Picture { width: header.width, height: header.height, pixels }
-}
-
-// `step` is how many bytes back the pixel to the left is. Those outside the picture count as 0.
-fn unfilter(filter: Filter, edit row: [u8], above: [u8], step: Int) {
-  for i in 0..row.size {
-    (left, corner) = if i < step { (u8(0), u8(0)) } else { (row[i - step], above[i - step]) }
-    row[i] = row[i] +% match filter {
-      :unfiltered => 0
-      :sub => left
-      :up => above[i]
-      :average => u8((Int(left) + Int(above[i])) / 2)
-      :paeth => paeth(left, above[i], corner)
-    }
-  }
-}
-
-// Returns the one of the three that's nearest to left + above - corner.
-fn paeth(left: u8, above: u8, corner: u8) -> u8 {
-  from_left = (Int(above) - Int(corner)).abs()
-  from_above = (Int(left) - Int(corner)).abs()
-  from_corner = (Int(left) + Int(above) - 2 * Int(corner)).abs()
-  if from_left <= from_above and from_left <= from_corner { return left }
-  if from_above <= from_corner { above } else { corner }
+  bytes
 }
 
 inline fn pixel_at(header: Header, colors: Colors, row: [u8], i: Int) -> u32 fails Error {

@@ -176,15 +176,17 @@ simd fn Writer.filter_by_above(edit self, pixels: [u8], spans: [Span]) -> Size {
   count
 }
 
-// Returns a whole picture's file.
-pub fn encode(source: Picture, has_alpha: Bool, color_chunks: [u8] = []) -> List<u8> {
-  var writer = Writer(source.width, source.height, if has_alpha { 4 } else { 3 }, color_chunks)
-  var file = List<u8>(), row = List.filled(4 * source.width.round_up(tile_size), u8(0))
-  for pixels in source.pixels.chunks(source.width) {
-    for x, pixel in pixels { row.store_le32(4 * x, pixel) }
-    writer.add_row(row, [Span.whole(source.width)], bytes => file.extend(bytes))
+// Passes a whole picture's file to `write`, a piece at a time.
+pub fn encode<E>(source: Png, channels: Channels, write: fn([u8]) fails E) {
+  require channels >= source.picture.channels
+
+  Picture { width, height, .. } = source.picture
+  var writer = Writer(width, height, channels, source.color_chunks)
+  var row = List.filled(4 * width.round_up(tile_size), u8(0))
+  for y in 0..height {
+    source.picture.copy_row(y, edit row)
+    writer.add_row(row, [Span.whole(width)], write)
   }
 
-  writer.finish(bytes => file.extend(bytes))
-  file
+  writer.finish(write)
 }

@@ -5,10 +5,11 @@
 // a weight of 256 is given as 255, which `mix_pairs` rounds to the same answer.
 import ./field { Offsets }
 import ./flats { Flats, cell_bits }
-import ./picture { Channels, Extent, Picture, Weight, max_extent, premultiply }
+import ./group
+import ./picture { Channels, Extent, Picture, Weight, max_extent }
 
 // The texels are premultiplied. A sample loads 8 bytes from a row and from the one below, even at
-// an edge, where their weight is 0. So there's a spare row and 8 more bytes at the end.
+// an edge, where their weight is 0. So there's a spare row and a few more bytes at the end.
 pub type Texture {
   pub readonly width: Extent,
   pub readonly height: Extent,
@@ -20,15 +21,33 @@ pub type Texture {
 // Turns a channel into the form that it's kept in, and back.
 const flip: u8 = 127
 
-// With 3 channels, the picture has to be opaque.
-pub fn Texture.new(source: Picture, channels: Channels) -> Texture {
-  Picture { width, height, .. } = source
-  var texels = List.filled(channels * width * (height + 1) + 8, u8(0))
-  for i, pixel in source.pixels {
-    texels.store_le32(i * channels, premultiply(pixel) ^ 0x7f7f_7f7f)
-  }
+// Makes it in the picture's own memory, unless that lacks an alpha channel that's asked for.
+pub fn Texture.new(take source: Picture, channels: Channels) -> Texture {
+  require channels >= source.channels
 
+  (width, height) = (source.width, source.height)
+  var texels = if channels > source.channels { with_alpha(source) } else { take source.bytes }
+  spare = channels * width + 64
+  texels.reserve_exact(spare)
+  texels.grow_by(spare, 0)
+  convert(channels, edit texels)
   Texture { width, height, channels, flats: Flats(width, height, channels, texels), texels }
+}
+
+fn with_alpha(source: Picture) -> List<u8> {
+  var bytes = List.filled(4 * source.width * source.height, u8(0))
+  for y in 0..source.height { source.copy_row(y, edit bytes.chunk(y, 4 * source.width)) }
+  bytes
+}
+
+// The last few bytes are left out, but they're spare ones.
+simd fn convert(channels: Channels, edit texels: [u8]) {
+  for x in 0..texels.size / 64 * 16 by 16 {
+    var pixels = group.load(texels, x)
+    if channels == 4 { pixels = group.premultiply(pixels) }
+    for k in 0..64 { pixels[k] ^= flip }
+    group.store(pixels, 4, x, edit texels)
+  }
 }
 
 // Returns the color of every sample between the least and the greatest offsets from (0, 0), in each

@@ -1,23 +1,23 @@
 import random
 import ./geometry { Point }
 import ./picture { rgba }
-import ./plain
+import ./plain { Image }
 
 fn gray(level: u8) -> u32 { rgba(level, level, level, 255) }
 
 fn color_at(x: F32, y: F32) -> u32 {
-  source = Picture { width: 2, height: 2, pixels: [gray(0), gray(100), gray(200), gray(60)] }
+  source = Image { width: 2, height: 2, pixels: [gray(0), gray(100), gray(200), gray(60)] }
   colors_at(source, 3, [x; block_size], [y; block_size])[0]
 }
 
 // Samples a picture as both the first and the second.
 fn colors_at(
-  source: Picture,
+  source: Image,
   channels: Channels,
   xs: [F32; block_size],
   ys: [F32; block_size],
 ) -> List<u32> {
-  texture = Texture(source, channels)
+  texture = Texture(source.picture(), channels)
   var spots = Spots {}, texels = Texels {}
   var both_xs = [F32(0); row_samples], both_ys = [F32(0); row_samples]
   for k in 0..row_samples { (both_xs[k], both_ys[k]) = (xs[k / 2], ys[k / 2]) }
@@ -68,7 +68,7 @@ test "mixing pairs is the same as mixing pixels, at every weight" (colors: [u8; 
 }
 
 test "the widest picture's rows are the right distance apart" {
-  source = Picture {
+  source = Image {
     width: 8192,
     height: 2,
     pixels: List.filled_by(2 * 8192, i => gray(u8(i / 8192))),

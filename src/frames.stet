@@ -1,0 +1,106 @@
+// Saves the frames, and a picture of each one's folds.
+import cores
+import io
+import printf
+import ./folds { Folds }
+import ./geometry { Point }
+import ./guides { Guide }
+import ./morph { FrameCount, Morph, Warp }
+import ./output { Folder }
+import ./picture { Channels }
+import ./png { Png, Writer }
+
+// The first and last frames are the pictures themselves. Drawing them would round the colors of
+// pixels that are partly clear.
+pub fn save_ends(first: Png, second: Png, count: FrameCount, folder: Folder) {
+  _ = cores.map([0, count - 1], number => save_end(number, first, second, folder))
+}
+
+fn save_end(number: Int, first: Png, second: Png, folder: Folder) {
+  claim before save_picture(saved, source, _, _) {
+    saved == number and source == if number == 0 { first } else { second }
+  }
+
+  channels = morph.channels_for(first.picture, second.picture)
+  if number == 0 {
+    save_picture(number, first, channels, folder)
+  } else {
+    save_picture(number, second, channels, folder)
+  }
+}
+
+fn save_picture(number: Int, source: Png, channels: Channels, folder: Folder) {
+  folder.save(:frame, number, write => png.encode(source, channels, write))
+}
+
+data Job { morph: Morph, count: FrameCount, first_colors: List<u8>, second_colors: List<u8> }
+
+// Frames are drawn side by side, but only this many pixels at once, however many cores there are.
+const max_pixels_at_once = 1 << 27
+
+// Saves all the other frames, and returns a line for each one that folds.
+pub fn save_between(
+  take first: Png,
+  take second: Png,
+  take guides: List<Guide>,
+  count: FrameCount,
+  max_error: F32,
+  folder: Folder,
+) -> List<Text> {
+  Png { picture: from, color_chunks: first_colors } = take first
+  Png { picture: to, color_chunks: second_colors } = take second
+  at_once = max_pixels_at_once / (from.width * from.height)
+  job = Job { morph: Morph(from, to, guides, count, max_error), count, first_colors, second_colors }
+  var lines = List<Text?>()
+  for batch in List.filled_by(count - 2, i => i + 1).chunks(at_once) {
+    lines.append(cores.map(batch, number => job.save_frame(number, folder)))
+  }
+
+  lines.filter_map(line => line)
+}
+
+// Saves a frame. If it folds, this saves a picture of that too, and returns a line about it.
+fn Job.save_frame(self, number: Int, folder: Folder) -> Text? {
+  warp = @morph.warp(number)
+  var folds = Folds.none_yet()
+  folder.save(:frame, number, write_frame => {
+    if warp.has_folds {
+      folder.save(:folds, number, write_folds => {
+        folds = @draw(number, warp, write_frame, write_folds)
+      })
+    } else {
+      folds = @draw(number, warp, write_frame, _ => {})
+    }
+  })
+
+  (x, y) = try folds.most_visible
+  nearest = @morph.guides_by_distance(number, Point { x: F64(x), y: F64(y) }).first_items(2)
+  names = printf.replace_control_chars(nearest.map(guide => "\"{guide}\"").join(" and "))
+  count = folds.count.with_noun("pixel", "pixels")
+  "{output.file_name(:folds, number)}: {count} folded, most visibly at {x},{y} near {names}"
+}
+
+// Writes the frame's file, and the file of its folds if it has any.
+fn Job.draw(
+  self,
+  number: Int,
+  warp: Warp,
+  write_frame: fn([u8]) fails io.Error,
+  write_folds: fn([u8]) fails io.Error,
+) -> Folds {
+  (width, height) = (@morph.first.width, @morph.first.height)
+
+  // A frame has the color profile of the nearer picture.
+  colors = if 2 * number < @count { @first_colors[..] } else { @second_colors[..] }
+  var frame = Writer(width, height, @morph.first.channels, colors)
+  var shown = Writer(width, height, 3, [])
+  folds = @morph.draw(
+    warp,
+    (row, changed) => frame.add_row(row, changed, write_frame),
+    (row, changed) => shown.add_row(row, changed, write_folds),
+  )
+
+  frame.finish(write_frame)
+  if warp.has_folds { shown.finish(write_folds) }
+  folds
+}
