@@ -2,6 +2,7 @@
 import cores
 import io
 import printf
+import tasks
 import ./folds { Folds }
 import ./geometry { Point }
 import ./guides { Guide }
@@ -51,25 +52,50 @@ pub fn save_between(
   Png { picture: to, color_chunks: second_colors } = take second
   at_once = max_pixels_at_once / (from.width * from.height)
   job = Job { morph: Morph(from, to, guides, count, max_error), count, first_colors, second_colors }
-  var lines = List<Text?>()
-  for batch in List.filled_by(count - 2, i => i + 1).chunks(at_once) {
-    lines.append(cores.map(batch, number => job.save_frame(number, folder)))
-  }
+  core_count = min(cores.count(), at_once).clamp(1, max(count - 2, 1))
+  with Progress = Tally { lines: List.filled<Text?>(count, none) } {
+    cores.each(core_count, _ => {
+      tasks.each_index((max_unsynced / core_count).clamp(1, 8), _ => {
+        while Progress.next_number() is some(number) {
+          if job.save_frame(number, folder) is some(line) { Progress.report(number, line) }
+        }
+      })
+    })
 
-  lines.filter_map(line => line)
+    Progress.all_lines()
+  }
 }
+
+// A core goes on to its next frame while the disk syncs its last few. This many may be waiting in
+// all, each with up to two files open.
+const max_unsynced = 32
+
+// Deals out the frames to the cores, and gathers what they report.
+locked port Progress = Tally { next_number, report, all_lines }
+
+type Tally { lines: List<Text?>, dealt: Int = 0 }
+
+fn Tally.next_number(edit self) -> Int? {
+  if @dealt >= @lines.size - 2 { return none }
+  @dealt += 1
+  @dealt
+}
+
+fn Tally.report(edit self, number: Int, line: Str) { @lines[number] = line }
+fn Tally.all_lines(self) -> List<Text> { @lines.filter_map(line => line) }
 
 // Saves a frame. If it folds, this saves a picture of that too, and returns a line about it.
 fn Job.save_frame(self, number: Int, folder: Folder) -> Text? {
-  warp = @morph.warp(number)
+  // The warp is large, so it's dropped once it's drawn, and doesn't wait for the syncs.
   var folds = Folds.none_yet()
   folder.save(:frame, number, write_frame => {
-    if warp.has_folds {
+    var warp: Warp? = @morph.warp(number)
+    if warp?.has_folds == true {
       folder.save(:folds, number, write_folds => {
-        folds = @draw(number, warp, write_frame, write_folds)
+        folds = @draw(number, warp.take() else panic("it's drawn once"), write_frame, write_folds)
       })
     } else {
-      folds = @draw(number, warp, write_frame, _ => {})
+      folds = @draw(number, warp.take() else panic("it's drawn once"), write_frame, _ => {})
     }
   })
 
@@ -84,7 +110,7 @@ fn Job.save_frame(self, number: Int, folder: Folder) -> Text? {
 fn Job.draw(
   self,
   number: Int,
-  warp: Warp,
+  take warp: Warp,
   write_frame: fn([u8]) fails io.Error,
   write_folds: fn([u8]) fails io.Error,
 ) -> Folds {
