@@ -19,35 +19,53 @@ pub simd fn Adler.add_row(
   spans: [Span],
   channels: Int,
 ) {
-  // Each lane sums four bytes of a group: as they are, times their places in the group, and times
-  // the group's place in the row, in 32s. No row is long enough for those to wrap.
-  var sums = [i32(0); 16], by_place = [i32(0); 16], by_group = [i32(0); 16]
+  // Each lane has four bytes of each 64. It sums them as they are, and times their places in
+  // the 64. It also sums its first sum at every 32nd byte. No row is long enough for those to wrap.
+  var sums = [i32(0); 16], by_place = [i32(0); 16], history = [i32(0); 16], done = 0
   for span in spans {
-    for at in span.start * channels..span.end * channels by 64 {
-      group = row[at..at + 64]
-      var bytes = [u8(0); 64], pairs = [i16(0); 32], placed = [i16(0); 32]
+    skipped = i32((span.start * channels - done) / 32)
+    for k in 0..16 { history[k] +%= skipped *% sums[k] }
+    done = span.start * channels
+    while done < span.end * channels {
+      group = row[done..done + 64]
+      var bytes = [u8(0); 64]
       for k in 0..64 { bytes[k] = group[k] }
-      for k in 0..32 {
-        pairs[k] = i16(bytes[2 * k]) + i16(bytes[2 * k + 1])
-        placed[k] = i16(i32(bytes[2 * k]) * i32(2 * k) + i32(bytes[2 * k + 1]) * i32(2 * k + 1))
+      for k in 0..16 {
+        sums[k] +%= dot(bytes, ones, k)
+        by_place[k] +%= dot(bytes, places, k)
+        history[k] +%= sums[k] +% sums[k]
       }
 
-      place = i16(at / 32)
-      for k in 0..16 {
-        sums[k] +%= i32(pairs[2 * k]) + i32(pairs[2 * k + 1])
-        by_place[k] +%= i32(placed[2 * k]) + i32(placed[2 * k + 1])
-        by_group[k] +%= i32(pairs[2 * k]) * i32(place) +% i32(pairs[2 * k + 1]) * i32(place)
-      }
+      done += 64
     }
   }
 
+  // Each byte goes into `high` once for itself, and once for each byte after it.
   var sum = 0, weighted = 0
   for k in 0..16 {
     sum += sums[k]
-    weighted += Int(by_place[k]) + 32 * Int(by_group[k])
+    weighted += 32 * Int(history[k]) - Int(by_place[k])
   }
 
   low = @low + filter
-  @high = (@high + (size + 1) * low + size * sum - weighted) % modulus
+  @high = (@high + (size + 1) * low + (size - done) * sum + weighted) % modulus
   @low = (low + sum) % modulus
+}
+
+const ones: [i8; 64] = [1; 64]
+const places = count_up()
+
+fn count_up() -> [i8; 64] {
+  var numbers = [i8(0); 64]
+  for k in 0..64 { numbers[k] = i8(k) }
+  numbers
+}
+
+inline fn dot(bytes: [u8; 64], weights: [i8; 64], lane: Int) -> i32 {
+  var sum: i32 = 0
+  for k in 0..4 {
+    sum +%= i32(bytes[4 * lane + k]) * i32(weights[4 * lane + k])
+  }
+
+  sum
 }

@@ -50,15 +50,16 @@ fn each_repeat(bytes: Int, visit: fn(Int)) {
   if bytes > first { visit(bytes - first) }
 }
 
+// 64 codes: their lengths, their first 8 bits and the rest.
+data Codes { lengths: [u8; 64] = [0; 64], lows: [u8; 64] = [0; 64], highs: [u8; 64] = [0; 64] }
+
 // The codes of one block, in the forms that rows are written from.
 type Table {
   codes: [Bits; symbols] = [Bits {}; symbols],
   repeats: [Bits; 256] = [Bits {}; 256],  // by the number of pixels, up to a lap
 
-  // The codes of the bytes from -32 to 31, which one vector instruction can look up.
-  near_lengths: [u8; 64] = [0; 64],
-  near_lows: [u8; 64] = [0; 64],
-  near_highs: [u8; 64] = [0; 64],
+  // The codes of the bytes from -32 up, in parts that one vector instruction can look up.
+  parts: [Codes; 4] = [Codes {}; 4],
 }
 
 fn Table.new(counts: Counts, channels: Channels) -> Table {
@@ -73,10 +74,11 @@ fn Table.new(counts: Counts, channels: Channels) -> Table {
     })
   }
 
-  for k in 0..64 {
-    Bits { value, count } = made.codes[(k - 32) & 255]
-    (made.near_lengths[k], made.near_lows[k], made.near_highs[k]) =
-      (count, u8.wrap(value), u8(value >> 8))
+  for place in 0..256 {
+    (bits, k) = (made.codes[(place - 32) & 255], place % 64)
+    edit part = made.parts[place / 64]
+    (part.lengths[k], part.lows[k], part.highs[k]) =
+      (bits.count, u8.wrap(bits.value), u8(bits.value >> 8))
   }
 
   made
@@ -112,7 +114,7 @@ pub fn Stream.new(channels: Channels, width: Extent, piece_size: Size) -> Stream
   var stream = Stream {
     channels,
     table: first_tables[channels - 3],
-    bytes: List.filled(piece_size + 8 * width + 1024, u8(0)),
+    bytes: List.filled(piece_size + 8 * width + 4096, u8(0)),
     cursor: Cursor { size: 0 },
   }
 
@@ -182,7 +184,7 @@ fn Stream.start_row(edit self, filter: u8, is_counted: Bool) {
 }
 
 // Adds a row of `width` pixels, most of which repeat the one to their left. `starts` are those
-// that don't, from the first. Only they are read from `row`, which has a byte to spare.
+// that don't, from the first. Only they are read from `row`.
 pub fn Stream.add_runs(edit self, filter: u8, row: [u8], starts: [u16], width: Extent) {
   (is_counted, before) = (@should_count(), @written())
   if is_counted { @count_runs(row, starts, width) }
@@ -214,12 +216,20 @@ inline fn Table.put_runs(
   take cursor: Cursor,
   edit bytes: [u8],
 ) -> Cursor {
-  var next = 0
+  var next: u16 = 0
   for start in starts {
-    @put_repeats(channels, start - next, edit cursor, edit bytes)
-    pixel = row.load_le32(start * channels).le_bytes()
+    pixel = row[start * channels..start * channels + channels]
     var bits = @codes[pixel[0]]
     for k in 1..channels { bits = bits.then(@codes[pixel[k]]) }
+
+    // Nearly always, the repeats before a pixel can be written along with it.
+    repeated = start - next
+    if repeated <= lap_bytes / channels and @repeats[repeated].count + bits.count <= 56 {
+      bits = @repeats[repeated].then(bits)
+    } else {
+      @put_repeats(channels, repeated, edit cursor, edit bytes)
+    }
+
     cursor.put(bits, edit bytes)
     next = start + 1
   }
@@ -256,83 +266,160 @@ pub fn Stream.add_bytes(edit self, filter: u8, row: [u8]) {
   if is_counted { @counted += @written() - before }
 }
 
+// How many groups of 64 bytes are coded before their codes are stored.
+const batch_groups = 32
+
+// The codes of each 8 bytes, shifted into place, and the byte that they start in.
+data Batch {
+  words: [u64; 8 * batch_groups] = [0; 8 * batch_groups],
+  starts: [u64; 8 * batch_groups] = [0; 8 * batch_groups],
+}
+
 simd fn Table.put_bytes(self, row: [u8], start: Cursor, edit bytes: [u8]) -> Cursor {
-  var cursor = copy start
-  (near_lengths, near_lows, near_highs) = (@near_lengths, @near_lows, @near_highs)
-  whole = row.size / 64
-  for group in 0..whole {
-    bytes64 = row.chunk(group, 64)
-    var places = [u8(0); 64], lengths = [u8(0); 64], lows = [u8(0); 64], highs = [u8(0); 64]
-    for k in 0..64 { places[k] = bytes64[k] +% 32 }
-    for k in 0..64 {
-      lengths[k] = near_lengths[places[k] & 63]
-      lows[k] = near_lows[places[k] & 63]
-      highs[k] = near_highs[places[k] & 63]
+  var cursor = copy start, batch = Batch {}, at = 0
+  while at + 64 <= row.size {
+    groups = min((row.size - at) / 64, batch_groups)
+    (done, end) = @parts[0].fill_batch(row[at..at + 64 * groups], cursor, edit batch)
+    edit room = bytes[cursor.size..][..2048 + 8]
+    for group in 0..done {
+      for i in 8 * group..8 * group + 8 {
+        room.store_le64(Int(batch.starts[i] & 2047), batch.words[i])
+      }
     }
 
-    var values = [u64(0); 8], counts = [u64(0); 8]
-    join_eights(lengths, lows, highs, edit values, edit counts)
+    if done > 0 {
+      cursor = Cursor { size: cursor.size + end / 8, pending: room[end / 8], count: u8(end % 8) }
+    }
+
+    at += 64 * done
+    if done < groups {
+      @put_any_group(row[at..at + 64], edit cursor, edit bytes)
+      at += 64
+    }
+  }
+
+  for byte in row[at..] { cursor.put(@codes[byte], edit bytes) }
+  cursor
+}
+
+// Codes groups up to the first that has a byte outside this part, or 8 bytes with over 56 bits.
+// Returns how many it coded, and the bit after them.
+inline fn Codes.fill_batch(self, groups: [u8], cursor: Cursor, edit batch: Batch) -> (Int, Int) {
+  require groups.size <= 64 * batch_groups
+
+  part = self
+  var last_tails = [cursor.pending; 8], start = [u64(cursor.count); 8], group = 0
+  while group < groups.size / 64 {
+    var places = [u8(0); 64]
+    for k in 0..64 { places[k] = groups[64 * group + k] +% 32 }
+    Fours { firsts, seconds, front_counts, counts } = part.look_up(places).in_fours()
     var too_long: u8 = 0
     for k in 0..8 {
       too_long |= if counts[k] > 56 { u8(1) << k } else { 0 }
     }
 
-    if masks.bitmask_x64(k => places[k] >= 64) | too_long == 0 {
-      edit room = bytes[cursor.size..][..64]
-      var here = Cursor { ..cursor, size: 0 }
-      for k in 0..8 {
-        here.put(Bits { value: values[k], count: u8(counts[k]) }, edit room)
-      }
+    if masks.bitmask_x64(k => places[k] >= 64) != 0 or too_long != 0 { break }
 
-      cursor = Cursor { ..here, size: cursor.size + here.size }
-    } else {
-      for k in 0..64 by 4 {
-        cursor.put(
-          @codes[bytes64[k]]
-            .then(@codes[bytes64[k + 1]])
-            .then(@codes[bytes64[k + 2]].then(@codes[bytes64[k + 3]])),
-          edit bytes,
-        )
-      }
+    // Each eight has a byte or more, so it starts in a byte that only the one before it shares.
+    sums = running_sums(counts)
+    var values = [u64(0); 8], ends = [u64(0); 8], tails = [u64(0); 8]
+    for k in 0..8 {
+      values[k] = firsts[k] | (seconds[k] <<% (front_counts[k] & 63))
+      ends[k] = start[k] +% sums[k]
+      tails[k] = values[k] >> ((counts[k] -% (ends[k] & 7)) & 63)
+    }
+
+    for k in 0..8 {
+      (begin, before) = (ends[k] -% counts[k], if k == 0 { last_tails[7] } else { tails[k - 1] })
+      batch.words[8 * group + k] = before | (values[k] <<% (begin & 7))
+      batch.starts[8 * group + k] = begin >> 3
+    }
+
+    for k in 0..8 { (last_tails[k], start[k]) = (tails[k], ends[k | 7]) }
+    group += 1
+  }
+
+  (group, Int(start[0]))
+}
+
+inline fn Table.put_any_group(self, group: [u8], edit cursor: Cursor, edit bytes: [u8]) {
+  var places = [u8(0); 64]
+  for k in 0..64 { places[k] = group[k] +% 32 }
+  var found = @parts[0].look_up(places)
+  for part in 1..4 {
+    other = @parts[part].look_up(places)
+    for k in 0..64 {
+      is_there = places[k] >= u8(64 * part)
+      found.lengths[k] = if is_there { other.lengths[k] } else { found.lengths[k] }
+      found.lows[k] = if is_there { other.lows[k] } else { found.lows[k] }
+      found.highs[k] = if is_there { other.highs[k] } else { found.highs[k] }
     }
   }
 
-  for byte in row[64 * whole..] { cursor.put(@codes[byte], edit bytes) }
-  cursor
+  Fours { firsts, seconds, front_counts, counts } = found.in_fours()
+  for k in 0..8 {
+    cursor.put(Bits { value: firsts[k], count: u8(front_counts[k]) }, edit bytes)
+    cursor.put(Bits { value: seconds[k], count: u8(counts[k] - front_counts[k]) }, edit bytes)
+  }
 }
 
-// Joins the codes of 64 bytes in eights, by pairs and then fours. An eight that's longer than 64
-// bits loses its end.
-inline fn join_eights(
-  lengths: [u8; 64],
-  lows: [u8; 64],
-  highs: [u8; 64],
-  edit values: [u64; 8],
-  edit counts: [u64; 8],
-) {
-  var evens = [u8(0); 64], odds = [u8(0); 64]
+inline fn Codes.look_up(self, places: [u8; 64]) -> Codes {
+  var found = Codes {}
   for k in 0..64 {
-    evens[k] = if k % 2 == 0 { lows[k] } else { highs[k - 1] }
-    odds[k] = if k % 2 == 0 { lows[k + 1] } else { highs[k] }
+    found.lengths[k] = @lengths[places[k] & 63]
+    found.lows[k] = @lows[places[k] & 63]
+    found.highs[k] = @highs[places[k] & 63]
   }
 
-  var fronts = [u32(0); 16], backs = [u32(0); 16], sizes = [u32(0); 16]
+  found
+}
+
+// For each 8 codes: the first four joined, the second four, and the bits in the first four and in
+// all.
+data Fours { firsts: [u64; 8], seconds: [u64; 8], front_counts: [u64; 8], counts: [u64; 8] }
+
+// It joins them in pairs first. A sum of lengths fits in a byte, so they're added a word at a time.
+inline fn Codes.in_fours(self) -> Fours {
+  var evens = [u8(0); 64], odds = [u8(0); 64], fronts = [u8(0); 64], backs = [u8(0); 64]
+  for k in 0..64 {
+    evens[k] = if k % 2 == 0 { @lows[k] } else { @highs[k - 1] }
+    odds[k] = if k % 2 == 0 { @lows[k + 1] } else { @highs[k] }
+  }
+
   for k in 0..16 {
-    (even, odd) = (evens.load_le32(4 * k), odds.load_le32(4 * k))
-    sizes[k] = lengths.load_le32(4 * k)
-    fronts[k] = (even & 0xffff) | ((odd & 0xffff) <<% (sizes[k] & 15))
-    backs[k] = (even >> 16) | ((odd >> 16) <<% ((sizes[k] >> 16) & 15))
+    at = 4 * k
+    (even, odd, size) = (evens.load_le32(at), odds.load_le32(at), @lengths.load_le32(at))
+    fronts.store_le32(at, (even & 0xffff) | ((odd & 0xffff) <<% (size & 15)))
+    backs.store_le32(at, (even >> 16) | ((odd >> 16) <<% ((size >> 16) & 15)))
+  }
+
+  var joined = Fours { firsts: [0; 8], seconds: [0; 8], front_counts: [0; 8], counts: [0; 8] }
+  for k in 0..8 {
+    (front, back, size) =
+      (fronts.load_le64(8 * k), backs.load_le64(8 * k), @lengths.load_le64(8 * k))
+    pairs = size +% (size >> 8)
+    fours = pairs +% (pairs >> 16)
+    joined.firsts[k] = (front & 0xffff_ffff) | ((back & 0xffff_ffff) <<% (pairs & 31))
+    joined.seconds[k] = (front >> 32) | ((back >> 32) <<% ((pairs >> 32) & 31))
+    (joined.front_counts[k], joined.counts[k]) = (fours & 63, (fours +% (fours >> 32)) & 127)
+  }
+
+  joined
+}
+
+inline fn running_sums(counts: [u64; 8]) -> [u64; 8] {
+  var twos = [u64(0); 8], fours = [u64(0); 8], eights = [u64(0); 8]
+  for k in 0..8 {
+    twos[k] = counts[k] +% if k < 1 { 0 } else { counts[k - 1] }
   }
 
   for k in 0..8 {
-    front = u64(fronts[2 * k]) | (u64(fronts[2 * k + 1]) << 32)
-    back = u64(backs[2 * k]) | (u64(backs[2 * k + 1]) << 32)
-    size = u64(sizes[2 * k]) | (u64(sizes[2 * k + 1]) << 32)
-    pairs = size +% (size >> 8)
-    fours = pairs +% (pairs >> 16)
-    first = (front & 0xffff_ffff) | ((back & 0xffff_ffff) <<% (pairs & 31))
-    second = (front >> 32) | ((back >> 32) <<% ((pairs >> 32) & 31))
-    values[k] = first | (second <<% (fours & 63))
-    counts[k] = (fours +% (fours >> 32)) & 127
+    fours[k] = twos[k] +% if k < 2 { 0 } else { twos[k - 2] }
   }
+
+  for k in 0..8 {
+    eights[k] = fours[k] +% if k < 4 { 0 } else { fours[k - 4] }
+  }
+
+  eights
 }

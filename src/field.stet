@@ -25,7 +25,20 @@ data Proposal { at_start: Offset, along: Offset, aside: Offset }
 // A guide at one time, with all that doesn't depend on the point worked out.
 data Pull { start: Offset, direction: Offset, length: F32, first: Proposal, second: Proposal }
 
+// After the guides' pulls come blank ones, to fill the last three and to make three more. A blank
+// has no weight, and so changes no sum.
 pub type Field { pulls: List<Pull> }
+
+const zero = Offset { x: 0.0, y: 0.0 }
+const no_proposal = Proposal { at_start: zero, along: zero, aside: zero }
+
+const blank = Pull {
+  start: zero,
+  direction: zero,
+  length: 0.0,
+  first: no_proposal,
+  second: no_proposal,
+}
 
 // Makes the field for a time from 0 to 1.
 pub fn Field.new(guides: [Guide], time: F64) -> Field {
@@ -45,6 +58,7 @@ pub fn Field.new(guides: [Guide], time: F64) -> Field {
     })
   }
 
+  pulls.grow_to(pulls.size.round_up(3) + 3, blank)
   Field { pulls }
 }
 
@@ -63,64 +77,98 @@ fn proposal(now: Segment, drawn: Segment) -> Proposal {
 // A number for each of the points that are computed side by side.
 type Row = [F32; lanes]
 
-// Where the points are, as seen from one guide.
-data Places { along: Row, aside: Row, distance: Row }
+// Where the points are, as seen from one guide. `pull` starts as the square of their distance from
+// it, and becomes that distance and then their weight.
+data Places { along: Row = [0.0; lanes], aside: Row = [0.0; lanes], pull: Row = [0.0; lanes] }
 
-// Their Places fit in a quarter of the fastest cache.
-const pulls_at_once = 64
+// The total of the weights, and the weighted sums of the four numbers that make up Offsets.
+data Sums { total: Row = [0.0; lanes], parts: [Row; 4] = [[0.0; lanes]; 4] }
 
 // Adds the offsets at each of the points to `offsets`. A point gets the same answer in every lane.
 //
-// One loop would have to wait for a square root and then for a division. Two loops wait for only
-// one each, and so the processor can overlap more guides.
+// A guide's square root and division each take a long time to come. So three guides are under way
+// at once, each a step behind the next.
 pub simd fn Field.add_offsets(self, xs: [F32], ys: [F32], edit offsets: List<Offsets>) {
-  require xs.size == ys.size, xs.size % lanes == 0
+  require xs.size == ys.size, xs.size % lanes == 0, @pulls.size >= 6
 
-  zeros = [F32(0); lanes]
-  var places = [Places { along: zeros, aside: zeros, distance: zeros }; pulls_at_once]
   for at in 0..xs.size by lanes {
-    var row_xs = copy zeros, row_ys = copy zeros, total = copy zeros, sums = [zeros; 4]
+    var row_xs = [F32(0); lanes], row_ys = [F32(0); lanes], sums = Sums {}
     for k in 0..lanes { (row_xs[k], row_ys[k]) = (xs[at + k], ys[at + k]) }
-    for first in 0..@pulls.size by pulls_at_once {
-      pulls = @pulls[first..min(first + pulls_at_once, @pulls.size)]
-      for i, pull in pulls { pull.locate(row_xs, row_ys, edit places[i]) }
-      for i, pull in pulls { pull.propose(places[i], edit total, edit sums) }
+
+    var a = @pulls[0].locate(row_xs, row_ys), b = @pulls[1].locate(row_xs, row_ys)
+    var c = @pulls[2].locate(row_xs, row_ys)
+    a.take_root()
+    b.take_root()
+    a.weigh(@pulls[0])
+    for first in 0..@pulls.size - 5 by 3 {
+      pulls = @pulls[first..first + 6]
+      advance(pulls[0..4], row_xs, row_ys, edit a, edit b, edit c, edit sums)
+      advance(pulls[1..5], row_xs, row_ys, edit b, edit c, edit a, edit sums)
+      advance(pulls[2..6], row_xs, row_ys, edit c, edit a, edit b, edit sums)
     }
 
     for part in 0..4 {
-      for k in 0..lanes { sums[part][k] /= total[k] }
+      for k in 0..lanes { sums.parts[part][k] /= sums.total[k] }
     }
 
     var row = [[F32(0); 4]; lanes]
-    for k in 0..4 * lanes { row[k / 4][k % 4] = sums[k % 4][k / 4] }
+    for k in 0..4 * lanes { row[k / 4][k % 4] = sums.parts[k % 4][k / 4] }
     offsets.extend(row)
   }
 }
 
-inline fn Pull.locate(self, xs: Row, ys: Row, edit places: Places) {
-  Pull { start, direction, length, .. } = self
+// Finishes the first of four pulls, takes the next two a step on, and starts the last.
+inline fn advance(
+  pulls: [Pull],
+  xs: Row,
+  ys: Row,
+  edit first: Places,
+  edit second: Places,
+  edit third: Places,
+  edit sums: Sums,
+) {
+  sums.add(pulls[0], first)
+  second.weigh(pulls[1])
+  first = pulls[3].locate(xs, ys)
+  third.take_root()
+}
+
+inline fn Pull.locate(self, xs: Row, ys: Row) -> Places {
+  var places = Places {}
   for k in 0..lanes {
-    (x, y) = (xs[k] - start.x, ys[k] - start.y)
-    along = x * direction.x + y * direction.y
-    aside = y * direction.x - x * direction.y
+    (x, y) = (xs[k] - @start.x, ys[k] - @start.y)
+    along = x * @direction.x + y * @direction.y
+    aside = y * @direction.x - x * @direction.y
     past_start = if along > 0.0 { along } else { 0.0 }
-    beyond = along - (if past_start < length { past_start } else { length })
+    beyond = along - (if past_start < @length { past_start } else { @length })
     (places.along[k], places.aside[k]) = (along, aside)
-    places.distance[k] = (beyond * beyond + aside * aside).sqrt()
+    places.pull[k] = beyond * beyond + aside * aside
+  }
+
+  places
+}
+
+inline fn Places.take_root(edit self) {
+  for k in 0..lanes { @pull[k] = @pull[k].sqrt() }
+}
+
+inline fn Places.weigh(edit self, pull: Pull) {
+  for k in 0..lanes {
+    reach = 1.0 + @pull[k]
+    @pull[k] = pull.length / ((reach * reach) * (reach * reach))
   }
 }
 
-inline fn Pull.propose(self, places: Places, edit total: Row, edit sums: [Row; 4]) {
+inline fn Sums.add(edit self, pull: Pull, places: Places) {
   for k in 0..lanes {
-    reach = 1.0 + places.distance[k]
-    weight = @length / ((reach * reach) * (reach * reach))
-    first = @first.at(places.along[k], places.aside[k])
-    second = @second.at(places.along[k], places.aside[k])
-    total[k] += weight
-    sums[0][k] += weight * first.x
-    sums[1][k] += weight * first.y
-    sums[2][k] += weight * second.x
-    sums[3][k] += weight * second.y
+    weight = places.pull[k]
+    first = pull.first.at(places.along[k], places.aside[k])
+    second = pull.second.at(places.along[k], places.aside[k])
+    @total[k] += weight
+    @parts[0][k] += weight * first.x
+    @parts[1][k] += weight * first.y
+    @parts[2][k] += weight * second.x
+    @parts[3][k] += weight * second.y
   }
 }
 
@@ -129,21 +177,4 @@ inline fn Proposal.at(self, along: F32, aside: F32) -> Offset {
     x: @at_start.x + along * @along.x + aside * @aside.x,
     y: @at_start.y + along * @along.y + aside * @aside.y,
   }
-}
-
-pub inline fn halfway(a: Offsets, b: Offsets) -> Offsets {
-  var middle = [F32(0); 4]
-  for k in 0..4 { middle[k] = (a[k] + b[k]) * 0.5 }
-  middle
-}
-
-// Whether the sources are no further apart than `distance`, in both pictures.
-pub inline fn are_within(distance: F32, a: Offsets, b: Offsets) -> Bool {
-  var squares = [F32(0); 4], near = 0
-  for k in 0..4 { squares[k] = (a[k] - b[k]) * (a[k] - b[k]) }
-  for k in 0..4 {
-    near |= if squares[k] + squares[k ^ 1] <= distance * distance { 1 << k } else { 0 }
-  }
-
-  near == 15
 }

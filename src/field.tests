@@ -48,7 +48,7 @@ test "every lane agrees with the paper's formulas" (
 // The same sums, a point and a guide at a time.
 fn Field.plain_at(self, point_x: F32, point_y: F32) -> List<F32> {
   var total = F32(0), sums = [F32(0); 4]
-  for pull in @pulls {
+  for pull in @pulls.filter(pull => pull != blank) {
     (x, y) = (point_x - pull.start.x, point_y - pull.start.y)
     along = x * pull.direction.x + y * pull.direction.y
     aside = y * pull.direction.x - x * pull.direction.y
@@ -71,7 +71,10 @@ fn Field.plain_at(self, point_x: F32, point_y: F32) -> List<F32> {
 }
 
 test "any number of guides gives exactly the plain sums" {
-  lines = List.filled_by(each(1, 63, 64, 65, 129), i => "{i},{i % 7} {2 * i},9 -> 3,{i} {i % 5},-4")
+  lines = List.filled_by(
+    each(1, 2, 3, 4, 63, 64, 65, 129),
+    i => "{i},{i % 7} {2 * i},9 -> 3,{i} {i % 5},-4",
+  )
   field = Field(guides.parse(lines.join("\n")), 0.3)
   xs = List.filled_by(2 * lanes, i => F32(5 * i))
   var offsets = List<Offsets>()

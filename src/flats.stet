@@ -7,12 +7,14 @@ const cell_size = 1 << cell_bits
 
 // For each cell in reading order: the side, in cells, of the largest square of one color that it's
 // the top left of, and that color. A square may reach past the picture's edges.
-pub type Flats { columns: Size, sides: List<u8>, colors: List<u32> }
+pub type Flats { columns: u16, cells: List<Cell> }
+
+data Cell { color: u32 = 0, side: u8 = 0 }
 
 // `bytes` has the rows, and 8 bytes to spare. With 3 channels, a color's fourth byte is 0.
 pub fn Flats.new(width: Extent, height: Extent, channels: Channels, bytes: [u8]) -> Flats {
   (columns, rows) = (width.ceil_div(cell_size), height.ceil_div(cell_size))
-  var sides = List.filled(columns * rows, u8(0)), colors = List.filled(columns * rows, u32(0))
+  var cells = List.filled(columns * rows, Cell {})
   stride = channels * width
   var differences = List.filled(stride, u8(0))
   for row in reverse 0..rows {
@@ -30,16 +32,19 @@ pub fn Flats.new(width: Extent, height: Extent, channels: Channels, bytes: [u8])
       var least: u8 = 254
       for (across, down) in [(1, 0), (0, 1), (1, 1)] {
         if column + across == columns or row + down == rows { continue }
-        next = i + down * columns + across
-        least = min(least, if colors[next] == color { sides[next] } else { 0 })
+        next = cells[i + down * columns + across]
+        least = min(least, if next.color == color { next.side } else { 0 })
       }
 
-      (sides[i], colors[i]) = (least + 1, color)
+      cells[i] = Cell { color, side: least + 1 }
     }
   }
 
-  Flats { columns, sides, colors }
+  Flats { columns: u16(columns), cells: if cells.any(cell => cell.side > 0) { cells } else { [] } }
 }
+
+// A scan has no flat cells at all.
+pub fn Flats.is_empty(self) -> Bool { @cells.is_empty() }
 
 // Sets the bits in which any row of the band differs from its first.
 simd fn find_differences(band: [u8], edit differences: [u8]) {
@@ -54,6 +59,8 @@ simd fn find_differences(band: [u8], edit differences: [u8]) {
 // Returns the one color of the cells from (left, top) to (right, bottom), if they're known to have
 // one.
 pub inline fn Flats.color_of(self, left: Int, top: Int, right: Int, bottom: Int) -> u32? {
-  i = top * @columns + left
-  if max(right - left, bottom - top) < @sides[i] { @colors[i] } else { none }
+  require not @is_empty()
+
+  cell = @cells[top * @columns + left]
+  if max(right - left, bottom - top) < cell.side { cell.color } else { none }
 }

@@ -16,7 +16,12 @@ test "a square of cells is called flat just when its pixels have one color" (
           colors.extend(pixels.chunk(y, width)[left * cell_size..].first_items(side * cell_size))
         }
 
-        found = flats.color_of(left, top, left + side - 1, top + side - 1)
+        found: u32? = if flats.is_empty() {
+          none
+        } else {
+          flats.color_of(left, top, left + side - 1, top + side - 1)
+        }
+
         expected: u32? = if colors.size == 1 { colors.keys()[0] } else { none }
         expect found.map(color => color | 0xff00_0000) == expected
       }

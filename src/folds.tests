@@ -22,7 +22,7 @@ fn folds_of(grid: Grid, width: Extent, height: Extent) -> List<u32> {
 }
 
 fn folds_at(text: Str, time: F64) -> List<u32> {
-  folds_of(Grid(Field(guides.parse(text), time), 70, 40, 0.25), 70, 40)
+  folds_of(plain.new_grid(Field(guides.parse(text), time), 70, 40, 0.25), 70, 40)
 }
 
 test "sliding, turning right round and shrinking don't fold" {
@@ -54,7 +54,7 @@ fn least_area(patch: Patch, x: Int, y: Int) -> F64 {
 }
 
 test "a pixel is flagged just when its square is turned over" (scene: Scene) {
-  grid = Grid(Field(scene.guides(), scene.time()), 50, 25, 1.0)
+  grid = plain.new_grid(Field(scene.guides(), scene.time()), 50, 25, 1.0)
   folds = folds_of(grid, 50, 25)
   var flagged = Set.of(folds)
   expect flagged.size == folds.size

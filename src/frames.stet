@@ -5,6 +5,7 @@ import printf
 import tasks
 import ./folds { Folds }
 import ./geometry { Point }
+import ./grid { Grid }
 import ./guides { Guide }
 import ./morph { FrameCount, Morph, Warp }
 import ./output { Folder }
@@ -55,11 +56,13 @@ pub fn save_between(
   core_count = min(cores.count(), at_once).clamp(1, max(count - 2, 1))
   with Progress = Tally { lines: List.filled<Text?>(count, none) } {
     cores.each(core_count, _ => {
-      tasks.each_index((max_unsynced / core_count).clamp(1, 8), _ => {
-        while Progress.next_number() is some(number) {
-          if job.save_frame(number, folder) is some(line) { Progress.report(number, line) }
-        }
-      })
+      with Spare = SpareGrid {} {
+        tasks.each_index((max_unsynced / core_count).clamp(1, 8), _ => {
+          while Progress.next_number() is some(number) {
+            if job.save_frame(number, folder) is some(line) { Progress.report(number, line) }
+          }
+        })
+      }
     })
 
     Progress.all_lines()
@@ -69,6 +72,14 @@ pub fn save_between(
 // A core goes on to its next frame while the disk syncs its last few. This many may be waiting in
 // all, each with up to two files open.
 const max_unsynced = 32
+
+// Each core keeps its grid's memory from one frame to the next.
+shared port Spare = SpareGrid { borrow, give_back }
+
+type SpareGrid { grid: Grid = Grid.empty() }
+
+fn SpareGrid.borrow(edit self) -> Grid { replace(edit @grid, Grid.empty()) }
+fn SpareGrid.give_back(edit self, take grid: Grid) { @grid = grid }
 
 // Deals out the frames to the cores, and gathers what they report.
 locked port Progress = Tally { next_number, report, all_lines }
@@ -86,10 +97,10 @@ fn Tally.all_lines(self) -> List<Text> { @lines.filter_map(line => line) }
 
 // Saves a frame. If it folds, this saves a picture of that too, and returns a line about it.
 fn Job.save_frame(self, number: Int, folder: Folder) -> Text? {
-  // The warp is large, so it's dropped once it's drawn, and doesn't wait for the syncs.
+  // The warp is large, so it's given back once it's drawn, and doesn't wait for the syncs.
   var folds = Folds.none_yet()
   folder.save(:frame, number, write_frame => {
-    var warp: Warp? = @morph.warp(number)
+    var warp: Warp? = @morph.warp(number, Spare.borrow())
     if warp?.has_folds == true {
       folder.save(:folds, number, write_folds => {
         folds = @draw(number, warp.take() else panic("it's drawn once"), write_frame, write_folds)
@@ -128,5 +139,6 @@ fn Job.draw(
 
   frame.finish(write_frame)
   if warp.has_folds { shown.finish(write_folds) }
+  Spare.give_back(take warp.grid)
   folds
 }

@@ -6,7 +6,8 @@
 // half its size, so an edge never meets more than two others.
 //
 // Computing the field takes most of the time, so no point is computed twice.
-import ./field { Field, Offsets, are_within, halfway, lanes }
+import masks
+import ./field { Field, Offsets, lanes }
 import ./square { Quarter, Square, tile_size }
 
 // A node's position in the grid's list. The first node is a blank, which stands for none.
@@ -23,6 +24,9 @@ data Node {
 
   // Bit q is set if quarter q is split.
   split: u8 = 0,
+
+  // Bit 4 * q + s is set if the cell of the same size on side s of quarter q is split.
+  borders: u16 = 0,
 
   // Where in `exact` the quarters' corners and test points are: five by five, in reading order.
   points: [u32; 25] = [0; 25],
@@ -50,19 +54,28 @@ pub type Grid {
 // One of a node's quarters, whether or not it's split itself.
 pub type Cell { node: NodeId, quarter: Quarter }
 
-// Makes the grid for a frame. `max_error` is in pixels.
-pub fn Grid.new(field: Field, width: Size, height: Size, max_error: F32) -> Grid {
-  var grid = Grid { columns: width.ceil_div(tile_size), rows: height.ceil_div(tile_size) }
-  grid.add_roots()
-  var tested = 1
-  while tested < grid.nodes.size {
-    grid.compute_waiting(field)
-    untested = grid.nodes.size
-    for id in tested..untested { grid.split_strays(u32(id), max_error) }
-    tested = untested
-  }
+pub fn Grid.empty() -> Grid { Grid { columns: 0, rows: 0 } }
 
-  grid
+// Makes this the grid for a frame, in the memory that it already has. `max_error` is in pixels.
+pub fn Grid.rebuild(edit self, field: Field, width: Size, height: Size, max_error: F32) {
+  (@columns, @rows) = (width.ceil_div(tile_size), height.ceil_div(tile_size))
+  @nodes.clear()
+  @exact.clear()
+  @add_roots()
+  @compute_waiting(field)
+
+  // It finishes a row of roots at a time, so that their nodes and points are in the cache together.
+  (across, root_count) = (@columns.ceil_div(2), @nodes.size)
+  for first in 1..root_count by across {
+    var untested = @nodes.size
+    @split_strays(first, first + across, max_error)
+    while untested < @nodes.size {
+      @compute_waiting(field)
+      (start, end) = (untested, @nodes.size)
+      @split_strays(start, end, max_error)
+      untested = end
+    }
+  }
 }
 
 fn Grid.add_roots(edit self) {
@@ -107,23 +120,54 @@ fn Grid.compute_waiting(edit self, field: Field) {
 // Where a quarter's top left corner is among its node's points.
 fn corner_of(quarter: Quarter) -> Int { (quarter & 1) * 2 + (quarter >> 1) * 10 }
 
-// Splits each of the node's quarters that has a test point that strays.
-simd fn Grid.split_strays(edit self, id: NodeId, max_error: F32) {
-  for quarter in 0..4 {
-    cell = Cell { node: id, quarter }
-    if @strays(cell, max_error) { @split(cell) }
+// Splits each quarter of these nodes that has a test point that strays.
+simd fn Grid.split_strays(edit self, first: Int, end: Int, max_error: F32) {
+  for id in first..end {
+    var strays = @strays(u32(id), max_error)
+    while strays != 0 {
+      quarter = strays.trailing_zeros() / 4
+      @split(Cell { node: u32(id), quarter })
+      strays &= ~(15 << (4 * quarter))
+    }
   }
 }
 
-inline fn Grid.strays(self, cell: Cell, max_error: F32) -> Bool {
-  straight = straight_middles(@corners(cell))
-  exact = @exact_middles(cell)
-  var is_close = are_within(max_error, halfway(straight[0], straight[3]), @exact_center(cell))
-  for side in 0..4 {
-    is_close = is_close & are_within(max_error, straight[side], exact[side])
+// The offsets at one point of each of a node's quarters.
+type Four = [F32; 16]
+
+// Returns four bits for each quarter, some of which are set if it strays.
+inline fn Grid.strays(self, id: NodeId, max_error: F32) -> u16 {
+  (top_left, top_right) = (@in_each_quarter(id, 0, 0), @in_each_quarter(id, 2, 0))
+  (bottom_left, bottom_right) = (@in_each_quarter(id, 0, 2), @in_each_quarter(id, 2, 2))
+  (top, bottom) = (halfway(top_left, top_right), halfway(bottom_left, bottom_right))
+  misses(top, @in_each_quarter(id, 1, 0), max_error)
+    | misses(halfway(top_left, bottom_left), @in_each_quarter(id, 0, 1), max_error)
+    | misses(halfway(top, bottom), @in_each_quarter(id, 1, 1), max_error)
+    | misses(halfway(top_right, bottom_right), @in_each_quarter(id, 2, 1), max_error)
+    | misses(bottom, @in_each_quarter(id, 1, 2), max_error)
+}
+
+inline fn Grid.in_each_quarter(self, node: NodeId, x: Int, y: Int) -> Four {
+  var four = [F32(0); 16]
+  for quarter in 0..4 {
+    offsets = @exact_at(Cell { node, quarter }, x, y)
+    for k in 0..4 { four[4 * quarter + k] = offsets[k] }
   }
 
-  not is_close
+  four
+}
+
+// Sets the bits of x and y for each source that's more than `max_error` from where it should be.
+inline fn misses(guess: Four, exact: Four, max_error: F32) -> u16 {
+  var squares = [F32(0); 16]
+  for k in 0..16 { squares[k] = (guess[k] - exact[k]) * (guess[k] - exact[k]) }
+  ~masks.bitmask_x16(k => squares[k] + squares[k ^ 1] <= max_error * max_error)
+}
+
+pub inline fn halfway<n>(a: [F32; n], b: [F32; n]) -> [F32; n] {
+  var middle = [F32(0); n]
+  for k in 0..n { middle[k] = (a[k] + b[k]) * 0.5 }
+  middle
 }
 
 // Splits the cell, and first any larger neighbors. It leaves alone a tile that's outside the frame,
@@ -144,6 +188,11 @@ fn Grid.split(edit self, cell: Cell) {
   }
 
   @nodes[cell.node].split |= u8(1) << cell.quarter
+  for side in 0..4 {
+    beside = @neighbor(cell, side)
+    @nodes[beside.node].borders |= 1 << (4 * beside.quarter + 3 - side)
+  }
+
   if size > 2 { @add_node(cell, x, y, size) }
 }
 
@@ -225,11 +274,10 @@ pub inline fn Grid.quarter_of(self, cell: Cell, quarter: Quarter) -> Cell {
   Cell { node: @nodes[cell.node].children[cell.quarter], quarter }
 }
 
-// Whether the cells of the same size that are above, left, right and below are split.
-pub inline fn Grid.split_sides(self, cell: Cell) -> [Bool; 4] {
-  var sides = [false; 4]
-  for side in 0..4 { sides[side] = @is_split(@neighbor(cell, side)) }
-  sides
+// A bit for each of the cells of the same size that are above, left, right and below, if it's
+// split.
+pub inline fn Grid.split_sides(self, cell: Cell) -> u16 {
+  (@nodes[cell.node].borders >> (4 * cell.quarter)) & 15
 }
 
 // The field's value at a corner or a test point, which is counted in halves of the cell's side.

@@ -7,7 +7,7 @@ fn cells(grid: Grid) -> List<Square> { plain.cells(grid).map(((square, _)) => sq
 const passing_hands = "10,10 10,30 -> 14,30 14,50\n20,30 20,50 -> 22,10 22,30"
 
 fn grid_of(text: Str, width: Size, height: Size, max_error: F32) -> Grid {
-  Grid(Field(guides.parse(text), 0.5), width, height, max_error)
+  plain.new_grid(Field(guides.parse(text), 0.5), width, height, max_error)
 }
 
 test "a warp that doesn't bend needs only whole tiles" {
@@ -30,7 +30,7 @@ test "a smaller error makes more cells" {
 test "no cell is left whole if a test point strays" (scene: Scene, tenths: u8) {
   max_error = 0.1 + F64(tenths % 20) / 10.0
   (all, time) = (scene.guides(), scene.time())
-  for cell in cells(Grid(Field(all, time), 40, 20, F32(max_error))) {
+  for cell in cells(plain.new_grid(Field(all, time), 40, 20, F32(max_error))) {
     if cell.size == 1 { continue }
     at = [(0, 0), (2, 0), (0, 2), (2, 2), (1, 0), (0, 1), (2, 1), (1, 2), (1, 1)].map(((i, j)) => {
       x = F64(cell.x + i * cell.size / 2)
@@ -56,7 +56,7 @@ test "no cell is left whole if a test point strays" (scene: Scene, tenths: u8) {
 
 test "no cell is more than twice the size of one beside it" (scene: Scene) {
   var sizes = [[0; 64]; 64]
-  for cell in cells(Grid(Field(scene.guides(), scene.time()), 64, 64, 0.5)) {
+  for cell in cells(plain.new_grid(Field(scene.guides(), scene.time()), 64, 64, 0.5)) {
     for y in cell.y..cell.y + cell.size { sizes[y][cell.x..cell.x + cell.size].fill(cell.size) }
   }
 

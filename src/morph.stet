@@ -50,13 +50,13 @@ pub fn Morph.new(
 }
 
 // How a frame is warped.
-pub type Warp { grid: Grid, weight: Weight, pub readonly has_folds: Bool }
+pub data Warp { grid: Grid, weight: Weight, has_folds: Bool }
 
-// Frames are numbered from 0.
-pub fn Morph.warp(self, number: Int) -> Warp { @warp_at(@time_of(number)) }
+// Frames are numbered from 0. The warp takes over the memory of the `spare` grid.
+pub fn Morph.warp(self, number: Int, take spare: Grid) -> Warp { @warp_at(@time_of(number), spare) }
 
-fn Morph.warp_at(self, time: F64) -> Warp {
-  grid = Grid(Field(@guides, time), @first.width, @first.height, @max_error)
+fn Morph.warp_at(self, time: F64, take grid: Grid) -> Warp {
+  grid.rebuild(Field(@guides, time), @first.width, @first.height, @max_error)
   weight: Weight = u32((time * 256.0).round().to_int(0, 256) else panic("time is from 0 to 1"))
   Warp { has_folds: @has_folds(grid), grid, weight }
 }

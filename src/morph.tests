@@ -28,7 +28,7 @@ fn add_row(row: [u8], changed: [Span], width: Int, edit pixels: List<u32>) {
 }
 
 fn Morph.drawn(self, time: F64) -> Drawn {
-  (width, height, warp) = (@first.width, @first.height, @warp_at(time))
+  (width, height, warp) = (@first.width, @first.height, @warp_at(time, Grid.empty()))
   var pixels = List<u32>(), shown = List<u32>()
   folds = @draw(
     warp,

@@ -7,7 +7,7 @@ import ./patches { Patch }
 import ./picture { Channels, Weight, mix, unpremultiply }
 import ./square { Square, tile_area, tile_size }
 import ./strip { Strip, fill_square }
-import ./texture { Spots, Texels, Texture, block_size, row_samples }
+import ./texture { BlockRow, Spots, Texels, Texture, block_size, row_samples }
 
 // For each pixel of a tile, in reading order, a coordinate in the first picture and in the second.
 type Coordinates = [F32; 2 * tile_area]
@@ -26,28 +26,13 @@ pub fn Painter.new() -> Painter { Painter {} }
 pub data Blend { first: read Texture, second: read Texture, weight: Weight }
 
 pub fn Painter.paint(edit self, tile: Square, patches: [Patch], blend: Blend, edit strip: Strip) {
-  if blend.flat_color(patches) is some(color) {
-    strip.fill(tile.x, unpremultiply(color))
-    return
-  }
-
-  // A piece is a patch that's at least as large as a block, or the smaller patches of one block.
-  var to_sample: Blocks = 0, colors = [u32(0); 16], start = 0, area = 0
-  for i, patch in patches {
-    area += patch.square.size * patch.square.size
-    if area < block_size * block_size { continue }
-    piece = patches[start..=i]
-    blocks = blocks_of(piece[0].square)
-    if blend.flat_color(piece) is some(color) {
-      for block in 0..16 {
-        colors[block] = if (blocks >> block) & 1 == 1 { color } else { colors[block] }
-      }
-    } else {
-      to_sample |= blocks
-      @step_across(piece)
-    }
-
-    (start, area) = (i + 1, 0)
+  var to_sample: Blocks = all_blocks, colors = [u32(0); 16]
+  if not (blend.first.has_flats() and blend.second.has_flats()) {
+    @step_across(patches)
+  } else if blend.flat_color(patches) is some(color) {
+    (to_sample, colors) = (0, [color; 16])
+  } else {
+    to_sample = @step_where_needed(patches, blend, edit colors)
   }
 
   if to_sample == 0 and colors.all(color => color == colors[0]) {
@@ -57,7 +42,6 @@ pub fn Painter.paint(edit self, tile: Square, patches: [Patch], blend: Blend, ed
 
   stride = strip.stride
   edit pixels = strip.paint(tile.x)
-  @locate(to_sample, blend.first, blend.second)
   each_block(~to_sample, block => {
     fill_square(colors[block], block_size, stride, edit pixels[start_of(block, stride)..])
   })
@@ -66,14 +50,52 @@ pub fn Painter.paint(edit self, tile: Square, patches: [Patch], blend: Blend, ed
   if blend.first.channels == 4 { unpremultiply_tile(stride, edit pixels) }
 }
 
-// A bit for each of a tile's blocks, in reading order.
+// Notes the colors of the flat blocks, and steps across the patches of the others, which it
+// returns.
+fn Painter.step_where_needed(
+  edit self,
+  patches: [Patch],
+  blend: Blend,
+  edit colors: [u32; 16],
+) -> Blocks {
+  var to_sample: Blocks = 0, start = 0, area = 0
+  for i, patch in patches {
+    area += patch.square.size * patch.square.size
+    if area < block_size * block_size { continue }
+    piece = patches[start..=i]
+    uneven = blend.uneven_blocks(piece, edit colors)
+    if uneven != 0 { @step_across(piece) }
+    (to_sample, start, area) = (to_sample | uneven, i + 1, 0)
+  }
+
+  to_sample
+}
+
+// A piece is a patch that's at least as large as a block, or the smaller patches of one block.
+fn Blend.uneven_blocks(self, piece: [Patch], edit colors: [u32; 16]) -> Blocks {
+  blocks = blocks_of(piece[0].square)
+  if @flat_color(piece) is some(color) {
+    each_block(blocks, block => { colors[block] = color })
+    return 0
+  }
+
+  if piece[0].square.size <= block_size { return blocks }
+  var uneven: Blocks = 0
+  quarters = piece[0].quarters()
+  for i in 0..4 { uneven |= @uneven_blocks(quarters[i..=i], edit colors) }
+  uneven
+}
+
+// A bit for each of a tile's blocks, a column at a time.
 type Blocks = u16
+const all_blocks: Blocks = 0xffff
+
 type Block = Int where 0 <= it < 16
 
 // The blocks that a square covers, or the one that it's in.
 fn blocks_of(square: Square) -> Blocks {
-  shape: Blocks = if square.size == 32 { 0xffff } else if square.size == 16 { 0x33 } else { 1 }
-  shape << ((square.y & 24) / 2 + (square.x & 24) / 8)
+  shape: Blocks = if square.size == 32 { all_blocks } else if square.size == 16 { 0x33 } else { 1 }
+  shape << ((square.x & 24) / 2 + (square.y & 24) / 8)
 }
 
 inline fn each_block(blocks: Blocks, visit: fn(Block)) {
@@ -85,7 +107,7 @@ inline fn each_block(blocks: Blocks, visit: fn(Block)) {
 }
 
 // Where a block's pixels start among its tile's.
-fn start_of(block: Block, stride: u16) -> Size { block_size * (block / 4 * stride + block % 4 * 4) }
+fn start_of(block: Block, stride: u16) -> Size { block_size * (block % 4 * stride + block / 4 * 4) }
 
 // Returns the premultiplied color of all the patches' pixels, if it's plain that they have just
 // one. A patch's sources are never outside the bounds of its corners'.
@@ -93,9 +115,14 @@ simd fn Blend.flat_color(self, patches: [Patch]) -> u32? {
   var least = [F32.infinity(); 16], greatest = [-F32.infinity(); 16]
   for patch in patches {
     (x, y, size) = (F32(patch.square.x), F32(patch.square.y), F32(patch.square.size))
+    var corner = [x; 16], offsets = [F32(0); 16]
     for k in 0..16 {
-      corner = (if k % 2 == 0 { x } else { y }) + size * far_sides[k]
-      source = corner + patch.corners[k / 4][k % 4]
+      corner[k] = if k % 2 == 0 { corner[k] } else { y }
+    }
+
+    for k in 0..16 { offsets[k] = patch.corners[k / 4][k % 4] }
+    for k in 0..16 {
+      source = corner[k] + size * far_sides[k] + offsets[k]
       least[k] = if source < least[k] { source } else { least[k] }
       greatest[k] = if source > greatest[k] { source } else { greatest[k] }
     }
@@ -187,47 +214,44 @@ inline fn step_along<n>(patch: Patch, size: Int, axis: Int, edit coordinates: Co
   }
 }
 
-// Works out where the blocks' samples are, and starts loading them. They're in too many rows for
-// the processor to do that by itself.
-simd fn Painter.locate(edit self, blocks: Blocks, first: Texture, second: Texture) {
-  (first_rows, second_rows) = (first.rows(), second.rows())
-  each_block(blocks, block => {
-    for row in 0..block_size {
-      var xs = [F32(0); row_samples], ys = [F32(0); row_samples]
-      at = row_samples * (block / 4 * 32 + block % 4 + 4 * row)
-      for k in 0..row_samples { (xs[k], ys[k]) = (@xs[at + k], @ys[at + k]) }
-      first.locate(row, xs, ys, edit @spots[block])
-    }
-
-    for row in 0..block_size {
-      @spots[block].prefetch(8 * row + 7 - row % 2 * (row / 2 + 1), first_rows, second_rows)
-    }
-  })
-}
-
+// Samples and blends the blocks. Their texels are in too many rows for the processor to load them
+// early by itself, so they're asked for as soon as they're located. While a whole tile is blended,
+// so are those that the next is likely to need.
 simd fn Painter.sample(edit self, blocks: Blocks, blend: Blend, stride: u16, edit pixels: [u8]) {
-  (first_rows, second_rows) = (blend.first.rows(), blend.second.rows())
+  (first, second) = (blend.first.rows(), blend.second.rows())
+  is_whole = blocks == all_blocks
   each_block(blocks, block => {
-    @spots[block].fetch(first_rows, second_rows, edit @texels)
-    if blend.first.channels == 3 {
-      @blend(block, 3, blend.weight, stride, edit pixels[start_of(block, stride)..])
-    } else {
-      @blend(block, 4, blend.weight, stride, edit pixels[start_of(block, stride)..])
+    @locate(block, blend.first)
+    for row in 0..block_size { @spots[block].prefetch(row, 1, (0, 0), first, second) }
+    if not is_whole {
+      for row in 0..block_size { @spots[block].prefetch(row, 2, (0, 0), first, second) }
+    }
+  })
+
+  each_block(blocks, block => {
+    spots = @spots[block]
+    spots.fetch(first, second, edit @texels)
+    onward = if is_whole { @spots[block % 4].span_to(@spots[12 + block % 4]) } else { (0, 0) }
+    edit into = pixels[start_of(block, stride)..]
+    for row in 0..block_size {
+      run = if blend.first.channels == 3 {
+        spots.blend(row, @texels, 3, blend.weight)
+      } else {
+        spots.blend(row, @texels, 4, blend.weight)
+      }
+
+      edit bytes = into[row * stride..row * stride + 32]
+      for k in 0..32 { bytes[k] = run[k] }
+      spots.prefetch(row, 2, onward, first, second)
     }
   })
 }
 
-inline fn Painter.blend(
-  self,
-  block: Int,
-  channels: Channels,
-  weight: Weight,
-  stride: u16,
-  edit pixels: [u8],
-) {
-  for row in 0..8 {
-    run = @spots[block].blend(row, @texels, channels, weight)
-    edit into = pixels[row * stride..row * stride + 32]
-    for k in 0..32 { into[k] = run[k] }
+inline fn Painter.locate(edit self, block: Block, texture: Texture) {
+  for row in 0..block_size {
+    var xs = [F32(0); row_samples], ys = [F32(0); row_samples]
+    at = row_samples * (block % 4 * 32 + block / 4 + 4 * row)
+    for k in 0..row_samples { (xs[k], ys[k]) = (@xs[at + k], @ys[at + k]) }
+    texture.locate(row, xs, ys, edit @spots[block])
   }
 }

@@ -1,10 +1,9 @@
 import ./field { Field }
 import ./geometry { Point }
-import ./grid { Grid }
 import ./plain { Scene }
 
 test "stepping reaches each pixel once, with the offsets that interpolation gives" (scene: Scene) {
-  grid = Grid(Field(scene.guides(), scene.time()), 64, 32, 0.5)
+  grid = plain.new_grid(Field(scene.guides(), scene.time()), 64, 32, 0.5)
   unset: F32 = 1e30
   var visits = [[0; 64]; 32], painter = Painter { xs: [unset; 2 * tile_area] }
   for tile in grid.tiles() {

@@ -5,7 +5,7 @@
 // exact if the cell across it is split, and otherwise stays on the straight line. Both sides of
 // each edge then agree, and no test point gets any further from the field.
 import ./field { Offsets }
-import ./grid { Cell, Grid, straight_middles }
+import ./grid { Cell, Grid, halfway, straight_middles }
 import ./square { Square }
 
 // Inside a patch, the offsets are interpolated between its corners, which are in reading order.
@@ -24,43 +24,73 @@ spec fn times_covered(patches: [Patch], x: Int, y: Int) -> Int {
   patches.count(patch => patch.square.has(x, y))
 }
 
-fn add_square(grid: Grid, cell: Cell, square: Square, edit patches: List<Patch>) {
+inline fn add_square(grid: Grid, cell: Cell, square: Square, edit patches: List<Patch>) {
   tested claim every x: Int, y: Int {
     times_covered(patches, x, y) == times_covered(old patches, x, y) + Int(square.has(x, y))
   }
 
   is_split = grid.is_split(cell)
   if is_split and square.size > 2 {
-    for i, quarter in square.quarters() {
-      add_square(grid, grid.quarter_of(cell, i), quarter, edit patches)
-    }
-
+    add_quarters(grid, cell, square, edit patches)
     return
   }
 
   // The pixels of a split cell of two have its test points as their corners.
-  exact_sides = if is_split { [true; 4] } else { grid.split_sides(cell) }
-  if exact_sides.has(true) {
-    corners = stitched_corners(grid, cell, exact_sides)
-    for i, quarter in square.quarters() {
-      patches.push(Patch { square: quarter, corners: corners[i] })
-    }
-  } else {
+  exact_sides = if is_split { 15 } else { grid.split_sides(cell) }
+  if exact_sides == 0 {
     patches.push(Patch { square, corners: grid.corners(cell) })
+    return
+  }
+
+  (corners, quarters) = (stitched_corners(grid, cell, exact_sides), square.quarters())
+  for i in 0..4 {
+    patches.push(Patch { square: quarters[i], corners: corners[i] })
+  }
+}
+
+simd fn add_quarters(grid: Grid, cell: Cell, square: Square, edit patches: List<Patch>) {
+  tested claim every x: Int, y: Int {
+    times_covered(patches, x, y) == times_covered(old patches, x, y) + Int(square.has(x, y))
+  }
+
+  quarters = square.quarters()
+  for i in 0..4 {
+    add_square(grid, grid.quarter_of(cell, i), quarters[i], edit patches)
   }
 }
 
 // Returns the corners for each quarter of a cell that has smaller neighbors.
-fn stitched_corners(grid: Grid, cell: Cell, exact_sides: [Bool; 4]) -> [[Offsets; 4]; 4] {
+inline fn stitched_corners(grid: Grid, cell: Cell, exact_sides: u16) -> [[Offsets; 4]; 4] {
   corners = grid.corners(cell)
   exact = grid.exact_middles(cell)
   var middles = straight_middles(corners)
   for side in 0..4 {
-    if exact_sides[side] { middles[side] = exact[side] }
+    is_exact = (exact_sides >> side) & 1 == 1
+    for k in 0..4 {
+      middles[side][k] = if is_exact { exact[side][k] } else { middles[side][k] }
+    }
   }
 
+  quarter_corners(corners, middles, grid.exact_center(cell))
+}
+
+// The same warp as four patches, apart from rounding.
+pub fn Patch.quarters(self) -> [Patch; 4] {
+  require @square.size > 1
+
+  middles = straight_middles(@corners)
+  corners = quarter_corners(@corners, middles, halfway(middles[0], middles[3]))
+  var quarters = [self; 4]
+  for i, square in @square.quarters() { quarters[i] = Patch { square, corners: corners[i] } }
+  quarters
+}
+
+inline fn quarter_corners(
+  corners: [Offsets; 4],
+  middles: [Offsets; 4],
+  center: Offsets,
+) -> [[Offsets; 4]; 4] {
   [top, left, right, bottom] = middles
-  center = grid.exact_center(cell)
   [
     [corners[0], top, left, center],
     [top, corners[1], center, right],

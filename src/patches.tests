@@ -26,13 +26,14 @@ fn widest_tear(patches: [Patch]) -> F64 {
 
 test "patches agree all along their edges" (scene: Scene, halves: u8) {
   max_error = 0.5 + F32(halves % 8) / 2.0
-  expect widest_tear(all_patches(Grid(Field(scene.guides(), scene.time()), 64, 64, max_error)))
-    < 1e-3
+  expect widest_tear(
+    all_patches(plain.new_grid(Field(scene.guides(), scene.time()), 64, 64, max_error))
+  ) < 1e-3
 }
 
 test "patches of every size agree, where the cells alone would tear" {
   all = guides.parse("10,10 10,30 -> 14,30 14,50\n20,30 20,50 -> 22,10 22,30")
-  grid = Grid(Field(all, 0.5), 256, 64, 0.25)
+  grid = plain.new_grid(Field(all, 0.5), 256, 64, 0.25)
   patches = all_patches(grid)
   expect Set.of(patches.map(patch => Int(patch.square.size))) == Set.of([1, 2, 4, 8, 16, 32])
   expect widest_tear(patches) < 1e-4
@@ -46,7 +47,7 @@ test "patches of every size agree, where the cells alone would tear" {
 
 test "every corner of a patch is within the allowed error" (scene: Scene) {
   (all, time) = (scene.guides(), scene.time())
-  for patch in all_patches(Grid(Field(all, time), 40, 20, 1.0)) {
+  for patch in all_patches(plain.new_grid(Field(all, time), 40, 20, 1.0)) {
     Square { x, y, size } = patch.square
     for at in [(x, y), (x + size, y), (x, y + size), (x + size, y + size)] {
       point = Point { x: F64(at.0), y: F64(at.1) }
@@ -60,6 +61,6 @@ test "the patches are exactly the model's" (scene: Scene, numbers: [u8; 3]) {
   (width, height) = (1 + Int(numbers[0]) % 160, 1 + Int(numbers[1]) % 100)
   max_error = F32(numbers[2] % 16) / 8.0
   field = Field(scene.guides(), scene.time())
-  expect all_patches(Grid(field, width, height, max_error))
+  expect all_patches(plain.new_grid(field, width, height, max_error))
     == model.patches_of(field, width, height, max_error)
 }

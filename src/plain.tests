@@ -83,6 +83,14 @@ pub fn offsets_at(field: Field, x: F32, y: F32) -> Offsets {
   offsets[0]
 }
 
+pub fn new_grid(field: Field, width: Size, height: Size, max_error: F32) -> Grid {
+  // It's made over another, whose remains mustn't show.
+  var grid = Grid.empty()
+  grid.rebuild(field, 70, 1, 3.0)
+  grid.rebuild(field, width, height, max_error)
+  grid
+}
+
 pub fn patches_in(grid: Grid, tile: Square) -> List<Patch> {
   var found = List<Patch>()
   patches.of_tile(grid, tile, edit found)

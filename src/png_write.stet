@@ -9,15 +9,15 @@ import ./picture { Channels }
 import ./square { tile_size }
 import ./strip { Span }
 
-// About how much is written at once. It's small enough to stay in the cache until then.
-const piece_size = 128 * 1024
+// About how much goes in each chunk of pixels.
+const piece_size = 32 * 1024
 
 pub type Writer {
   width: Extent,
   channels: Channels,
   stream: Stream,
   checksum: Adler = Adler(),
-  output: List<u8>,    // whole chunks that are yet to be passed on
+  start: List<u8>,     // what comes before the pixels, until it's written
   above: List<u8>,     // the last row's pixels
   filtered: List<u8>,  // the row as it's stored, and room for 64 zeros after it
   starts: List<u16>,   // the pixels that aren't stored the same as the one to their left
@@ -26,29 +26,28 @@ pub type Writer {
 // With 3 channels, the picture has to be opaque.
 pub fn Writer.new(width: Extent, height: Extent, channels: Channels, color_chunks: [u8]) -> Writer {
   color: ColorType = if channels == 4 { :rgb_alpha } else { :rgb }
-  var output = signature.list()
+  var start = signature.list()
   size = concat([u32(width).be_bytes(), u32(height).be_bytes()])
-  add_chunk(edit output, "IHDR", concat([size, [8, color.code, 0, 0, 0]]))
-  output.extend(color_chunks)
+  write_chunk("IHDR", concat([size, [8, color.code, 0, 0, 0]]), bytes => start.extend(bytes))
+  start.extend(color_chunks)
 
   padded = width.round_up(tile_size)
   Writer {
     width,
     channels,
     stream: Stream(channels, width, min(piece_size, 8 * (width + 32) * height)),
-    output,
+    start,
     above: List.filled(4 * padded, u8(0)),
     filtered: List.filled(4 * padded + 64, u8(0)),
     starts: List.filled(padded + 8, u16(0)),
   }
 }
 
-fn add_chunk(edit file: List<u8>, name: Str, body: [u8]) {
-  file.put_be32(u32(body.size))
-  start = file.size
-  file.extend(name)
-  file.extend(body)
-  file.put_be32(crc.crc32(0, file[start..]))
+fn write_chunk<E>(name: Str, body: [u8], write: fn([u8]) fails E) {
+  write(u32(body.size).be_bytes())
+  write(name)
+  write(body)
+  write(crc.crc32(crc.crc32(0, name), body).be_bytes())
 }
 
 // Adds a row that has 4 bytes for each pixel, and is a whole number of tiles wide. Outside the
@@ -56,23 +55,19 @@ fn add_chunk(edit file: List<u8>, name: Str, body: [u8]) {
 // file may be passed to `write`.
 pub fn Writer.add_row<E>(edit self, pixels: [u8], changed: [Span], write: fn([u8]) fails E) {
   @compress(pixels, changed)
-  if @stream.piece().size >= piece_size {
-    @end_chunk()
-    write(@output)
-    @output.clear()
-  }
+  if @stream.piece().size >= piece_size { @write_piece(write) }
 }
 
 // Passes on the rest of the file, once all the rows have been added.
 pub fn Writer.finish<E>(edit self, write: fn([u8]) fails E) {
   @stream.finish(@checksum.value())
-  @end_chunk()
-  add_chunk(edit @output, "IEND", [])
-  write(@output)
+  @write_piece(write)
+  write_chunk("IEND", [], write)
 }
 
-fn Writer.end_chunk(edit self) {
-  add_chunk(edit @output, "IDAT", @stream.piece())
+fn Writer.write_piece<E>(edit self, write: fn([u8]) fails E) {
+  write(@start.take())
+  write_chunk("IDAT", @stream.piece(), write)
   @stream.take_piece()
 }
 
@@ -109,17 +104,28 @@ fn Writer.is_grainy(self, pixels: [u8], changed: [Span]) -> Bool {
 }
 
 simd fn Writer.filter_by_average(edit self, pixels: [u8]) {
+  size = 4 * @width.round_up(tile_size)
+  if @channels == 3 {
+    by_average(3, pixels[..size], edit @above[..size], edit @filtered)
+  } else {
+    by_average(4, pixels[..size], edit @above[..size], edit @filtered)
+  }
+}
+
+inline fn by_average(channels: Channels, pixels: [u8], edit above: [u8], edit filtered: [u8]) {
+  require above.size == pixels.size, filtered.size >= pixels.size + 64
+
   var before = [u8(0); 64]
-  for x in 0..@width by 16 {
-    (now, above) = (group.load(pixels, x), group.load(@above, x))
+  for i in 0..pixels.size / 64 {
+    (now, up) = (group.load(pixels, 16 * i), group.load(above, 16 * i))
     left = group.left_of(now, before)
     var difference = [u8(0); 64]
     for k in 0..64 {
-      difference[k] = now[k] -% u8((u16(left[k]) + u16(above[k])) >> 1)
+      difference[k] = now[k] -% u8((u16(left[k]) + u16(up[k])) >> 1)
     }
 
-    group.store(now, 4, x, edit @above)
-    group.store(difference, @channels, x, edit @filtered)
+    group.store(now, 4, 16 * i, edit above)
+    group.store(difference, channels, 16 * i, edit filtered)
     before = now
   }
 }
@@ -143,37 +149,57 @@ simd fn Writer.filter_by_above(edit self, pixels: [u8], spans: [Span]) -> Size {
   var count = 1
   @filtered[..4].fill(0)
   for span in spans {
-    var before = [u8(0); 64]
-    for x in span.start..span.end by 16 {
-      (now, above) = (group.load(pixels, x), group.load(@above, x))
-      var difference = [u8(0); 64]
-      for k in 0..64 { difference[k] = now[k] -% above[k] }
-      group.store(now, 4, x, edit @above)
-      group.store(difference, @channels, x, edit @filtered)
-
-      // The first pixel is always a start, and has been counted.
-      left = group.left_of(difference, before)
-      differs = masks.bitmask_x16(k => difference.load_le32(4 * k) != left.load_le32(4 * k))
-      mask = differs & ~u16(x == 0)
-      edit starts = @starts[count..count + 16]
-      (low, high) = (u8.wrap(mask), u8(mask >> 8))
-      for k in 0..8 { starts[k] = bit_positions[low][k] +% x }
-      for k in 0..8 {
-        starts[low.count_ones() + k] = bit_positions[high][k] +% (x +% 8)
-      }
-
-      count += mask.count_ones()
-      before = difference
+    (from, to, at) = (4 * Int(span.start), 4 * Int(span.end), @channels * span.start)
+    edit above = @above[from..to]
+    edit filtered = @filtered[at..at + to - from + 64]
+    count += if @channels == 3 {
+      by_above(3, span, pixels[from..to], edit above, edit filtered, edit @starts[count..])
+    } else {
+      by_above(4, span, pixels[from..to], edit above, edit filtered, edit @starts[count..])
     }
-
-    // A run of zeros starts after the span, unless it ended with one.
-    group.store([0; 64], 4, 0, edit @filtered[@channels * span.end..])
-    @starts[count] = span.end
-    count += Int(before.load_le32(60) != 0)
   }
 
   while @starts[count - 1] >= @width { count -= 1 }
   count
+}
+
+// The slices start at the span.
+inline fn by_above(
+  channels: Channels,
+  span: Span,
+  pixels: [u8],
+  edit above: [u8],
+  edit filtered: [u8],
+  edit starts: [u16],
+) -> Size {
+  require above.size == pixels.size, filtered.size >= pixels.size + 64
+
+  // The row's first pixel is always a start, and has been counted.
+  var before = [u8(0); 64], count: Size = 0, xs = [span.start; 8], allowed = ~u16(span.start == 0)
+  for i in 0..pixels.size / 64 {
+    (now, up) = (group.load(pixels, 16 * i), group.load(above, 16 * i))
+    var difference = [u8(0); 64]
+    for k in 0..64 { difference[k] = now[k] -% up[k] }
+    group.store(now, 4, 16 * i, edit above)
+    group.store(difference, channels, 16 * i, edit filtered)
+
+    left = group.left_of(difference, before)
+    mask = allowed & masks.bitmask_x16(k => difference.load_le32(4 * k) != left.load_le32(4 * k))
+    (low, high) = (u8.wrap(mask), u8(mask >> 8))
+    edit found = starts[count..count + 16]
+    for k in 0..8 { found[k] = bit_positions[low][k] +% xs[k] }
+    for k in 0..8 {
+      found[low.count_ones() + k] = bit_positions[high][k] +% xs[k] +% 8
+    }
+
+    for k in 0..8 { xs[k] +%= 16 }
+    (before, count, allowed) = (difference, count + mask.count_ones(), 0xffff)
+  }
+
+  // A run of zeros starts after the span, unless it ended with one.
+  group.store([0; 64], 4, 0, edit filtered[pixels.size / 4 * channels..])
+  starts[count] = span.end
+  count + Int(before.load_le32(60) != 0)
 }
 
 // Passes a whole picture's file to `write`, a piece at a time.

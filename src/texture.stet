@@ -50,6 +50,8 @@ simd fn convert(channels: Channels, edit texels: [u8]) {
   }
 }
 
+pub fn Texture.has_flats(self) -> Bool { not @flats.is_empty() }
+
 // Returns the color of every sample between the least and the greatest offsets from (0, 0), in each
 // picture, if each has only one there.
 pub inline fn flat_colors(
@@ -153,10 +155,28 @@ inline fn to_256ths(coordinate: F32, last: F32) -> u32 {
   (inside + 32768.0).bits()
 }
 
-// Starts loading the texels of one of the block's pixels into the cache.
-pub inline fn Spots.prefetch(self, pixel: Int, first: Rows, second: Rows) {
-  first.below.prefetch(Int(@starts[2 * pixel]))
-  second.below.prefetch(Int(@starts[2 * pixel + 1]))
+// Starts loading the texels of `count` of a row's pixels, or those that are `onward` bytes after
+// them in each picture. The pixels are staggered from row to row, so that they reach most of the
+// block's cache lines whichever way it's turned.
+pub inline fn Spots.prefetch(
+  self,
+  row: BlockRow,
+  count: Int,
+  onward: (Int, Int),
+  first: Rows,
+  second: Rows,
+) {
+  for i in 0..count {
+    k = row_samples * row + 2 * ((3 * row + i * block_size / count + count) % block_size)
+    first.below.prefetch(@starts[k] + onward.0)
+    second.below.prefetch(@starts[k + 1] + onward.1)
+  }
+}
+
+// How many bytes it is in each picture from the left of this block to the right of another.
+pub inline fn Spots.span_to(self, other: Spots) -> (Int, Int) {
+  (left, right) = (4 * row_samples, 5 * row_samples - 2)
+  (Int(other.starts[right]) - @starts[left], Int(other.starts[right + 1]) - @starts[left + 1])
 }
 
 pub inline fn Spots.fetch(self, first: Rows, second: Rows, edit texels: Texels) {
@@ -170,13 +190,20 @@ pub inline fn Spots.fetch(self, first: Rows, second: Rows, edit texels: Texels) 
 
   if furthest > last { panic("every spot is inside the pictures") }
 
-  for k in 0..block_samples by 2 {
-    (in_first, in_second) = (Int(@starts[k]), Int(@starts[k + 1]))
-    texels.above.store_le64(8 * k, first.above.load_le64(in_first))
-    texels.above.store_le64(8 * k + 8, second.above.load_le64(in_second))
-    texels.below.store_le64(8 * k, first.below.load_le64(in_first))
-    texels.below.store_le64(8 * k + 8, second.below.load_le64(in_second))
+  for k in 0..block_samples by 8 {
+    @fetch_pixel(k, first, second, edit texels)
+    @fetch_pixel(k + 2, first, second, edit texels)
+    @fetch_pixel(k + 4, first, second, edit texels)
+    @fetch_pixel(k + 6, first, second, edit texels)
   }
+}
+
+inline fn Spots.fetch_pixel(self, k: Int, first: Rows, second: Rows, edit texels: Texels) {
+  (in_first, in_second) = (Int(@starts[k]), Int(@starts[k + 1]))
+  texels.above.store_le64(8 * k, first.above.load_le64(in_first))
+  texels.above.store_le64(8 * k + 8, second.above.load_le64(in_second))
+  texels.below.store_le64(8 * k, first.below.load_le64(in_first))
+  texels.below.store_le64(8 * k + 8, second.below.load_le64(in_second))
 }
 
 // Returns a row's premultiplied pixels. `weight` is the second picture's share of them.
