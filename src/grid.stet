@@ -28,14 +28,39 @@ data Node {
   // Bit 4 * q + s is set if the cell of the same size on side s of quarter q is split.
   borders: u16 = 0,
 
-  // Where in `exact` the quarters' corners and test points are: five by five, in reading order.
-  points: [u32; 25] = [0; 25],
+  // The quarters have five by five corners and test points. These say where they are in `exact`:
+  // each of the square's own three by three, the first of the two more on each side, and the first
+  // of the eight more inside.
+  points: [u32; 14] = [0; 14],
   parent: NodeId = no_node,
   children: [NodeId; 4] = [no_node; 4],
 
   // The nodes of the same size that are above, left, right and below.
   neighbors: [NodeId; 4] = [no_node; 4],
 }
+
+// Among the five by five in reading order, the points that a node has and its parent doesn't.
+const side_points = [[1, 3], [5, 15], [9, 19], [21, 23]]
+const inner_points = [6, 7, 8, 11, 13, 16, 17, 18]
+
+const first_side_slot = 9
+const inner_slot = 13
+
+// For each of the five by five, its slot in `points`, and how far after that it is in `exact`.
+const slots = find_slots()
+
+fn find_slots() -> [(u8, u8); 25] {
+  var found = [(u8(0), u8(0)); 25]
+  for i in 0..9 { found[i / 3 * 10 + i % 3 * 2] = (u8(i), 0) }
+  for i, point in inner_points { found[point] = (inner_slot, u8(i)) }
+  for side, pair in side_points {
+    for i, point in pair { found[point] = (u8(first_side_slot + side), u8(i)) }
+  }
+
+  found
+}
+
+inline fn Node.point(self, i: Int) -> u32 { @points[slots[i].0] + slots[i].1 }
 
 const root_size = 2 * tile_size
 
@@ -61,6 +86,10 @@ pub fn Grid.rebuild(edit self, field: Field, width: Size, height: Size, max_erro
   (@columns, @rows) = (width.ceil_div(tile_size), height.ceil_div(tile_size))
   @nodes.clear()
   @exact.clear()
+
+  // Growing a list leaves its old memory behind, while room that's never used costs none.
+  @nodes.reserve(16 * @columns * @rows)
+  @exact.reserve(192 * @columns * @rows)
   @add_roots()
   @compute_waiting(field)
 
@@ -80,20 +109,23 @@ pub fn Grid.rebuild(edit self, field: Field, width: Size, height: Size, max_erro
 
 fn Grid.add_roots(edit self) {
   (across, down) = (@columns.ceil_div(2), @rows.ceil_div(2))
-  for y in 0..=4 * down {
-    for x in 0..=4 * across { _ = @add_point(x * root_size / 4, y * root_size / 4) }
+  for y in 0..=2 * down {
+    for x in 0..=2 * across {
+      _ = @add_points(u16(x * tile_size), u16(y * tile_size), 0, [0])
+    }
   }
 
   @nodes.push(Node {})
   for y in 0..down {
     for x in 0..across {
       var node = Node { x: u16(x * root_size), y: u16(y * root_size), size: root_size }
-      for i in 0..25 {
-        node.points[i] = u32((4 * y + i / 5) * (4 * across + 1) + 4 * x + i % 5)
+      for i in 0..9 {
+        node.points[i] = u32((2 * y + i / 3) * (2 * across + 1) + 2 * x + i % 3)
       }
 
-      node.neighbors = [@root(x, y - 1), @root(x - 1, y), @root(x + 1, y), @root(x, y + 1)]
+      node.neighbors = [@root(x, y - 1), @root(x - 1, y), no_node, no_node]
       @nodes.push(node)
+      @join_last()
     }
   }
 }
@@ -103,15 +135,22 @@ fn Grid.root(self, x: Int, y: Int) -> NodeId {
   if 0 <= x < across and 0 <= 2 * y < @rows { u32(1 + y * across + x) } else { no_node }
 }
 
-// Returns where in `exact` the point will be.
-inline fn Grid.add_point(edit self, x: Int, y: Int) -> u32 {
-  @waiting_xs.push(F32(x))
-  @waiting_ys.push(F32(y))
-  u32(@exact.size + @waiting_xs.size - 1)
+// Adds some of the five by five points from (x, y), which are `step` apart. Returns where in
+// `exact` the first will be.
+inline fn Grid.add_points<n>(edit self, x: u16, y: u16, step: u16, points: [Int; n]) -> u32 {
+  var xs = [F32(0); n], ys = [F32(0); n]
+  for k in 0..n {
+    xs[k] = F32(x) + F32(points[k] % 5) * F32(step)
+    ys[k] = F32(y) + F32(points[k] / 5) * F32(step)
+  }
+
+  @waiting_xs.extend(xs)
+  @waiting_ys.extend(ys)
+  u32(@exact.size + @waiting_xs.size - n)
 }
 
 fn Grid.compute_waiting(edit self, field: Field) {
-  while @waiting_xs.size % lanes != 0 { _ = @add_point(0, 0) }
+  while @waiting_xs.size % lanes != 0 { _ = @add_points(0, 0, 0, [0]) }
   field.add_offsets(@waiting_xs, @waiting_ys, edit @exact)
   @waiting_xs.clear()
   @waiting_ys.clear()
@@ -172,7 +211,7 @@ pub inline fn halfway<n>(a: [F32; n], b: [F32; n]) -> [F32; n] {
 
 // Splits the cell, and first any larger neighbors. It leaves alone a tile that's outside the frame,
 // as those of the last roots may be.
-fn Grid.split(edit self, cell: Cell) {
+simd fn Grid.split(edit self, cell: Cell) {
   Node { x: left, y: top, size: double, .. } = @nodes[cell.node]
   size = Int(double) / 2
   (x, y) = (left + (cell.quarter & 1) * size, top + (cell.quarter >> 1) * size)
@@ -209,41 +248,36 @@ inline fn Grid.neighbor(self, cell: Cell, side: Quarter) -> Cell {
   Cell { node, quarter: cell.quarter ^ flip }
 }
 
-// The points that a node has and its parent doesn't: those inside, and two on each side.
-const inner_points = [6, 7, 8, 11, 13, 16, 17, 18]
-const side_points = [[1, 3], [5, 15], [9, 19], [21, 23]]
-
-fn Grid.add_node(edit self, cell: Cell, x: Int, y: Int, size: Int) {
+inline fn Grid.add_node(edit self, cell: Cell, x: Int, y: Int, size: Int) {
   id = u32(@nodes.size)
-  var node = Node { x: u16(x), y: u16(y), size: u16(size), parent: cell.node }
+  @nodes.push(Node { x: u16(x), y: u16(y), size: u16(size), parent: cell.node })
+  @nodes[cell.node].children[cell.quarter] = id
   for i in 0..9 {
-    place = i / 3 * 5 + i % 3
-    node.points[2 * place] = @nodes[cell.node].points[corner_of(cell.quarter) + place]
-  }
-
-  step = size / 4
-  for i in inner_points {
-    node.points[i] = @add_point(x + i % 5 * step, y + i / 5 * step)
+    @nodes[id].points[i] = @nodes[cell.node].point(corner_of(cell.quarter) + i / 3 * 5 + i % 3)
   }
 
   for side in 0..4 {
     beside = @neighbor(cell, side)
-    other = @nodes[beside.node].children[beside.quarter]
-    node.neighbors[side] = other
-    if other == no_node {
-      for i in side_points[side] {
-        node.points[i] = @add_point(x + i % 5 * step, y + i / 5 * step)
-      }
-    } else {
-      @nodes[other].neighbors[3 - side] = id
-      for k in 0..2 {
-        node.points[side_points[side][k]] = @nodes[other].points[side_points[3 - side][k]]
-      }
-    }
+    @nodes[id].neighbors[side] = @nodes[beside.node].children[beside.quarter]
   }
 
-  @nodes[cell.node].children[cell.quarter] = id
-  @nodes.push(node)
+  @join_last()
+}
+
+// Gives the newest node the rest of its points. It shares those on a side that has a neighbor.
+inline fn Grid.join_last(edit self) {
+  id = u32(@nodes.size - 1)
+  Node { x, y, size, .. } = @nodes[id]
+  @nodes[id].points[inner_slot] = @add_points(x, y, size / 4, inner_points)
+  for side in 0..4 {
+    other = @nodes[id].neighbors[side]
+    @nodes[id].points[first_side_slot + side] = if other == no_node {
+      @add_points(x, y, size / 4, side_points[side])
+    } else {
+      @nodes[other].neighbors[3 - side] = id
+      @nodes[other].points[first_side_slot + 3 - side]
+    }
+  }
 }
 
 // The cell that's a whole tile.
@@ -282,7 +316,7 @@ pub inline fn Grid.split_sides(self, cell: Cell) -> u16 {
 
 // The field's value at a corner or a test point, which is counted in halves of the cell's side.
 inline fn Grid.exact_at(self, cell: Cell, x: Int, y: Int) -> Offsets {
-  @exact[@nodes[cell.node].points[corner_of(cell.quarter) + 5 * y + x]]
+  @exact[@nodes[cell.node].point(corner_of(cell.quarter) + 5 * y + x)]
 }
 
 // The field's values at the corners, in the order of `Square.quarters`.

@@ -73,7 +73,8 @@ test "no point is computed twice" {
   grid = grid_of(passing_hands, 128, 64, 0.1)
   var seen = Map<(Int, Int), u32>()
   for node in grid.nodes[1..] {
-    for i, point in node.points {
+    for i in 0..25 {
+      point = node.point(i)
       place = (node.x + i % 5 * node.size / 4, node.y + i / 5 * node.size / 4)
       expect seen.get_or_insert(place, point) == point
     }
