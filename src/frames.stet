@@ -57,7 +57,7 @@ pub fn save_between(
   with Progress = Tally { lines: List.filled<Text?>(count, none) } {
     cores.each(core_count, _ => {
       with Spare = SpareGrid {} {
-        tasks.each_index((max_unsynced / core_count).clamp(1, 8), _ => {
+        tasks.each_index((max_unsynced / core_count).clamp(1, 4), _ => {
           while Progress.next_number() is some(number) {
             if job.save_frame(number, folder) is some(line) { Progress.report(number, line) }
           }
