@@ -49,11 +49,12 @@ pub fn save_between(
   max_error: F32,
   folder: Folder,
 ) -> List<Text> {
+  if count == 2 { return [] }
   Png { picture: from, color_chunks: first_colors } = take first
   Png { picture: to, color_chunks: second_colors } = take second
   at_once = max_pixels_at_once / (from.width * from.height)
   job = Job { morph: Morph(from, to, guides, count, max_error), count, first_colors, second_colors }
-  core_count = min(cores.count(), at_once).clamp(1, max(count - 2, 1))
+  core_count = min(min(cores.count(), at_once), count - 2)
   with Progress = Tally { lines: List.filled<Text?>(count, none) } {
     cores.each(core_count, _ => {
       with Spare = SpareGrid {} {

@@ -35,7 +35,7 @@ pub fn Writer.new(width: Extent, height: Extent, channels: Channels, color_chunk
   Writer {
     width,
     channels,
-    stream: Stream(channels, width, min(piece_size, 8 * (width + 32) * height)),
+    stream: Stream(channels, width, piece_size),
     start,
     above: List.filled(4 * padded, u8(0)),
     filtered: List.filled(4 * padded + 64, u8(0)),
@@ -74,17 +74,17 @@ fn Writer.write_piece<E>(edit self, write: fn([u8]) fails E) {
 // A drawing's row is stored as its difference from the one above, which is mostly runs of zeros.
 // Grain has no runs, and its differences are smaller from the average of above and left.
 fn Writer.compress(edit self, pixels: [u8], changed: [Span]) {
-  size = @width * @channels
+  (size, padded_size) = (@width * @channels, @width.round_up(tile_size) * @channels)
   if @is_grainy(pixels, changed) {
     filter = u8(Int(Filter.average))
     @filter_by_average(pixels)
-    @filtered[size..].fill(0)
+    @filtered[size..padded_size + 64].fill(0)
     @checksum.add_row(filter, @filtered, size, [Span.whole(@width)], @channels)
     @stream.add_bytes(filter, @filtered[..size])
   } else {
     filter = u8(Int(Filter.up))
     runs = @filter_by_above(pixels, changed)
-    @filtered[size..].fill(0)
+    @filtered[size..padded_size + 64].fill(0)
     @checksum.add_row(filter, @filtered, size, changed, @channels)
     @stream.add_runs(filter, @filtered, @starts[..runs], @width)
   }

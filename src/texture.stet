@@ -62,8 +62,11 @@ pub inline fn flat_colors(
 ) -> (u32, u32)? {
   var lows = [i32(0); 4], highs = [i32(0); 4]
   for k in 0..4 {
-    // This allows for the rounding in stepping across a patch, and in `to_256ths`.
-    margin = 0.125 + (least[k].abs() + greatest[k].abs()) * (1.0 / 32768.0)
+    // This allows for the rounding in `to_256ths` and in stepping across a patch, which may be one
+    // that's four times as wide as the part in question.
+    margin = 0.125
+      + (least[k].abs() + greatest[k].abs()) * (1.0 / 32768.0)
+      + (greatest[k] - least[k]) * (1.0 / 2048.0)
     last = i32(if k % 2 == 0 { first.width - 1 } else { first.height - 1 })
     lows[k] = min(i32((least[k] - margin).to_int_clamped(0, max_extent)), last) >> cell_bits
     highs[k] =
