@@ -2,7 +2,9 @@
 import cli
 import cores
 import io
+import sockets
 import system
+import tasks
 import ./frames
 import ./guides { Guide }
 import ./morph { FrameCount }
@@ -104,7 +106,17 @@ fn report_error(exit_code: u8, message: Str) -> u8 {
 
 fn main() -> u8 {
   options = cli.read<Options>("inbetween") catch e { return cli.report(e) }
+
+  // Many files are being saved at any time, and a signal would leave their temporary ones behind.
+  (exit_code, received) =
+    sockets.until_signal([:int, :term, :hup], 5s, () => run_and_report(options))
+  if received is some(signal) { Signals.exit_with_signal(signal) }
+  exit_code
+}
+
+fn run_and_report(options: Options) -> u8 {
   run(options) catch failure {
+    if tasks.is_canceled() { return 3 }
     return match failure {
       :bad_input(message) => report_error(2, message)
       :write_failed(message) => report_error(3, message)

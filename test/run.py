@@ -6,8 +6,10 @@ share can't hide.
 """
 import os
 import pathlib
+import signal
 import struct
 import subprocess
+import time
 import zlib
 
 EXAMPLE = pathlib.Path(__file__).resolve().parent.parent / "example"
@@ -77,6 +79,19 @@ def test_example():
     assert 0 < max(abs(a - b) for a, b in zip(grid, exact)) <= 64
 
 
+def test_stopped():
+    """A signal ends a long run, which leaves only whole pictures."""
+    inputs = [EXAMPLE / "first.png", EXAMPLE / "second.png", EXAMPLE / "guides.txt"]
+    command = [os.environ["PROGRAM"], *inputs, "--out", "stopped", "--frames", "10000"]
+    with subprocess.Popen(command, stdout=subprocess.PIPE, stderr=subprocess.STDOUT) as run:
+        while not os.path.exists("stopped/frame-0020.png") and run.poll() is None:
+            time.sleep(0.01)
+        run.terminate()
+        assert (run.communicate()[0], run.returncode) == (b"", -signal.SIGTERM)
+    for path in pathlib.Path("stopped").iterdir():
+        assert path.match("f????-????.png") and path.read_bytes()[-8:-4] == b"IEND", path
+
+
 def test_largest():
     """A white square near the far corner slides diagonally."""
     side = 8192
@@ -94,4 +109,5 @@ def test_largest():
 
 
 test_example()
+test_stopped()
 test_largest()
