@@ -60,5 +60,7 @@ pub fn Folder.save(
   number: Int,
   fill: fn(fn([u8]) fails io.Error) fails io.Error,
 ) {
+  claim never uses files except [io.save_with]
+
   io.save_with("{@path}/{file_name(kind, number)}", write => fill(write))
 }

@@ -14,7 +14,7 @@ pub data Patch { square: Square, corners: [Offsets; 4] }
 // Finds the patches that one of the grid's tiles is drawn with.
 pub fn of_tile(grid: Grid, tile: Square, edit patches: List<Patch>) {
   // Each pixel of the tile is in exactly one patch, and no other pixel is in any.
-  tested claim every x: Int, y: Int { times_covered(patches, x, y) == Int(tile.has(x, y)) }
+  claim every x: Int, y: Int { times_covered(patches, x, y) == Int(tile.has(x, y)) }
 
   patches.clear()
   add_square(grid, grid.cell_at(tile), tile, edit patches)
@@ -25,7 +25,7 @@ spec fn times_covered(patches: [Patch], x: Int, y: Int) -> Int {
 }
 
 inline fn add_square(grid: Grid, cell: Cell, square: Square, edit patches: List<Patch>) {
-  tested claim every x: Int, y: Int {
+  claim every x: Int, y: Int {
     times_covered(patches, x, y) == times_covered(old patches, x, y) + Int(square.has(x, y))
   }
 
@@ -49,7 +49,7 @@ inline fn add_square(grid: Grid, cell: Cell, square: Square, edit patches: List<
 }
 
 simd fn add_quarters(grid: Grid, cell: Cell, square: Square, edit patches: List<Patch>) {
-  tested claim every x: Int, y: Int {
+  claim every x: Int, y: Int {
     times_covered(patches, x, y) == times_covered(old patches, x, y) + Int(square.has(x, y))
   }
 
