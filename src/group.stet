@@ -37,7 +37,8 @@ pub inline fn is_solid_or_clear(group: Group) -> Bool {
   masks.bitmask_x16(k => group.load_le32(4 * k) -% 0x0100_0000 < 0xfe00_0000) == 0
 }
 
-// `picture.premultiply` of each pixel.
+// Scales the colors by the alpha. Pixels are mixed in this form, so that the unseen color of a
+// clear pixel can't leave a fringe around a figure.
 pub inline fn premultiply(group: Group) -> Group {
   var scaled = [u8(0); 64]
   for k in 0..64 {

@@ -1,4 +1,5 @@
 import ./picture { rgba }
+import ./plain
 
 test "a group is premultiplied and restored just as its pixels are, for every color and alpha" {
   for alpha in 0..256 {
@@ -12,7 +13,7 @@ test "a group is premultiplied and restored just as its pixels are, for every co
       restored = unpremultiply(scaled)
       expect is_solid_or_clear(pixels) == (alpha == 0 or alpha == 255)
       for at in 0..64 by 4 {
-        expect scaled.load_le32(at) == picture.premultiply(pixels.load_le32(at))
+        expect scaled.load_le32(at) == plain.premultiply(pixels.load_le32(at))
         expect restored.load_le32(at) == picture.unpremultiply(scaled.load_le32(at))
       }
     }

@@ -3,8 +3,8 @@
 import ./field { Field, Offset, Offsets }
 import ./geometry { Point }
 import ./patches { Patch }
-import ./picture { mix, premultiply, rgba, unpremultiply }
-import ./plain { Image }
+import ./picture { mix, rgba, unpremultiply }
+import ./plain { Image, premultiply }
 import ./square { Square, tile_size }
 
 // The width and height are whole numbers of tiles.
@@ -76,11 +76,29 @@ fn Grid.split_cell(edit self, cell: Square, edit untested: List<Square>) {
   if not @split.add(cell) { return }
   untested.extend(cell.quarters())
   if cell.size == tile_size { return }
-  for neighbor in cell.neighbors() {
+  for neighbor in neighbors(cell) {
     if 0 <= neighbor.x < @width and 0 <= neighbor.y < @height {
-      @split_cell(neighbor.parent(), edit untested)
+      @split_cell(parent(neighbor), edit untested)
     }
   }
+}
+
+// The square that a cell is a quarter of.
+fn parent(cell: Square) -> Square {
+  require cell.size < tile_size
+
+  size = cell.size * 2
+  Square { x: cell.x & -size, y: cell.y & -size, size }
+}
+
+// The squares of the same size that are above, left, right and below.
+fn neighbors(cell: Square) -> [Square; 4] {
+  [
+    Square { ..cell, y: cell.y - cell.size },
+    Square { ..cell, x: cell.x - cell.size },
+    Square { ..cell, x: cell.x + cell.size },
+    Square { ..cell, y: cell.y + cell.size },
+  ]
 }
 
 fn Grid.add_patches(edit self, field: Field, cell: Square, edit all: List<Patch>) {
@@ -90,7 +108,7 @@ fn Grid.add_patches(edit self, field: Field, cell: Square, edit all: List<Patch>
   }
 
   c = @exact(field, cell, corner_places)
-  is_exact = cell.neighbors().map(neighbor => @split.has(neighbor)) + [true]
+  is_exact = neighbors(cell).map(neighbor => @split.has(neighbor)) + [true]
   if not is_exact[..4].has(true) {
     all.push(Patch { square: cell, corners: [c[0], c[1], c[2], c[3]] })
     return

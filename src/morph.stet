@@ -4,13 +4,13 @@ import ./folds { Folds, no_marks }
 import ./geometry { Point }
 import ./grid { Grid }
 import ./guides { Guide }
+import ./highlight { Highlight }
 import ./motion
 import ./paint { Blend, Painter }
-import ./strip { Span, Strip }
-import ./highlight { Highlight }
 import ./patches { Patch }
 import ./picture { Channels, Picture, Weight }
 import ./square { Square, tile_size }
+import ./strip { Span, Strip }
 import ./texture { Texture }
 
 // Frames are numbered with four digits, so that their names sort in order.

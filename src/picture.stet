@@ -75,16 +75,7 @@ pub inline fn mix(a: u32, b: u32, weight: Weight) -> u32 {
   ((even >> 8) & 0x00ff_00ff) | (odd & 0xff00_ff00)
 }
 
-// Scales the colors by the alpha. Pixels are mixed in this form, so that the unseen color of a
-// clear pixel can't leave a fringe around a figure.
-pub fn premultiply(pixel: u32) -> u32 {
-  [red, green, blue, alpha] = pixel.le_bytes()
-  rgba(scale(red, alpha), scale(green, alpha), scale(blue, alpha), alpha)
-}
-
-fn scale(color: u8, alpha: u8) -> u8 { u8((Int(color) * Int(alpha) + 127) / 255) }
-
-// Undoes `premultiply`, for a pixel that it made or any mix of those.
+// Undoes `group.premultiply`, for a pixel that it made or any mix of those.
 pub fn unpremultiply(pixel: u32) -> u32 {
   [red, green, blue, alpha] = pixel.le_bytes()
   if alpha == 0 or alpha == 255 { return pixel }

@@ -1,3 +1,5 @@
+import ./plain { premultiply }
+
 test "mixing words is the same as mixing each channel, rounded" (a: u32, b: u32, weight: Weight) {
   for k, channel in mix(a, b, weight).le_bytes() {
     (from, to) = (Int(a.le_bytes()[k]), Int(b.le_bytes()[k]))

@@ -6,7 +6,7 @@ import ./grid { Cell, Grid }
 import ./guides { Guide }
 import ./motion
 import ./patches { Patch }
-import ./picture { Channels, Extent, Picture }
+import ./picture { Channels, Extent, Picture, rgba }
 import ./png { Packed, Png }
 import ./square { Square }
 
@@ -212,3 +212,11 @@ fn segment(numbers: [Coordinate], index: Int) -> Segment {
   end = Point { x: F64(numbers[2]) + nudge, y: F64(numbers[3]) }
   Segment { start, end: if start == end { Point { ..end, y: end.y + 1.0 } } else { end } }
 }
+
+// Scales the colors by the alpha.
+pub fn premultiply(pixel: u32) -> u32 {
+  [red, green, blue, alpha] = pixel.le_bytes()
+  rgba(scale(red, alpha), scale(green, alpha), scale(blue, alpha), alpha)
+}
+
+fn scale(color: u8, alpha: u8) -> u8 { u8((Int(color) * Int(alpha) + 127) / 255) }

@@ -29,21 +29,3 @@ pub fn Square.quarters(self) -> [Square; 4] {
     Square { x: @x + size, y: @y + size, size },
   ]
 }
-
-// The square that this is a quarter of.
-pub fn Square.parent(self) -> Square {
-  require @size < tile_size
-
-  size = @size * 2
-  Square { x: @x & -size, y: @y & -size, size }
-}
-
-// The squares of the same size that are above, left, right and below.
-pub fn Square.neighbors(self) -> [Square; 4] {
-  [
-    Square { ..self, y: @y - @size },
-    Square { ..self, x: @x - @size },
-    Square { ..self, x: @x + @size },
-    Square { ..self, y: @y + @size },
-  ]
-}
