@@ -33,3 +33,4 @@
   profile of the nearer picture, unless that's a profile for gray. Colors aren't converted.
 - Bad input leaves the folder as it was. A run that fails while writing leaves some of its own
   frames. A second run into the same folder waits for the first.
+- Ctrl-C, SIGTERM or SIGHUP ends a run once its unfinished files are removed, or after 5 seconds.

@@ -44,12 +44,28 @@ start at 32 pixels and are split as far as single pixels (src/grid.stet). Cells 
 are stitched together (src/patches.stet), and stepped across to warp and blend (src/paint.stet).
 Between test points the error can be a little over the allowed one.
 
-On four cores, with the example's 21 guides, 49 frames take 0.3 s and 150 MB at 1920x1080, or 2 s
-with `--error 0`. At 8192x8192 they take 14 s and 2.3 GB, and `--error 0` needs 5 GB.
+Each core draws a frame of its own, 32 rows at a time, and compresses the rows as they come
+(src/frames.stet), so no whole frame is ever in memory. Parts whose sources are all one color are
+filled and not sampled (src/flats.stet). The PNG writer knows only runs of a color and grain
+(src/deflate.stet), so a pattern that repeats is stored less compactly than it could be.
+
+## Speed
+`python3 slow/posters.py FOLDER` draws two 3840x2160 posters of three dancers, with 63 guides. On
+four cores with AVX-512, 121 frames and their folds take:
+
+| Posters | Time | Memory | Files |
+|-|-|-|-|
+| Flat colors on an opaque ground | 1.8 s | 140 MB | 170 MB |
+| Flat colors on a transparent ground | 1.9 s | 155 MB | 180 MB |
+| Scans with paper grain | 3.9 s | 150 MB | 2.1 GB |
+
+Without AVX-512 they take up to a third longer. At 8192x8192, with the example's guides, 49 flat
+frames take 4 s and 440 MB, and `--error 0` needs 3.7 GB.
 
 ## What's proved
-- The first and last frames equal the two pictures, as they are in memory. Reading and writing the
-  PNG files is only tested.
+- The step that saves the end frames passes on the first picture for frame 0, and the second for the
+  last frame, with no drawing in between. That it's run for both, that no other frame takes their
+  names, and reading and writing the PNG files, are only tested.
 - However the grid is split, each pixel of a 32 by 32 tile is in exactly one patch, and no patch
   reaches outside its tile. That the tiles cover the frame, and that stepping visits each pixel of a
   patch once, is only tested.
@@ -59,8 +75,11 @@ with `--error 0`. At 8192x8192 they take 14 s and 2.3 GB, and `--error 0` needs 
 
 ## What's only tested
 - No cell is left whole if a test point strays, and patches agree all along their edges.
-- The warp, the sampling, whole frames and the folded pixels agree with slow, plain versions.
+- The warp, the sampling, whole frames and the folded pixels agree with slow, plain versions. Frames
+  and folds match one of them, src/model.tests, bit for bit.
+- What the PNG writer writes is read back the same, by the program and by zlib.
 - Guides start and end where they were drawn, and stay joined.
 - A run won't remove one of its own inputs, and two runs at once don't mix their frames.
+- A run that's stopped by a signal leaves only whole pictures.
 - Damaged pictures and guides don't crash it. Indexes and sums that aren't proved safe are checked
   at run time.
