@@ -1,6 +1,6 @@
 // These tests run the real main on a simulated machine.
 import server/scenarios {
-  CommandResult, check_concurrent, read_file, read_file_bytes, run_command, write_file,
+  CommandResult, check_concurrent, main_host, read_file, read_file_bytes, run_command, write_file,
 }
 import ./plain { Image }
 
@@ -122,7 +122,11 @@ test "a folder that can't be written ends the run with 3" with scenarios {
 }
 
 test "a run clears out an earlier one's pictures, and nothing else" with scenarios {
-  others = ["notes.txt", "frame-001.png", "frame-00001.png", "frame-000a.png", "frame-0001.jpg"]
+  others = [
+    "notes.txt", "frame-001.png", "frame-00001.png", "frame-000a.png", "frame-0001.jpg",
+    ".frame-0001.png", ".frame-0001.png.swp", ".notes.txt.7d8b860bdca7eb27.saving~",
+  ]
+
   with_tool(() => {
     expect run_command("a.png b.png cross -o out -n 4").exit_code == 0
     for name in others { write_file("out/{name}", "mine") }
@@ -130,6 +134,20 @@ test "a run clears out an earlier one's pictures, and nothing else" with scenari
     expect saved("out/frame-0002.png") == pose(2)
     expect saved("out/frame-0003.png") is none and saved("out/folds-0001.png") is none
     for name in others { expect read_file("out/{name}") == "mine" }
+  })
+}
+
+fn names_in_out() -> List<Text> {
+  paths = main_host().edit_disk(disk => disk.files.keys())
+  paths.filter_map(path => path.cut_text("out/").1.map(name => "{name}")).sorted()
+}
+
+test "a run clears out the unfinished files of one that was killed" with scenarios {
+  with_tool(() => {
+    write_file("out/.frame-0007.png.7d8b860bdca7eb27.saving~", "half")
+    write_file("out/.folds-0001.png.37bc9931cc96c670.saving~", "")
+    expect run_command("a.png b.png slide -o out -n 2").exit_code == 0
+    expect names_in_out() == ["frame-0000.png", "frame-0001.png"]
   })
 }
 

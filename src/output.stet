@@ -1,4 +1,5 @@
 // The folder that frames are written to. It may hold other files, which are left alone.
+import file_trees
 import io
 
 pub type Kind = frame | folds
@@ -15,13 +16,13 @@ pub fn file_name(kind: Kind, number: Int) -> Text {
   "{kind.name}-{number.zero_pad(4)}.png"
 }
 
-fn is_output_name(name: Str) -> Bool {
-  claim result == looks_like_output(name.bytes)
+fn is_output_name(name: [u8]) -> Bool {
+  claim result == looks_like_output(name)
 
   (name.starts_with("frame-") or name.starts_with("folds-"))
     and name.size == 14
     and name.ends_with(".png")
-    and name.bytes[6..10].all(byte => byte.is_digit())
+    and name[6..10].all(byte => byte.is_digit())
 }
 
 // frame-NNNN.png or folds-NNNN.png
@@ -32,15 +33,37 @@ spec fn looks_like_output(name: [u8]) -> Bool {
     and name[10..] == ".png".bytes
 }
 
+// A picture is written to a hidden file first, which stays if the run is killed.
+fn is_unfinished_output(name: [u8]) -> Bool {
+  name.size > 16
+    and name[0] == '.'
+    and is_output_name(name[1..15])
+    and name[15] == '.'
+    and file_trees.is_unfinished(name)
+}
+
+// Such as .frame-0001.png.7d8b860bdca7eb27.saving~
+spec fn looks_unfinished(name: [u8]) -> Bool {
+  name.size > 16
+    and name[0] == '.'
+    and looks_like_output(name[1..15])
+    and name[15] == '.'
+    and file_trees.is_unfinished(name)
+}
+
 // Makes or opens the folder, and removes an earlier run's pictures from it. Otherwise the screen
-// would play the end of a longer morph, and folds that have been mended would still be shown.
+// would play the end of a longer morph, and folds that have been mended would still be shown. With
+// the lock held, no other run can be writing an unfinished one.
 pub fn Folder.prepare(path: Path, inputs: [Path]) -> Folder {
-  claim before remove(name: removed) { looks_like_output(removed.bytes) }
+  claim before remove(name: removed) {
+    looks_like_output(removed.bytes) or looks_unfinished(removed.bytes)
+  }
+
   claim never uses files except [files.read, io.make_folders, io.lock, remove]
 
   io.make_folders(path)
   lock = io.lock("{path}/")
-  earlier = io.list_names(path).filter(name => is_output_name(name))
+  earlier = io.list_names(path).filter(name => is_output_name(name) or is_unfinished_output(name))
   for name in earlier {
     for input in inputs {
       if io.is_same_file(input, "{path}/{name}") { fail InputInTheWay { name } }

@@ -87,9 +87,27 @@ def test_stopped():
         while not os.path.exists("stopped/frame-0020.png") and run.poll() is None:
             time.sleep(0.01)
         run.terminate()
-        assert (run.communicate()[0], run.returncode) == (b"", -signal.SIGTERM)
+        ending = (run.communicate()[0], run.returncode)
+        assert ending == (b"", -signal.SIGTERM), ending
     for path in pathlib.Path("stopped").iterdir():
         assert path.match("f????-????.png") and path.read_bytes()[-8:-4] == b"IEND", path
+
+
+def test_killed():
+    """A run that's killed outright can't clean up, so the next one does."""
+    inputs = [EXAMPLE / "first.png", EXAMPLE / "second.png", EXAMPLE / "guides.txt"]
+    command = [os.environ["PROGRAM"], *inputs, "--out", "killed", "--frames", "10000"]
+    os.mkdir("killed")
+    with subprocess.Popen(command) as run:
+        # It's paused while the folder is looked at, so that it dies with a file unfinished.
+        while not any(name.startswith(".") for name in os.listdir("killed")):
+            run.send_signal(signal.SIGCONT)
+            time.sleep(0.1)
+            run.send_signal(signal.SIGSTOP)
+            assert os.WIFSTOPPED(os.waitpid(run.pid, os.WUNTRACED)[1])
+        run.kill()
+    morph(*inputs, "--out", "killed", "--frames", 2)
+    assert sorted(os.listdir("killed")) == ["frame-0000.png", "frame-0001.png"]
 
 
 def test_largest():
@@ -110,4 +128,5 @@ def test_largest():
 
 test_example()
 test_stopped()
+test_killed()
 test_largest()
