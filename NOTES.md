@@ -34,3 +34,4 @@
 - Bad input leaves the folder as it was. A run that fails while writing leaves some of its own
   frames. A second run into the same folder waits for the first.
 - Ctrl-C, SIGTERM or SIGHUP ends a run once its unfinished files are removed, or after 5 seconds.
+  If a run is killed first, the next one into that folder removes its unfinished files.

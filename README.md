@@ -20,7 +20,7 @@ example's feet leave ghosts of the hem, because the hem sweeps past feet that ha
 
 | Option | |
 |-|-|
-| `-o`, `--out FOLDER` | Where to write. Any frame-NNNN.png or folds-NNNN.png that's there is removed first. |
+| `-o`, `--out FOLDER` | Where to write. Any frame-NNNN.png or folds-NNNN.png that's there is removed first, with any that a killed run left unfinished. |
 | `-n`, `--frames N` | How many frames, counting the two pictures: 2 to 10,000, and 49 by default. |
 | `-e`, `--error PIXELS` | How far the grid may be off at a test point: 0.25 by default. 0 is slow and exact. |
 

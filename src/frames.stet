@@ -2,7 +2,7 @@
 import cores
 import io
 import printf
-import tasks
+import tasks { Notify }
 import ./folds { Folds }
 import ./geometry { Point }
 import ./grid { Grid }
@@ -57,7 +57,7 @@ pub fn save_between(
   core_count = min(min(cores.count(), at_once), count - 2)
   with Progress = Tally { lines: List.filled<Text?>(count, none) } {
     cores.each(core_count, _ => {
-      with Spare = SpareGrid {} {
+      with Spare = SpareGrid { returned: Notify.new().core_local() } {
         tasks.each_index((max_unsynced / core_count).clamp(1, 4), _ => {
           while Progress.next_number() is some(number) {
             if job.save_frame(number, folder) is some(line) { Progress.report(number, line) }
@@ -74,13 +74,19 @@ pub fn save_between(
 // all, each with up to two files open.
 const max_unsynced = 32
 
-// Each core keeps its grid's memory from one frame to the next.
-shared port Spare = SpareGrid { borrow, give_back }
+// Each core keeps its grid's memory from one frame to the next. A grid can be very large, so a
+// core has just one, and its tasks take turns to draw with it.
+shared port Spare = SpareGrid { borrow, give_back, on_return }
 
-type SpareGrid { grid: Grid = Grid.empty() }
+type SpareGrid { grid: Grid? = Grid.empty(), returned: Notify }
 
-fn SpareGrid.borrow(edit self) -> Grid { replace(edit @grid, Grid.empty()) }
-fn SpareGrid.give_back(edit self, take grid: Grid) { @grid = grid }
+fn SpareGrid.borrow(edit self) -> Grid? { @grid.take() }
+fn SpareGrid.on_return(self) -> Notify { @returned }
+
+fn SpareGrid.give_back(edit self, take grid: Grid) {
+  @grid = grid
+  @returned.wake_all()
+}
 
 // Deals out the frames to the cores, and gathers what they report.
 locked port Progress = Tally { next_number, report, all_lines }
@@ -98,16 +104,19 @@ fn Tally.all_lines(self) -> List<Text> { @lines.filter_map(line => line) }
 
 // Saves a frame. If it folds, this saves a picture of that too, and returns a line about it.
 fn Job.save_frame(self, number: Int, folder: Folder) -> Text? {
+  :ok(grid) = Spare.on_return().wait_for_item(() => Spare.borrow()) else fail folder.canceled()
+
   // The warp is large, so it's given back once it's drawn, and doesn't wait for the syncs.
+  var warp: Warp? = @morph.warp(number, grid, () => folder.stop_if_canceled())
   var folds = Folds.none_yet()
   folder.save(:frame, number, write_frame => {
-    var warp: Warp? = @morph.warp(number, Spare.borrow())
     if warp?.has_folds == true {
       folder.save(:folds, number, write_folds => {
-        folds = @draw(number, warp.take() else panic("it's drawn once"), write_frame, write_folds)
+        folds =
+          @draw(number, warp.take() else panic("it's drawn once"), folder, write_frame, write_folds)
       })
     } else {
-      folds = @draw(number, warp.take() else panic("it's drawn once"), write_frame, _ => {})
+      folds = @draw(number, warp.take() else panic("it's drawn once"), folder, write_frame, _ => {})
     }
   })
 
@@ -123,6 +132,7 @@ fn Job.draw(
   self,
   number: Int,
   take warp: Warp,
+  folder: Folder,
   write_frame: fn([u8]) fails io.Error,
   write_folds: fn([u8]) fails io.Error,
 ) -> Folds {
@@ -136,6 +146,7 @@ fn Job.draw(
     warp,
     (row, changed) => frame.add_row(row, changed, write_frame),
     (row, changed) => shown.add_row(row, changed, write_folds),
+    () => folder.stop_if_canceled(),
   )
 
   frame.finish(write_frame)

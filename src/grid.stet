@@ -82,7 +82,15 @@ pub type Cell { node: NodeId, quarter: Quarter }
 pub fn Grid.empty() -> Grid { Grid { columns: 0, rows: 0 } }
 
 // Makes this the grid for a frame, in the memory that it already has. `max_error` is in pixels.
-pub fn Grid.rebuild(edit self, field: Field, width: Size, height: Size, max_error: F32) {
+// `pause` is called often, and may fail in order to stop the work.
+pub fn Grid.rebuild<E>(
+  edit self,
+  field: Field,
+  width: Size,
+  height: Size,
+  max_error: F32,
+  pause: fn() fails E,
+) {
   (@columns, @rows) = (width.ceil_div(tile_size), height.ceil_div(tile_size))
   @nodes.clear()
   @exact.clear()
@@ -91,7 +99,7 @@ pub fn Grid.rebuild(edit self, field: Field, width: Size, height: Size, max_erro
   @nodes.reserve(16 * @columns * @rows)
   @exact.reserve(192 * @columns * @rows)
   @add_roots()
-  @compute_waiting(field)
+  @compute_waiting(field, pause)
 
   // It finishes a row of roots at a time, so that their nodes and points are in the cache together.
   (across, root_count) = (@columns.ceil_div(2), @nodes.size)
@@ -99,7 +107,7 @@ pub fn Grid.rebuild(edit self, field: Field, width: Size, height: Size, max_erro
     var untested = @nodes.size
     @split_strays(first, first + across, max_error)
     while untested < @nodes.size {
-      @compute_waiting(field)
+      @compute_waiting(field, pause)
       (start, end) = (untested, @nodes.size)
       @split_strays(start, end, max_error)
       untested = end
@@ -149,9 +157,16 @@ inline fn Grid.add_points<n>(edit self, x: u16, y: u16, step: u16, points: [Int;
   u32(@exact.size + @waiting_xs.size - n)
 }
 
-fn Grid.compute_waiting(edit self, field: Field) {
+const points_between_pauses = 256 * lanes
+
+fn Grid.compute_waiting<E>(edit self, field: Field, pause: fn() fails E) {
   while @waiting_xs.size % lanes != 0 { _ = @add_points(0, 0, 0, [0]) }
-  field.add_offsets(@waiting_xs, @waiting_ys, edit @exact)
+  for start in 0..@waiting_xs.size by points_between_pauses {
+    pause()
+    end = min(start + points_between_pauses, @waiting_xs.size)
+    field.add_offsets(@waiting_xs[start..end], @waiting_ys[start..end], edit @exact)
+  }
+
   @waiting_xs.clear()
   @waiting_ys.clear()
 }

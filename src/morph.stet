@@ -52,20 +52,24 @@ pub fn Morph.new(
 // How a frame is warped.
 pub data Warp { grid: Grid, weight: Weight, has_folds: Bool }
 
-// Frames are numbered from 0. The warp takes over the memory of the `spare` grid.
-pub fn Morph.warp(self, number: Int, take spare: Grid) -> Warp { @warp_at(@time_of(number), spare) }
+// Frames are numbered from 0. The warp takes over the memory of the `spare` grid. `pause` is called
+// often, and may fail in order to stop the work.
+pub fn Morph.warp<E>(self, number: Int, take spare: Grid, pause: fn() fails E) -> Warp {
+  @warp_at(@time_of(number), spare, pause)
+}
 
-fn Morph.warp_at(self, time: F64, take grid: Grid) -> Warp {
-  grid.rebuild(Field(@guides, time), @first.width, @first.height, @max_error)
+fn Morph.warp_at<E>(self, time: F64, take grid: Grid, pause: fn() fails E) -> Warp {
+  grid.rebuild(Field(@guides, time), @first.width, @first.height, @max_error, pause)
   weight: Weight = u32((time * 256.0).round().to_int(0, 256) else panic("time is from 0 to 1"))
-  Warp { has_folds: @has_folds(grid), grid, weight }
+  Warp { has_folds: @has_folds(grid, pause), grid, weight }
 }
 
 // It starts where the grid is finest, since a fold is likely to be near there.
-fn Morph.has_folds(self, grid: Grid) -> Bool {
+fn Morph.has_folds<E>(self, grid: Grid, pause: fn() fails E) -> Bool {
   var tiles = grid.tiles(), tile_patches = List<Patch>(), marks = copy no_marks
   tiles.rotate_left(grid.finest_tile())
   for tile in tiles {
+    if tile.x == 0 { pause() }
     patches.of_tile(grid, tile, edit tile_patches)
     if folds.mark(tile, tile_patches, @first.width, @first.height, edit marks) > 0 { return true }
   }
@@ -88,12 +92,14 @@ pub fn Morph.draw<E>(
   warp: Warp,
   add_row: fn([u8], [Span]) fails E,
   add_highlighted: fn([u8], [Span]) fails E,
+  pause: fn() fails E,
 ) -> Folds {
   Texture { width, height, channels, .. } = @first
   blend = Blend { first: @first, second: @second, weight: warp.weight }
   var strip = Strip(width), painter = Painter(), tile_patches = List<Patch>()
   var found = Folds.none_yet(), highlight = Highlight(width, channels), marks = copy no_marks
   for y in 0..height by tile_size {
+    pause()
     strip.advance()
     for x in 0..width by tile_size {
       tile = Square { x, y, size: tile_size }

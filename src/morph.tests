@@ -28,12 +28,13 @@ fn add_row(row: [u8], changed: [Span], width: Int, edit pixels: List<u32>) {
 }
 
 fn Morph.drawn(self, time: F64) -> Drawn {
-  (width, height, warp) = (@first.width, @first.height, @warp_at(time, Grid.empty()))
+  (width, height, warp) = (@first.width, @first.height, @warp_at(time, Grid.empty(), () => {}))
   var pixels = List<u32>(), shown = List<u32>()
   folds = @draw(
     warp,
     (row, changed) => add_row(row, changed, width, edit pixels),
     (row, changed) => add_row(row, changed, width, edit shown),
+    () => {},
   )
 
   expect warp.has_folds == (folds.count > 0)
@@ -116,4 +117,17 @@ test "guides are listed by their distance from a point, where they are in that f
   morph = morph_of(dot_at(0), dot_at(0), guides.parse(text), 5, 0.5)
   expect morph.guides_by_distance(1, Point { x: 25.0, y: 2.0 }) == ["long", "left", "moving"]
   expect morph.guides_by_distance(3, Point { x: 25.0, y: 2.0 }) == ["moving", "long", "left"]
+}
+
+type Stop {}
+
+test "warping and drawing both pause often, and stop when they're told to" {
+  morph = morph_of(slopes(40, 40, 0), slopes(40, 40, 9), guides.parse(crossing), 3, 0.0)
+  expect morph.warp(1, Grid.empty(), () => fail Stop {}) fails Stop {}
+
+  var pauses = 0, rows = 0
+  warp = morph.warp(1, Grid.empty(), () => { pauses += 1 })
+  expect pauses >= 5
+  expect morph.draw(warp, (_, _) => { rows += 1 }, (_, _) => {}, () => fail Stop {}) fails Stop {}
+  expect rows == 0
 }

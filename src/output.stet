@@ -1,6 +1,7 @@
 // The folder that frames are written to. It may hold other files, which are left alone.
 import file_trees
 import io
+import tasks
 
 pub type Kind = frame | folds
 
@@ -85,5 +86,14 @@ pub fn Folder.save(
 ) {
   claim never uses files except [io.save_with]
 
+  @stop_if_canceled()
   io.save_with("{@path}/{file_name(kind, number)}", write => fill(write))
 }
+
+// A signal is noticed only at a wait, so long work has to call this often. Otherwise the run would
+// be killed with its files unfinished.
+pub fn Folder.stop_if_canceled(self) fails io.Error {
+  if not tasks.yield_now() { fail @canceled() }
+}
+
+pub fn Folder.canceled(self) -> io.Error { io.error(@path, :canceled) }

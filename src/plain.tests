@@ -86,8 +86,8 @@ pub fn offsets_at(field: Field, x: F32, y: F32) -> Offsets {
 pub fn new_grid(field: Field, width: Size, height: Size, max_error: F32) -> Grid {
   // It's made over another, whose remains mustn't show.
   var grid = Grid.empty()
-  grid.rebuild(field, 70, 1, 3.0)
-  grid.rebuild(field, width, height, max_error)
+  grid.rebuild(field, 70, 1, 3.0, () => {})
+  grid.rebuild(field, width, height, max_error, () => {})
   grid
 }
 

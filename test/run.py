@@ -79,18 +79,37 @@ def test_example():
     assert 0 < max(abs(a - b) for a, b in zip(grid, exact)) <= 64
 
 
-def test_stopped():
-    """A signal ends a long run, which leaves only whole pictures."""
-    inputs = [EXAMPLE / "first.png", EXAMPLE / "second.png", EXAMPLE / "guides.txt"]
-    command = [os.environ["PROGRAM"], *inputs, "--out", "stopped", "--frames", "10000"]
-    with subprocess.Popen(command, stdout=subprocess.PIPE, stderr=subprocess.STDOUT) as run:
-        while not os.path.exists("stopped/frame-0020.png") and run.poll() is None:
+def check_stops(args, folder, awaited, delay, kind):
+    """Sends a signal `delay` seconds after a file appears. Only whole pictures may be left."""
+    command = [os.environ["PROGRAM"], *args, "--out", folder]
+
+    def heed():
+        signal.signal(kind, signal.SIG_DFL)
+
+    with subprocess.Popen(command, stdout=subprocess.PIPE, stderr=subprocess.STDOUT, preexec_fn=heed) as run:
+        while not os.path.exists(f"{folder}/{awaited}") and run.poll() is None:
             time.sleep(0.01)
-        run.terminate()
+        time.sleep(delay)
+        run.send_signal(kind)
         ending = (run.communicate()[0], run.returncode)
-        assert ending == (b"", -signal.SIGTERM), ending
-    for path in pathlib.Path("stopped").iterdir():
+        assert ending == (b"", -kind), ending
+    for path in pathlib.Path(folder).iterdir():
         assert path.match("f????-????.png") and path.read_bytes()[-8:-4] == b"IEND", path
+
+
+def test_stopped():
+    inputs = [EXAMPLE / "first.png", EXAMPLE / "second.png", EXAMPLE / "guides.txt"]
+    for kind in [signal.SIGTERM, signal.SIGINT, signal.SIGHUP]:
+        check_stops([*inputs, "--frames", "10000"], kind.name, "frame-0020.png", 0, kind)
+
+
+def test_stopped_in_a_slow_frame():
+    """Each frame would take far longer than the 5 seconds that a stopped run is given."""
+    save("black.png", 8192, [bytes(3 * 8192)] * 8192)
+    lines = [f"{8 * i},0 {8 * i},8000 -> {8 * i},{i % 90} {8 * i + 50},8100\n" for i in range(1000)]
+    pathlib.Path("many").write_text("".join(lines))
+    args = ["black.png", "black.png", "many", "--error", "0"]
+    check_stops(args, "slow", "frame-0048.png", 1, signal.SIGTERM)
 
 
 def test_killed():
@@ -128,5 +147,6 @@ def test_largest():
 
 test_example()
 test_stopped()
+test_stopped_in_a_slow_frame()
 test_killed()
 test_largest()
