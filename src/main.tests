@@ -2,7 +2,9 @@
 import server/scenarios {
   CommandResult, check_concurrent, main_host, read_file, read_file_bytes, run_command, write_file,
 }
-import ./plain { Image }
+import ./field { Field }
+import ./model
+import ./plain { Image, Style, Troupe }
 
 fn pose(seed: u8) -> Png { Png { picture: plain.noise(12, 9, seed).picture() } }
 
@@ -87,6 +89,37 @@ test "folds are reported, and shown in pictures of their own" with scenarios {
     for i, pixel in pixels_of(shown) { expect (pixel.le_bytes()[1] < 128) == (4 <= i % 12 <= 6) }
 
     expect saved("out/folds-0000.png") is none and saved("out/folds-0003.png") is none
+  })
+}
+
+fn line_for(guide: Guide) -> Text {
+  ends = [guide.first, guide.second].map(s => "{s.start.x},{s.start.y} {s.end.x},{s.end.y}")
+  ends.join(" -> ")
+}
+
+// The frames outnumber the cores, so grids are used again. The files are read back, so a row that
+// was wrongly taken to be unchanged would show.
+test "every file of a troupe's run is the model's" with scenarios {
+  set_time_limit(120s)
+  (style, seed) = each((Style.flat, u8(3)), (Style.clear, u8(5)), (Style.grainy, u8(3)))
+  (first, second) = (plain.drawing(130, 100, style, seed), plain.drawing(130, 100, :flat, seed + 2))
+  all = Troupe { seed: seed, extra_guides: 59, percent: 0 }.guides(130, 100)
+  with_tool(() => {
+    write_file("first.png", plain.encode(Png { picture: first.picture() }, 4))
+    write_file("second.png", plain.encode(Png { picture: second.picture() }, 4))
+    write_file("troupe", all.map(guide => line_for(guide)).join("\n"))
+    report = run_command("first.png second.png troupe -o out -n 9 -e 1").stdout
+    for number in 1..8 {
+      time = F64(number) / 8.0
+      expected = model.draw(first, second, Field(all, time), time, 1.0)
+      expect saved("out/frame-000{number}.png")?.picture == expected.picture.picture()
+      expect saved("out/folds-000{number}.png")?.picture == expected.highlighted().picture()
+      (x, y) = expected.most_visible_spot() else panic("these guides fold")
+      count = expected.folded.size.with_commas()
+      expect report.contains(
+        "folds-000{number}.png: {count} pixels folded, most visibly at {x},{y} "
+      )
+    }
   })
 }
 

@@ -1,7 +1,7 @@
 import ./geometry { Point }
 import ./picture { Extent, rgba }
 import ./model
-import ./plain { Image, Scene, Style }
+import ./plain { Image, Scene, Style, Troupe }
 
 const crossing = "3,3 3,30 -> 30,9 9,20\n20,5 30,5 -> 4,4 4,12"
 
@@ -109,6 +109,19 @@ test "so are wider frames, where the guides cross or are extreme" {
   style = each(Style.all)
   (first, second) = (plain.drawing(161, 70, style, 3), plain.drawing(161, 70, style, 5))
   expect_as_model(first, second, guides.parse(each(crossing, extreme)), 0.4, 0.25)
+}
+
+test "so are a troupe's frames, which are many tiles wide and high" (
+  troupe: Troupe,
+  styles: [Style; 2],
+  numbers: [u8; 4],
+) {
+  set_time_limit(120s)
+  (width, height) = (97 + Int(numbers[0]) % 100, 97 + Int(numbers[1]) % 60)
+  first = plain.drawing(width, height, styles[0], numbers[2])
+  second = plain.drawing(width, height, styles[1], numbers[2] +% 1)
+  max_error = [F32(0.25), 1.0, 4.0, 50.0][Int(numbers[3]) % 4]
+  expect_as_model(first, second, troupe.guides(width, height), troupe.time(), max_error)
 }
 
 test "guides are listed by their distance from a point, where they are in that frame" {

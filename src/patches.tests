@@ -2,7 +2,7 @@ import ./field { Field }
 import ./geometry { Point }
 import ./guides
 import ./model
-import ./plain { Scene }
+import ./plain { Scene, Troupe }
 
 fn all_patches(grid: Grid) -> List<Patch> {
   grid.tiles().flat_map(tile => plain.patches_in(grid, tile))
@@ -63,4 +63,31 @@ test "the patches are exactly the model's" (scene: Scene, numbers: [u8; 3]) {
   field = Field(scene.guides(), scene.time())
   expect all_patches(plain.new_grid(field, width, height, max_error))
     == model.patches_of(field, width, height, max_error)
+}
+
+test "a grid that's carried from frame to frame of a troupe is always the model's" (
+  troupe: Troupe,
+  frames: [[u8; 4]; 3],
+) {
+  set_time_limit(120s)
+  var grid = Grid.empty()
+  for numbers in frames {
+    (width, height) = (1 + Int(numbers[0]), 1 + Int(numbers[1]) % 130)
+    max_error = F32(1 + numbers[2] % 16) / 4.0
+    field = Field(troupe.guides(width, height), F64(numbers[3]) / 255.0)
+    grid.rebuild(field, width, height, max_error, () => {})
+    expect all_patches(grid) == model.patches_of(field, width, height, max_error)
+  }
+}
+
+test "a poster's patches are the model's and don't tear, in a grid that another frame has used" {
+  set_time_limit(120s)
+  all = Troupe { seed: 1, extra_guides: 62, percent: 0 }.guides(3840, 2160)
+  var grid = plain.new_grid(Field(all, 0.2), 3840, 2160, 1.0)
+  field = Field(all, 0.5)
+  grid.rebuild(field, 3840, 2160, 0.25, () => {})
+  patches = all_patches(grid)
+  expect patches == model.patches_of(field, 3840, 2160, 0.25)
+  expect Set.of(patches.map(patch => Int(patch.square.size))) == Set.of([1, 2, 4, 8, 16, 32])
+  expect widest_tear(patches) < 1e-3
 }

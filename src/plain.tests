@@ -213,6 +213,44 @@ fn segment(numbers: [Coordinate], index: Int) -> Segment {
   Segment { start, end: if start == end { Point { ..end, y: end.y + 1.0 } } else { end } }
 }
 
+// The stuff of up to 70 guides that are jointed like dancers, and a time.
+pub data Troupe { seed: u16, extra_guides: u8, percent: Percent }
+
+pub fn Troupe.time(self) -> F64 { F64(@percent) / 100.0 }
+
+// Most guides hang from an end of an earlier one, some join two such ends, and some start a figure.
+pub fn Troupe.guides(self, width: Extent, height: Extent) -> List<Guide> {
+  var rng = random.new(@seed), ends = List<(Point, Point)>(), all = List<Guide>()
+  reach = 2 + max(width, height) / 16
+  while all.size <= @extra_guides % 70 {
+    kind = if ends.is_empty() { 0 } else { rng.below(12) }
+    place = Point { x: F64(rng.below(width)), y: F64(rng.below(height)) }
+    start = if kind == 0 {
+      (place, near(place, reach, edit rng))
+    } else {
+      ends[rng.below(ends.size)]
+    }
+
+    limb = near(Point { x: 0.0, y: 0.0 }, reach, edit rng)
+    free_end = (start.0.plus(limb), near(start.1.plus(limb), reach / 2, edit rng))
+    end = if kind == 1 { ends[rng.below(ends.size)] } else { free_end }
+    (first, second) =
+      (Segment { start: start.0, end: end.0 }, Segment { start: start.1, end: end.1 })
+    if first.length() < 1.0 or second.length() < 1.0 { continue }
+    all.push(Guide { name: "{all.size}", first, second })
+    ends.extend([start, end])
+  }
+
+  all
+}
+
+fn near(point: Point, reach: Int, edit rng: random.Rng) -> Point {
+  point.plus(Point {
+    x: F64(rng.below(2 * reach + 1) - reach),
+    y: F64(rng.below(2 * reach + 1) - reach),
+  })
+}
+
 // Scales the colors by the alpha.
 pub fn premultiply(pixel: u32) -> u32 {
   [red, green, blue, alpha] = pixel.le_bytes()

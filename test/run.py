@@ -4,8 +4,10 @@
 It reads the PNG files with a decoder of its own, so a slip that the program's reader and writer
 share can't hide.
 """
+import cmath
 import os
 import pathlib
+import random
 import signal
 import struct
 import subprocess
@@ -15,9 +17,9 @@ import zlib
 EXAMPLE = pathlib.Path(__file__).resolve().parent.parent / "example"
 
 
-def morph(*args):
-    command = [os.environ["PROGRAM"], *map(str, args)]
-    return subprocess.run(command, check=True, stdout=subprocess.PIPE, text=True).stdout
+def morph(*args, **variables):
+    command, env = [os.environ["PROGRAM"], *map(str, args)], {**os.environ, **variables}
+    return subprocess.run(command, check=True, stdout=subprocess.PIPE, text=True, env=env).stdout
 
 
 def save(path, width, rows):
@@ -129,6 +131,79 @@ def test_killed():
     assert sorted(os.listdir("killed")) == ["frame-0000.png", "frame-0001.png"]
 
 
+def draw_troupe(rng):
+    """Returns 63 guides: nine limbs of seven jointed ones. Each is a pair of points, as complex
+    numbers, in the first picture, in the second, and halfway. They're made by swinging each from
+    its parent's end, so where they are halfway is known without reading them back."""
+    guides = []
+    for _ in range(9):
+        place = complex(rng.uniform(300, 3500), rng.uniform(300, 1900))
+        slide = complex(rng.uniform(-150, 150), rng.uniform(-150, 150))
+        starts, angle, turn = [place, place + slide, place + slide / 2], rng.uniform(0, 6), 0
+        for _ in range(7):
+            angle, turn = angle + rng.uniform(-1, 1), turn + rng.uniform(-0.5, 0.5)
+            length, growth = rng.uniform(60, 200), rng.uniform(-30, 30)
+            ends = [start + cmath.rect(length + growth * t, angle + turn * t)
+                    for start, t in zip(starts, [0, 1, 0.5])]
+            guides.append(list(zip(starts, ends)))
+            starts = ends
+    return guides
+
+
+def sources(guides, point):
+    """Where a point of the middle frame is in each picture, by Beier and Neely's formulas."""
+    sums, total = [0, 0], 0
+    for *drawn, (p, q) in guides:
+        place = (point - p) / (q - p)
+        distance = abs(point - p - (q - p) * min(max(place.real, 0), 1))
+        weight = abs(q - p) / (1 + distance) ** 4
+        for i, (a, b) in enumerate(drawn):
+            sums[i] += weight * (a + (b - a) * complex(place.real, place.imag * abs(q - p) / abs(b - a)))
+        total += weight
+    return [each / total for each in sums]
+
+
+def test_poster():
+    """A frame of the lobby screen's size shows each source where the paper says that it is."""
+    width, height, slope = 3840, 2160, 4
+
+    # Red changes with x and green with y, in ramps and plateaus, so some parts are flat.
+    def level(at, last, period):
+        return min(max(slope * abs(min(max(at, 0), last) % period - period // 2) - 240, 0), 240)
+
+    periods = [360, 320]
+    for name, period in zip(["ramps-1.png", "ramps-2.png"], periods):
+        reds, rows = [level(x, width - 1, period) for x in range(width)], {}
+        greens = [level(y, height - 1, period) for y in range(height)]
+        for green in set(greens):
+            rows[green] = bytes(channel for red in reds for channel in (red, green, 90))
+        save(name, width, [rows[green] for green in greens])
+
+    guides = draw_troupe(random.Random(1))
+    lines = [" -> ".join(" ".join(f"{end.real!r},{end.imag!r}" for end in ends) for ends in guide[:2])
+             for guide in guides]
+    pathlib.Path("troupe").write_text("\n".join(lines))
+    inputs = ["ramps-1.png", "ramps-2.png", "troupe"]
+    morph(*inputs, "-o", "fresh", "-n", 3)
+
+    # These are the corners and test points of the largest cells. Each of three mixes may round by
+    # half a level, and a source may be a quarter of a pixel off.
+    rows = load("fresh/frame-0001.png")
+    for y in range(0, height, 16):
+        for x in range(y % 48, width, 48):
+            pairs = list(zip(sources(guides, complex(x, y)), periods))
+            red = sum(level(source.real, width - 1, period) for source, period in pairs) / 2
+            green = sum(level(source.imag, height - 1, period) for source, period in pairs) / 2
+            for got, wanted in zip(rows[y][3 * x : 3 * x + 3], [red, green, 90]):
+                assert abs(got - wanted) <= 1.5 + slope * 0.26, (x, y, got, wanted)
+
+    # On one core, the same moment is drawn in a grid that three other frames have used.
+    morph(*inputs, "-o", "reused", "-n", 9, STET_CORES="1")
+    for kind in ["frame", "folds"]:
+        fresh, reused = pathlib.Path(f"fresh/{kind}-0001.png"), pathlib.Path(f"reused/{kind}-0004.png")
+        assert fresh.read_bytes() == reused.read_bytes(), kind
+
+
 def test_largest():
     """A white square near the far corner slides diagonally."""
     side = 8192
@@ -149,4 +224,5 @@ test_example()
 test_stopped()
 test_stopped_in_a_slow_frame()
 test_killed()
+test_poster()
 test_largest()
