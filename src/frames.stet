@@ -12,9 +12,34 @@ import ./output { Folder }
 import ./picture { Channels }
 import ./png { Png, Writer }
 
+// Saves every frame, and returns a line for each one that folds.
+pub fn save_all(
+  take first: Png,
+  take second: Png,
+  take guides: List<Guide>,
+  count: FrameCount,
+  max_error: F32,
+  folder: Folder,
+) -> List<Text> {
+  // Both ends are saved, each from its own picture, and nothing else is saved under their numbers.
+  claim if succeeds {
+    save_picture(0, first) returned _ and save_picture(count - 1, second) returned _
+  }
+
+  claim before save_picture(number, source, _, _) {
+    (number == 0 and source == first) or (number == count - 1 and source == second)
+  }
+
+  claim before Job.save_frame(_, number, _) { 0 < number < count - 1 }
+  claim never uses Folder.save except [save_picture, Job.save_frame]
+
+  save_ends(first, second, count, folder)
+  save_between(first, second, guides, count, max_error, folder)
+}
+
 // The first and last frames are the pictures themselves. Drawing them would round the colors of
 // pixels that are partly clear.
-pub fn save_ends(first: Png, second: Png, count: FrameCount, folder: Folder) {
+fn save_ends(first: Png, second: Png, count: FrameCount, folder: Folder) {
   _ = cores.map([0, count - 1], number => save_end(number, first, second, folder))
 }
 
@@ -32,6 +57,10 @@ fn save_end(number: Int, first: Png, second: Png, folder: Folder) {
 }
 
 fn save_picture(number: Int, source: Png, channels: Channels, folder: Folder) {
+  claim before io.save_with(path, _, _) { path == folder.path_of(:frame, number) }
+  claim before png.encode(encoded, _, _) { encoded == source }
+  claim if succeeds { io.save_with returned _ and png.encode returned _ }
+
   folder.save(:frame, number, write => png.encode(source, channels, write))
 }
 
@@ -41,7 +70,7 @@ data Job { morph: Morph, count: FrameCount, first_colors: List<u8>, second_color
 const max_pixels_at_once = 1 << 27
 
 // Saves all the other frames, and returns a line for each one that folds.
-pub fn save_between(
+fn save_between(
   take first: Png,
   take second: Png,
   take guides: List<Guide>,
@@ -59,7 +88,9 @@ pub fn save_between(
     cores.each(core_count, _ => {
       with Spare = SpareGrid { returned: Notify.new().core_local() } {
         tasks.each_index((max_unsynced / core_count).clamp(1, 4), _ => {
-          while Progress.next_number() is some(number) {
+          loop {
+            number = Progress.next_number()
+            if number >= count - 1 { break }
             if job.save_frame(number, folder) is some(line) { Progress.report(number, line) }
           }
         })
@@ -91,10 +122,12 @@ fn SpareGrid.give_back(edit self, take grid: Grid) {
 // Deals out the frames to the cores, and gathers what they report.
 locked port Progress = Tally { next_number, report, all_lines }
 
-type Tally { lines: List<Text?>, dealt: Int = 0 }
+type Tally { lines: List<Text?>, dealt: Size = 0 }
 
-fn Tally.next_number(edit self) -> Int? {
-  if @dealt >= @lines.size - 2 { return none }
+// Frame 0 is the first picture, and isn't drawn.
+type DrawnNumber = Int where it > 0
+
+fn Tally.next_number(edit self) -> DrawnNumber {
   @dealt += 1
   @dealt
 }
@@ -104,6 +137,10 @@ fn Tally.all_lines(self) -> List<Text> { @lines.filter_map(line => line) }
 
 // Saves a frame. If it folds, this saves a picture of that too, and returns a line about it.
 fn Job.save_frame(self, number: Int, folder: Folder) -> Text? {
+  claim before io.save_with(path, _, _) {
+    path == folder.path_of(:frame, number) or path == folder.path_of(:folds, number)
+  }
+
   :ok(grid) = Spare.on_return().wait_for_item(() => Spare.borrow()) else fail folder.canceled()
 
   // The warp is large, so it's given back once it's drawn, and doesn't wait for the syncs.

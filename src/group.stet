@@ -14,6 +14,8 @@ pub inline fn load(row: [u8], x: Int) -> Group {
 
 // With 3 channels this leaves out the alphas, and then writes 16 bytes that don't matter.
 pub inline fn store(group: Group, channels: Channels, x: Int, edit row: [u8]) {
+  claim if channels == 4 { row == (old row)[..4 * x] + group + (old row)[4 * x + 64..] }
+
   edit into = row[channels * x..channels * x + 64]
   if channels == 3 {
     for k in 0..64 { into[k] = group[(k + k / 3) % 64] }

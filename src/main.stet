@@ -13,6 +13,7 @@ import ./png { Packed, Png }
 
 // Files are changed only by clearing the output folder and by saving pictures in it.
 claim never uses files except [files.read, Folder.prepare, Folder.save]
+claim never uses Folder.save except [frames.save_all]
 
 // Morphs one drawing into another, along matched line segments.
 data Options {
@@ -77,11 +78,19 @@ fn read_inputs(options: Options) -> Inputs {
 
 // Returns a line for each frame that folds.
 fn write_frames(take inputs: Inputs, options: Options) -> List<Text> {
+  claim before frames.save_all(first, second, _, count, max_error, _) {
+    first == inputs.first
+      and second == inputs.second
+      and count == options.frames
+      and identical(max_error, options.max_error)
+  }
+
+  claim if succeeds { frames.save_all returned _ }
+
   paths = [options.first.path(), options.second.path(), options.guides.path()]
   folder = Folder.prepare(options.out.path(), paths)
   Inputs { first, second, guides: all } = take inputs
-  frames.save_ends(first, second, options.frames, folder)
-  frames.save_between(first, second, all, options.frames, options.max_error, folder)
+  frames.save_all(first, second, all, options.frames, options.max_error, folder)
 }
 
 fn run(options: Options) {

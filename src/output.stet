@@ -13,8 +13,16 @@ pub type Folder { path: Path, _lock: io.Lock }
 
 pub fn file_name(kind: Kind, number: Int) -> Text {
   require 0 <= number <= 9999
+  claim looks_like_output(result.bytes)
 
   "{kind.name}-{number.zero_pad(4)}.png"
+}
+
+// No two pictures share a name.
+pub proof fn names_differ(kind: Kind, number: Int, other_kind: Kind, other_number: Int) {
+  require 0 <= number <= 9999, 0 <= other_number <= 9999
+  require kind != other_kind or number != other_number
+  claim file_name(kind, number) != file_name(other_kind, other_number)
 }
 
 fn is_output_name(name: [u8]) -> Bool {
@@ -77,6 +85,8 @@ pub fn Folder.prepare(path: Path, inputs: [Path]) -> Folder {
 
 fn remove(folder: Path, name: Str) { io.remove("{folder}/{name}") }
 
+pub fn Folder.path_of(self, kind: Kind, number: Int) -> Path { "{@path}/{file_name(kind, number)}" }
+
 // Saves a picture, whole or not at all, from the pieces that `fill` passes to its function.
 pub fn Folder.save(
   self,
@@ -87,7 +97,7 @@ pub fn Folder.save(
   claim never uses files except [io.save_with]
 
   @stop_if_canceled()
-  io.save_with("{@path}/{file_name(kind, number)}", write => fill(write))
+  io.save_with(@path_of(kind, number), write => fill(write))
 }
 
 // A signal is noticed only at a wait, so long work has to call this often. Otherwise the run would

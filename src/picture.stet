@@ -13,6 +13,16 @@ pub type Channels = Int where 3 <= it <= 4
 pub data Picture { width: Extent, height: Extent, channels: Channels, bytes: List<u8> }
   where bytes.size == channels * width * height
 
+// A channel of the pixel at (x, y). Without an alpha channel, every pixel is opaque.
+pub spec fn Picture.channel(self, x: Int, y: Int, channel: Int) -> u8? {
+  if channel < @channels { @bytes.get(@channels * (y * @width + x) + channel) } else { 255 }
+}
+
+// Whether `pixels` starts with the picture's row `y`, with 4 bytes for each pixel.
+pub spec fn Picture.has_row(self, y: Int, pixels: [u8]) -> Bool {
+  pixels.size >= 4 * @width and every i in 0..4 * @width { pixels[i] == @channel(i / 4, y, i % 4) }
+}
+
 // Leaves out the alpha channel if every pixel is opaque.
 pub fn Picture.without_idle_alpha(take self) -> Picture {
   if @channels == 3 or not are_opaque(@bytes) { return self }
@@ -36,6 +46,8 @@ simd fn are_opaque(bytes: [u8]) -> Bool {
 
 // Copies a row into `pixels`, with 4 bytes for each.
 pub simd fn Picture.copy_row(self, y: Int, edit pixels: [u8]) {
+  claim @has_row(y, pixels)
+
   row = @bytes.chunk(y, @channels * @width)
   if @channels == 4 {
     pixels[..row.size].copy_from(row)
@@ -44,17 +56,33 @@ pub simd fn Picture.copy_row(self, y: Int, edit pixels: [u8]) {
 
   grouped = max(row.size - 16, 0) / 48 * 16
   for x in 0..grouped by 16 {
+    invariant is_widened(row, x, pixels)
+
     var widened = [u8(0); 64]
     from = group.load(row[3 * x..], 0)
     for k in 0..64 {
+      invariant every j in 0..k {
+        widened[j] == if j % 4 == 3 { 255 } else { row[3 * x + j - j / 4] }
+      }
+
       widened[k] = if k % 4 == 3 { 255 } else { from[k - k / 4] }
     }
 
     group.store(widened, 4, x, edit pixels)
+    prove is_widened(row, x + 16, pixels)
   }
 
   for x in grouped..@width {
-    pixels.store_le32(4 * x, rgba(row[3 * x], row[3 * x + 1], row[3 * x + 2], 255))
+    invariant is_widened(row, x, pixels)
+
+    pixels[4 * x..4 * x + 4].copy_from([row[3 * x], row[3 * x + 1], row[3 * x + 2], 255])
+  }
+}
+
+// Whether the first `count` pixels of an opaque row have been copied.
+spec fn is_widened(row: [u8], count: Int, pixels: [u8]) -> Bool {
+  4 * count <= pixels.size and 3 * count <= row.size and every i in 0..4 * count {
+    pixels[i] == if i % 4 == 3 { 255 } else { row[i - i / 4] }
   }
 }
 

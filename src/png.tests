@@ -76,6 +76,11 @@ test "interlaced pictures of every small size" {
     == grays(List.filled_by(width * height, i => u8(i)))
 }
 
+test "an interlaced picture with alpha" {
+  expect pixels_of(png_of(header_of(2, 1, 8, 6, 1), [0, 1, 2, 3, 4, 0, 5, 6, 7, 8]))
+    == [rgba(1, 2, 3, 4), rgba(5, 6, 7, 8)]
+}
+
 test "chunks about color are kept, and other optional ones are skipped" {
   extra: List<(Str, List<u8>)> = [("tEXt", [1]), ("gAMA", [0, 0, 1, 2]), ("iCCP", [3])]
   expect decode(png_of(header_of(1, 1, 8, 2), [0, 0, 0, 0], extra)).color_chunks

@@ -206,10 +206,30 @@ inline fn by_above(
 pub fn encode<E>(source: Png, channels: Channels, write: fn([u8]) fails E) {
   require channels >= source.picture.channels
 
+  // The writer is given the picture's size and color chunks, and each of its rows in turn.
+  claim before Writer.new(width, height, with_channels, colors) {
+    width == source.picture.width
+      and height == source.picture.height
+      and with_channels == channels
+      and colors == source.color_chunks
+  }
+
+  claim before Writer.add_row(_, pixels, changed, _) {
+    source.picture.has_row(Writer.add_row.calls.size, pixels)
+      and changed is [span]
+      and span.start == 0
+      and span.end >= source.picture.width
+  }
+
+  claim before Writer.finish(_, _) { Writer.add_row.calls.size == source.picture.height }
+  claim if succeeds { Writer.finish returned _ }
+
   Picture { width, height, .. } = source.picture
   var writer = Writer(width, height, channels, source.color_chunks)
   var row = List.filled(4 * width.round_up(tile_size), u8(0))
   for y in 0..height {
+    invariant Writer.add_row.calls.size == y
+
     source.picture.copy_row(y, edit row)
     writer.add_row(row, [Span.whole(width)], write)
   }

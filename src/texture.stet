@@ -17,6 +17,9 @@ pub type Texture {
   texels: List<u8>,
   flats: Flats,
 }
+  claim @texels.size == @channels * @width * (@height + 1) + spare_bytes
+
+const spare_bytes = 64
 
 // Turns a channel into the form that it's kept in, and back.
 const flip: u8 = 127
@@ -24,10 +27,11 @@ const flip: u8 = 127
 // Makes it in the picture's own memory, unless that lacks an alpha channel that's asked for.
 pub fn Texture.new(take source: Picture, channels: Channels) -> Texture {
   require channels >= source.channels
+  claim result.width == source.width, result.height == source.height, result.channels == channels
 
   (width, height) = (source.width, source.height)
   var texels = if channels > source.channels { with_alpha(source) } else { take source.bytes }
-  spare = channels * width + 64
+  spare = channels * width + spare_bytes
   texels.reserve_exact(spare)
   texels.grow_by(spare, 0)
   convert(channels, edit texels)
