@@ -4,7 +4,7 @@
 // not from the exact field, so that what's flagged is what's drawn.
 import masks
 import ./group
-import ./patches { Patch }
+import ./patches { Patch, is_tiling, tiling_has_pixel, tiling_stays_inside }
 import ./picture { Extent }
 import ./square { Square, tile_area, tile_size }
 import ./strip { Strip }
@@ -14,16 +14,20 @@ pub type Marks = [u32; tile_size]
 
 pub const no_marks: Marks = [0; tile_size]
 
-// Marks the pixels of a tile that fold and are inside the frame. Returns how many there are.
-pub simd fn mark(
-  tile: Square,
-  patches: [Patch],
-  width: Extent,
-  height: Extent,
-  edit marks: Marks,
-) -> Int {
-  marks = no_marks
-  var is_clean = true
+spec fn has_marks(marks: Marks) -> Bool {
+  any row in 0..tile_size { marks[row] != 0 }
+}
+
+// Whether a pixel of the frame is in the tile, and marked.
+spec fn is_marked(marks: Marks, tile: Square, x: Int, y: Int) -> Bool {
+  tile.has(x, y) and tile.size == tile_size and has_bit32(marks[y - tile.y], x - tile.x)
+}
+
+// Marks the pixels of a tile that fold and are inside the frame, and says how many there are.
+pub simd fn mark(tile: Square, patches: [Patch], width: Extent, height: Extent) -> (Marks, Int) {
+  claim result.1 >= 0 and (result.1 > 0) == has_marks(result.0)
+
+  var marks = copy no_marks, is_clean = true
   for patch in patches {
     areas = corner_areas(patch)
     if may_fold(areas) {
@@ -32,15 +36,17 @@ pub simd fn mark(
     }
   }
 
-  if is_clean { return 0 }
+  if is_clean { return (no_marks, 0) }
   columns = u32((1 << min(tile_size, width - tile.x)) - 1)
   var count = 0
   for row in 0..tile_size {
+    invariant count >= 0 and (count > 0) == any i in 0..row { marks[i] != 0 }
+
     marks[row] &= if tile.y + row < height { columns } else { 0 }
     count += marks[row].count_ones()
   }
 
-  count
+  (marks, count)
 }
 
 // The determinant at each corner of the patch, scaled by its area: in the first picture, and then
@@ -120,6 +126,9 @@ pub type Folds {
   pub readonly most_visible: (Int, Int)? = none,
   visibility: u32 = 0,
 }
+  // There's a spot just when a pixel is folded.
+  claim @count >= 0 and (@most_visible is none) == (@count == 0)
+  claim (@visibility == 0) == (@count == 0)
 
 pub fn Folds.none_yet() -> Folds { Folds {} }
 
@@ -132,13 +141,30 @@ pub fn Folds.add(
   count: Int,
   strip: Strip,
 ) {
+  proved require count > 0 and has_marks(marks)
+  proved require tile.is_tile() and is_tiling(patches, tile)
+  claim @count == old @count + count
+  claim @most_visible == old @most_visible
+    or (@most_visible is some((x, y)) and is_marked(marks, tile, x, y))
+
   @count += count
   var visibilities = [u32(0); tile_area]
   greatest = measure(tile, marks, strip, edit visibilities)
   if greatest <= @visibility { return }
-  for patch in patches {
+
+  // The patches cover the tile, so one of them has the pixel.
+  spec at = visibilities.find(greatest) else 0
+  spec (spot_x, spot_y) = (tile.x + at % tile_size, tile.y + at / tile_size)
+  prove visibilities[at] == greatest
+  proof tiling_has_pixel(patches, tile, spot_x, spot_y)
+  for done, patch in patches {
+    invariant every i in 0..done { not patches[i].square.has(spot_x, spot_y) }
+
     Square { x: left, y: top, size } = patch.square
+    proof tiling_stays_inside(patches, tile, done)
     for y in top..top + size {
+      invariant not (patch.square.has(spot_x, spot_y) and spot_y < y)
+
       if visibilities[(y - tile.y) * tile_size + left - tile.x..][..size].find(greatest)
           is some(i) {
         (@most_visible, @visibility) = ((left + i, y), greatest)
@@ -156,14 +182,25 @@ simd fn measure(
   strip: Strip,
   edit visibilities: [u32; tile_area],
 ) -> u32 {
+  proved require every i in 0..tile_area { visibilities[i] == 0 }
+  claim are_measured(visibilities, marks, tile_area)
+  claim every i in 0..tile_area { visibilities[i] <= result }
+  claim result == 0 or visibilities.has(result)
+
   var greatest = [u32(0); 16]
   for y in 0..tile_size {
+    invariant are_measured(visibilities, marks, y * tile_size)
+      and are_greatest(greatest, visibilities)
+
     if marks[y] == 0 { continue }
     (row, row_above) = (strip.row(y), strip.row(if tile.y + y > 0 { y - 1 } else { y }))
     var before = [u8(0); 64]
     edge = row.load_le32(4 * max(tile.x - 1, 0))
     for k in 0..16 { before.store_le32(4 * k, edge) }
     for x in 0..tile_size by 16 {
+      invariant are_measured(visibilities, marks, y * tile_size + x)
+        and are_greatest(greatest, visibilities)
+
       (now, above) = (group.load(row, tile.x + x), group.load(row_above, tile.x + x))
       left = group.left_of(now, before)
       var changes = [u16(0); 64]
@@ -172,6 +209,9 @@ simd fn measure(
       }
 
       for k in 0..16 {
+        invariant are_measured(visibilities, marks, y * tile_size + x + k)
+          and are_greatest(greatest, visibilities)
+
         contrast = u32(changes[4 * k])
           + u32(changes[4 * k + 1])
           + u32(changes[4 * k + 2])
@@ -188,6 +228,20 @@ simd fn measure(
   var most: u32 = 0
   for k in 0..16 { most = max(most, greatest[k]) }
   most
+}
+
+// Of the first `count` pixels, just those that are marked have a visibility. The rest have none
+// yet.
+spec fn are_measured(visibilities: [u32; tile_area], marks: Marks, count: Int) -> Bool {
+  every i in 0..tile_area {
+    (visibilities[i] > 0) == (i < count and has_bit32(marks[i / tile_size], i % tile_size))
+  }
+}
+
+// Each lane has the greatest visibility of every 16th pixel.
+spec fn are_greatest(greatest: [u32; 16], visibilities: [u32; tile_area]) -> Bool {
+  (every i in 0..tile_area { visibilities[i] <= greatest[i % 16] })
+    and every k in 0..16 { greatest[k] == 0 or visibilities.has(greatest[k]) }
 }
 
 inline fn difference(a: u8, b: u8) -> u8 { max(a, b) -% min(a, b) }

@@ -6,10 +6,10 @@ import ./plain { Scene }
 
 // Returns the indexes of the pixels that are marked.
 fn folds_of(grid: Grid, width: Extent, height: Extent) -> List<u32> {
-  var indexes = List<u32>(), marks = copy no_marks
+  var indexes = List<u32>()
   for tile in grid.tiles() {
     before = indexes.size
-    count = mark(tile, plain.patches_in(grid, tile), width, height, edit marks)
+    (marks, count) = mark(tile, plain.patches_in(grid, tile), width, height)
     for i in 0..tile_area {
       (x, y) = (i % tile_size, i / tile_size)
       if (marks[y] >> x) & 1 == 1 { indexes.push(u32((tile.y + y) * width + tile.x + x)) }

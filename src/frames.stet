@@ -7,10 +7,11 @@ import ./folds { Folds }
 import ./geometry { Point }
 import ./grid { Grid }
 import ./guides { Guide }
-import ./morph { FrameCount, Morph, Warp }
+import ./morph { FrameCount, Morph }
 import ./output { Folder }
 import ./picture { Channels }
 import ./png { Png, Writer }
+import ./warp { Warp }
 
 // Saves every frame, and returns a line for each one that folds.
 pub fn save_all(
@@ -141,10 +142,18 @@ fn Job.save_frame(self, number: Int, folder: Folder) -> Text? {
     path == folder.path_of(:frame, number) or path == folder.path_of(:folds, number)
   }
 
+  // A frame gets a line and a picture of its folds just when its warp folds.
+  claim if succeeds {
+    any Morph.warp(_, _, _, _) returned warp {
+      (result is not none) == warp.has_folds
+        and (Folder.save(kind: output.Kind.folds) called) == warp.has_folds
+    }
+  }
+
   :ok(grid) = Spare.on_return().wait_for_item(() => Spare.borrow()) else fail folder.canceled()
 
   // The warp is large, so it's given back once it's drawn, and doesn't wait for the syncs.
-  var warp: Warp? = @morph.warp(number, grid, () => folder.stop_if_canceled())
+  var warp: Warp? = @morph.warp(@morph.time_of(number), grid, () => folder.stop_if_canceled())
   var folds = Folds.none_yet()
   folder.save(:frame, number, write_frame => {
     if warp?.has_folds == true {
@@ -180,6 +189,7 @@ fn Job.draw(
   var frame = Writer(width, height, @morph.first.channels, colors)
   var shown = Writer(width, height, 3, [])
   folds = @morph.draw(
+    @morph.time_of(number),
     warp,
     (row, changed) => frame.add_row(row, changed, write_frame),
     (row, changed) => shown.add_row(row, changed, write_folds),
@@ -188,6 +198,6 @@ fn Job.draw(
 
   frame.finish(write_frame)
   if warp.has_folds { shown.finish(write_folds) }
-  Spare.give_back(take warp.grid)
+  Spare.give_back(warp.into_grid())
   folds
 }

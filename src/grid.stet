@@ -308,11 +308,8 @@ pub fn Grid.tiles(self) -> List<Square> {
   })
 }
 
-// The position in `tiles` of one that has some of the smallest cells.
-pub fn Grid.finest_tile(self) -> Int {
-  Node { x, y, .. } = @nodes[@nodes.size - 1]
-  y / tile_size * @columns + x / tile_size
-}
+// A row of tiles that has some of the smallest cells.
+pub fn Grid.finest_row(self) -> Size { @nodes[@nodes.size - 1].y / tile_size }
 
 pub inline fn Grid.is_split(self, cell: Cell) -> Bool {
   (@nodes[cell.node].split >> cell.quarter) & 1 != 0

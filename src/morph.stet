@@ -1,6 +1,6 @@
 // Makes the frames that lead from one picture to another.
 import ./field { Field }
-import ./folds { Folds, no_marks }
+import ./folds { Folds }
 import ./geometry { Point }
 import ./grid { Grid }
 import ./guides { Guide }
@@ -12,6 +12,7 @@ import ./picture { Channels, Picture, Weight }
 import ./square { Square, tile_size }
 import ./strip { Span, Strip }
 import ./texture { Texture }
+import ./warp { Warp, folds_in_rows, folds_in_tile }
 
 // Frames are numbered with four digits, so that their names sort in order.
 pub type FrameCount = Int where 2 <= it <= 10_000
@@ -49,35 +50,14 @@ pub fn Morph.new(
   Morph { first: from, second: to, guides, frame_count, max_error }
 }
 
-// How a frame is warped.
-pub data Warp { grid: Grid, weight: Weight, has_folds: Bool }
-
-// Frames are numbered from 0. The warp takes over the memory of the `spare` grid. `pause` is called
+// The warp takes over the memory of the `spare` grid. `pause` is called
 // often, and may fail in order to stop the work.
-pub fn Morph.warp<E>(self, number: Int, take spare: Grid, pause: fn() fails E) -> Warp {
-  @warp_at(@time_of(number), spare, pause)
+pub fn Morph.warp<E>(self, time: F64, take spare: Grid, pause: fn() fails E) -> Warp {
+  Warp(Field(@guides, time), @first.width, @first.height, @max_error, spare, pause)
 }
 
-fn Morph.warp_at<E>(self, time: F64, take grid: Grid, pause: fn() fails E) -> Warp {
-  grid.rebuild(Field(@guides, time), @first.width, @first.height, @max_error, pause)
-  weight: Weight = u32((time * 256.0).round().to_int(0, 256) else panic("time is from 0 to 1"))
-  Warp { has_folds: @has_folds(grid, pause), grid, weight }
-}
-
-// It starts where the grid is finest, since a fold is likely to be near there.
-fn Morph.has_folds<E>(self, grid: Grid, pause: fn() fails E) -> Bool {
-  var tiles = grid.tiles(), tile_patches = List<Patch>(), marks = copy no_marks
-  tiles.rotate_left(grid.finest_tile())
-  for tile in tiles {
-    if tile.x == 0 { pause() }
-    patches.of_tile(grid, tile, edit tile_patches)
-    if folds.mark(tile, tile_patches, @first.width, @first.height, edit marks) > 0 { return true }
-  }
-
-  false
-}
-
-fn Morph.time_of(self, number: Int) -> F64 { F64(number) / F64(@frame_count - 1) }
+// Frames are numbered from 0.
+pub fn Morph.time_of(self, number: Int) -> F64 { F64(number) / F64(@frame_count - 1) }
 
 // Returns the names of the guides, starting with the one that's nearest to a point of a frame.
 pub fn Morph.guides_by_distance(self, number: Int, point: Point) -> List<Text> {
@@ -89,29 +69,41 @@ pub fn Morph.guides_by_distance(self, number: Int, point: Point) -> List<Text> {
 // row above. If the frame folds, it does the same for a picture of that, with `add_highlighted`.
 pub fn Morph.draw<E>(
   self,
+  time: F64,
   warp: Warp,
   add_row: fn([u8], [Span]) fails E,
   add_highlighted: fn([u8], [Span]) fails E,
   pause: fn() fails E,
 ) -> Folds {
-  Texture { width, height, channels, .. } = @first
-  blend = Blend { first: @first, second: @second, weight: warp.weight }
+  require warp.width == @first.width, warp.height == @first.height
+  claim if succeeds { (result.most_visible is not none) == warp.has_folds }
+
+  (grid, width, height) = (warp.grid, warp.width, warp.height)
+  weight: Weight = u32((time * 256.0).round().to_int(0, 256) else panic("time is from 0 to 1"))
+  blend = Blend { first: @first, second: @second, weight }
   var strip = Strip(width), painter = Painter(), tile_patches = List<Patch>()
-  var found = Folds.none_yet(), highlight = Highlight(width, channels), marks = copy no_marks
-  for y in 0..height by tile_size {
+  var found = Folds.none_yet(), highlight = Highlight(width, @first.channels)
+  for tile_row in 0..height.ceil_div(tile_size) {
+    invariant (found.count > 0) == folds_in_rows(grid, width, height, 0, tile_row)
+
     pause()
     strip.advance()
-    for x in 0..width by tile_size {
-      tile = Square { x, y, size: tile_size }
-      patches.of_tile(warp.grid, tile, edit tile_patches)
+    for column in 0..width.ceil_div(tile_size) {
+      invariant (found.count > 0)
+        == (folds_in_rows(grid, width, height, 0, tile_row)
+          or any i in 0..column { folds_in_tile(grid, width, height, i, tile_row) })
+
+      tile = Square.tile(column, tile_row)
+      patches.of_tile(grid, tile, edit tile_patches)
       painter.paint(tile, tile_patches, blend, edit strip)
       if not warp.has_folds { continue }
-      count = folds.mark(tile, tile_patches, width, height, edit marks)
+      (marks, count) = folds.mark(tile, tile_patches, width, height)
+      prove (count > 0) == folds_in_tile(grid, width, height, column, tile_row)
       if count > 0 { found.add(tile, tile_patches, marks, count, strip) }
-      highlight.add_tile(x, marks, count, strip)
+      highlight.add_tile(tile.x, marks, count, strip)
     }
 
-    for row in 0..min(tile_size, height - y) {
+    for row in 0..min(tile_size, height - tile_row * tile_size) {
       add_row(strip.row(row), strip.changed)
       if not warp.has_folds { continue }
       highlight.make_row(strip, row)

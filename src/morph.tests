@@ -28,9 +28,10 @@ fn add_row(row: [u8], changed: [Span], width: Int, edit pixels: List<u32>) {
 }
 
 fn Morph.drawn(self, time: F64) -> Drawn {
-  (width, height, warp) = (@first.width, @first.height, @warp_at(time, Grid.empty(), () => {}))
+  (width, height, warp) = (@first.width, @first.height, @warp(time, Grid.empty(), () => {}))
   var pixels = List<u32>(), shown = List<u32>()
   folds = @draw(
+    time,
     warp,
     (row, changed) => add_row(row, changed, width, edit pixels),
     (row, changed) => add_row(row, changed, width, edit shown),
@@ -136,11 +137,17 @@ type Stop {}
 
 test "warping and drawing both pause often, and stop when they're told to" {
   morph = morph_of(slopes(40, 40, 0), slopes(40, 40, 9), guides.parse(crossing), 3, 0.0)
-  expect morph.warp(1, Grid.empty(), () => fail Stop {}) fails Stop {}
+  expect morph.warp(0.5, Grid.empty(), () => fail Stop {}) fails Stop {}
 
   var pauses = 0, rows = 0
-  warp = morph.warp(1, Grid.empty(), () => { pauses += 1 })
+  warp = morph.warp(0.5, Grid.empty(), () => { pauses += 1 })
   expect pauses >= 5
-  expect morph.draw(warp, (_, _) => { rows += 1 }, (_, _) => {}, () => fail Stop {}) fails Stop {}
+  expect morph.draw(
+    0.5,
+    warp,
+    (_, _) => { rows += 1 },
+    (_, _) => {},
+    () => fail Stop {},
+  ) fails Stop {}
   expect rows == 0
 }

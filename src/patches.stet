@@ -16,8 +16,39 @@ pub fn of_tile(grid: Grid, tile: Square, edit patches: List<Patch>) {
   // Each pixel of the tile is in exactly one patch, and no other pixel is in any.
   claim every x: Int, y: Int { times_covered(patches, x, y) == Int(tile.has(x, y)) }
 
+  // What was in the list before doesn't matter.
+  claim in_tile(grid, tile) is some(found) and identical(patches, found)
+
   patches.clear()
   add_square(grid, grid.cell_at(tile), tile, edit patches)
+}
+
+// It's optional so that claims can call it. To them it's none if it would panic.
+pub fn in_tile(grid: Grid, tile: Square) -> List<Patch>? {
+  var patches = List<Patch>()
+  add_square(grid, grid.cell_at(tile), tile, edit patches)
+  patches
+}
+
+pub spec fn is_tiling(patches: [Patch], tile: Square) -> Bool {
+  every x: Int, y: Int { times_covered(patches, x, y) == Int(tile.has(x, y)) }
+}
+
+pub proof fn tiling_has_pixel(patches: [Patch], tile: Square, x: Int, y: Int) {
+  require is_tiling(patches, tile), tile.has(x, y), tile.is_tile()
+  claim any patch in patches { patch.square.has(x, y) }
+
+  prove times_covered(patches, x, y) == 1
+}
+
+pub proof fn tiling_stays_inside(patches: [Patch], tile: Square, i: Int) {
+  require is_tiling(patches, tile), 0 <= i < patches.size, tile.is_tile()
+  claim tile.holds(patches[i].square)
+
+  Square { x, y, size } = patches[i].square
+  prove times_covered(patches, x, y) > 0
+  prove tile.has(x, y)
+  prove times_covered(patches, x + size - 1, y + size - 1) > 0
 }
 
 spec fn times_covered(patches: [Patch], x: Int, y: Int) -> Int {

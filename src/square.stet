@@ -1,4 +1,5 @@
 // Squares of pixels, which the grid halves again and again.
+import ./picture { max_extent }
 
 // The side of the largest square. A frame is covered by rows of these tiles.
 pub const tile_size = 32
@@ -13,8 +14,24 @@ pub type Quarter = Int where 0 <= it < 4
 // corners are pixel centers, which it shares with its neighbors.
 pub data Square { x: Int, y: Int, size: Side }
 
+pub fn Square.tile(column: Int, row: Int) -> Square {
+  Square { x: column * tile_size, y: row * tile_size, size: tile_size }
+}
+
 pub spec fn Square.has(self, x: Int, y: Int) -> Bool {
   @x <= x < @x + @size and @y <= y < @y + @size
+}
+
+pub spec fn Square.holds(self, other: Square) -> Bool {
+  @has(other.x, other.y) and @has(other.x + other.size - 1, other.y + other.size - 1)
+}
+
+pub spec fn Square.is_tile(self) -> Bool {
+  @size == tile_size
+    and @x % tile_size == 0
+    and @y % tile_size == 0
+    and 0 <= @x < max_extent
+    and 0 <= @y < max_extent
 }
 
 // Returns them in reading order: top left, top right, bottom left and bottom right.
