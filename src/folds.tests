@@ -76,9 +76,9 @@ test "a pixel is flagged just when its square is turned over" (scene: Scene) {
 // The spot that's reported if a frame of 4 by 2 pixels has these marks in its two rows.
 fn spot_of(upper: u32, lower: u32) -> (Int, Int)? {
   var strip = Strip(4), marks = copy no_marks, found = Folds.none_yet()
-  stride = strip.stride
-  strip.paint(0).store_le32(4 * 3, 255)
-  strip.paint(0).store_le32(stride + 4, 9)
+  strip.start_painting(0)
+  strip.write(0, 0, plain.run_of(x => if x == 3 { 255 } else { 0 }))
+  strip.write(0, 1, plain.run_of(x => if x == 1 { 9 } else { 0 }))
   (marks[0], marks[1]) = (upper, lower)
   tile = Square { x: 0, y: 0, size: tile_size }
   patch = Patch { square: tile, corners: [[0.0; 4]; 4] }

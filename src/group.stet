@@ -1,6 +1,7 @@
-// 16 pixels side by side, as one vector of bytes.
+// 16 pixels side by side, or a run of 8, as one vector of bytes.
 import masks
 import ./picture { Channels }
+import ./strip { Run, run_size }
 
 pub type Group = [u8; 64]
 
@@ -35,8 +36,8 @@ pub inline fn left_of(group: Group, before: Group) -> Group {
 }
 
 // Whether each pixel is opaque or quite clear. Most are, even on a transparent ground.
-pub inline fn is_solid_or_clear(group: Group) -> Bool {
-  masks.bitmask_x16(k => group.load_le32(4 * k) -% 0x0100_0000 < 0xfe00_0000) == 0
+inline fn is_solid_or_clear(run: Run) -> Bool {
+  masks.bitmask_x32(k => run[k] -% 1 < 254) & 0x8888_8888 == 0
 }
 
 // Scales the colors by the alpha. Pixels are mixed in this form, so that the unseen color of a
@@ -53,21 +54,22 @@ pub inline fn premultiply(group: Group) -> Group {
 
 // `picture.unpremultiply` of each pixel. The quotients are too small for an F32 to round them up to
 // the next whole number.
-pub inline fn unpremultiply(group: Group) -> Group {
-  var pixels = [u32(0); 16], restored = [u32(0); 16], bytes = [u8(0); 64]
-  for k in 0..16 {
-    pixels[k] = group.load_le32(4 * k)
+pub inline fn unpremultiply(run: Run) -> Run {
+  if is_solid_or_clear(run) { return run }
+  var pixels = [u32(0); run_size], restored = [u32(0); run_size], bytes = [u8(0); 4 * run_size]
+  for k in 0..run_size {
+    pixels[k] = run.load_le32(4 * k)
     restored[k] = pixels[k] & 0xff00_0000
   }
 
   for shift in 0..24 by 8 {
-    for k in 0..16 {
+    for k in 0..run_size {
       (color, alpha) = (i32((pixels[k] >> shift) & 255), i32(pixels[k] >> 24))
       quotient = F32(color * 255 + (alpha >> 1)) / F32(max(alpha, 1))
       restored[k] |= u32(quotient.to_int_clamped(0, 255)) << shift
     }
   }
 
-  for k in 0..16 { bytes.store_le32(4 * k, restored[k]) }
+  for k in 0..run_size { bytes.store_le32(4 * k, restored[k]) }
   bytes
 }

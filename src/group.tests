@@ -10,8 +10,12 @@ test "a group is premultiplied and restored just as its pixels are, for every co
       }
 
       scaled = premultiply(pixels)
-      restored = unpremultiply(scaled)
-      expect is_solid_or_clear(pixels) == (alpha == 0 or alpha == 255)
+      runs = [0, run_size].map(start => plain.run_of(k => scaled.load_le32(4 * (start + k))))
+      restored = concat([unpremultiply(runs[0]), unpremultiply(runs[1])])
+      for run in runs {
+        expect is_solid_or_clear(run) == (alpha == 0 or alpha == 255)
+      }
+
       for at in 0..64 by 4 {
         expect scaled.load_le32(at) == plain.premultiply(pixels.load_le32(at))
         expect restored.load_le32(at) == picture.unpremultiply(scaled.load_le32(at))

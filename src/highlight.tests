@@ -1,7 +1,9 @@
+import ./plain
+
 test "whatever a frame's colors, its folds stand out and nothing else does" (colors: [u32; 4]) {
   var strip = Strip(4), highlight = Highlight(4, 4), marks = copy no_marks
-  edit pixels = strip.paint(0)
-  for x, color in colors { pixels.store_le32(4 * x, color) }
+  strip.start_painting(0)
+  strip.write(0, 0, plain.run_of(x => colors.get(x) else 0))
   marks[0] = 0b100
   highlight.add_tile(0, marks, 1, strip)
   highlight.make_row(strip, 0)

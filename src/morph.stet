@@ -78,6 +78,12 @@ pub fn Morph.draw<E>(
   require warp.width == @first.width, warp.height == @first.height
   claim if succeeds { (result.most_visible is not none) == warp.has_folds }
 
+  // Every row of the frame is passed on once, in order, from the strip that its tiles were drawn
+  // in. `finished_row` asks that each of its pixels has been written once.
+  claim before Painter.paint(_, tile, _, _, _) { tile.y == Strip.finished_row.calls.size }
+  claim before Strip.finished_row(_, y) { y == Strip.finished_row.calls.size % tile_size }
+  claim if succeeds { Strip.finished_row.calls.size == warp.height }
+
   (grid, width, height) = (warp.grid, warp.width, warp.height)
   weight: Weight = u32((time * 256.0).round().to_int(0, 256) else panic("time is from 0 to 1"))
   blend = Blend { first: @first, second: @second, weight }
@@ -86,12 +92,17 @@ pub fn Morph.draw<E>(
   for tile_row in 0..height.ceil_div(tile_size) {
     invariant (found.count > 0) == folds_in_rows(grid, width, height, 0, tile_row)
 
+    invariant strip.width() == width.round_up(tile_size)
+    invariant Strip.finished_row.calls.size == min(tile_row * tile_size, height)
+
     pause()
     strip.advance()
     for column in 0..width.ceil_div(tile_size) {
       invariant (found.count > 0)
         == (folds_in_rows(grid, width, height, 0, tile_row)
           or any i in 0..column { folds_in_tile(grid, width, height, i, tile_row) })
+
+      invariant strip.width() == width.round_up(tile_size) and strip.is_drawn_to(column * tile_size)
 
       tile = Square.tile(column, tile_row)
       patches.of_tile(grid, tile, edit tile_patches)
@@ -104,7 +115,9 @@ pub fn Morph.draw<E>(
     }
 
     for row in 0..min(tile_size, height - tile_row * tile_size) {
-      add_row(strip.row(row), strip.changed)
+      invariant Strip.finished_row.calls.size == tile_row * tile_size + row
+
+      add_row(strip.finished_row(row), strip.changed)
       if not warp.has_folds { continue }
       highlight.make_row(strip, row)
       add_highlighted(highlight.row, highlight.changed)

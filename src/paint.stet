@@ -3,10 +3,10 @@
 // It first steps across each patch, noting every pixel's sources. It then samples and blends blocks
 // of 8 by 8 pixels, so that vector lanes stay full however small the patches are.
 import ./group
-import ./patches { Patch }
+import ./patches { Patch, is_tiling }
 import ./picture { Channels, Weight, mix, unpremultiply }
 import ./square { Square, tile_area, tile_size }
-import ./strip { Strip, fill_square }
+import ./strip { Strip, is_in }
 import ./texture { BlockRow, Spots, Texels, Texture, block_size, row_samples }
 
 // For each pixel of a tile, in reading order, a coordinate in the first picture and in the second.
@@ -26,64 +26,90 @@ pub fn Painter.new() -> Painter { Painter {} }
 pub data Blend { first: read Texture, second: read Texture, weight: Weight }
 
 pub fn Painter.paint(edit self, tile: Square, patches: [Patch], blend: Blend, edit strip: Strip) {
-  var to_sample: Blocks = all_blocks, colors = [u32(0); 16]
+  proved require tile.is_tile() and tile.x < strip.width() and is_tiling(patches, tile)
+
+  // Each of the tile's pixels is written once, and no other is written.
+  claim strip.adds_area(old strip, tile.x, 0, tile_size, tile_size)
+
+  var flat: Blocks = 0, colors = [u32(0); 16]
   if not (blend.first.has_flats() and blend.second.has_flats()) {
     @step_across(patches)
   } else if blend.flat_color(patches) is some(color) {
-    (to_sample, colors) = (0, [color; 16])
+    (flat, colors) = (all_blocks, [color; 16])
   } else {
-    to_sample = @step_where_needed(patches, blend, edit colors)
+    flat = @step_where_needed(patches, blend, edit colors)
   }
 
-  if to_sample == 0 and colors.all(color => color == colors[0]) {
+  if flat == all_blocks and colors.all(color => color == colors[0]) {
     strip.fill(tile.x, unpremultiply(colors[0]))
     return
   }
 
-  stride = strip.stride
-  edit pixels = strip.paint(tile.x)
-  each_block(~to_sample, block => {
-    fill_square(colors[block], block_size, stride, edit pixels[start_of(block, stride)..])
-  })
-
-  @sample(to_sample, blend, stride, edit pixels)
-  if blend.first.channels == 4 { unpremultiply_tile(stride, edit pixels) }
+  strip.start_painting(tile.x)
+  fill_blocks(flat, colors, tile.x, edit strip)
+  @sample(~flat, blend, tile.x, edit strip)
 }
 
-// Notes the colors of the flat blocks, and steps across the patches of the others, which it
-// returns.
+// Whether `strip` is `before`, with one more write of each pixel in these blocks of the tile at
+// `x`, apart from those that are `left`.
+spec fn adds_blocks(strip: Strip, before: Strip, blocks: Blocks, left: Blocks, x: Int) -> Bool {
+  (every block in 0..16 { has_block(blocks, block) or not has_block(left, block) })
+    and strip.width() == before.width()
+    and strip.is_painting(x)
+    and every i: Int, j: Int {
+      strip.times_written(i, j)
+        == before.times_written(i, j)
+          + Int(is_in_blocks(blocks, i - x, j) and not is_in_blocks(left, i - x, j))
+    }
+}
+
+simd fn fill_blocks(blocks: Blocks, colors: [u32; 16], x: Int, edit strip: Strip) {
+  proved require x % tile_size == 0 and strip.is_painting(x)
+  claim adds_blocks(strip, old strip, blocks, 0, x)
+
+  var left = copy blocks
+  while left != 0 {
+    invariant adds_blocks(strip, old strip, blocks, left, x)
+
+    block = take_block(edit left)
+    strip.fill_square(x + left_of(block), top_of(block), block_size, unpremultiply(colors[block]))
+  }
+}
+
+// Notes the colors of the flat blocks, which it returns, and steps across the patches of the
+// others.
 fn Painter.step_where_needed(
   edit self,
   patches: [Patch],
   blend: Blend,
   edit colors: [u32; 16],
 ) -> Blocks {
-  var to_sample: Blocks = 0, start = 0, area = 0
-  for i, patch in patches {
-    area += patch.square.size * patch.square.size
-    if area < block_size * block_size { continue }
-    piece = patches[start..=i]
-    uneven = blend.uneven_blocks(piece, edit colors)
-    if uneven != 0 { @step_across(piece) }
-    (to_sample, start, area) = (to_sample | uneven, i + 1, 0)
+  var flat: Blocks = 0, start = 0
+  while start < patches.size {
+    blocks = blocks_of(patches[start].square)
+    var end = start + 1
+    while end < patches.size and blocks_of(patches[end].square) == blocks { end += 1 }
+    found = blend.flat_blocks(patches[start..end], edit colors)
+    if found != blocks { @step_across(patches[start..end]) }
+    (flat, start) = (flat | found, end)
   }
 
-  to_sample
+  flat
 }
 
 // A piece is a patch that's at least as large as a block, or the smaller patches of one block.
-fn Blend.uneven_blocks(self, piece: [Patch], edit colors: [u32; 16]) -> Blocks {
-  blocks = blocks_of(piece[0].square)
+fn Blend.flat_blocks(self, piece: [Patch], edit colors: [u32; 16]) -> Blocks {
   if @flat_color(piece) is some(color) {
+    blocks = blocks_of(piece[0].square)
     each_block(blocks, block => { colors[block] = color })
-    return 0
+    return blocks
   }
 
-  if piece[0].square.size <= block_size { return blocks }
-  var uneven: Blocks = 0
+  if piece[0].square.size <= block_size { return 0 }
+  var flat: Blocks = 0
   quarters = piece[0].quarters()
-  for i in 0..4 { uneven |= @uneven_blocks(quarters[i..=i], edit colors) }
-  uneven
+  for i in 0..4 { flat |= @flat_blocks(quarters[i..=i], edit colors) }
+  flat
 }
 
 // A bit for each of a tile's blocks, a column at a time.
@@ -91,6 +117,15 @@ type Blocks = u16
 const all_blocks: Blocks = 0xffff
 
 type Block = Int where 0 <= it < 16
+
+spec fn has_block(blocks: Blocks, block: Int) -> Bool {
+  0 <= block < 16 and (blocks >> block) & 1 == 1
+}
+
+// `x` and `y` are counted from the tile's corner.
+spec fn is_in_blocks(blocks: Blocks, x: Int, y: Int) -> Bool {
+  is_in(x, y, 0, 0, tile_size, tile_size) and has_block(blocks, x / block_size * 4 + y / block_size)
+}
 
 // The blocks that a square covers, or the one that it's in.
 fn blocks_of(square: Square) -> Blocks {
@@ -100,14 +135,24 @@ fn blocks_of(square: Square) -> Blocks {
 
 inline fn each_block(blocks: Blocks, visit: fn(Block)) {
   var left = copy blocks
-  while left != 0 {
-    visit(left.trailing_zeros())
-    left &= left - 1
+  while left != 0 { visit(take_block(edit left)) }
+}
+
+inline fn take_block(edit blocks: Blocks) -> Block {
+  proved require blocks != 0
+  claim has_block(old blocks, result)
+  claim every other in 0..16 {
+    has_block(blocks, other) == (has_block(old blocks, other) and other != result)
   }
+
+  block = blocks.trailing_zeros()
+  blocks &= blocks - 1
+  block
 }
 
 // Where a block's pixels start among its tile's.
-fn start_of(block: Block, stride: u16) -> Size { block_size * (block % 4 * stride + block / 4 * 4) }
+fn left_of(block: Block) -> Int { block / 4 * block_size }
+fn top_of(block: Block) -> Int { block % 4 * block_size }
 
 // Returns the premultiplied color of all the patches' pixels, if it's plain that they have just
 // one. A patch's sources are never outside the bounds of its corners'.
@@ -150,18 +195,6 @@ inline fn lesser(a: F32, b: F32) -> F32 {
 
 inline fn greater(a: F32, b: F32) -> F32 {
   if a > b { a } else { b }
-}
-
-simd fn unpremultiply_tile(stride: u16, edit pixels: [u8]) {
-  for y in 0..tile_size {
-    edit row = pixels[y * stride..][..4 * tile_size]
-    for x in 0..tile_size by 16 {
-      mixed = group.load(row, x)
-      if not group.is_solid_or_clear(mixed) {
-        group.store(group.unpremultiply(mixed), 4, x, edit row)
-      }
-    }
-  }
 }
 
 simd fn Painter.step_across(edit self, patches: [Patch]) {
@@ -217,7 +250,10 @@ inline fn step_along<n>(patch: Patch, size: Int, axis: Int, edit coordinates: Co
 // Samples and blends the blocks. Their texels are in too many rows for the processor to load them
 // early by itself, so they're asked for as soon as they're located. While a whole tile is blended,
 // so are those that the next is likely to need.
-simd fn Painter.sample(edit self, blocks: Blocks, blend: Blend, stride: u16, edit pixels: [u8]) {
+simd fn Painter.sample(edit self, blocks: Blocks, blend: Blend, x: Int, edit strip: Strip) {
+  proved require x % tile_size == 0 and strip.is_painting(x)
+  claim adds_blocks(strip, old strip, blocks, 0, x)
+
   (first, second) = (blend.first.rows(), blend.second.rows())
   is_whole = blocks == all_blocks
   each_block(blocks, block => {
@@ -228,23 +264,29 @@ simd fn Painter.sample(edit self, blocks: Blocks, blend: Blend, stride: u16, edi
     }
   })
 
-  each_block(blocks, block => {
+  var left = copy blocks
+  while left != 0 {
+    invariant adds_blocks(strip, old strip, blocks, left, x)
+
+    spec before = strip
+    block = take_block(edit left)
     spots = @spots[block]
     spots.fetch(first, second, edit @texels)
     onward = if is_whole { @spots[block % 4].span_to(@spots[12 + block % 4]) } else { (0, 0) }
-    edit into = pixels[start_of(block, stride)..]
     for row in 0..block_size {
+      invariant strip.is_painting(x)
+        and strip.adds_area(before, x + left_of(block), top_of(block), block_size, row)
+
       run = if blend.first.channels == 3 {
         spots.blend(row, @texels, 3, blend.weight)
       } else {
-        spots.blend(row, @texels, 4, blend.weight)
+        group.unpremultiply(spots.blend(row, @texels, 4, blend.weight))
       }
 
-      edit bytes = into[row * stride..row * stride + 32]
-      for k in 0..32 { bytes[k] = run[k] }
+      strip.write(x + left_of(block), top_of(block) + row, run)
       spots.prefetch(row, 2, onward, first, second)
     }
-  })
+  }
 }
 
 inline fn Painter.locate(edit self, block: Block, texture: Texture) {

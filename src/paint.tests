@@ -71,9 +71,10 @@ test "painting sets every pixel of its tile and no other, whatever was left behi
 // Half the time it's one color, since the strip remembers those.
 fn spoil(x: Int, edit strip: Strip, edit rng: random.Rng) {
   if rng.below(2) == 0 { return strip.fill(x, u32(rng.below(1 << 32))) }
-  stride = strip.stride
-  edit pixels = strip.paint(x)
+  strip.start_painting(x)
   for y in 0..tile_size {
-    for i in 0..4 * tile_size { pixels[y * stride + i] = u8(rng.below(256)) }
+    for i in 0..tile_size by 8 {
+      strip.write(x + i, y, plain.run_of(_ => u32(rng.below(1 << 32))))
+    }
   }
 }

@@ -9,6 +9,7 @@ import ./patches { Patch }
 import ./picture { Channels, Extent, Picture, rgba }
 import ./png { Packed, Png }
 import ./square { Square }
+import ./strip { Run, run_size }
 
 // A picture with a number for each pixel, which is easier to write and to look at.
 pub data Image { width: Extent, height: Extent, pixels: List<u32> }
@@ -249,6 +250,12 @@ fn near(point: Point, reach: Int, edit rng: random.Rng) -> Point {
     x: F64(rng.below(2 * reach + 1) - reach),
     y: F64(rng.below(2 * reach + 1) - reach),
   })
+}
+
+pub fn run_of(color_at: fn(Int) -> u32) -> Run {
+  var run = [u8(0); 4 * run_size]
+  for k in 0..run_size { run.store_le32(4 * k, color_at(k)) }
+  run
 }
 
 // Scales the colors by the alpha.

@@ -20,8 +20,8 @@ test "a strip that's used again shows what was last put in each tile, and says w
         }
         :paint(level) => {
           colors[column] = u32(level)
-          stride = strip.stride
-          fill_square(colors[column], tile_size, stride, edit strip.paint(tile_size * column))
+          strip.start_painting(tile_size * column)
+          strip.fill_square(tile_size * column, 0, tile_size, colors[column])
         }
       }
     }
