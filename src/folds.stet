@@ -4,7 +4,7 @@
 // not from the exact field, so that what's flagged is what's drawn.
 import masks
 import ./group
-import ./patches { Patch, is_tiling, tiling_has_pixel, tiling_stays_inside }
+import ./patches { Patch, is_tiling, tiling_has_pixel }
 import ./picture { Extent }
 import ./square { Square, tile_area, tile_size }
 import ./strip { Strip }
@@ -161,7 +161,6 @@ pub fn Folds.add(
     invariant every i in 0..done { not patches[i].square.has(spot_x, spot_y) }
 
     Square { x: left, y: top, size } = patch.square
-    proof tiling_stays_inside(patches, tile, done)
     for y in top..top + size {
       invariant not (patch.square.has(spot_x, spot_y) and spot_y < y)
 

@@ -3,19 +3,16 @@
 // It first steps across each patch, noting every pixel's sources. It then samples and blends blocks
 // of 8 by 8 pixels, so that vector lanes stay full however small the patches are.
 import ./group
-import ./patches { Patch, is_tiling }
+import ./patches { Patch, is_tiling, times_covered }
 import ./picture { Channels, Weight, mix, unpremultiply }
 import ./square { Square, tile_area, tile_size }
+import ./steps { Sources }
 import ./strip { Strip, is_in }
 import ./texture { BlockRow, Spots, Texels, Texture, block_size, row_samples }
 
-// For each pixel of a tile, in reading order, a coordinate in the first picture and in the second.
-type Coordinates = [F32; 2 * tile_area]
-
 // Scratch space, which is used again for each tile.
 pub type Painter {
-  xs: Coordinates = [0.0; 2 * tile_area],
-  ys: Coordinates = [0.0; 2 * tile_area],
+  sources: Sources = Sources(),
   spots: [Spots; 16] = [Spots {}; 16],
   texels: Texels = Texels {},
 }
@@ -31,13 +28,14 @@ pub fn Painter.paint(edit self, tile: Square, patches: [Patch], blend: Blend, ed
   // Each of the tile's pixels is written once, and no other is written.
   claim strip.adds_area(old strip, tile.x, 0, tile_size, tile_size)
 
+  @sources.start_tile()
   var flat: Blocks = 0, colors = [u32(0); 16]
   if not (blend.first.has_flats() and blend.second.has_flats()) {
-    @step_across(patches)
+    @sources.step_across(tile, patches)
   } else if blend.flat_color(patches) is some(color) {
     (flat, colors) = (all_blocks, [color; 16])
   } else {
-    flat = @step_where_needed(patches, blend, edit colors)
+    flat = @step_where_needed(tile, patches, blend, edit colors)
   }
 
   if flat == all_blocks and colors.all(color => color == colors[0]) {
@@ -80,17 +78,53 @@ simd fn fill_blocks(blocks: Blocks, colors: [u32; 16], x: Int, edit strip: Strip
 // others.
 fn Painter.step_where_needed(
   edit self,
+  tile: Square,
   patches: [Patch],
   blend: Blend,
   edit colors: [u32; 16],
 ) -> Blocks {
+  proved require tile.is_tile() and is_tiling(patches, tile)
+  proved require every x in 0..tile_size {
+    every y in 0..tile_size { @sources.is_noted(x, y, 0) }
+  }
+
+  claim are_noted(@sources, ~result)
+
   var flat: Blocks = 0, start = 0
   while start < patches.size {
+    invariant 0 <= start <= patches.size
+    invariant every x in 0..tile_size {
+      every y in 0..tile_size {
+        is_in_blocks(flat, x, y)
+          or @sources.is_noted(x, y, times_covered(patches[..start], tile.x + x, tile.y + y))
+      }
+    }
+
     blocks = blocks_of(patches[start].square)
     var end = start + 1
     while end < patches.size and blocks_of(patches[end].square) == blocks { end += 1 }
+    prove every i in start..end { blocks_of(patches[i].square) == blocks }
+    prove every x in 0..tile_size {
+      every y in 0..tile_size {
+        is_in_blocks(blocks, x, y)
+          or times_covered(patches[start..end], tile.x + x, tile.y + y) == 0
+      }
+    }
+
     found = blend.flat_blocks(patches[start..end], edit colors)
-    if found != blocks { @step_across(patches[start..end]) }
+    if found != blocks { @sources.step_across(tile, patches[start..end]) }
+    prove every x: Int, y: Int {
+      is_in_blocks(flat | found, x, y) == (is_in_blocks(flat, x, y) or is_in_blocks(found, x, y))
+    }
+
+    prove every x in 0..tile_size {
+      every y in 0..tile_size {
+        times_covered(patches[..end], tile.x + x, tile.y + y)
+          == times_covered(patches[..start], tile.x + x, tile.y + y)
+            + times_covered(patches[start..end], tile.x + x, tile.y + y)
+      }
+    }
+
     (flat, start) = (flat | found, end)
   }
 
@@ -101,7 +135,8 @@ fn Painter.step_where_needed(
 fn Blend.flat_blocks(self, piece: [Patch], edit colors: [u32; 16]) -> Blocks {
   if @flat_color(piece) is some(color) {
     blocks = blocks_of(piece[0].square)
-    each_block(blocks, block => { colors[block] = color })
+    var left = copy blocks
+    while left != 0 { colors[take_block(edit left)] = color }
     return blocks
   }
 
@@ -127,17 +162,28 @@ spec fn is_in_blocks(blocks: Blocks, x: Int, y: Int) -> Bool {
   is_in(x, y, 0, 0, tile_size, tile_size) and has_block(blocks, x / block_size * 4 + y / block_size)
 }
 
+// Whether stepping has reached each pixel of the blocks once.
+spec fn are_noted(sources: Sources, blocks: Blocks) -> Bool {
+  every x in 0..tile_size {
+    every y in 0..tile_size {
+      if is_in_blocks(blocks, x, y) { sources.is_noted(x, y, 1) }
+    }
+  }
+}
+
 // The blocks that a square covers, or the one that it's in.
 fn blocks_of(square: Square) -> Blocks {
+  claim every x: Int, y: Int {
+    if square.is_aligned() and square.has(x, y) {
+      is_in_blocks(result, x % tile_size, y % tile_size)
+    }
+  }
+
   shape: Blocks = if square.size == 32 { all_blocks } else if square.size == 16 { 0x33 } else { 1 }
   shape << ((square.x & 24) / 2 + (square.y & 24) / 8)
 }
 
-inline fn each_block(blocks: Blocks, visit: fn(Block)) {
-  var left = copy blocks
-  while left != 0 { visit(take_block(edit left)) }
-}
-
+// Removes the first of the blocks, and returns it.
 inline fn take_block(edit blocks: Blocks) -> Block {
   proved require blocks != 0
   claim has_block(old blocks, result)
@@ -197,72 +243,27 @@ inline fn greater(a: F32, b: F32) -> F32 {
   if a > b { a } else { b }
 }
 
-simd fn Painter.step_across(edit self, patches: [Patch]) {
-  for patch in patches {
-    match patch.square.size {
-      1 => @step<2>(patch, 1)
-      2 => @step<4>(patch, 2)
-      4 => @step<8>(patch, 4)
-      8 => @step<16>(patch, 8)
-      16 => @step<16>(patch, 16)
-      else => @step<16>(patch, 32)
-    }
-  }
-}
-
-inline fn Painter.step<n>(edit self, patch: Patch, size: Int) {
-  step_along<n>(patch, size, 0, edit @xs)
-  step_along<n>(patch, size, 1, edit @ys)
-}
-
-// Notes the x or y coordinates of the patch's sources, `n` at a time. Along a row it multiplies the
-// step rather than adding it up, so that the pixels don't wait for each other.
-inline fn step_along<n>(patch: Patch, size: Int, axis: Int, edit coordinates: Coordinates) {
-  Square { x, y, .. } = patch.square
-  (fraction, column, row) = (1.0 / F32(size), x & (tile_size - size), y & (tile_size - size))
-  var start = [F32(0); n], end = [F32(0); n], start_step = [F32(0); n], end_step = [F32(0); n]
-  var place = [F32(0); n]
-  for k in 0..n {
-    part = k % 2 * 2 + axis
-    (start[k], end[k]) = (patch.corners[0][part], patch.corners[1][part])
-    start_step[k] = (patch.corners[2][part] - start[k]) * fraction
-    end_step[k] = (patch.corners[3][part] - end[k]) * fraction
-    place[k] = if axis == 0 { F32(x) + F32(k / 2) } else { F32(y) }
-  }
-
-  for j in 0..size {
-    for i in 0..size by n / 2 {
-      for k in 0..n {
-        offset = start[k] + (end[k] - start[k]) * (F32(i + k / 2) * fraction)
-        here = if axis == 0 and i > 0 { place[k] + F32(i) } else { place[k] }
-        coordinates[2 * ((row + j) * tile_size + column + i) + k] = here + offset
-      }
-    }
-
-    for k in 0..n {
-      start[k] += start_step[k]
-      end[k] += end_step[k]
-      if axis == 1 { place[k] += 1.0 }
-    }
-  }
-}
-
 // Samples and blends the blocks. Their texels are in too many rows for the processor to load them
 // early by itself, so they're asked for as soon as they're located. While a whole tile is blended,
 // so are those that the next is likely to need.
 simd fn Painter.sample(edit self, blocks: Blocks, blend: Blend, x: Int, edit strip: Strip) {
   proved require x % tile_size == 0 and strip.is_painting(x)
+  proved require are_noted(@sources, blocks)
   claim adds_blocks(strip, old strip, blocks, 0, x)
 
   (first, second) = (blend.first.rows(), blend.second.rows())
   is_whole = blocks == all_blocks
-  each_block(blocks, block => {
+  var unlocated = copy blocks
+  while unlocated != 0 {
+    invariant every block in 0..16 { has_block(blocks, block) or not has_block(unlocated, block) }
+
+    block = take_block(edit unlocated)
     @locate(block, blend.first)
     for row in 0..block_size { @spots[block].prefetch(row, 1, (0, 0), first, second) }
     if not is_whole {
       for row in 0..block_size { @spots[block].prefetch(row, 2, (0, 0), first, second) }
     }
-  })
+  }
 
   var left = copy blocks
   while left != 0 {
@@ -291,9 +292,7 @@ simd fn Painter.sample(edit self, blocks: Blocks, blend: Blend, x: Int, edit str
 
 inline fn Painter.locate(edit self, block: Block, texture: Texture) {
   for row in 0..block_size {
-    var xs = [F32(0); row_samples], ys = [F32(0); row_samples]
-    at = row_samples * (block % 4 * 32 + block / 4 + 4 * row)
-    for k in 0..row_samples { (xs[k], ys[k]) = (@xs[at + k], @ys[at + k]) }
+    (xs, ys) = @sources.row_at(left_of(block), top_of(block) + row)
     texture.locate(row, xs, ys, edit @spots[block])
   }
 }

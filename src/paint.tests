@@ -1,30 +1,7 @@
 import random
 import ./field { Field }
-import ./geometry { Point }
 import ./model
 import ./plain { Scene, Style }
-
-test "stepping reaches each pixel once, with the offsets that interpolation gives" (scene: Scene) {
-  grid = plain.new_grid(Field(scene.guides(), scene.time()), 64, 32, 0.5)
-  unset: F32 = 1e30
-  var visits = [[0; 64]; 32], painter = Painter { xs: [unset; 2 * tile_area] }
-  for tile in grid.tiles() {
-    for patch in plain.patches_in(grid, tile) {
-      painter.step_across([patch])
-      for i in 0..tile_area {
-        if painter.xs[2 * i] == unset { continue }
-        (x, y) = (tile.x + i % tile_size, tile.y + i / tile_size)
-        visits[y][x] += 1
-        noted = [2 * i, 2 * i + 1].map(k => Point { x: F64(painter.xs[k]), y: F64(painter.ys[k]) })
-        exact = plain.patch_sources(patch, Point { x: F64(x), y: F64(y) })
-        expect plain.distance((noted[0], noted[1]), exact) < plain.rounding
-        painter.xs[2 * i] = unset
-      }
-    }
-  }
-
-  expect visits == [[1; 64]; 32]
-}
 
 // Every row of a strip, with the one that's kept from the strip above.
 fn rows_of(strip: Strip) -> List<List<u32>> {
@@ -51,11 +28,9 @@ test "painting sets every pixel of its tile and no other, whatever was left behi
   for tile in grid.tiles() {
     if tile.x == 0 { strip.advance() }
     if rng.below(2) == 0 { spoil(tile.x, edit strip, edit rng) }
-    var painter = Painter {
-      xs: [F32(rng.below(96)); 2 * tile_area],
-      ys: [F32(rng.below(96)); 2 * tile_area],
-    }
-
+    var painter = Painter()
+    elsewhere = [F32(rng.below(96) - 48); 4]
+    painter.sources.step_across(tile, [Patch { square: tile, corners: [elsewhere; 4] }])
     var wanted = rows_of(strip)
     for y in 0..tile_size {
       wanted[y + 1][tile.x..][..tile_size].copy_from(

@@ -15,6 +15,7 @@ pub data Patch { square: Square, corners: [Offsets; 4] }
 pub fn of_tile(grid: Grid, tile: Square, edit patches: List<Patch>) {
   // Each pixel of the tile is in exactly one patch, and no other pixel is in any.
   claim every x: Int, y: Int { times_covered(patches, x, y) == Int(tile.has(x, y)) }
+  claim if tile.is_tile() { is_tiling(patches, tile) }
 
   // What was in the list before doesn't matter.
   claim in_tile(grid, tile) is some(found) and identical(patches, found)
@@ -31,7 +32,8 @@ pub fn in_tile(grid: Grid, tile: Square) -> List<Patch>? {
 }
 
 pub spec fn is_tiling(patches: [Patch], tile: Square) -> Bool {
-  every x: Int, y: Int { times_covered(patches, x, y) == Int(tile.has(x, y)) }
+  (every x: Int, y: Int { times_covered(patches, x, y) == Int(tile.has(x, y)) })
+    and every patch in patches { patch.square.is_cell_of(tile) }
 }
 
 pub proof fn tiling_has_pixel(patches: [Patch], tile: Square, x: Int, y: Int) {
@@ -41,23 +43,19 @@ pub proof fn tiling_has_pixel(patches: [Patch], tile: Square, x: Int, y: Int) {
   prove times_covered(patches, x, y) == 1
 }
 
-pub proof fn tiling_stays_inside(patches: [Patch], tile: Square, i: Int) {
-  require is_tiling(patches, tile), 0 <= i < patches.size, tile.is_tile()
-  claim tile.holds(patches[i].square)
-
-  Square { x, y, size } = patches[i].square
-  prove times_covered(patches, x, y) > 0
-  prove tile.has(x, y)
-  prove times_covered(patches, x + size - 1, y + size - 1) > 0
-}
-
-spec fn times_covered(patches: [Patch], x: Int, y: Int) -> Int {
+pub spec fn times_covered(patches: [Patch], x: Int, y: Int) -> Int {
   patches.count(patch => patch.square.has(x, y))
 }
 
 inline fn add_square(grid: Grid, cell: Cell, square: Square, edit patches: List<Patch>) {
   claim every x: Int, y: Int {
     times_covered(patches, x, y) == times_covered(old patches, x, y) + Int(square.has(x, y))
+  }
+
+  claim patches.size >= old patches.size
+    and identical(patches[..old patches.size], (old patches)[..])
+  claim if square.is_aligned() {
+    every i in old patches.size..patches.size { patches[i].square.is_cell_of(square) }
   }
 
   is_split = grid.is_split(cell)
@@ -82,6 +80,12 @@ inline fn add_square(grid: Grid, cell: Cell, square: Square, edit patches: List<
 simd fn add_quarters(grid: Grid, cell: Cell, square: Square, edit patches: List<Patch>) {
   claim every x: Int, y: Int {
     times_covered(patches, x, y) == times_covered(old patches, x, y) + Int(square.has(x, y))
+  }
+
+  claim patches.size >= old patches.size
+    and identical(patches[..old patches.size], (old patches)[..])
+  claim if square.is_aligned() {
+    every i in old patches.size..patches.size { patches[i].square.is_cell_of(square) }
   }
 
   quarters = square.quarters()

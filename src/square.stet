@@ -26,6 +26,25 @@ pub spec fn Square.holds(self, other: Square) -> Bool {
   @has(other.x, other.y) and @has(other.x + other.size - 1, other.y + other.size - 1)
 }
 
+// Whether its corner is at a multiple of its size.
+pub spec fn Square.is_aligned(self) -> Bool {
+  @x >= 0 and @y >= 0 and is_multiple(@x, @size) and is_multiple(@y, @size)
+}
+
+// The prover does best when it divides by constants.
+pub spec fn is_multiple(n: Int, size: Int) -> Bool {
+  size == 1
+    or (size == 2 and n % 2 == 0)
+    or (size == 4 and n % 4 == 0)
+    or (size == 8 and n % 8 == 0)
+    or (size == 16 and n % 16 == 0)
+    or (size == 32 and n % 32 == 0)
+    or (size == 64 and n % 64 == 0)
+}
+
+// Whether halving the tile again and again can give this square.
+pub spec fn Square.is_cell_of(self, tile: Square) -> Bool { @is_aligned() and tile.holds(self) }
+
 pub spec fn Square.is_tile(self) -> Bool {
   @size == tile_size
     and @x % tile_size == 0
