@@ -28,6 +28,7 @@ data Pull { start: Offset, direction: Offset, length: F32, first: Proposal, seco
 // After the guides' pulls come blank ones, to fill the last three and to make three more. A blank
 // has no weight, and so changes no sum.
 pub type Field { pulls: List<Pull> }
+  claim @pulls.size % 3 == 0
 
 const zero = Offset { x: 0.0, y: 0.0 }
 const no_proposal = Proposal { at_start: zero, along: zero, aside: zero }
@@ -74,6 +75,56 @@ fn proposal(now: Segment, drawn: Segment) -> Proposal {
   }
 }
 
+// The field at one point, worked out a guide at a time. The last three pulls are blank.
+pub spec fn Field.at(self, x: F32, y: F32) -> Offsets {
+  opaque
+
+  sum = sum_of(@pulls, @pulls.size - 3, x, y)
+  [
+    sum.first.x / sum.total,
+    sum.first.y / sum.total,
+    sum.second.x / sum.total,
+    sum.second.y / sum.total,
+  ]
+}
+
+// The total of some pulls' weights at a point, and the weighted sums of their proposals.
+spec data Sum { total: F32, first: Offset, second: Offset }
+
+spec fn sum_of(pulls: [Pull], count: Int, x: F32, y: F32) -> Sum {
+  if not 0 < count <= pulls.size { return Sum { total: 0.0, first: zero, second: zero } }
+  pull = pulls[count - 1]
+  sum_of(pulls, count - 1, x, y).plus(pull, pull.along(x, y), pull.aside(x, y), pull.weight(x, y))
+}
+
+spec fn Sum.plus(self, pull: Pull, along: F32, aside: F32, weight: F32) -> Sum {
+  (first, second) = (pull.first.at(along, aside), pull.second.at(along, aside))
+  Sum {
+    total: @total + weight,
+    first: Offset { x: @first.x + weight * first.x, y: @first.y + weight * first.y },
+    second: Offset { x: @second.x + weight * second.x, y: @second.y + weight * second.y },
+  }
+}
+
+spec fn Pull.along(self, x: F32, y: F32) -> F32 {
+  (x - @start.x) * @direction.x + (y - @start.y) * @direction.y
+}
+
+spec fn Pull.aside(self, x: F32, y: F32) -> F32 {
+  (y - @start.y) * @direction.x - (x - @start.x) * @direction.y
+}
+
+spec fn Pull.squared_distance(self, x: F32, y: F32) -> F32 {
+  past_start = if @along(x, y) > 0.0 { @along(x, y) } else { 0.0 }
+  beyond = @along(x, y) - (if past_start < @length { past_start } else { @length })
+  beyond * beyond + @aside(x, y) * @aside(x, y)
+}
+
+spec fn Pull.weight(self, x: F32, y: F32) -> F32 {
+  reach = 1.0 + @squared_distance(x, y).sqrt()
+  @length / ((reach * reach) * (reach * reach))
+}
+
 // A number for each of the points that are computed side by side.
 type Row = [F32; lanes]
 
@@ -84,42 +135,105 @@ data Places { along: Row = [0.0; lanes], aside: Row = [0.0; lanes], pull: Row = 
 // The total of the weights, and the weighted sums of the four numbers that make up Offsets.
 data Sums { total: Row = [0.0; lanes], parts: [Row; 4] = [[0.0; lanes]; 4] }
 
-// Adds the offsets at each of the points to `offsets`. A point gets the same answer in every lane.
-//
-// A guide's square root and division each take a long time to come. So three guides are under way
-// at once, each a step behind the next.
-pub simd fn Field.add_offsets(self, xs: [F32], ys: [F32], edit offsets: List<Offsets>) {
-  require xs.size == ys.size, xs.size % lanes == 0, @pulls.size >= 6
+// How far the work on a guide has got.
+spec type Stage = located | rooted | weighed
 
-  for at in 0..xs.size by lanes {
-    var row_xs = [F32(0); lanes], row_ys = [F32(0); lanes], sums = Sums {}
-    for k in 0..lanes { (row_xs[k], row_ys[k]) = (xs[at + k], ys[at + k]) }
-
-    var a = @pulls[0].locate(row_xs, row_ys), b = @pulls[1].locate(row_xs, row_ys)
-    var c = @pulls[2].locate(row_xs, row_ys)
-    a.take_root()
-    b.take_root()
-    a.weigh(@pulls[0])
-    for first in 0..@pulls.size - 5 by 3 {
-      pulls = @pulls[first..first + 6]
-      advance(pulls[0..4], row_xs, row_ys, edit a, edit b, edit c, edit sums)
-      advance(pulls[1..5], row_xs, row_ys, edit b, edit c, edit a, edit sums)
-      advance(pulls[2..6], row_xs, row_ys, edit c, edit a, edit b, edit sums)
+spec fn Places.are_at(self, stage: Stage, pull: Pull, xs: Row, ys: Row) -> Bool {
+  every k in 0..lanes {
+    squared = pull.squared_distance(xs[k], ys[k])
+    so_far = match stage {
+      :located => squared
+      :rooted => squared.sqrt()
+      :weighed => pull.weight(xs[k], ys[k])
     }
 
-    for part in 0..4 {
-      for k in 0..lanes { sums.parts[part][k] /= sums.total[k] }
-    }
-
-    var row = [[F32(0); 4]; lanes]
-    for k in 0..4 * lanes { row[k / 4][k % 4] = sums.parts[k % 4][k / 4] }
-    offsets.extend(row)
+    identical(@along[k], pull.along(xs[k], ys[k]))
+      and identical(@aside[k], pull.aside(xs[k], ys[k]))
+      and identical(@pull[k], so_far)
   }
 }
 
-// Finishes the first of four pulls, takes the next two a step on, and starts the last.
+spec fn Sums.lane(self, k: Int) -> Sum {
+  require 0 <= k < lanes
+
+  Sum {
+    total: @total[k],
+    first: Offset { x: @parts[0][k], y: @parts[1][k] },
+    second: Offset { x: @parts[2][k], y: @parts[3][k] },
+  }
+}
+
+spec fn Sums.are_of(self, pulls: [Pull], count: Int, xs: Row, ys: Row) -> Bool {
+  every k in 0..lanes { identical(@lane(k), sum_of(pulls, count, xs[k], ys[k])) }
+}
+
+// Adds the offsets at each of the points to `offsets`. A point gets the same answer in every lane.
+pub simd fn Field.add_offsets(self, xs: [F32], ys: [F32], edit offsets: List<Offsets>) {
+  require xs.size == ys.size, xs.size % lanes == 0, @pulls.size >= 6
+  claim offsets.size == old offsets.size + xs.size
+  claim every i in 0..old offsets.size { identical(offsets[i], (old offsets)[i]) }
+  claim every i in 0..xs.size { identical(offsets[old offsets.size + i], @at(xs[i], ys[i])) }
+
+  for done in 0..xs.size / lanes {
+    invariant offsets.size == old offsets.size + done * lanes
+    invariant every i in 0..old offsets.size { identical(offsets[i], (old offsets)[i]) }
+    invariant every i in 0..done * lanes {
+      identical(offsets[old offsets.size + i], @at(xs[i], ys[i]))
+    }
+
+    var row_xs = [F32(0); lanes], row_ys = [F32(0); lanes]
+    for k in 0..lanes {
+      (row_xs[k], row_ys[k]) = (xs[done * lanes + k], ys[done * lanes + k])
+    }
+
+    offsets.extend(@sum_up(row_xs, row_ys).averages())
+  }
+}
+
+// A guide's square root and division each take a long time to come. So three guides are under way
+// at once, each a step behind the next.
+inline fn Field.sum_up(self, xs: Row, ys: Row) -> Sums {
+  require @pulls.size >= 6
+  claim result.are_of(@pulls, @pulls.size - 3, xs, ys)
+
+  var a = @pulls[0].locate(xs, ys), b = @pulls[1].locate(xs, ys), c = @pulls[2].locate(xs, ys)
+  var sums = Sums {}
+  a.take_root()
+  b.take_root()
+  a.weigh(@pulls[0])
+  for round in 0..@pulls.size / 3 - 1 {
+    invariant is_under_way(@pulls, 3 * round, xs, ys, a, b, c, sums)
+
+    advance(@pulls, 3 * round, xs, ys, edit a, edit b, edit c, edit sums)
+    advance(@pulls, 3 * round + 1, xs, ys, edit b, edit c, edit a, edit sums)
+    advance(@pulls, 3 * round + 2, xs, ys, edit c, edit a, edit b, edit sums)
+  }
+
+  sums
+}
+
+spec fn is_under_way(
+  pulls: [Pull],
+  done: Int,
+  xs: Row,
+  ys: Row,
+  first: Places,
+  second: Places,
+  third: Places,
+  sums: Sums,
+) -> Bool {
+  0 <= done
+    and done + 3 <= pulls.size
+    and sums.are_of(pulls, done, xs, ys)
+    and first.are_at(:weighed, pulls[done], xs, ys)
+    and second.are_at(:rooted, pulls[done + 1], xs, ys)
+    and third.are_at(:located, pulls[done + 2], xs, ys)
+}
+
+// Finishes the first pull that isn't done, takes the next two a step on, and starts another.
 inline fn advance(
   pulls: [Pull],
+  done: Int,
   xs: Row,
   ys: Row,
   edit first: Places,
@@ -127,10 +241,28 @@ inline fn advance(
   edit third: Places,
   edit sums: Sums,
 ) {
-  sums.add(pulls[0], first)
-  second.weigh(pulls[1])
-  first = pulls[3].locate(xs, ys)
+  proved require is_under_way(pulls, done, xs, ys, first, second, third, sums)
+  claim is_under_way(pulls, done + 1, xs, ys, second, third, first, sums)
+
+  sums.add(pulls[done], first)
+  second.weigh(pulls[done + 1])
+  first = pulls[done + 3].locate(xs, ys)
   third.take_root()
+}
+
+inline fn Sums.averages(self) -> [Offsets; lanes] {
+  claim every k in 0..lanes {
+    every part in 0..4 { identical(result[k][part], @parts[part][k] / @total[k]) }
+  }
+
+  var parts = copy @parts
+  for part in 0..4 {
+    for k in 0..lanes { parts[part][k] /= @total[k] }
+  }
+
+  var row = [[F32(0); 4]; lanes]
+  for k in 0..4 * lanes { row[k / 4][k % 4] = parts[k % 4][k / 4] }
+  row
 }
 
 inline fn Pull.locate(self, xs: Row, ys: Row) -> Places {
@@ -160,7 +292,23 @@ inline fn Places.weigh(edit self, pull: Pull) {
 }
 
 inline fn Sums.add(edit self, pull: Pull, places: Places) {
+  claim every k in 0..lanes {
+    identical(
+      @lane(k),
+      (old self).lane(k).plus(pull, places.along[k], places.aside[k], places.pull[k]),
+    )
+  }
+
   for k in 0..lanes {
+    invariant every i in 0..k {
+      identical(
+        @lane(i),
+        (old self).lane(i).plus(pull, places.along[i], places.aside[i], places.pull[i]),
+      )
+    }
+
+    invariant every i in k..lanes { identical(@lane(i), (old self).lane(i)) }
+
     weight = places.pull[k]
     first = pull.first.at(places.along[k], places.aside[k])
     second = pull.second.at(places.along[k], places.aside[k])

@@ -7,7 +7,8 @@
 //
 // Computing the field takes most of the time, so no point is computed twice.
 import masks
-import ./field { Field, Offsets, lanes }
+import ./field { Field, Offsets }
+import ./points { Points }
 import ./square { Quarter, Square, tile_size }
 
 // A node's position in the grid's list. The first node is a blank, which stands for none.
@@ -28,9 +29,9 @@ data Node {
   // Bit 4 * q + s is set if the cell of the same size on side s of quarter q is split.
   borders: u16 = 0,
 
-  // The quarters have five by five corners and test points. These say where they are in `exact`:
-  // each of the square's own three by three, the first of the two more on each side, and the first
-  // of the eight more inside.
+  // The quarters have five by five corners and test points. These say where they are in the grid's
+  // `points`: each of the square's own three by three, the first of the two more on each side, and
+  // the first of the eight more inside.
   points: [u32; 14] = [0; 14],
   parent: NodeId = no_node,
   children: [NodeId; 4] = [no_node; 4],
@@ -46,7 +47,8 @@ const inner_points = [6, 7, 8, 11, 13, 16, 17, 18]
 const first_side_slot = 9
 const inner_slot = 13
 
-// For each of the five by five, its slot in `points`, and how far after that it is in `exact`.
+// For each of the five by five, its slot in `points`, and how far after that it is in the grid's
+// `points`.
 const slots = find_slots()
 
 fn find_slots() -> [(u8, u8); 25] {
@@ -69,11 +71,7 @@ pub type Grid {
   pub readonly columns: Size,  // of tiles, like the rows
   pub readonly rows: Size,
   nodes: List<Node> = [],
-  exact: List<Offsets> = [],
-
-  // The points that are to be computed next, and so to be added to `exact`.
-  waiting_xs: List<F32> = [],
-  waiting_ys: List<F32> = [],
+  points: Points = Points.empty(),
 }
 
 // One of a node's quarters, whether or not it's split itself.
@@ -93,13 +91,12 @@ pub fn Grid.rebuild<E>(
 ) {
   (@columns, @rows) = (width.ceil_div(tile_size), height.ceil_div(tile_size))
   @nodes.clear()
-  @exact.clear()
 
   // Growing a list leaves its old memory behind, while room that's never used costs none.
   @nodes.reserve(16 * @columns * @rows)
-  @exact.reserve(192 * @columns * @rows)
+  @points.restart(field, 192 * @columns * @rows)
   @add_roots()
-  @compute_waiting(field, pause)
+  @points.compute_waiting(field, pause)
 
   // It finishes a row of roots at a time, so that their nodes and points are in the cache together.
   (across, root_count) = (@columns.ceil_div(2), @nodes.size)
@@ -107,7 +104,7 @@ pub fn Grid.rebuild<E>(
     var untested = @nodes.size
     @split_strays(first, first + across, max_error)
     while untested < @nodes.size {
-      @compute_waiting(field, pause)
+      @points.compute_waiting(field, pause)
       (start, end) = (untested, @nodes.size)
       @split_strays(start, end, max_error)
       untested = end
@@ -119,7 +116,7 @@ fn Grid.add_roots(edit self) {
   (across, down) = (@columns.ceil_div(2), @rows.ceil_div(2))
   for y in 0..=2 * down {
     for x in 0..=2 * across {
-      _ = @add_points(u16(x * tile_size), u16(y * tile_size), 0, [0])
+      _ = @points.add(u16(x * tile_size), u16(y * tile_size), 0, [0])
     }
   }
 
@@ -141,34 +138,6 @@ fn Grid.add_roots(edit self) {
 fn Grid.root(self, x: Int, y: Int) -> NodeId {
   across = @columns.ceil_div(2)
   if 0 <= x < across and 0 <= 2 * y < @rows { u32(1 + y * across + x) } else { no_node }
-}
-
-// Adds some of the five by five points from (x, y), which are `step` apart. Returns where in
-// `exact` the first will be.
-inline fn Grid.add_points<n>(edit self, x: u16, y: u16, step: u16, points: [Int; n]) -> u32 {
-  var xs = [F32(0); n], ys = [F32(0); n]
-  for k in 0..n {
-    xs[k] = F32(x) + F32(points[k] % 5) * F32(step)
-    ys[k] = F32(y) + F32(points[k] / 5) * F32(step)
-  }
-
-  @waiting_xs.extend(xs)
-  @waiting_ys.extend(ys)
-  u32(@exact.size + @waiting_xs.size - n)
-}
-
-const points_between_pauses = 256 * lanes
-
-fn Grid.compute_waiting<E>(edit self, field: Field, pause: fn() fails E) {
-  while @waiting_xs.size % lanes != 0 { _ = @add_points(0, 0, 0, [0]) }
-  for start in 0..@waiting_xs.size by points_between_pauses {
-    pause()
-    end = min(start + points_between_pauses, @waiting_xs.size)
-    field.add_offsets(@waiting_xs[start..end], @waiting_ys[start..end], edit @exact)
-  }
-
-  @waiting_xs.clear()
-  @waiting_ys.clear()
 }
 
 // Where a quarter's top left corner is among its node's points.
@@ -283,11 +252,11 @@ inline fn Grid.add_node(edit self, cell: Cell, x: Int, y: Int, size: Int) {
 inline fn Grid.join_last(edit self) {
   id = u32(@nodes.size - 1)
   Node { x, y, size, .. } = @nodes[id]
-  @nodes[id].points[inner_slot] = @add_points(x, y, size / 4, inner_points)
+  @nodes[id].points[inner_slot] = @points.add(x, y, size / 4, inner_points)
   for side in 0..4 {
     other = @nodes[id].neighbors[side]
     @nodes[id].points[first_side_slot + side] = if other == no_node {
-      @add_points(x, y, size / 4, side_points[side])
+      @points.add(x, y, size / 4, side_points[side])
     } else {
       @nodes[other].neighbors[3 - side] = id
       @nodes[other].points[first_side_slot + 3 - side]
@@ -328,7 +297,7 @@ pub inline fn Grid.split_sides(self, cell: Cell) -> u16 {
 
 // The field's value at a corner or a test point, which is counted in halves of the cell's side.
 inline fn Grid.exact_at(self, cell: Cell, x: Int, y: Int) -> Offsets {
-  @exact[@nodes[cell.node].point(corner_of(cell.quarter) + 5 * y + x)]
+  @points.get(@nodes[cell.node].point(corner_of(cell.quarter) + 5 * y + x))
 }
 
 // The field's values at the corners, in the order of `Square.quarters`.
