@@ -6,10 +6,12 @@
 // half its size, so an edge never meets more than two others.
 //
 // Computing the field takes most of the time, so no point is computed twice.
+part grid_proof
+
 import masks
 import ./field { Field, Offsets }
 import ./points { Points }
-import ./square { Quarter, Square, tile_size }
+import ./square { Quarter, Square, is_multiple, tile_size }
 
 // A node's position in the grid's list. The first node is a blank, which stands for none.
 type NodeId = u32
@@ -72,6 +74,10 @@ pub type Grid {
   pub readonly rows: Size,
   nodes: List<Node> = [],
   points: Points = Points.empty(),
+
+  // The squares that are split, and the node of each square that has one, by x, y and size.
+  splits: ProofOnly<SpecSet<(Int, Int, Int)>> = proof_only(SpecSet()),
+  ids: ProofOnly<SpecMap<(Int, Int, Int), Int>> = proof_only(SpecMap()),
 }
 
 // One of a node's quarters, whether or not it's split itself.
@@ -89,22 +95,28 @@ pub fn Grid.rebuild<E>(
   max_error: F32,
   pause: fn() fails E,
 ) {
+  claim if succeeds { @is_valid() }
+
   (@columns, @rows) = (width.ceil_div(tile_size), height.ceil_div(tile_size))
-  @nodes.clear()
 
   // Growing a list leaves its old memory behind, while room that's never used costs none.
+  @nodes.clear()
   @nodes.reserve(16 * @columns * @rows)
   @points.restart(field, 192 * @columns * @rows)
   @add_roots()
-  @points.compute_waiting(field, pause)
+  @compute_waiting(field, pause)
 
   // It finishes a row of roots at a time, so that their nodes and points are in the cache together.
   (across, root_count) = (@columns.ceil_div(2), @nodes.size)
   for first in 1..root_count by across {
+    invariant @is_valid() and identical(@points.field, some(field))
+
     var untested = @nodes.size
     @split_strays(first, first + across, max_error)
     while untested < @nodes.size {
-      @points.compute_waiting(field, pause)
+      invariant @is_valid() and identical(@points.field, some(field)) and untested > 0
+
+      @compute_waiting(field, pause)
       (start, end) = (untested, @nodes.size)
       @split_strays(start, end, max_error)
       untested = end
@@ -112,27 +124,99 @@ pub fn Grid.rebuild<E>(
   }
 }
 
+fn Grid.compute_waiting<E>(edit self, field: Field, pause: fn() fails E) {
+  proved require @is_valid() and identical(@points.field, some(field))
+  claim if succeeds {
+    @is_valid()
+      and identical(self, Grid { ..old self, points: @points })
+      and @points.extends(old @points)
+  }
+
+  @points.compute_waiting(field, pause)
+  prove every id in 1..@nodes.size { @nodes[id].has_points(@points.places) } by {
+    more_points_keep(@nodes[id], @nodes[id], old @points, @points)
+  }
+}
+
+// Starts again, with no cell split.
 fn Grid.add_roots(edit self) {
+  proved require @points.places.size == 0 and @nodes.is_empty()
+  claim @is_valid()
+    and @columns == old @columns
+    and @rows == old @rows
+    and identical(@points.field, old @points.field)
+
   (across, down) = (@columns.ceil_div(2), @rows.ceil_div(2))
-  for y in 0..=2 * down {
-    for x in 0..=2 * across {
+  @add_corners(2 * across + 1, 2 * down + 1)
+  spec corners = @points
+  @nodes.push(Node {})
+  (@ids, @splits) = (proof_only(SpecMap()), proof_only(SpecSet()))
+  for y in 0..down {
+    invariant @has_roots_before(0, y)
+      and @points.extends(corners)
+      and @columns == old @columns
+      and @rows == old @rows
+
+    for x in 0..across {
+      invariant @has_roots_before(x, y)
+        and @points.extends(corners)
+        and @columns == old @columns
+        and @rows == old @rows
+
+      @add_root(x, y)
+    }
+  }
+
+  proof roots_are_valid(self)
+}
+
+fn Grid.add_corners(edit self, across: Size, down: Size) {
+  proved require @points.places.size == 0
+  claim identical(self, Grid { ..old self, points: @points })
+    and identical(@points.field, old @points.field)
+  claim has_corners(@points.places, across, down)
+
+  for y in 0..down {
+    invariant @points.places.size == y * across
+      and has_corners(@points.places, across, y)
+      and identical(@points.field, old @points.field)
+
+    for x in 0..across {
+      invariant @points.places.size == y * across + x
+        and has_corners(@points.places, across, y)
+        and identical(@points.field, old @points.field)
+      invariant every i in 0..x {
+        @points.places[y * across + i] == (i * tile_size, y * tile_size)
+      }
+
       _ = @points.add(u16(x * tile_size), u16(y * tile_size), 0, [0])
     }
   }
+}
 
-  @nodes.push(Node {})
-  for y in 0..down {
-    for x in 0..across {
-      var node = Node { x: u16(x * root_size), y: u16(y * root_size), size: root_size }
-      for i in 0..9 {
-        node.points[i] = u32((2 * y + i / 3) * (2 * across + 1) + 2 * x + i % 3)
-      }
+fn Grid.add_root(edit self, x: Size, y: Size) {
+  spec across = (old @columns + 1) / 2
+  spec down = (old @rows + 1) / 2
+  proved require @has_roots_before(x, y) and x < across and y < down
+  proved require has_corners(@points.places, 2 * across + 1, 2 * down + 1)
+  claim @has_roots_before(x + 1, y)
+    and @points.extends(old @points)
+    and @columns == old @columns
+    and @rows == old @rows
 
-      node.neighbors = [@root(x, y - 1), @root(x - 1, y), no_node, no_node]
-      @nodes.push(node)
-      @join_last()
+  var node = Node { x: u16(x * root_size), y: u16(y * root_size), size: root_size }
+  for i in 0..9 {
+    invariant every j in 0..i {
+      @points.places.get(node.points[j])
+        == ((2 * x + j % 3) * tile_size, (2 * y + j / 3) * tile_size)
     }
+
+    node.points[i] = u32((2 * y + i / 3) * (2 * @columns.ceil_div(2) + 1) + 2 * x + i % 3)
+    proof is_a_corner(@points.places, 2 * across + 1, 2 * down + 1, 2 * x + i % 3, 2 * y + i / 3)
   }
+
+  node.neighbors = [@root(x, y - 1), @root(x - 1, y), no_node, no_node]
+  @push_node(node)
 }
 
 fn Grid.root(self, x: Int, y: Int) -> NodeId {
@@ -145,9 +229,16 @@ fn corner_of(quarter: Quarter) -> Int { (quarter & 1) * 2 + (quarter >> 1) * 10 
 
 // Splits each quarter of these nodes that has a test point that strays.
 simd fn Grid.split_strays(edit self, first: Int, end: Int, max_error: F32) {
+  proved require @is_valid() and first > 0
+  claim @is_valid() and @extends(old self)
+
   for id in first..end {
+    invariant @is_valid() and @extends(old self)
+
     var strays = @strays(u32(id), max_error)
     while strays != 0 {
+      invariant @is_valid() and @extends(old self) and id < @nodes.size
+
       quarter = strays.trailing_zeros() / 4
       @split(Cell { node: u32(id), quarter })
       strays &= ~(15 << (4 * quarter))
@@ -196,72 +287,287 @@ pub inline fn halfway<n>(a: [F32; n], b: [F32; n]) -> [F32; n] {
 // Splits the cell, and first any larger neighbors. It leaves alone a tile that's outside the frame,
 // as those of the last roots may be.
 simd fn Grid.split(edit self, cell: Cell) {
-  Node { x: left, y: top, size: double, .. } = @nodes[cell.node]
-  size = Int(double) / 2
-  (x, y) = (left + (cell.quarter & 1) * size, top + (cell.quarter >> 1) * size)
-  if @is_split(cell) or x >= @columns * tile_size or y >= @rows * tile_size { return }
-
-  if size < tile_size {
-    parent = @cell_of(cell.node)
-    for side in [if cell.quarter < 2 { 0 } else { 3 }, 1 + (cell.quarter & 1)] {
-      if @nodes[cell.node].neighbors[side] != no_node { continue }
-      beside = @neighbor(parent, side)
-      if beside.node != no_node { @split(beside) }
+  spec quad = (old self).quad_of(cell)
+  proved require @is_valid() and @has(cell)
+  claim @is_valid() and @extends(old self)
+  claim if @shape().is_inside(quad) { @shape().is_split(quad) }
+  claim every other: Quad {
+    if other.size < quad.size {
+      @shape().is_split(other) == (old self).shape().is_split(other)
     }
   }
 
-  @nodes[cell.node].split |= u8(1) << cell.quarter
-  for side in 0..4 {
-    beside = @neighbor(cell, side)
-    @nodes[beside.node].borders |= 1 << (4 * beside.quarter + 3 - side)
+  Node { x: left, y: top, size: double, .. } = @nodes[cell.node]
+  size = Int(double) / 2
+  (x, y) = (left + (cell.quarter & 1) * size, top + (cell.quarter >> 1) * size)
+  prove Quad { x, y, size } == quad
+  if @is_split(cell) or x >= @columns * tile_size or y >= @rows * tile_size { return }
+
+  if size < tile_size {
+    @split_beside(cell.node, if cell.quarter < 2 { 0 } else { 3 })
+    @split_beside(cell.node, 1 + (cell.quarter & 1))
   }
 
+  proof may_be_split(self, cell)
+  @mark_split(cell)
   if size > 2 { @add_node(cell, x, y, size) }
 }
 
+// Sees that a node has a neighbor on that side, unless the frame's edge is there.
+inline fn Grid.split_beside(edit self, id: NodeId, side: Quarter) {
+  spec quad = (old self).node(id).quad()
+  proved require @is_valid() and 0 < id < @nodes.size and quad.size < root_size
+  claim @is_valid() and @extends(old self)
+  claim if @shape().is_inside(quad.beside(side)) { @shape().is_split(quad.beside(side)) }
+  claim every other: Quad {
+    if other.size < quad.size {
+      @shape().is_split(other) == (old self).shape().is_split(other)
+    }
+  }
+
+  if @nodes[id].neighbors[side] != no_node { return }
+  beside = @neighbor(@cell_of(id), side)
+  prove @shape().may_split(quad)
+  proof if @shape().is_inside(quad.beside(side)) { cell_has_node(self, quad.beside(side)) }
+  if beside.node != no_node { @split(beside) }
+}
+
+// Sets the cell's bit, and those of its neighbors.
+inline fn Grid.mark_split(edit self, cell: Cell) {
+  spec quad = (old self).quad_of(cell)
+  proved require @is_valid()
+    and @has(cell)
+    and @shape().may_split(quad)
+    and not @shape().is_split(quad)
+  claim @is_linked()
+    and @has_roots()
+    and @knows_families()
+    and @knows_splits()
+    and @shape().is_balanced()
+  claim @extends(old self) and @lacks_node(quad)
+  claim every other: Quad {
+    @shape().is_split(other) == (other == quad or (old self).shape().is_split(other))
+  }
+
+  @nodes[cell.node].mark_quarter(cell.quarter)
+  spec marked = self
+  for side in 0..4 {
+    invariant @has_other_bits(old self)
+    invariant every id in 1..@nodes.size {
+      every i in 0..4 {
+        @nodes[id].says_split(i) == marked.nodes[id].says_split(i) and every s in 0..4 {
+          @nodes[id].says_border(i, s)
+            == ((old self).nodes[id].says_border(i, s)
+              or (3 - s < side and (old self).neighbor_of(cell, 3 - s) == (id, i)))
+        }
+      }
+    }
+
+    beside = @neighbor(cell, side)
+    @nodes[beside.node].mark_border(beside.quarter, 3 - side)
+  }
+
+  @splits = proof_only(@splits.with_key((quad.x, quad.y, quad.size)))
+  proof stays_linked(self, old self)
+  proof stays_balanced(@shape(), (old self).shape(), quad)
+  prove every id in 1..@nodes.size {
+    every i in 0..4 {
+      @nodes[id].says_split(i) == @shape().is_split(@nodes[id].quad().quarter(i))
+    }
+  } by {
+    same_quad_same_cell(old self, cell, id)
+  }
+
+  prove every id in 1..@nodes.size {
+    every i in 0..4 {
+      every s in 0..4 {
+        @nodes[id].says_border(i, s) == @shape().is_split(@nodes[id].quad().quarter(i).beside(s))
+      }
+    }
+  } by {
+    is_the_neighbor(old self, cell, 3 - s, id, i)
+  }
+}
+
+inline fn Node.mark_quarter(edit self, quarter: Quarter) {
+  claim self == Node { ..old self, split: @split }
+  claim every i in 0..4 { @says_split(i) == (i == quarter or (old self).says_split(i)) }
+
+  @split |= u8(1) << quarter
+}
+
+inline fn Node.mark_border(edit self, quarter: Quarter, side: Quarter) {
+  claim self == Node { ..old self, borders: @borders }
+  claim every i in 0..4 {
+    every s in 0..4 {
+      @says_border(i, s) == ((i == quarter and s == side) or (old self).says_border(i, s))
+    }
+  }
+
+  @borders |= 1 << (4 * quarter + side)
+}
+
+// The cell that a node is the splitting of.
 fn Grid.cell_of(self, id: NodeId) -> Cell {
+  proved require @is_valid() and 0 < id < @nodes.size and @nodes[id].size < root_size
+  claim @has(result) and @quad_of(result) == @nodes[id].quad()
+
   Node { x, y, size, parent, .. } = @nodes[id]
+  proof cell_has_node(self, @nodes[id].quad())
+  prove (x & size == 0) == is_multiple(x, 2 * size)
+      and (y & size == 0) == is_multiple(y, 2 * size) by {
+    cases size == 4, size == 8, size == 16
+  }
+
   Cell { node: parent, quarter: Int(x & size != 0) + 2 * Int(y & size != 0) }
 }
 
 // Returns the cell of the same size that's on a side. If there's none, its node is the blank.
 inline fn Grid.neighbor(self, cell: Cell, side: Quarter) -> Cell {
+  claim (Int(result.node), Int(result.quarter)) == @neighbor_of(cell, side)
+  claim if @is_linked() and @has(cell) {
+    quad = @quad_of(cell).beside(side)
+    result.node == @id_of(quad.parent()) and quad.parent().quarter(result.quarter) == quad
+  }
+
   flip = if side == 0 or side == 3 { 2 } else { 1 }
   is_sibling = (cell.quarter & flip != 0) == (side < 2)
   node = if is_sibling { cell.node } else { @nodes[cell.node].neighbors[side] }
+  proof if @is_linked() and @has(cell) { finds_neighbor(self, cell, side) }
   Cell { node, quarter: cell.quarter ^ flip }
 }
 
 inline fn Grid.add_node(edit self, cell: Cell, x: Int, y: Int, size: Int) {
-  id = u32(@nodes.size)
-  @nodes.push(Node { x: u16(x), y: u16(y), size: u16(size), parent: cell.node })
-  @nodes[cell.node].children[cell.quarter] = id
-  for i in 0..9 {
-    @nodes[id].points[i] = @nodes[cell.node].point(corner_of(cell.quarter) + i / 3 * 5 + i % 3)
-  }
+  spec quad = Quad { x, y, size }
+  proved require @is_linked()
+    and @has_roots()
+    and @knows_families()
+    and @knows_splits()
+    and @shape().is_balanced()
+  proved require @has(cell) and @quad_of(cell) == quad and size >= 4 and @lacks_node(quad)
+  claim @is_valid() and @extends(old self) and identical(@splits, old @splits)
 
+  var node = Node { x: u16(x), y: u16(y), size: u16(size), parent: cell.node }
+  proof quarter_has_parent(@nodes[cell.node].quad(), cell.quarter)
+  node.points = @own_points(cell)
   for side in 0..4 {
+    invariant every i in 0..side { node.neighbors[i] == @id_of(quad.beside(i)) }
+
     beside = @neighbor(cell, side)
-    @nodes[id].neighbors[side] = @nodes[beside.node].children[beside.quarter]
+    node.neighbors[side] = @nodes[beside.node].children[beside.quarter]
   }
 
-  @join_last()
+  proof new_node_has_bits(self, node)
+  id = u32(@nodes.size)
+  @push_node(node)
+  spec pushed = self
+  @nodes[cell.node].children[cell.quarter] = id
+  proof stays_linked(self, pushed)
+  prove @has_roots()
+  prove @has_split_nodes()
+  prove @knows_splits()
+  prove every i in 1..@nodes.size { @has_family(@nodes[i]) } by {
+    quarters_have_parent(@nodes[i].quad())
+  }
 }
 
-// Gives the newest node the rest of its points. It shares those on a side that has a neighbor.
-inline fn Grid.join_last(edit self) {
-  id = u32(@nodes.size - 1)
-  Node { x, y, size, .. } = @nodes[id]
-  @nodes[id].points[inner_slot] = @points.add(x, y, size / 4, inner_points)
+// A cell's three by three points, in the first of a node's slots.
+inline fn Grid.own_points(self, cell: Cell) -> [u32; 14] {
+  proved require @is_linked() and @has(cell)
+  claim every i in 0..9 {
+    @points.places.get(result[i]) == @quad_of(cell).place(i % 3, i / 3)
+  }
+
+  var found = [u32(0); 14]
+  for i in 0..9 {
+    invariant every j in 0..i {
+      @points.places.get(found[j]) == @quad_of(cell).place(j % 3, j / 3)
+    }
+
+    found[i] = @point_of(cell, i % 3, i / 3)
+  }
+
+  found
+}
+
+// A corner or a test point of a cell, which is counted in halves of its side.
+inline fn Grid.point_of(self, cell: Cell, x: Int, y: Int) -> u32 {
+  claim if @is_linked() and @has(cell) and 0 <= x <= 2 and 0 <= y <= 2 {
+    @points.places.get(result) == @quad_of(cell).place(x, y)
+  }
+
+  proof if @is_linked() and @has(cell) and 0 <= x <= 2 and 0 <= y <= 2 {
+    quarter_is_placed(@nodes[cell.node], @points.places, cell.quarter, x, y)
+  }
+
+  @nodes[cell.node].point(corner_of(cell.quarter) + 5 * y + x)
+}
+
+// Gives a node the rest of its points, and adds it. It shares those on a side that has a neighbor.
+inline fn Grid.push_node(edit self, node: Node) {
+  proved require @is_linked() and @has_neighbors(node) and node.has_own_points(@points.places)
+  proved require node.quad().is_aligned() and node.size >= 4 and @id_of(node.quad()) == 0
+  claim @is_linked() and @adds_node(old self, node)
+
+  id = u32(@nodes.size)
+  whole = Node { ..node, points: @points_for(node) }
+  spec unlinked = self
   for side in 0..4 {
-    other = @nodes[id].neighbors[side]
-    @nodes[id].points[first_side_slot + side] = if other == no_node {
+    other = node.neighbors[side]
+    if other != no_node { @nodes[other].neighbors[3 - side] = id }
+  }
+
+  prove every i in 0..id {
+    every side in 0..4 {
+      @nodes[i].neighbors[side]
+        == if i != 0 and i == node.neighbors[3 - side] {
+          id
+        } else {
+          unlinked.nodes[i].neighbors[side]
+        }
+    }
+  }
+
+  @nodes.push(whole)
+  @ids = proof_only(@ids.with_entry((Int(node.x), Int(node.y), Int(node.size)), Int(id)))
+  prove @adds_node(old self, node)
+  prove @is_indexed()
+  prove @knows_neighbors()
+  prove every i in 1..id { @nodes[i].has_points(@points.places) } by {
+    more_points_keep(unlinked.nodes[i], @nodes[i], (old self).points, @points)
+  }
+}
+
+inline fn Grid.points_for(edit self, node: Node) -> [u32; 14] {
+  proved require @is_indexed()
+    and @knows_points()
+    and @has_neighbors(node)
+    and node.has_own_points(@points.places)
+  proved require node.quad().is_aligned() and node.size >= 4
+  claim identical(self, Grid { ..old self, points: @points }) and @points.extends(old @points)
+  claim Node { ..node, points: result }.has_points(@points.places)
+
+  Node { x, y, size, .. } = node
+  var found = node.points
+  found[inner_slot] = @points.add(x, y, size / 4, inner_points)
+  for side in 0..4 {
+    invariant @points.extends(old @points)
+    invariant every i in 0..9 { found[i] == node.points[i] }
+    invariant Node { ..node, points: found }.has_run(@points.places, inner_slot, inner_points)
+    invariant every i in 0..side {
+      Node { ..node, points: found }.has_run(@points.places, first_side_slot + i, side_points[i])
+    }
+
+    other = node.neighbors[side]
+    found[first_side_slot + side] = if other == no_node {
       @points.add(x, y, size / 4, side_points[side])
     } else {
-      @nodes[other].neighbors[3 - side] = id
+      proof shares_side(node, @nodes[other], side, old @points.places)
       @nodes[other].points[first_side_slot + 3 - side]
     }
   }
+
+  found
 }
 
 // The cell that's a whole tile.
@@ -297,7 +603,11 @@ pub inline fn Grid.split_sides(self, cell: Cell) -> u16 {
 
 // The field's value at a corner or a test point, which is counted in halves of the cell's side.
 inline fn Grid.exact_at(self, cell: Cell, x: Int, y: Int) -> Offsets {
-  @points.get(@nodes[cell.node].point(corner_of(cell.quarter) + 5 * y + x))
+  claim if @is_linked() and @has(cell) and 0 <= x <= 2 and 0 <= y <= 2 {
+    identical(result, @quad_of(cell).value(@points.field, x, y))
+  }
+
+  @points.get(@point_of(cell, x, y))
 }
 
 // The field's values at the corners, in the order of `Square.quarters`.

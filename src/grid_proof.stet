@@ -1,0 +1,361 @@
+// What the grid's nodes and points have to do with its shape. None of this is ever run.
+part of grid
+
+import ./points { place_of }
+import ./shape {
+  Quad, Shape, beside_is_aligned, parent_has_quarter, quarter_has_parent, quarters_have_parent,
+  quarter_may_split, stays_balanced,
+}
+
+pub spec fn Grid.shape(self) -> Shape { Shape { columns: @columns, rows: @rows, splits: @splits } }
+
+spec fn Node.quad(self) -> Quad { Quad { x: @x, y: @y, size: @size } }
+
+spec fn Grid.node(self, id: Int) -> Node { @nodes.get(id) else Node {} }
+
+// The node for a square, or else the blank.
+spec fn Grid.id_of(self, quad: Quad) -> Int { @ids.get((quad.x, quad.y, quad.size)) else 0 }
+
+pub spec fn Grid.has(self, cell: Cell) -> Bool { 0 < cell.node < @nodes.size }
+pub spec fn Grid.quad_of(self, cell: Cell) -> Quad { @node(cell.node).quad().quarter(cell.quarter) }
+
+// Everything that the nodes say about each other and about the points is true.
+pub spec fn Grid.is_valid(self) -> Bool {
+  @is_linked()
+    and @has_roots()
+    and @has_split_nodes()
+    and @knows_families()
+    and @knows_splits()
+    and @shape().is_balanced()
+}
+
+spec fn Grid.is_linked(self) -> Bool { @is_indexed() and @knows_neighbors() and @knows_points() }
+
+// No two nodes are for the same square.
+spec fn Grid.is_indexed(self) -> Bool {
+  @nodes.size > 0
+    and (every quad: Quad {
+      @id_of(quad) == 0 or (0 < @id_of(quad) < @nodes.size and @node(@id_of(quad)).quad() == quad)
+    })
+    and every id in 1..@nodes.size {
+      @id_of(@nodes[id].quad()) == id and @nodes[id].quad().is_aligned() and @nodes[id].size >= 4
+    }
+}
+
+spec fn Grid.knows_neighbors(self) -> Bool {
+  every id in 1..@nodes.size { @has_neighbors(@nodes[id]) }
+}
+
+spec fn Grid.has_neighbors(self, node: Node) -> Bool {
+  every side in 0..4 { node.neighbors[side] == @id_of(node.quad().beside(side)) }
+}
+
+spec fn Grid.knows_points(self) -> Bool {
+  every id in 1..@nodes.size { @nodes[id].has_points(@points.places) }
+}
+
+spec fn Node.has_points(self, places: [(Int, Int)]) -> Bool {
+  @has_own_points(places)
+    and @has_run(places, inner_slot, inner_points)
+    and every side in 0..4 { @has_run(places, first_side_slot + side, side_points[side]) }
+}
+
+spec fn Node.has_own_points(self, places: [(Int, Int)]) -> Bool {
+  every i in 0..9 { places.get(@points[i]) == @place(i / 3 * 10 + i % 3 * 2) }
+}
+
+spec fn Node.has_run(self, places: [(Int, Int)], slot: Int, chosen: [Int]) -> Bool {
+  0 <= slot < 14
+    and every k in 0..chosen.size { places.get(@points[slot] + k) == @place(chosen[k]) }
+}
+
+spec fn Node.place(self, i: Int) -> (Int, Int) { place_of(@x, @y, @size / 4, i) }
+
+proof fn point_is_placed(node: Node, places: [(Int, Int)], i: Int) {
+  require node.has_points(places), 0 <= i < 25
+  claim places.get(node.points[slots[i].0] + slots[i].1) == node.place(i) by { cases i }
+}
+
+spec fn Grid.root_id(self, quad: Quad) -> Int {
+  if quad.is_aligned() and @shape().is_inside(quad) {
+    1 + quad.y / root_size * ((@columns + 1) / 2) + quad.x / root_size
+  } else {
+    0
+  }
+}
+
+spec fn Grid.has_roots(self) -> Bool {
+  every quad: Quad {
+    if quad.size == root_size { @id_of(quad) == @root_id(quad) }
+  }
+}
+
+spec fn Grid.has_split_nodes(self) -> Bool {
+  every quad: Quad {
+    if 4 <= quad.size <= tile_size { (@id_of(quad) != 0) == @shape().is_split(quad) }
+  }
+}
+
+spec fn Grid.knows_families(self) -> Bool {
+  (every i in 0..4 { @node(0).children[i] == no_node })
+    and every id in 1..@nodes.size { @has_family(@nodes[id]) }
+}
+
+spec fn Grid.has_family(self, node: Node) -> Bool {
+  (node.size == root_size or 0 < node.parent == @id_of(node.quad().parent()))
+    and every i in 0..4 { node.children[i] == @id_of(node.quad().quarter(i)) }
+}
+
+spec fn Grid.knows_splits(self) -> Bool {
+  every id in 1..@nodes.size { @nodes[id].has_bits(@shape()) }
+}
+
+spec fn Node.has_bits(self, shape: Shape) -> Bool {
+  every i in 0..4 {
+    @says_split(i) == shape.is_split(@quad().quarter(i)) and every side in 0..4 {
+      @says_border(i, side) == shape.is_split(@quad().quarter(i).beside(side))
+    }
+  }
+}
+
+spec fn Node.says_split(self, i: Int) -> Bool { 0 <= i < 4 and (@split >> i) & 1 == 1 }
+
+spec fn Node.says_border(self, i: Int, side: Int) -> Bool {
+  0 <= i < 4 and 0 <= side < 4 and (@borders >> (4 * i + side)) & 1 == 1
+}
+
+// Whether this is `earlier`, perhaps with more nodes, splits and points.
+spec fn Grid.extends(self, earlier: Grid) -> Bool {
+  @columns == earlier.columns
+    and @rows == earlier.rows
+    and identical(@points.field, earlier.points.field)
+    and @nodes.size >= earlier.nodes.size
+    and (every id in 1..earlier.nodes.size { @nodes[id].quad() == earlier.nodes[id].quad() })
+    and every quad: Quad {
+      if earlier.shape().is_split(quad) { @shape().is_split(quad) }
+    }
+}
+
+// Whether this is `earlier` with one more node, and with no other change but to link that in.
+spec fn Grid.adds_node(self, earlier: Grid, node: Node) -> Bool {
+  last = earlier.nodes.size
+  @columns == earlier.columns
+    and @rows == earlier.rows
+    and identical(@splits, earlier.splits)
+    and @points.extends(earlier.points)
+    and @nodes.size == last + 1
+    and @nodes[last] == Node { ..node, points: @nodes[last].points }
+    and (every id in 0..last {
+      @nodes[id] == Node { ..earlier.nodes[id], neighbors: @nodes[id].neighbors }
+    })
+    and every quad: Quad {
+      @id_of(quad) == if quad == node.quad() { last } else { earlier.id_of(quad) }
+    }
+}
+
+// Like `has_split_nodes`, for a grid in which one square has been split and has no node yet.
+spec fn Grid.lacks_node(self, lacking: Quad) -> Bool {
+  @shape().is_split(lacking)
+    and @id_of(lacking) == 0
+    and (every i in 0..4 { @shape().is_clear_around(lacking.quarter(i)) })
+    and every quad: Quad {
+      if 4 <= quad.size <= tile_size and quad != lacking {
+        (@id_of(quad) != 0) == @shape().is_split(quad)
+      }
+    }
+}
+
+// Whether this is `earlier`, apart from the nodes' bits.
+spec fn Grid.has_other_bits(self, earlier: Grid) -> Bool {
+  identical(self, Grid { ..earlier, nodes: @nodes })
+    and @nodes.size == earlier.nodes.size
+    and every id in 0..@nodes.size {
+      @nodes[id]
+        == Node { ..earlier.nodes[id], split: @nodes[id].split, borders: @nodes[id].borders }
+    }
+}
+
+// The node and the quarter that `Grid.neighbor` finds.
+spec fn Grid.neighbor_of(self, cell: Cell, side: Int) -> (Int, Int) {
+  (quarter, node) = (Int(cell.quarter), @node(cell.node))
+  match side {
+    0 => if quarter >= 2 {
+      (Int(cell.node), quarter - 2)
+    } else {
+      (Int(node.neighbors[0]), quarter + 2)
+    }
+    1 => if quarter is 1 | 3 {
+      (Int(cell.node), quarter - 1)
+    } else {
+      (Int(node.neighbors[1]), quarter + 1)
+    }
+    2 => if quarter is 0 | 2 {
+      (Int(cell.node), quarter + 1)
+    } else {
+      (Int(node.neighbors[2]), quarter - 1)
+    }
+    else => if quarter < 2 {
+      (Int(cell.node), quarter + 2)
+    } else {
+      (Int(node.neighbors[3]), quarter - 2)
+    }
+  }
+}
+
+proof fn finds_neighbor(grid: Grid, cell: Cell, side: Int) {
+  require grid.is_linked(), grid.has(cell), 0 <= side < 4
+
+  spec quad = grid.quad_of(cell).beside(side)
+  spec found = grid.neighbor_of(cell, side)
+  claim found.0 == grid.id_of(quad.parent())
+    and quad.parent().quarter(found.1) == quad
+    and 0 <= found.1 < 4
+
+  own = grid.nodes[cell.node].quad()
+  beside_is_aligned(own, side)
+  quarters_have_parent(own)
+  quarters_have_parent(own.beside(side))
+  prove quad == own.quarter(found.1) and found.0 == cell.node
+      or quad == own.beside(side).quarter(found.1) and found.0 == grid.id_of(own.beside(side)) by {
+    cases side, cell.quarter
+  }
+}
+
+proof fn is_the_neighbor(grid: Grid, cell: Cell, side: Int, id: Int, i: Int) {
+  require grid.is_linked(), grid.has(cell), 0 <= side < 4, 0 < id < grid.nodes.size, 0 <= i < 4
+  claim (grid.neighbor_of(cell, side) == (id, i))
+    == (grid.nodes[id].quad().quarter(i).beside(3 - side) == grid.quad_of(cell))
+
+  finds_neighbor(grid, cell, side)
+  quarter_has_parent(grid.nodes[id].quad(), i)
+}
+
+proof fn same_quad_same_cell(grid: Grid, cell: Cell, id: Int) {
+  require grid.is_indexed(), grid.has(cell), 0 < id < grid.nodes.size
+  claim every i in 0..4 {
+    (grid.nodes[id].quad().quarter(i) == grid.quad_of(cell))
+      == (id == cell.node and i == cell.quarter)
+  }
+
+  quarters_have_parent(grid.nodes[id].quad())
+  quarter_has_parent(grid.nodes[cell.node].quad(), cell.quarter)
+}
+
+proof fn stays_linked(grid: Grid, earlier: Grid) {
+  require earlier.is_linked(),
+    identical(grid.ids, earlier.ids),
+    identical(grid.points, earlier.points),
+    grid.nodes.size == earlier.nodes.size
+  require every id in 1..grid.nodes.size {
+    (now, was) = (grid.nodes[id], earlier.nodes[id])
+    now.quad() == was.quad() and now.points == was.points and now.neighbors == was.neighbors
+  }
+
+  claim grid.is_linked()
+
+  prove grid.is_indexed()
+  prove grid.knows_neighbors()
+  prove every id in 1..grid.nodes.size { grid.nodes[id].has_points(grid.points.places) } by {
+    more_points_keep(earlier.nodes[id], grid.nodes[id], earlier.points, grid.points)
+  }
+}
+
+proof fn more_points_keep(was: Node, now: Node, earlier: Points, later: Points) {
+  require was.has_points(earlier.places),
+    later.extends(earlier),
+    now.quad() == was.quad(),
+    now.points == was.points
+  claim now.has_points(later.places)
+}
+
+proof fn shares_side(node: Node, other: Node, side: Int, places: [(Int, Int)]) {
+  require 0 <= side < 4,
+    other.quad() == node.quad().beside(side),
+    other.has_points(places),
+    node.size % 4 == 0
+  claim every k in 0..2 {
+    places.get(other.points[first_side_slot + 3 - side] + k) == node.place(side_points[side][k])
+  } by {
+    cases side
+  }
+}
+
+proof fn quarter_is_placed(node: Node, places: [(Int, Int)], quarter: Quarter, x: Int, y: Int) {
+  require node.has_points(places), node.size % 4 == 0, 0 <= x <= 2, 0 <= y <= 2
+
+  spec i = corner_of(quarter) + 5 * y + x
+  claim places.get(node.points[slots[i].0] + slots[i].1) == node.quad().quarter(quarter).place(x, y)
+
+  point_is_placed(node, places, i)
+  prove node.place(i) == node.quad().quarter(quarter).place(x, y) by { cases quarter, x, y }
+}
+
+// Every cell is a quarter of a node.
+proof fn cell_has_node(grid: Grid, quad: Quad) {
+  require grid.is_valid(), grid.shape().is_cell(quad), quad.size >= 2
+  claim grid.id_of(quad.parent()) != 0
+
+  parent_has_quarter(quad)
+}
+
+proof fn may_be_split(grid: Grid, cell: Cell) {
+  spec own = grid.node(cell.node).quad()
+  spec quad = grid.quad_of(cell)
+
+  require grid.is_valid(), grid.has(cell), grid.shape().is_inside(quad)
+  require own.size == root_size
+    or every side in [if cell.quarter < 2 { 0 } else { 3 }, 1 + cell.quarter % 2] {
+      if grid.shape().is_inside(own.beside(side)) { grid.shape().is_split(own.beside(side)) }
+    }
+
+  claim grid.shape().may_split(quad)
+
+  prove own.size == root_size or grid.shape().is_split(own)
+  quarter_may_split(grid.shape(), own, cell.quarter)
+}
+
+// No quarter of a new node is split, and nor is any cell beside one.
+proof fn new_node_has_bits(grid: Grid, node: Node) {
+  require grid.is_indexed(), grid.shape().is_balanced(), node.split == 0, node.borders == 0
+  require every i in 0..4 { grid.shape().is_clear_around(node.quad().quarter(i)) }
+  claim node.has_bits(grid.shape())
+}
+
+// The tiles' corners come first among the points, in reading order.
+spec fn has_corners(places: [(Int, Int)], across: Int, down: Int) -> Bool {
+  every y in 0..down {
+    every x in 0..across { places.get(y * across + x) == (x * tile_size, y * tile_size) }
+  }
+}
+
+proof fn is_a_corner(places: [(Int, Int)], across: Int, down: Int, x: Int, y: Int) {
+  require has_corners(places, across, down), 0 <= x < across, 0 <= y < down
+  claim places.get(y * across + x) == (x * tile_size, y * tile_size)
+}
+
+// Whether the only nodes are the roots that come before the one in column `x` and row `y`.
+spec fn Grid.has_roots_before(self, x: Int, y: Int) -> Bool {
+  @is_linked()
+    and @nodes.size == 1 + y * ((@columns + 1) / 2) + x
+    and (every quad: Quad { not @shape().is_split(quad) })
+    and (every id in 0..@nodes.size {
+      @nodes[id].split == 0
+        and @nodes[id].borders == 0
+        and every i in 0..4 { @nodes[id].children[i] == no_node }
+    })
+    and every quad: Quad {
+      is_added = quad.size == root_size
+        and (quad.y < y * root_size or (quad.y == y * root_size and quad.x < x * root_size))
+      @id_of(quad) == if is_added { @root_id(quad) } else { 0 }
+    }
+}
+
+proof fn roots_are_valid(grid: Grid) {
+  require grid.has_roots_before(0, (grid.rows + 1) / 2)
+  claim grid.is_valid()
+
+  prove grid.has_roots()
+  prove grid.has_split_nodes()
+  prove grid.knows_families()
+  prove grid.knows_splits()
+}
