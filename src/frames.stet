@@ -34,6 +34,9 @@ pub fn save_all(
   claim before Job.save_frame(_, number, _) { 0 < number < count - 1 }
   claim never uses Folder.save except [save_picture, Job.save_frame]
 
+  // The other frames' grids keep to the error that was asked for.
+  claim before Warp.new(_, _, _, allowed, _, _) { identical(allowed, max_error) }
+
   save_ends(first, second, count, folder)
   save_between(first, second, guides, count, max_error, folder)
 }

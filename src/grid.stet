@@ -95,7 +95,13 @@ pub fn Grid.rebuild<E>(
   max_error: F32,
   pause: fn() fails E,
 ) {
-  claim if succeeds { @is_valid() }
+  claim if succeeds { @is_valid() and identical(@field(), some(field)) }
+  claim if succeeds {
+    @columns == width.ceil_div(tile_size) and @rows == height.ceil_div(tile_size)
+  }
+
+  // No cell is left whole if one of its test points strays.
+  claim if succeeds { @shape().follows(field, max_error) }
 
   (@columns, @rows) = (width.ceil_div(tile_size), height.ceil_div(tile_size))
 
@@ -108,19 +114,53 @@ pub fn Grid.rebuild<E>(
 
   // It finishes a row of roots at a time, so that their nodes and points are in the cache together.
   (across, root_count) = (@columns.ceil_div(2), @nodes.size)
-  for first in 1..root_count by across {
-    invariant @is_valid() and identical(@points.field, some(field))
+  spec unsplit = self
+  var first = 1
+  while first < root_count {
+    invariant @is_valid() and @extends(unsplit) and first > 0
+    invariant @are_tested(1, first, max_error) and @are_tested(root_count, @nodes.size, max_error)
 
-    var untested = @nodes.size
-    @split_strays(first, first + across, max_error)
-    while untested < @nodes.size {
-      invariant @is_valid() and identical(@points.field, some(field)) and untested > 0
+    spec before = self
+    @refine(first, first + across, field, max_error, pause)
+    proof stay_tested(self, before, 1, first, max_error)
+    proof stay_tested(self, before, root_count, before.nodes.size, max_error)
+    first += across
+  }
 
-      @compute_waiting(field, pause)
-      (start, end) = (untested, @nodes.size)
-      @split_strays(start, end, max_error)
-      untested = end
-    }
+  proof tested_grid_follows(self, max_error)
+}
+
+// Tests these nodes' quarters, and then those of each node that that adds.
+fn Grid.refine<E>(
+  edit self,
+  first: Int,
+  end: Int,
+  field: Field,
+  max_error: F32,
+  pause: fn() fails E,
+) {
+  proved require @is_valid() and identical(@points.field, some(field)) and 0 < first < end
+  claim if succeeds {
+    @is_valid()
+      and @extends(old self)
+      and @are_tested(first, end, max_error)
+      and @are_tested(old @nodes.size, @nodes.size, max_error)
+  }
+
+  var untested = @nodes.size
+  @split_strays(first, end, max_error)
+  while untested < @nodes.size {
+    invariant @is_valid() and @extends(old self) and untested >= old @nodes.size
+    invariant @are_tested(first, end, max_error)
+      and @are_tested(old @nodes.size, untested, max_error)
+
+    spec before = self
+    @compute_waiting(field, pause)
+    added = @nodes.size
+    @split_strays(untested, added, max_error)
+    proof stay_tested(self, before, first, end, max_error)
+    proof stay_tested(self, before, old @nodes.size, untested, max_error)
+    untested = added
   }
 }
 
@@ -229,21 +269,37 @@ fn corner_of(quarter: Quarter) -> Int { (quarter & 1) * 2 + (quarter >> 1) * 10 
 
 // Splits each quarter of these nodes that has a test point that strays.
 simd fn Grid.split_strays(edit self, first: Int, end: Int, max_error: F32) {
-  proved require @is_valid() and first > 0
-  claim @is_valid() and @extends(old self)
+  require 0 < first <= end <= @nodes.size
+  proved require @is_valid()
+  claim @is_valid() and @extends(old self) and @are_tested(first, end, max_error)
 
   for id in first..end {
-    invariant @is_valid() and @extends(old self)
+    invariant @is_valid() and @extends(old self) and @are_tested(first, id, max_error)
 
+    spec before = self
     var strays = @strays(u32(id), max_error)
     while strays != 0 {
-      invariant @is_valid() and @extends(old self) and id < @nodes.size
+      invariant @is_valid() and @extends(before)
+      invariant every i in 0..4 {
+        has_bits_for(strays, i) or @is_settled(before.node(id).quad().quarter(i), max_error)
+      }
 
-      quarter = strays.trailing_zeros() / 4
-      @split(Cell { node: u32(id), quarter })
-      strays &= ~(15 << (4 * quarter))
+      @split(Cell { node: u32(id), quarter: take_quarter(edit strays) })
     }
+
+    proof stay_tested(self, before, first, id, max_error)
   }
+}
+
+// Clears the first four bits that aren't all 0, and returns the quarter that they're for.
+inline fn take_quarter(edit bits: u16) -> Quarter {
+  claim every i in 0..4 {
+    i == result or has_bits_for(bits, i) == has_bits_for(old bits, i)
+  }
+
+  quarter = bits.trailing_zeros() / 4
+  bits &= ~(15 << (4 * quarter))
+  quarter
 }
 
 // The offsets at one point of each of a node's quarters.
@@ -251,6 +307,13 @@ type Four = [F32; 16]
 
 // Returns four bits for each quarter, some of which are set if it strays.
 inline fn Grid.strays(self, id: NodeId, max_error: F32) -> u16 {
+  proved require @is_linked() and 0 < id < @nodes.size
+  claim every i in 0..4 {
+    has_bits_for(result, i) != @nodes[id].quad().quarter(i).fits(@points.field, max_error)
+  } by {
+    cases i
+  }
+
   (top_left, top_right) = (@in_each_quarter(id, 0, 0), @in_each_quarter(id, 2, 0))
   (bottom_left, bottom_right) = (@in_each_quarter(id, 0, 2), @in_each_quarter(id, 2, 2))
   (top, bottom) = (halfway(top_left, top_right), halfway(bottom_left, bottom_right))
@@ -262,8 +325,17 @@ inline fn Grid.strays(self, id: NodeId, max_error: F32) -> u16 {
 }
 
 inline fn Grid.in_each_quarter(self, node: NodeId, x: Int, y: Int) -> Four {
+  proved require @is_linked() and 0 < node < @nodes.size and 0 <= x <= 2 and 0 <= y <= 2
+  claim every i in 0..4 {
+    identical(offsets_in(result, i), @nodes[node].quad().quarter(i).value(@points.field, x, y))
+  }
+
   var four = [F32(0); 16]
   for quarter in 0..4 {
+    invariant every i in 0..quarter {
+      identical(offsets_in(four, i), @nodes[node].quad().quarter(i).value(@points.field, x, y))
+    }
+
     offsets = @exact_at(Cell { node, quarter }, x, y)
     for k in 0..4 { four[4 * quarter + k] = offsets[k] }
   }
@@ -273,15 +345,42 @@ inline fn Grid.in_each_quarter(self, node: NodeId, x: Int, y: Int) -> Four {
 
 // Sets the bits of x and y for each source that's more than `max_error` from where it should be.
 inline fn misses(guess: Four, exact: Four, max_error: F32) -> u16 {
+  claim every i in 0..4 {
+    has_bits_for(result, i) != is_near(offsets_in(guess, i), offsets_in(exact, i), max_error)
+  } by {
+    cases i
+  }
+
   var squares = [F32(0); 16]
   for k in 0..16 { squares[k] = (guess[k] - exact[k]) * (guess[k] - exact[k]) }
-  ~masks.bitmask_x16(k => squares[k] + squares[k ^ 1] <= max_error * max_error)
+  near = masks.bitmask_x16(k => squares[k] + squares[k ^ 1] <= max_error * max_error)
+  prove every k in 0..16 {
+    identical(squares[k], (guess[k] - exact[k]) * (guess[k] - exact[k]))
+  }
+
+  prove every k in 0..16 {
+    ((near >> k) & 1 == 1) == (squares[k / 2 * 2] + squares[k / 2 * 2 + 1] <= max_error * max_error)
+  } by {
+    cases k
+  }
+
+  prove every i in 0..4 {
+    has_bits_for(~near, i)
+      != ((near >> (4 * i)) & 1 == 1
+        and (near >> (4 * i + 1)) & 1 == 1
+        and (near >> (4 * i + 2)) & 1 == 1
+        and (near >> (4 * i + 3)) & 1 == 1)
+  } by bits
+
+  ~near
 }
 
 pub inline fn halfway<n>(a: [F32; n], b: [F32; n]) -> [F32; n] {
-  var middle = [F32(0); n]
-  for k in 0..n { middle[k] = (a[k] + b[k]) * 0.5 }
-  middle
+  claim every k in 0..n { identical(result[k], (a[k] + b[k]) * 0.5) }
+
+  var between = [F32(0); n]
+  for k in 0..n { between[k] = (a[k] + b[k]) * 0.5 }
+  between
 }
 
 // Splits the cell, and first any larger neighbors. It leaves alone a tile that's outside the frame,

@@ -3,8 +3,8 @@ part of grid
 
 import ./points { place_of }
 import ./shape {
-  Quad, Shape, beside_is_aligned, parent_has_quarter, quarter_has_parent, quarters_have_parent,
-  quarter_may_split, stays_balanced,
+  Quad, Shape, is_near, beside_is_aligned, parent_has_quarter, quarter_has_parent,
+  quarters_have_parent, quarter_may_split, stays_balanced,
 }
 
 pub spec fn Grid.shape(self) -> Shape { Shape { columns: @columns, rows: @rows, splits: @splits } }
@@ -359,3 +359,43 @@ proof fn roots_are_valid(grid: Grid) {
   prove grid.knows_families()
   prove grid.knows_splits()
 }
+
+// Whether each of a node's quarters that had to be split has been.
+spec fn Grid.is_tested(self, id: Int, max_error: F32) -> Bool {
+  every i in 0..4 { @is_settled(@node(id).quad().quarter(i), max_error) }
+}
+
+spec fn Grid.is_settled(self, cell: Quad, max_error: F32) -> Bool {
+  cell.fits(@points.field, max_error) or @shape().is_split(cell) or not @shape().is_inside(cell)
+}
+
+spec fn Grid.are_tested(self, start: Int, end: Int, max_error: F32) -> Bool {
+  end <= @nodes.size and every id in start..end { @is_tested(id, max_error) }
+}
+
+proof fn stay_tested(grid: Grid, earlier: Grid, start: Int, end: Int, max_error: F32) {
+  require grid.extends(earlier), start > 0, earlier.are_tested(start, end, max_error)
+  claim grid.are_tested(start, end, max_error)
+}
+
+proof fn tested_grid_follows(grid: Grid, max_error: F32) {
+  require grid.is_valid(), grid.are_tested(1, grid.nodes.size, max_error)
+  claim grid.shape().follows(grid.points.field, max_error)
+
+  prove every cell: Quad {
+    if grid.shape().is_cell(cell) and cell.size >= 2 { grid.is_settled(cell, max_error) }
+  } by {
+    cell_has_node(grid, cell)
+    parent_has_quarter(cell)
+    prove grid.is_tested(grid.id_of(cell.parent()), max_error)
+  }
+}
+
+// One quarter's part of a `Four`.
+spec fn offsets_in(four: Four, quarter: Quarter) -> Offsets {
+  [four[4 * quarter], four[4 * quarter + 1], four[4 * quarter + 2], four[4 * quarter + 3]]
+}
+
+spec fn has_bits_for(bits: u16, quarter: Quarter) -> Bool { (bits >> (4 * quarter)) & 15 != 0 }
+
+pub spec fn Grid.field(self) -> Field? { @points.field }

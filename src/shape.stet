@@ -172,3 +172,36 @@ pub proof fn quarter_may_split(shape: Shape, parent: Quad, i: Int) {
     cases i, side
   }
 }
+
+// What a straight line between two points' offsets has at its middle.
+pub spec fn middle(a: Offsets, b: Offsets) -> Offsets {
+  [(a[0] + b[0]) * 0.5, (a[1] + b[1]) * 0.5, (a[2] + b[2]) * 0.5, (a[3] + b[3]) * 0.5]
+}
+
+// Whether a guess is within `max_error` pixels in both pictures. One that isn't a number isn't.
+pub spec fn is_near(guess: Offsets, exact: Offsets, max_error: F32) -> Bool {
+  (x1, y1, x2, y2) =
+    (guess[0] - exact[0], guess[1] - exact[1], guess[2] - exact[2], guess[3] - exact[3])
+  x1 * x1 + y1 * y1 <= max_error * max_error and x2 * x2 + y2 * y2 <= max_error * max_error
+}
+
+// Whether interpolating the square's corners comes near the field at all five of its test points.
+pub spec fn Quad.fits(self, field: Field?, max_error: F32) -> Bool {
+  opaque
+
+  (top_left, top_right) = (@value(field, 0, 0), @value(field, 2, 0))
+  (bottom_left, bottom_right) = (@value(field, 0, 2), @value(field, 2, 2))
+  (top, bottom) = (middle(top_left, top_right), middle(bottom_left, bottom_right))
+  is_near(top, @value(field, 1, 0), max_error)
+    and is_near(middle(top_left, bottom_left), @value(field, 0, 1), max_error)
+    and is_near(middle(top, bottom), @value(field, 1, 1), max_error)
+    and is_near(middle(top_right, bottom_right), @value(field, 2, 1), max_error)
+    and is_near(bottom, @value(field, 1, 2), max_error)
+}
+
+// No cell is left whole if a test point strays. A single pixel has no test points.
+pub spec fn Shape.follows(self, field: Field?, max_error: F32) -> Bool {
+  every cell: Quad {
+    if @is_cell(cell) and cell.size >= 2 and not cell.fits(field, max_error) { @is_split(cell) }
+  }
+}

@@ -12,6 +12,8 @@ pub type Warp {
   pub readonly height: Extent,
   pub readonly has_folds: Bool,
 }
+  claim @grid.is_valid()
+  claim @grid.columns == @width.ceil_div(tile_size) and @grid.rows == @height.ceil_div(tile_size)
   claim @has_folds == folds_in_rows(@grid, @width, @height, 0, @height.ceil_div(tile_size))
 
 // Whether a pixel folds in the rows of tiles from `start` up to `end`.
@@ -49,6 +51,9 @@ pub fn Warp.new<E>(
   pause: fn() fails E,
 ) -> Warp {
   claim if succeeds { result.width == width and result.height == height }
+  claim if succeeds {
+    identical(result.grid.field(), some(field)) and result.grid.shape().follows(field, max_error)
+  }
 
   grid.rebuild(field, width, height, max_error, pause)
 
