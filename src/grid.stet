@@ -671,6 +671,14 @@ inline fn Grid.points_for(edit self, node: Node) -> [u32; 14] {
 
 // The cell that's a whole tile.
 pub fn Grid.cell_at(self, tile: Square) -> Cell {
+  claim if @is_valid() and tile.size == tile_size and @shape().is_cell(Quad.of(tile)) {
+    @has(result) and @quad_of(result) == Quad.of(tile)
+  }
+
+  proof if @is_valid() and tile.size == tile_size and @shape().is_cell(Quad.of(tile)) {
+    cell_has_node(self, Quad.of(tile))
+  }
+
   (column, row) = (tile.x / tile_size, tile.y / tile_size)
   Cell { node: @root(column / 2, row / 2), quarter: (column & 1) + 2 * (row & 1) }
 }
@@ -686,17 +694,33 @@ pub fn Grid.tiles(self) -> List<Square> {
 pub fn Grid.finest_row(self) -> Size { @nodes[@nodes.size - 1].y / tile_size }
 
 pub inline fn Grid.is_split(self, cell: Cell) -> Bool {
+  claim if @is_valid() and @has(cell) { result == @shape().is_split(@quad_of(cell)) }
+
   (@nodes[cell.node].split >> cell.quarter) & 1 != 0
 }
 
 // A quarter of a split cell that's larger than two pixels.
 pub inline fn Grid.quarter_of(self, cell: Cell, quarter: Quarter) -> Cell {
+  spec quad = @quad_of(cell)
+  claim if @is_valid() and @has(cell) and @shape().is_split(quad) and quad.size > 2 {
+    @has(result) and @quad_of(result) == quad.quarter(quarter)
+  }
+
   Cell { node: @nodes[cell.node].children[cell.quarter], quarter }
 }
 
 // A bit for each of the cells of the same size that are above, left, right and below, if it's
 // split.
 pub inline fn Grid.split_sides(self, cell: Cell) -> u16 {
+  claim result < 16
+  claim if @is_valid() and @has(cell) {
+    every side in 0..4 {
+      ((result >> side) & 1 == 1) == @shape().is_split(@quad_of(cell).beside(side))
+    }
+  } by {
+    cases cell.quarter
+  }
+
   (@nodes[cell.node].borders >> (4 * cell.quarter)) & 15
 }
 

@@ -78,6 +78,9 @@ pub fn Morph.draw<E>(
   require warp.width == @first.width, warp.height == @first.height
   claim if succeeds { (result.most_visible is not none) == warp.has_folds }
 
+  // Only patches that meet their neighbors are painted.
+  claim before Painter.paint(_, _, painted, _, _) { patches.are_stitched(warp.grid, painted, 0) }
+
   // Every row of the frame is passed on once, in order, from the strip that its tiles were drawn
   // in. `finished_row` asks that each of its pixels has been written once.
   claim before Painter.paint(_, tile, _, _, _) { tile.y == Strip.finished_row.calls.size }

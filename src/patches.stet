@@ -6,7 +6,9 @@
 // each edge then agree, and no test point gets any further from the field.
 import ./field { Offsets }
 import ./grid { Cell, Grid, halfway, straight_middles }
-import ./square { Square }
+import ./seams { corners_of_quarter, is_patch_of, is_quarter, is_whole }
+import ./shape { Quad, quarters_have_parent }
+import ./square { Square, tile_size }
 
 // Inside a patch, the offsets are interpolated between its corners, which are in reading order.
 pub data Patch { square: Square, corners: [Offsets; 4] }
@@ -16,6 +18,9 @@ pub fn of_tile(grid: Grid, tile: Square, edit patches: List<Patch>) {
   // Each pixel of the tile is in exactly one patch, and no other pixel is in any.
   claim every x: Int, y: Int { times_covered(patches, x, y) == Int(tile.has(x, y)) }
   claim if tile.is_tile() { is_tiling(patches, tile) }
+
+  // Any two such patches meet without a gap, as `seams.patches_meet` proves.
+  claim if is_cell(grid, tile) and tile.size == tile_size { are_stitched(grid, patches, 0) }
 
   // What was in the list before doesn't matter.
   claim in_tile(grid, tile) is some(found) and identical(patches, found)
@@ -29,6 +34,23 @@ pub fn in_tile(grid: Grid, tile: Square) -> List<Patch>? {
   var patches = List<Patch>()
   add_square(grid, grid.cell_at(tile), tile, edit patches)
   patches
+}
+
+spec fn is_cell(grid: Grid, square: Square) -> Bool {
+  grid.is_valid() and grid.shape().is_cell(Quad.of(square)) and square.size >= 2
+}
+
+spec fn is_cell_for(grid: Grid, cell: Cell, square: Square) -> Bool {
+  is_cell(grid, square) and grid.has(cell) and grid.quad_of(cell) == Quad.of(square)
+}
+
+spec fn is_split_cell(grid: Grid, cell: Cell, square: Square) -> Bool {
+  is_cell_for(grid, cell, square) and square.size > 2 and grid.shape().is_split(Quad.of(square))
+}
+
+// Whether the patches from `start` on are those that the grid's shape calls for.
+pub spec fn are_stitched(grid: Grid, patches: [Patch], start: Size) -> Bool {
+  every i in start..patches.size { is_patch_of(grid.shape(), grid.field(), patches[i]) }
 }
 
 pub spec fn is_tiling(patches: [Patch], tile: Square) -> Bool {
@@ -58,6 +80,8 @@ inline fn add_square(grid: Grid, cell: Cell, square: Square, edit patches: List<
     every i in old patches.size..patches.size { patches[i].square.is_cell_of(square) }
   }
 
+  claim if is_cell_for(grid, cell, square) { are_stitched(grid, patches, old patches.size) }
+
   is_split = grid.is_split(cell)
   if is_split and square.size > 2 {
     add_quarters(grid, cell, square, edit patches)
@@ -67,11 +91,26 @@ inline fn add_square(grid: Grid, cell: Cell, square: Square, edit patches: List<
   // The pixels of a split cell of two have its test points as their corners.
   exact_sides = if is_split { 15 } else { grid.split_sides(cell) }
   if exact_sides == 0 {
-    patches.push(Patch { square, corners: grid.corners(cell) })
+    whole = Patch { square, corners: grid.corners(cell) }
+    prove if is_cell_for(grid, cell, square) { is_whole(grid.shape(), grid.field(), whole) }
+    patches.push(whole)
     return
   }
 
   (corners, quarters) = (stitched_corners(grid, cell, exact_sides), square.quarters())
+  proof if is_cell_for(grid, cell, square) { quarters_have_parent(Quad.of(square)) }
+  prove if is_cell_for(grid, cell, square) {
+    every i in 0..4 {
+      is_quarter(
+        grid.shape(),
+        grid.field(),
+        Patch { square: quarters[i], corners: corners[i] },
+        Quad.of(square),
+        i,
+      )
+    }
+  }
+
   for i in 0..4 {
     patches.push(Patch { square: quarters[i], corners: corners[i] })
   }
@@ -88,18 +127,41 @@ simd fn add_quarters(grid: Grid, cell: Cell, square: Square, edit patches: List<
     every i in old patches.size..patches.size { patches[i].square.is_cell_of(square) }
   }
 
+  claim if is_split_cell(grid, cell, square) { are_stitched(grid, patches, old patches.size) }
+
   quarters = square.quarters()
+  proof if is_split_cell(grid, cell, square) { quarters_have_parent(Quad.of(square)) }
   for i in 0..4 {
+    invariant if is_split_cell(grid, cell, square) { are_stitched(grid, patches, old patches.size) }
+
     add_square(grid, grid.quarter_of(cell, i), quarters[i], edit patches)
   }
 }
 
 // Returns the corners for each quarter of a cell that has smaller neighbors.
 inline fn stitched_corners(grid: Grid, cell: Cell, exact_sides: u16) -> [[Offsets; 4]; 4] {
+  spec quad = grid.quad_of(cell)
+  claim if grid.is_valid() and grid.has(cell) and every side in 0..4 {
+    ((exact_sides >> side) & 1 == 1)
+      == (grid.shape().is_split(quad) or grid.shape().is_split(quad.beside(side)))
+  } {
+    every i in 0..4 {
+      identical(result[i], corners_of_quarter(grid.shape(), grid.field(), quad, i))
+    }
+  }
+
   corners = grid.corners(cell)
   exact = grid.exact_middles(cell)
   var middles = straight_middles(corners)
+  spec straight = middles
   for side in 0..4 {
+    invariant every i in 0..4 {
+      identical(
+        middles[i],
+        if i < side and (exact_sides >> i) & 1 == 1 { exact[i] } else { straight[i] },
+      )
+    }
+
     is_exact = (exact_sides >> side) & 1 == 1
     for k in 0..4 {
       middles[side][k] = if is_exact { exact[side][k] } else { middles[side][k] }
