@@ -176,7 +176,6 @@ pub simd fn Field.add_offsets(self, xs: [F32], ys: [F32], edit offsets: List<Off
 
   for done in 0..xs.size / lanes {
     invariant offsets.size == old offsets.size + done * lanes
-    invariant every i in 0..old offsets.size { identical(offsets[i], (old offsets)[i]) }
     invariant every i in 0..done * lanes {
       identical(offsets[old offsets.size + i], @at(xs[i], ys[i]))
     }
@@ -300,13 +299,6 @@ inline fn Sums.add(edit self, pull: Pull, places: Places) {
   }
 
   for k in 0..lanes {
-    invariant every i in 0..k {
-      identical(
-        @lane(i),
-        (old self).lane(i).plus(pull, places.along[i], places.aside[i], places.pull[i]),
-      )
-    }
-
     invariant every i in k..lanes { identical(@lane(i), (old self).lane(i)) }
 
     weight = places.pull[k]

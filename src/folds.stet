@@ -155,7 +155,6 @@ pub fn Folds.add(
   // The patches cover the tile, so one of them has the pixel.
   spec at = visibilities.find(greatest) else 0
   spec (spot_x, spot_y) = (tile.x + at % tile_size, tile.y + at / tile_size)
-  prove visibilities[at] == greatest
   proof tiling_has_pixel(patches, tile, spot_x, spot_y)
   for done, patch in patches {
     invariant every i in 0..done { not patches[i].square.has(spot_x, spot_y) }
@@ -188,18 +187,12 @@ simd fn measure(
 
   var greatest = [u32(0); 16]
   for y in 0..tile_size {
-    invariant are_measured(visibilities, marks, y * tile_size)
-      and are_greatest(greatest, visibilities)
-
     if marks[y] == 0 { continue }
     (row, row_above) = (strip.row(y), strip.row(if tile.y + y > 0 { y - 1 } else { y }))
     var before = [u8(0); 64]
     edge = row.load_le32(4 * max(tile.x - 1, 0))
     for k in 0..16 { before.store_le32(4 * k, edge) }
     for x in 0..tile_size by 16 {
-      invariant are_measured(visibilities, marks, y * tile_size + x)
-        and are_greatest(greatest, visibilities)
-
       (now, above) = (group.load(row, tile.x + x), group.load(row_above, tile.x + x))
       left = group.left_of(now, before)
       var changes = [u16(0); 64]

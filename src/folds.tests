@@ -7,7 +7,7 @@ import ./plain { Scene }
 // Returns the indexes of the pixels that are marked.
 fn folds_of(grid: Grid, width: Extent, height: Extent) -> List<u32> {
   var indexes = List<u32>()
-  for tile in grid.tiles() {
+  for tile in plain.tiles(grid) {
     before = indexes.size
     (marks, count) = mark(tile, plain.patches_in(grid, tile), width, height)
     for i in 0..tile_area {
@@ -59,7 +59,7 @@ test "a pixel is flagged just when its square is turned over" (scene: Scene) {
   var flagged = Set.of(folds)
   expect flagged.size == folds.size
 
-  for patch in grid.tiles().flat_map(tile => plain.patches_in(grid, tile)) {
+  for patch in plain.tiles(grid).flat_map(tile => plain.patches_in(grid, tile)) {
     Square { x: left, y: top, size } = patch.square
     for y in top..min(top + size, 25) {
       for x in left..min(left + size, 50) {

@@ -6,6 +6,9 @@
 // half its size, so an edge never meets more than two others.
 //
 // Computing the field takes most of the time, so no point is computed twice.
+//
+// The claims here are about the grid's shape, which shape.stet defines. grid_proof.stet says how
+// the nodes stand for it.
 part grid_proof
 
 import masks
@@ -120,17 +123,14 @@ pub fn Grid.rebuild<E>(
     invariant @is_valid() and @extends(unsplit) and first > 0
     invariant @are_tested(1, first, max_error) and @are_tested(root_count, @nodes.size, max_error)
 
-    spec before = self
     @refine(first, first + across, field, max_error, pause)
-    proof stay_tested(self, before, 1, first, max_error)
-    proof stay_tested(self, before, root_count, before.nodes.size, max_error)
     first += across
   }
 
   proof tested_grid_follows(self, max_error)
 }
 
-// Tests these nodes' quarters, and then those of each node that that adds.
+// Tests these nodes' quarters, and then those of each node that this adds.
 fn Grid.refine<E>(
   edit self,
   first: Int,
@@ -150,16 +150,12 @@ fn Grid.refine<E>(
   var untested = @nodes.size
   @split_strays(first, end, max_error)
   while untested < @nodes.size {
-    invariant @is_valid() and @extends(old self) and untested >= old @nodes.size
     invariant @are_tested(first, end, max_error)
       and @are_tested(old @nodes.size, untested, max_error)
 
-    spec before = self
     @compute_waiting(field, pause)
     added = @nodes.size
     @split_strays(untested, added, max_error)
-    proof stay_tested(self, before, first, end, max_error)
-    proof stay_tested(self, before, old @nodes.size, untested, max_error)
     untested = added
   }
 }
@@ -173,9 +169,6 @@ fn Grid.compute_waiting<E>(edit self, field: Field, pause: fn() fails E) {
   }
 
   @points.compute_waiting(field, pause)
-  prove every id in 1..@nodes.size { @nodes[id].has_points(@points.places) } by {
-    more_points_keep(@nodes[id], @nodes[id], old @points, @points)
-  }
 }
 
 // Starts again, with no cell split.
@@ -287,6 +280,7 @@ simd fn Grid.split_strays(edit self, first: Int, end: Int, max_error: F32) {
       @split(Cell { node: u32(id), quarter: take_quarter(edit strays) })
     }
 
+    // Splitting never undoes the work on earlier nodes.
     proof stay_tested(self, before, first, id, max_error)
   }
 }
@@ -310,8 +304,6 @@ inline fn Grid.strays(self, id: NodeId, max_error: F32) -> u16 {
   proved require @is_linked() and 0 < id < @nodes.size
   claim every i in 0..4 {
     has_bits_for(result, i) != @nodes[id].quad().quarter(i).fits(@points.field, max_error)
-  } by {
-    cases i
   }
 
   (top_left, top_right) = (@in_each_quarter(id, 0, 0), @in_each_quarter(id, 2, 0))
@@ -332,10 +324,6 @@ inline fn Grid.in_each_quarter(self, node: NodeId, x: Int, y: Int) -> Four {
 
   var four = [F32(0); 16]
   for quarter in 0..4 {
-    invariant every i in 0..quarter {
-      identical(offsets_in(four, i), @nodes[node].quad().quarter(i).value(@points.field, x, y))
-    }
-
     offsets = @exact_at(Cell { node, quarter }, x, y)
     for k in 0..4 { four[4 * quarter + k] = offsets[k] }
   }
@@ -347,8 +335,6 @@ inline fn Grid.in_each_quarter(self, node: NodeId, x: Int, y: Int) -> Four {
 inline fn misses(guess: Four, exact: Four, max_error: F32) -> u16 {
   claim every i in 0..4 {
     has_bits_for(result, i) != is_near(offsets_in(guess, i), offsets_in(exact, i), max_error)
-  } by {
-    cases i
   }
 
   var squares = [F32(0); 16]
@@ -360,8 +346,6 @@ inline fn misses(guess: Four, exact: Four, max_error: F32) -> u16 {
 
   prove every k in 0..16 {
     ((near >> k) & 1 == 1) == (squares[k / 2 * 2] + squares[k / 2 * 2 + 1] <= max_error * max_error)
-  } by {
-    cases k
   }
 
   prove every i in 0..4 {
@@ -426,7 +410,6 @@ inline fn Grid.split_beside(edit self, id: NodeId, side: Quarter) {
 
   if @nodes[id].neighbors[side] != no_node { return }
   beside = @neighbor(@cell_of(id), side)
-  prove @shape().may_split(quad)
   proof if @shape().is_inside(quad.beside(side)) { cell_has_node(self, quad.beside(side)) }
   if beside.node != no_node { @split(beside) }
 }
@@ -451,7 +434,6 @@ inline fn Grid.mark_split(edit self, cell: Cell) {
   @nodes[cell.node].mark_quarter(cell.quarter)
   spec marked = self
   for side in 0..4 {
-    invariant @has_other_bits(old self)
     invariant every id in 1..@nodes.size {
       every i in 0..4 {
         @nodes[id].says_split(i) == marked.nodes[id].says_split(i) and every s in 0..4 {
@@ -512,11 +494,7 @@ fn Grid.cell_of(self, id: NodeId) -> Cell {
   claim @has(result) and @quad_of(result) == @nodes[id].quad()
 
   Node { x, y, size, parent, .. } = @nodes[id]
-  proof cell_has_node(self, @nodes[id].quad())
-  prove (x & size == 0) == is_multiple(x, 2 * size)
-      and (y & size == 0) == is_multiple(y, 2 * size) by {
-    cases size == 4, size == 8, size == 16
-  }
+  prove (x & size == 0) == is_multiple(x, 2 * size) and (y & size == 0) == is_multiple(y, 2 * size)
 
   Cell { node: parent, quarter: Int(x & size != 0) + 2 * Int(y & size != 0) }
 }
@@ -564,7 +542,6 @@ inline fn Grid.add_node(edit self, cell: Cell, x: Int, y: Int, size: Int) {
   proof stays_linked(self, pushed)
   prove @has_roots()
   prove @has_split_nodes()
-  prove @knows_splits()
   prove every i in 1..@nodes.size { @has_family(@nodes[i]) } by {
     quarters_have_parent(@nodes[i].quad())
   }
@@ -578,14 +555,7 @@ inline fn Grid.own_points(self, cell: Cell) -> [u32; 14] {
   }
 
   var found = [u32(0); 14]
-  for i in 0..9 {
-    invariant every j in 0..i {
-      @points.places.get(found[j]) == @quad_of(cell).place(j % 3, j / 3)
-    }
-
-    found[i] = @point_of(cell, i % 3, i / 3)
-  }
-
+  for i in 0..9 { found[i] = @point_of(cell, i % 3, i / 3) }
   found
 }
 
@@ -632,9 +602,6 @@ inline fn Grid.push_node(edit self, node: Node) {
   prove @adds_node(old self, node)
   prove @is_indexed()
   prove @knows_neighbors()
-  prove every i in 1..id { @nodes[i].has_points(@points.places) } by {
-    more_points_keep(unlinked.nodes[i], @nodes[i], (old self).points, @points)
-  }
 }
 
 inline fn Grid.points_for(edit self, node: Node) -> [u32; 14] {
@@ -651,8 +618,6 @@ inline fn Grid.points_for(edit self, node: Node) -> [u32; 14] {
   found[inner_slot] = @points.add(x, y, size / 4, inner_points)
   for side in 0..4 {
     invariant @points.extends(old @points)
-    invariant every i in 0..9 { found[i] == node.points[i] }
-    invariant Node { ..node, points: found }.has_run(@points.places, inner_slot, inner_points)
     invariant every i in 0..side {
       Node { ..node, points: found }.has_run(@points.places, first_side_slot + i, side_points[i])
     }
@@ -683,13 +648,6 @@ pub fn Grid.cell_at(self, tile: Square) -> Cell {
   Cell { node: @root(column / 2, row / 2), quarter: (column & 1) + 2 * (row & 1) }
 }
 
-// Returns the tiles in reading order.
-pub fn Grid.tiles(self) -> List<Square> {
-  List.filled_by(@columns * @rows, i => {
-    Square { x: i % @columns * tile_size, y: i / @columns * tile_size, size: tile_size }
-  })
-}
-
 // A row of tiles that has some of the smallest cells.
 pub fn Grid.finest_row(self) -> Size { @nodes[@nodes.size - 1].y / tile_size }
 
@@ -717,8 +675,6 @@ pub inline fn Grid.split_sides(self, cell: Cell) -> u16 {
     every side in 0..4 {
       ((result >> side) & 1 == 1) == @shape().is_split(@quad_of(cell).beside(side))
     }
-  } by {
-    cases cell.quarter
   }
 
   (@nodes[cell.node].borders >> (4 * cell.quarter)) & 15

@@ -12,8 +12,8 @@ fn grid_of(text: Str, width: Size, height: Size, max_error: F32) -> Grid {
 
 test "a warp that doesn't bend needs only whole tiles" {
   grid = grid_of("0,0 10,0 -> 5,5 5,25", 600, 33, 0.01)
-  expect cells(grid) == grid.tiles()
-  expect grid.tiles().size == 19 * 2
+  expect cells(grid) == plain.tiles(grid)
+  expect plain.tiles(grid).size == 19 * 2
 }
 
 test "cells are small near the guides, and large far from them" {

@@ -3,8 +3,8 @@ part of grid
 
 import ./points { place_of }
 import ./shape {
-  Quad, Shape, is_near, beside_is_aligned, parent_has_quarter, quarter_has_parent,
-  quarters_have_parent, quarter_may_split, stays_balanced,
+  Quad, Shape, is_near, parent_has_quarter, quarter_has_parent, quarters_have_parent,
+  quarter_may_split, stays_balanced,
 }
 
 pub spec fn Grid.shape(self) -> Shape { Shape { columns: @columns, rows: @rows, splits: @splits } }
@@ -73,7 +73,7 @@ spec fn Node.place(self, i: Int) -> (Int, Int) { place_of(@x, @y, @size / 4, i) 
 
 proof fn point_is_placed(node: Node, places: [(Int, Int)], i: Int) {
   require node.has_points(places), 0 <= i < 25
-  claim places.get(node.points[slots[i].0] + slots[i].1) == node.place(i) by { cases i }
+  claim places.get(node.points[slots[i].0] + slots[i].1) == node.place(i)
 }
 
 spec fn Grid.root_id(self, quad: Quad) -> Int {
@@ -165,16 +165,6 @@ spec fn Grid.lacks_node(self, lacking: Quad) -> Bool {
     }
 }
 
-// Whether this is `earlier`, apart from the nodes' bits.
-spec fn Grid.has_other_bits(self, earlier: Grid) -> Bool {
-  identical(self, Grid { ..earlier, nodes: @nodes })
-    and @nodes.size == earlier.nodes.size
-    and every id in 0..@nodes.size {
-      @nodes[id]
-        == Node { ..earlier.nodes[id], split: @nodes[id].split, borders: @nodes[id].borders }
-    }
-}
-
 // The node and the quarter that `Grid.neighbor` finds.
 spec fn Grid.neighbor_of(self, cell: Cell, side: Int) -> (Int, Int) {
   (quarter, node) = (Int(cell.quarter), @node(cell.node))
@@ -212,13 +202,10 @@ proof fn finds_neighbor(grid: Grid, cell: Cell, side: Int) {
     and 0 <= found.1 < 4
 
   own = grid.nodes[cell.node].quad()
-  beside_is_aligned(own, side)
   quarters_have_parent(own)
   quarters_have_parent(own.beside(side))
   prove quad == own.quarter(found.1) and found.0 == cell.node
-      or quad == own.beside(side).quarter(found.1) and found.0 == grid.id_of(own.beside(side)) by {
-    cases side, cell.quarter
-  }
+    or quad == own.beside(side).quarter(found.1) and found.0 == grid.id_of(own.beside(side))
 }
 
 proof fn is_the_neighbor(grid: Grid, cell: Cell, side: Int, id: Int, i: Int) {
@@ -236,9 +223,6 @@ proof fn same_quad_same_cell(grid: Grid, cell: Cell, id: Int) {
     (grid.nodes[id].quad().quarter(i) == grid.quad_of(cell))
       == (id == cell.node and i == cell.quarter)
   }
-
-  quarters_have_parent(grid.nodes[id].quad())
-  quarter_has_parent(grid.nodes[cell.node].quad(), cell.quarter)
 }
 
 proof fn stays_linked(grid: Grid, earlier: Grid) {
@@ -253,8 +237,6 @@ proof fn stays_linked(grid: Grid, earlier: Grid) {
 
   claim grid.is_linked()
 
-  prove grid.is_indexed()
-  prove grid.knows_neighbors()
   prove every id in 1..grid.nodes.size { grid.nodes[id].has_points(grid.points.places) } by {
     more_points_keep(earlier.nodes[id], grid.nodes[id], earlier.points, grid.points)
   }
@@ -275,8 +257,6 @@ proof fn shares_side(node: Node, other: Node, side: Int, places: [(Int, Int)]) {
     node.size % 4 == 0
   claim every k in 0..2 {
     places.get(other.points[first_side_slot + 3 - side] + k) == node.place(side_points[side][k])
-  } by {
-    cases side
   }
 }
 
@@ -287,15 +267,12 @@ proof fn quarter_is_placed(node: Node, places: [(Int, Int)], quarter: Quarter, x
   claim places.get(node.points[slots[i].0] + slots[i].1) == node.quad().quarter(quarter).place(x, y)
 
   point_is_placed(node, places, i)
-  prove node.place(i) == node.quad().quarter(quarter).place(x, y) by { cases quarter, x, y }
 }
 
 // Every cell is a quarter of a node.
 proof fn cell_has_node(grid: Grid, quad: Quad) {
   require grid.is_valid(), grid.shape().is_cell(quad), quad.size >= 2
   claim grid.id_of(quad.parent()) != 0
-
-  parent_has_quarter(quad)
 }
 
 proof fn may_be_split(grid: Grid, cell: Cell) {
@@ -310,7 +287,6 @@ proof fn may_be_split(grid: Grid, cell: Cell) {
 
   claim grid.shape().may_split(quad)
 
-  prove own.size == root_size or grid.shape().is_split(own)
   quarter_may_split(grid.shape(), own, cell.quarter)
 }
 
@@ -353,11 +329,6 @@ spec fn Grid.has_roots_before(self, x: Int, y: Int) -> Bool {
 proof fn roots_are_valid(grid: Grid) {
   require grid.has_roots_before(0, (grid.rows + 1) / 2)
   claim grid.is_valid()
-
-  prove grid.has_roots()
-  prove grid.has_split_nodes()
-  prove grid.knows_families()
-  prove grid.knows_splits()
 }
 
 // Whether each of a node's quarters that had to be split has been.
@@ -385,9 +356,7 @@ proof fn tested_grid_follows(grid: Grid, max_error: F32) {
   prove every cell: Quad {
     if grid.shape().is_cell(cell) and cell.size >= 2 { grid.is_settled(cell, max_error) }
   } by {
-    cell_has_node(grid, cell)
     parent_has_quarter(cell)
-    prove grid.is_tested(grid.id_of(cell.parent()), max_error)
   }
 }
 

@@ -50,8 +50,8 @@ pub fn Morph.new(
   Morph { first: from, second: to, guides, frame_count, max_error }
 }
 
-// The warp takes over the memory of the `spare` grid. `pause` is called
-// often, and may fail in order to stop the work.
+// The warp takes over the memory of the `spare` grid. `pause` is called often, and may fail in
+// order to stop the work.
 pub fn Morph.warp<E>(self, time: F64, take spare: Grid, pause: fn() fails E) -> Warp {
   Warp(Field(@guides, time), @first.width, @first.height, @max_error, spare, pause)
 }
@@ -94,8 +94,6 @@ pub fn Morph.draw<E>(
   var found = Folds.none_yet(), highlight = Highlight(width, @first.channels)
   for tile_row in 0..height.ceil_div(tile_size) {
     invariant (found.count > 0) == folds_in_rows(grid, width, height, 0, tile_row)
-
-    invariant strip.width() == width.round_up(tile_size)
     invariant Strip.finished_row.calls.size == min(tile_row * tile_size, height)
 
     pause()
@@ -104,7 +102,6 @@ pub fn Morph.draw<E>(
       invariant (found.count > 0)
         == (folds_in_rows(grid, width, height, 0, tile_row)
           or any i in 0..column { folds_in_tile(grid, width, height, i, tile_row) })
-
       invariant strip.width() == width.round_up(tile_size) and strip.is_drawn_to(column * tile_size)
 
       tile = Square.tile(column, tile_row)

@@ -4,11 +4,11 @@
 // of 8 by 8 pixels, so that vector lanes stay full however small the patches are.
 import ./group
 import ./patches { Patch, is_tiling, times_covered }
-import ./picture { Channels, Weight, mix, unpremultiply }
-import ./square { Square, tile_area, tile_size }
+import ./picture { Weight, mix, unpremultiply }
+import ./square { Square, tile_size }
 import ./steps { Sources }
 import ./strip { Strip, is_in }
-import ./texture { BlockRow, Spots, Texels, Texture, block_size, row_samples }
+import ./texture { Spots, Texels, Texture, block_size }
 
 // Scratch space, which is used again for each tile.
 pub type Painter {
@@ -92,7 +92,6 @@ fn Painter.step_where_needed(
 
   var flat: Blocks = 0, start = 0
   while start < patches.size {
-    invariant 0 <= start <= patches.size
     invariant every x in 0..tile_size {
       every y in 0..tile_size {
         is_in_blocks(flat, x, y)
@@ -103,7 +102,6 @@ fn Painter.step_where_needed(
     blocks = blocks_of(patches[start].square)
     var end = start + 1
     while end < patches.size and blocks_of(patches[end].square) == blocks { end += 1 }
-    prove every i in start..end { blocks_of(patches[i].square) == blocks }
     prove every x in 0..tile_size {
       every y in 0..tile_size {
         is_in_blocks(blocks, x, y)

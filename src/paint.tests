@@ -25,7 +25,7 @@ test "painting sets every pixel of its tile and no other, whatever was left behi
   grid = plain.new_grid(field, width, height, max_error)
 
   var strip = Strip(width), rng = random.new(numbers[0])
-  for tile in grid.tiles() {
+  for tile in plain.tiles(grid) {
     if tile.x == 0 { strip.advance() }
     if rng.below(2) == 0 { spoil(tile.x, edit strip, edit rng) }
     var painter = Painter()

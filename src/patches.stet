@@ -61,8 +61,6 @@ pub spec fn is_tiling(patches: [Patch], tile: Square) -> Bool {
 pub proof fn tiling_has_pixel(patches: [Patch], tile: Square, x: Int, y: Int) {
   require is_tiling(patches, tile), tile.has(x, y), tile.is_tile()
   claim any patch in patches { patch.square.has(x, y) }
-
-  prove times_covered(patches, x, y) == 1
 }
 
 pub spec fn times_covered(patches: [Patch], x: Int, y: Int) -> Int {
@@ -132,8 +130,6 @@ simd fn add_quarters(grid: Grid, cell: Cell, square: Square, edit patches: List<
   quarters = square.quarters()
   proof if is_split_cell(grid, cell, square) { quarters_have_parent(Quad.of(square)) }
   for i in 0..4 {
-    invariant if is_split_cell(grid, cell, square) { are_stitched(grid, patches, old patches.size) }
-
     add_square(grid, grid.quarter_of(cell, i), quarters[i], edit patches)
   }
 }

@@ -5,7 +5,7 @@ import ./model
 import ./plain { Scene, Troupe }
 
 fn all_patches(grid: Grid) -> List<Patch> {
-  grid.tiles().flat_map(tile => plain.patches_in(grid, tile))
+  plain.tiles(grid).flat_map(tile => plain.patches_in(grid, tile))
 }
 
 // Returns the widest disagreement between two patches about a point that they both touch.

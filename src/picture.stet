@@ -61,10 +61,6 @@ pub simd fn Picture.copy_row(self, y: Int, edit pixels: [u8]) {
     var widened = [u8(0); 64]
     from = group.load(row[3 * x..], 0)
     for k in 0..64 {
-      invariant every j in 0..k {
-        widened[j] == if j % 4 == 3 { 255 } else { row[3 * x + j - j / 4] }
-      }
-
       widened[k] = if k % 4 == 3 { 255 } else { from[k - k / 4] }
     }
 
@@ -73,8 +69,6 @@ pub simd fn Picture.copy_row(self, y: Int, edit pixels: [u8]) {
   }
 
   for x in grouped..@width {
-    invariant is_widened(row, x, pixels)
-
     pixels[4 * x..4 * x + 4].copy_from([row[3 * x], row[3 * x + 1], row[3 * x + 2], 255])
   }
 }

@@ -92,6 +92,11 @@ pub fn new_grid(field: Field, width: Size, height: Size, max_error: F32) -> Grid
   grid
 }
 
+// Returns the tiles in reading order.
+pub fn tiles(grid: Grid) -> List<Square> {
+  List.filled_by(grid.columns * grid.rows, i => Square.tile(i % grid.columns, i / grid.columns))
+}
+
 pub fn patches_in(grid: Grid, tile: Square) -> List<Patch> {
   var found = List<Patch>()
   patches.of_tile(grid, tile, edit found)
@@ -100,7 +105,7 @@ pub fn patches_in(grid: Grid, tile: Square) -> List<Patch> {
 
 // Returns the squares that aren't split. Each has its Cell, unless it's a single pixel.
 pub fn cells(grid: Grid) -> List<(Square, Cell?)> {
-  grid.tiles().flat_map(tile => cells_in(grid, grid.cell_at(tile), tile))
+  tiles(grid).flat_map(tile => cells_in(grid, grid.cell_at(tile), tile))
 }
 
 fn cells_in(grid: Grid, cell: Cell, square: Square) -> List<(Square, Cell?)> {

@@ -81,20 +81,10 @@ pub fn Points.compute_waiting<E>(edit self, field: Field, pause: fn() fails E) {
   proved require identical(@field, some(field))
   claim if succeeds { @extends(old self) }
 
-  while @waiting_xs.size % lanes != 0 {
-    invariant @extends(old self)
+  while @waiting_xs.size % lanes != 0 { _ = @add(0, 0, 0, [0]) }
 
-    _ = @add(0, 0, 0, [0])
-  }
-
-  spec computed = @exact.size
   var start = 0
   while start < @waiting_xs.size {
-    invariant 0 <= start <= @waiting_xs.size and @exact.size == computed + start
-    invariant every i in 0..@exact.size {
-      identical(@exact[i], value_at(@field, @places[i].0, @places[i].1))
-    }
-
     pause() catch failure {
       @exact.truncate(@exact.size - start)
       fail failure

@@ -49,7 +49,6 @@ pub proof fn patches_meet(shape: Shape, field: Field?, larger: Patch, side: Int,
   patch_is_not_split(shape, field, larger)
   patch_is_not_split(shape, field, smaller)
   if b.size == a.size {
-    equals_are_beside(a, side, b)
     equals_meet(shape, field, larger, side, smaller)
   } else {
     is_half_as_large(shape, field, larger, side, smaller)
@@ -150,14 +149,12 @@ proof fn holds_parent(outer: Quad, inner: Quad) {
 
 proof fn touches_parent(a: Quad, side: Int, b: Quad) {
   require a.is_aligned(), b.is_aligned(), b.size < a.size, 0 <= side < 4, touches(a, side, b)
-  claim b.parent().is_aligned() and b.parent().size <= a.size and touches(a, side, b.parent()) by {
-    cases side
-  }
+  claim b.parent().is_aligned() and b.parent().size <= a.size and touches(a, side, b.parent())
 }
 
 proof fn holds_what_is_across(a: Quad, side: Int, b: Quad) {
   require a.is_aligned(), b.is_aligned(), b.size <= a.size, 0 <= side < 4, touches(a, side, b)
-  claim holds(a, b.beside(3 - side)) by { cases side }
+  claim holds(a, b.beside(3 - side))
 }
 
 // A square that has a smaller cell in it is split.
@@ -171,12 +168,7 @@ proof fn holder_is_split(shape: Shape, outer: Quad, inner: Quad) {
   claim shape.is_split(outer)
 
   holds_parent(outer, inner)
-  prove shape.is_split(inner.parent())
-  if inner.parent().size < outer.size {
-    holder_is_split(shape, outer, inner.parent())
-  } else {
-    prove inner.parent() == outer
-  }
+  if inner.parent().size < outer.size { holder_is_split(shape, outer, inner.parent()) }
 }
 
 // This is what the balance is for: a split cell that touches a patch would make that a whole cell,
@@ -195,15 +187,8 @@ proof fn no_split_cell_touches(shape: Shape, field: Field?, patch: Patch, side: 
   if shape.is_split(other) {
     facing = other.beside(3 - side)
     patch_is_not_split(shape, field, patch)
-    prove shape.may_split(other)
     holds_what_is_across(quad, side, other)
-    prove shape.is_inside(facing)
-    prove shape.is_cell(facing)
-    if other.size < quad.size {
-      holder_is_split(shape, quad, facing)
-    } else {
-      equals_are_beside(quad, side, other)
-    }
+    if other.size < quad.size { holder_is_split(shape, quad, facing) }
   }
 }
 
@@ -222,11 +207,11 @@ proof fn is_half_as_large(shape: Shape, field: Field?, larger: Patch, side: Int,
   patch_is_not_split(shape, field, larger)
   patch_is_not_split(shape, field, smaller)
   touches_parent(a, side, b)
+
+  // Its parent isn't split, and so is a cell. If that were smaller too, its own parent would be
+  // split.
   no_split_cell_touches(shape, field, larger, side, b.parent())
-  prove not is_whole(shape, field, smaller)
-  prove shape.is_cell(b.parent())
   if b.parent().size < a.size {
-    touches_parent(a, side, b.parent())
     no_split_cell_touches(shape, field, larger, side, b.parent().parent())
   } else {
     equals_are_beside(a, side, b.parent())
@@ -251,7 +236,6 @@ proof fn edge_is_exact(shape: Shape, field: Field?, patch: Patch, side: Int) {
       }
     } by {
       quarter_has_beside(quad.parent(), i, side)
-      cases i, side
     }
   }
 }
@@ -265,7 +249,7 @@ spec fn exact_edge(field: Field?, quad: Quad, side: Int) -> (Offsets, Offsets) {
   }
 }
 
-// The quarter that's across a side from quarter `i`, and whether it's in the same square.
+// The quarter that's across a side from quarter `i`, in the same square or the next.
 spec fn across(i: Int, side: Int) -> Int {
   if side is 0 | 3 { (i + 2) % 4 } else if i % 2 == 0 { i + 1 } else { i - 1 }
 }
@@ -284,15 +268,12 @@ proof fn quarter_has_beside(cell: Quad, i: Int, side: Int) {
 
   require cell.is_aligned(), cell.size >= 2, 0 <= i < 4, 0 <= side < 4
 
-  claim cell.size % 2 == 0 and cell.quarter(i).beside(side) == other.quarter(across(i, side)) by {
-    cases i, side
-  }
+  claim cell.size % 2 == 0 and cell.quarter(i).beside(side) == other.quarter(across(i, side))
 
   claim cell.quarter(i).beside(side).parent() == other
 
   beside_is_aligned(cell, side)
   quarters_have_parent(other)
-  prove cell.quarter(i).beside(side) == other.quarter(across(i, side)) by { cases i, side }
 }
 
 proof fn equals_meet(shape: Shape, field: Field?, one: Patch, side: Int, other: Patch) {
@@ -307,29 +288,20 @@ proof fn equals_meet(shape: Shape, field: Field?, one: Patch, side: Int, other: 
   claim identical(edge(one, side), edge(other, 3 - side))
 
   prove a == b.beside(3 - side)
-      and identical(exact_edge(field, a, side), exact_edge(field, b, 3 - side)) by {
-    cases side
-  }
+    and identical(exact_edge(field, a, side), exact_edge(field, b, 3 - side))
 
-  if is_whole(shape, field, one) {
-    edge_is_exact(shape, field, other, 3 - side)
-  } else {
-    if is_whole(shape, field, other) {
-      edge_is_exact(shape, field, one, side)
-    } else {
-      prove every i in 0..4 {
-        every j in 0..4 {
-          if is_quarter(shape, field, one, a.parent(), i)
-              and is_quarter(shape, field, other, b.parent(), j) {
-            identical(edge(one, side), edge(other, 3 - side))
-          }
-        }
-      } by {
-        quarter_has_beside(a.parent(), i, side)
-        prove j == across(i, side)
-        cases i, side
+  // A whole cell's edge is exact. Two quarters are in one cell, or in two that agree on the middle.
+  if is_whole(shape, field, one) { edge_is_exact(shape, field, other, 3 - side) }
+  if is_whole(shape, field, other) { edge_is_exact(shape, field, one, side) }
+  prove every i in 0..4 {
+    every j in 0..4 {
+      if is_quarter(shape, field, one, a.parent(), i)
+          and is_quarter(shape, field, other, b.parent(), j) {
+        identical(edge(one, side), edge(other, 3 - side))
       }
     }
+  } by {
+    quarter_has_beside(a.parent(), i, side)
   }
 }
 
@@ -347,9 +319,4 @@ proof fn halves_meet(shape: Shape, field: Field?, larger: Patch, side: Int, smal
   claim meet(larger, side, smaller)
 
   edge_is_exact(shape, field, larger, side)
-  prove every i in 0..4 {
-    if is_quarter(shape, field, smaller, b.parent(), i) { meet(larger, side, smaller) }
-  } by {
-    cases i, side
-  }
 }

@@ -127,10 +127,6 @@ pub proof fn stays_balanced(shape: Shape, earlier: Shape, quad: Quad) {
   claim every i in 0..4 { shape.is_clear_around(quad.quarter(i)) } by {
     whole_is_clear(earlier, quad, i)
   }
-
-  prove every other: Quad {
-    if earlier.is_cell(other) { shape.is_cell(other) }
-  }
 }
 
 // Nothing that's in a whole cell is split, and nor is anything of half its size that touches it.
@@ -144,7 +140,6 @@ pub proof fn whole_is_clear(shape: Shape, quad: Quad, i: Int) {
 
   quarter = quad.quarter(i)
   quarter_has_parent(quad, i)
-  prove shape.is_inside(quarter) and not shape.is_cell(quarter)
   prove every side in 0..4 { not shape.is_split(quarter.beside(side)) } by {
     prove quarter.beside(side).beside(3 - side) == quarter
   }

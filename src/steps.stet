@@ -53,9 +53,7 @@ pub simd fn Sources.step_across(edit self, tile: Square, patches: [Patch]) {
   proved require tile.is_tile() and every patch in patches { patch.square.is_cell_of(tile) }
   claim @adds_patches(old self, tile, patches)
 
-  for done, patch in patches {
-    invariant @adds_patches(old self, tile, patches[..done])
-
+  for patch in patches {
     match patch.square.size {
       1 => @step<2>(patch, 1)
       2 => @step<4>(patch, 2)
@@ -95,7 +93,7 @@ inline fn Coordinates.step_along<n>(edit self, patch: Patch, size: Int, axis: In
 
   Square { x, y, .. } = patch.square
   (fraction, column, row) = (1.0 / F32(size), x & (tile_size - size), y & (tile_size - size))
-  prove column == x % tile_size and row == y % tile_size by { cases patch.square.size }
+  prove column == x % tile_size and row == y % tile_size
   var start = [F32(0); n], end = [F32(0); n], start_step = [F32(0); n], end_step = [F32(0); n]
   var place = [F32(0); n]
   for k in 0..n {

@@ -7,7 +7,7 @@ test "stepping reaches each pixel once, with the offsets that interpolation give
   unset: F32 = 1e30
   var visits = [[0; 64]; 32]
   var sources = Sources { xs: Coordinates { values: [unset; 2 * tile_area] } }
-  for tile in grid.tiles() {
+  for tile in plain.tiles(grid) {
     for patch in plain.patches_in(grid, tile) {
       sources.step_across(tile, [patch])
       for i in 0..tile_area {

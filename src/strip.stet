@@ -188,15 +188,7 @@ pub inline fn Strip.fill_square(edit self, x: Int, y: Int, size: Int, color: u32
   for k in 0..run_size { run.store_le32(4 * k, color) }
   prove every k in 0..run_size { run.le32(4 * k) == color }
   for row in y..y + size {
-    invariant @colors == old @colors and @changed == old @changed
-    invariant @adds_area(old self, x, y, size, row - y)
-
-    invariant every i in x..x + size {
-      every j in y..row { @pixel(i, j) == color }
-    }
-
     for done in 0..size / run_size {
-      invariant @colors == old @colors and @changed == old @changed
       invariant every i: Int, j: Int {
         @times_written(i, j)
           == (old self).times_written(i, j)
