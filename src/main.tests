@@ -1,6 +1,7 @@
 // These tests run the real main on a simulated machine.
 import server/scenarios {
-  CommandResult, check_concurrent, main_host, read_file, read_file_bytes, run_command, write_file,
+  CommandResult, check_concurrent, main_host, read_file, read_file_bytes, run_command,
+  set_disk_fault, start_command, write_file,
 }
 import ./field { Field }
 import ./model
@@ -181,6 +182,41 @@ test "a run clears out the unfinished files of one that was killed" with scenari
     write_file("out/.folds-0001.png.37bc9931cc96c670.saving~", "")
     expect run_command("a.png b.png slide -o out -n 2").exit_code == 0
     expect names_in_out() == ["frame-0000.png", "frame-0001.png"]
+  })
+}
+
+// Each file is a picture that a finished run saves too.
+fn expect_only_whole_pictures() {
+  for name in names_in_out() {
+    expect read_file_bytes("out/{name}") == read_file_bytes("whole/{name}")
+  }
+}
+
+// Several tasks are waiting for each core's grid when one of them fails.
+test "a run that the disk fails partway ends with 3, and the next one finishes the work"
+    with scenarios {
+  with_tool(() => {
+    expect run_command("a.png b.png cross -o whole -n 12").exit_code == 0
+
+    // The folder is synced once, and each of the 22 pictures takes two syncs.
+    set_disk_fault(:error_after(each(0..45)))
+    expect run_command("a.png b.png cross -o out -n 12").exit_code == 3
+    set_disk_fault(:ok)
+    expect run_command("a.png b.png cross -o out -n 12").exit_code == 0
+    expect names_in_out().size == 22
+    expect_only_whole_pictures()
+  })
+}
+
+test "a signal at any time leaves only whole pictures" with scenarios {
+  with_tool(() => {
+    expect run_command("a.png b.png cross -o whole -n 40").exit_code == 0
+    set_disk_fault(:slow(100ms))
+    run = start_command("a.png b.png cross -o out -n 40")
+    _ = tasks.sleep(50ms * each(1..20))
+    run.signal(:term)
+    expect run.wait_for_exit(4s) == 143 and run.stderr() == ""
+    expect_only_whole_pictures()
   })
 }
 
