@@ -63,6 +63,17 @@ pub type Strip {
     }
   }
 
+  // No pixel changes without being counted as written.
+  claim every method except [advance] { @counts_changes_since(old self) }
+
+spec fn Strip.counts_changes_since(self, before: Strip) -> Bool {
+  every x in 0..@width() {
+    every y in 0..tile_size {
+      @pixel(x, y) == before.pixel(x, y) or @times_written(x, y) > before.times_written(x, y)
+    }
+  }
+}
+
 // It's a whole number of tiles.
 pub spec fn Strip.width(self) -> Int { tile_size * @colors.size }
 
@@ -201,6 +212,8 @@ pub inline fn Strip.fill_square(edit self, x: Int, y: Int, size: Int, color: u32
       }
 
       invariant every i in x..x + run_size * done { @pixel(i, row) == color }
+
+      invariant @counts_changes_since(old self)
 
       @write(x + run_size * done, row, run)
     }
