@@ -41,8 +41,8 @@ coordinates in both pictures stay joined, like the elbow here. List a limb from 
 Each guide says where the pixels near it come from (Beier and Neely's field morphing, in
 src/field.stet). That's computed only at the corners and five test points of square cells, which
 start at 32 pixels and are split as far as single pixels (src/grid.stet). Cells of different sizes
-are stitched together (src/patches.stet), and stepped across to warp and blend (src/paint.stet).
-Between test points the error can be a little over the allowed one.
+are stitched together (src/patches.stet), and stepped across (src/steps.stet) to warp and blend
+(src/paint.stet). Between test points the error can be a little over the allowed one.
 
 Each core draws a frame of its own, 32 rows at a time, and compresses the rows as they come
 (src/frames.stet), so no whole frame is ever in memory. Parts whose sources are all one color are
@@ -63,23 +63,55 @@ Without AVX-512 they take up to a third longer. At 8192x8192, with the example's
 frames take 4 s and 440 MB, and `--error 0` needs 3.7 GB.
 
 ## What's proved
-- The step that saves the end frames passes on the first picture for frame 0, and the second for the
-  last frame, with no drawing in between. That it's run for both, that no other frame takes their
-  names, and reading and writing the PNG files, are only tested.
-- However the grid is split, each pixel of a 32 by 32 tile is in exactly one patch, and no patch
-  reaches outside its tile. That the tiles cover the frame, and that stepping visits each pixel of a
-  patch once, is only tested.
-- Clearing the folder removes only files named frame-NNNN.png or folds-NNNN.png. Apart from that,
-  and making and locking the folder, the program changes files only by saving whole ones. The names
-  that it saves under are only tested.
+Each of these holds for any input, in a run that doesn't crash. Indexes and sums that aren't proved
+safe are checked at run time.
+
+**The first and last frames.** A run that succeeds has saved frame 0 from the first picture and the
+last frame from the second. No other frame is saved under their numbers, and different numbers have
+different names. The PNG writer is given the picture's size, its color chunks and each of its rows
+in turn, with every pixel unchanged (src/frames.stet, `png.encode`). Reading the pictures, the
+writer's filters and compression, and joining a name to the folder's path are only tested.
+
+**Splitting.** In every frame's grid, no cell is left whole if interpolating its corners misses one
+of its five test points by more than the allowed error, in either picture (`Grid.rebuild`). That
+holds whatever an earlier frame left in the grid's memory. The distances are worked out in F32, from
+the field's sums taken a guide at a time (`Field.at`). That those are the paper's formulas for the
+moved guides, and that cells aren't split needlessly, are only tested.
+
+**No gaps.** Each pixel of a tile is in exactly one patch. Wherever two patches touch, in one tile or
+in two, the smaller one's edge is the larger one's or exactly half of it: its ends have the same
+sources, or those halfway along, rounded to an F32 (`seams.patches_meet`). That stepping follows
+those edges closely is only tested.
+
+**Every pixel once.** A frame between the ends has each of its rows taken once and in order, and
+only when each pixel of that strip has been written exactly once (`Morph.draw`, src/strip.stet). A
+tile that keeps its color from the strip above counts as written, and is proved to have that color.
+Outside the spans that are said to have changed, a row equals the one above. A pixel that's sampled
+has had its sources noted once for its own tile, and never uses an earlier tile's (src/steps.stet).
+The colors themselves, finding the flat parts, handing the rows to the writer, and the pixels of
+the folds' pictures are only tested.
+
+**Folds.** A frame gets a spot, a line for the report and a folds-NNNN.png just when one of its
+pixels is marked as folded, and the spot is a marked pixel. Which pixels are marked, which spot is
+the most visible, and printing the lines are only tested.
+
+**Textures.** A texture has the bytes for its picture, a spare row and 64 more. That a sample stays
+inside those is checked at run time.
+
+**Your files.** Clearing the folder removes only files named frame-NNNN.png or folds-NNNN.png, and
+the hidden temporary files of those names. Apart from that, and making and locking the folder, the
+program changes files only by saving whole ones.
 
 ## What's only tested
-- No cell is left whole if a test point strays, and patches agree all along their edges.
 - The warp, the sampling, whole frames and the folded pixels agree with slow, plain versions. Frames
-  and folds match one of them, src/model.tests, bit for bit.
+  and folds match one of them, src/model.tests, bit for bit, with up to 70 jointed guides. So do the
+  patches of a 4K frame with 63.
+- The built program's 4K frame agrees with the paper's formulas at about 11,000 points, and is the
+  same whether or not its core drew other frames first (test/run.py).
 - What the PNG writer writes is read back the same, by the program and by zlib.
 - Guides start and end where they were drawn, and stay joined.
 - A run won't remove one of its own inputs, and two runs at once don't mix their frames.
-- A run that's stopped by a signal leaves only whole pictures.
-- Damaged pictures and guides don't crash it. Indexes and sums that aren't proved safe are checked
-  at run time.
+- A run that's stopped by Ctrl-C, SIGTERM or SIGHUP leaves only whole pictures, even in the middle
+  of a very slow frame. One that's killed outright, or whose disk stalls for 5 seconds after the
+  signal, can leave hidden, unfinished files. The next run into that folder removes them.
+- Damaged pictures and guides don't crash it.
