@@ -185,6 +185,8 @@ fn Job.draw(
   write_frame: fn([u8]) fails io.Error,
   write_folds: fn([u8]) fails io.Error,
 ) -> Folds {
+  claim if succeeds { (result.most_visible is not none) == warp.has_folds }
+
   (width, height) = (@morph.first.width, @morph.first.height)
 
   // A frame has the color profile of the nearer picture.
