@@ -36,3 +36,12 @@ test "a segment that's only a dot is refused, in either picture" {
 test "a file with no guides is refused" {
   expect parse(each("", "# nothing yet\n")) fails :no_guides
 }
+
+test "a file whose lines end in CR alone has all its guides" {
+  all = parse("arm: 1,2 3,4 -> 5,6 7,8\rleg: 0,0 0,1 -> 0,0 1,0  # left\rfan: 9,9 0,1 -> 0,0 1,0\r")
+  expect all.map(guide => guide.name) == ["arm", "leg", "fan"]
+}
+
+test "two guides on one line are refused" {
+  expect parse("arm: 1,2 3,4 -> 5,6 7,8leg: 0,0 0,1 -> 0,0 1,0") fails :bad_line(1, :bad_shape)
+}
