@@ -45,3 +45,30 @@ test "a file whose lines end in CR alone has all its guides" {
 test "two guides on one line are refused" {
   expect parse("arm: 1,2 3,4 -> 5,6 7,8leg: 0,0 0,1 -> 0,0 1,0") fails :bad_line(1, :bad_shape)
 }
+
+// What may be in front of a guide, around its arrow, and after it.
+type Layout { name: Int where 0 <= it < 5, is_tight: Bool, has_comment: Bool }
+
+fn Layout.line(self, number: Int) -> Text {
+  name = ["", "arm:", "arm: left: ", "fan up -> down: ", "ribs 1,2: "][@name]
+  arrow = if @is_tight { "->" } else { " -> " }
+  "{name}{number},0 {number},9{arrow}0,0 5,5" + if @has_comment { " # a note" } else { "" }
+}
+
+fn has_each_guide(all: [Guide], count: Int) -> Bool {
+  all.map(guide => guide.first.start.x) == List.filled_by(count, number => F64(number))
+}
+
+test "each line gives its guide, however the lines end" (layouts: [Layout; 3]) {
+  lines = List.filled_by(3, number => layouts[number].line(number))
+  ending = each("\n", "\r\n", "\r")
+  expect has_each_guide(parse(lines.join(ending)), 3)
+  expect parse((lines + ["typo"]).join(ending)) fails :bad_line(4, :bad_shape)
+}
+
+test "whatever is between two guides, neither is dropped without a word" (layouts: [Layout; 2]) {
+  between = each("", " ", "\t", "; ", "\u{b}", "\u{c}", "\u{85}", "\u{2028}")
+  text = Layout { ..layouts[0], has_comment: false }.line(0) + between + layouts[1].line(1)
+  all = parse(text) catch _ { return }
+  expect has_each_guide(all, 2)
+}
