@@ -25,6 +25,8 @@
   way that bends the joint less. A guide whose ends were both placed by earlier ones just joins them.
 - A guide's coordinates run from -32768 to 32768, and it's at least a pixel long in both pictures.
   A file with no guides is refused. A guide with no name is called by its line number.
+- Lines end in LF, CR LF or CR. A line with two guides on it is refused, so a name can't have an
+  arrow right after a point.
 - A source that's outside a picture gets the color of the nearest edge.
 - The allowed error is a distance in the pictures' pixels, and applies to each picture.
 - A fold is a place where the frame shows either picture mirrored, however faintly. The first and

@@ -31,7 +31,7 @@ Error is Shown {
 
 pub fn parse(text: Str) -> List<Guide> {
   var guides = List<Guide>()
-  for index, line in text.trim_prefix("\u{feff}").lines() {
+  for index, line in text.replace("\r\n", "\n").replace("\r", "\n").lines() {
     (content, _) = line.cut('#')
     if content.is_blank() { continue }
     guide = parse_guide(content, "line {index + 1}") catch problem {
@@ -52,12 +52,25 @@ fn parse_guide(line: Str, default_name: Str) -> Guide {
     ("", line)
   }
 
+  if holds_guide(name) { fail Problem.bad_shape }
   (first, some(second)) = segments.cut_text("->") else fail Problem.bad_shape
   Guide {
     name: if name.is_empty() { default_name } else { name },
     first: parse_segment(first),
     second: parse_segment(second),
   }
+}
+
+// Of two guides on one line, the first would pass for the second's name. It's known by an arrow
+// that follows a point.
+fn holds_guide(name: Str) -> Bool {
+  parts = name.split_text("->")
+  parts[..parts.size - 1].any(part => part.words().last() is some(word) and is_point(word))
+}
+
+fn is_point(text: Str) -> Bool {
+  _ = parse_point(text) catch _ { return false }
+  true
 }
 
 fn parse_segment(text: Str) -> Segment {

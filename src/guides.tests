@@ -66,9 +66,10 @@ test "each line gives its guide, however the lines end" (layouts: [Layout; 3]) {
   expect parse((lines + ["typo"]).join(ending)) fails :bad_line(4, :bad_shape)
 }
 
-test "whatever is between two guides, neither is dropped without a word" (layouts: [Layout; 2]) {
+test "whatever else is between two guides, neither is dropped without a word" (
+  layouts: [Layout; 2],
+) {
   between = each("", " ", "\t", "; ", "\u{b}", "\u{c}", "\u{85}", "\u{2028}")
   text = Layout { ..layouts[0], has_comment: false }.line(0) + between + layouts[1].line(1)
-  all = parse(text) catch _ { return }
-  expect has_each_guide(all, 2)
+  expect parse(text) fails :bad_line(1, :bad_shape)
 }
