@@ -236,3 +236,24 @@ test "two runs at once don't mix their frames" with scenarios {
     () => check_concurrent("a.png b.png slide -o out -n 3", "b.png a.png slide -o out -n 2")
   )
 }
+
+test "a picture whose name differs from a frame's only in case isn't written over" with scenarios {
+  with_tool(() => {
+    main_host().edit_disk(disk => { disk.ignores_case = true })
+    write_file("out/Frame-0000.png", plain.encode(pose(2), 3))
+    result = run_command("a.png out/Frame-0000.png slide -o out -n 2")
+    expect saved("out/Frame-0000.png") == pose(2)
+    expect result.exit_code == 2
+  })
+}
+
+test "a folder with a frame's name isn't removed, and the earlier frames aren't either"
+    with scenarios {
+  with_tool(() => {
+    expect run_command("a.png b.png slide -o out -n 2").exit_code == 0
+    write_file("out/frame-0007.png/layers.txt", "mine")
+    result = run_command("a.png b.png slide -o out -n 2")
+    expect saved("out/frame-0000.png") == pose(1)
+    expect result.exit_code == 2
+  })
+}
