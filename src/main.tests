@@ -257,3 +257,60 @@ test "a folder with a frame's name isn't removed, and the earlier frames aren't 
     expect result.exit_code == 2
   })
 }
+
+type Spelling = exact | capital | upper_extension
+type Contents = file | empty_folder | full_folder
+
+// Something of the user's in the output folder.
+data Thing { spelling: Spelling, contents: Contents }
+
+// Returns its path.
+fn Thing.put(self, stem: Str) -> Text {
+  path = match @spelling {
+    :exact => "out/f{stem}.png"
+    :capital => "out/F{stem}.png"
+    :upper_extension => "out/f{stem}.PNG"
+  }
+
+  match @contents {
+    :file => write_file(path, "mine")
+    :empty_folder => main_host().edit_disk(disk => { disk.folders[path] = true })
+    :full_folder => write_file("{path}/layers.txt", "mine")
+  }
+
+  path
+}
+
+fn Thing.is_at(self, path: Str) -> Bool {
+  match @contents {
+    :file => read_file_bytes(path) == "mine".bytes.list()
+    :empty_folder => main_host().edit_disk(disk => disk.is_folder(path))
+    :full_folder => read_file("{path}/layers.txt") == "mine"
+  }
+}
+
+test "whatever is in the folder, only an earlier run's files are lost, and none if it's refused" (
+  things: [Thing?; 4],
+  ignores_case: Bool,
+) with scenarios {
+  stems = ["rame-0000", "rame-0001", "olds-0001", "rame-0007"]
+  with_tool(() => {
+    main_host().edit_disk(disk => { disk.ignores_case = ignores_case })
+    var placed = List<(Thing, Text)>()
+    for i, place in things {
+      if place is some(thing) { placed.push((thing, thing.put(stems[i]))) }
+    }
+
+    exit_code = run_command("a.png b.png cross -o out -n 3").exit_code
+    earlier = Thing { spelling: :exact, contents: :file }
+    for (thing, path) in placed {
+      expect thing.is_at(path) == (thing != earlier or exit_code != 0)
+    }
+
+    is_in_the_way = placed.any(((thing, _)) => {
+      thing != earlier and (thing.spelling is :exact or ignores_case)
+    })
+
+    expect exit_code == if is_in_the_way { 2 } else { 0 }
+  })
+}
