@@ -33,6 +33,8 @@
   last frames never have any.
 - Frames have an alpha channel only if a picture has a pixel that isn't opaque. Each has the color
   profile of the nearer picture, unless that's a profile for gray. Colors aren't converted.
+- A run is refused as bad input if something of mine has the name of a frame or of its folds, with
+  any number: an input, a link, a folder, or Frame-0001.png on a disk that ignores case.
 - Bad input leaves the folder as it was. A run that fails while writing leaves some of its own
   frames. A second run into the same folder waits for the first.
 - Ctrl-C, SIGTERM or SIGHUP ends a run once its unfinished files are removed, or after 5 seconds.

@@ -98,8 +98,8 @@ fn run(options: Options) {
   lines = write_frames(inputs, options) catch e {
     match e {
       io.Error(error) => fail Failure.write_failed(error.unquoted())
-      output.InputInTheWay(input) => {
-        fail Failure.bad_input("{input.name} is an input, so --out has to be another folder")
+      output.InTheWay { name, reason } => {
+        fail Failure.bad_input("{name} {reason.message}, so --out has to be another folder")
       }
     }
   }

@@ -1,12 +1,19 @@
 // The folder that frames are written to. It may hold other files, which are left alone.
+import file_details
 import file_trees
 import io
 import tasks
 
 pub type Kind = frame | folds
 
-// One of the run's inputs has the name of an output, and would be lost.
-pub data InputInTheWay { name: Text }
+// Something of the user's has the name of an output, and would be lost.
+pub data InTheWay { name: Text, reason: Reason }
+
+pub table Reason | message: Str {
+  input          | "is an input"
+  not_a_file     | "isn't a plain file"
+  other_case     | "has an output's name on a disk that ignores case"
+}
 
 // Other runs are kept out of the folder until this is dropped.
 pub type Folder { path: Path, _lock: io.Lock }
@@ -72,15 +79,36 @@ pub fn Folder.prepare(path: Path, inputs: [Path]) -> Folder {
 
   io.make_folders(path)
   lock = io.lock("{path}/")
-  earlier = io.list_names(path).filter(name => is_output_name(name) or is_unfinished_output(name))
-  for name in earlier {
-    for input in inputs {
-      if io.is_same_file(input, "{path}/{name}") { fail InputInTheWay { name } }
-    }
-  }
+  names = io.list_names(path)
+  earlier = names.filter(name => is_output_name(name) or is_unfinished_output(name))
+  for name in earlier { check_is_removable(path, name, inputs) }
+  check_case(path, names)
 
   for name in earlier { remove(path, name) }
   Folder { path, _lock: lock }
+}
+
+// A run writes only plain files, so a link or a folder is the user's.
+fn check_is_removable(folder: Path, name: Str, inputs: [Path]) {
+  path: Path = "{folder}/{name}"
+  if file_details.metadata(path, follow: false) is some(found) and found.kind is not :file {
+    fail InTheWay { name, reason: :not_a_file }
+  }
+
+  for input in inputs {
+    if io.is_same_file(input, path) { fail InTheWay { name, reason: :input } }
+  }
+}
+
+// If frame-0001.png exists and isn't listed, the disk takes it for a name such as Frame-0001.png.
+fn check_case(folder: Path, names: [Text]) {
+  listed = Set.of(names)
+  for name in names {
+    lower = name.lower_ascii()
+    if is_output_name(lower) and not listed.has(lower) and io.exists("{folder}/{lower}") {
+      fail InTheWay { name, reason: :other_case }
+    }
+  }
 }
 
 fn remove(folder: Path, name: Str) { io.remove("{folder}/{name}") }

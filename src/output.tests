@@ -12,6 +12,6 @@ test "a link with a frame's name is in the way, wherever it leads"
   Fs.files["poster.png"] = []
   Fs.files["out/frame-0000.png"] = []
   file_details.make_symlink(each("../poster.png", "frame-0000.png", "gone"), "out/frame-0001.png")
-  expect Folder.prepare("out", []) fails _
+  expect Folder.prepare("out", []) fails InTheWay { reason: :not_a_file, .. }
   expect io.list_names("out") == ["frame-0000.png", "frame-0001.png"]
 }
