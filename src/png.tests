@@ -57,6 +57,12 @@ test "color, with a clear color or with alpha" {
   expect pixels_of(png_of(header_of(1, 1, 8, 6), [0, 1, 2, 3, 4])) == [rgba(1, 2, 3, 4)]
 }
 
+test "white is clear if it's given as 0xffff" {
+  file =
+    png_of(header_of(2, 1, 8, 2), [0, 255, 255, 255, 1, 2, 3], [("tRNS", List.filled(6, u8(255)))])
+  expect pixels_of(file) == [rgba(255, 255, 255, 0), rgba(1, 2, 3, 255)]
+}
+
 // The pass of each pixel, as the specification draws it.
 const adam7 = [
   "16462646", "77777777", "56565656", "77777777", "36463646", "77777777", "56565656", "77777777",
