@@ -63,6 +63,20 @@ test "white is clear if it's given as 0xffff" {
   expect pixels_of(file) == [rgba(255, 255, 255, 0), rgba(1, 2, 3, 255)]
 }
 
+test "only the bits that a pixel has count in a clear color" (clear: [u16; 3]) {
+  (color, depth) = each((u8(0), 1), (u8(0), 2), (u8(0), 4), (u8(0), 8), (u8(2), 8))
+  samples = clear[..if color == 0 { 1 } else { 3 }]
+  alphas = samples.flat_map(sample => sample.be_bytes().list())
+
+  // The first row has the clear color, and the second differs in each sample's lowest bit.
+  rows = [0, 1].flat_map(flip => {
+    [u8(0)] + samples.map(sample => u8.wrap((Int(sample) ^ flip) << (8 - depth)))
+  })
+
+  file = png_of(header_of(1, 2, u8(depth), color), rows, [("tRNS", alphas)])
+  expect pixels_of(file).map(pixel => pixel >> 24) == [0, 255]
+}
+
 // The pass of each pixel, as the specification draws it.
 const adam7 = [
   "16462646", "77777777", "56565656", "77777777", "36463646", "77777777", "56565656", "77777777",
