@@ -98,6 +98,7 @@ fn read_header(chunk: Chunk) -> Header fails Error {
 // an RGB picture that's to be seen through.
 data Colors { palette: List<u32> = [], clear: u32? = none }
 
+// A clear color has 16 bits for each sample, of which only as many count as the picture has.
 fn Colors.new(header: Header, palette: [u8], alphas: [u8]) -> Colors fails Error {
   match header.color {
     :indexed => {
@@ -110,14 +111,15 @@ fn Colors.new(header: Header, palette: [u8], alphas: [u8]) -> Colors fails Error
     }
     :gray => {
       white = (1 << header.depth) - 1
+      clear = alphas.be16(0).map(sample => Int(sample) & white)
       Colors {
         palette: List.filled_by(white + 1, i => {
           level = u8(i * 255 / white)
-          rgba(level, level, level, if alphas.be16(0) == u16(i) { 0 } else { 255 })
+          rgba(level, level, level, if clear == i { 0 } else { 255 })
         }),
       }
     }
-    :rgb if alphas is [0, red, 0, green, 0, blue] => Colors { clear: rgba(red, green, blue, 255) }
+    :rgb if alphas is [_, red, _, green, _, blue] => Colors { clear: rgba(red, green, blue, 255) }
     :rgb | :gray_alpha | :rgb_alpha => Colors {}
   }
 }
