@@ -109,6 +109,12 @@ test "chunks about color are kept, and other optional ones are skipped" {
     == file_of(extra[1..2])[8..]
 }
 
+test "unused bytes after the compressed pixels are ignored" (unused: List<u8>) {
+  data = gzip.compress([0, 7, 9], :zlib) + unused
+  expect pixels_of(file_of([("IHDR", header_of(2, 1, 8, 0)), ("IDAT", data), ("IEND", [])]))
+    == grays([7, 9])
+}
+
 test "each kind of file that's refused" {
   expect decode("GIF89a") fails :not_png
   expect decode(png_of(header_of(8193, 1, 8, 0), [])) fails :too_large
