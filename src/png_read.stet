@@ -170,7 +170,10 @@ pub fn Packed.unpack(take self) -> Png fails Error {
 }
 
 fn inflate(take compressed: List<u8>, size: Int) -> List<u8> fails Error {
-  stored = gzip.decompress(compressed, size, :zlib) catch _ { fail :damaged }
+  stored = gzip.decompress(compressed, size, :zlib, allow_trailing_data: true) catch _ {
+    fail :damaged
+  }
+
   if stored.size != size { fail :damaged }
   stored
 }
