@@ -81,6 +81,23 @@ def test_example():
     assert 0 < max(abs(a - b) for a, b in zip(grid, exact)) <= 64
 
 
+def test_report_lost():
+    """A report that can't be written is a failed write. A reader that has gone away isn't."""
+    inputs = [EXAMPLE / "first.png", EXAMPLE / "second.png", EXAMPLE / "guides.txt"]
+    command = [os.environ["PROGRAM"], *inputs, "--out", "unreported", "--frames", "3"]
+
+    def ending(output):
+        run = subprocess.run(command, stdout=output, stderr=subprocess.PIPE, text=True)
+        return run.returncode, run.stderr
+
+    reader, writer = os.pipe()
+    os.close(reader)
+    assert ending(writer) == (-signal.SIGPIPE, "")
+    with open("/dev/full", "wb") as full:
+        code, message = ending(full)
+    assert code == 3 and message.startswith("inbetween: the report was lost: "), (code, message)
+
+
 def check_stops(args, folder, awaited, delay, kind):
     """Sends a signal `delay` seconds after a file appears. Only whole pictures may be left."""
     command = [os.environ["PROGRAM"], *args, "--out", folder]
@@ -221,6 +238,7 @@ def test_largest():
 
 
 test_example()
+test_report_lost()
 test_stopped()
 test_stopped_in_a_slow_frame()
 test_killed()
