@@ -104,8 +104,18 @@ fn run(options: Options) {
     }
   }
 
-  for line in lines { Console.print(line) }
-  Console.print("Wrote {options.frames} frames, {lines.size} with folds.")
+  print_report(lines + ["Wrote {options.frames} frames, {lines.size} with folds."])
+}
+
+// If the reader has gone away, as after `| head`, the run ends quietly like any other command.
+fn print_report(lines: [Text]) {
+  io.write_stdout(lines.join("\n") + "\n") catch e {
+    if e.reason is not :closed {
+      fail Failure.write_failed("the report was lost: {e.unquoted()}")
+    }
+
+    Signals.exit_with_signal(:pipe)
+  }
 }
 
 // Prints the message on standard error, with any control characters escaped, and returns the code.
