@@ -151,3 +151,16 @@ test "warping and drawing both pause often, and stop when they're told to" {
   ) fails Stop {}
   expect rows == 0
 }
+
+// The eye is between the test points of its tile, where the long guide drowns it out.
+test "a short guide beside a long one carries its part of the drawing, and its fold is found" {
+  all = guides.parse("arm: -200,32 300,32 -> -200,32 300,32\neye: 39,40 41,40 -> 39,48 41,48")
+  dots = [40, 48].map(y => {
+    pixels = List.filled_by(64 * 64, i => if i == 64 * y + 40 { rgba(255, 0, 0, 255) } else { 0 })
+    Image { width: 64, height: 64, pixels }
+  })
+
+  drawn = morph_of(dots[0], dots[1], all, 9, 0.25).drawn(0.125)
+  expect drawn.picture.pixels[64 * 41 + 40] >> 24 > 200
+  expect drawn.folds.count > 0
+}
