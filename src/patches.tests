@@ -1,8 +1,9 @@
 import ./field { Field }
 import ./geometry { Point }
-import ./guides
+import ./guides { Guide }
 import ./model
-import ./plain { Scene, Troupe }
+import ./motion
+import ./plain { Figure, Scene, Troupe }
 
 fn all_patches(grid: Grid) -> List<Patch> {
   plain.tiles(grid).flat_map(tile => plain.patches_in(grid, tile))
@@ -54,6 +55,37 @@ test "every corner of a patch is within the allowed error" (scene: Scene) {
       expect plain.distance(plain.patch_sources(patch, point), plain.sources(all, time, point))
         <= 1.0 + plain.rounding
     }
+  }
+}
+
+// How far the patches are from the paper's formulas at a pixel.
+fn error_at(patches: [Patch], all: [Guide], time: F64, pixel: Point) -> F64 {
+  patch = patches.first_where(patch => {
+    (x, y) = (pixel.x - F64(patch.square.x), pixel.y - F64(patch.square.y))
+    0.0 <= min(x, y) and max(x, y) < F64(patch.square.size)
+  }) else panic("the patches cover the frame")
+
+  plain.distance(plain.patch_sources(patch, pixel), plain.sources(all, time, pixel))
+}
+
+// Stitching a cell can move its pixels by the allowed error again.
+test "every guide is followed, to within twice the allowed error at its ends" (figure: Figure) {
+  (all, time) = (figure.guides(), figure.time())
+  patches = all_patches(plain.new_grid(Field(all, time), 64, 64, 0.25))
+  for now in motion.pose_at(all, time) {
+    for end in [now.start, now.end] {
+      pixel = Point { x: end.x.round().clamp(0.0, 63.0), y: end.y.round().clamp(0.0, 63.0) }
+      expect error_at(patches, all, time, pixel) <= 0.5 + plain.rounding
+    }
+  }
+}
+
+test "a long guide is followed between others that run through all the test points" {
+  still = [0, 16, 32, 48, 64].map(y => "-99,{y} 199,{y} -> -99,{y} 199,{y}").join("\n")
+  all = guides.parse("{still}\n-99,40 199,40 -> -79,40 219,40")
+  patches = all_patches(plain.new_grid(Field(all, 0.5), 64, 64, 0.25))
+  for x in 0..64 {
+    expect error_at(patches, all, 0.5, Point { x: F64(x), y: 40.0 }) <= 0.5
   }
 }
 

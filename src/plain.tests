@@ -219,6 +219,39 @@ fn segment(numbers: [Coordinate], index: Int) -> Segment {
   Segment { start, end: if start == end { Point { ..end, y: end.y + 1.0 } } else { end } }
 }
 
+// The stuff of a few long guides that stay still and a few short ones that move, as on a face
+// beside an arm, in a picture of 64 by 64. And a time.
+pub data Figure { seed: u16, percent: Percent }
+
+pub fn Figure.time(self) -> F64 { F64(@percent) / 100.0 }
+
+pub fn Figure.guides(self) -> List<Guide> {
+  var rng = random.new(@seed), all = List<Guide>()
+  for _ in 0..=rng.below(3) {
+    (a, b) = (F64(rng.below(64)), F64(rng.below(64)))
+    long = if rng.below(2) == 0 {
+      Segment { start: Point { x: -150.0, y: a }, end: Point { x: 200.0, y: b } }
+    } else {
+      Segment { start: Point { x: a, y: -150.0 }, end: Point { x: b, y: 200.0 } }
+    }
+
+    all.push(Guide { name: "long", first: long, second: long })
+  }
+
+  for _ in 0..=rng.below(2) {
+    start = near(Point { x: 32.0, y: 32.0 }, 34, edit rng)
+    moved = near(start, 10, edit rng)
+    span = Point { x: F64(1 + rng.below(8)), y: F64(rng.below(9) - 4) }
+    all.push(Guide {
+      name: "short",
+      first: Segment { start, end: start.plus(span) },
+      second: Segment { start: moved, end: moved.plus(span) },
+    })
+  }
+
+  all
+}
+
 // The stuff of up to 70 guides that are jointed like dancers, and a time.
 pub data Troupe { seed: u16, extra_guides: u8, percent: Percent }
 
