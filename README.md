@@ -40,9 +40,11 @@ coordinates in both pictures stay joined, like the elbow here. List a limb from 
 ## How it works
 Each guide says where the pixels near it come from (Beier and Neely's field morphing, in
 src/field.stet). That's computed only at the corners and five test points of square cells, which
-start at 32 pixels and are split as far as single pixels (src/grid.stet). Cells of different sizes
-are stitched together (src/patches.stet), and stepped across (src/steps.stet) to warp and blend
-(src/paint.stet). Between test points the error can be a little over the allowed one.
+start at 32 pixels and are split as far as single pixels (src/grid.stet). A guide could hide between
+those points, so cells are also tested at probes along each guide (src/probes.stet). Cells of
+different sizes are stitched together (src/patches.stet), and stepped across (src/steps.stet) to
+warp and blend (src/paint.stet). Between the points that are tested, nothing limits the error. In
+the example it reaches 0.28 pixels when 0.25 is allowed.
 
 Each core draws a frame of its own, 32 rows at a time, and compresses the rows as they come
 (src/frames.stet), so no whole frame is ever in memory. Parts whose sources are all one color are
@@ -76,7 +78,8 @@ writer's filters and compression, and joining a name to the folder's path are on
 of its five test points by more than the allowed error, in either picture (`Grid.rebuild`). That
 holds whatever an earlier frame left in the grid's memory. The distances are worked out in F32, from
 the field's sums taken a guide at a time (`Field.at`). That those are the paper's formulas for the
-moved guides, and that cells aren't split needlessly, are only tested.
+moved guides, that cells meet the probes on the guides, and that they aren't split needlessly, are
+only tested.
 
 **No gaps.** Each pixel of a tile is in exactly one patch. Wherever two patches touch, in one tile or
 in two, the smaller one's edge is the larger one's or exactly half of it: its ends have the same
@@ -109,7 +112,8 @@ program changes files only by saving whole ones.
 - The built program's 4K frame agrees with the paper's formulas at about 11,000 points, and is the
   same whether or not its core drew other frames first (test/run.py).
 - What the PNG writer writes is read back the same, by the program and by zlib.
-- Guides start and end where they were drawn, and stay joined.
+- Guides start and end where they were drawn, and stay joined. The drawn warp follows a short guide
+  among long ones.
 - A run won't remove one of its own inputs, and two runs at once don't mix their frames.
 - A run that's stopped by Ctrl-C, SIGTERM or SIGHUP leaves only whole pictures, even in the middle
   of a very slow frame. One that's killed outright, or whose disk stalls for 5 seconds after the

@@ -26,8 +26,8 @@ data Proposal { at_start: Offset, along: Offset, aside: Offset }
 data Pull { start: Offset, direction: Offset, length: F32, first: Proposal, second: Proposal }
 
 // After the guides' pulls come blank ones, to fill the last three and to make three more. A blank
-// has no weight, and so changes no sum.
-pub type Field { pulls: List<Pull> }
+// has no weight, and so changes no sum. `pose` is where the guides are.
+pub type Field { pulls: List<Pull>, pub readonly pose: List<Segment> }
   claim @pulls.size % 3 == 0
 
 const zero = Offset { x: 0.0, y: 0.0 }
@@ -47,7 +47,8 @@ pub fn Field.new(guides: [Guide], time: F64) -> Field {
 
   // The first guide always swings and so keeps a length, which leaves at least one pull.
   var pulls = List<Pull>()
-  for i, now in motion.pose_at(guides, time) {
+  pose = motion.pose_at(guides, time)
+  for i, now in pose {
     length = now.length()
     if length < min_length { continue }
     pulls.push(Pull {
@@ -60,7 +61,7 @@ pub fn Field.new(guides: [Guide], time: F64) -> Field {
   }
 
   pulls.grow_to(pulls.size.round_up(3) + 3, blank)
-  Field { pulls }
+  Field { pulls, pose }
 }
 
 fn to_offset(point: Point) -> Offset { Offset { x: F32(point.x), y: F32(point.y) } }

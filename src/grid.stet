@@ -2,10 +2,11 @@
 //
 // The field is computed exactly at a cell's corners and at five test points: its center and the
 // middles of its edges. If interpolating the corners misses a test point by more than the allowed
-// error, the cell is split in four. A cell is also split if a neighbor would otherwise be under
-// half its size, so an edge never meets more than two others.
+// error, the cell is split in four, and so it is if that misses a probe on a guide. A cell is also
+// split if a neighbor would otherwise be under half its size, so an edge never meets more than two
+// others.
 //
-// Computing the field takes most of the time, so no point is computed twice.
+// Computing the field takes most of the time, so no corner or test point is computed twice.
 //
 // The claims here are about the grid's shape, which shape.stet defines. grid_proof.stet says how
 // the nodes stand for it.
@@ -14,6 +15,7 @@ part grid_proof
 import masks
 import ./field { Field, Offsets }
 import ./points { Points }
+import ./probes { Probe }
 import ./square { Quarter, Square, is_multiple, tile_size }
 
 // A node's position in the grid's list. The first node is a blank, which stands for none.
@@ -127,7 +129,53 @@ pub fn Grid.rebuild<E>(
     first += across
   }
 
+  @meet_probes(probes.along_guides(field, width, height, pause), field, max_error, pause)
   proof tested_grid_follows(self, max_error)
+}
+
+// Splits cells until none misses a probe, and tests the nodes that this adds.
+fn Grid.meet_probes<E>(edit self, all: [Probe], field: Field, max_error: F32, pause: fn() fails E) {
+  proved require @is_valid() and identical(@points.field, some(field))
+  proved require @are_tested(1, @nodes.size, max_error)
+  claim if succeeds {
+    @is_valid() and @extends(old self) and @are_tested(1, @nodes.size, max_error)
+  }
+
+  loop {
+    invariant @is_valid() and @extends(old self) and @are_tested(1, @nodes.size, max_error)
+
+    // They're all found first, since a new node's points aren't computed yet.
+    missing = all.filter_map(probe => @cell_that_misses(probe, max_error))
+    if missing.is_empty() { return }
+    untested = @nodes.size
+    spec before = self
+    for cell in missing {
+      invariant @is_valid() and @extends(before)
+
+      @split(cell)
+    }
+
+    @compute_waiting(field, pause)
+    if untested < @nodes.size { @refine(untested, @nodes.size, field, max_error, pause) }
+  }
+}
+
+// The whole cell that has the probe, unless that meets it. A single pixel always does.
+fn Grid.cell_that_misses(self, probe: Probe, max_error: F32) -> Cell? {
+  require probe.x < @columns * tile_size, probe.y < @rows * tile_size
+  claim if @is_valid() and result is some(found) { @has(found) }
+
+  var square = Square.tile(probe.x / tile_size, probe.y / tile_size), cell = @cell_at(square)
+  while @is_split(cell) {
+    invariant if @is_valid() { @has(cell) and @quad_of(cell) == Quad.of(square) }
+
+    if square.size == 2 { return none }
+    half = square.size / 2
+    quarter = Int(probe.x >= square.x + half) + 2 * Int(probe.y >= square.y + half)
+    (square, cell) = (square.quarters()[quarter], @quarter_of(cell, quarter))
+  }
+
+  if probe.is_met(square, @corners(cell), max_error) { none } else { cell }
 }
 
 // Tests these nodes' quarters, and then those of each node that this adds.

@@ -1,5 +1,5 @@
-// A slow, plain way to draw a frame, which the program has to match bit for bit. It's the method
-// that the program used before it was tuned, a point and a pixel at a time.
+// A slow, plain way to draw a frame, which the program has to match bit for bit. It works a point
+// and a pixel at a time.
 import ./field { Field, Offset, Offsets }
 import ./geometry { Point }
 import ./patches { Patch }
@@ -11,16 +11,19 @@ import ./square { Square, tile_size }
 type Grid {
   width: Int,
   height: Int,
+  probes: Map<Square, Set<(Int, Int)>>,  // those in each tile
   split: Set<Square> = Set(),
   known: Map<(Int, Int), Offsets> = Map(),
 }
 
 // Returns every patch of a frame, tile by tile.
 pub fn patches_of(field: Field, width: Int, height: Int, max_error: F32) -> List<Patch> {
-  var grid = Grid { width: width.round_up(tile_size), height: height.round_up(tile_size) }
+  probes = probes_of(field, width, height)
+  var grid = Grid { width: width.round_up(tile_size), height: height.round_up(tile_size), probes }
   var untested = grid.tiles(), all = List<Patch>()
   while untested.pop() is some(cell) {
-    if cell.size > 1 and grid.strays(field, cell, max_error) {
+    if cell.size == 1 { continue }
+    if grid.strays(field, cell, max_error) or grid.misses_probe(field, cell, max_error) {
       grid.split_cell(cell, edit untested)
     }
   }
@@ -28,6 +31,25 @@ pub fn patches_of(field: Field, width: Int, height: Int, max_error: F32) -> List
   for tile in grid.tiles() { grid.add_patches(field, tile, edit all) }
   all
 }
+
+// Each guide is cut into the fewest equal parts that are under 8 pixels long.
+fn probes_of(field: Field, width: Int, height: Int) -> Map<Square, Set<(Int, Int)>> {
+  var found = Map<Square, Set<(Int, Int)>>()
+  for guide in field.pose {
+    var parts = 1
+    while guide.length() >= F64(8 * parts) { parts += 1 }
+    for i in 0..=parts {
+      t = F64(i) / F64(parts)
+      x = (guide.start.x * (1.0 - t) + guide.end.x * t).round().to_int_clamped(0, width - 1)
+      y = (guide.start.y * (1.0 - t) + guide.end.y * t).round().to_int_clamped(0, height - 1)
+      _ = found.get_or_insert(tile_at(x, y), Set()).add((x, y))
+    }
+  }
+
+  found
+}
+
+fn tile_at(x: Int, y: Int) -> Square { Square.tile(x / tile_size, y / tile_size) }
 
 fn Grid.tiles(self) -> List<Square> {
   across = @width / tile_size
@@ -71,6 +93,27 @@ fn Grid.strays(edit self, field: Field, cell: Square, max_error: F32) -> Bool {
 
   false
 }
+
+fn Grid.misses_probe(edit self, field: Field, cell: Square, max_error: F32) -> Bool {
+  c = @exact(field, cell, corner_places)
+  in_tile = @probes.get(tile_at(cell.x, cell.y)) else return false
+  for (x, y) in in_tile {
+    (u, v) = (F32(x - cell.x) / F32(cell.size), F32(y - cell.y) / F32(cell.size))
+    if min(u, v) < 0.0 or max(u, v) >= 1.0 { continue }
+    exact = plain.offsets_at(field, F32(x), F32(y))
+    off = List.filled_by(4, k => {
+      toward(toward(c[0][k], c[1][k], u), toward(c[2][k], c[3][k], u), v) - exact[k]
+    })
+
+    if [0, 2].any(k => off[k] * off[k] + off[k + 1] * off[k + 1] > max_error * max_error) {
+      return true
+    }
+  }
+
+  false
+}
+
+fn toward(from: F32, to: F32, share: F32) -> F32 { from + (to - from) * share }
 
 fn Grid.split_cell(edit self, cell: Square, edit untested: List<Square>) {
   if not @split.add(cell) { return }
