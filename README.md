@@ -20,7 +20,7 @@ example's feet leave ghosts of the hem, because the hem sweeps past feet that ha
 
 | Option | |
 |-|-|
-| `-o`, `--out FOLDER` | Where to write. Any frame-NNNN.png or folds-NNNN.png that's there is removed first, with any that a killed run left unfinished. |
+| `-o`, `--out FOLDER` | Where to write. Any plain file named frame-NNNN.png or folds-NNNN.png that's there is removed first, with any that a killed run left unfinished. |
 | `-n`, `--frames N` | How many frames, counting the two pictures: 2 to 10,000, and 49 by default. |
 | `-e`, `--error PIXELS` | How far the grid may be off at a test point: 0.25 by default. 0 is slow and exact. |
 
@@ -72,7 +72,8 @@ safe are checked at run time.
 last frame from the second. No other frame is saved under their numbers, and different numbers have
 different names. The PNG writer is given the picture's size, its color chunks and each of its rows
 in turn, with every pixel unchanged (src/frames.stet, `png.encode`). Reading the pictures, the
-writer's filters and compression, and joining a name to the folder's path are only tested.
+writer's filters and compression, passing its bytes to the file, joining a name to the folder's
+path, and that every frame between the ends is saved, are only tested.
 
 **Splitting.** In every frame's grid, no cell is left whole if interpolating its corners misses one
 of its five test points by more than the allowed error, in either picture (`Grid.rebuild`). That
@@ -101,9 +102,10 @@ the most visible, and printing the lines are only tested.
 **Textures.** A texture has the bytes for its picture, a spare row and 64 more. That a sample stays
 inside those is checked at run time.
 
-**Your files.** Clearing the folder removes only files named frame-NNNN.png or folds-NNNN.png, and
-the hidden temporary files of those names. Apart from that, and making and locking the folder, the
-program changes files only by saving whole ones.
+**Your files.** Clearing the folder removes only what's named frame-NNNN.png or folds-NNNN.png, or
+like the hidden temporary files of those names. It removes nothing if it finds something of yours in
+the way. Apart from that, and making and locking the folder, the program changes files only by
+saving whole ones. Finding what's in the way is only tested.
 
 ## What's only tested
 - The warp, the sampling, whole frames and the folded pixels agree with slow, plain versions. Frames
@@ -114,7 +116,8 @@ program changes files only by saving whole ones.
 - What the PNG writer writes is read back the same, by the program and by zlib.
 - Guides start and end where they were drawn, and stay joined. The drawn warp follows a short guide
   among long ones.
-- A run won't remove one of its own inputs, and two runs at once don't mix their frames.
+- A run won't remove or write over one of its own inputs, a link, a folder, or a file whose name
+  differs from a frame's only in case. Two runs at once don't mix their frames.
 - A run that's stopped by Ctrl-C, SIGTERM or SIGHUP leaves only whole pictures, even in the middle
   of a very slow frame. One that's killed outright, or whose disk stalls for 5 seconds after the
   signal, can leave hidden, unfinished files. The next run into that folder removes them.

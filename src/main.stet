@@ -94,6 +94,10 @@ fn write_frames(take inputs: Inputs, options: Options) -> List<Text> {
 }
 
 fn run(options: Options) {
+  claim if succeeds {
+    any read_inputs(_) returned loaded { write_frames(loaded, options) returned _ }
+  }
+
   inputs = read_inputs(options)
   lines = write_frames(inputs, options) catch e {
     match e {
@@ -134,6 +138,8 @@ fn main() -> u8 {
 }
 
 fn run_and_report(options: Options) -> u8 {
+  claim if result == 0 { run(options) returned _ }
+
   run(options) catch failure {
     if tasks.is_canceled() { return 3 }
     return match failure {

@@ -71,10 +71,11 @@ spec fn looks_unfinished(name: [u8]) -> Bool {
 // would play the end of a longer morph, and folds that have been mended would still be shown. With
 // the lock held, no other run can be writing an unfinished one.
 pub fn Folder.prepare(path: Path, inputs: [Path]) -> Folder {
-  claim before remove(name: removed) {
-    looks_like_output(removed.bytes) or looks_unfinished(removed.bytes)
+  claim before remove(folder, removed) {
+    folder == path and (looks_like_output(removed.bytes) or looks_unfinished(removed.bytes))
   }
 
+  claim if fails InTheWay(_) { remove never called }
   claim never uses files except [files.read, io.make_folders, io.lock, remove]
 
   io.make_folders(path)
@@ -90,7 +91,7 @@ pub fn Folder.prepare(path: Path, inputs: [Path]) -> Folder {
 
 // A run writes only plain files, so a link or a folder is the user's.
 fn check_is_removable(folder: Path, name: Str, inputs: [Path]) {
-  path: Path = "{folder}/{name}"
+  path = path_in(folder, name)
   if file_details.metadata(path, follow: false) is some(found) and found.kind is not :file {
     fail InTheWay { name, reason: :not_a_file }
   }
@@ -105,15 +106,24 @@ fn check_case(folder: Path, names: [Text]) {
   listed = Set.of(names)
   for name in names {
     lower = name.lower_ascii()
-    if is_output_name(lower) and not listed.has(lower) and io.exists("{folder}/{lower}") {
+    if is_output_name(lower) and not listed.has(lower) and io.exists(path_in(folder, lower)) {
       fail InTheWay { name, reason: :other_case }
     }
   }
 }
 
-fn remove(folder: Path, name: Str) { io.remove("{folder}/{name}") }
+fn remove(folder: Path, name: Str) {
+  claim before io.remove(removed, _) { removed == path_in(folder, name) }
+  claim never uses files except [io.remove]
 
-pub fn Folder.path_of(self, kind: Kind, number: Int) -> Path { "{@path}/{file_name(kind, number)}" }
+  io.remove(path_in(folder, name))
+}
+
+fn path_in(folder: Path, name: Str) -> Path { "{folder}/{name}" }
+
+pub fn Folder.path_of(self, kind: Kind, number: Int) -> Path {
+  path_in(@path, file_name(kind, number))
+}
 
 // Saves a picture, whole or not at all, from the pieces that `fill` passes to its function.
 pub fn Folder.save(
