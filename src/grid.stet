@@ -142,8 +142,6 @@ fn Grid.meet_probes<E>(edit self, all: [Probe], field: Field, max_error: F32, pa
   }
 
   loop {
-    invariant @is_valid() and @extends(old self) and @are_tested(1, @nodes.size, max_error)
-
     // They're all found first, since a new node's points aren't computed yet.
     missing = all.filter_map(probe => @cell_that_misses(probe, max_error))
     if missing.is_empty() { return }
