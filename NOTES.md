@@ -10,14 +10,14 @@
   frames at 10,000, so that their names sort. A 16-bit PNG is refused, since 8-bit frames couldn't
   equal it.
 - It doesn't say whose frame-0001.png is in the output folder. Any plain file with such a name is
-  taken for an earlier run's and removed, even if another program made it. The other way is to refuse
-  a folder with files that this program didn't mark as its own.
+  taken for an earlier run's and removed, even if another program made it. The other way is to
+  refuse a folder with files that this program didn't mark as its own.
 - It doesn't say whether a fold is the guides' or the drawn frame's. The drawn frame's are flagged,
-  so their outlines shift with `--error`, and one that's shallower than that can be missed. The other
-  way is to work out every pixel exactly, as `--error 0` does.
-- "Equal exactly" is taken to mean the pixels. A gray picture's ICC profile, an Exif rotation and the
-  print resolution aren't kept, so a viewer may show an end frame unlike its picture. The other way
-  is to copy the two files as they are, which would then look unlike the frames beside them.
+  so their outlines shift with `--error`, and one that's shallower than that can be missed. The
+  other way is to work out every pixel exactly, as `--error 0` does.
+- "Equal exactly" is taken to mean the pixels. A gray picture's ICC profile, an Exif rotation and
+  the print resolution aren't kept, so a viewer may show an end frame unlike its picture. The other
+  way is to copy the two files as they are, which would then look unlike the frames beside them.
 
 ## Rules that must always hold
 1. The first frame is my first picture and the last frame is my second, pixel for pixel.
@@ -31,7 +31,8 @@
 ## Other rules
 - Time moves at a steady rate, with no easing, and colors are blended as they're stored.
 - A guide turns the shorter way round, unless it hangs from a joint that swings. Then it turns the
-  way that bends the joint less. A guide whose ends were both placed by earlier ones just joins them.
+  way that bends the joint less. A guide whose ends were both placed by earlier ones just joins
+  them.
 - A guide's coordinates run from -32768 to 32768, and it's at least a pixel long in both pictures.
   A file with no guides is refused. A guide with no name is called by its line number.
 - Lines end in LF, CR LF or CR. A line with two guides on it is refused, so a name can't have an

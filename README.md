@@ -105,7 +105,8 @@ inside those is checked at run time.
 **Your files.** Clearing the folder removes only what's named frame-NNNN.png or folds-NNNN.png, or
 like the hidden temporary files of those names. It removes nothing if it finds something of yours in
 the way. Apart from that, and making and locking the folder, the program changes files only by
-saving whole ones. Finding what's in the way is only tested.
+saving whole ones. Finding what's in the way, and joining a name to the folder's path, are only
+tested.
 
 ## What's only tested
 - The warp, the sampling, whole frames and the folded pixels agree with slow, plain versions. Frames
