@@ -7,8 +7,9 @@ import ./folds { Folds }
 import ./geometry { Point }
 import ./grid { Grid }
 import ./guides { Guide }
-import ./morph { FrameCount, Morph }
-import ./output { Folder }
+import ./morph { Morph }
+import ./output { Folder, FrameCount }
+import ./pace { Count, Pace, Share }
 import ./picture { Channels }
 import ./png { Png, Writer }
 import ./warp { Warp }
@@ -38,7 +39,10 @@ pub fn save_all(
   claim before Warp.new(_, _, _, allowed, _, _) { identical(allowed, max_error) }
 
   save_ends(first, second, count, folder)
-  save_between(first, second, guides, count, max_error, folder)
+  if count == 2 { return [] }
+  channels = morph.channels_for(first.picture, second.picture)
+  move = Move { start: 1, count: count - 2, pace: Pace {} }
+  save_between(first, second, guides, move, channels, max_error, folder)
 }
 
 // The first and last frames are the pictures themselves. Drawing them would round the colors of
@@ -68,34 +72,57 @@ fn save_picture(number: Int, source: Png, channels: Channels, folder: Folder) {
   folder.save(:frame, number, write => png.encode(source, channels, write))
 }
 
-data Job { morph: Morph, count: FrameCount, first_colors: List<u8>, second_colors: List<u8> }
+// The frames between two pictures, which are numbered from `start`.
+pub data Move { start: Size, count: Count, pace: Pace }
+
+fn Move.share_at(self, number: Int) -> Share { @pace.share(number - @start + 1, @count) }
+
+data Job {
+  morph: Morph,
+  move: Move,
+  channels: Channels,
+  first_colors: List<u8>,
+  second_colors: List<u8>,
+}
 
 // Frames are drawn side by side, but only this many pixels at once, however many cores there are.
 const max_pixels_at_once = 1 << 27
 
-// Saves all the other frames, and returns a line for each one that folds.
+// Saves a move's frames, and returns a line for each one that folds. `first` and `second` are the
+// guides' pictures, whichever way it runs.
 fn save_between(
   take first: Png,
   take second: Png,
   take guides: List<Guide>,
-  count: FrameCount,
+  move: Move,
+  channels: Channels,
   max_error: F32,
   folder: Folder,
 ) -> List<Text> {
-  if count == 2 { return [] }
+  require channels >= morph.channels_for(first.picture, second.picture)
+
   Png { picture: from, color_chunks: first_colors } = take first
   Png { picture: to, color_chunks: second_colors } = take second
   at_once = max_pixels_at_once / (from.width * from.height)
-  job = Job { morph: Morph(from, to, guides, count, max_error), count, first_colors, second_colors }
-  core_count = min(min(cores.count(), at_once), count - 2)
-  with Progress = Tally { lines: List.filled<Text?>(count, none) } {
+  job = Job {
+    morph: Morph(from, to, guides, max_error),
+    move,
+    channels,
+    first_colors,
+    second_colors,
+  }
+
+  core_count = min(min(cores.count(), at_once), move.count)
+  with Progress = Tally { lines: List.filled<Text?>(move.count, none) } {
     cores.each(core_count, _ => {
       with Spare = SpareGrid { returned: Notify.new().core_local() } {
         tasks.each_index((max_unsynced / core_count).clamp(1, 4), _ => {
           loop {
-            number = Progress.next_number()
-            if number >= count - 1 { break }
-            if job.save_frame(number, folder) is some(line) { Progress.report(number, line) }
+            index = Progress.next_index()
+            if index >= move.count { break }
+            if job.save_frame(move.start + index, folder) is some(line) {
+              Progress.report(index, line)
+            }
           }
         })
       }
@@ -124,19 +151,16 @@ fn SpareGrid.give_back(edit self, take grid: Grid) {
 }
 
 // Deals out the frames to the cores, and gathers what they report.
-locked port Progress = Tally { next_number, report, all_lines }
+locked port Progress = Tally { next_index, report, all_lines }
 
 type Tally { lines: List<Text?>, dealt: Size = 0 }
 
-// Frame 0 is the first picture, and isn't drawn.
-type DrawnNumber = Int where it > 0
-
-fn Tally.next_number(edit self) -> DrawnNumber {
+fn Tally.next_index(edit self) -> Size {
   @dealt += 1
-  @dealt
+  @dealt - 1
 }
 
-fn Tally.report(edit self, number: Int, line: Str) { @lines[number] = line }
+fn Tally.report(edit self, index: Int, line: Str) { @lines[index] = line }
 fn Tally.all_lines(self) -> List<Text> { @lines.filter_map(line => line) }
 
 // Saves a frame. If it folds, this saves a picture of that too, and returns a line about it.
@@ -155,22 +179,24 @@ fn Job.save_frame(self, number: Int, folder: Folder) -> Text? {
 
   :ok(grid) = Spare.on_return().wait_for_item(() => Spare.borrow()) else fail folder.canceled()
 
+  share = @move.share_at(number)
+
   // The warp is large, so it's given back once it's drawn, and doesn't wait for the syncs.
-  var warp: Warp? = @morph.warp(@morph.time_of(number), grid, () => folder.stop_if_canceled())
+  var warp: Warp? = @morph.warp(share.time(), grid, () => folder.stop_if_canceled())
   var folds = Folds.none_yet()
   folder.save(:frame, number, write_frame => {
     if warp?.has_folds == true {
       folder.save(:folds, number, write_folds => {
         folds =
-          @draw(number, warp.take() else panic("it's drawn once"), folder, write_frame, write_folds)
+          @draw(share, warp.take() else panic("it's drawn once"), folder, write_frame, write_folds)
       })
     } else {
-      folds = @draw(number, warp.take() else panic("it's drawn once"), folder, write_frame, _ => {})
+      folds = @draw(share, warp.take() else panic("it's drawn once"), folder, write_frame, _ => {})
     }
   })
 
   (x, y) = try folds.most_visible
-  nearest = @morph.guides_by_distance(number, Point { x: F64(x), y: F64(y) }).first_items(2)
+  nearest = @morph.guides_by_distance(share.time(), Point { x: F64(x), y: F64(y) }).first_items(2)
   names = printf.replace_control_chars(nearest.map(guide => "\"{guide}\"").join(" and "))
   count = folds.count.with_noun("pixel", "pixels")
   "{output.file_name(:folds, number)}: {count} folded, most visibly at {x},{y} near {names}"
@@ -179,7 +205,7 @@ fn Job.save_frame(self, number: Int, folder: Folder) -> Text? {
 // Writes the frame's file, and the file of its folds if it has any.
 fn Job.draw(
   self,
-  number: Int,
+  share: Share,
   take warp: Warp,
   folder: Folder,
   write_frame: fn([u8]) fails io.Error,
@@ -190,11 +216,11 @@ fn Job.draw(
   (width, height) = (@morph.first.width, @morph.first.height)
 
   // A frame has the color profile of the nearer picture.
-  colors = if 2 * number < @count { @first_colors[..] } else { @second_colors[..] }
-  var frame = Writer(width, height, @morph.first.channels, colors)
+  colors = if share.is_nearer_first() { @first_colors[..] } else { @second_colors[..] }
+  var frame = Writer(width, height, @channels, colors)
   var shown = Writer(width, height, 3, [])
   folds = @morph.draw(
-    @morph.time_of(number),
+    share.time(),
     warp,
     (row, changed) => frame.add_row(row, changed, write_frame),
     (row, changed) => shown.add_row(row, changed, write_folds),

@@ -7,8 +7,7 @@ import system
 import tasks
 import ./frames
 import ./guides { Guide }
-import ./morph { FrameCount }
-import ./output { Folder }
+import ./output { Folder, FrameCount }
 import ./png { Packed, Png }
 
 // Files are changed only by clearing the output folder and by saving pictures in it.

@@ -14,16 +14,7 @@ import ./strip { Span, Strip }
 import ./texture { Texture }
 import ./warp { Warp, folds_in_rows, folds_in_tile }
 
-// Frames are numbered with four digits, so that their names sort in order.
-pub type FrameCount = Int where 2 <= it <= 10_000
-
-pub type Morph {
-  pub readonly first: Texture,
-  second: Texture,
-  guides: List<Guide>,
-  frame_count: FrameCount,
-  max_error: F32,
-}
+pub type Morph { pub readonly first: Texture, second: Texture, guides: List<Guide>, max_error: F32 }
 
 // Frames have an alpha channel only if a picture has one.
 pub fn channels_for(first: Picture, second: Picture) -> Channels {
@@ -35,7 +26,6 @@ pub fn Morph.new(
   take first: Picture,
   take second: Picture,
   take guides: List<Guide>,
-  frame_count: FrameCount,
   max_error: F32,
 ) -> Morph {
   require first.width == second.width, first.height == second.height, not guides.is_empty()
@@ -47,7 +37,7 @@ pub fn Morph.new(
   })
 
   (some(from), some(to)) = (pictures[0].1.take(), pictures[1].1.take()) else panic("both were made")
-  Morph { first: from, second: to, guides, frame_count, max_error }
+  Morph { first: from, second: to, guides, max_error }
 }
 
 // The warp takes over the memory of the `spare` grid. `pause` is called often, and may fail in
@@ -56,12 +46,9 @@ pub fn Morph.warp<E>(self, time: F64, take spare: Grid, pause: fn() fails E) -> 
   Warp(Field(@guides, time), @first.width, @first.height, @max_error, spare, pause)
 }
 
-// Frames are numbered from 0.
-pub fn Morph.time_of(self, number: Int) -> F64 { F64(number) / F64(@frame_count - 1) }
-
 // Returns the names of the guides, starting with the one that's nearest to a point of a frame.
-pub fn Morph.guides_by_distance(self, number: Int, point: Point) -> List<Text> {
-  distances = motion.pose_at(@guides, @time_of(number)).map(now => now.distance_to(point))
+pub fn Morph.guides_by_distance(self, time: F64, point: Point) -> List<Text> {
+  distances = motion.pose_at(@guides, time).map(now => now.distance_to(point))
   distances.sorted_indexes((a, b) => a < b).map(i => @guides[i].name)
 }
 

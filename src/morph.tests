@@ -12,8 +12,8 @@ fn slopes(width: Extent, height: Extent, blue: u8) -> Image {
   Image { width, height, pixels }
 }
 
-fn morph_of(first: Image, second: Image, all: [Guide], count: FrameCount, max_error: F32) -> Morph {
-  Morph(first.picture(), second.picture(), all.list(), count, max_error)
+fn morph_of(first: Image, second: Image, all: [Guide], max_error: F32) -> Morph {
+  Morph(first.picture(), second.picture(), all.list(), max_error)
 }
 
 data Drawn { picture: Image, highlighted: Image?, folds: Folds }
@@ -47,7 +47,7 @@ fn Morph.drawn(self, time: F64) -> Drawn {
 test "drawing leads all the way to the pictures, so there's no jump at either end" {
   (width, height) = each((1, 1), (1, 40), (31, 2), (32, 32), (33, 33), (70, 5))
   (first, second) = (plain.noise(width, height, 1), plain.noise(width, height, 2))
-  morph = morph_of(first, second, guides.parse(crossing), 2, 0.5)
+  morph = morph_of(first, second, guides.parse(crossing), 0.5)
   expect morph.drawn(0.0).picture == first and morph.drawn(1.0).picture == second
 }
 
@@ -58,22 +58,22 @@ fn dot_at(x: Int) -> Image {
 }
 
 test "a dot travels with its guide, and leaves no ghost" {
-  morph = morph_of(dot_at(2), dot_at(38), guides.parse("2,0 2,2 -> 38,0 38,2"), 5, 0.5)
+  morph = morph_of(dot_at(2), dot_at(38), guides.parse("2,0 2,2 -> 38,0 38,2"), 0.5)
   for number in 0..5 {
-    expect morph.drawn(morph.time_of(number)).picture == dot_at(2 + 9 * number)
+    expect morph.drawn(F64(number) / 4.0).picture == dot_at(2 + 9 * number)
   }
 }
 
 test "a figure fades into a clear picture without darkening" {
   clear = Image { width: 41, height: 3, pixels: List.filled(41 * 3, u32(0)) }
-  morph = morph_of(dot_at(2), clear, guides.parse("2,0 2,2 -> 2,0 2,2"), 3, 0.5)
+  morph = morph_of(dot_at(2), clear, guides.parse("2,0 2,2 -> 2,0 2,2"), 0.5)
   expect morph.drawn(0.5).picture.pixels[41 + 2] == rgba(255, 0, 0, 128)
 }
 
 test "with no error allowed, a frame is what a plain morph of each pixel gives" (scene: Scene) {
   (all, time) = (scene.guides(), scene.time())
   (first, second) = (slopes(37, 34, 0), slopes(37, 34, 200))
-  for i, pixel in morph_of(first, second, all, 2, 0.0).drawn(time).picture.pixels {
+  for i, pixel in morph_of(first, second, all, 0.0).drawn(time).picture.pixels {
     sources = plain.sources(all, time, Point { x: F64(i % 37), y: F64(i / 37) })
     (from, to) = (plain.sample(first, sources.0), plain.sample(second, sources.1))
 
@@ -86,7 +86,7 @@ test "with no error allowed, a frame is what a plain morph of each pixel gives" 
 
 fn expect_as_model(first: Image, second: Image, all: [Guide], time: F64, max_error: F32) {
   expected = model.draw(first, second, Field(all, time), time, max_error)
-  Drawn { picture, highlighted, folds } = morph_of(first, second, all, 2, max_error).drawn(time)
+  Drawn { picture, highlighted, folds } = morph_of(first, second, all, max_error).drawn(time)
   expect picture == expected.picture
   expect folds.count == expected.folded.size
   expect folds.most_visible == expected.most_visible_spot()
@@ -128,15 +128,15 @@ test "so are a troupe's frames, which are many tiles wide and high" (
 test "guides are listed by their distance from a point, where they are in that frame" {
   text =
     "left: 0,0 0,9 -> 0,0 0,9\nmoving: 90,0 90,9 -> 10,0 10,9\nlong: 30,20 30,90 -> 30,20 30,90"
-  morph = morph_of(dot_at(0), dot_at(0), guides.parse(text), 5, 0.5)
-  expect morph.guides_by_distance(1, Point { x: 25.0, y: 2.0 }) == ["long", "left", "moving"]
-  expect morph.guides_by_distance(3, Point { x: 25.0, y: 2.0 }) == ["moving", "long", "left"]
+  morph = morph_of(dot_at(0), dot_at(0), guides.parse(text), 0.5)
+  expect morph.guides_by_distance(0.25, Point { x: 25.0, y: 2.0 }) == ["long", "left", "moving"]
+  expect morph.guides_by_distance(0.75, Point { x: 25.0, y: 2.0 }) == ["moving", "long", "left"]
 }
 
 type Stop {}
 
 test "warping and drawing both pause often, and stop when they're told to" {
-  morph = morph_of(slopes(40, 40, 0), slopes(40, 40, 9), guides.parse(crossing), 3, 0.0)
+  morph = morph_of(slopes(40, 40, 0), slopes(40, 40, 9), guides.parse(crossing), 0.0)
   expect morph.warp(0.5, Grid.empty(), () => fail Stop {}) fails Stop {}
 
   var pauses = 0, rows = 0
@@ -160,7 +160,7 @@ test "a short guide beside a long one carries its part of the drawing, and its f
     Image { width: 64, height: 64, pixels }
   })
 
-  drawn = morph_of(dots[0], dots[1], all, 9, 0.25).drawn(0.125)
+  drawn = morph_of(dots[0], dots[1], all, 0.25).drawn(0.125)
   expect drawn.picture.pixels[64 * 41 + 40] >> 24 > 200
   expect drawn.folds.count > 0
 }

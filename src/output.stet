@@ -6,6 +6,11 @@ import tasks
 
 pub type Kind = frame | folds
 
+// Frames are numbered with four digits, so that their names sort in order.
+pub const max_frames = 10_000
+
+pub type FrameCount = Int where 2 <= it <= max_frames
+
 // Something of the user's has the name of an output, and would be lost.
 pub data InTheWay { name: Text, reason: Reason }
 
