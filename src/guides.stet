@@ -2,6 +2,7 @@
 //
 //   left forearm: 150,140 120,80 -> 160,240 200,270   # The name and this comment are optional.
 import ./geometry { Point, Segment }
+import ./lines
 
 // A guide may reach outside the picture, but the warp is computed in F32, which can't place a point
 // much further away than this to a small part of a pixel.
@@ -31,11 +32,9 @@ Error is Shown {
 
 pub fn parse(text: Str) -> List<Guide> {
   var guides = List<Guide>()
-  for index, line in text.replace("\r\n", "\n").replace("\r", "\n").lines() {
-    (content, _) = line.cut('#')
-    if content.is_blank() { continue }
-    guide = parse_guide(content, "line {index + 1}") catch problem {
-      fail Error.bad_line(index + 1, problem)
+  for line in lines.with_content(text) {
+    guide = parse_guide(line.text, "line {line.number}") catch problem {
+      fail Error.bad_line(line.number, problem)
     }
 
     guides.push(guide)

@@ -1,0 +1,94 @@
+// Reads the dance file. Each line is a step:
+//
+//   pose 12: fan down.png
+//   move 23 ease back: raise.txt
+import ./lines { Line }
+import ./output { FrameCount, max_frames }
+import ./pace { Count, Easing, Pace }
+
+pub type Action = pose | move(Pace)
+
+// Its frames are numbered from `start`. `file` is a picture's or guides file's name, as written.
+pub data Step { line: Int, action: Action, start: Size, count: Count, file: Text }
+
+// The number after its last frame's.
+pub fn Step.end(self) -> Int { @start + @count }
+
+pub type Dance { pub readonly steps: List<Step>, pub readonly frame_count: FrameCount }
+
+pub table Problem | message: Str {
+  bad_shape       | "expected \"pose N: PICTURE\" or \"move N: GUIDES\""
+  bad_count       | "a count has to be a whole number from 1"
+  bad_pace        | "a move can have one of ease, ease-in and ease-out, and back"
+  move_first      | "the first step has to be a pose"
+  two_moves       | "two moves need a pose between them"
+  too_long        | "this step takes the dance past 10,000 frames"
+  too_short       | "a dance needs at least 2 frames"
+}
+
+pub type Error = bad_line(number: Int, problem: Problem) | no_steps
+
+Error is Shown {
+  fn text(self) -> Text {
+    match self {
+      :bad_line(number, problem) => "line {number}: {problem.message}"
+      :no_steps => "there are no steps in it"
+    }
+  }
+}
+
+pub fn parse(text: Str) -> Dance {
+  var steps = List<Step>()
+  for line in lines.with_content(text) {
+    step = parse_step(line, steps) catch problem { fail Error.bad_line(line.number, problem) }
+    steps.push(step)
+  }
+
+  last = steps.last() else fail Error.no_steps
+  frame_count = FrameCount.of(last.end()) else fail Error.bad_line(last.line, :too_short)
+  Dance { steps, frame_count }
+}
+
+fn parse_step(line: Line, earlier: [Step]) -> Step {
+  (head, some(name)) = line.text.cut(':') else fail Problem.bad_shape
+  if name.is_blank() { fail Problem.bad_shape }
+  words = head.words().list()
+  action: Action = match words {
+    ["pose", _] => :pose
+    ["move", _, ..] => :move(parse_pace(words[2..]))
+    else => fail Problem.bad_shape
+  }
+
+  count = words[1].bytes.parse_size_clamped() else fail Problem.bad_count
+  if count == 0 { fail Problem.bad_count }
+  if action is :move(_) {
+    previous = earlier.last() else fail Problem.move_first
+    if previous.action is :move(_) { fail Problem.two_moves }
+  }
+
+  start = earlier.last()?.end() else 0
+  if start + count > max_frames { fail Problem.too_long }
+  Step { line: line.number, action, start, count, file: name.trim() }
+}
+
+fn parse_pace(words: [Str]) -> Pace {
+  var pace = Pace {}
+  for word in words {
+    if word == "back" and not pace.is_back {
+      pace.is_back = true
+    } else if easing_named(word) is some(easing) and pace.easing is :steady {
+      pace.easing = easing
+    } else {
+      fail Problem.bad_pace
+    }
+  }
+
+  pace
+}
+
+table easing_named(word: Str) -> Easing? {
+  "ease"     => :ease
+  "ease-in"  => :ease_in
+  "ease-out" => :ease_out
+  else       => none
+}
