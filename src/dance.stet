@@ -2,6 +2,7 @@
 //
 //   pose 12: fan down.png
 //   move 23 ease back: raise.txt
+import printf
 import ./lines { Line }
 import ./output { FrameCount, max_frames }
 import ./pace { Count, Easing, Pace }
@@ -14,7 +15,23 @@ pub data Step { line: Int, action: Action, start: Size, count: Count, file: Text
 // The number after its last frame's.
 pub fn Step.end(self) -> Int { @start + @count }
 
+pub fn Step.is_move(self) -> Bool { @action is :move(_) }
+
+// The file's name, made safe to print.
+pub fn Step.shown_file(self) -> Text { printf.replace_control_chars(@file) }
+
 pub type Dance { pub readonly steps: List<Step>, pub readonly frame_count: FrameCount }
+
+// Returns a line for each step, and one for the total.
+pub fn Dance.plan(self) -> List<Text> {
+  listed = @steps.map(step => {
+    word = if step.is_move() { "move" } else { "pose" }
+    "{step.start.zero_pad(4)}-{(step.end() - 1).zero_pad(4)} {word} {step.shown_file()}"
+  })
+
+  ending = if @steps[@steps.size - 1].is_move() { ", looping." } else { "." }
+  listed + ["{@frame_count} frames{ending}"]
+}
 
 pub table Problem | message: Str {
   bad_shape       | "expected \"pose N: PICTURE\" or \"move N: GUIDES\""
@@ -63,7 +80,7 @@ fn parse_step(line: Line, earlier: [Step]) -> Step {
   if count == 0 { fail Problem.bad_count }
   if action is :move(_) {
     previous = earlier.last() else fail Problem.move_first
-    if previous.action is :move(_) { fail Problem.two_moves }
+    if previous.is_move() { fail Problem.two_moves }
   }
 
   start = earlier.last()?.end() else 0

@@ -1,10 +1,12 @@
 // inbetween FIRST.png SECOND.png GUIDES.txt --out FOLDER
+// inbetween --dance FILE --plan
 import cli
 import cores
 import io
 import sockets
 import system
 import tasks
+import ./dance { Dance }
 import ./frames
 import ./guides { Guide }
 import ./output { Folder, FrameCount }
@@ -14,14 +16,16 @@ import ./png { Packed, Png }
 claim never uses files except [files.read, Folder.prepare, Folder.save]
 claim never uses Folder.save except [frames.save_all]
 
-// Morphs one drawing into another, along matched line segments.
+// Morphs one drawing into another, along matched line segments, or plays a dance of many poses.
 data Options {
-  first: cli.File,             // the first pose, as a PNG file
-  second: cli.File,            // the second pose, of the same size
-  guides: cli.File,            // a text file with lines such as "arm: 10,80 40,20 -> 10,80 60,90"
-  out: cli.File,               // the folder for the frames
-  frames: FrameCount = 49,     // how many frames to write, counting the two pictures
+  first: cli.File?,            // the first pose, as a PNG file
+  second: cli.File?,           // the second pose, of the same size
+  guides: cli.File?,           // a text file with lines such as "arm: 10,80 40,20 -> 10,80 60,90"
+  dance: cli.File?,            // or else, steps such as "pose 12: a.png" and "move 23 ease: g.txt"
+  out: cli.File?,              // the folder for the frames (required, except with --plan)
+  frames: FrameCount?,         // how many frames, 49 by default, counting the two pictures
   max_error: MaxError = 0.25,  // how far the grid may be off at a test point
+  plan: Bool,                  // list the dance's frames, and write nothing
 }
 
 type MaxError = F32 where 0.0 <= it, "can't be negative"
@@ -30,10 +34,44 @@ Options is cli.Cli {
   first as "FIRST",
   second as "SECOND",
   guides as "GUIDES",
+  dance as "--dance FILE",
   out as "-o --out FOLDER",
   frames as "-n --frames N",
   max_error as "-e --error PIXELS"
 }
+
+// What the options ask for.
+type Request = pair(Pair) | plan(cli.File)
+
+// A run on two pictures.
+data Pair {
+  first: cli.File,
+  second: cli.File,
+  guides: cli.File,
+  out: Path,
+  frames: FrameCount,
+  max_error: MaxError,
+}
+
+fn Options.request(self) -> Request {
+  if @dance is some(file) {
+    if @first is not none or @frames is not none {
+      fail misuse("--dance can't be given with pictures, guides or --frames")
+    }
+
+    if not @plan { fail misuse("--dance needs --plan") }
+    return :plan(file)
+  }
+
+  if @plan { fail misuse("--plan needs --dance") }
+  out = @out?.path() else fail misuse("--out is needed")
+  (some(first), some(second), some(guides)) = (@first, @second, @guides)
+    else fail misuse("too few arguments for FIRST SECOND GUIDES: expected 3")
+
+  :pair(Pair { first, second, guides, out, frames: @frames else 49, max_error: @max_error })
+}
+
+fn misuse(message: Str) -> Failure { :bad_input("{message} (see --help)") }
 
 // Each case holds the message for the user.
 type Failure = bad_input(Text) | write_failed(Text)
@@ -61,7 +99,7 @@ fn accept(take reading: Reading) -> Png {
   }
 }
 
-fn read_inputs(options: Options) -> Inputs {
+fn read_inputs(options: Pair) -> Inputs {
   text = io.read_text(options.guides.path()) catch e { fail Failure.bad_input(e.unquoted()) }
   all = guides.parse(text) catch e { fail Failure.bad_input("{options.guides.text()}: {e}") }
   var readings = cores.map([options.first, options.second], file => read_picture(file))
@@ -76,7 +114,7 @@ fn read_inputs(options: Options) -> Inputs {
 }
 
 // Returns a line for each frame that folds.
-fn write_frames(take inputs: Inputs, options: Options) -> List<Text> {
+fn write_frames(take inputs: Inputs, options: Pair) -> List<Text> {
   claim before frames.save_all(first, second, _, count, max_error, _) {
     first == inputs.first
       and second == inputs.second
@@ -87,12 +125,24 @@ fn write_frames(take inputs: Inputs, options: Options) -> List<Text> {
   claim if succeeds { frames.save_all returned _ }
 
   paths = [options.first.path(), options.second.path(), options.guides.path()]
-  folder = Folder.prepare(options.out.path(), paths)
+  folder = Folder.prepare(options.out, paths)
   Inputs { first, second, guides: all } = take inputs
   frames.save_all(first, second, all, options.frames, options.max_error, folder)
 }
 
+fn read_dance(file: cli.File) -> Dance {
+  text = io.read_text(file.path()) catch e { fail Failure.bad_input(e.unquoted()) }
+  dance.parse(text) catch e { fail Failure.bad_input("{file.text()}: {e}") }
+}
+
 fn run(options: Options) {
+  match options.request() {
+    :pair(pair) => run_pair(pair)
+    :plan(file) => print_report(read_dance(file).plan())
+  }
+}
+
+fn run_pair(options: Pair) {
   claim if succeeds {
     any read_inputs(_) returned loaded { write_frames(loaded, options) returned _ }
   }

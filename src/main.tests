@@ -314,3 +314,85 @@ test "whatever is in the folder, only an earlier run's files are lost, and none 
     expect exit_code == if is_in_the_way { 2 } else { 0 }
   })
 }
+
+const lobby = """
+  pose 12: fan down.png
+  move 23 ease: raise.txt
+  pose 6: fan up.png
+  move 23 ease back: raise.txt
+  """
+
+fn plan_of(text: Str) -> CommandResult {
+  write_file("show/d.txt", text)
+  run_command("--dance show/d.txt --plan")
+}
+
+test "a plan lists each step's frames, from the dance file alone" with scenarios {
+  with_tool(() => {
+    expect plan_of(lobby) == CommandResult {
+      stdout: """
+        0000-0011 pose fan down.png
+        0012-0034 move raise.txt
+        0035-0040 pose fan up.png
+        0041-0063 move raise.txt
+        64 frames, looping.
+
+        """,
+    }
+
+    finale = "# The finale\r\n\r\npose 1: title.png\r\n  pose 3 :  act 2: turn.png  # a cut\r\n"
+      + "move 1 back ease-in: guides/turn.txt\rpose 2:../bow.png"
+    expect plan_of(finale) == CommandResult {
+      stdout: """
+        0000-0000 pose title.png
+        0001-0003 pose act 2: turn.png
+        0004-0004 move guides/turn.txt
+        0005-0006 pose ../bow.png
+        7 frames.
+
+        """,
+    }
+
+    expect plan_of("pose 1: a.png\nmove 9999 ease-out: sway.txt\n") == CommandResult {
+      stdout: "0000-0000 pose a.png\n0001-9999 move sway.txt\n10000 frames, looping.\n",
+    }
+
+    expect plan_of("pose 2: \u{1b}[2J").stdout == "0000-0001 pose \u{fffd}[2J\n2 frames.\n"
+  })
+}
+
+test "a plan leaves the folder alone" with scenarios {
+  with_tool(() => {
+    write_file("lobby.txt", lobby)
+    write_file("out/frame-0007.png", "earlier")
+    expect run_command("--dance lobby.txt --plan -o out -e 1").exit_code == 0
+    expect names_in_out() == ["frame-0007.png"]
+  })
+}
+
+test "a bad step is refused by its file and line" with scenarios {
+  with_tool(() => {
+    expect plan_of("pose 5000: a.png\nmove 5000: g.txt\npose 1: b.png\nmove 0: g.txt\n")
+      == refusal("show/d.txt: line 3: this step takes the dance past 10,000 frames")
+    expect plan_of("pose 2: a.png\nmove 5 ease-in ease-out: g.txt\npose 2: b.png\n")
+      == refusal("show/d.txt: line 2: a move can have one of ease, ease-in and ease-out, and back")
+    expect plan_of("") == refusal("show/d.txt: there are no steps in it")
+    expect run_command("--dance x --plan") == refusal("x: no such file or folder")
+  })
+}
+
+test "options that are missing or don't go together are refused" with scenarios {
+  with_tool(() => {
+    write_file("lobby.txt", lobby)
+    for extra in ["--frames 49", "a.png", "a.png b.png slide"] {
+      expect run_command("--dance lobby.txt --plan {extra}")
+        == refusal("--dance can't be given with pictures, guides or --frames (see --help)")
+    }
+
+    expect run_command("a.png b.png slide -o out --plan")
+      == refusal("--plan needs --dance (see --help)")
+    expect run_command("a.png b.png slide") == refusal("--out is needed (see --help)")
+    expect run_command("a.png b.png -o out")
+      == refusal("too few arguments for FIRST SECOND GUIDES: expected 3 (see --help)")
+  })
+}
