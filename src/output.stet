@@ -87,23 +87,21 @@ pub fn Folder.prepare(path: Path, inputs: [Path]) -> Folder {
   lock = io.lock("{path}/")
   names = io.list_names(path)
   earlier = names.filter(name => is_output_name(name) or is_unfinished_output(name))
-  for name in earlier { check_is_removable(path, name, inputs) }
+  input_ids =
+    Set.of(inputs.filter_map(input => io.stat(input).map(stat => (stat.device, stat.inode))))
+  for name in earlier { check_is_removable(path, name, input_ids) }
   check_case(path, names)
 
   for name in earlier { remove(path, name) }
   Folder { path, _lock: lock }
 }
 
-// A run writes only plain files, so a link or a folder is the user's.
-fn check_is_removable(folder: Path, name: Str, inputs: [Path]) {
-  path = path_in(folder, name)
-  if file_details.metadata(path, follow: false) is some(found) and found.kind is not :file {
-    fail InTheWay { name, reason: :not_a_file }
-  }
-
-  for input in inputs {
-    if io.is_same_file(input, path) { fail InTheWay { name, reason: :input } }
-  }
+// A run writes only plain files, so a link or a folder is the user's. An input is known by its
+// device and inode, however its path is spelled.
+fn check_is_removable(folder: Path, name: Str, input_ids: Set<(Int, Int)>) {
+  found = file_details.metadata(path_in(folder, name), follow: false) else return
+  if found.kind is not :file { fail InTheWay { name, reason: :not_a_file } }
+  if input_ids.has((found.device, found.inode)) { fail InTheWay { name, reason: :input } }
 }
 
 // If frame-0001.png exists and isn't listed, the disk takes it for a name such as Frame-0001.png.
