@@ -1,7 +1,6 @@
 // inbetween FIRST.png SECOND.png GUIDES.txt --out FOLDER
 // inbetween --dance FILE --plan
 import cli
-import cores
 import io
 import sockets
 import system
@@ -9,8 +8,9 @@ import tasks
 import ./dance { Dance }
 import ./frames
 import ./guides { Guide }
+import ./inputs { File, Refused }
 import ./output { Folder, FrameCount }
-import ./png { Packed, Png }
+import ./png { Png }
 
 // Files are changed only by clearing the output folder and by saving pictures in it.
 claim never uses files except [files.read, Folder.prepare, Folder.save]
@@ -71,53 +71,30 @@ fn Options.request(self) -> Request {
   :pair(Pair { first, second, guides, out, frames: @frames else 49, max_error: @max_error })
 }
 
-fn misuse(message: Str) -> Failure { :bad_input("{message} (see --help)") }
+fn misuse(message: Str) -> Refused { Refused { message: "{message} (see --help)" } }
 
-// Each case holds the message for the user.
-type Failure = bad_input(Text) | write_failed(Text)
+data ReportLost { error: io.Error }
 
 data Inputs { first: Png, second: Png, guides: List<Guide> }
 
-// A failure is returned and not raised, so that it can't cancel the reading of the other picture.
-type Reading = picture(Png) | refused(Text)
-
-fn read_picture(file: cli.File) -> Reading {
-  :picture(read_packed(file).unpack()) catch failure {
-    match failure {
-      io.Error(e) => :refused(e.unquoted())
-      png.Error(e) => :refused("{file.text()}: {e}")
-    }
-  }
-}
-
-fn read_packed(file: cli.File) -> Packed { Packed.read(io.read(file.path())) }
-
-fn accept(take reading: Reading) -> Png {
-  match take reading {
-    :picture(picture) => picture
-    :refused(message) => fail Failure.bad_input(message)
-  }
-}
+fn input(file: cli.File) -> File { File { path: file.path(), name: file.text() } }
 
 fn read_inputs(options: Pair) -> Inputs {
-  text = io.read_text(options.guides.path()) catch e { fail Failure.bad_input(e.unquoted()) }
-  all = guides.parse(text) catch e { fail Failure.bad_input("{options.guides.text()}: {e}") }
-  var readings = cores.map([options.first, options.second], file => read_picture(file))
-  (first, second) = (accept(readings.remove(0)), accept(readings.remove(0)))
-  (a, b) = (first.picture, second.picture)
-  if a.width != b.width or a.height != b.height {
-    sizes = "{a.width}x{a.height} and {b.width}x{b.height}"
-    fail Failure.bad_input("the pictures have to be the same size, but they're {sizes}")
+  all = input(options.guides).read_guides()
+  (first, second) = inputs.read_both(input(options.first), input(options.second))
+  if inputs.size_problem(first.picture.width, first.picture.height, second.picture)
+      is some(message) {
+    fail Refused { message }
   }
 
   Inputs { first, second, guides: all }
 }
 
 // Returns a line for each frame that folds.
-fn write_frames(take inputs: Inputs, options: Pair) -> List<Text> {
+fn write_frames(take loaded: Inputs, options: Pair) -> List<Text> {
   claim before frames.save_all(first, second, _, count, max_error, _) {
-    first == inputs.first
-      and second == inputs.second
+    first == loaded.first
+      and second == loaded.second
       and count == options.frames
       and identical(max_error, options.max_error)
   }
@@ -126,47 +103,36 @@ fn write_frames(take inputs: Inputs, options: Pair) -> List<Text> {
 
   paths = [options.first.path(), options.second.path(), options.guides.path()]
   folder = Folder.prepare(options.out, paths)
-  Inputs { first, second, guides: all } = take inputs
+  Inputs { first, second, guides: all } = take loaded
   frames.save_all(first, second, all, options.frames, options.max_error, folder)
 }
 
-fn read_dance(file: cli.File) -> Dance {
-  text = io.read_text(file.path()) catch e { fail Failure.bad_input(e.unquoted()) }
-  dance.parse(text) catch e { fail Failure.bad_input("{file.text()}: {e}") }
+fn read_dance(file: File) -> Dance {
+  text = file.read_text()
+  dance.parse(text) catch e { fail file.refused("{e}") }
 }
 
 fn run(options: Options) {
   match options.request() {
     :pair(pair) => run_pair(pair)
-    :plan(file) => print_report(read_dance(file).plan())
+    :plan(file) => print_report(read_dance(input(file)).plan())
   }
 }
 
 fn run_pair(options: Pair) {
   claim if succeeds {
-    any read_inputs(_) returned loaded { write_frames(loaded, options) returned _ }
+    any read_inputs(_) returned given { write_frames(given, options) returned _ }
   }
 
-  inputs = read_inputs(options)
-  lines = write_frames(inputs, options) catch e {
-    match e {
-      io.Error(error) => fail Failure.write_failed(error.unquoted())
-      output.InTheWay { name, reason } => {
-        fail Failure.bad_input("{name} {reason.message}, so --out has to be another folder")
-      }
-    }
-  }
-
+  loaded = read_inputs(options)
+  lines = write_frames(loaded, options)
   print_report(lines + ["Wrote {options.frames} frames, {lines.size} with folds."])
 }
 
 // If the reader has gone away, as after `| head`, the run ends quietly like any other command.
 fn print_report(lines: [Text]) {
   io.write_stdout(lines.join("\n") + "\n") catch e {
-    if e.reason is not :closed {
-      fail Failure.write_failed("the report was lost: {e.unquoted()}")
-    }
-
+    if e.reason is not :closed { fail ReportLost { error: e } }
     Signals.exit_with_signal(:pipe)
   }
 }
@@ -192,8 +158,12 @@ fn run_and_report(options: Options) -> u8 {
   run(options) catch failure {
     if tasks.is_canceled() { return 3 }
     return match failure {
-      :bad_input(message) => report_error(2, message)
-      :write_failed(message) => report_error(3, message)
+      Refused { message } => report_error(2, message)
+      output.InTheWay { name, reason } => {
+        report_error(2, "{name} {reason.message}, so --out has to be another folder")
+      }
+      io.Error(error) => report_error(3, error.unquoted())
+      ReportLost { error } => report_error(3, "the report was lost: {error.unquoted()}")
     }
   }
 
