@@ -11,6 +11,7 @@ import ./guides { Guide }
 import ./inputs { File, Refused }
 import ./output { Folder, FrameCount }
 import ./png { Png }
+import ./show { Show }
 
 // Files are changed only by clearing the output folder and by saving pictures in it.
 claim never uses files except [files.read, Folder.prepare, Folder.save]
@@ -41,7 +42,7 @@ Options is cli.Cli {
 }
 
 // What the options ask for.
-type Request = pair(Pair) | plan(cli.File)
+type Request = pair(Pair) | dance(cli.File, out: Path) | plan(cli.File)
 
 // A run on two pictures.
 data Pair {
@@ -59,12 +60,12 @@ fn Options.request(self) -> Request {
       fail misuse("--dance can't be given with pictures, guides or --frames")
     }
 
-    if not @plan { fail misuse("--dance needs --plan") }
-    return :plan(file)
+    if @plan { return :plan(file) }
   }
 
   if @plan { fail misuse("--plan needs --dance") }
   out = @out?.path() else fail misuse("--out is needed")
+  if @dance is some(file) { return :dance(file, out) }
   (some(first), some(second), some(guides)) = (@first, @second, @guides)
     else fail misuse("too few arguments for FIRST SECOND GUIDES: expected 3")
 
@@ -115,8 +116,14 @@ fn read_dance(file: File) -> Dance {
 fn run(options: Options) {
   match options.request() {
     :pair(pair) => run_pair(pair)
+    :dance(file, _) => run_dance(input(file))
     :plan(file) => print_report(read_dance(input(file)).plan())
   }
+}
+
+fn run_dance(file: File) {
+  _ = Show.check(read_dance(file), file)
+  fail misuse("a dance can't be played yet")
 }
 
 fn run_pair(options: Pair) {

@@ -396,3 +396,52 @@ test "options that are missing or don't go together are refused" with scenarios 
       == refusal("too few arguments for FIRST SECOND GUIDES: expected 3 (see --help)")
   })
 }
+
+fn play(text: Str) -> CommandResult {
+  write_file("d.txt", text)
+  run_command("--dance d.txt -o out")
+}
+
+test "a bad file is refused by the earliest step that names one, and the folder is left alone"
+    with scenarios {
+  with_tool(() => {
+    write_file("small.png", plain.encode(Png { picture: plain.noise(12, 8, 0).picture() }, 3))
+    write_file("cut.png", plain.encode(pose(1), 3)[..60])
+    write_file("typo", "\narm: 2,2 2,7 -> 6,2\n")
+    write_file("out/frame-0007.png", "earlier")
+    for (step, reason) in [
+      ("pose 1: x", "x: no such file or folder"),
+      ("move 1: x", "x: no such file or folder"),
+      ("pose 1: out", "out: it's a folder"),
+      ("pose 1: slide", "slide: it isn't a PNG file"),
+      ("pose 1: cut.png", "cut.png: the PNG file is cut short"),
+      ("move 1: typo", "typo: line 2: expected NAME: X,Y X,Y -> X,Y X,Y"),
+      ("move 1: a.png", "a.png: it isn't UTF-8 text"),
+      (
+        "pose 1: small.png",
+        "small.png: the pictures have to be the same size, but they're 12x9 and 12x8",
+      ),
+    ] {
+      expect play("pose 2: a.png\nmove 2: slide\n\npose 1: b.png\n{step}\npose 1: y\nmove 1: z")
+        == refusal("d.txt: line 5: {reason}")
+    }
+
+    expect names_in_out() == ["frame-0007.png"]
+  })
+}
+
+test "the dance file's own mistake comes before any bad file" with scenarios {
+  with_tool(() => {
+    expect play("pose 2: missing.png\n\n# there and back\nmove 5: g.txt\nmove 5 back: g.txt\n")
+      == refusal("d.txt: line 5: two moves need a pose between them")
+  })
+}
+
+test "a bad file is named from the dance file's folder" with scenarios {
+  with_tool(() => {
+    write_file("show/d.txt", "pose 2: art/a.png\n")
+    write_file("show/art/a.png", "These are words.\n")
+    expect run_command("--dance show/d.txt --out frames")
+      == refusal("show/d.txt: line 1: show/art/a.png: it isn't a PNG file")
+  })
+}

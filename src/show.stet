@@ -1,0 +1,73 @@
+// A dance whose files have been checked, and can be played into a folder.
+//
+// Pictures are large, so none is kept. Each is read to be checked, and again when a step needs it.
+import io
+import system
+import ./dance { Dance, Step }
+import ./guides { Guide }
+import ./inputs { File, Refused }
+import ./picture { Channels, Extent }
+
+pub type Show {
+  pub readonly dance: Dance,
+  dance_file: File,
+  format: Format,
+  guides: Map<Text, List<Guide>>,  // by the file's name as written
+}
+
+// What all the frames have in common.
+data Format { width: Extent, height: Extent, channels: Channels }
+
+// Reads every file that the dance names, and refuses the earliest step that has a bad one.
+pub fn Show.check(take dance: Dance, dance_file: File) -> Show {
+  var format: Format? = none, pictures = Set<Text>(), all_guides = Map<Text, List<Guide>>()
+  for step in dance.steps {
+    file = file_of(step, dance_file)
+    {
+      if step.is_move() {
+        if not all_guides.has(step.file) { all_guides[step.file] = file.read_guides() }
+      } else if not pictures.has(step.file) {
+        format = check_picture(file, format)
+        pictures.add(step.file)
+      }
+    } catch refused {
+      fail dance_file.refused("line {step.line}: {refused.message}")
+    }
+  }
+
+  Show {
+    dance,
+    dance_file,
+    format: format else panic("a dance starts with a pose"),
+    guides: all_guides,
+  }
+}
+
+// Returns the format that suits this picture as well as the earlier ones.
+fn check_picture(file: File, earlier: Format?) -> Format {
+  // A pipe would be empty the second time, or would never end.
+  found = io.stat(file.path) catch e { fail Refused { message: e.unquoted() } }
+  if found?.kind is some(kind) and kind is not :file | :folder {
+    fail file.refused("it isn't a plain file")
+  }
+
+  picture = file.read_picture().picture
+  format = earlier else Format { width: picture.width, height: picture.height, channels: 3 }
+  if inputs.size_problem(format.width, format.height, picture) is some(problem) {
+    fail file.refused(problem)
+  }
+
+  Format { ..format, channels: max(format.channels, picture.channels) }
+}
+
+// A step may name any file, from the dance file's folder unless it's absolute.
+fn file_of(step: Step, dance_file: File) -> File {
+  dance_path = dance_file.path.display()
+  name = if dance_path.cut_last('/') is (folder, some(_)) and not step.file.starts_with("/") {
+    "{folder}/{step.file}"
+  } else {
+    step.file
+  }
+
+  File { path: system.any_path(name), name }
+}
