@@ -22,6 +22,11 @@ pub fn Step.shown_file(self) -> Text { printf.replace_control_chars(@file) }
 
 pub type Dance { pub readonly steps: List<Step>, pub readonly frame_count: FrameCount }
 
+// The poses that the move at `index` leads from and to. One at the end leads to the first pose.
+pub fn Dance.poses_around(self, index: Int) -> (Step, Step) {
+  (@steps[index - 1], @steps[(index + 1) % @steps.size])
+}
+
 // Returns a line for each step, and one for the total.
 pub fn Dance.plan(self) -> List<Text> {
   listed = @steps.map(step => {

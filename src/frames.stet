@@ -64,6 +64,12 @@ fn save_end(number: Int, first: Png, second: Png, folder: Folder) {
   }
 }
 
+// Saves the picture as each of `count` frames, from `start`.
+pub fn save_held(source: Png, start: Size, count: Count, channels: Channels, folder: Folder) {
+  numbers = List.filled_by(count, i => start + i)
+  _ = cores.map(numbers, number => save_picture(number, source, channels, folder))
+}
+
 fn save_picture(number: Int, source: Png, channels: Channels, folder: Folder) {
   claim before io.save_with(path, _, _) { path == folder.path_of(:frame, number) }
   claim before png.encode(encoded, _, _) { encoded == source }
@@ -90,7 +96,7 @@ const max_pixels_at_once = 1 << 27
 
 // Saves a move's frames, and returns a line for each one that folds. `first` and `second` are the
 // guides' pictures, whichever way it runs.
-fn save_between(
+pub fn save_between(
   take first: Png,
   take second: Png,
   take guides: List<Guide>,

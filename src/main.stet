@@ -1,5 +1,5 @@
 // inbetween FIRST.png SECOND.png GUIDES.txt --out FOLDER
-// inbetween --dance FILE --plan
+// inbetween --dance FILE --out FOLDER
 import cli
 import io
 import sockets
@@ -15,7 +15,7 @@ import ./show { Show }
 
 // Files are changed only by clearing the output folder and by saving pictures in it.
 claim never uses files except [files.read, Folder.prepare, Folder.save]
-claim never uses Folder.save except [frames.save_all]
+claim never uses Folder.save except [frames.save_all, Show.play]
 
 // Morphs one drawing into another, along matched line segments, or plays a dance of many poses.
 data Options {
@@ -116,14 +116,15 @@ fn read_dance(file: File) -> Dance {
 fn run(options: Options) {
   match options.request() {
     :pair(pair) => run_pair(pair)
-    :dance(file, _) => run_dance(input(file))
+    :dance(file, out) => run_dance(input(file), out, options.max_error)
     :plan(file) => print_report(read_dance(input(file)).plan())
   }
 }
 
-fn run_dance(file: File) {
-  _ = Show.check(read_dance(file), file)
-  fail misuse("a dance can't be played yet")
+fn run_dance(file: File, out: Path, max_error: F32) {
+  checked = Show.check(read_dance(file), file)
+  lines = checked.play(max_error, Folder.prepare(out, checked.paths()))
+  print_folds(lines, checked.dance.frame_count)
 }
 
 fn run_pair(options: Pair) {
@@ -133,7 +134,11 @@ fn run_pair(options: Pair) {
 
   loaded = read_inputs(options)
   lines = write_frames(loaded, options)
-  print_report(lines + ["Wrote {options.frames} frames, {lines.size} with folds."])
+  print_folds(lines, options.frames)
+}
+
+fn print_folds(lines: List<Text>, frame_count: FrameCount) {
+  print_report(lines + ["Wrote {frame_count} frames, {lines.size} with folds."])
 }
 
 // If the reader has gone away, as after `| head`, the run ends quietly like any other command.
@@ -170,6 +175,7 @@ fn run_and_report(options: Options) -> u8 {
         report_error(2, "{name} {reason.message}, so --out has to be another folder")
       }
       io.Error(error) => report_error(3, error.unquoted())
+      show.LostPicture { message } => report_error(3, message)
       ReportLost { error } => report_error(3, "the report was lost: {error.unquoted()}")
     }
   }

@@ -4,9 +4,12 @@
 import io
 import system
 import ./dance { Dance, Step }
+import ./frames { Move }
 import ./guides { Guide }
 import ./inputs { File, Refused }
-import ./picture { Channels, Extent }
+import ./output { Folder }
+import ./picture { Channels, Extent, Picture }
+import ./png { Png }
 
 pub type Show {
   pub readonly dance: Dance,
@@ -70,4 +73,57 @@ fn file_of(step: Step, dance_file: File) -> File {
   }
 
   File { path: system.any_path(name), name }
+}
+
+// The dance file, and all that it names.
+pub fn Show.paths(self) -> List<Path> {
+  [@dance_file.path] + @dance.steps.map(step => file_of(step, @dance_file).path)
+}
+
+// Saves every frame, and returns a line for each one that folds.
+pub fn Show.play(self, max_error: F32, folder: Folder) -> List<Text> {
+  var lines = List<Text>()
+  for index in 0..@dance.steps.size { lines += @play_step(index, max_error, folder) }
+  lines
+}
+
+fn Show.play_step(self, index: Int, max_error: F32, folder: Folder) -> List<Text> {
+  step = @dance.steps[index]
+  match step.action {
+    :pose => {
+      frames.save_held(@read_pose(step), step.start, step.count, @format.channels, folder)
+      []
+    }
+    :move(pace) => {
+      (from, to) = @dance.poses_around(index)
+      (first, second) = if pace.is_back { (to, from) } else { (from, to) }
+      all = @guides.get(step.file) else panic("every move's guides were read")
+      move = Move { start: step.start, count: step.count, pace }
+      lines = frames.save_between(
+        @read_pose(first),
+        @read_pose(second),
+        all,
+        move,
+        @format.channels,
+        max_error,
+        folder,
+      )
+      lines.map(line => "{line} in {step.shown_file()}")
+    }
+  }
+}
+
+// A picture that passed its check can't be used now. The folder has been changed by then, so this
+// isn't bad input.
+pub data LostPicture { message: Text }
+
+fn Show.read_pose(self, step: Step) -> Png {
+  file = file_of(step, @dance_file)
+  source = file.read_picture() catch refused { fail LostPicture { message: refused.message } }
+  Picture { width, height, channels, .. } = source.picture
+  if width != @format.width or height != @format.height or channels > @format.channels {
+    fail LostPicture { message: "{file.name}: it changed during the run" }
+  }
+
+  source
 }
