@@ -587,3 +587,91 @@ test "a move back is the opposite move in reverse, and one that eases in was one
     }
   })
 }
+
+test "a move's frames have the color profile of the nearer picture, by the eased time"
+    with scenarios {
+  (words, nearer) =
+    each(("", [0, 0, 1]), ("ease-out", [0, 1, 1]), ("back", [0, 1, 1]), ("back ease-in", [0, 0, 1]))
+
+  with_tool(() => {
+    for i in 0..2 { write_file("{i}.png", plain.encode(costume(i), 3)) }
+    expect play("pose 1: 0.png\nmove 3 {words}: slide\npose 1: 1.png").exit_code == 0
+    for i in 0..3 {
+      expect frame("out", i + 1)?.color_chunks == costume(nearer[i]).color_chunks
+    }
+  })
+}
+
+test "a dance won't remove its own file, or one that a step names" with scenarios {
+  (dance_file, text) = each(
+    ("out/folds-0009.png", "pose 2: ../a.png"),
+    ("d.txt", "pose 1: a.png\npose 1: ./out/../out/folds-0009.png"),
+    ("d.txt", "pose 1: a.png\nmove 1: out/folds-0009.png"),
+  )
+
+  with_tool(() => {
+    write_file("out/frame-0000.png", "earlier")
+    copied = read_file_bytes(if text.contains("move") { "slide" } else { "b.png" })
+    write_file("out/folds-0009.png", copied else panic("it's there"))
+    write_file(dance_file, text)
+    expect run_command("--dance {dance_file} -o out")
+      == refusal("folds-0009.png is an input, so --out has to be another folder")
+    expect names_in_out() == ["folds-0009.png", "frame-0000.png"]
+  })
+}
+
+// It has 13 frames. The moves' all fold, but for the one where the guides lie on each other.
+const round_trip = "pose 6: a.png\nmove 3 ease: cross\npose 2: b.png\nmove 2 back: cross"
+
+test "a dance that the disk fails partway ends with 3" with scenarios {
+  with_tool(() => {
+    write_file("d.txt", round_trip)
+    expect run_command("--dance d.txt -o whole").exit_code == 0
+
+    // The folder is synced once, and each of the 17 pictures takes two syncs.
+    set_disk_fault(:error_after(each(0..35)))
+    expect run_command("--dance d.txt -o out").exit_code == 3
+    set_disk_fault(:ok)
+    expect run_command("--dance d.txt -o out").exit_code == 0
+    expect names_in_out().size == 17
+    expect_only_whole_pictures()
+  })
+}
+
+test "a signal at any time in a dance leaves only whole pictures" with scenarios {
+  with_tool(() => {
+    write_file("d.txt", [round_trip; 3].join("\n"))
+    expect run_command("--dance d.txt -o whole").exit_code == 0
+    set_disk_fault(:slow(100ms))
+    run = start_command("--dance d.txt -o out")
+    _ = tasks.sleep(110ms * each(1..20))
+    run.signal(:term)
+    expect run.wait_for_exit(4s) == 143 and run.stderr() == ""
+    expect_only_whole_pictures()
+  })
+}
+
+test "a dance and another run at once don't mix their frames" with scenarios {
+  with_tool(() => {
+    write_file("d.txt", "pose 2: a.png\nmove 1: slide")
+    check_concurrent("--dance d.txt -o out", "b.png a.png slide -o out -n 2")
+  })
+}
+
+test "a picture that's spoiled after its check ends the dance with 3" with scenarios {
+  clear = Image { width: 12, height: 9, pixels: List.filled(12 * 9, u32(0)) }
+  (contents, reason) = each(
+    ("words".bytes.list(), "it isn't a PNG file"),
+    (plain.encode(costume(0), 3), "it changed during the run"),
+    (plain.encode(Png { picture: clear.picture() }, 4), "it changed during the run"),
+  )
+
+  with_tool(() => {
+    write_file("d.txt", "pose 40: a.png\n{each("", "move 1: slide")}\npose 1: b.png")
+    set_disk_fault(:slow(100ms))
+    run = start_command("--dance d.txt -o out")
+    scenarios.wait_for(10s, () => frame("out", 0) is not none)
+    write_file("b.png", contents)
+    expect run.wait_for_exit(60s) == 3 and run.stderr() == "inbetween: b.png: {reason}\n"
+  })
+}
