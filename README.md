@@ -2,7 +2,7 @@
 
 `inbetween` morphs one drawing into another. You give it two pictures and matching line segments
 along arms, skirts and fans. It writes the frames between them, and shows where the guides make the
-image fold over.
+image fold over. It can also play a whole dance of many poses.
 
     stet release -o out/inbetween
     out/inbetween example/first.png example/second.png example/guides.txt --out tmp/dance --frames 5
@@ -23,6 +23,8 @@ example's feet leave ghosts of the hem, because the hem sweeps past feet that ha
 | `-o`, `--out FOLDER` | Where to write. Any plain file named frame-NNNN.png or folds-NNNN.png that's there is removed first, with any that a killed run left unfinished. |
 | `-n`, `--frames N` | How many frames, counting the two pictures: 2 to 10,000, and 49 by default. |
 | `-e`, `--error PIXELS` | How far the grid may be off at a test point: 0.25 by default. 0 is slow and exact. |
+| `--dance FILE` | Play a dance, in place of the two pictures, the guides and `--frames`. |
+| `--plan` | With `--dance`, list each step's frames. It reads only the dance file, writes no files, and needs no `--out`. |
 
 The pictures are PNG files of one size, up to 8192 pixels a side and 8 bits a channel. They may be
 transparent. The exit code is 0 even if there are folds, 2 for bad input, and 3 if writing failed.
@@ -37,6 +39,35 @@ Points are X,Y in pixels from the top left, and `#` starts a comment.
 A guide swings about its first point, so an arm doesn't shrink on the way. Ends that have the same
 coordinates in both pictures stay joined, like the elbow here. List a limb from the body outward.
 
+## Dances
+    out/inbetween --dance example/dance.txt --out tmp/loop
+
+Each line of a dance file is a step, and `#` starts a comment. All after the first colon names a
+file, from the dance file's folder unless it's absolute. The counts total 2 to 10,000.
+
+    pose 12: first.png
+    move 23 ease: guides.txt
+    pose 6: second.png
+    move 23 ease back: guides.txt
+
+- `pose N` shows its picture for N frames. The first step is a pose, and two in a row are a cut.
+- `move N` puts N frames between the poses on either side, by that guides file. Frame k is at time
+  t = k/(N+1). A move at the end leads to the first pose, which isn't written again.
+- After a move's count may come one easing: `ease` (3t²−2t³), `ease-in` (t²) or `ease-out`
+  (1−(1−t)²). It times the guides, the colors and which picture is nearer.
+- `back`, before or after any easing, says that the guides were written for the opposite direction.
+  The move is that direction's, played in reverse. `ease-in` still means that it starts slowly.
+
+Frames are numbered straight through, and each fold's line ends with the guides file's name. Every
+file is checked before the folder is changed, and a mistake is reported by its step's line. For the
+dance above, `--plan` prints:
+
+    0000-0011 pose first.png
+    0012-0034 move guides.txt
+    0035-0040 pose second.png
+    0041-0063 move guides.txt
+    64 frames, looping.
+
 ## How it works
 Each guide says where the pixels near it come from (Beier and Neely's field morphing, in
 src/field.stet). That's computed only at the corners and five test points of square cells, which
@@ -50,6 +81,9 @@ Each core draws a frame of its own, 32 rows at a time, and compresses the rows a
 (src/frames.stet), so no whole frame is ever in memory. Parts whose sources are all one color are
 filled and not sampled (src/flats.stet). The PNG writer knows only runs of a color and grain
 (src/deflate.stet), so a pattern that repeats is stored less compactly than it could be.
+
+A dance is played a step at a time (src/show.stet). Each step reads the one or two pictures that it
+needs, and drops them when it's done.
 
 ## Speed
 `python3 slow/posters.py FOLDER` draws two 3840x2160 posters of three dancers, with 63 guides. On

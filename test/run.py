@@ -237,10 +237,11 @@ def test_largest():
         assert load(f"big/frame-{number:04}.png") == square_at(start)
 
 
-test_example()
-test_report_lost()
-test_stopped()
-test_stopped_in_a_slow_frame()
-test_killed()
-test_poster()
-test_largest()
+if __name__ == "__main__":
+    test_example()
+    test_report_lost()
+    test_stopped()
+    test_stopped_in_a_slow_frame()
+    test_killed()
+    test_poster()
+    test_largest()
