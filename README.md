@@ -98,16 +98,33 @@ four cores with AVX-512, 121 frames and their folds take:
 Without AVX-512 they take up to a third longer. At 8192x8192, with the example's guides, 49 flat
 frames take 4 s and 440 MB, and `--error 0` needs 3.7 GB.
 
+A dance of forty flat posters, with 720 frames, takes 9 s and 135 MB, where three take 120 MB. With
+scans, forty take 170 MB and three take 140 MB.
+
 ## What's proved
 Each of these holds for any input, in a run that doesn't crash. Indexes and sums that aren't proved
 safe are checked at run time.
 
-**The first and last frames.** A run that succeeds has saved frame 0 from the first picture and the
-last frame from the second. No other frame is saved under their numbers, and different numbers have
-different names. The PNG writer is given the picture's size, its color chunks and each of its rows
-in turn, with every pixel unchanged (src/frames.stet, `png.encode`). Reading the pictures, the
-writer's filters and compression, passing its bytes to the file, joining a name to the folder's
-path, and that every frame between the ends is saved, are only tested.
+**The first and last frames.** A run on two pictures that succeeds has saved frame 0 from the first
+and the last frame from the second. No other frame is saved under their numbers, and different
+numbers have different names. The PNG writer is given the picture's size, its color chunks and each
+of its rows in turn, with every pixel unchanged (src/frames.stet, `png.encode`). Reading the
+pictures, the writer's filters and compression, passing its bytes to the file, joining a name to the
+folder's path, and that every frame between the ends is saved, are only tested.
+
+**A dance's numbers.** Every frame number belongs to exactly one step, in order, and none is missing
+(`dance.one_step_each`). A dance that succeeds has played each step once, and no step saves a frame
+under another's number (src/show.stet). That the steps are what the file says, and that a move saves
+every one of its frames, are only tested.
+
+**Held frames.** A dance that succeeds has saved each of a pose's frames from the picture that was
+read for that step, in the same way as a first frame (`frames.save_held`). Finding the step's file
+is only tested.
+
+**A move's times.** They never reach either pose, and never stand still or turn round. Without an
+easing or `back`, frame k's is k/(N+1). With `back`, they're exactly the opposite move's in reverse
+(src/pace.stet). That's of the exact fractions. The easings' formulas, and that a frame is drawn at
+its time from the right pictures and guides, are only tested.
 
 **Splitting.** In every frame's grid, no cell is left whole if interpolating its corners misses one
 of its five test points by more than the allowed error, in either picture (`Grid.rebuild`). That
@@ -121,7 +138,7 @@ in two, the smaller one's edge is the larger one's or exactly half of it: its en
 sources, or those halfway along, rounded to an F32 (`seams.patches_meet`). That stepping follows
 those edges closely is only tested.
 
-**Every pixel once.** A frame between the ends has each of its rows taken once and in order, and
+**Every pixel once.** A frame between two poses has each of its rows taken once and in order, and
 only when each pixel of that strip has been written exactly once (`Morph.draw`, src/strip.stet). A
 tile that keeps its color from the strip above counts as written, and is proved to have that color.
 Outside the spans that are said to have changed, a row equals the one above. A pixel that's sampled
@@ -139,8 +156,9 @@ inside those is checked at run time.
 **Your files.** Clearing the folder removes only what's named frame-NNNN.png or folds-NNNN.png, or
 like the hidden temporary files of those names. It removes nothing if it finds something of yours in
 the way. Apart from that, and making and locking the folder, the program changes files only by
-saving whole ones. Finding what's in the way, and joining a name to the folder's path, are only
-tested.
+saving whole ones. `--plan` changes none, and a dance changes none until its check has passed.
+Finding what's in the way, what that check refuses, and joining a name to the folder's path, are
+only tested.
 
 ## What's only tested
 - The warp, the sampling, whole frames and the folded pixels agree with slow, plain versions. Frames
@@ -148,6 +166,9 @@ tested.
   patches of a 4K frame with 63.
 - The built program's 4K frame agrees with the paper's formulas at about 11,000 points, and is the
   same whether or not its core drew other frames first (test/run.py).
+- A dance's frames, folds and report are those of its pictures and of runs on two of them, pixel
+  for pixel, with every easing and with `back`. All its frames have an alpha channel, or none has.
+- Forty 4K poses need less than one and a half times the memory of three (test/dance.py).
 - What the PNG writer writes is read back the same, by the program and by zlib.
 - Guides start and end where they were drawn, and stay joined. The drawn warp follows a short guide
   among long ones.
@@ -156,4 +177,4 @@ tested.
 - A run that's stopped by Ctrl-C, SIGTERM or SIGHUP leaves only whole pictures, even in the middle
   of a very slow frame. One that's killed outright, or whose disk stalls for 5 seconds after the
   signal, can leave hidden, unfinished files. The next run into that folder removes them.
-- Damaged pictures and guides don't crash it.
+- Damaged pictures, guides and dance files don't crash it.

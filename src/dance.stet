@@ -21,9 +21,45 @@ pub fn Step.is_move(self) -> Bool { @action is :move(_) }
 pub fn Step.shown_file(self) -> Text { printf.replace_control_chars(@file) }
 
 pub type Dance { pub readonly steps: List<Step>, pub readonly frame_count: FrameCount }
+  claim not @steps.is_empty() and are_in_order(@steps)
+  claim @steps[@steps.size - 1].start + @steps[@steps.size - 1].count == @frame_count
+
+// Each step starts where the one before ended, and each move follows a pose.
+spec fn are_in_order(steps: [Step]) -> Bool {
+  every i in 0..steps.size {
+    if i == 0 {
+      steps[i].start == 0 and steps[i].action is :pose
+    } else {
+      steps[i].start == steps[i - 1].start + steps[i - 1].count
+        and (steps[i].action is :pose or steps[i - 1].action is :pose)
+    }
+  }
+}
+
+spec fn Step.has(self, number: Int) -> Bool { @start <= number < @start + @count }
+
+// Each of a dance's frame numbers belongs to exactly one step, and no other number belongs to any.
+pub proof fn one_step_each(dance: Dance, number: Int) {
+  claim dance.steps.count(step => step.has(number)) == Int(0 <= number < dance.frame_count)
+
+  one_step_so_far(dance.steps, number)
+}
+
+proof fn one_step_so_far(steps: [Step], number: Int) {
+  require steps.size > 0 and are_in_order(steps)
+  claim steps.count(step => step.has(number))
+    == Int(0 <= number < steps[steps.size - 1].start + steps[steps.size - 1].count)
+
+  if steps.size > 1 { one_step_so_far(steps[..steps.size - 1], number) }
+}
 
 // The poses that the move at `index` leads from and to. One at the end leads to the first pose.
 pub fn Dance.poses_around(self, index: Int) -> (Step, Step) {
+  require 0 <= index < @steps.size and @steps[index].is_move()
+  claim result.0.action is :pose and result.0.end() == @steps[index].start
+  claim result.1.action is :pose
+  claim result.1.start == if index == @steps.size - 1 { 0 } else { @steps[index].end() }
+
   (@steps[index - 1], @steps[(index + 1) % @steps.size])
 }
 
@@ -62,6 +98,8 @@ Error is Shown {
 pub fn parse(text: Str) -> Dance {
   var steps = List<Step>()
   for line in lines.with_content(text) {
+    invariant are_in_order(steps)
+
     step = parse_step(line, steps) catch problem { fail Error.bad_line(line.number, problem) }
     steps.push(step)
   }

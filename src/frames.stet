@@ -35,6 +35,15 @@ pub fn save_all(
   claim before Job.save_frame(_, number, _) { 0 < number < count - 1 }
   claim never uses Folder.save except [save_picture, Job.save_frame]
 
+  // The frames between are a move at a steady pace.
+  claim before save_between(from, to, _, move, _, _, _) {
+    from == first
+      and to == second
+      and move.start == 1
+      and move.count == count - 2
+      and move.pace == Pace {}
+  }
+
   // The other frames' grids keep to the error that was asked for.
   claim before Warp.new(_, _, _, allowed, _, _) { identical(allowed, max_error) }
 
@@ -66,8 +75,20 @@ fn save_end(number: Int, first: Png, second: Png, folder: Folder) {
 
 // Saves the picture as each of `count` frames, from `start`.
 pub fn save_held(source: Png, start: Size, count: Count, channels: Channels, folder: Folder) {
+  claim before save_picture(number, saved, with_channels, _) {
+    start <= number < start + count and saved == source and with_channels == channels
+  }
+
+  claim if succeeds {
+    every number in start..start + count { save_picture(number, source) returned _ }
+  }
+
+  claim never uses Folder.save except [save_picture]
+
   numbers = List.filled_by(count, i => start + i)
   _ = cores.map(numbers, number => save_picture(number, source, channels, folder))
+  prove every i in 0..count { save_picture(numbers[i], source) returned _ }
+  prove every number in start..start + count { numbers[number - start] == number }
 }
 
 fn save_picture(number: Int, source: Png, channels: Channels, folder: Folder) {
@@ -106,6 +127,9 @@ pub fn save_between(
   folder: Folder,
 ) -> List<Text> {
   require channels >= morph.channels_for(first.picture, second.picture)
+  claim before Job.save_frame(_, number, _) { move.start <= number < move.start + move.count }
+  claim never uses Folder.save except [Job.save_frame]
+  claim before Warp.new(_, _, _, allowed, _, _) { identical(allowed, max_error) }
 
   Png { picture: from, color_chunks: first_colors } = take first
   Png { picture: to, color_chunks: second_colors } = take second

@@ -55,6 +55,16 @@ data Pair {
 }
 
 fn Options.request(self) -> Request {
+  claim if succeeds {
+    (result is :plan(_)) == @plan and (result is :pair(_)) == (@dance is none)
+  }
+
+  claim if succeeds and result is :pair(pair) {
+    identical((@first, @second, @guides), (some(pair.first), some(pair.second), some(pair.guides)))
+      and pair.frames == (@frames else 49)
+      and identical(pair.max_error, @max_error)
+  }
+
   if @dance is some(file) {
     if @first is not none or @frames is not none {
       fail misuse("--dance can't be given with pictures, guides or --frames")
@@ -114,6 +124,18 @@ fn read_dance(file: File) -> Dance {
 }
 
 fn run(options: Options) {
+  claim if succeeds {
+    any Options.request(given) returned request {
+      identical(given, options) and match request {
+        :pair(pair) => run_pair(pair) returned _
+        :dance(_, _) => run_dance(max_error: options.max_error) returned _
+        :plan(_) => print_report returned _
+      }
+    }
+  }
+
+  claim if options.plan { Folder.prepare never called and Folder.save never called }
+
   match options.request() {
     :pair(pair) => run_pair(pair)
     :dance(file, out) => run_dance(input(file), out, options.max_error)
@@ -122,6 +144,10 @@ fn run(options: Options) {
 }
 
 fn run_dance(file: File, out: Path, max_error: F32) {
+  claim before Folder.prepare(_, _) { Show.check returned _ }
+  claim before Show.play(_, allowed, _) { identical(allowed, max_error) }
+  claim if succeeds { Show.play returned _ }
+
   checked = Show.check(read_dance(file), file)
   lines = checked.play(max_error, Folder.prepare(out, checked.paths()))
   print_folds(lines, checked.dance.frame_count)

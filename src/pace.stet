@@ -16,6 +16,10 @@ pub data Share { part: Int, whole: Int }
 pub fn Pace.share(self, k: Int, count: Count) -> Share {
   require 1 <= k <= count
 
+  // A move never reaches or passes either pose, so neither is shown twice.
+  claim 0 < result.part < result.whole
+  claim if self == Pace {} { result.part == k and result.whole == count + 1 }
+
   // These are the easings' formulas at t = k / n.
   n = count + 1
   (done, whole) = match @easing {
@@ -26,6 +30,31 @@ pub fn Pace.share(self, k: Int, count: Count) -> Share {
   }
 
   Share { part: if @is_back { whole - done } else { done }, whole }
+}
+
+// Each frame is further along than the one before.
+pub proof fn never_turns_round(pace: Pace, k: Int, count: Count) {
+  require 1 <= k < count
+
+  spec (now, next) = (pace.share(k, count), pace.share(k + 1, count))
+  claim now.whole == next.whole
+  claim if pace.is_back { next.part < now.part } else { next.part > now.part }
+}
+
+// What an easing looks like when it's played in reverse.
+spec fn reversed(easing: Easing) -> Easing {
+  match easing {
+    :ease_in => :ease_out
+    :ease_out => :ease_in
+    :steady | :ease => easing
+  }
+}
+
+// A move back is at exactly the times of the opposite move, in reverse.
+pub proof fn back_is_reverse(easing: Easing, k: Int, count: Count) {
+  require 1 <= k <= count
+  claim Pace { easing, is_back: true }.share(k, count)
+    == Pace { easing: reversed(easing) }.share(count + 1 - k, count)
 }
 
 // An F64 holds both numbers exactly, so only the division rounds.

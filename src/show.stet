@@ -82,12 +82,56 @@ pub fn Show.paths(self) -> List<Path> {
 
 // Saves every frame, and returns a line for each one that folds.
 pub fn Show.play(self, max_error: F32, folder: Folder) -> List<Text> {
+  // Each step is played once, in order, and nothing else is saved.
+  claim before Show.play_step(played, index, allowed, _) {
+    identical(played, self) and index == Show.play_step.calls.size and identical(allowed, max_error)
+  }
+
+  claim if succeeds {
+    Show.play_step.calls.size == @dance.steps.size and Show.play_step never failed
+  }
+
+  claim never uses Folder.save except [Show.play_step]
+
   var lines = List<Text>()
-  for index in 0..@dance.steps.size { lines += @play_step(index, max_error, folder) }
+  for index in 0..@dance.steps.size {
+    invariant Show.play_step.calls.size == index and Show.play_step never failed
+
+    lines += @play_step(index, max_error, folder)
+  }
+
   lines
 }
 
 fn Show.play_step(self, index: Int, max_error: F32, folder: Folder) -> List<Text> {
+  require 0 <= index < @dance.steps.size
+
+  // A pose holds its own picture, under its own numbers.
+  claim before frames.save_held(source, start, count, channels, _) {
+    step = @dance.steps[index]
+    step.action is :pose
+      and start == step.start
+      and count == step.count
+      and channels == @format.channels
+      and any Show.read_pose(_, read_step) returned found { read_step == step and found == source }
+  }
+
+  // A move is drawn under its own numbers, at its own pace.
+  claim before frames.save_between(_, _, _, drawn, channels, allowed, _) {
+    step = @dance.steps[index]
+    step.action == :move(drawn.pace)
+      and drawn.start == step.start
+      and drawn.count == step.count
+      and channels == @format.channels
+      and identical(allowed, max_error)
+  }
+
+  claim if succeeds {
+    frames.save_held returned _ or frames.save_between returned _
+  }
+
+  claim never uses Folder.save except [frames.save_held, frames.save_between]
+
   step = @dance.steps[index]
   match step.action {
     :pose => {
