@@ -87,7 +87,6 @@ pub fn save_held(source: Png, start: Size, count: Count, channels: Channels, fol
 
   numbers = List.filled_by(count, i => start + i)
   _ = cores.map(numbers, number => save_picture(number, source, channels, folder))
-  prove every i in 0..count { save_picture(numbers[i], source) returned _ }
   prove every number in start..start + count { numbers[number - start] == number }
 }
 

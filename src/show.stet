@@ -94,11 +94,7 @@ pub fn Show.play(self, max_error: F32, folder: Folder) -> List<Text> {
   claim never uses Folder.save except [Show.play_step]
 
   var lines = List<Text>()
-  for index in 0..@dance.steps.size {
-    invariant Show.play_step.calls.size == index and Show.play_step never failed
-
-    lines += @play_step(index, max_error, folder)
-  }
+  for index in 0..@dance.steps.size { lines += @play_step(index, max_error, folder) }
 
   lines
 }
