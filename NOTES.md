@@ -1,7 +1,9 @@
 # Notes
 
 ## Open questions about the spec
-None.
+- "Everything called folds-NNNN.png" in the `--folds` folder is to be removed, but that could be an
+  input, a link or a folder, and rule 6 says that those are never harmed. So the run is refused with
+  2, as it is for `--out`, and nothing is removed. Should a link or a folder be removed after all?
 
 ## Rules that must always hold
 1. In a run on two pictures, the first frame is my first picture and the last frame is my second,
@@ -17,6 +19,9 @@ None.
 9. A move of N frames without easing or `back` has the same pixels as the in-between frames of a
    two-picture run of N+2 frames.
 10. A move with `back` is the opposite direction's move played in reverse, pixel for pixel.
+11. `--folds` changes only where the pictures of folds go. Every picture and the report are the
+    same, byte for byte, as without it.
+12. When `--folds` names another folder, no picture of folds is ever written to `--out`.
 
 ## Other rules
 - Time moves at a steady rate unless a move has an easing. Colors are blended as they're stored.
@@ -37,12 +42,16 @@ None.
 - All of a run's frames have an alpha channel if any of its pictures has a pixel that isn't opaque,
   and otherwise none has. Each has the color profile of the nearer picture, unless that's a profile
   for gray. Exactly halfway, that's the picture that the guides start from. Colors aren't converted.
-- Any plain file in the output folder with the name of a frame or of its folds is taken for an
-  earlier run's and removed, even if another program made it.
+- Any plain file in the `--out` folder with the name of a frame or of its folds is taken for an
+  earlier run's and removed, even if another program made it. In a separate `--folds` folder, only
+  the names of folds count, here and in the next rule, so frames there are left alone.
 - A run is refused as bad input if something of mine has the name of a frame or of its folds, with
   any number: an input, a link, a folder, or Frame-0001.png on a disk that ignores case.
-- Bad input leaves the folder as it was. A run that fails while writing leaves some of its own
-  frames. A second run into the same folder waits for the first.
+  That includes either of the run's folders, if it's inside the other, even before it's made.
+- `--folds` names the `--out` folder if it leads there, by any spelling or link.
+- Bad input makes and changes neither folder. If one can't be made, the other isn't cleared. A run
+  that fails while writing leaves some of its own pictures.
+- A second run waits for the first if they share a folder, whichever option names it.
 - Ctrl-C, SIGTERM or SIGHUP ends a run once its unfinished files are removed, or after 5 seconds.
   If a run is killed first, the next one into that folder removes its unfinished files.
 - A dance file's words are in lower case, and its counts are plain digits. A file's name can't have
@@ -53,4 +62,4 @@ None.
   than a short one. So a pose can't be a pipe or a device. If a picture is replaced during the run,
   the new one is used from then on, or the run fails with 3 if it's unreadable, is of another size,
   or needs an alpha channel that the frames don't have.
-- `--plan` ignores `--out` and `--error`.
+- `--plan` ignores `--out`, `--folds` and `--error`.
