@@ -9,7 +9,7 @@ import ./dance { Dance }
 import ./frames
 import ./guides { Guide }
 import ./inputs { File, Refused }
-import ./output { Folder, FrameCount }
+import ./output { Folder, FrameCount, Places }
 import ./png { Png }
 import ./show { Show }
 
@@ -42,14 +42,14 @@ Options is cli.Cli {
 }
 
 // What the options ask for.
-type Request = pair(Pair) | dance(cli.File, out: Path) | plan(cli.File)
+type Request = pair(Pair) | dance(cli.File, Places) | plan(cli.File)
 
 // A run on two pictures.
 data Pair {
   first: cli.File,
   second: cli.File,
   guides: cli.File,
-  out: Path,
+  places: Places,
   frames: FrameCount,
   max_error: MaxError,
 }
@@ -75,11 +75,12 @@ fn Options.request(self) -> Request {
 
   if @plan { fail misuse("--plan needs --dance") }
   out = @out?.path() else fail misuse("--out is needed")
-  if @dance is some(file) { return :dance(file, out) }
+  places = Places { out }
+  if @dance is some(file) { return :dance(file, places) }
   (some(first), some(second), some(guides)) = (@first, @second, @guides)
     else fail misuse("too few arguments for FIRST SECOND GUIDES: expected 3")
 
-  :pair(Pair { first, second, guides, out, frames: @frames else 49, max_error: @max_error })
+  :pair(Pair { first, second, guides, places, frames: @frames else 49, max_error: @max_error })
 }
 
 fn misuse(message: Str) -> Refused { Refused { message: "{message} (see --help)" } }
@@ -113,7 +114,7 @@ fn write_frames(take loaded: Inputs, options: Pair) -> List<Text> {
   claim if succeeds { frames.save_all returned _ }
 
   paths = [options.first.path(), options.second.path(), options.guides.path()]
-  folder = Folder.prepare(options.out, paths)
+  folder = Folder.prepare(options.places, paths)
   Inputs { first, second, guides: all } = take loaded
   frames.save_all(first, second, all, options.frames, options.max_error, folder)
 }
@@ -138,18 +139,18 @@ fn run(options: Options) {
 
   match options.request() {
     :pair(pair) => run_pair(pair)
-    :dance(file, out) => run_dance(input(file), out, options.max_error)
+    :dance(file, places) => run_dance(input(file), places, options.max_error)
     :plan(file) => print_report(read_dance(input(file)).plan())
   }
 }
 
-fn run_dance(file: File, out: Path, max_error: F32) {
+fn run_dance(file: File, places: Places, max_error: F32) {
   claim before Folder.prepare(_, _) { Show.check returned _ }
   claim before Show.play(_, allowed, _) { identical(allowed, max_error) }
   claim if succeeds { Show.play returned _ }
 
   checked = Show.check(read_dance(file), file)
-  lines = checked.play(max_error, Folder.prepare(out, checked.paths()))
+  lines = checked.play(max_error, Folder.prepare(places, checked.paths()))
   print_folds(lines, checked.dance.frame_count)
 }
 
@@ -197,8 +198,8 @@ fn run_and_report(options: Options) -> u8 {
     if tasks.is_canceled() { return 3 }
     return match failure {
       Refused { message } => report_error(2, message)
-      output.InTheWay { name, reason } => {
-        report_error(2, "{name} {reason.message}, so --out has to be another folder")
+      output.InTheWay { role, name, reason } => {
+        report_error(2, "{name} {reason.message}, so --{role.name} has to be another folder")
       }
       io.Error(error) => report_error(3, error.unquoted())
       show.LostPicture { message } => report_error(3, message)

@@ -1,4 +1,5 @@
-// The folder that frames are written to. It may hold other files, which are left alone.
+// The folder that frames are written to, and any other for the pictures of their folds. They may
+// hold other files, which are left alone.
 import file_details
 import file_trees
 import io
@@ -11,8 +12,14 @@ pub const max_frames = 10_000
 
 pub type FrameCount = Int where 2 <= it <= max_frames
 
+// The folders that the user named. `folds` may be another name for `out`.
+pub data Places { out: Path, folds: Path? = none }
+
+// Which of them a folder is. If it's both, it's `out`.
+pub type Role = out | folds
+
 // Something of the user's has the name of an output, and would be lost.
-pub data InTheWay { name: Text, reason: Reason }
+pub data InTheWay { role: Role, name: Text, reason: Reason }
 
 pub table Reason | message: Str {
   input          | "is an input"
@@ -20,8 +27,9 @@ pub table Reason | message: Str {
   other_case     | "has an output's name on a disk that ignores case"
 }
 
-// Other runs are kept out of the folder until this is dropped.
-pub type Folder { path: Path, _lock: io.Lock }
+// `folds_path` is `path`, unless the folds are kept apart. Other runs are kept out of both until
+// this is dropped.
+pub type Folder { path: Path, folds_path: Path, _locks: List<io.Lock> }
 
 pub fn file_name(kind: Kind, number: Int) -> Text {
   require 0 <= number <= 9999
@@ -54,11 +62,16 @@ spec fn looks_like_output(name: [u8]) -> Bool {
     and name[10..] == ".png".bytes
 }
 
+// Whether a folder's files of this name are taken for an earlier run's.
+fn Role.owns(self, name: [u8]) -> Bool {
+  is_output_name(name) and (self is :out or name.starts_with("folds-"))
+}
+
 // A picture is written to a hidden file first, which stays if the run is killed.
-fn is_unfinished_output(name: [u8]) -> Bool {
+fn Role.owns_unfinished(self, name: [u8]) -> Bool {
   name.size > 16
     and name[0] == '.'
-    and is_output_name(name[1..15])
+    and @owns(name[1..15])
     and name[15] == '.'
     and file_trees.is_unfinished(name)
 }
@@ -72,45 +85,77 @@ spec fn looks_unfinished(name: [u8]) -> Bool {
     and file_trees.is_unfinished(name)
 }
 
-// Makes or opens the folder, and removes an earlier run's pictures from it. Otherwise the screen
+// Makes or opens the folders, and removes an earlier run's pictures from them. Otherwise the screen
 // would play the end of a longer morph, and folds that have been mended would still be shown. With
-// the lock held, no other run can be writing an unfinished one.
-pub fn Folder.prepare(path: Path, inputs: [Path]) -> Folder {
+// the locks held, no other run can be writing an unfinished one.
+pub fn Folder.prepare(places: Places, inputs: [Path]) -> Folder {
   claim before remove(folder, removed) {
-    folder == path and (looks_like_output(removed.bytes) or looks_unfinished(removed.bytes))
+    (folder == places.out or folder == places.folds)
+      and (looks_like_output(removed.bytes) or looks_unfinished(removed.bytes))
   }
 
   claim if fails InTheWay(_) { remove never called }
   claim never uses files except [files.read, io.make_folders, io.lock, remove]
 
+  path = places.out
   io.make_folders(path)
-  lock = io.lock("{path}/")
-  names = io.list_names(path)
-  earlier = names.filter(name => is_output_name(name) or is_unfinished_output(name))
-  input_ids =
-    Set.of(inputs.filter_map(input => io.stat(input).map(stat => (stat.device, stat.inode))))
-  for name in earlier { check_is_removable(path, name, input_ids) }
-  check_case(path, names)
+  apart = make_folds_folder(places)
+  folds_path = apart else path
+  locks = if apart is none { [lock(path)] } else { lock_both(path, folds_path) }
+  earlier = find_earlier(:out, path, inputs)
+  earlier_folds = if apart is none { [] } else { find_earlier(:folds, folds_path, inputs) }
 
+  // The screen plays the frames, so they stay if the folds can't be removed.
+  for name in earlier_folds { remove(folds_path, name) }
   for name in earlier { remove(path, name) }
-  Folder { path, _lock: lock }
+  Folder { path, folds_path, _locks: locks }
 }
 
-// A run writes only plain files, so a link or a folder is the user's. An input is known by its
-// device and inode, however its path is spelled.
-fn check_is_removable(folder: Path, name: Str, input_ids: Set<(Int, Int)>) {
+// Returns none if the folds go with the frames, whose folder has to have been made.
+fn make_folds_folder(places: Places) -> Path? {
+  path = try places.folds
+  if io.is_same_file(path, places.out) { return none }
+  io.make_folders(path)
+  path
+}
+
+fn lock(folder: Path) -> io.Lock { io.lock("{folder}/") }
+
+// Every run takes its locks in the same order. Otherwise two that have each other's folders could
+// wait for each other forever.
+fn lock_both(one: Path, other: Path) -> List<io.Lock> {
+  one_id = id_of(one) else fail io.error(one, :missing)
+  other_id = id_of(other) else fail io.error(other, :missing)
+  if one_id < other_id { [lock(one), lock(other)] } else { [lock(other), lock(one)] }
+}
+
+// A file or folder is known by its device and inode, however its path is spelled.
+fn id_of(path: Path) -> (Int, Int)? { io.stat(path).map(stat => (stat.device, stat.inode)) }
+
+// Returns the names of an earlier run's files, or fails if something of the user's is in the way.
+fn find_earlier(role: Role, folder: Path, inputs: [Path]) -> List<Text> {
+  names = io.list_names(folder)
+  earlier = names.filter(name => role.owns(name) or role.owns_unfinished(name))
+  input_ids = Set.of(inputs.filter_map(input => id_of(input)))
+  for name in earlier { check_is_removable(role, folder, name, input_ids) }
+  check_case(role, folder, names)
+  earlier
+}
+
+// A run writes only plain files, so a link or a folder is the user's.
+fn check_is_removable(role: Role, folder: Path, name: Str, input_ids: Set<(Int, Int)>) {
   found = file_details.metadata(path_in(folder, name), follow: false) else return
-  if found.kind is not :file { fail InTheWay { name, reason: :not_a_file } }
-  if input_ids.has((found.device, found.inode)) { fail InTheWay { name, reason: :input } }
+  if found.kind is not :file { fail InTheWay { role, name, reason: :not_a_file } }
+  if input_ids.has((found.device, found.inode)) { fail InTheWay { role, name, reason: :input } }
 }
 
 // If frame-0001.png exists and isn't listed, the disk takes it for a name such as Frame-0001.png.
-fn check_case(folder: Path, names: [Text]) {
+fn check_case(role: Role, folder: Path, names: [Text]) {
   listed = Set.of(names)
   for name in names {
     lower = name.lower_ascii()
-    if is_output_name(lower) and not listed.has(lower) and io.exists(path_in(folder, lower)) {
-      fail InTheWay { name, reason: :other_case }
+    if role.owns(lower) and not listed.has(lower) and io.exists(path_in(folder, lower)) {
+      fail InTheWay { role, name, reason: :other_case }
     }
   }
 }
@@ -125,7 +170,7 @@ fn remove(folder: Path, name: Str) {
 fn path_in(folder: Path, name: Str) -> Path { "{folder}/{name}" }
 
 pub fn Folder.path_of(self, kind: Kind, number: Int) -> Path {
-  path_in(@path, file_name(kind, number))
+  path_in(if kind is :folds { @folds_path } else { @path }, file_name(kind, number))
 }
 
 // Saves a picture, whole or not at all, from the pieces that `fill` passes to its function.

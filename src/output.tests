@@ -1,6 +1,8 @@
 import file_details
 import system { FakeDisk }
 
+fn only_out() -> Places { Places { out: "out" } }
+
 test "every name that's written is known as an output" {
   for kind in Kind.all {
     for number in 0..=9999 { expect is_output_name(file_name(kind, number)) }
@@ -12,7 +14,7 @@ test "a link with a frame's name is in the way, wherever it leads"
   Fs.files["poster.png"] = []
   Fs.files["out/frame-0000.png"] = []
   file_details.make_symlink(each("../poster.png", "frame-0000.png", "gone"), "out/frame-0001.png")
-  expect Folder.prepare("out", []) fails InTheWay { reason: :not_a_file, .. }
+  expect Folder.prepare(only_out(), []) fails InTheWay { reason: :not_a_file, .. }
   expect io.list_names("out") == ["frame-0000.png", "frame-0001.png"]
 }
 
@@ -21,7 +23,51 @@ test "an earlier frame is in the way if any input leads to it"
   for path in ["poster.png", "out/frame-0000.png", "out/frame-0001.png"] { Fs.files[path] = [] }
   file_details.make_symlink("out/frame-0001.png", "link.png")
   inputs: List<Path> = ["poster.png", "gone.png", "link.png"]
-  expect Folder.prepare("out", inputs) fails InTheWay { name: "frame-0001.png", reason: :input }
-  _ = Folder.prepare("out", inputs[..2])
+  expect Folder.prepare(only_out(), inputs) fails InTheWay {
+    role: :out,
+    name: "frame-0001.png",
+    reason: :input,
+  }
+
+  _ = Folder.prepare(only_out(), inputs[..2])
   expect io.list_names("out").is_empty()
+}
+
+fn apart() -> Places { Places { out: "out", folds: "checks" } }
+
+test "a folder of its own gets the folds, and is cleared of nothing else"
+    with Fs, Disk, FileInfo, FileControl = FakeDisk.new() {
+  others: List<Text> = [
+    ".frame-0001.png.7d8b860bdca7eb27.saving~", "folds-001.png", "frame-0001.png", "notes.txt",
+  ]
+
+  for name in others + [".folds-0001.png.37bc9931cc96c670.saving~", "folds-9999.png"] {
+    Fs.files["checks/{name}"] = []
+  }
+
+  for name in ["frame-0007.png", "folds-0007.png"] { Fs.files["out/{name}"] = [] }
+  folder = Folder.prepare(apart(), ["checks/frame-0001.png"])
+  expect io.list_names("checks") == others
+  for kind in Kind.all { folder.save(kind, 2, write => write("picture")) }
+  expect io.list_names("out") == ["frame-0002.png"]
+  expect io.list_names("checks") == (others + ["folds-0002.png"]).sorted()
+}
+
+test "a link among the folds is in the way, and then neither folder is cleared"
+    with Fs, Disk, FileInfo, FileControl = FakeDisk.new() {
+  for path in ["out/frame-0000.png", "checks/folds-0000.png"] { Fs.files[path] = [] }
+  file_details.make_symlink("folds-0000.png", "checks/folds-0001.png")
+  expect Folder.prepare(apart(), []) fails InTheWay {
+    role: :folds,
+    name: "folds-0001.png",
+    reason: :not_a_file,
+  }
+
+  expect io.list_names("out") == ["frame-0000.png"] and io.list_names("checks").size == 2
+}
+
+test "both folders are locked" with Fs, Disk, FileInfo, FileControl = FakeDisk.new() {
+  _folder = Folder.prepare(apart(), [])
+  expect io.lock("out/", 0s) fails io.Error { reason: :busy, .. }
+  expect io.lock("checks/", 0s) fails io.Error { reason: :busy, .. }
 }
