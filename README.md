@@ -21,6 +21,7 @@ example's feet leave ghosts of the hem, because the hem sweeps past feet that ha
 | Option | |
 |-|-|
 | `-o`, `--out FOLDER` | Where to write. Any plain file named frame-NNNN.png or folds-NNNN.png that's there is removed first, with any that a killed run left unfinished. |
+| `--folds FOLDER` | Where to write the folds-NNNN.png instead, which may be inside `--out` or around it. It's made if it's missing. Any plain file named folds-NNNN.png that's there is removed first, with any that a killed run left unfinished. |
 | `-n`, `--frames N` | How many frames, counting the two pictures: 2 to 10,000, and 49 by default. |
 | `-e`, `--error PIXELS` | How far the grid may be off at a test point: 0.25 by default. 0 is slow and exact. |
 | `--dance FILE` | Play a dance, in place of the two pictures, the guides and `--frames`. |
@@ -67,6 +68,10 @@ dance above, `--plan` prints:
     0035-0040 pose second.png
     0041-0063 move guides.txt
     64 frames, looping.
+
+A screen that plays every picture in a folder would play the folds too. To keep them off it:
+
+    out/inbetween --dance example/dance.txt --out tmp/screen --folds tmp/checks
 
 ## How it works
 Each guide says where the pixels near it come from (Beier and Neely's field morphing, in

@@ -1,5 +1,5 @@
-// inbetween FIRST.png SECOND.png GUIDES.txt --out FOLDER
-// inbetween --dance FILE --out FOLDER
+// inbetween FIRST.png SECOND.png GUIDES.txt --out FOLDER [--folds FOLDER]
+// inbetween --dance FILE --out FOLDER [--folds FOLDER]
 import cli
 import io
 import sockets
@@ -13,7 +13,7 @@ import ./output { Folder, FrameCount, Places }
 import ./png { Png }
 import ./show { Show }
 
-// Files are changed only by clearing the output folder and by saving pictures in it.
+// Files are changed only by clearing the output folders and by saving pictures in them.
 claim never uses files except [files.read, Folder.prepare, Folder.save]
 claim never uses Folder.save except [frames.save_all, Show.play]
 
@@ -24,6 +24,7 @@ data Options {
   guides: cli.File?,           // a text file with lines such as "arm: 10,80 40,20 -> 10,80 60,90"
   dance: cli.File?,            // or else, steps such as "pose 12: a.png" and "move 23 ease: g.txt"
   out: cli.File?,              // the folder for the frames (required, except with --plan)
+  folds: cli.File?,            // the folder for the pictures of folds, if not the frames' own
   frames: FrameCount?,         // how many frames, 49 by default, counting the two pictures
   max_error: MaxError = 0.25,  // how far the grid may be off at a test point
   plan: Bool,                  // list the dance's frames, and write nothing
@@ -37,6 +38,7 @@ Options is cli.Cli {
   guides as "GUIDES",
   dance as "--dance FILE",
   out as "-o --out FOLDER",
+  folds as "--folds FOLDER",
   frames as "-n --frames N",
   max_error as "-e --error PIXELS"
 }
@@ -75,7 +77,7 @@ fn Options.request(self) -> Request {
 
   if @plan { fail misuse("--plan needs --dance") }
   out = @out?.path() else fail misuse("--out is needed")
-  places = Places { out }
+  places = Places { out, folds: @folds?.path() }
   if @dance is some(file) { return :dance(file, places) }
   (some(first), some(second), some(guides)) = (@first, @second, @guides)
     else fail misuse("too few arguments for FIRST SECOND GUIDES: expected 3")

@@ -675,3 +675,137 @@ test "a picture that's spoiled after its check ends the dance with 3" with scena
     expect run.wait_for_exit(60s) == 3 and run.stderr() == "inbetween: b.png: {reason}\n"
   })
 }
+
+// The files that are in a folder itself, and not below it.
+fn files_in(folder: Str) -> Map<Text, List<u8>> {
+  var found = Map<Text, List<u8>>()
+  for path, contents in main_host().edit_disk(disk => disk.files) {
+    if path.cut_last('/') is (parent, some(name)) and parent == folder { found[name] = contents }
+  }
+
+  found
+}
+
+fn everything() -> (Map<Text, List<u8>>, Map<Text, Bool>) {
+  main_host().edit_disk(disk => (disk.files, disk.folders))
+}
+
+test "--folds changes only where the pictures of folds go" with scenarios {
+  (inputs, fold_count) =
+    each(("a.png b.png cross -n 4", 2), ("a.png b.png slide -n 3", 0), ("--dance show/d.txt", 4))
+  (out, checks) = each(
+    ("screen", "checks"),
+    ("screen", "work/new/checks"),
+    ("screen", "screen/checks"),
+    ("checks/screen", "checks"),
+  )
+
+  with_tool(() => {
+    write_file("show/d.txt", round_trip.replace(": ", ": ../"))
+    without = run_command("{inputs} -o whole")
+    expect without.exit_code == 0 and run_command("{inputs} -o {out} --folds {checks}") == without
+    var frames = files_in("whole"), folds = files_in("whole")
+    frames.retain((name, _) => name.starts_with("frame-"))
+    folds.retain((name, _) => name.starts_with("folds-"))
+    expect files_in(out) == frames and files_in(checks) == folds and folds.size == fold_count
+    expect main_host().edit_disk(disk => disk.is_folder(checks))
+  })
+}
+
+test "naming --out itself is the same as leaving --folds out" with scenarios {
+  spelling = each("out", "./out/", "out/.", "out/../out", "/here/out", "OUT")
+  with_tool(() => {
+    main_host().edit_disk(disk => { disk.ignores_case = true })
+    without = run_command("a.png b.png cross -o whole -n 4")
+
+    // The folder is missing the first time.
+    for _ in 0..2 {
+      expect run_command("a.png b.png cross -o out -n 4 --folds {spelling}") == without
+      expect files_in("out") == files_in("whole")
+      write_file("out/frame-0007.png", "earlier")
+    }
+
+    expect run_command("a.png b.png cross -o out -n 4 --folds {spelling}").exit_code == 0
+    expect run_command("a.png out/folds-0001.png slide -o out --folds {spelling}")
+      == refusal("folds-0001.png is an input, so --out has to be another folder")
+  })
+}
+
+test "a fold that's been mended is gone from both folders" with scenarios {
+  with_tool(() => {
+    expect run_command("a.png b.png cross -o out -n 4 --folds checks").exit_code == 0
+    expect run_command("a.png b.png cross -o out -n 4").exit_code == 0
+    expect files_in("checks").size == 2
+    expect run_command("a.png b.png slide -o out -n 2 --folds checks").exit_code == 0
+    expect names_in_out() == ["frame-0000.png", "frame-0001.png"] and files_in("checks").is_empty()
+  })
+}
+
+test "a plan ignores --folds" with scenarios {
+  with_tool(() => {
+    write_file(
+      "lobby.txt",
+      "pose 4: a.png\nmove 6 ease: g.txt\npose 2: b.png\nmove 6 ease back: g.txt\n",
+    )
+    before = everything()
+    expect run_command("--dance lobby.txt --plan --out screen --folds checks") == CommandResult {
+      stdout: """
+        0000-0003 pose a.png
+        0004-0009 move g.txt
+        0010-0011 pose b.png
+        0012-0017 move g.txt
+        18 frames, looping.
+
+        """,
+    }
+
+    expect everything() == before
+    expect run_command("--dance checks --plan") == refusal("checks: no such file or folder")
+  })
+}
+
+test "bad input makes and changes neither folder" with scenarios {
+  with_tool(() => {
+    write_file("lobby.txt", round_trip)
+    write_file("d.txt", "# The opening\npose 2: missing.png\n")
+    write_file("words.png", "These are words.\n")
+    if each(false, true) {
+      for folder in ["screen", "checks"] { write_file("{folder}/folds-0001.png", "earlier") }
+    }
+
+    before = everything()
+    for (command, message) in [
+      (
+        "--dance d.txt --out screen --folds work/checks",
+        "d.txt: line 2: missing.png: no such file or folder",
+      ),
+      ("--dance lobby.txt --folds checks", "--out is needed (see --help)"),
+      ("words.png b.png slide --folds checks --out screen", "words.png: it isn't a PNG file"),
+      ("a.png b.png x --folds checks --out screen", "x: no such file or folder"),
+      ("--dance lobby.txt --out screen --folds ''", "--folds: the path is empty (see --help)"),
+      (
+        "--dance lobby.txt --out screen --folds",
+        "--folds needs a value after it: FOLDER (see --help)",
+      ),
+    ] {
+      expect run_command(command) == refusal(message) and everything() == before
+    }
+
+    expect run_command("--dance work --plan") == refusal("work: no such file or folder")
+  })
+}
+
+test "a --folds that can't be made ends the run with 3, and the screen keeps its frames"
+    with scenarios {
+  with_tool(() => {
+    write_file("out/frame-0007.png", "earlier")
+    expect run_command("a.png b.png cross -o out --folds {each("slide", "slide/x")}").exit_code == 3
+    expect names_in_out() == ["frame-0007.png"]
+  })
+}
+
+test "the help has --folds" with scenarios {
+  with_tool(() => {
+    expect run_command("--help").stdout.contains("--folds FOLDER")
+  })
+}

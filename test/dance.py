@@ -28,6 +28,24 @@ def test_example():
     assert all(frame("loop", 12 + i) == frame("loop", 63 - i) for i in range(23))
 
 
+def contents(folder):
+    return {path.name: path.read_bytes() for path in pathlib.Path(folder).iterdir()}
+
+
+def test_folds_apart():
+    """It's compared with test_example's run, and then --folds is a link to --out."""
+    dance = ["--dance", EXAMPLE / "dance.txt", "--out", "screen"]
+    morph(*dance, "--folds", "checks")
+    assert sorted(os.listdir("screen")) == [f"frame-{number:04}.png" for number in range(64)]
+    numbers = [*range(12, 35), *range(41, 64)]
+    assert sorted(os.listdir("checks")) == [f"folds-{number:04}.png" for number in numbers]
+    assert contents("screen") | contents("checks") == contents("loop")
+
+    os.symlink("screen", "link")
+    morph(*dance, "--folds", "link")
+    assert contents("screen") == contents("loop")
+
+
 def test_plain_move():
     """Its files are named by absolute paths, from a dance file in another folder."""
     first, second, guides = (EXAMPLE / name for name in ["first.png", "second.png", "guides.txt"])
@@ -86,6 +104,7 @@ def test_memory():
 
 
 test_example()
+test_folds_apart()
 test_plain_move()
 test_pipe()
 test_stopped()
