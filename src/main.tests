@@ -731,6 +731,15 @@ test "naming --out itself is the same as leaving --folds out" with scenarios {
   })
 }
 
+test "a folder's name may end in a dot" with scenarios {
+  with_tool(() => {
+    for _ in 0..2 {
+      expect run_command("a.png b.png cross -o out/. -n 4 --folds checks/.").exit_code == 0
+      expect files_in("out").size == 4 and files_in("checks").size == 2
+    }
+  })
+}
+
 test "a fold that's been mended is gone from both folders" with scenarios {
   with_tool(() => {
     expect run_command("a.png b.png cross -o out -n 4 --folds checks").exit_code == 0

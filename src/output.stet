@@ -95,7 +95,13 @@ pub fn Folder.prepare(places: Places, inputs: [Path]) -> Folder {
   }
 
   claim if fails InTheWay(_) { remove never called }
-  claim never uses files except [files.read, io.make_folders, io.lock, remove]
+  claim never uses files except [
+    files.read,
+    io.make_folders,
+    io.Folder.open_to_edit,
+    io.Folder.lock,
+    remove,
+  ]
 
   path = places.out
   io.make_folders(path)
@@ -119,7 +125,8 @@ fn make_folds_folder(places: Places) -> Path? {
   path
 }
 
-fn lock(folder: Path) -> io.Lock { io.lock("{folder}/") }
+// `io.lock` needs a slash after a folder, which makes a path such as "screen/." invalid.
+fn lock(folder: Path) -> io.Lock { io.Folder.open_to_edit(folder).lock() }
 
 // Every run takes its locks in the same order. Otherwise two that have each other's folders could
 // wait for each other forever.
