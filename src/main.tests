@@ -818,3 +818,72 @@ test "the help has --folds" with scenarios {
     expect run_command("--help").stdout.contains("--folds FOLDER")
   })
 }
+
+test "something of mine among the folds is refused, and --out isn't made or cleared"
+    with scenarios {
+  thing =
+    each(("folds-0009.png", "is an input"), ("folds-0003.png/layers.txt", "isn't a plain file"))
+  with_tool(() => {
+    write_file("checks/folds-0001.png", "earlier")
+    write_file("checks/{thing.0}", plain.encode(pose(2), 3))
+    if each(false, true) { write_file("out/frame-0000.png", "earlier") }
+    second = if thing.0.contains("/") { "b.png" } else { "checks/{thing.0}" }
+    write_file("d.txt", "pose 1: a.png\npose 1: {second}")
+    before = everything()
+    for inputs in ["a.png {second} cross", "--dance d.txt"] {
+      expect run_command("{inputs} -o out --folds checks")
+        == refusal("{thing.0[..14]} {thing.1}, so --folds has to be another folder")
+      expect everything() == before
+    }
+  })
+}
+
+test "something of mine among the frames is refused, and --folds isn't made or cleared"
+    with scenarios {
+  with_tool(() => {
+    write_file("out/frame-0007.png/layers.txt", "mine")
+    if each(false, true) { write_file("checks/folds-0001.png", "earlier") }
+    before = everything()
+    expect run_command("a.png b.png cross -o out --folds {each("checks", "out/checks")}")
+      == refusal("frame-0007.png isn't a plain file, so --out has to be another folder")
+    expect everything() == before
+  })
+}
+
+test "on a disk that ignores case, only a name like a fold's is in the way of the folds"
+    with scenarios {
+  with_tool(() => {
+    main_host().edit_disk(disk => { disk.ignores_case = true })
+    command = "a.png b.png cross -o out -n 3 --folds checks"
+    write_file("checks/Frame-0001.png", "mine")
+    expect run_command(command).exit_code == 0
+    write_file("checks/Folds-0002.png", "mine")
+    before = everything()
+    expect run_command(command).exit_code == 2 and everything() == before
+  })
+}
+
+test "a folder that would be in the other's way is refused before it's made" with scenarios {
+  with_tool(() => {
+    if each(false, true) { write_file("out/frame-0000.png", "earlier") }
+    before = everything()
+    for (folders, name, option) in [
+      ("-o out --folds out/frame-0001.png", "frame-0001.png", "--out"),
+      ("-o out/ --folds ./out/folds-0001.png/checks", "folds-0001.png", "--out"),
+      ("-o out/folds-0001.png --folds out", "folds-0001.png", "--folds"),
+    ] {
+      expect run_command("a.png b.png cross -n 3 {folders}")
+        == refusal("{name} isn't a plain file, so {option} has to be another folder")
+      expect everything() == before
+    }
+
+    // These are in nobody's way.
+    for folders in [
+      "-o out --folds out/checks/folds-0001.png",
+      "-o checks/frame-0001.png --folds checks",
+      "-o frame-0001.png --folds frame-0001.png",
+    ] {
+      expect run_command("a.png b.png cross -n 3 {folders}").exit_code == 0
+    }
+  })
+}

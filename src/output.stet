@@ -104,6 +104,11 @@ pub fn Folder.prepare(places: Places, inputs: [Path]) -> Folder {
   ]
 
   path = places.out
+  if places.folds is some(other) {
+    check_before_making(:out, path, other, inputs)
+    check_before_making(:folds, other, path, inputs)
+  }
+
   io.make_folders(path)
   apart = make_folds_folder(places)
   folds_path = apart else path
@@ -115,6 +120,21 @@ pub fn Folder.prepare(places: Places, inputs: [Path]) -> Folder {
   for name in earlier_folds { remove(folds_path, name) }
   for name in earlier { remove(path, name) }
   Folder { path, folds_path, _locks: locks }
+}
+
+// A run that's refused over one folder mustn't have made the other. This holds just one lock, and
+// only for a moment, so the folder has to be checked again before it's cleared.
+fn check_before_making(role: Role, folder: Path, other: Path, inputs: [Path]) {
+  if io.stat(folder)?.kind == :folder {
+    _lock = lock(folder)
+    _ = find_earlier(role, folder, inputs)
+  }
+
+  for name in other.display().split('/') {
+    if role.owns(name) and io.is_within(other, path_in(folder, name)) {
+      fail InTheWay { role, name, reason: :not_a_file }
+    }
+  }
 }
 
 // Returns none if the folds go with the frames, whose folder has to have been made.
