@@ -887,3 +887,60 @@ test "a folder that would be in the other's way is refused before it's made" wit
     }
   })
 }
+
+test "two runs that share a folder take turns, whichever option names it" with scenarios {
+  set_time_limit(120s)
+  folders = each("-o other --folds checks", "-o checks", "-o checks --folds out")
+  with_tool(() => {
+    check_concurrent(
+      "a.png b.png cross -n 4 -o out --folds checks",
+      "b.png a.png cross -n 4 {folders}",
+    )
+  })
+}
+
+// Neither folder has an unfinished file, or a picture of the other's kind.
+fn expect_whole_and_apart() {
+  for (folder, prefix) in [("out", "frame-"), ("checks", "folds-")] {
+    for name, contents in files_in(folder) {
+      expect name.starts_with(prefix) and read_file_bytes("whole/{name}") == contents
+    }
+  }
+}
+
+test "folds stay off the screen when the disk fails, and the run ends with 3" with scenarios {
+  with_tool(() => {
+    write_file("d.txt", round_trip)
+    expect run_command("--dance d.txt -o whole").exit_code == 0
+
+    // Each folder is synced once, and each of the 17 pictures takes two syncs.
+    set_disk_fault(:error_after(each(0..36)))
+    expect run_command("--dance d.txt -o out --folds checks").exit_code == 3
+    expect files_in("out").all((name, _) => not name.contains("folds"))
+    set_disk_fault(:ok)
+    expect run_command("--dance d.txt -o out --folds checks").exit_code == 0
+    expect files_in("out").size == 13 and files_in("checks").size == 4
+    expect_whole_and_apart()
+  })
+}
+
+test "a --folds that can't be written ends the run with 3" with scenarios {
+  with_tool(() => {
+    write_file("checks/notes.txt", "mine")
+    main_host().edit_disk(disk => { disk.denied = ["checks"] })
+    expect run_command("a.png b.png cross -o out -n 4 --folds checks").exit_code == 3
+    expect files_in("out").all((name, _) => name.starts_with("frame-"))
+  })
+}
+
+test "a signal at any time leaves only whole pictures, each in its own folder" with scenarios {
+  with_tool(() => {
+    expect run_command("a.png b.png cross -o whole -n 40").exit_code == 0
+    set_disk_fault(:slow(100ms))
+    run = start_command("a.png b.png cross -o out -n 40 --folds checks")
+    _ = tasks.sleep(50ms * each(1..20))
+    run.signal(:term)
+    expect run.wait_for_exit(4s) == 143 and run.stderr() == ""
+    expect_whole_and_apart()
+  })
+}

@@ -71,3 +71,29 @@ test "both folders are locked" with Fs, Disk, FileInfo, FileControl = FakeDisk.n
   expect io.lock("out/", 0s) fails io.Error { reason: :busy, .. }
   expect io.lock("checks/", 0s) fails io.Error { reason: :busy, .. }
 }
+
+// Returns whether a run that's waiting for "out" holds "checks" meanwhile.
+fn holds_checks_while_waiting_for_out(one: Path, other: Path) -> Bool {
+  _held = lock("out")
+  (reason, is_held) = tasks.race(
+    () => {
+      _ = lock_both(one, other) catch e { return e.reason }
+      panic("it can't get both")
+    },
+    () => {
+      _ = tasks.sleep(1s)
+      _ = io.lock("checks/", 0s) catch e { return e.reason is :busy }
+      false
+    },
+  )
+
+  expect reason is :canceled
+  is_held
+}
+
+test "two runs that have each other's folders lock them in the same order"
+    with Fs, Disk, FileInfo, FileControl = FakeDisk.new() {
+  for name in each(["out", "checks"], ["checks", "out"]) { io.make_folders("./{name}") }
+  expect holds_checks_while_waiting_for_out("out", "checks")
+    == holds_checks_while_waiting_for_out("checks", "out")
+}
