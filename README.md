@@ -60,7 +60,7 @@ file, from the dance file's folder unless it's absolute. The counts total 2 to 1
   The move is that direction's, played in reverse. `ease-in` still means that it starts slowly.
 
 Frames are numbered straight through, and each fold's line ends with the guides file's name. Every
-file is checked before the folder is changed, and a mistake is reported by its step's line. For the
+file is checked before any folder is changed, and a mistake is reported by its step's line. For the
 dance above, `--plan` prints:
 
     0000-0011 pose first.png
@@ -158,12 +158,18 @@ the most visible, and printing the lines are only tested.
 **Textures.** A texture has the bytes for its picture, a spare row and 64 more. That a sample stays
 inside those is checked at run time.
 
-**Your files.** Clearing the folder removes only what's named frame-NNNN.png or folds-NNNN.png, or
-like the hidden temporary files of those names. It removes nothing if it finds something of yours in
-the way. Apart from that, and making and locking the folder, the program changes files only by
-saving whole ones. `--plan` changes none, and a dance changes none until its check has passed.
-Finding what's in the way, what that check refuses, and joining a name to the folder's path, are
-only tested.
+**Where the folds go.** A frame is saved in `--out`. A picture of its folds is saved in the `--folds`
+folder, or in `--out` if that option is missing or the system says that they're one folder
+(`Folder.prepare`, `Job.save_frame`). Joining a name to a folder's path, that each file gets the right
+bytes, and so that no picture of folds reaches `--out`, are only tested.
+
+**Your files.** Clearing `--out` removes only what's named frame-NNNN.png or folds-NNNN.png, or like
+the hidden temporary files of those names. Clearing another `--folds` folder removes only the folds'
+names. Nothing is removed from either if something of yours is found in the way. Apart from that,
+and making and locking the folders, the program changes files only by saving whole ones. `--plan`
+changes none, and a dance changes none until its check has passed. Finding what's in the way, what
+that check refuses, that every earlier picture is removed, and joining a name to a folder's path,
+are only tested.
 
 ## What's only tested
 - The warp, the sampling, whole frames and the folded pixels agree with slow, plain versions. Frames
@@ -173,6 +179,8 @@ only tested.
   same whether or not its core drew other frames first (test/run.py).
 - A dance's frames, folds and report are those of its pictures and of runs on two of them, pixel
   for pixel, with every easing and with `back`. All its frames have an alpha channel, or none has.
+- With `--folds`, every picture and the report are the same, byte for byte, as without it. Bad input
+  makes and changes neither folder. Runs that share either folder take turns.
 - Forty 4K poses need less than one and a half times the memory of three (test/dance.py).
 - What the PNG writer writes is read back the same, by the program and by zlib.
 - Guides start and end where they were drawn, and stay joined. The drawn warp follows a short guide

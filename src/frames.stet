@@ -206,6 +206,12 @@ fn Job.save_frame(self, number: Int, folder: Folder) -> Text? {
     }
   }
 
+  // Each is saved in its own place.
+  claim if succeeds {
+    io.save_with(folder.path_of(:frame, number)) returned _
+      and (result is none or io.save_with(folder.path_of(:folds, number)) returned _)
+  }
+
   :ok(grid) = Spare.on_return().wait_for_item(() => Spare.borrow()) else fail folder.canceled()
 
   share = @move.share_at(number)

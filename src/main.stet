@@ -56,6 +56,10 @@ data Pair {
   max_error: MaxError,
 }
 
+spec fn Options.names(self, places: Places) -> Bool {
+  places.out == @out?.path() and places.folds == @folds?.path()
+}
+
 fn Options.request(self) -> Request {
   claim if succeeds {
     (result is :plan(_)) == @plan and (result is :pair(_)) == (@dance is none)
@@ -65,6 +69,14 @@ fn Options.request(self) -> Request {
     identical((@first, @second, @guides), (some(pair.first), some(pair.second), some(pair.guides)))
       and pair.frames == (@frames else 49)
       and identical(pair.max_error, @max_error)
+  }
+
+  claim if succeeds {
+    match result {
+      :pair(pair) => @names(pair.places)
+      :dance(_, places) => @names(places)
+      :plan(_) => true
+    }
   }
 
   if @dance is some(file) {
@@ -137,6 +149,7 @@ fn run(options: Options) {
     }
   }
 
+  claim before Folder.prepare(places, _) { options.names(places) }
   claim if options.plan { Folder.prepare never called and Folder.save never called }
 
   match options.request() {

@@ -85,13 +85,30 @@ spec fn looks_unfinished(name: [u8]) -> Bool {
     and file_trees.is_unfinished(name)
 }
 
+// Of a name that's an output's, whether it's finished or not.
+spec fn is_of_folds(name: [u8]) -> Bool {
+  name.starts_with("folds-") or name.starts_with(".folds-")
+}
+
 // Makes or opens the folders, and removes an earlier run's pictures from them. Otherwise the screen
 // would play the end of a longer morph, and folds that have been mended would still be shown. With
 // the locks held, no other run can be writing an unfinished one.
 pub fn Folder.prepare(places: Places, inputs: [Path]) -> Folder {
   claim before remove(folder, removed) {
-    (folder == places.out or folder == places.folds)
+    (folder == places.out or (folder == places.folds and is_of_folds(removed.bytes)))
       and (looks_like_output(removed.bytes) or looks_unfinished(removed.bytes))
+  }
+
+  // The folds go with the frames only if no other folder was named.
+  claim if succeeds {
+    result.path == places.out and match places.folds {
+      none => result.folds_path == places.out
+      some(named) => any io.is_same_file(one, other) returned is_same {
+        one == named
+          and other == places.out
+          and result.folds_path == if is_same { places.out } else { named }
+      }
+    }
   }
 
   claim if fails InTheWay(_) { remove never called }
@@ -197,6 +214,9 @@ fn remove(folder: Path, name: Str) {
 fn path_in(folder: Path, name: Str) -> Path { "{folder}/{name}" }
 
 pub fn Folder.path_of(self, kind: Kind, number: Int) -> Path {
+  claim if kind is :frame { result == path_in(@path, file_name(:frame, number)) }
+  claim if kind is :folds { result == path_in(@folds_path, file_name(:folds, number)) }
+
   path_in(if kind is :folds { @folds_path } else { @path }, file_name(kind, number))
 }
 
