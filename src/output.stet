@@ -154,11 +154,12 @@ fn check_before_making(role: Role, folder: Path, other: Path, inputs: [Path]) {
   }
 }
 
-// Returns none if the folds go with the frames, whose folder has to have been made.
+// Returns none if the folds go with the frames. The folders are compared only once both exist,
+// since a run that took one for two would wait forever for its own lock.
 fn make_folds_folder(places: Places) -> Path? {
   path = try places.folds
-  if io.is_same_file(path, places.out) { return none }
   io.make_folders(path)
+  if io.is_same_file(path, places.out) { return none }
   path
 }
 
