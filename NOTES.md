@@ -4,10 +4,10 @@
 - "Everything called folds-NNNN.png" in the `--folds` folder is to be removed, but that could be an
   input, a link or a folder, and rule 6 says that those are never harmed. So the run is refused with
   2, as it is for `--out`, and nothing is removed. Should a link or a folder be removed after all?
-- If one folder is named by way of the other, through a link that leads out of it, the run fails with
-  3 and clears nothing. An example is `--out screen --folds .` where `screen` links to another disk.
-  Naming the link's target works. The limits in package.stet refuse such a link, and allowing it
-  would mean letting the program edit anything. Is that wanted?
+- If one folder is named by way of the other, through a link that leads out of it, the run fails
+  with 3 and clears nothing. An example is `--out screen --folds .` where `screen` links to another
+  disk. Naming the link's target works. The limits in package.stet refuse such a link, and allowing
+  it would mean letting the program edit anything. Is that wanted?
 
 ## Rules that must always hold
 1. In a run on two pictures, the first frame is my first picture and the last frame is my second,

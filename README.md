@@ -158,10 +158,10 @@ the most visible, and printing the lines are only tested.
 **Textures.** A texture has the bytes for its picture, a spare row and 64 more. That a sample stays
 inside those is checked at run time.
 
-**Where the folds go.** A frame is saved in `--out`. A picture of its folds is saved in the `--folds`
-folder, or in `--out` if that option is missing or the system says that they're one folder
-(`Folder.prepare`, `Job.save_frame`). Joining a name to a folder's path, that each file gets the right
-bytes, and so that no picture of folds reaches `--out`, are only tested.
+**Where the folds go.** A frame is saved in `--out`. A picture of its folds is saved in the
+`--folds` folder, or in `--out` if that option is missing or the system says that they're one folder
+(`Folder.prepare`, `Job.save_frame`). Joining a name to a folder's path, that each file gets the
+right bytes, and so that no picture of folds reaches `--out`, are only tested.
 
 **Your files.** Clearing `--out` removes only what's named frame-NNNN.png or folds-NNNN.png, or like
 the hidden temporary files of those names. Clearing another `--folds` folder removes only the folds'
