@@ -110,66 +110,63 @@ scans, forty take 170 MB and three take 140 MB.
 Each of these holds for any input, in a run that doesn't crash. Indexes and sums that aren't proved
 safe are checked at run time.
 
-**The first and last frames.** A run on two pictures that succeeds has saved frame 0 from the first
-and the last frame from the second. No other frame is saved under their numbers, and different
-numbers have different names. The PNG writer is given the picture's size, its color chunks and each
-of its rows in turn, with every pixel unchanged (src/frames.stet, `png.encode`). Reading the
-pictures, the writer's filters and compression, passing its bytes to the file, joining a name to the
-folder's path, and that every frame between the ends is saved, are only tested.
+The proofs stop short of the files themselves. So for every rule here, these jobs are only tested:
+reading and understanding your files, compressing pixels and writing the right bytes to each file,
+joining a file's name to its folder's path, and printing the report or the plan.
+
+**The first and last frames.** A run on two pictures that succeeds has saved the first frame from
+the first picture and the last frame from the second, and no other frame under their names. The PNG
+writer is given each picture's size and every one of its pixels, unchanged (src/frames.stet,
+`png.encode`). That every frame between them is saved is only tested.
 
 **A dance's numbers.** Every frame number belongs to exactly one step, in order, and none is missing
 (`dance.one_step_each`). A dance that succeeds has played each step once, and no step saves a frame
-under another's number (src/show.stet). That the steps are what the file says, and that a move saves
-every one of its frames, are only tested.
+under another's number (src/show.stet). That a move saves every one of its frames is only tested.
 
 **Held frames.** A dance that succeeds has saved each of a pose's frames from the picture that was
 read for that step, in the same way as a first frame (`frames.save_held`). Finding the step's file
 is only tested.
 
 **A move's times.** They never reach either pose, and never stand still or turn round. Without an
-easing or `back`, frame k's is k/(N+1). With `back`, they're exactly the opposite move's in reverse
-(src/pace.stet). That's of the exact fractions. The easings' formulas, and that a frame is drawn at
-its time from the right pictures and guides, are only tested.
+easing or `back`, frame k of N is at k/(N+1). With `back`, the times are exactly the opposite move's
+in reverse, where `ease-in` and `ease-out` change places (src/pace.stet). Drawing rounds these
+times, so a frame that's very near a pose can still look the same as it. The easings' formulas, and
+that a frame is drawn at its time from the right pictures and guides, are only tested.
 
-**Splitting.** In every frame's grid, no cell is left whole if interpolating its corners misses one
-of its five test points by more than the allowed error, in either picture (`Grid.rebuild`). That
-holds whatever an earlier frame left in the grid's memory. The distances are worked out in F32, from
-the field's sums taken a guide at a time (`Field.at`). That those are the paper's formulas for the
-moved guides, that cells meet the probes on the guides, and that they aren't split needlessly, are
-only tested.
+**Splitting.** No cell is left whole if one of its five test points is off by more than the allowed
+error, in either picture (`Grid.rebuild`). Nothing is proved about the pixels between those points.
+The error is measured against the warp as the program works it out, in 32-bit floats (`Field.at`).
+That this warp follows your guides, that cells are also checked along each guide, and that they
+aren't split needlessly, are only tested.
 
-**No gaps.** Each pixel of a tile is in exactly one patch. Wherever two patches touch, in one tile or
-in two, the smaller one's edge is the larger one's or exactly half of it: its ends have the same
-sources, or those halfway along, rounded to an F32 (`seams.patches_meet`). That stepping follows
-those edges closely is only tested.
+**No gaps.** Each pixel is in exactly one cell. Wherever two cells touch, both take their shared
+edge from the same place in the pictures, apart from rounding, even if they're of different sizes
+(`seams.patches_meet`). That the pixels drawn in a cell follow its edges closely is only tested.
 
-**Every pixel once.** A frame between two poses has each of its rows taken once and in order, and
-only when each pixel of that strip has been written exactly once (`Morph.draw`, src/strip.stet). A
-tile that keeps its color from the strip above counts as written, and is proved to have that color.
-Outside the spans that are said to have changed, a row equals the one above. A pixel that's sampled
-has had its sources noted once for its own tile, and never uses an earlier tile's (src/steps.stet).
-The colors themselves, finding the flat parts, handing the rows to the writer, and the pixels of
-the folds' pictures are only tested.
+**Every pixel once.** In a frame between two poses, each pixel is written exactly once, and the rows
+are finished in order from the top (`Morph.draw`, src/strip.stet). Where a flat color carries on
+from the rows above, its pixels count as written, and are proved to have that color. That each
+pixel's color is the right one, handing the rows to the PNG writer, and drawing the pictures of
+folds are only tested.
 
-**Folds.** A frame gets a spot, a line for the report and a folds-NNNN.png just when one of its
-pixels is marked as folded, and the spot is a marked pixel. Which pixels are marked, which spot is
-the most visible, and printing the lines are only tested.
-
-**Textures.** A texture has the bytes for its picture, a spare row and 64 more. That a sample stays
-inside those is checked at run time.
+**Folds.** A frame gets a folds-NNNN.png and a line for the report if any of its pixels is marked as
+folded, and otherwise gets neither (`Job.save_frame`). Finding the folds is only tested, so it isn't
+proved that every fold is marked, or that nothing else is. The count, the place and the guides that
+the line gives are only tested too.
 
 **Where the folds go.** A frame is saved in `--out`. A picture of its folds is saved in the
-`--folds` folder, or in `--out` if that option is missing or the system says that they're one folder
-(`Folder.prepare`, `Job.save_frame`). Joining a name to a folder's path, that each file gets the
-right bytes, and so that no picture of folds reaches `--out`, are only tested.
+`--folds` folder, or in `--out` if that option is missing or names the same folder
+(`Folder.prepare`, `Job.save_frame`). That no picture of folds reaches `--out` also depends on the
+jobs listed at the top, and so is only tested.
 
-**Your files.** Clearing `--out` removes only what's named frame-NNNN.png or folds-NNNN.png, or like
-the hidden temporary files of those names. Clearing another `--folds` folder removes only the folds'
-names. Nothing is removed from either if something of yours is found in the way. Apart from that,
-and making and locking the folders, the program changes files only by saving whole ones. `--plan`
-changes none, and a dance changes none until its check has passed. Finding what's in the way, what
-that check refuses, that every earlier picture is removed, and joining a name to a folder's path,
-are only tested.
+**Your files.** Clearing `--out` removes only what's named frame-NNNN.png or folds-NNNN.png, whoever
+made it, and the hidden, unfinished files of those names. Clearing a separate `--folds` folder
+removes only the folds' names. Apart from that, and making and locking the folders, the program
+changes files only by saving whole ones. `--plan` changes none, and a dance changes none until its
+files have passed their check. If an input, a link or a folder is found to have one of those names,
+nothing is removed. Finding them is only tested, so it isn't proved that an input with such a name
+is safe. What a dance's check refuses, and that every earlier picture is removed, are only tested
+too.
 
 ## What's only tested
 - The warp, the sampling, whole frames and the folded pixels agree with slow, plain versions. Frames
