@@ -1,5 +1,6 @@
 // These tests run the real main on a simulated machine.
 import crc
+import file_details
 import server/scenarios {
   CommandResult, check_concurrent, main_host, read_file, read_file_bytes, run_command,
   set_disk_fault, start_command, write_file,
@@ -942,5 +943,50 @@ test "a signal at any time leaves only whole pictures, each in its own folder" w
     run.signal(:term)
     expect run.wait_for_exit(4s) == 143 and run.stderr() == ""
     expect_whole_and_apart()
+  })
+}
+
+// As `ln -sfn target name` does.
+fn link(target: Path, name: Path) {
+  main_host().run_function(() => {
+    io.remove(name, durable: false)
+    file_details.make_symlink(target, name)
+  })
+}
+
+fn rename(from: Path, to: Path) {
+  main_host().run_function(() => io.rename(from, to, durable: false))
+}
+
+test "a link that's turned to a finished dance during a run doesn't lead the run there"
+    with scenarios {
+  folders = each("-o screen", "-o out --folds screen")
+  with_tool(() => {
+    write_file("d.txt", round_trip)
+    expect run_command("--dance d.txt -o b").exit_code == 0
+    finished = files_in("b")
+    write_file("a/notes.txt", "mine")
+    link("a", "screen")
+
+    set_disk_fault(:slow(100ms))
+    run = start_command("a.png b.png cross -n 200 {folders}")
+    scenarios.wait_for(10s, () => folds_of("a", 1) is not none)
+    link("b", "screen")
+    expect run.wait_for_exit(60s) == 0 and files_in("b") == finished
+    expect folds_of("a", 198) is not none
+  })
+}
+
+test "a run whose folder is put aside doesn't mix its frames with the next one's" with scenarios {
+  with_tool(() => {
+    set_disk_fault(:slow(100ms))
+    run = start_command("a.png b.png slide -o out -n 200")
+    scenarios.wait_for(10s, () => frame("out", 1) is not none)
+    rename("out", "old")
+    main_host().run_function(() => io.make_folders("out", durable: false))
+    expect frame("old", 198) is none
+    expect run_command("b.png a.png slide -o out -n 2").exit_code == 0
+    expect run.wait_for_exit(60s) == 0
+    expect names_in_out() == ["frame-0000.png", "frame-0001.png"] and files_in("old").size == 200
   })
 }
