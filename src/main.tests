@@ -990,3 +990,96 @@ test "a run whose folder is put aside doesn't mix its frames with the next one's
     expect names_in_out() == ["frame-0000.png", "frame-0001.png"] and files_in("old").size == 200
   })
 }
+
+// The ways that a folder's name can come to lead to "theirs".
+type Switch = link_turned | replaced | replaced_by_link | parent_replaced
+
+// Returns the name of a folder that's ready for the switch.
+fn Switch.set_up(self) -> Text {
+  if self is :parent_replaced {
+    write_file("lobby/screen/notes.txt", "mine")
+    return "lobby/screen"
+  }
+
+  write_file(if self is :link_turned { "old/screen/notes.txt" } else { "screen/notes.txt" }, "mine")
+  write_file("old/notes.txt", "mine")
+  if self is :link_turned { link("old/screen", "screen") }
+  "screen"
+}
+
+// Afterward, the first folder is old/screen. Returns where theirs is.
+fn Switch.make(self) -> Text {
+  if self is :parent_replaced {
+    rename("lobby", "old")
+    rename("theirs", "lobby")
+    return "lobby/screen"
+  }
+
+  if self is not :link_turned { rename("screen", "old/screen") }
+  if self is :replaced {
+    rename("theirs/screen", "screen")
+    return "screen"
+  }
+
+  link("theirs/screen", "screen")
+  "theirs/screen"
+}
+
+type Tenths = Int where 0 <= it <= 15
+
+test "wherever a folder's name comes to lead, and whenever, a run changes only the one it checked" (
+  switch: Switch,
+  is_folds: Bool,
+  is_dance: Bool,
+  tenths: Tenths,
+) with scenarios {
+  set_time_limit(120s)
+  inputs = if is_dance { "--dance d.txt" } else { "a.png b.png cross -n 30" }
+  with_tool(() => {
+    write_file("d.txt", round_trip)
+    expect run_command("{inputs} -o whole").exit_code == 0
+    expect run_command("b.png a.png cross -n 4 -o theirs/screen").exit_code == 0
+    theirs = files_in("theirs/screen")
+    screen = switch.set_up()
+    folders = if is_folds { "-o out --folds {screen}" } else { "-o {screen}" }
+    expect run_command("b.png b.png cross -n 4 {folders}").exit_code == 0
+
+    // Another run holds the folder at first, so the switch may come while this one waits its turn.
+    set_disk_fault(:slow(100ms), optional: true)
+    ahead = start_command("b.png b.png slide -n 2 {folders}")
+    _ = tasks.sleep(250ms)
+    run = start_command("{inputs} {folders}")
+    _ = tasks.sleep(10ms + 100ms * tenths)
+    theirs_now = switch.make()
+    exit_code = run.wait_for_exit(60s)
+    expect ahead.wait_for_exit(60s) == 0 and files_in(theirs_now) == theirs
+
+    var expected = files_in("whole"), found = files_in("old/screen")
+    expect found.swap_remove("notes.txt") == "mine".bytes.list()
+    if is_folds { expected.retain((name, _) => name.starts_with("folds-")) }
+    if exit_code == 0 {
+      expect found == expected
+    } else {
+      // It gave up before it had changed anything.
+      expect exit_code == 3 and found.size == if is_folds { 0 } else { 2 }
+    }
+  })
+}
+
+test "nor does it take up another folder if the switch comes while it reads its inputs"
+    with scenarios {
+  switch = each(Switch.all)
+  with_tool(() => {
+    expect run_command("b.png a.png cross -n 4 -o theirs/screen").exit_code == 0
+    screen = switch.set_up()
+    folders = each("-o {screen}", "-o out --folds {screen}", "-o {screen} --folds {screen}/checks")
+    set_disk_fault(:stalled("slide"))
+    run = start_command("a.png b.png slide -n 2 {folders}")
+    _ = tasks.sleep(1s)
+    _ = switch.make()
+    before = everything()
+    set_disk_fault(:ok)
+    expect run.wait_for_exit(60s) == 3 and everything() == before
+    expect run.stderr() == "inbetween: {screen}: it was renamed or replaced during the run\n"
+  })
+}

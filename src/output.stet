@@ -207,7 +207,7 @@ fn check_case(role: Role, folder: Path, names: [Text]) {
 
 fn remove(folder: Path, name: Str) {
   claim before io.remove(removed, _) { removed == path_in(folder, name) }
-  claim never uses files except [io.remove]
+  claim never uses files except [io.Folder.remove]
 
   io.remove(path_in(folder, name))
 }
@@ -228,7 +228,8 @@ pub fn Folder.save(
   number: Int,
   fill: fn(fn([u8]) fails io.Error) fails io.Error,
 ) {
-  claim never uses files except [io.save_with]
+  // A path could lead to another folder by now, so only an open folder will do.
+  claim never uses files except [io.Folder.save_with]
 
   @stop_if_canceled()
   io.save_with(@path_of(kind, number), write => fill(write))
