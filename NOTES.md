@@ -17,7 +17,8 @@
 4. Every pixel of every frame is written once: none is missed, and none is painted over.
 5. Wherever a frame folds over, I'm shown the place, and nothing else is marked.
 6. A run never harms my pictures, my guides, my dance file or my other files, and never mixes its
-   frames with an earlier run's.
+   frames with another run's, even if its folders are renamed, replaced or linked elsewhere
+   meanwhile.
 7. Every frame number of a dance belongs to exactly one step, in order, and none is missing.
 8. Each held frame is its picture, pixel for pixel.
 9. A move of N frames without easing or `back` has the same pixels as the in-between frames of a
@@ -56,6 +57,10 @@
 - Bad input makes and changes neither folder. If one can't be made, the other isn't cleared. A run
   that fails while writing leaves some of its own pictures.
 - A second run waits for the first if they share a folder, whichever option names it.
+- If a folder's name comes to lead elsewhere before the run has begun to clear it, as while it reads
+  its inputs or waits for another run, the run fails with 3 and clears nothing. After that, it
+  finishes in the original folder, or fails with 3 if that's been removed. A name that led nowhere
+  at the start means the folder that's there when the run comes to make it.
 - Ctrl-C, SIGTERM or SIGHUP ends a run once its unfinished files are removed, or after 5 seconds.
   If a run is killed first, the next one into that folder removes its unfinished files.
 - A dance file's words are in lower case, and its counts are plain digits. A file's name can't have

@@ -112,7 +112,7 @@ safe are checked at run time.
 
 The proofs stop short of the files themselves. So for every rule here, these jobs are only tested:
 reading and understanding your files, compressing pixels and writing the right bytes to each file,
-joining a file's name to its folder's path, and printing the report or the plan.
+and printing the report or the plan.
 
 **The first and last frames.** A run on two pictures that succeeds has saved the first frame from
 the first picture and the last frame from the second, and no other frame under their names. The PNG
@@ -155,9 +155,14 @@ proved that every fold is marked, or that nothing else is. The count, the place 
 the line gives are only tested too.
 
 **Where the folds go.** A frame is saved in `--out`. A picture of its folds is saved in the
-`--folds` folder, or in `--out` if that option is missing or names the same folder
-(`Folder.prepare`, `Job.save_frame`). That no picture of folds reaches `--out` also depends on the
-jobs listed at the top, and so is only tested.
+`--folds` folder, or in `--out` if that option is missing or is found to name the same folder
+(`Folder.prepare`, `Job.save_frame`). Comparing the two folders is only tested, and so it isn't
+proved that no picture of folds reaches `--out`.
+
+**A folder that's renamed or relinked.** Pictures are saved only in the folders that the run opened
+and checked, whatever becomes of their names (`Folder.prepare`, `Folder.save`). Nothing is removed
+by way of a folder's name either. That a run stops if a name has come to lead elsewhere before it
+clears anything is only tested.
 
 **Your files.** Clearing `--out` removes only what's named frame-NNNN.png or folds-NNNN.png, whoever
 made it, and the hidden, unfinished files of those names. Clearing a separate `--folds` folder

@@ -91,9 +91,12 @@ pub fn save_held(source: Png, start: Size, count: Count, channels: Channels, fol
 }
 
 fn save_picture(number: Int, source: Png, channels: Channels, folder: Folder) {
-  claim before io.save_with(path, _, _) { path == folder.path_of(:frame, number) }
+  claim before io.Folder.save_with(holder, name) {
+    folder.is_place_of(:frame, number, holder, name)
+  }
+
   claim before png.encode(encoded, _, _) { encoded == source }
-  claim if succeeds { io.save_with returned _ and png.encode returned _ }
+  claim if succeeds { io.Folder.save_with returned _ and png.encode returned _ }
 
   folder.save(:frame, number, write => png.encode(source, channels, write))
 }
@@ -194,8 +197,9 @@ fn Tally.all_lines(self) -> List<Text> { @lines.filter_map(line => line) }
 
 // Saves a frame. If it folds, this saves a picture of that too, and returns a line about it.
 fn Job.save_frame(self, number: Int, folder: Folder) -> Text? {
-  claim before io.save_with(path, _, _) {
-    path == folder.path_of(:frame, number) or path == folder.path_of(:folds, number)
+  claim before io.Folder.save_with(holder, name) {
+    folder.is_place_of(:frame, number, holder, name)
+      or folder.is_place_of(:folds, number, holder, name)
   }
 
   // A frame gets a line and a picture of its folds just when its warp folds.
@@ -208,8 +212,15 @@ fn Job.save_frame(self, number: Int, folder: Folder) -> Text? {
 
   // Each is saved in its own place.
   claim if succeeds {
-    io.save_with(folder.path_of(:frame, number)) returned _
-      and (result is none or io.save_with(folder.path_of(:folds, number)) returned _)
+    any io.Folder.save_with(holder, name) returned _ {
+      folder.is_place_of(:frame, number, holder, name)
+    }
+  }
+
+  claim if succeeds and result is not none {
+    any io.Folder.save_with(holder, name) returned _ {
+      folder.is_place_of(:folds, number, holder, name)
+    }
   }
 
   :ok(grid) = Spare.on_return().wait_for_item(() => Spare.borrow()) else fail folder.canceled()

@@ -89,7 +89,7 @@ fn Options.request(self) -> Request {
 
   if @plan { fail misuse("--plan needs --dance") }
   out = @out?.path() else fail misuse("--out is needed")
-  places = Places { out, folds: @folds?.path() }
+  places = Places(out, @folds?.path())
   if @dance is some(file) { return :dance(file, places) }
   (some(first), some(second), some(guides)) = (@first, @second, @guides)
     else fail misuse("too few arguments for FIRST SECOND GUIDES: expected 3")
@@ -215,6 +215,9 @@ fn run_and_report(options: Options) -> u8 {
       Refused { message } => report_error(2, message)
       output.InTheWay { role, name, reason } => {
         report_error(2, "{name} {reason.message}, so --{role.name} has to be another folder")
+      }
+      output.Moved { path } => {
+        report_error(3, "{path.display()}: it was renamed or replaced during the run")
       }
       io.Error(error) => report_error(3, error.unquoted())
       show.LostPicture { message } => report_error(3, message)

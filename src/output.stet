@@ -1,5 +1,8 @@
 // The folder that frames are written to, and any other for the pictures of their folds. They may
 // hold other files, which are left alone.
+//
+// A folder's name can come to lead elsewhere at any time. So each is opened once, and is locked,
+// checked, cleared and written only through that.
 import file_details
 import file_trees
 import io
@@ -12,8 +15,15 @@ pub const max_frames = 10_000
 
 pub type FrameCount = Int where 2 <= it <= max_frames
 
-// The folders that the user named. `folds` may be another name for `out`.
-pub data Places { out: Path, folds: Path? = none }
+// The folders that the user named. `folds` may be another name for `out`. `at_start` has what each
+// name led to when the run began, if anything.
+pub data Places { out: Path, folds: Path? = none, at_start: List<(Path, Id)> = [] }
+
+// A file or folder is known by its device and inode, however its path is spelled.
+pub type Id = (Int, Int)
+
+// A name no longer leads to the folder that it did.
+pub data Moved { path: Path }
 
 // Which of them a folder is. If it's both, it's `out`.
 pub type Role = out | folds
@@ -27,9 +37,8 @@ pub table Reason | message: Str {
   other_case     | "has an output's name on a disk that ignores case"
 }
 
-// `folds_path` is `path`, unless the folds are kept apart. Other runs are kept out of both until
-// this is dropped.
-pub type Folder { path: Path, folds_path: Path, _locks: List<io.Lock> }
+// `folds` is none unless they're kept apart. Other runs are kept out of both until this is dropped.
+pub type Folder { frames: io.Folder, folds: io.Folder?, _locks: List<io.Lock> }
 
 pub fn file_name(kind: Kind, number: Int) -> Text {
   require 0 <= number <= 9999
@@ -90,135 +99,186 @@ spec fn is_of_folds(name: [u8]) -> Bool {
   name.starts_with("folds-") or name.starts_with(".folds-")
 }
 
+// Call this first, since reading the inputs and waiting for another run can both take long.
+pub fn Places.new(out: Path, folds: Path?) -> Places {
+  claim result.out == out and result.folds == folds
+
+  // A name that can't be looked up is reported when its folder is opened, after any bad input.
+  named: List<Path?> = [out, folds]
+  at_start = named.filter_map(path => (try path, try (id_at(try path) catch _ { none })))
+  Places { out, folds, at_start }
+}
+
+fn Places.check_unmoved(self) {
+  for (path, id) in @at_start { check_leads_to(path, id) }
+}
+
+fn check_leads_to(path: Path, id: Id) {
+  if id_at(path) != id { fail Moved { path } }
+}
+
+fn id_at(path: Path) -> Id? { io.stat(path).map(stat => (stat.device, stat.inode)) }
+
+fn id_of(folder: io.Folder) -> Id {
+  found = file_details.metadata_of(folder)
+  (found.device, found.inode)
+}
+
 // Makes or opens the folders, and removes an earlier run's pictures from them. Otherwise the screen
 // would play the end of a longer morph, and folds that have been mended would still be shown. With
 // the locks held, no other run can be writing an unfinished one.
 pub fn Folder.prepare(places: Places, inputs: [Path]) -> Folder {
-  claim before remove(folder, removed) {
-    (folder == places.out or (folder == places.folds and is_of_folds(removed.bytes)))
-      and (looks_like_output(removed.bytes) or looks_unfinished(removed.bytes))
+  claim before io.Folder.remove(folder, removed) {
+    (looks_like_output(removed.bytes) or looks_unfinished(removed.bytes))
+      and any io.Folder.open_to_edit(path) returned opened {
+        identical(opened, folder)
+          and (path == places.out or (path == places.folds and is_of_folds(removed.bytes)))
+      }
+  }
+
+  // The folders that the pictures go to are the ones that were named, and that were checked.
+  claim if succeeds {
+    (any io.Folder.open_to_edit(path) returned opened {
+      path == places.out and identical(opened, result.frames)
+    })
+      and any find_earlier(role, checked, _) returned _ {
+        role is :out and identical(checked, result.frames)
+      }
+  }
+
+  claim if succeeds and result.folds is some(apart) {
+    (any io.Folder.open_to_edit(path) returned opened {
+      path == places.folds and identical(opened, apart)
+    }) and any find_earlier(_, checked, _) returned _ { identical(checked, apart) }
   }
 
   // The folds go with the frames only if no other folder was named.
   claim if succeeds {
-    result.path == places.out and match places.folds {
-      none => result.folds_path == places.out
-      some(named) => any io.is_same_file(one, other) returned is_same {
-        one == named
-          and other == places.out
-          and result.folds_path == if is_same { places.out } else { named }
+    match places.folds {
+      none => result.folds is none
+      some(named) => any io.Folder.open_to_edit(path) returned opened {
+        path == named and any is_same(one, other) returned same {
+          identical(one, opened)
+            and identical(other, result.frames)
+            and (result.folds is none) == same
+        }
       }
     }
   }
 
-  claim if fails InTheWay(_) { remove never called }
+  claim if fails InTheWay(_) { io.Folder.remove never called }
   claim never uses files except [
     files.read,
     io.make_folders,
     io.Folder.open_to_edit,
     io.Folder.lock,
-    remove,
+    io.Folder.remove,
   ]
 
-  path = places.out
   if places.folds is some(other) {
-    check_before_making(:out, path, other, inputs)
-    check_before_making(:folds, other, path, inputs)
+    check_before_making(:out, places.out, other, inputs)
+    check_before_making(:folds, other, places.out, inputs)
   }
 
-  io.make_folders(path)
-  apart = make_folds_folder(places)
-  folds_path = apart else path
-  locks = if apart is none { [lock(path)] } else { lock_both(path, folds_path) }
-  earlier = find_earlier(:out, path, inputs)
-  earlier_folds = if apart is none { [] } else { find_earlier(:folds, folds_path, inputs) }
+  places.check_unmoved()
+  frames = make_and_open(places.out)
+  folds = open_apart(places.folds, frames)
+  locks = if folds is some(other) { lock_both(frames, other) } else { [frames.lock()] }
+  earlier = find_earlier(:out, frames, inputs)
+  earlier_folds = if folds is some(other) { find_earlier(:folds, other, inputs) } else { [] }
+
+  // A folder that was put aside while this run waited for it is one that the user wants to keep.
+  places.check_unmoved()
+  check_leads_to(places.out, id_of(frames))
+  if places.folds is some(path) { check_leads_to(path, id_of(folds else frames)) }
 
   // The screen plays the frames, so they stay if the folds can't be removed.
-  for name in earlier_folds { remove(folds_path, name) }
-  for name in earlier { remove(path, name) }
-  Folder { path, folds_path, _locks: locks }
+  if folds is some(other) { clear(other, earlier_folds) }
+  clear(frames, earlier)
+  Folder { frames, folds, _locks: locks }
 }
 
 // A run that's refused over one folder mustn't have made the other. This holds just one lock, and
 // only for a moment, so the folder has to be checked again before it's cleared.
-fn check_before_making(role: Role, folder: Path, other: Path, inputs: [Path]) {
-  if io.stat(folder)?.kind == :folder {
-    _lock = lock(folder)
+fn check_before_making(role: Role, path: Path, other: Path, inputs: [Path]) {
+  if io.stat(path)?.kind == :folder {
+    folder = io.Folder.open_to_edit(path)
+    _lock = folder.lock()
     _ = find_earlier(role, folder, inputs)
   }
 
   for name in other.display().split('/') {
-    if role.owns(name) and io.is_within(other, path_in(folder, name)) {
+    if role.owns(name) and io.is_within(other, "{path}/{name}") {
       fail InTheWay { role, name, reason: :not_a_file }
     }
   }
 }
 
-// Returns none if the folds go with the frames. The folders are compared only once both exist,
-// since a run that took one for two would wait forever for its own lock.
-fn make_folds_folder(places: Places) -> Path? {
-  path = try places.folds
+fn make_and_open(path: Path) -> io.Folder {
   io.make_folders(path)
-  if io.is_same_file(path, places.out) { return none }
-  path
+  io.Folder.open_to_edit(path)
 }
 
-// `io.lock` needs a slash after a folder, which makes a path such as "screen/." invalid.
-fn lock(folder: Path) -> io.Lock { io.Folder.open_to_edit(folder).lock() }
+// Returns none if the folds go with the frames. The folders are compared once both are open, since
+// a run that took one for two would wait forever for its own lock.
+fn open_apart(path: Path?, frames: io.Folder) -> io.Folder? {
+  folder = make_and_open(try path)
+  if is_same(folder, frames) { return none }
+  folder
+}
+
+fn is_same(one: io.Folder, other: io.Folder) -> Bool { id_of(one) == id_of(other) }
 
 // Every run takes its locks in the same order. Otherwise two that have each other's folders could
 // wait for each other forever.
-fn lock_both(one: Path, other: Path) -> List<io.Lock> {
-  one_id = id_of(one) else fail io.error(one, :missing)
-  other_id = id_of(other) else fail io.error(other, :missing)
-  if one_id < other_id { [lock(one), lock(other)] } else { [lock(other), lock(one)] }
+fn lock_both(one: io.Folder, other: io.Folder) -> List<io.Lock> {
+  if id_of(one) < id_of(other) { [one.lock(), other.lock()] } else { [other.lock(), one.lock()] }
 }
 
-// A file or folder is known by its device and inode, however its path is spelled.
-fn id_of(path: Path) -> (Int, Int)? { io.stat(path).map(stat => (stat.device, stat.inode)) }
-
 // Returns the names of an earlier run's files, or fails if something of the user's is in the way.
-fn find_earlier(role: Role, folder: Path, inputs: [Path]) -> List<Text> {
-  names = io.list_names(folder)
+fn find_earlier(role: Role, folder: io.Folder, inputs: [Path]) -> List<Text> {
+  names = folder.list_names()
   earlier = names.filter(name => role.owns(name) or role.owns_unfinished(name))
-  input_ids = Set.of(inputs.filter_map(input => id_of(input)))
+  input_ids = Set.of(inputs.filter_map(input => id_at(input)))
   for name in earlier { check_is_removable(role, folder, name, input_ids) }
   check_case(role, folder, names)
   earlier
 }
 
 // A run writes only plain files, so a link or a folder is the user's.
-fn check_is_removable(role: Role, folder: Path, name: Str, input_ids: Set<(Int, Int)>) {
-  found = file_details.metadata(path_in(folder, name), follow: false) else return
+fn check_is_removable(role: Role, folder: io.Folder, name: Str, input_ids: Set<Id>) {
+  found = folder.stat(name) else return
   if found.kind is not :file { fail InTheWay { role, name, reason: :not_a_file } }
   if input_ids.has((found.device, found.inode)) { fail InTheWay { role, name, reason: :input } }
 }
 
 // If frame-0001.png exists and isn't listed, the disk takes it for a name such as Frame-0001.png.
-fn check_case(role: Role, folder: Path, names: [Text]) {
+fn check_case(role: Role, folder: io.Folder, names: [Text]) {
   listed = Set.of(names)
   for name in names {
     lower = name.lower_ascii()
-    if role.owns(lower) and not listed.has(lower) and io.exists(path_in(folder, lower)) {
+    if role.owns(lower) and not listed.has(lower) and folder.exists(lower) {
       fail InTheWay { role, name, reason: :other_case }
     }
   }
 }
 
-fn remove(folder: Path, name: Str) {
-  claim before io.remove(removed, _) { removed == path_in(folder, name) }
-  claim never uses files except [io.Folder.remove]
-
-  io.remove(path_in(folder, name))
+fn clear(folder: io.Folder, names: [Text]) {
+  for name in names { folder.remove(name) }
 }
 
-fn path_in(folder: Path, name: Str) -> Path { "{folder}/{name}" }
-
-pub fn Folder.path_of(self, kind: Kind, number: Int) -> Path {
-  claim if kind is :frame { result == path_in(@path, file_name(:frame, number)) }
-  claim if kind is :folds { result == path_in(@folds_path, file_name(:folds, number)) }
-
-  path_in(if kind is :folds { @folds_path } else { @path }, file_name(kind, number))
+// Whether a picture belongs in that folder, under that name.
+pub spec fn Folder.is_place_of(
+  self,
+  kind: Kind,
+  number: Int,
+  holder: io.Folder,
+  name: Str,
+) -> Bool {
+  name == file_name(kind, number) and match (kind, @folds) {
+    (:folds, some(apart)) => identical(holder, apart)
+    else => identical(holder, @frames)
+  }
 }
 
 // Saves a picture, whole or not at all, from the pieces that `fill` passes to its function.
@@ -232,7 +292,8 @@ pub fn Folder.save(
   claim never uses files except [io.Folder.save_with]
 
   @stop_if_canceled()
-  io.save_with(@path_of(kind, number), write => fill(write))
+  holder = if kind is :folds and @folds is some(apart) { apart } else { @frames }
+  holder.save_with(file_name(kind, number), write => fill(write))
 }
 
 // A signal is noticed only at a wait, so long work has to call this often. Otherwise the run would
@@ -241,4 +302,4 @@ pub fn Folder.stop_if_canceled(self) fails io.Error {
   if not tasks.yield_now() { fail @canceled() }
 }
 
-pub fn Folder.canceled(self) -> io.Error { io.error(@path, :canceled) }
+pub fn Folder.canceled(self) -> io.Error { @frames.error("", :canceled) }

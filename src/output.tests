@@ -74,10 +74,13 @@ test "both folders are locked" with Fs, Disk, FileInfo, FileControl = FakeDisk.n
 
 // Returns whether a run that's waiting for "out" holds "checks" meanwhile.
 fn holds_checks_while_waiting_for_out(one: Path, other: Path) -> Bool {
-  _held = lock("out")
+  _held = io.lock("out/")
   (reason, is_held) = tasks.race(
     () => {
-      _ = lock_both(one, other) catch e { return e.reason }
+      _ = lock_both(io.Folder.open_to_edit(one), io.Folder.open_to_edit(other)) catch e {
+        return e.reason
+      }
+
       panic("it can't get both")
     },
     () => {
