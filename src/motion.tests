@@ -35,6 +35,15 @@ test "a hem between two placed ends joins them" {
   expect pose[2] == Segment { start: pose[0].end, end: pose[1].end }
 }
 
+test "a planted foot stays on the floor, and the hip swings about it" {
+  leg = "leg: 60,100 128,200 -> 196,100 128,200"
+  floor = "floor: 128,200 250,200 -> 128,200 250,200"
+  pose = pose_of("{leg}\n{floor}", 0.5)
+  expect is_at(pose[1].start, 128.0, 200.0) and is_at(pose[1].end, 250.0, 200.0)
+  expect is_at(pose[0].end, 128.0, 200.0) and is_at(pose[0].start, 128.0, 79.070268)
+  expect pose_of("{floor}\n{leg}", 0.5) == pose.reversed() and pose_of(leg, 0.5) == [pose[0]]
+}
+
 // With so few places, generated guides often share an end.
 type Place = Int where 0 <= it < 4
 
