@@ -17,6 +17,13 @@ data Joint { end: End, now: Point, turn: F64 }
 pub fn pose_at(guides: [Guide], time: F64) -> List<Segment> {
   claim result.size == guides.size
 
+  // An end that's the same in both pictures never moves, whatever the order of the guides.
+  claim every i in 0..guides.size {
+    Guide { first, second, .. } = guides[i]
+    (first.start != second.start or result[i].start == first.start)
+      and (first.end != second.end or result[i].end == first.end)
+  }
+
   var joints = List<Joint>(), pose = List<Segment>()
   for guide in guides {
     start = End { first: guide.first.start, second: guide.second.start }

@@ -49,20 +49,53 @@ type Place = Int where 0 <= it < 4
 
 fn point_at(place: Place) -> Point { Point { x: F64(place % 2 * 30), y: F64(place / 2 * 20) } }
 
-test "the guides start in the first pose and end in the second" (ends: List<[Place; 4]>) {
-  all = ends.filter(places => places[0] != places[1] and places[2] != places[3]).map(places => {
+fn guides_among(ends: [[Place; 4]]) -> List<Guide> {
+  ends.filter(places => places[0] != places[1] and places[2] != places[3]).map(places => {
     Guide {
       name: "",
       first: Segment { start: point_at(places[0]), end: point_at(places[1]) },
       second: Segment { start: point_at(places[2]), end: point_at(places[3]) },
     }
   })
+}
 
+test "the guides start in the first pose and end in the second" (ends: List<[Place; 4]>) {
+  all = guides_among(ends)
   for time in [0.0, 1.0] {
     for i, now in pose_at(all, time) {
       drawn = if time == 0.0 { all[i].first } else { all[i].second }
       expect is_at(now.start, drawn.start.x, drawn.start.y)
       expect is_at(now.end, drawn.end.x, drawn.end.y)
     }
+  }
+}
+
+// The angle from one direction to another, the shorter way round.
+fn angle_between(from: Point, to: Point) -> F64 { from.cross(to).atan2(from.dot(to)) }
+
+test "a guide with one still end swings about it, or joins it to an end that's been placed" (
+  ends: List<[Place; 4]>,
+) {
+  all = guides_among(ends)
+  var placed = List<(End, Point)>()
+  for i, now in pose_at(all, 0.25) {
+    start = (End { first: all[i].first.start, second: all[i].second.start }, now.start)
+    end = (End { first: all[i].first.end, second: all[i].second.end }, now.end)
+    for ((pivot, pivot_now), (tip, tip_now)) in [(start, end), (end, start)] {
+      if pivot.first != pivot.second { continue }
+      expect pivot_now == pivot.first
+      if placed.first_where(((earlier, _)) => earlier == tip) is some((_, place)) {
+        expect tip_now == place
+        continue
+      }
+
+      // No two of these places are half a turn apart.
+      [from, to, span] = [tip.first, tip.second, tip_now].map(point => point.minus(pivot_now))
+        else panic("there are three")
+      expect span.length().is_near(0.75 * from.length() + 0.25 * to.length(), 1e-9)
+      expect (angle_between(from, span) - 0.25 * angle_between(from, to)).abs() < 1e-9
+    }
+
+    placed.extend([start, end])
   }
 }
