@@ -27,14 +27,15 @@
 11. `--folds` changes only where the pictures of folds go. Every picture and the report are the
     same, byte for byte, as without it.
 12. When `--folds` names another folder, no picture of folds is ever written to `--out`.
+13. A guide's end that's the same in both pictures never moves, whatever the order of the lines.
 
 ## Other rules
 - Time moves at a steady rate unless a move has an easing. Colors are blended as they're stored.
 - A frame that equals a picture has its pixels, but not a gray picture's ICC profile, an Exif
   rotation or the print resolution. A 16-bit PNG is refused, since 8-bit frames couldn't equal it.
 - A guide turns the shorter way round, unless it hangs from a joint that swings. Then it turns the
-  way that bends the joint less. A guide whose ends were both placed by earlier ones just joins
-  them.
+  way that bends the joint less. A guide whose ends are both placed already just joins them.
+  An end that's the same in both pictures counts as placed before any guide, and doesn't swing.
 - A guide's coordinates run from -32768 to 32768, and it's at least a pixel long in both pictures.
   A file with no guides is refused. A guide with no name is called by its line number.
 - Lines end in LF, CR LF or CR. A line with two guides on it is refused, so a name can't have an

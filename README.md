@@ -40,6 +40,10 @@ Points are X,Y in pixels from the top left, and `#` starts a comment.
 A guide swings about its first point, so an arm doesn't shrink on the way. Ends that have the same
 coordinates in both pictures stay joined, like the elbow here. List a limb from the body outward.
 
+An end that's in the same place in both pictures, like a planted foot, stays there in every frame.
+A guide with one such end swings about it, the shorter way round. If an earlier guide has already
+placed its other end, it just joins the two.
+
 ## Dances
     out/inbetween --dance example/dance.txt --out tmp/loop
 
@@ -132,6 +136,10 @@ easing or `back`, frame k of N is at k/(N+1). With `back`, the times are exactly
 in reverse, where `ease-in` and `ease-out` change places (src/pace.stet). Drawing rounds these
 times, so a frame that's very near a pose can still look the same as it. The easings' formulas, and
 that a frame is drawn at its time from the right pictures and guides, are only tested.
+
+**Still ends.** A guide's end that's the same in both pictures is placed there at every time,
+whatever the other guides and their order (`motion.pose_at`). How the other ends move, and that the
+drawing follows the guides, are only tested.
 
 **Splitting.** No cell is left whole if one of its five test points is off by more than the allowed
 error, in either picture (`Grid.rebuild`). Nothing is proved about the pixels between those points.

@@ -45,7 +45,7 @@ const blank = Pull {
 pub fn Field.new(guides: [Guide], time: F64) -> Field {
   require not guides.is_empty()
 
-  // The first guide always swings and so keeps a length, which leaves at least one pull.
+  // The first guide swings or stays still, and so keeps a length, which leaves at least one pull.
   var pulls = List<Pull>()
   pose = motion.pose_at(guides, time)
   for i, now in pose {

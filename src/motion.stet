@@ -3,6 +3,7 @@
 // If both ends of a guide slid straight to their new places, an arm that swings would shrink on the
 // way. So only one end slides, and the guide turns about it. Ends that meet in both pictures are a
 // joint, and stay together, so a forearm hangs from the elbow wherever the upper arm has taken it.
+// An end that's the same in both pictures is planted, like a foot that the leg swings about.
 import math { tau }
 import ./geometry { Point, Segment, mix }
 import ./guides { Guide }
@@ -42,7 +43,11 @@ pub fn pose_at(guides: [Guide], time: F64) -> List<Segment> {
   pose
 }
 
-fn find_joint(joints: [Joint], end: End) -> Joint? { joints.first_where(joint => joint.end == end) }
+// An end that's the same in both pictures counts as placed before any guide.
+fn find_joint(joints: [Joint], end: End) -> Joint? {
+  if end.first == end.second { return Joint { end, now: end.first, turn: 0.0 } }
+  joints.first_where(joint => joint.end == end)
+}
 
 fn slide(end: End, time: F64) -> Joint {
   x = mix(end.first.x, end.second.x, time)
