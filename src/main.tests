@@ -1083,3 +1083,19 @@ test "nor does it take up another folder if the switch comes while it reads its 
     expect run.stderr() == "inbetween: {screen}: it was renamed or replaced during the run\n"
   })
 }
+
+fn time_of(command: Str) -> Duration {
+  start = Clock.monotonic()
+  expect run_command(command).exit_code == 0
+  Clock.monotonic() - start
+}
+
+test "on a slow disk, clearing a run's pictures is quicker than drawing them was" with scenarios {
+  folders = each("-o out", "-o out --folds checks")
+  with_tool(() => {
+    set_disk_fault(:slow(10ms))
+    drawing = time_of("a.png b.png cross -n 100 {folders}")
+    expect time_of("a.png b.png slide -n 2 {folders}") < drawing
+    expect names_in_out() == ["frame-0000.png", "frame-0001.png"] and files_in("checks").is_empty()
+  })
+}
