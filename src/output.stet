@@ -166,6 +166,17 @@ pub fn Folder.prepare(places: Places, inputs: [Path]) -> Folder {
     }
   }
 
+  // However many pictures there are, clearing waits for the disk just once for each folder.
+  claim before io.Folder.remove(_, _, durable) { not durable }
+  claim io.Folder.sync.calls.size <= 2
+
+  // A power cut can't bring back what was removed, once the run has begun to save.
+  claim if succeeds {
+    after io.Folder.remove(folder) returned _ {
+      any io.Folder.sync(synced, path) returned _ { identical(synced, folder) and path == "" }
+    }
+  }
+
   claim if fails InTheWay(_) { io.Folder.remove never called }
   claim never uses files except [
     files.read,
@@ -173,6 +184,7 @@ pub fn Folder.prepare(places: Places, inputs: [Path]) -> Folder {
     io.Folder.open_to_edit,
     io.Folder.lock,
     io.Folder.remove,
+    io.Folder.sync,
   ]
 
   if places.folds is some(other) {

@@ -100,3 +100,27 @@ test "two runs that have each other's folders lock them in the same order"
   expect holds_checks_while_waiting_for_out("out", "checks")
     == holds_checks_while_waiting_for_out("checks", "out")
 }
+
+// The power is cut at each change in turn, and what wasn't synced is lost in ten ways.
+test "a power cut never leaves an earlier run's pictures among new ones"
+    with Fs, Disk, FileInfo, FileControl = FakeDisk.new() {
+  places = each(only_out(), apart())
+  checks = places.folds else places.out
+  earlier: List<Path> = ["out/frame-0001.png", "out/frame-0002.png", "{checks}/folds-0001.png"]
+  for path in earlier { Fs.files[path.display()] = "old".bytes.list() }
+
+  // A run that was killed may have removed them, and not yet have synced.
+  if each(false, true) {
+    for path in earlier { io.remove(path, durable: false) }
+  }
+
+  Disk.power_loss_after = each(0..20)
+  {
+    folder = Folder.prepare(places, [])
+    for kind in Kind.all { folder.save(kind, 0, write => write("new")) }
+  } catch _ {}
+
+  Disk.restart(each(0..10))
+  has_new = io.exists("out/frame-0000.png") or io.exists("{checks}/folds-0000.png")
+  expect not (has_new and earlier.any(path => io.exists(path)))
+}
