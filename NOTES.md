@@ -57,6 +57,8 @@
 - `--folds` names the `--out` folder if it leads there, by any spelling or link.
 - Bad input makes and changes neither folder. If one can't be made, the other isn't cleared. A run
   that fails while writing leaves some of its own pictures.
+- Clearing takes less time than drawing those pictures did, on a slow disk too. It's on the disk
+  before a new picture is saved, so a power cut can't leave old pictures among new ones.
 - A second run waits for the first if they share a folder, whichever option names it.
 - If a folder's name comes to lead elsewhere before the run has begun to clear it, as while it reads
   its inputs or waits for another run, the run fails with 3 and clears nothing. After that, it

@@ -176,7 +176,8 @@ clears anything is only tested.
 made it, and the hidden, unfinished files of those names. Clearing a separate `--folds` folder
 removes only the folds' names. Apart from that, and making and locking the folders, the program
 changes files only by saving whole ones. `--plan` changes none, and a dance changes none until its
-files have passed their check. If an input, a link or a folder is found to have one of those names,
+files have passed their check. A folder that anything is removed from is synced, once, before any
+picture is saved. If an input, a link or a folder is found to have one of those names,
 nothing is removed. Finding them is only tested, so it isn't proved that an input with such a name
 is safe. What a dance's check refuses, and that every earlier picture is removed, are only tested
 too.
@@ -197,6 +198,8 @@ too.
   among long ones.
 - A run won't remove or write over one of its own inputs, a link, a folder, or a file whose name
   differs from a frame's only in case. Two runs at once don't mix their frames.
+- Clearing is quicker than drawing on a simulated slow disk, and a simulated power cut never leaves
+  old pictures among new ones.
 - A run that's stopped by Ctrl-C, SIGTERM or SIGHUP leaves only whole pictures, even in the middle
   of a very slow frame. One that's killed outright, or whose disk stalls for 5 seconds after the
   signal, can leave hidden, unfinished files. The next run into that folder removes them.

@@ -200,8 +200,8 @@ test "a run that the disk fails partway ends with 3, and the next one finishes t
   with_tool(() => {
     expect run_command("a.png b.png cross -o whole -n 12").exit_code == 0
 
-    // The folder is synced once, and each of the 22 pictures takes two syncs.
-    set_disk_fault(:error_after(each(0..45)))
+    // Making the folder and clearing it take a sync each, and each of the 22 pictures takes two.
+    set_disk_fault(:error_after(each(0..46)))
     expect run_command("a.png b.png cross -o out -n 12").exit_code == 3
     set_disk_fault(:ok)
     expect run_command("a.png b.png cross -o out -n 12").exit_code == 0
@@ -629,8 +629,8 @@ test "a dance that the disk fails partway ends with 3" with scenarios {
     write_file("d.txt", round_trip)
     expect run_command("--dance d.txt -o whole").exit_code == 0
 
-    // The folder is synced once, and each of the 17 pictures takes two syncs.
-    set_disk_fault(:error_after(each(0..35)))
+    // Making the folder and clearing it take a sync each, and each of the 17 pictures takes two.
+    set_disk_fault(:error_after(each(0..36)))
     expect run_command("--dance d.txt -o out").exit_code == 3
     set_disk_fault(:ok)
     expect run_command("--dance d.txt -o out").exit_code == 0
@@ -914,8 +914,8 @@ test "folds stay off the screen when the disk fails, and the run ends with 3" wi
     write_file("d.txt", round_trip)
     expect run_command("--dance d.txt -o whole").exit_code == 0
 
-    // Each folder is synced once, and each of the 17 pictures takes two syncs.
-    set_disk_fault(:error_after(each(0..36)))
+    // Each of the two folders and the 17 pictures takes two syncs.
+    set_disk_fault(:error_after(each(0..38)))
     expect run_command("--dance d.txt -o out --folds checks").exit_code == 3
     expect files_in("out").all((name, _) => not name.contains("folds"))
     set_disk_fault(:ok)

@@ -275,8 +275,14 @@ fn check_case(role: Role, folder: io.Folder, names: [Text]) {
   }
 }
 
+// It syncs even with nothing to remove, since a killed run's removals may not be on the disk yet.
 fn clear(folder: io.Folder, names: [Text]) {
-  for name in names { folder.remove(name) }
+  for name in names {
+    if not tasks.yield_now() { fail folder.error("", :canceled) }
+    folder.remove(name, durable: false)
+  }
+
+  folder.sync()
 }
 
 // Whether a picture belongs in that folder, under that name.

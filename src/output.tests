@@ -124,3 +124,11 @@ test "a power cut never leaves an earlier run's pictures among new ones"
   has_new = io.exists("out/frame-0000.png") or io.exists("{checks}/folds-0000.png")
   expect not (has_new and earlier.any(path => io.exists(path)))
 }
+
+test "a disk that can't sync a folder is still cleared"
+    with Fs, Disk, FileInfo, FileControl = FakeDisk.new() {
+  Fs.can_sync_folders = false
+  Fs.files["out/frame-0007.png"] = []
+  _ = Folder.prepare(apart(), [])
+  expect io.list_names("out").is_empty()
+}
