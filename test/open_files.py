@@ -1,0 +1,37 @@
+#!/usr/bin/env python3
+"""Runs the built program, $PROGRAM, with few files allowed to be open.
+
+Any arguments go in front of the program. For a disk that's slow to sync, give it:
+strace -f --seccomp-bpf -o /dev/null -e trace=fsync -e inject=fsync:delay_exit=10000
+"""
+import os
+import resource
+import subprocess
+import sys
+
+from run import EXAMPLE
+
+PAIR = [EXAMPLE / "first.png", EXAMPLE / "second.png", EXAMPLE / "guides.txt"]
+
+
+def morph_within(limit, cores, *args):
+    """As after `ulimit -n`, which the program can't raise."""
+    run = subprocess.run(
+        [*sys.argv[1:], os.environ["PROGRAM"], *map(str, args)],
+        capture_output=True,
+        text=True,
+        env={**os.environ, "STET_CORES": str(cores)},
+        preexec_fn=lambda: resource.setrlimit(resource.RLIMIT_NOFILE, (limit, limit)),
+    )
+    assert (run.returncode, run.stderr) == (0, ""), (limit, cores, args, run.stderr)
+    return run.stdout
+
+
+def test_long_run():
+    for limit, cores in [(64, 4), (256, 64)]:
+        report = morph_within(limit, cores, *PAIR, "-n", 1000, "--out", "long")
+        assert report.endswith("Wrote 1000 frames, 998 with folds.\n")
+        assert len(os.listdir("long")) == 1998
+
+
+test_long_run()
