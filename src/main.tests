@@ -5,6 +5,7 @@ import server/scenarios {
   CommandResult, check_concurrent, main_host, read_file, read_file_bytes, run_command,
   set_disk_fault, start_command, write_file,
 }
+import unix
 import ./field { Field }
 import ./model
 import ./plain { Image, Style, Troupe }
@@ -1097,5 +1098,30 @@ test "on a slow disk, clearing a run's pictures is quicker than drawing them was
     drawing = time_of("a.png b.png cross -n 100 {folders}")
     expect time_of("a.png b.png slide -n 2 {folders}") < drawing
     expect names_in_out() == ["frame-0000.png", "frame-0001.png"] and files_in("checks").is_empty()
+  })
+}
+
+type FileLimit = Int where 24 <= it <= 100
+
+// The simulated machine doesn't enforce the limit, so the files are counted. A real process has
+// eight more: its standard streams, and those for its first core and for signals.
+test "however slow the disk, a run has no more files open than it's allowed" (
+  limit: FileLimit,
+  is_dance: Bool,
+) with scenarios {
+  inputs = if is_dance { "--dance d.txt" } else { "a.png b.png cross -n 40" }
+  with_tool(() => {
+    write_file("d.txt", "pose 20: a.png\nmove 20: cross")
+
+    // The run asks at its start, and again for its move.
+    for _ in 0..2 { Process.resource_limit.answer_next(:ok(limit, limit)) }
+    set_disk_fault(:slow(100ms))
+    run = start_command("{inputs} -o out --folds checks")
+    while run.exit_code() is none {
+      expect main_host().edit_disk(disk => disk.open_count()) + 8 <= limit
+      _ = tasks.sleep(50ms)
+    }
+
+    expect run.exit_code() == 0 and files_in("out").size == 40
   })
 }

@@ -5,6 +5,7 @@ Any arguments go in front of the program. For a disk that's slow to sync, give i
 strace -f --seccomp-bpf -o /dev/null -e trace=fsync -e inject=fsync:delay_exit=10000
 """
 import os
+import pathlib
 import resource
 import subprocess
 import sys
@@ -34,4 +35,22 @@ def test_long_run():
         assert len(os.listdir("long")) == 1998
 
 
+def test_any_limit():
+    """Held frames and moves are shared among the cores in different ways, so the dance has both."""
+    first, second, guides = PAIR
+    steps = [f"pose 100: {first}", f"move 70: {guides}", f"pose 9: {second}", f"move 5 back: {guides}"]
+    pathlib.Path("d.txt").write_text("\n".join(steps))
+
+    def outcome(limit, cores):
+        report = morph_within(limit, cores, "--dance", "d.txt", "--out", "screen", "--folds", "checks")
+        paths = [*pathlib.Path("screen").iterdir(), *pathlib.Path("checks").iterdir()]
+        return report, {path: path.read_bytes() for path in paths}
+
+    expected = outcome(1024, 4)
+    for limit in [24, 40, 64, 100, 256]:
+        for cores in [1, 4, 9, 64, 256]:
+            assert outcome(limit, cores) == expected, (limit, cores)
+
+
 test_long_run()
+test_any_limit()
