@@ -59,6 +59,8 @@
   that fails while writing leaves some of its own pictures.
 - Clearing takes less time than drawing those pictures did, on a slow disk too. It's on the disk
   before a new picture is saved, so a power cut can't leave old pictures among new ones.
+- Under a low limit on open files, a run uses fewer cores and saves fewer frames at once, whatever
+  `STET_CORES` says. A limit of 24 is enough for any run that inherits no more than a few files.
 - A second run waits for the first if they share a folder, whichever option names it.
 - If a folder's name comes to lead elsewhere before the run has begun to clear it, as while it reads
   its inputs or waits for another run, the run fails with 3 and clears nothing. After that, it

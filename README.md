@@ -91,6 +91,8 @@ Each core draws a frame of its own, 32 rows at a time, and compresses the rows a
 filled and not sampled (src/flats.stet). The PNG writer knows only runs of a color and grain
 (src/deflate.stet), so a pattern that repeats is stored less compactly than it could be.
 
+Under a low `ulimit -n`, fewer frames are drawn at once (src/open_files.stet).
+
 A dance is played a step at a time (src/show.stet). Each step reads the one or two pictures that it
 needs, and drops them when it's done.
 
@@ -200,6 +202,8 @@ too.
   differs from a frame's only in case. Two runs at once don't mix their frames.
 - Clearing is quicker than drawing on a simulated slow disk, and a simulated power cut never leaves
   old pictures among new ones.
+- A run finishes with as few as 24 files allowed to be open, on 1 to 256 cores, and saves the same
+  pictures (test/open_files.py). A slow disk doesn't make it open more than it may.
 - A run that's stopped by Ctrl-C, SIGTERM or SIGHUP leaves only whole pictures, even in the middle
   of a very slow frame. One that's killed outright, or whose disk stalls for 5 seconds after the
   signal, can leave hidden, unfinished files. The next run into that folder removes them.

@@ -8,6 +8,7 @@ import ./geometry { Point }
 import ./grid { Grid }
 import ./guides { Guide }
 import ./morph { Morph }
+import ./open_files
 import ./output { Folder, FrameCount }
 import ./pace { Count, Pace, Share }
 import ./picture { Channels }
@@ -145,10 +146,11 @@ pub fn save_between(
   }
 
   core_count = min(min(cores.count(), at_once), move.count)
+  frames_each = min((max_unsynced / core_count).clamp(1, 4), open_files.frames_per_core())
   with Progress = Tally { lines: List.filled<Text?>(move.count, none) } {
     cores.each(core_count, _ => {
       with Spare = SpareGrid { returned: Notify.new().core_local() } {
-        tasks.each_index((max_unsynced / core_count).clamp(1, 4), _ => {
+        tasks.each_index(frames_each, _ => {
           loop {
             index = Progress.next_index()
             if index >= move.count { break }
@@ -165,7 +167,7 @@ pub fn save_between(
 }
 
 // A core goes on to its next frame while the disk syncs its last few. This many may be waiting in
-// all, each with up to two files open.
+// all, if the limit on open files allows.
 const max_unsynced = 32
 
 // Each core keeps its grid's memory from one frame to the next. A grid can be very large, so a

@@ -9,6 +9,7 @@ import ./dance { Dance }
 import ./frames
 import ./guides { Guide }
 import ./inputs { File, Refused }
+import ./open_files
 import ./output { Folder, FrameCount, Places }
 import ./png { Png }
 import ./show { Show }
@@ -198,6 +199,7 @@ fn report_error(exit_code: u8, message: Str) -> u8 {
 
 fn main() -> u8 {
   options = cli.read<Options>("inbetween") catch e { return cli.report(e) }
+  open_files.limit_cores()
 
   // Many files are being saved at any time, and a signal would leave their temporary ones behind.
   (exit_code, received) =
