@@ -33,6 +33,20 @@ test "a segment that's only a dot is refused, in either picture" {
   expect parse("0,0 1,1 -> 5,5 5,5.9") fails :bad_line(1, :too_short)
 }
 
+test "a segment of one pixel is accepted, and one of 0.999 isn't" {
+  pin = "pin: 127.2,50 128.2,50 -> 130,50 140,50\n"
+  expect parse(pin).size == 1
+  expect parse("pin: 130,50 140,50 -> 3000.1,10 3000.7,10.8\n").size == 1
+  expect parse("pin: 5,-16384.1 5,-16383.1 -> 130,50 140,50\n").size == 1
+  expect parse("pin: 10,10 10.999,10 -> 130,50 140,50\n") fails :bad_line(1, :too_short)
+  expect parse("{pin}comb: 130,50 140,50 -> 32000,7 32000.999,7\n") fails :bad_line(2, :too_short)
+}
+
+test "a foot that's only a dot is refused, though it's planted" {
+  text = "leg: 60,100 128,200 -> 196,100 128,200\nfoot: 128,200 128,200 -> 128,200 128,200\n"
+  expect parse(text) fails :bad_line(2, :too_short)
+}
+
 test "a file with no guides is refused" {
   expect parse(each("", "# nothing yet\n")) fails :no_guides
 }
