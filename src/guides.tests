@@ -87,3 +87,42 @@ test "whatever else is between two guides, neither is dropped without a word" (
   text = Layout { ..layouts[0], has_comment: false }.line(0) + between + layouts[1].line(1)
   expect parse(text) fails :bad_line(1, :bad_shape)
 }
+
+type Fine = Decimal(9)
+type FineCoordinate = Fine where -32767 <= it <= 32767
+
+// Each of these is exactly one pixel long.
+const steps: List<(Fine, Fine)> = [
+  (1, 0),
+  (0.6, 0.8),
+  (0.28, 0.96),
+  (0.352, 0.936),
+  (0.5376, 0.8432),
+]
+
+// Rounding is at its worst just past a power of two, so the segment is also put across each.
+test "a segment's length is judged as it's written, anywhere and in any direction" (
+  x: FineCoordinate,
+  y: FineCoordinate,
+) {
+  var starts: List<(Fine, Fine)> = [(x, y)]
+  for power in 0..15 {
+    near =
+      [x, y].map(drawn => Fine.units(2.pow(power) * 1_000_000_000 + drawn.units % 1_000_000_000))
+    starts.extend([(near[0], near[1]), (-near[0], y), (x, -near[1])])
+  }
+
+  for (left, top) in starts {
+    for (a, b) in steps {
+      for (dx, dy) in [(a, b), (b, -a), (-a, -b), (-b, a)] {
+        exact = "{left},{top} {left + dx},{top + dy}"
+        expect parse("{exact} -> {exact}").size == 1
+
+        // Each step is a billionth of a pixel less.
+        short = "{left},{top} {left + dx - Fine.units(dx.units.sign())},{top + dy - Fine.units(dy.units.sign())}"
+        expect parse("{short} -> {exact}") fails :bad_line(1, :too_short)
+        expect parse("{exact} -> {short}") fails :bad_line(1, :too_short)
+      }
+    }
+  }
+}
