@@ -36,8 +36,9 @@
 - A guide turns the shorter way round, unless it hangs from a joint that swings. Then it turns the
   way that bends the joint less. A guide whose ends are both placed already just joins them.
   An end that's the same in both pictures counts as placed before any guide, and doesn't swing.
-- A guide's coordinates run from -32768 to 32768, and it's at least a pixel long in both pictures.
-  A file with no guides is refused. A guide with no name is called by its line number.
+- A guide's coordinates run from -32768 to 32768, and it's at least a pixel long in both pictures,
+  as it's written. One that's short by only rounding, about a hundred-billionth of a pixel, may
+  pass. A file with no guides is refused. A guide with no name is called by its line number.
 - Lines end in LF, CR LF or CR. A line with two guides on it is refused, so a name can't have an
   arrow right after a point.
 - A source that's outside a picture gets the color of the nearest edge.

@@ -11,6 +11,10 @@ const max_coordinate = 32768.0
 // A shorter segment has no direction to speak of.
 const min_length = 1.0
 
+// The most that a length can lose as its coordinates are read. Each is rounded by up to a quarter
+// of this, so the two ends can come closer by half of it in x and half in y.
+const rounding = max_coordinate * F64.epsilon()
+
 pub data Guide { name: Text, first: Segment, second: Segment }
 
 pub table Problem | message: Str {
@@ -75,7 +79,7 @@ fn is_point(text: Str) -> Bool {
 fn parse_segment(text: Str) -> Segment {
   [start, end] = text.words().list() else fail Problem.bad_shape
   segment = Segment { start: parse_point(start), end: parse_point(end) }
-  if segment.length() < min_length { fail Problem.too_short }
+  if segment.length() < min_length - rounding { fail Problem.too_short }
   segment
 }
 

@@ -146,6 +146,21 @@ test "bad input is refused before anything is written" with scenarios {
   })
 }
 
+test "guides of one pixel get past their check, and draw frames" with scenarios {
+  line = each(
+    "pin: 127.2,50 128.2,50 -> 130,50 140,50",
+    "pin: 130,50 140,50 -> 3000.1,10 3000.7,10.8",
+    "pin: 5,-16384.1 5,-16383.1 -> 130,50 140,50",
+  )
+
+  with_tool(() => {
+    write_file("pin", line)
+    expect run_command("slide cross pin -o out") == refusal("slide: it isn't a PNG file")
+    expect run_command("a.png b.png pin -o out -n 3")
+      == CommandResult { stdout: "Wrote 3 frames, 0 with folds.\n" }
+  })
+}
+
 test "the help shows what a guide looks like" with scenarios {
   with_tool(() => {
     expect run_command("--help").stdout.contains("arm: 10,80 40,20 -> ")
