@@ -5,6 +5,7 @@ The limits in package.stet refuse some of those, and only the built program enfo
 """
 import os
 import pathlib
+import random
 import subprocess
 
 from run import save
@@ -41,6 +42,46 @@ def test_link_out_of_the_other_folder():
     assert morph_into(here, ["--out", "screen"]) == (0, "")
 
 
+def test_any_links():
+    """A run either works, or changes nothing and gives the target to name. It has to work if no
+    link is inside its folders, or if it's given their targets, or if one leads into the other and
+    that one is named without a link."""
+    rng = random.Random(1)
+    for case in range(300):
+        top = TOP / f"case-{case}"
+        folders = [top / name for name in ["a", "a/b", "a/b/c", "d", "d/e"]]
+        for folder in folders:
+            folder.mkdir(parents=True)
+            (folder / "folds-0007.png").write_text("earlier")
+
+        # A link may lead to an earlier one, and is absolute or relative.
+        links = []
+        for number in range(3):
+            link, target = rng.choice([top, *folders]) / f"link-{number}", rng.choice(folders + links)
+            link.symlink_to(rng.choice([target, os.path.relpath(target, link.parent)]))
+            links.append(link)
+
+        here = rng.choice(folders)
+        paths = [os.path.relpath(rng.choice(folders + links * 2), here) + rng.choice(["", "", "/.", "/new"])
+                 for _ in range(rng.choice([1, 2, 2, 2]))]
+        targets = [(here / path).resolve() for path in paths]
+
+        def morph_to(names):
+            return morph_into(here, [word for pair in zip(["--out", "--folds"], names) for word in pair])
+
+        before = list(os.walk(top))
+        ending = morph_to(paths)
+        if ending == (0, ""):
+            continue
+        assert ending in map(advice, paths, targets), (case, paths, ending)
+        assert list(os.walk(top)) == before, case
+        assert any(link.is_relative_to(target) for link in links for target in targets), case
+        for path, target in zip(paths, targets):
+            assert "link" in path or not all(each.is_relative_to(target) for each in targets), case
+        assert morph_to(targets) == (0, ""), case
+
+
 save("dot.png", 1, [bytes(3)])
 pathlib.Path("still").write_text("0,0 1,0 -> 0,0 1,0")
 test_link_out_of_the_other_folder()
+test_any_links()
