@@ -1,13 +1,7 @@
 # Notes
 
 ## Open questions about the spec
-- "Everything called folds-NNNN.png" in the `--folds` folder is to be removed, but that could be an
-  input, a link or a folder, and rule 6 says that those are never harmed. So the run is refused with
-  2, as it is for `--out`, and nothing is removed. Should a link or a folder be removed after all?
-- If one folder is named by way of the other, through a link that leads out of it, the run fails
-  with 3 and clears nothing. An example is `--out screen --folds .` where `screen` links to another
-  disk. Naming the link's target works. The limits in package.stet refuse such a link, and allowing
-  it would mean letting the program edit anything. Is that wanted?
+None.
 
 ## Rules that must always hold
 1. In a run on two pictures, the first frame is my first picture and the last frame is my second,
@@ -53,8 +47,8 @@
   earlier run's and removed, even if another program made it. In a separate `--folds` folder, only
   the names of folds count, here and in the next rule, so frames there are left alone.
 - A run is refused as bad input if something of mine has the name of a frame or of its folds, with
-  any number: an input, a link, a folder, or Frame-0001.png on a disk that ignores case.
-  That includes either of the run's folders, if it's inside the other, even before it's made.
+  any number: an input, a link, a folder, or Frame-0001.png on a disk that ignores case. It's never
+  removed. That includes either of the run's folders, if it's inside the other, even before it's made.
 - `--folds` names the `--out` folder if it leads there, by any spelling or link.
 - Bad input makes and changes neither folder. If one can't be made, the other isn't cleared. A run
   that fails while writing leaves some of its own pictures.

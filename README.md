@@ -30,6 +30,10 @@ example's feet leave ghosts of the hem, because the hem sweeps past feet that ha
 The pictures are PNG files of one size, up to 8192 pixels a side and 8 bits a channel. They may be
 transparent. The exit code is 0 even if there are folds, 2 for bad input, and 3 if writing failed.
 
+Either folder may be a link, but a link that's inside one of them can't lead out of it. So if
+`screen` links elsewhere, `--out screen --folds .` fails with 3 and clears nothing, and so does
+`--out . --folds screen`. Name the link's target instead, which the message gives.
+
 ## Guides
 Each line has an optional name, a segment in the first picture, and the same segment in the second.
 Points are X,Y in pixels from the top left, and `#` starts a comment.
@@ -202,6 +206,8 @@ too.
   differs from a frame's only in case. Two runs at once don't mix their frames.
 - Clearing is quicker than drawing on a simulated slow disk, and a simulated power cut never leaves
   old pictures among new ones.
+- A folder that's refused because of a link is refused before anything is changed, with a target
+  that works (test/links.py).
 - A run finishes with as few as 24 files allowed to be open, on 1 to 256 cores, and saves the same
   pictures (test/open_files.py). A slow disk doesn't make it open more than it may.
 - A run that's stopped by Ctrl-C, SIGTERM or SIGHUP leaves only whole pictures, even in the middle

@@ -9,6 +9,7 @@ import ./dance { Dance }
 import ./frames
 import ./guides { Guide }
 import ./inputs { File, Refused }
+import ./links
 import ./open_files
 import ./output { Folder, FrameCount, Places }
 import ./png { Png }
@@ -220,6 +221,10 @@ fn run_and_report(options: Options) -> u8 {
       }
       output.Moved { path } => {
         report_error(3, "{path.display()}: it was renamed or replaced during the run")
+      }
+      links.Untrusted { path, target } => {
+        reason = "it's reached by a link that's inside --out or --folds"
+        report_error(3, "{path.display()}: {reason}, so name the link's target instead: {target}")
       }
       io.Error(error) => report_error(3, error.unquoted())
       show.LostPicture { message } => report_error(3, message)

@@ -7,6 +7,7 @@ import file_details
 import file_trees
 import io
 import tasks
+import ./links
 
 pub type Kind = frame | folds
 
@@ -104,9 +105,13 @@ pub fn Places.new(out: Path, folds: Path?) -> Places {
   claim result.out == out and result.folds == folds
 
   // A name that can't be looked up is reported when its folder is opened, after any bad input.
-  named: List<Path?> = [out, folds]
-  at_start = named.filter_map(path => (try path, try (id_at(try path) catch _ { none })))
-  Places { out, folds, at_start }
+  places = Places { out, folds }
+  at_start = places.paths().filter_map(path => (path, try (id_at(path) catch _ { none })))
+  Places { ..places, at_start }
+}
+
+fn Places.paths(self) -> List<Path> {
+  if @folds is some(other) { [@out, other] } else { [@out] }
 }
 
 fn Places.check_unmoved(self) {
@@ -193,6 +198,7 @@ pub fn Folder.prepare(places: Places, inputs: [Path]) -> Folder {
   }
 
   places.check_unmoved()
+  links.check(places.paths())
   frames = make_and_open(places.out)
   folds = open_apart(places.folds, frames)
   locks = if folds is some(other) { lock_both(frames, other) } else { [frames.lock()] }
@@ -214,8 +220,8 @@ pub fn Folder.prepare(places: Places, inputs: [Path]) -> Folder {
 // only for a moment, so the folder has to be checked again before it's cleared.
 fn check_before_making(role: Role, path: Path, other: Path, inputs: [Path]) {
   if io.stat(path)?.kind == :folder {
-    folder = io.Folder.open_to_edit(path)
-    _lock = folder.lock()
+    folder = io.Folder.open_to_read(path)
+    _lock = folder.lock(shared: true)
     _ = find_earlier(role, folder, inputs)
   }
 

@@ -41,6 +41,12 @@ def test_link_out_of_the_other_folder():
     assert morph_into(here, ["--out", far, "--folds", "."]) == (0, "")
     assert morph_into(here, ["--out", "screen"]) == (0, "")
 
+    # A link with the name of a fold is in the way, wherever it leads.
+    (here / "folds-0001.png").symlink_to(far)
+    for one, other in [("--out", "--folds"), ("--folds", "--out")]:
+        message = f"inbetween: folds-0001.png isn't a plain file, so {other} has to be another folder\n"
+        assert morph_into(here, [one, "folds-0001.png", other, "."]) == (2, message)
+
 
 def test_any_links():
     """A run either works, or changes nothing and gives the target to name. It has to work if no
