@@ -37,9 +37,10 @@ None.
   arrow right after a point.
 - A source that's outside a picture gets the color of the nearest edge.
 - The allowed error is a distance in the pictures' pixels, and applies to each picture.
-- A fold is a place where the frame shows either picture mirrored, however faintly. It's the drawn
-  frame's, so its outline shifts with `--error`, and one that's shallower than that can be missed.
-  A held frame never has any, and nor do the ends of a run on two pictures.
+- A fold is a place where the frame's warp mirrors either picture. It's marked even where the
+  mirrored part is too faint to see, or is beyond the picture's edge. It's the drawn frame's, so its
+  outline shifts with `--error`, and one that's shallower than that can be missed. A held frame
+  never has any, and nor do the ends of a run on two pictures.
 - All of a run's frames have an alpha channel if any of its pictures has a pixel that isn't opaque,
   and otherwise none has. Each has the color profile of the nearer picture, unless that's a profile
   for gray. Exactly halfway, that's the picture that the guides start from. Colors aren't converted.

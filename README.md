@@ -30,6 +30,10 @@ example's feet leave ghosts of the hem, because the hem sweeps past feet that ha
 The pictures are PNG files of one size, up to 8192 pixels a side and 8 bits a channel. They may be
 transparent. The exit code is 0 even if there are folds, 2 for bad input, and 3 if writing failed.
 
+A PNG that's slightly invalid is refused, even if other programs show it. An Exif rotation is
+dropped, and so are an animation's later pictures. If the two pictures have different color
+profiles, the frames switch from one to the other halfway, and the colors aren't converted.
+
 Either folder may be a link, but a link that's inside one of them can't lead out of it. So if
 `screen` links elsewhere, `--out screen --folds .` fails with 3 and clears nothing, and so does
 `--out . --folds screen`. Name the link's target instead, which the message gives.
@@ -43,6 +47,7 @@ Points are X,Y in pixels from the top left, and `#` starts a comment.
 
 A guide swings about its first point, so an arm doesn't shrink on the way. Ends that have the same
 coordinates in both pictures stay joined, like the elbow here. List a limb from the body outward.
+An exact half turn may go either way, so make it a little less in the direction that you want.
 
 An end that's in the same place in both pictures, like a planted foot, stays there in every frame.
 A guide with one such end swings about it, the shorter way round. If an earlier guide has already
