@@ -49,7 +49,8 @@ None.
   the names of folds count, here and in the next rule, so frames there are left alone.
 - A run is refused as bad input if something of mine has the name of a frame or of its folds, with
   any number: an input, a link, a folder, or Frame-0001.png on a disk that ignores case. It's never
-  removed. That includes either of the run's folders, if it's inside the other, even before it's made.
+  removed. That includes either of the run's folders, if it's inside the other, even before it's
+  made.
 - `--folds` names the `--out` folder if it leads there, by any spelling or link.
 - Bad input makes and changes neither folder. If one can't be made, the other isn't cleared. A run
   that fails while writing leaves some of its own pictures.

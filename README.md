@@ -187,11 +187,10 @@ clears anything is only tested.
 made it, and the hidden, unfinished files of those names. Clearing a separate `--folds` folder
 removes only the folds' names. Apart from that, and making and locking the folders, the program
 changes files only by saving whole ones. `--plan` changes none, and a dance changes none until its
-files have passed their check. A folder that anything is removed from is synced, once, before any
-picture is saved. If an input, a link or a folder is found to have one of those names,
-nothing is removed. Finding them is only tested, so it isn't proved that an input with such a name
-is safe. What a dance's check refuses, and that every earlier picture is removed, are only tested
-too.
+files have passed their check. A folder that anything is removed from is synced before any picture
+is saved. If an input, a link or a folder is found to have one of those names, nothing is removed.
+Finding them is only tested, so it isn't proved that an input with such a name is safe. What a
+dance's check refuses, and that every earlier picture is removed, are only tested too.
 
 ## What's only tested
 - The warp, the sampling, whole frames and the folded pixels agree with slow, plain versions. Frames
