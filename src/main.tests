@@ -146,6 +146,32 @@ test "bad input is refused before anything is written" with scenarios {
   })
 }
 
+test "a bad option is refused first, and then bad guides, before any bad picture" with scenarios {
+  arm = "arm: 10,80 40,20 -> 10,80 60,90\n"
+  (text, options, message) = each(
+    (arm, "--plan", "--plan needs --dance (see --help)"),
+    (arm, "--frames 10001", "--frames must be 2 to 10000 (see --help)"),
+    ("# Nothing yet\n\n", "", "g.txt: there are no guides in it"),
+    (
+      "hem: -32768,0 32768,0 -> 0,0 9,0\nfan: 0,0 9,0 -> 0,0 32768.5,0\n",
+      "",
+      "g.txt: line 2: a coordinate has to be a number from -32768 to 32768",
+    ),
+    (
+      "fan up -> down: 1,2 3,4 -> 5,6 7,8\narm: 1,2 3,4 -> 5,6 7,8 leg: 0,0 0,1 -> 0,0 1,0\n",
+      "",
+      "g.txt: line 2: expected NAME: X,Y X,Y -> X,Y X,Y",
+    ),
+  )
+
+  with_tool(() => {
+    write_file("a.png", "These are words.\n")
+    write_file("b.png", "So are these.\n")
+    write_file("g.txt", text)
+    expect run_command("a.png b.png g.txt --out screen {options}") == refusal(message)
+  })
+}
+
 test "guides of one pixel get past their check, and draw frames" with scenarios {
   line = each(
     "pin: 127.2,50 128.2,50 -> 130,50 140,50",
@@ -379,6 +405,27 @@ test "a plan lists each step's frames, from the dance file alone" with scenarios
   })
 }
 
+test "a dance file may have a byte-order mark, tabs, a cut and counts that start with 0"
+    with scenarios {
+  with_tool(() => {
+    write_file(
+      "d.txt",
+      "\u{feff}pose 007: a.png\nmove\t2 back: g.txt\npose 1: b.png\npose 1: c.png\nmove 1 ease: h.txt",
+    )
+    expect run_command("--dance d.txt --plan --error 3") == CommandResult {
+      stdout: """
+        0000-0006 pose a.png
+        0007-0008 move g.txt
+        0009-0009 pose b.png
+        0010-0010 pose c.png
+        0011-0011 move h.txt
+        12 frames, looping.
+
+        """,
+    }
+  })
+}
+
 test "a plan leaves the folder alone" with scenarios {
   with_tool(() => {
     write_file("lobby.txt", lobby)
@@ -394,6 +441,10 @@ test "a bad step is refused by its file and line" with scenarios {
       == refusal("show/d.txt: line 3: this step takes the dance past 10,000 frames")
     expect plan_of("pose 2: a.png\nmove 5 ease-in ease-out: g.txt\npose 2: b.png\n")
       == refusal("show/d.txt: line 2: a move can have one of ease, ease-in and ease-out, and back")
+    expect plan_of("# The opening\nmove 5: g.txt\npose 2: a.png\n")
+      == refusal("show/d.txt: line 2: the first step has to be a pose")
+    expect plan_of("\n\npose 1: a.png\n# That's all.\n")
+      == refusal("show/d.txt: line 3: a dance needs at least 2 frames")
     expect plan_of("") == refusal("show/d.txt: there are no steps in it")
     expect run_command("--dance x --plan") == refusal("x: no such file or folder")
   })
