@@ -3,9 +3,9 @@
 //   pose 12: fan down.png
 //   move 23 ease back: raise.txt
 import printf
+import ./counts { Count, FrameCount, max_frames }
 import ./lines { Line }
-import ./output { FrameCount, max_frames }
-import ./pace { Count, Easing, Pace }
+import ./pace { Easing, Pace }
 
 pub type Action = pose | move(Pace)
 

@@ -3,14 +3,17 @@ import cores
 import io
 import printf
 import tasks { Notify }
+import ./cancel { canceled, stop_if_canceled }
+import ./counts { Count, FrameCount }
+import ./file_names { Kind, file_name }
 import ./folds { Folds }
 import ./geometry { Point }
 import ./grid { Grid }
 import ./guides { Guide }
 import ./morph { Morph }
 import ./open_files
-import ./output { Folder, FrameCount }
-import ./pace { Count, Pace, Share }
+import ./output { Folder }
+import ./pace { Pace, Share }
 import ./picture { Channels }
 import ./png { Png, Writer }
 import ./warp { Warp }
@@ -208,7 +211,7 @@ fn Job.save_frame(self, number: Int, folder: Folder) -> Text? {
   claim if succeeds {
     any Morph.warp(_, _, _, _) returned warp {
       (result is not none) == warp.has_folds
-        and (Folder.save(kind: output.Kind.folds) called) == warp.has_folds
+        and (Folder.save(kind: Kind.folds) called) == warp.has_folds
     }
   }
 
@@ -225,21 +228,20 @@ fn Job.save_frame(self, number: Int, folder: Folder) -> Text? {
     }
   }
 
-  :ok(grid) = Spare.on_return().wait_for_item(() => Spare.borrow()) else fail folder.canceled()
+  :ok(grid) = Spare.on_return().wait_for_item(() => Spare.borrow()) else fail canceled()
 
   share = @move.share_at(number)
 
   // The warp is large, so it's given back once it's drawn, and doesn't wait for the syncs.
-  var warp: Warp? = @morph.warp(share.time(), grid, () => folder.stop_if_canceled())
+  var warp: Warp? = @morph.warp(share.time(), grid, () => stop_if_canceled())
   var folds = Folds.none_yet()
   folder.save(:frame, number, write_frame => {
     if warp?.has_folds == true {
       folder.save(:folds, number, write_folds => {
-        folds =
-          @draw(share, warp.take() else panic("it's drawn once"), folder, write_frame, write_folds)
+        folds = @draw(share, warp.take() else panic("it's drawn once"), write_frame, write_folds)
       })
     } else {
-      folds = @draw(share, warp.take() else panic("it's drawn once"), folder, write_frame, _ => {})
+      folds = @draw(share, warp.take() else panic("it's drawn once"), write_frame, _ => {})
     }
   })
 
@@ -247,7 +249,7 @@ fn Job.save_frame(self, number: Int, folder: Folder) -> Text? {
   nearest = @morph.guides_by_distance(share.time(), Point { x: F64(x), y: F64(y) }).first_items(2)
   names = printf.replace_control_chars(nearest.map(guide => "\"{guide}\"").join(" and "))
   count = folds.count.with_noun("pixel", "pixels")
-  "{output.file_name(:folds, number)}: {count} folded, most visibly at {x},{y} near {names}"
+  "{file_name(:folds, number)}: {count} folded, most visibly at {x},{y} near {names}"
 }
 
 // Writes the frame's file, and the file of its folds if it has any.
@@ -255,7 +257,6 @@ fn Job.draw(
   self,
   share: Share,
   take warp: Warp,
-  folder: Folder,
   write_frame: fn([u8]) fails io.Error,
   write_folds: fn([u8]) fails io.Error,
 ) -> Folds {
@@ -272,7 +273,7 @@ fn Job.draw(
     warp,
     (row, changed) => frame.add_row(row, changed, write_frame),
     (row, changed) => shown.add_row(row, changed, write_folds),
-    () => folder.stop_if_canceled(),
+    () => stop_if_canceled(),
   )
 
   frame.finish(write_frame)

@@ -5,13 +5,14 @@ import io
 import sockets
 import system
 import tasks
+import ./counts { FrameCount }
 import ./dance { Dance }
 import ./frames
 import ./guides { Guide }
 import ./inputs { File, Refused }
 import ./links
 import ./open_files
-import ./output { Folder, FrameCount, Places }
+import ./output { Folder, Places }
 import ./png { Png }
 import ./show { Show }
 

@@ -4,17 +4,10 @@
 // A folder's name can come to lead elsewhere at any time. So each is opened once, and is locked,
 // checked, cleared and written only through that.
 import file_details
-import file_trees
 import io
-import tasks
+import ./cancel { stop_if_canceled }
+import ./file_names { Kind, Role, file_name, is_of_folds, looks_like_output, looks_unfinished }
 import ./links
-
-pub type Kind = frame | folds
-
-// Frames are numbered with four digits, so that their names sort in order.
-pub const max_frames = 10_000
-
-pub type FrameCount = Int where 2 <= it <= max_frames
 
 // The folders that the user named. `folds` may be another name for `out`. `at_start` has what each
 // name led to when the run began, if anything.
@@ -25,9 +18,6 @@ pub type Id = (Int, Int)
 
 // A name no longer leads to the folder that it did.
 pub data Moved { path: Path }
-
-// Which of them a folder is. If it's both, it's `out`.
-pub type Role = out | folds
 
 // Something of the user's has the name of an output, and would be lost.
 pub data InTheWay { role: Role, name: Text, reason: Reason }
@@ -40,65 +30,6 @@ pub table Reason | message: Str {
 
 // `folds` is none unless they're kept apart. Other runs are kept out of both until this is dropped.
 pub type Folder { frames: io.Folder, folds: io.Folder?, _locks: List<io.Lock> }
-
-pub fn file_name(kind: Kind, number: Int) -> Text {
-  require 0 <= number <= 9999
-  claim looks_like_output(result.bytes)
-
-  "{kind.name}-{number.zero_pad(4)}.png"
-}
-
-// No two pictures share a name.
-pub proof fn names_differ(kind: Kind, number: Int, other_kind: Kind, other_number: Int) {
-  require 0 <= number <= 9999, 0 <= other_number <= 9999
-  require kind != other_kind or number != other_number
-  claim file_name(kind, number) != file_name(other_kind, other_number)
-}
-
-fn is_output_name(name: [u8]) -> Bool {
-  claim result == looks_like_output(name)
-
-  (name.starts_with("frame-") or name.starts_with("folds-"))
-    and name.size == 14
-    and name.ends_with(".png")
-    and name[6..10].all(byte => byte.is_digit())
-}
-
-// frame-NNNN.png or folds-NNNN.png
-spec fn looks_like_output(name: [u8]) -> Bool {
-  name.size == 14
-    and (name[..6] == "frame-".bytes or name[..6] == "folds-".bytes)
-    and (every i in 6..10 { '0' <= name[i] <= '9' })
-    and name[10..] == ".png".bytes
-}
-
-// Whether a folder's files of this name are taken for an earlier run's.
-fn Role.owns(self, name: [u8]) -> Bool {
-  is_output_name(name) and (self is :out or name.starts_with("folds-"))
-}
-
-// A picture is written to a hidden file first, which stays if the run is killed.
-fn Role.owns_unfinished(self, name: [u8]) -> Bool {
-  name.size > 16
-    and name[0] == '.'
-    and @owns(name[1..15])
-    and name[15] == '.'
-    and file_trees.is_unfinished(name)
-}
-
-// Such as .frame-0001.png.7d8b860bdca7eb27.saving~
-spec fn looks_unfinished(name: [u8]) -> Bool {
-  name.size > 16
-    and name[0] == '.'
-    and looks_like_output(name[1..15])
-    and name[15] == '.'
-    and file_trees.is_unfinished(name)
-}
-
-// Of a name that's an output's, whether it's finished or not.
-spec fn is_of_folds(name: [u8]) -> Bool {
-  name.starts_with("folds-") or name.starts_with(".folds-")
-}
 
 // Call this first, since reading the inputs and waiting for another run can both take long.
 pub fn Places.new(out: Path, folds: Path?) -> Places {
@@ -284,7 +215,7 @@ fn check_case(role: Role, folder: io.Folder, names: [Text]) {
 // It syncs even with nothing to remove, since a killed run's removals may not be on the disk yet.
 fn clear(folder: io.Folder, names: [Text]) {
   for name in names {
-    if not tasks.yield_now() { fail folder.error("", :canceled) }
+    stop_if_canceled()
     folder.remove(name, durable: false)
   }
 
@@ -315,15 +246,7 @@ pub fn Folder.save(
   // A path could lead to another folder by now, so only an open folder will do.
   claim never uses files except [io.Folder.save_with]
 
-  @stop_if_canceled()
+  stop_if_canceled()
   holder = if kind is :folds and @folds is some(apart) { apart } else { @frames }
   holder.save_with(file_name(kind, number), write => fill(write))
 }
-
-// A signal is noticed only at a wait, so long work has to call this often. Otherwise the run would
-// be killed with its files unfinished.
-pub fn Folder.stop_if_canceled(self) fails io.Error {
-  if not tasks.yield_now() { fail @canceled() }
-}
-
-pub fn Folder.canceled(self) -> io.Error { @frames.error("", :canceled) }

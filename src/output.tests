@@ -1,13 +1,8 @@
 import file_details
 import system { FakeDisk }
+import tasks
 
 fn only_out() -> Places { Places { out: "out" } }
-
-test "every name that's written is known as an output" {
-  for kind in Kind.all {
-    for number in 0..=9999 { expect is_output_name(file_name(kind, number)) }
-  }
-}
 
 test "a link with a frame's name is in the way, wherever it leads"
     with Fs, Disk, FileInfo, FileControl = FakeDisk.new() {

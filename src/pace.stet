@@ -1,7 +1,6 @@
 // How far a move has got in each of its frames.
 
-// How many frames a step has.
-pub type Count = Int where 1 <= it <= 10_000
+import ./counts { Count }
 
 pub type Easing = steady | ease | ease_in | ease_out
 
