@@ -5,6 +5,7 @@ import io
 import sockets
 import system
 import tasks
+import ./clearing { InTheWay }
 import ./counts { FrameCount }
 import ./dance { Dance }
 import ./frames
@@ -12,7 +13,8 @@ import ./guides { Guide }
 import ./inputs { File, Refused }
 import ./links
 import ./open_files
-import ./output { Folder, Places }
+import ./output { Folder }
+import ./places { Moved, Places }
 import ./png { Png }
 import ./show { Show }
 
@@ -217,10 +219,10 @@ fn run_and_report(options: Options) -> u8 {
     if tasks.is_canceled() { return 3 }
     return match failure {
       Refused { message } => report_error(2, message)
-      output.InTheWay { role, name, reason } => {
+      InTheWay { role, name, reason } => {
         report_error(2, "{name} {reason.message}, so --{role.name} has to be another folder")
       }
-      output.Moved { path } => {
+      Moved { path } => {
         report_error(3, "{path.display()}: it was renamed or replaced during the run")
       }
       links.Untrusted { path, target } => {

@@ -3,62 +3,15 @@
 //
 // A folder's name can come to lead elsewhere at any time. So each is opened once, and is locked,
 // checked, cleared and written only through that.
-import file_details
 import io
 import ./cancel { stop_if_canceled }
-import ./file_names { Kind, Role, file_name, is_of_folds, looks_like_output, looks_unfinished }
+import ./clearing { InTheWay, check_before_making, clear, find_earlier }
+import ./file_names { Kind, file_name, is_of_folds, looks_like_output, looks_unfinished }
 import ./links
-
-// The folders that the user named. `folds` may be another name for `out`. `at_start` has what each
-// name led to when the run began, if anything.
-pub data Places { out: Path, folds: Path? = none, at_start: List<(Path, Id)> = [] }
-
-// A file or folder is known by its device and inode, however its path is spelled.
-pub type Id = (Int, Int)
-
-// A name no longer leads to the folder that it did.
-pub data Moved { path: Path }
-
-// Something of the user's has the name of an output, and would be lost.
-pub data InTheWay { role: Role, name: Text, reason: Reason }
-
-pub table Reason | message: Str {
-  input          | "is an input"
-  not_a_file     | "isn't a plain file"
-  other_case     | "has an output's name on a disk that ignores case"
-}
+import ./places { Places, check_leads_to, id_of }
 
 // `folds` is none unless they're kept apart. Other runs are kept out of both until this is dropped.
 pub type Folder { frames: io.Folder, folds: io.Folder?, _locks: List<io.Lock> }
-
-// Call this first, since reading the inputs and waiting for another run can both take long.
-pub fn Places.new(out: Path, folds: Path?) -> Places {
-  claim result.out == out and result.folds == folds
-
-  // A name that can't be looked up is reported when its folder is opened, after any bad input.
-  places = Places { out, folds }
-  at_start = places.paths().filter_map(path => (path, try (id_at(path) catch _ { none })))
-  Places { ..places, at_start }
-}
-
-fn Places.paths(self) -> List<Path> {
-  if @folds is some(other) { [@out, other] } else { [@out] }
-}
-
-fn Places.check_unmoved(self) {
-  for (path, id) in @at_start { check_leads_to(path, id) }
-}
-
-fn check_leads_to(path: Path, id: Id) {
-  if id_at(path) != id { fail Moved { path } }
-}
-
-fn id_at(path: Path) -> Id? { io.stat(path).map(stat => (stat.device, stat.inode)) }
-
-fn id_of(folder: io.Folder) -> Id {
-  found = file_details.metadata_of(folder)
-  (found.device, found.inode)
-}
 
 // Makes or opens the folders, and removes an earlier run's pictures from them. Otherwise the screen
 // would play the end of a longer morph, and folds that have been mended would still be shown. With
@@ -147,22 +100,6 @@ pub fn Folder.prepare(places: Places, inputs: [Path]) -> Folder {
   Folder { frames, folds, _locks: locks }
 }
 
-// A run that's refused over one folder mustn't have made the other. This holds just one lock, and
-// only for a moment, so the folder has to be checked again before it's cleared.
-fn check_before_making(role: Role, path: Path, other: Path, inputs: [Path]) {
-  if io.stat(path)?.kind == :folder {
-    folder = io.Folder.open_to_read(path)
-    _lock = folder.lock(shared: true)
-    _ = find_earlier(role, folder, inputs)
-  }
-
-  for name in other.display().split('/') {
-    if role.owns(name) and io.is_within(other, "{path}/{name}") {
-      fail InTheWay { role, name, reason: :not_a_file }
-    }
-  }
-}
-
 fn make_and_open(path: Path) -> io.Folder {
   io.make_folders(path)
   io.Folder.open_to_edit(path)
@@ -182,44 +119,6 @@ fn is_same(one: io.Folder, other: io.Folder) -> Bool { id_of(one) == id_of(other
 // wait for each other forever.
 fn lock_both(one: io.Folder, other: io.Folder) -> List<io.Lock> {
   if id_of(one) < id_of(other) { [one.lock(), other.lock()] } else { [other.lock(), one.lock()] }
-}
-
-// Returns the names of an earlier run's files, or fails if something of the user's is in the way.
-fn find_earlier(role: Role, folder: io.Folder, inputs: [Path]) -> List<Text> {
-  names = folder.list_names()
-  earlier = names.filter(name => role.owns(name) or role.owns_unfinished(name))
-  input_ids = Set.of(inputs.filter_map(input => id_at(input)))
-  for name in earlier { check_is_removable(role, folder, name, input_ids) }
-  check_case(role, folder, names)
-  earlier
-}
-
-// A run writes only plain files, so a link or a folder is the user's.
-fn check_is_removable(role: Role, folder: io.Folder, name: Str, input_ids: Set<Id>) {
-  found = folder.stat(name) else return
-  if found.kind is not :file { fail InTheWay { role, name, reason: :not_a_file } }
-  if input_ids.has((found.device, found.inode)) { fail InTheWay { role, name, reason: :input } }
-}
-
-// If frame-0001.png exists and isn't listed, the disk takes it for a name such as Frame-0001.png.
-fn check_case(role: Role, folder: io.Folder, names: [Text]) {
-  listed = Set.of(names)
-  for name in names {
-    lower = name.lower_ascii()
-    if role.owns(lower) and not listed.has(lower) and folder.exists(lower) {
-      fail InTheWay { role, name, reason: :other_case }
-    }
-  }
-}
-
-// It syncs even with nothing to remove, since a killed run's removals may not be on the disk yet.
-fn clear(folder: io.Folder, names: [Text]) {
-  for name in names {
-    stop_if_canceled()
-    folder.remove(name, durable: false)
-  }
-
-  folder.sync()
 }
 
 // Whether a picture belongs in that folder, under that name.
