@@ -175,11 +175,11 @@ the line gives are only tested too.
 
 **Where the folds go.** A frame is saved in `--out`. A picture of its folds is saved in the
 `--folds` folder, or in `--out` if that option is missing or is found to name the same folder
-(`Folder.prepare`, `Job.save_frame`). Comparing the two folders is only tested, and so it isn't
+(`Output.prepare`, `Job.save_frame`). Comparing the two folders is only tested, and so it isn't
 proved that no picture of folds reaches `--out`.
 
 **A folder that's renamed or relinked.** Pictures are saved only in the folders that the run opened
-and checked, whatever becomes of their names (`Folder.prepare`, `Folder.save`). Nothing is removed
+and checked, whatever becomes of their names (`Output.prepare`, `Output.save`). Nothing is removed
 by way of a folder's name either. That a run stops if a name has come to lead elsewhere before it
 clears anything is only tested.
 

@@ -12,7 +12,7 @@ import ./grid { Grid }
 import ./guides { Guide }
 import ./morph { Morph }
 import ./open_files
-import ./output { Folder }
+import ./output { Output }
 import ./pace { Pace, Share }
 import ./picture { Channels }
 import ./png { Png, Writer }
@@ -25,7 +25,7 @@ pub fn save_all(
   take guides: List<Guide>,
   count: FrameCount,
   max_error: F32,
-  folder: Folder,
+  output: Output,
 ) -> List<Text> {
   // Both ends are saved, each from its own picture, and nothing else is saved under their numbers.
   claim if succeeds {
@@ -37,7 +37,7 @@ pub fn save_all(
   }
 
   claim before Job.save_frame(_, number, _) { 0 < number < count - 1 }
-  claim never uses Folder.save except [save_picture, Job.save_frame]
+  claim never uses Output.save except [save_picture, Job.save_frame]
 
   // The frames between are a move at a steady pace.
   claim before save_between(from, to, _, move, _, _, _) {
@@ -51,34 +51,34 @@ pub fn save_all(
   // The other frames' grids keep to the error that was asked for.
   claim before Warp.new(_, _, _, allowed, _, _) { identical(allowed, max_error) }
 
-  save_ends(first, second, count, folder)
+  save_ends(first, second, count, output)
   if count == 2 { return [] }
   channels = morph.channels_for(first.picture, second.picture)
   move = Move { start: 1, count: count - 2, pace: Pace {} }
-  save_between(first, second, guides, move, channels, max_error, folder)
+  save_between(first, second, guides, move, channels, max_error, output)
 }
 
 // The first and last frames are the pictures themselves. Drawing them would round the colors of
 // pixels that are partly clear.
-fn save_ends(first: Png, second: Png, count: FrameCount, folder: Folder) {
-  _ = cores.map([0, count - 1], number => save_end(number, first, second, folder))
+fn save_ends(first: Png, second: Png, count: FrameCount, output: Output) {
+  _ = cores.map([0, count - 1], number => save_end(number, first, second, output))
 }
 
-fn save_end(number: Int, first: Png, second: Png, folder: Folder) {
+fn save_end(number: Int, first: Png, second: Png, output: Output) {
   claim before save_picture(saved, source, _, _) {
     saved == number and source == if number == 0 { first } else { second }
   }
 
   channels = morph.channels_for(first.picture, second.picture)
   if number == 0 {
-    save_picture(number, first, channels, folder)
+    save_picture(number, first, channels, output)
   } else {
-    save_picture(number, second, channels, folder)
+    save_picture(number, second, channels, output)
   }
 }
 
 // Saves the picture as each of `count` frames, from `start`.
-pub fn save_held(source: Png, start: Size, count: Count, channels: Channels, folder: Folder) {
+pub fn save_held(source: Png, start: Size, count: Count, channels: Channels, output: Output) {
   claim before save_picture(number, saved, with_channels, _) {
     start <= number < start + count and saved == source and with_channels == channels
   }
@@ -87,22 +87,22 @@ pub fn save_held(source: Png, start: Size, count: Count, channels: Channels, fol
     every number in start..start + count { save_picture(number, source) returned _ }
   }
 
-  claim never uses Folder.save except [save_picture]
+  claim never uses Output.save except [save_picture]
 
   numbers = List.filled_by(count, i => start + i)
-  _ = cores.map(numbers, number => save_picture(number, source, channels, folder))
+  _ = cores.map(numbers, number => save_picture(number, source, channels, output))
   prove every number in start..start + count { numbers[number - start] == number }
 }
 
-fn save_picture(number: Int, source: Png, channels: Channels, folder: Folder) {
+fn save_picture(number: Int, source: Png, channels: Channels, output: Output) {
   claim before io.Folder.save_with(holder, name) {
-    folder.is_place_of(:frame, number, holder, name)
+    output.is_place_of(:frame, number, holder, name)
   }
 
   claim before png.encode(encoded, _, _) { encoded == source }
   claim if succeeds { io.Folder.save_with returned _ and png.encode returned _ }
 
-  folder.save(:frame, number, write => png.encode(source, channels, write))
+  output.save(:frame, number, write => png.encode(source, channels, write))
 }
 
 // The frames between two pictures, which are numbered from `start`.
@@ -130,11 +130,11 @@ pub fn save_between(
   move: Move,
   channels: Channels,
   max_error: F32,
-  folder: Folder,
+  output: Output,
 ) -> List<Text> {
   require channels >= morph.channels_for(first.picture, second.picture)
   claim before Job.save_frame(_, number, _) { move.start <= number < move.start + move.count }
-  claim never uses Folder.save except [Job.save_frame]
+  claim never uses Output.save except [Job.save_frame]
   claim before Warp.new(_, _, _, allowed, _, _) { identical(allowed, max_error) }
 
   Png { picture: from, color_chunks: first_colors } = take first
@@ -157,7 +157,7 @@ pub fn save_between(
           loop {
             index = Progress.next_index()
             if index >= move.count { break }
-            if job.save_frame(move.start + index, folder) is some(line) {
+            if job.save_frame(move.start + index, output) is some(line) {
               Progress.report(index, line)
             }
           }
@@ -201,30 +201,30 @@ fn Tally.report(edit self, index: Int, line: Str) { @lines[index] = line }
 fn Tally.all_lines(self) -> List<Text> { @lines.filter_map(line => line) }
 
 // Saves a frame. If it folds, this saves a picture of that too, and returns a line about it.
-fn Job.save_frame(self, number: Int, folder: Folder) -> Text? {
+fn Job.save_frame(self, number: Int, output: Output) -> Text? {
   claim before io.Folder.save_with(holder, name) {
-    folder.is_place_of(:frame, number, holder, name)
-      or folder.is_place_of(:folds, number, holder, name)
+    output.is_place_of(:frame, number, holder, name)
+      or output.is_place_of(:folds, number, holder, name)
   }
 
   // A frame gets a line and a picture of its folds just when its warp folds.
   claim if succeeds {
     any Morph.warp(_, _, _, _) returned warp {
       (result is not none) == warp.has_folds
-        and (Folder.save(kind: Kind.folds) called) == warp.has_folds
+        and (Output.save(kind: Kind.folds) called) == warp.has_folds
     }
   }
 
   // Each is saved in its own place.
   claim if succeeds {
     any io.Folder.save_with(holder, name) returned _ {
-      folder.is_place_of(:frame, number, holder, name)
+      output.is_place_of(:frame, number, holder, name)
     }
   }
 
   claim if succeeds and result is not none {
     any io.Folder.save_with(holder, name) returned _ {
-      folder.is_place_of(:folds, number, holder, name)
+      output.is_place_of(:folds, number, holder, name)
     }
   }
 
@@ -235,9 +235,9 @@ fn Job.save_frame(self, number: Int, folder: Folder) -> Text? {
   // The warp is large, so it's given back once it's drawn, and doesn't wait for the syncs.
   var warp: Warp? = @morph.warp(share.time(), grid, () => stop_if_canceled())
   var folds = Folds.none_yet()
-  folder.save(:frame, number, write_frame => {
+  output.save(:frame, number, write_frame => {
     if warp?.has_folds == true {
-      folder.save(:folds, number, write_folds => {
+      output.save(:folds, number, write_folds => {
         folds = @draw(share, warp.take() else panic("it's drawn once"), write_frame, write_folds)
       })
     } else {

@@ -13,14 +13,14 @@ import ./guides { Guide }
 import ./inputs { File, Refused }
 import ./links
 import ./open_files
-import ./output { Folder }
+import ./output { Output }
 import ./places { Moved, Places }
 import ./png { Png }
 import ./show { Show }
 
 // Files are changed only by clearing the output folders and by saving pictures in them.
-claim never uses files except [files.read, Folder.prepare, Folder.save]
-claim never uses Folder.save except [frames.save_all, Show.play]
+claim never uses files except [files.read, Output.prepare, Output.save]
+claim never uses Output.save except [frames.save_all, Show.play]
 
 // Morphs one drawing into another, along matched line segments, or plays a dance of many poses.
 data Options {
@@ -133,9 +133,9 @@ fn write_frames(take loaded: Inputs, options: Pair) -> List<Text> {
   claim if succeeds { frames.save_all returned _ }
 
   paths = [options.first.path(), options.second.path(), options.guides.path()]
-  folder = Folder.prepare(options.places, paths)
+  output = Output.prepare(options.places, paths)
   Inputs { first, second, guides: all } = take loaded
-  frames.save_all(first, second, all, options.frames, options.max_error, folder)
+  frames.save_all(first, second, all, options.frames, options.max_error, output)
 }
 
 fn read_dance(file: File) -> Dance {
@@ -154,8 +154,8 @@ fn run(options: Options) {
     }
   }
 
-  claim before Folder.prepare(places, _) { options.names(places) }
-  claim if options.plan { Folder.prepare never called and Folder.save never called }
+  claim before Output.prepare(places, _) { options.names(places) }
+  claim if options.plan { Output.prepare never called and Output.save never called }
 
   match options.request() {
     :pair(pair) => run_pair(pair)
@@ -165,12 +165,12 @@ fn run(options: Options) {
 }
 
 fn run_dance(file: File, places: Places, max_error: F32) {
-  claim before Folder.prepare(_, _) { Show.check returned _ }
+  claim before Output.prepare(_, _) { Show.check returned _ }
   claim before Show.play(_, allowed, _) { identical(allowed, max_error) }
   claim if succeeds { Show.play returned _ }
 
   checked = Show.check(read_dance(file), file)
-  lines = checked.play(max_error, Folder.prepare(places, checked.paths()))
+  lines = checked.play(max_error, Output.prepare(places, checked.paths()))
   print_folds(lines, checked.dance.frame_count)
 }
 

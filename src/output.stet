@@ -10,13 +10,14 @@ import ./file_names { Kind, file_name, is_of_folds, looks_like_output, looks_unf
 import ./links
 import ./places { Places, check_leads_to, id_of }
 
-// `folds` is none unless they're kept apart. Other runs are kept out of both until this is dropped.
-pub type Folder { frames: io.Folder, folds: io.Folder?, _locks: List<io.Lock> }
+// A run's one or two folders, open and cleared. `folds` is none unless they're kept apart. Other
+// runs are kept out of both until this is dropped.
+pub type Output { out: io.Folder, folds: io.Folder?, _locks: List<io.Lock> }
 
 // Makes or opens the folders, and removes an earlier run's pictures from them. Otherwise the screen
 // would play the end of a longer morph, and folds that have been mended would still be shown. With
 // the locks held, no other run can be writing an unfinished one.
-pub fn Folder.prepare(places: Places, inputs: [Path]) -> Folder {
+pub fn Output.prepare(places: Places, inputs: [Path]) -> Output {
   claim before io.Folder.remove(folder, removed) {
     (looks_like_output(removed.bytes) or looks_unfinished(removed.bytes))
       and any io.Folder.open_to_edit(path) returned opened {
@@ -28,10 +29,10 @@ pub fn Folder.prepare(places: Places, inputs: [Path]) -> Folder {
   // The folders that the pictures go to are the ones that were named, and that were checked.
   claim if succeeds {
     (any io.Folder.open_to_edit(path) returned opened {
-      path == places.out and identical(opened, result.frames)
+      path == places.out and identical(opened, result.out)
     })
       and any find_earlier(role, checked, _) returned _ {
-        role is :out and identical(checked, result.frames)
+        role is :out and identical(checked, result.out)
       }
   }
 
@@ -47,9 +48,7 @@ pub fn Folder.prepare(places: Places, inputs: [Path]) -> Folder {
       none => result.folds is none
       some(named) => any io.Folder.open_to_edit(path) returned opened {
         path == named and any is_same(one, other) returned same {
-          identical(one, opened)
-            and identical(other, result.frames)
-            and (result.folds is none) == same
+          identical(one, opened) and identical(other, result.out) and (result.folds is none) == same
         }
       }
     }
@@ -83,21 +82,21 @@ pub fn Folder.prepare(places: Places, inputs: [Path]) -> Folder {
 
   places.check_unmoved()
   links.check(places.paths())
-  frames = make_and_open(places.out)
-  folds = open_apart(places.folds, frames)
-  locks = if folds is some(other) { lock_both(frames, other) } else { [frames.lock()] }
-  earlier = find_earlier(:out, frames, inputs)
+  out = make_and_open(places.out)
+  folds = open_apart(places.folds, out)
+  locks = if folds is some(other) { lock_both(out, other) } else { [out.lock()] }
+  earlier = find_earlier(:out, out, inputs)
   earlier_folds = if folds is some(other) { find_earlier(:folds, other, inputs) } else { [] }
 
   // A folder that was put aside while this run waited for it is one that the user wants to keep.
   places.check_unmoved()
-  check_leads_to(places.out, id_of(frames))
-  if places.folds is some(path) { check_leads_to(path, id_of(folds else frames)) }
+  check_leads_to(places.out, id_of(out))
+  if places.folds is some(path) { check_leads_to(path, id_of(folds else out)) }
 
   // The screen plays the frames, so they stay if the folds can't be removed.
   if folds is some(other) { clear(other, earlier_folds) }
-  clear(frames, earlier)
-  Folder { frames, folds, _locks: locks }
+  clear(out, earlier)
+  Output { out, folds, _locks: locks }
 }
 
 fn make_and_open(path: Path) -> io.Folder {
@@ -107,9 +106,9 @@ fn make_and_open(path: Path) -> io.Folder {
 
 // Returns none if the folds go with the frames. The folders are compared once both are open, since
 // a run that took one for two would wait forever for its own lock.
-fn open_apart(path: Path?, frames: io.Folder) -> io.Folder? {
+fn open_apart(path: Path?, out: io.Folder) -> io.Folder? {
   folder = make_and_open(try path)
-  if is_same(folder, frames) { return none }
+  if is_same(folder, out) { return none }
   folder
 }
 
@@ -122,7 +121,7 @@ fn lock_both(one: io.Folder, other: io.Folder) -> List<io.Lock> {
 }
 
 // Whether a picture belongs in that folder, under that name.
-pub spec fn Folder.is_place_of(
+pub spec fn Output.is_place_of(
   self,
   kind: Kind,
   number: Int,
@@ -131,12 +130,12 @@ pub spec fn Folder.is_place_of(
 ) -> Bool {
   name == file_name(kind, number) and match (kind, @folds) {
     (:folds, some(apart)) => identical(holder, apart)
-    else => identical(holder, @frames)
+    else => identical(holder, @out)
   }
 }
 
 // Saves a picture, whole or not at all, from the pieces that `fill` passes to its function.
-pub fn Folder.save(
+pub fn Output.save(
   self,
   kind: Kind,
   number: Int,
@@ -146,6 +145,6 @@ pub fn Folder.save(
   claim never uses files except [io.Folder.save_with]
 
   stop_if_canceled()
-  holder = if kind is :folds and @folds is some(apart) { apart } else { @frames }
+  holder = if kind is :folds and @folds is some(apart) { apart } else { @out }
   holder.save_with(file_name(kind, number), write => fill(write))
 }

@@ -9,7 +9,7 @@ test "a link with a frame's name is in the way, wherever it leads"
   Fs.files["poster.png"] = []
   Fs.files["out/frame-0000.png"] = []
   file_details.make_symlink(each("../poster.png", "frame-0000.png", "gone"), "out/frame-0001.png")
-  expect Folder.prepare(only_out(), []) fails InTheWay { reason: :not_a_file, .. }
+  expect Output.prepare(only_out(), []) fails InTheWay { reason: :not_a_file, .. }
   expect io.list_names("out") == ["frame-0000.png", "frame-0001.png"]
 }
 
@@ -18,13 +18,13 @@ test "an earlier frame is in the way if any input leads to it"
   for path in ["poster.png", "out/frame-0000.png", "out/frame-0001.png"] { Fs.files[path] = [] }
   file_details.make_symlink("out/frame-0001.png", "link.png")
   inputs: List<Path> = ["poster.png", "gone.png", "link.png"]
-  expect Folder.prepare(only_out(), inputs) fails InTheWay {
+  expect Output.prepare(only_out(), inputs) fails InTheWay {
     role: :out,
     name: "frame-0001.png",
     reason: :input,
   }
 
-  _ = Folder.prepare(only_out(), inputs[..2])
+  _ = Output.prepare(only_out(), inputs[..2])
   expect io.list_names("out").is_empty()
 }
 
@@ -41,9 +41,9 @@ test "a folder of its own gets the folds, and is cleared of nothing else"
   }
 
   for name in ["frame-0007.png", "folds-0007.png"] { Fs.files["out/{name}"] = [] }
-  folder = Folder.prepare(apart(), ["checks/frame-0001.png"])
+  output = Output.prepare(apart(), ["checks/frame-0001.png"])
   expect io.list_names("checks") == others
-  for kind in Kind.all { folder.save(kind, 2, write => write("picture")) }
+  for kind in Kind.all { output.save(kind, 2, write => write("picture")) }
   expect io.list_names("out") == ["frame-0002.png"]
   expect io.list_names("checks") == (others + ["folds-0002.png"]).sorted()
 }
@@ -52,7 +52,7 @@ test "a link among the folds is in the way, and then neither folder is cleared"
     with Fs, Disk, FileInfo, FileControl = FakeDisk.new() {
   for path in ["out/frame-0000.png", "checks/folds-0000.png"] { Fs.files[path] = [] }
   file_details.make_symlink("folds-0000.png", "checks/folds-0001.png")
-  expect Folder.prepare(apart(), []) fails InTheWay {
+  expect Output.prepare(apart(), []) fails InTheWay {
     role: :folds,
     name: "folds-0001.png",
     reason: :not_a_file,
@@ -62,7 +62,7 @@ test "a link among the folds is in the way, and then neither folder is cleared"
 }
 
 test "both folders are locked" with Fs, Disk, FileInfo, FileControl = FakeDisk.new() {
-  _folder = Folder.prepare(apart(), [])
+  _output = Output.prepare(apart(), [])
   expect io.lock("out/", 0s) fails io.Error { reason: :busy, .. }
   expect io.lock("checks/", 0s) fails io.Error { reason: :busy, .. }
 }
@@ -111,8 +111,8 @@ test "a power cut never leaves an earlier run's pictures among new ones"
 
   Disk.power_loss_after = each(0..20)
   {
-    folder = Folder.prepare(places, [])
-    for kind in Kind.all { folder.save(kind, 0, write => write("new")) }
+    output = Output.prepare(places, [])
+    for kind in Kind.all { output.save(kind, 0, write => write("new")) }
   } catch _ {}
 
   Disk.restart(each(0..10))
@@ -124,6 +124,6 @@ test "a disk that can't sync a folder is still cleared"
     with Fs, Disk, FileInfo, FileControl = FakeDisk.new() {
   Fs.can_sync_folders = false
   Fs.files["out/frame-0007.png"] = []
-  _ = Folder.prepare(apart(), [])
+  _ = Output.prepare(apart(), [])
   expect io.list_names("out").is_empty()
 }

@@ -7,7 +7,7 @@ import ./dance { Dance, Step }
 import ./frames { Move }
 import ./guides { Guide }
 import ./inputs { File, Refused }
-import ./output { Folder }
+import ./output { Output }
 import ./picture { Channels, Extent, Picture }
 import ./png { Png }
 
@@ -81,7 +81,7 @@ pub fn Show.paths(self) -> List<Path> {
 }
 
 // Saves every frame, and returns a line for each one that folds.
-pub fn Show.play(self, max_error: F32, folder: Folder) -> List<Text> {
+pub fn Show.play(self, max_error: F32, output: Output) -> List<Text> {
   // Each step is played once, in order, and nothing else is saved.
   claim before Show.play_step(played, index, allowed, _) {
     identical(played, self) and index == Show.play_step.calls.size and identical(allowed, max_error)
@@ -91,15 +91,15 @@ pub fn Show.play(self, max_error: F32, folder: Folder) -> List<Text> {
     Show.play_step.calls.size == @dance.steps.size and Show.play_step never failed
   }
 
-  claim never uses Folder.save except [Show.play_step]
+  claim never uses Output.save except [Show.play_step]
 
   var lines = List<Text>()
-  for index in 0..@dance.steps.size { lines += @play_step(index, max_error, folder) }
+  for index in 0..@dance.steps.size { lines += @play_step(index, max_error, output) }
 
   lines
 }
 
-fn Show.play_step(self, index: Int, max_error: F32, folder: Folder) -> List<Text> {
+fn Show.play_step(self, index: Int, max_error: F32, output: Output) -> List<Text> {
   require 0 <= index < @dance.steps.size
 
   // A pose holds its own picture, under its own numbers.
@@ -126,12 +126,12 @@ fn Show.play_step(self, index: Int, max_error: F32, folder: Folder) -> List<Text
     frames.save_held returned _ or frames.save_between returned _
   }
 
-  claim never uses Folder.save except [frames.save_held, frames.save_between]
+  claim never uses Output.save except [frames.save_held, frames.save_between]
 
   step = @dance.steps[index]
   match step.action {
     :pose => {
-      frames.save_held(@read_pose(step), step.start, step.count, @format.channels, folder)
+      frames.save_held(@read_pose(step), step.start, step.count, @format.channels, output)
       []
     }
     :move(pace) => {
@@ -146,7 +146,7 @@ fn Show.play_step(self, index: Int, max_error: F32, folder: Folder) -> List<Text
         move,
         @format.channels,
         max_error,
-        folder,
+        output,
       )
       lines.map(line => "{line} in {step.shown_file()}")
     }
