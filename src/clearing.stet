@@ -2,8 +2,8 @@
 // user's would be lost with them.
 import io
 import ./cancel { stop_if_canceled }
-import ./file_names { Role }
-import ./places { Id, id_at }
+import ./file_names { Role, is_of_folds, looks_like_output, looks_unfinished }
+import ./places { Id, Places, id_at }
 
 // Something of the user's has the name of an output, and would be lost.
 pub data InTheWay { role: Role, name: Text, reason: Reason }
@@ -14,9 +14,16 @@ pub table Reason | message: Str {
   other_case     | "has an output's name on a disk that ignores case"
 }
 
-// A run that's refused over one folder mustn't have made the other. This holds just one lock, and
-// only for a moment, so the folder has to be checked again before it's cleared.
-pub fn check_before_making(role: Role, path: Path, other: Path, inputs: [Path]) {
+// A run that's refused over one of two folders mustn't have made the other. This holds just one
+// lock, and only for a moment, so each folder has to be checked again before it's cleared.
+pub fn check_before_making(places: Places, inputs: [Path]) {
+  folds = places.folds else return
+  check_one_of_two(:out, places.out, folds, inputs)
+  check_one_of_two(:folds, folds, places.out, inputs)
+}
+
+// The other folder may be inside this one, and so be in its way.
+fn check_one_of_two(role: Role, path: Path, other: Path, inputs: [Path]) {
   if io.stat(path)?.kind == :folder {
     folder = io.Folder.open_to_read(path)
     _lock = folder.lock(shared: true)
@@ -32,6 +39,13 @@ pub fn check_before_making(role: Role, path: Path, other: Path, inputs: [Path]) 
 
 // Returns the names of an earlier run's files, or fails if something of the user's is in the way.
 pub fn find_earlier(role: Role, folder: io.Folder, inputs: [Path]) -> List<Text> {
+  claim if succeeds {
+    every name in result {
+      (looks_like_output(name.bytes) or looks_unfinished(name.bytes))
+        and (role is :out or is_of_folds(name.bytes))
+    }
+  }
+
   names = folder.list_names()
   earlier = names.filter(name => role.owns(name) or role.owns_unfinished(name))
   input_ids = Set.of(inputs.filter_map(input => id_at(input)))

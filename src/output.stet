@@ -5,10 +5,10 @@
 // checked, cleared and written only through that.
 import io
 import ./cancel { stop_if_canceled }
-import ./clearing { InTheWay, check_before_making, clear, find_earlier }
-import ./file_names { Kind, file_name, is_of_folds, looks_like_output, looks_unfinished }
+import ./clearing { InTheWay, find_earlier }
+import ./file_names { Kind, Role, file_name, is_of_folds, looks_like_output, looks_unfinished }
 import ./links
-import ./places { Places, check_leads_to, id_of }
+import ./places { Places, id_of }
 
 // A run's one or two folders, open and cleared. `folds` is none unless they're kept apart. Other
 // runs are kept out of both until this is dropped.
@@ -75,27 +75,25 @@ pub fn Output.prepare(places: Places, inputs: [Path]) -> Output {
     io.Folder.sync,
   ]
 
-  if places.folds is some(other) {
-    check_before_making(:out, places.out, other, inputs)
-    check_before_making(:folds, other, places.out, inputs)
-  }
-
-  places.check_unmoved()
+  // 1. Refuse what can be refused before any folder is made.
+  clearing.check_before_making(places, inputs)
+  places.check_as_at_start()
   links.check(places.paths())
+
+  // 2. Open the folders, and wait for any other run that has one of them.
   out = make_and_open(places.out)
   folds = open_apart(places.folds, out)
-  locks = if folds is some(other) { lock_both(out, other) } else { [out.lock()] }
-  earlier = find_earlier(:out, out, inputs)
-  earlier_folds = if folds is some(other) { find_earlier(:folds, other, inputs) } else { [] }
+  folders = with_roles(out, folds)
+  locks = lock_all(folders)
 
-  // A folder that was put aside while this run waited for it is one that the user wants to keep.
-  places.check_unmoved()
-  check_leads_to(places.out, id_of(out))
-  if places.folds is some(path) { check_leads_to(path, id_of(folds else out)) }
+  // 3. Check them all before anything is removed from one. A folder that was put aside during the
+  // wait is one that the user wants to keep.
+  earlier = folders.map(each => find_earlier(each.role, each.folder, inputs))
+  places.check_as_at_start()
+  places.check_as_opened(out, folds else out)
 
-  // The screen plays the frames, so they stay if the folds can't be removed.
-  if folds is some(other) { clear(other, earlier_folds) }
-  clear(out, earlier)
+  // 4. Clear `out` last. The screen plays the frames, so they stay if the folds can't be removed.
+  for i, each in reverse folders { clearing.clear(each.folder, earlier[i]) }
   Output { out, folds, _locks: locks }
 }
 
@@ -114,10 +112,20 @@ fn open_apart(path: Path?, out: io.Folder) -> io.Folder? {
 
 fn is_same(one: io.Folder, other: io.Folder) -> Bool { id_of(one) == id_of(other) }
 
+// One of the run's folders.
+data Opened { role: Role, folder: read io.Folder }
+
+// Lists each folder once, with `out` first.
+fn with_roles(out: io.Folder, folds: io.Folder?) -> List<Opened> {
+  first = Opened { role: :out, folder: out }
+  if folds is some(folder) { [first, Opened { role: :folds, folder }] } else { [first] }
+}
+
 // Every run takes its locks in the same order. Otherwise two that have each other's folders could
 // wait for each other forever.
-fn lock_both(one: io.Folder, other: io.Folder) -> List<io.Lock> {
-  if id_of(one) < id_of(other) { [one.lock(), other.lock()] } else { [other.lock(), one.lock()] }
+fn lock_all(folders: [Opened]) -> List<io.Lock> {
+  ids = folders.map(each => id_of(each.folder))
+  ids.sorted_indexes((a, b) => a < b).map(i => folders[i].folder.lock())
 }
 
 // Whether a picture belongs in that folder, under that name.

@@ -72,7 +72,10 @@ fn holds_checks_while_waiting_for_out(one: Path, other: Path) -> Bool {
   _held = io.lock("out/")
   (reason, is_held) = tasks.race(
     () => {
-      _ = lock_both(io.Folder.open_to_edit(one), io.Folder.open_to_edit(other)) catch e {
+      {
+        (out, folds) = (io.Folder.open_to_edit(one), io.Folder.open_to_edit(other))
+        _ = lock_all(with_roles(out, folds))
+      } catch e {
         return e.reason
       }
 

@@ -26,11 +26,20 @@ pub fn Places.paths(self) -> List<Path> {
   if @folds is some(other) { [@out, other] } else { [@out] }
 }
 
-pub fn Places.check_unmoved(self) {
+// Sees that each name that led somewhere when the run began still leads there. Only this notices a
+// folder that was replaced before the run opened it.
+pub fn Places.check_as_at_start(self) {
   for (path, id) in @at_start { check_leads_to(path, id) }
 }
 
-pub fn check_leads_to(path: Path, id: Id) {
+// Sees that the names lead to the folders that were opened by them. Only this notices the move of a
+// folder that wasn't there at the start, or a name that led elsewhere just as it was opened.
+pub fn Places.check_as_opened(self, out: io.Folder, folds: io.Folder) {
+  check_leads_to(@out, id_of(out))
+  if @folds is some(path) { check_leads_to(path, id_of(folds)) }
+}
+
+fn check_leads_to(path: Path, id: Id) {
   if id_at(path) != id { fail Moved { path } }
 }
 
