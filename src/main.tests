@@ -215,52 +215,64 @@ test "a run clears out an earlier one's pictures, and nothing else" with scenari
   })
 }
 
-fn names_in_out() -> List<Text> {
-  paths = main_host().edit_disk(disk => disk.files.keys())
-  paths.filter_map(path => path.cut_text("out/").1.map(name => "{name}")).sorted()
-}
-
 test "a run clears out the unfinished files of one that was killed" with scenarios {
   with_tool(() => {
     write_file("out/.frame-0007.png.7d8b860bdca7eb27.saving~", "half")
     write_file("out/.folds-0001.png.37bc9931cc96c670.saving~", "")
     expect run_command("a.png b.png slide -o out -n 2").exit_code == 0
-    expect names_in_out() == ["frame-0000.png", "frame-0001.png"]
+    expect names_in("out") == ["frame-0000.png", "frame-0001.png"]
   })
 }
 
-// Each file is a picture that a finished run saves too.
-fn expect_only_whole_pictures() {
-  for name in names_in_out() {
-    expect read_file_bytes("out/{name}") == read_file_bytes("whole/{name}")
+// Each file is a picture that a finished run saves too, in "whole", and is in the folder for its
+// kind.
+fn expect_only_whole_pictures(is_apart: Bool) {
+  for folder in ["out", "checks"] {
+    for name, contents in files_in(folder) {
+      expect read_file_bytes("whole/{name}") == contents
+      expect (folder == "checks") == (is_apart and name.starts_with("folds-"))
+    }
   }
+}
+
+fn folder_options(is_apart: Bool) -> Str {
+  if is_apart { "-o out --folds checks" } else { "-o out" }
 }
 
 // Several tasks are waiting for each core's grid when one of them fails.
 test "a run that the disk fails partway ends with 3, and the next one finishes the work"
     with scenarios {
-  with_tool(() => {
-    expect run_command("a.png b.png cross -o whole -n 12").exit_code == 0
+  (inputs, picture_count) = each(("a.png b.png cross -n 12", 22), ("--dance d.txt", 17))
+  is_apart = each(false, true)
+  command = "{inputs} {folder_options(is_apart)}"
 
-    // Making the folder and clearing it take a sync each, and each of the 22 pictures takes two.
-    set_disk_fault(:error_after(each(0..46)))
-    expect run_command("a.png b.png cross -o out -n 12").exit_code == 3
+  // Making a folder and clearing it take a sync each, and each picture takes two.
+  sync_count = 2 * (if is_apart { 2 } else { 1 }) + 2 * picture_count
+  with_tool(() => {
+    write_file("d.txt", round_trip)
+    expect run_command("{inputs} -o whole").exit_code == 0
+    set_disk_fault(:error_after(each(0..sync_count)))
+    expect run_command(command).exit_code == 3
+    expect not (is_apart and names_in("out").any(name => name.contains("folds")))
     set_disk_fault(:ok)
-    expect run_command("a.png b.png cross -o out -n 12").exit_code == 0
-    expect names_in_out().size == 22
-    expect_only_whole_pictures()
+    expect run_command(command).exit_code == 0
+    expect names_in("out").size + names_in("checks").size == picture_count
+    expect_only_whole_pictures(is_apart)
   })
 }
 
-test "a signal at any time leaves only whole pictures" with scenarios {
+test "a signal at any time leaves only whole pictures, each in its own folder" with scenarios {
+  (inputs, interval) = each(("a.png b.png cross -n 40", 50ms), ("--dance d.txt", 110ms))
+  is_apart = each(false, true)
   with_tool(() => {
-    expect run_command("a.png b.png cross -o whole -n 40").exit_code == 0
+    write_file("d.txt", [round_trip; 3].join("\n"))
+    expect run_command("{inputs} -o whole").exit_code == 0
     set_disk_fault(:slow(100ms))
-    run = start_command("a.png b.png cross -o out -n 40")
-    _ = tasks.sleep(50ms * each(1..20))
+    run = start_command("{inputs} {folder_options(is_apart)}")
+    _ = tasks.sleep(interval * each(1..20))
     run.signal(:term)
     expect run.wait_for_exit(4s) == 143 and run.stderr() == ""
-    expect_only_whole_pictures()
+    expect_only_whole_pictures(is_apart)
   })
 }
 
@@ -431,7 +443,7 @@ test "a plan leaves the folder alone" with scenarios {
     write_file("lobby.txt", lobby)
     write_file("out/frame-0007.png", "earlier")
     expect run_command("--dance lobby.txt --plan -o out -e 1").exit_code == 0
-    expect names_in_out() == ["frame-0007.png"]
+    expect names_in("out") == ["frame-0007.png"]
   })
 }
 
@@ -495,7 +507,7 @@ test "a bad file is refused by the earliest step that names one, and the folder 
         == refusal("d.txt: line 5: {reason}")
     }
 
-    expect names_in_out() == ["frame-0007.png"]
+    expect names_in("out") == ["frame-0007.png"]
   })
 }
 
@@ -534,7 +546,7 @@ test "a dance holds, cuts, moves and loops, and reports its folds under its own 
         """,
     }
 
-    expect names_in_out()
+    expect names_in("out")
       == ["folds-0003.png", "folds-0004.png"] + List.filled_by(7, i => "frame-000{i}.png")
     expect frame("out", 0) == pose(2) and frame("out", 5) == pose(2)
     expect frame("out", 1) == pose(1) and frame("out", 2) == pose(1)
@@ -574,7 +586,8 @@ fn Bar.text(self) -> Text {
 }
 
 // Returns how many gaps a run on two pictures needs to have a frame at each of the move's times,
-// and the numbers of those frames. The times are worked out in F64, from the ticket's formulas.
+// and the numbers of those frames. The times are worked out in F64, from README.md's formulas
+// for the easings.
 fn Motion.matches(self) -> (Int, List<Int>) {
   gaps = (@count + 1).pow([1, 3, 2, 2][@easing])
   numbers = List.filled_by(@count, i => {
@@ -618,7 +631,7 @@ fn expect_as_pieced_together(bars: [Bar]) {
   }
 
   expect report == lines.join("") + "Wrote {number} frames, {lines.size} with folds.\n"
-  expect names_in_out().size == number + lines.size
+  expect names_in("out").size == number + lines.size
 
   // A PNG's color type is 6 with an alpha channel, and 2 without.
   color_type = if bars.any(bar => bar.costume == 2) { 6 } else { 2 }
@@ -684,40 +697,12 @@ test "a dance won't remove its own file, or one that a step names" with scenario
     write_file(dance_file, text)
     expect run_command("--dance {dance_file} -o out")
       == refusal("folds-0009.png is an input, so --out has to be another folder")
-    expect names_in_out() == ["folds-0009.png", "frame-0000.png"]
+    expect names_in("out") == ["folds-0009.png", "frame-0000.png"]
   })
 }
 
 // It has 13 frames. The moves' all fold, but for the one where the guides lie on each other.
 const round_trip = "pose 6: a.png\nmove 3 ease: cross\npose 2: b.png\nmove 2 back: cross"
-
-test "a dance that the disk fails partway ends with 3" with scenarios {
-  with_tool(() => {
-    write_file("d.txt", round_trip)
-    expect run_command("--dance d.txt -o whole").exit_code == 0
-
-    // Making the folder and clearing it take a sync each, and each of the 17 pictures takes two.
-    set_disk_fault(:error_after(each(0..36)))
-    expect run_command("--dance d.txt -o out").exit_code == 3
-    set_disk_fault(:ok)
-    expect run_command("--dance d.txt -o out").exit_code == 0
-    expect names_in_out().size == 17
-    expect_only_whole_pictures()
-  })
-}
-
-test "a signal at any time in a dance leaves only whole pictures" with scenarios {
-  with_tool(() => {
-    write_file("d.txt", [round_trip; 3].join("\n"))
-    expect run_command("--dance d.txt -o whole").exit_code == 0
-    set_disk_fault(:slow(100ms))
-    run = start_command("--dance d.txt -o out")
-    _ = tasks.sleep(110ms * each(1..20))
-    run.signal(:term)
-    expect run.wait_for_exit(4s) == 143 and run.stderr() == ""
-    expect_only_whole_pictures()
-  })
-}
 
 test "a dance and another run at once don't mix their frames" with scenarios {
   with_tool(() => {
@@ -744,15 +729,17 @@ test "a picture that's spoiled after its check ends the dance with 3" with scena
   })
 }
 
-// The files that are in a folder itself, and not below it.
+// The files that are in a folder or below it, by their paths from there.
 fn files_in(folder: Str) -> Map<Text, List<u8>> {
   var found = Map<Text, List<u8>>()
   for path, contents in main_host().edit_disk(disk => disk.files) {
-    if path.cut_last('/') is (parent, some(name)) and parent == folder { found[name] = contents }
+    if path.strip_prefix("{folder}/") is some(name) { found[name] = contents }
   }
 
   found
 }
+
+fn names_in(folder: Str) -> List<Text> { files_in(folder).keys().sorted() }
 
 fn everything() -> (Map<Text, List<u8>>, Map<Text, Bool>) {
   main_host().edit_disk(disk => (disk.files, disk.folders))
@@ -772,10 +759,16 @@ test "--folds changes only where the pictures of folds go" with scenarios {
     write_file("show/d.txt", round_trip.replace(": ", ": ../"))
     without = run_command("{inputs} -o whole")
     expect without.exit_code == 0 and run_command("{inputs} -o {out} --folds {checks}") == without
-    var frames = files_in("whole"), folds = files_in("whole")
-    frames.retain((name, _) => name.starts_with("frame-"))
-    folds.retain((name, _) => name.starts_with("folds-"))
-    expect files_in(out) == frames and files_in(checks) == folds and folds.size == fold_count
+    expect names_in("whole").count(name => name.starts_with("folds-")) == fold_count
+    for (folder, prefix) in [(out, "frame-"), (checks, "folds-")] {
+      var found = files_in(folder), expected = files_in("whole")
+
+      // The other folder may be inside this one.
+      found.retain((name, _) => not name.contains("/"))
+      expected.retain((name, _) => name.starts_with(prefix))
+      expect found == expected
+    }
+
     expect main_host().edit_disk(disk => disk.is_folder(checks))
   })
 }
@@ -814,7 +807,7 @@ test "a fold that's been mended is gone from both folders" with scenarios {
     expect run_command("a.png b.png cross -o out -n 4").exit_code == 0
     expect files_in("checks").size == 2
     expect run_command("a.png b.png slide -o out -n 2 --folds checks").exit_code == 0
-    expect names_in_out() == ["frame-0000.png", "frame-0001.png"] and files_in("checks").is_empty()
+    expect names_in("out") == ["frame-0000.png", "frame-0001.png"] and files_in("checks").is_empty()
   })
 }
 
@@ -877,7 +870,7 @@ test "a --folds that can't be made ends the run with 3, and the screen keeps its
   with_tool(() => {
     write_file("out/frame-0007.png", "earlier")
     expect run_command("a.png b.png cross -o out --folds {each("slide", "slide/x")}").exit_code == 3
-    expect names_in_out() == ["frame-0007.png"]
+    expect names_in("out") == ["frame-0007.png"]
   })
 }
 
@@ -967,49 +960,12 @@ test "two runs that share a folder take turns, whichever option names it" with s
   })
 }
 
-// Neither folder has an unfinished file, or a picture of the other's kind.
-fn expect_whole_and_apart() {
-  for (folder, prefix) in [("out", "frame-"), ("checks", "folds-")] {
-    for name, contents in files_in(folder) {
-      expect name.starts_with(prefix) and read_file_bytes("whole/{name}") == contents
-    }
-  }
-}
-
-test "folds stay off the screen when the disk fails, and the run ends with 3" with scenarios {
-  with_tool(() => {
-    write_file("d.txt", round_trip)
-    expect run_command("--dance d.txt -o whole").exit_code == 0
-
-    // Each of the two folders and the 17 pictures takes two syncs.
-    set_disk_fault(:error_after(each(0..38)))
-    expect run_command("--dance d.txt -o out --folds checks").exit_code == 3
-    expect files_in("out").all((name, _) => not name.contains("folds"))
-    set_disk_fault(:ok)
-    expect run_command("--dance d.txt -o out --folds checks").exit_code == 0
-    expect files_in("out").size == 13 and files_in("checks").size == 4
-    expect_whole_and_apart()
-  })
-}
-
 test "a --folds that can't be written ends the run with 3" with scenarios {
   with_tool(() => {
     write_file("checks/notes.txt", "mine")
     main_host().edit_disk(disk => { disk.denied = ["checks"] })
     expect run_command("a.png b.png cross -o out -n 4 --folds checks").exit_code == 3
     expect files_in("out").all((name, _) => name.starts_with("frame-"))
-  })
-}
-
-test "a signal at any time leaves only whole pictures, each in its own folder" with scenarios {
-  with_tool(() => {
-    expect run_command("a.png b.png cross -o whole -n 40").exit_code == 0
-    set_disk_fault(:slow(100ms))
-    run = start_command("a.png b.png cross -o out -n 40 --folds checks")
-    _ = tasks.sleep(50ms * each(1..20))
-    run.signal(:term)
-    expect run.wait_for_exit(4s) == 143 and run.stderr() == ""
-    expect_whole_and_apart()
   })
 }
 
@@ -1054,7 +1010,7 @@ test "a run whose folder is put aside doesn't mix its frames with the next one's
     expect frame("old", 198) is none
     expect run_command("b.png a.png slide -o out -n 2").exit_code == 0
     expect run.wait_for_exit(60s) == 0
-    expect names_in_out() == ["frame-0000.png", "frame-0001.png"] and files_in("old").size == 200
+    expect names_in("out") == ["frame-0000.png", "frame-0001.png"] and files_in("old").size == 200
   })
 }
 
@@ -1163,7 +1119,7 @@ test "on a slow disk, clearing a run's pictures is quicker than drawing them was
     set_disk_fault(:slow(10ms))
     drawing = time_of("a.png b.png cross -n 100 {folders}")
     expect time_of("a.png b.png slide -n 2 {folders}") < drawing
-    expect names_in_out() == ["frame-0000.png", "frame-0001.png"] and files_in("checks").is_empty()
+    expect names_in("out") == ["frame-0000.png", "frame-0001.png"] and files_in("checks").is_empty()
   })
 }
 
