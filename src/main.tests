@@ -9,30 +9,12 @@ import unix
 import ./field { Field }
 import ./model
 import ./plain { Image, Style, Troupe }
-
-fn pose(seed: u8) -> Png { Png { picture: plain.noise(12, 9, seed).picture() } }
-
-// Runs a test's commands on a machine that has two pictures and two sets of guides.
-fn with_tool(scene: fn()) {
-  files: List<(Str, [u8])> = [
-    ("slide", "2,2 2,7 -> 6,2 6,7\n"),
-    ("cross", "fan: 2,-9 2,19 -> 9,-9 9,19\n9,-9 9,19 -> 2,-9 2,19\nfar: 90,0 90,1 -> 90,0 90,1\n"),
-  ]
-
-  scenarios.run(main, autostart: false, files: files, () => {
-    write_file("a.png", plain.encode(pose(1), 3))
-    write_file("b.png", plain.encode(pose(2), 4))
-    scene()
-  })
+import ./scenes/machine {
+  everything, files_in, folds_of, frame, names_in, play, pose, refusal, round_trip, saved,
+  with_tool,
 }
-
-fn saved(path: Str) -> Png? { plain.decode(try read_file_bytes(path)) }
 
 fn pixels_of(source: Png) -> List<u32> { Image.of(source.picture).pixels }
-
-fn refusal(message: Str) -> CommandResult {
-  CommandResult { exit_code: 2, stderr: "inbetween: {message}\n" }
-}
 
 test "the frames lead from the first picture to the second" with scenarios {
   with_tool(() => {
@@ -478,11 +460,6 @@ test "options that are missing or don't go together are refused" with scenarios 
   })
 }
 
-fn play(text: Str) -> CommandResult {
-  write_file("d.txt", text)
-  run_command("--dance d.txt -o out")
-}
-
 test "a bad file is refused by the earliest step that names one, and the folder is left alone"
     with scenarios {
   with_tool(() => {
@@ -526,9 +503,6 @@ test "a bad file is named from the dance file's folder" with scenarios {
       == refusal("show/d.txt: line 1: show/art/a.png: it isn't a PNG file")
   })
 }
-
-fn frame(folder: Str, number: Int) -> Png? { saved("{folder}/frame-{number.zero_pad(4)}.png") }
-fn folds_of(folder: Str, number: Int) -> Png? { saved("{folder}/folds-{number.zero_pad(4)}.png") }
 
 test "a dance holds, cuts, moves and loops, and reports its folds under its own numbers"
     with scenarios {
@@ -701,9 +675,6 @@ test "a dance won't remove its own file, or one that a step names" with scenario
   })
 }
 
-// It has 13 frames. The moves' all fold, but for the one where the guides lie on each other.
-const round_trip = "pose 6: a.png\nmove 3 ease: cross\npose 2: b.png\nmove 2 back: cross"
-
 test "a dance and another run at once don't mix their frames" with scenarios {
   with_tool(() => {
     write_file("d.txt", "pose 2: a.png\nmove 1: slide")
@@ -727,22 +698,6 @@ test "a picture that's spoiled after its check ends the dance with 3" with scena
     write_file("b.png", contents)
     expect run.wait_for_exit(60s) == 3 and run.stderr() == "inbetween: b.png: {reason}\n"
   })
-}
-
-// The files that are in a folder or below it, by their paths from there.
-fn files_in(folder: Str) -> Map<Text, List<u8>> {
-  var found = Map<Text, List<u8>>()
-  for path, contents in main_host().edit_disk(disk => disk.files) {
-    if path.strip_prefix("{folder}/") is some(name) { found[name] = contents }
-  }
-
-  found
-}
-
-fn names_in(folder: Str) -> List<Text> { files_in(folder).keys().sorted() }
-
-fn everything() -> (Map<Text, List<u8>>, Map<Text, Bool>) {
-  main_host().edit_disk(disk => (disk.files, disk.folders))
 }
 
 test "--folds changes only where the pictures of folds go" with scenarios {
