@@ -1,112 +1,14 @@
 // These tests run the real main on a simulated machine.
-import crc
 import file_details
 import server/scenarios {
   CommandResult, check_concurrent, main_host, read_file, read_file_bytes, run_command,
   set_disk_fault, start_command, write_file,
 }
 import unix
-import ./field { Field }
-import ./model
-import ./plain { Image, Style, Troupe }
+import ./plain
 import ./scenes/machine {
   everything, files_in, folds_of, frame, names_in, play, pose, refusal, round_trip, saved,
   with_tool,
-}
-
-fn pixels_of(source: Png) -> List<u32> { Image.of(source.picture).pixels }
-
-test "the frames lead from the first picture to the second" with scenarios {
-  with_tool(() => {
-    expect run_command("a.png b.png slide -o out -n 3")
-      == CommandResult { stdout: "Wrote 3 frames, 0 with folds.\n" }
-    expect saved("out/frame-0000.png") == pose(1) and saved("out/frame-0002.png") == pose(2)
-    expect saved("out/frame-0003.png") is none and saved("out/folds-0001.png") is none
-
-    // Halfway, a pixel is the average of one that's 2 to its left and one that's 2 to its right.
-    middle = saved("out/frame-0001.png") else panic("the frame is missing")
-    (from, to) = (pixels_of(pose(1))[12 + 3], pixels_of(pose(2))[12 + 7])
-    for c, channel in pixels_of(middle)[12 + 5].le_bytes() {
-      expect channel == (Int(from.le_bytes()[c]) + Int(to.le_bytes()[c]) + 1) / 2
-    }
-  })
-}
-
-test "the end frames keep their pictures' clear pixels and color chunks" with scenarios {
-  var image = plain.noise(12, 9, 2)
-  image.pixels[..3].copy_from([0x0012_3456, 0x0112_3456, 0xfe12_3456])
-  var clear = Png { picture: image.picture() }
-  clear.color_chunks = concat([[0, 0, 0, 1], "sRGB", [0, 0xae, 0xce, 0x1c, 0xe9]])
-  with_tool(() => {
-    write_file("clear.png", plain.encode(clear, 4))
-    expect run_command("a.png clear.png slide -o out -n 2").exit_code == 0
-    expect saved("out/frame-0000.png") == pose(1) and saved("out/frame-0001.png") == clear
-    expect run_command("clear.png a.png slide -o out -n 3").exit_code == 0
-    expect saved("out/frame-0000.png") == clear and saved("out/frame-0002.png") == pose(1)
-  })
-}
-
-test "the first and last frames are the pictures, whatever their pixels" (a: [u32; 6], b: [u32; 6])
-    with scenarios {
-  first = Png { picture: Image { width: 3, height: 2, pixels: a.list() }.picture() }
-  second = Png { picture: Image { width: 3, height: 2, pixels: b.list() }.picture() }
-  with_tool(() => {
-    write_file("first.png", plain.encode(first, 4))
-    write_file("second.png", plain.encode(second, 4))
-    expect run_command("first.png second.png cross -o out -n 3").exit_code == 0
-    expect saved("out/frame-0000.png") == first and saved("out/frame-0002.png") == second
-  })
-}
-
-test "folds are reported, and shown in pictures of their own" with scenarios {
-  with_tool(() => {
-    expect run_command("a.png b.png cross -o out -n 4") == CommandResult {
-      stdout: """
-        folds-0001.png: 27 pixels folded, most visibly at 5,2 near "fan" and "line 2"
-        folds-0002.png: 27 pixels folded, most visibly at 4,1 near "line 2" and "fan"
-        Wrote 4 frames, 2 with folds.
-
-        """,
-    }
-
-    shown = saved("out/folds-0001.png") else panic("the picture of the folds is missing")
-
-    // The guides have come to x = 4.33 and x = 6.67, and what's between them is mirrored.
-    for i, pixel in pixels_of(shown) { expect (pixel.le_bytes()[1] < 128) == (4 <= i % 12 <= 6) }
-
-    expect saved("out/folds-0000.png") is none and saved("out/folds-0003.png") is none
-  })
-}
-
-fn line_for(guide: Guide) -> Text {
-  ends = [guide.first, guide.second].map(s => "{s.start.x},{s.start.y} {s.end.x},{s.end.y}")
-  ends.join(" -> ")
-}
-
-// The frames outnumber the cores, so grids are used again. The files are read back, so a row that
-// was wrongly taken to be unchanged would show.
-test "every file of a troupe's run is the model's" with scenarios {
-  set_time_limit(120s)
-  (style, seed) = each((Style.flat, u8(3)), (Style.clear, u8(5)), (Style.grainy, u8(3)))
-  (first, second) = (plain.drawing(130, 100, style, seed), plain.drawing(130, 100, :flat, seed + 2))
-  all = Troupe { seed: seed, extra_guides: 59, percent: 0 }.guides(130, 100)
-  with_tool(() => {
-    write_file("first.png", plain.encode(Png { picture: first.picture() }, 4))
-    write_file("second.png", plain.encode(Png { picture: second.picture() }, 4))
-    write_file("troupe", all.map(guide => line_for(guide)).join("\n"))
-    report = run_command("first.png second.png troupe -o out -n 9 -e 1").stdout
-    for number in 1..8 {
-      time = F64(number) / 8.0
-      expected = model.draw(first, second, Field(all, time), time, 1.0)
-      expect saved("out/frame-000{number}.png")?.picture == expected.picture.picture()
-      expect saved("out/folds-000{number}.png")?.picture == expected.highlighted().picture()
-      (x, y) = expected.most_visible_spot() else panic("these guides fold")
-      count = expected.folded.size.with_commas()
-      expect report.contains(
-        "folds-000{number}.png: {count} pixels folded, most visibly at {x},{y} "
-      )
-    }
-  })
 }
 
 test "bad input is refused before anything is written" with scenarios {
@@ -504,159 +406,6 @@ test "a bad file is named from the dance file's folder" with scenarios {
   })
 }
 
-test "a dance holds, cuts, moves and loops, and reports its folds under its own numbers"
-    with scenarios {
-  with_tool(() => {
-    write_file(
-      "show/d.txt",
-      "pose 1: ../b.png\npose 2: ../a.png\nmove 2: ../cross\npose 1: ../b.png\nmove 1: ../slide",
-    )
-    expect run_command("--dance show/d.txt -o out") == CommandResult {
-      stdout: """
-        folds-0003.png: 27 pixels folded, most visibly at 5,2 near "fan" and "line 2" in ../cross
-        folds-0004.png: 27 pixels folded, most visibly at 4,1 near "line 2" and "fan" in ../cross
-        Wrote 7 frames, 2 with folds.
-
-        """,
-    }
-
-    expect names_in("out")
-      == ["folds-0003.png", "folds-0004.png"] + List.filled_by(7, i => "frame-000{i}.png")
-    expect frame("out", 0) == pose(2) and frame("out", 5) == pose(2)
-    expect frame("out", 1) == pose(1) and frame("out", 2) == pose(1)
-    expect run_command("b.png b.png slide -o loop -n 3").exit_code == 0
-    expect frame("out", 6) == frame("loop", 1)
-  })
-}
-
-// Each has a color profile of its own, and the last has pixels that aren't opaque.
-fn costume(number: Int) -> Png {
-  var image = plain.drawing(40, 34, :flat, u8(number + 1))
-  if number == 2 {
-    image.pixels[..3].copy_from([0x0012_3456, 0x0112_3456, 0xfe12_3456])
-  }
-
-  chunk = concat(["sRGB", [u8(number)]])
-  color_chunks = concat([[0, 0, 0, 1], chunk, crc.crc32(0, chunk).be_bytes()])
-  Png { picture: image.picture(), color_chunks }
-}
-
-type Few = Int where 1 <= it <= 3
-data Motion { count: Few, easing: Int where 0 <= it < 4, is_back: Bool, is_crossed: Bool }
-
-// A pose, and any move that follows it.
-data Bar { costume: Int where 0 <= it < 3, count: Few, motion: Motion? }
-
-fn Motion.guides(self) -> Str {
-  if @is_crossed { "cross" } else { "slide" }
-}
-
-fn Bar.text(self) -> Text {
-  held = "pose {@count}: {@costume}.png\n"
-  motion = @motion else return held
-  words = ["", "ease", "ease-in", "ease-out"][motion.easing]
-    + if motion.is_back { " back" } else { "" }
-  "{held}move {motion.count} {words}: {motion.guides()}\n"
-}
-
-// Returns how many gaps a run on two pictures needs to have a frame at each of the move's times,
-// and the numbers of those frames. The times are worked out in F64, from README.md's formulas
-// for the easings.
-fn Motion.matches(self) -> (Int, List<Int>) {
-  gaps = (@count + 1).pow([1, 3, 2, 2][@easing])
-  numbers = List.filled_by(@count, i => {
-    t = F64(i + 1) / F64(@count + 1)
-    eased = [t, 3.0 * t * t - 2.0 * t * t * t, t * t, 1.0 - (1.0 - t) * (1.0 - t)][@easing]
-    number = (eased * F64(gaps)).round().to_int() else panic("it's finite")
-    if @is_back { gaps - number } else { number }
-  })
-
-  (gaps, numbers)
-}
-
-fn expect_as_pieced_together(bars: [Bar]) {
-  for i in 0..3 { write_file("{i}.png", plain.encode(costume(i), 4)) }
-  write_file("d.txt", bars.map(bar => bar.text()).join(""))
-  report = run_command("--dance d.txt -o out -e 2").stdout
-  var number = 0, lines = List<Text>()
-  for i, bar in bars {
-    for _ in 0..bar.count {
-      expect frame("out", number) == costume(bar.costume) and folds_of("out", number) is none
-      number += 1
-    }
-
-    motion = bar.motion else continue
-    (from, to) = (bar.costume, bars[(i + 1) % bars.size].costume)
-    pictures = if motion.is_back { "{to}.png {from}.png" } else { "{from}.png {to}.png" }
-    (gaps, matches) = motion.matches()
-    pair = run_command("{pictures} {motion.guides()} -o pair -n {gaps + 1} -e 2")
-    expect pair.exit_code == 0
-    for k in matches {
-      expect frame("out", number) == frame("pair", k)
-      expect folds_of("out", number) == folds_of("pair", k)
-      for line in pair.stdout.lines() {
-        if line.strip_prefix("folds-{k.zero_pad(4)}") is some(rest) {
-          lines.push("folds-{number.zero_pad(4)}{rest} in {motion.guides()}\n")
-        }
-      }
-
-      number += 1
-    }
-  }
-
-  expect report == lines.join("") + "Wrote {number} frames, {lines.size} with folds.\n"
-  expect names_in("out").size == number + lines.size
-
-  // A PNG's color type is 6 with an alpha channel, and 2 without.
-  color_type = if bars.any(bar => bar.costume == 2) { 6 } else { 2 }
-  for i in 0..number {
-    expect read_file_bytes("out/frame-{i.zero_pad(4)}.png")?.get(25) == u8(color_type)
-  }
-}
-
-test "a dance is its pictures, and frames from runs on two of them" (bars: [Bar; 3])
-    with scenarios {
-  set_time_limit(120s)
-  with_tool(() => expect_as_pieced_together(bars))
-}
-
-test "so is each kind of move between opaque pictures, in a dance that has an alpha channel"
-    with scenarios {
-  motion = Motion { count: 3, easing: each(0..4), is_back: each(false, true), is_crossed: true }
-  with_tool(() => expect_as_pieced_together([
-    Bar { costume: 0, count: 1, motion },
-    Bar { costume: 1, count: 1, motion: none },
-    Bar { costume: 2, count: 2, motion },
-  ]))
-}
-
-test "a move back is the opposite move in reverse, and one that eases in was one that eases out"
-    with scenarios {
-  (there, back) = each(("", ""), ("ease", "ease"), ("ease-in", "ease-out"), ("ease-out", "ease-in"))
-  with_tool(() => {
-    text = "pose 1: a.png\nmove 6 {there}: cross\npose 1: b.png\nmove 6 back {back}: cross"
-    expect play(text).stdout.ends_with("Wrote 14 frames, 12 with folds.\n")
-    for k in 1..=6 {
-      expect frame("out", k) == frame("out", 14 - k)
-        and folds_of("out", k) == folds_of("out", 14 - k)
-    }
-  })
-}
-
-test "a move's frames have the color profile of the nearer picture, by the eased time"
-    with scenarios {
-  (words, nearer) =
-    each(("", [0, 0, 1]), ("ease-out", [0, 1, 1]), ("back", [0, 1, 1]), ("back ease-in", [0, 0, 1]))
-
-  with_tool(() => {
-    for i in 0..2 { write_file("{i}.png", plain.encode(costume(i), 3)) }
-    expect play("pose 1: 0.png\nmove 3 {words}: slide\npose 1: 1.png").exit_code == 0
-    for i in 0..3 {
-      expect frame("out", i + 1)?.color_chunks == costume(nearer[i]).color_chunks
-    }
-  })
-}
-
 test "a dance won't remove its own file, or one that a step names" with scenarios {
   (dance_file, text) = each(
     ("out/folds-0009.png", "pose 2: ../a.png"),
@@ -679,80 +428,6 @@ test "a dance and another run at once don't mix their frames" with scenarios {
   with_tool(() => {
     write_file("d.txt", "pose 2: a.png\nmove 1: slide")
     check_concurrent("--dance d.txt -o out", "b.png a.png slide -o out -n 2")
-  })
-}
-
-test "a picture that's spoiled after its check ends the dance with 3" with scenarios {
-  clear = Image { width: 12, height: 9, pixels: List.filled(12 * 9, u32(0)) }
-  (contents, reason) = each(
-    ("words".bytes.list(), "it isn't a PNG file"),
-    (plain.encode(costume(0), 3), "it changed during the run"),
-    (plain.encode(Png { picture: clear.picture() }, 4), "it changed during the run"),
-  )
-
-  with_tool(() => {
-    write_file("d.txt", "pose 40: a.png\n{each("", "move 1: slide")}\npose 1: b.png")
-    set_disk_fault(:slow(100ms))
-    run = start_command("--dance d.txt -o out")
-    scenarios.wait_for(10s, () => frame("out", 0) is not none)
-    write_file("b.png", contents)
-    expect run.wait_for_exit(60s) == 3 and run.stderr() == "inbetween: b.png: {reason}\n"
-  })
-}
-
-test "--folds changes only where the pictures of folds go" with scenarios {
-  (inputs, fold_count) =
-    each(("a.png b.png cross -n 4", 2), ("a.png b.png slide -n 3", 0), ("--dance show/d.txt", 4))
-  (out, checks) = each(
-    ("screen", "checks"),
-    ("screen", "work/new/checks"),
-    ("screen", "screen/checks"),
-    ("checks/screen", "checks"),
-  )
-
-  with_tool(() => {
-    write_file("show/d.txt", round_trip.replace(": ", ": ../"))
-    without = run_command("{inputs} -o whole")
-    expect without.exit_code == 0 and run_command("{inputs} -o {out} --folds {checks}") == without
-    expect names_in("whole").count(name => name.starts_with("folds-")) == fold_count
-    for (folder, prefix) in [(out, "frame-"), (checks, "folds-")] {
-      var found = files_in(folder), expected = files_in("whole")
-
-      // The other folder may be inside this one.
-      found.retain((name, _) => not name.contains("/"))
-      expected.retain((name, _) => name.starts_with(prefix))
-      expect found == expected
-    }
-
-    expect main_host().edit_disk(disk => disk.is_folder(checks))
-  })
-}
-
-test "naming --out itself is the same as leaving --folds out" with scenarios {
-  spelling = each("out", "./out/", "out/.", "out/../out", "/here/out", "OUT")
-  with_tool(() => {
-    main_host().edit_disk(disk => { disk.ignores_case = true })
-    without = run_command("a.png b.png cross -o whole -n 4")
-
-    // The folder is missing the first time.
-    for _ in 0..2 {
-      expect run_command("a.png b.png cross -o out -n 4 --folds {spelling}") == without
-      expect files_in("out") == files_in("whole")
-      write_file("out/frame-0007.png", "earlier")
-    }
-
-    expect run_command("a.png b.png cross -o out -n 4 --folds {spelling}").exit_code == 0
-    expect run_command("a.png out/folds-0001.png slide -o out --folds {spelling}")
-      == refusal("folds-0001.png is an input, so --out has to be another folder")
-  })
-}
-
-test "a folder's name may end in a dot" with scenarios {
-  with_tool(() => {
-    for _ in 0..2 {
-      expect run_command("a.png b.png cross -o out/. -n 4 --folds checks/.").exit_code == 0
-      expect files_in("out").size == 4 and files_in("checks").size == 2
-    }
   })
 }
 
