@@ -21,12 +21,25 @@ pub fn with_tool(scene: fn()) {
   })
 }
 
+// A dance whose files aren't on the machine, which is enough for a plan.
+pub const lobby = """
+  pose 12: fan down.png
+  move 23 ease: raise.txt
+  pose 6: fan up.png
+  move 23 ease back: raise.txt
+  """
+
 // It has 13 frames. The moves' all fold, but for the one where the guides lie on each other.
 pub const round_trip = "pose 6: a.png\nmove 3 ease: cross\npose 2: b.png\nmove 2 back: cross"
 
 pub fn play(text: Str) -> CommandResult {
   write_file("d.txt", text)
   run_command("--dance d.txt -o out")
+}
+
+pub fn plan_of(text: Str) -> CommandResult {
+  write_file("show/d.txt", text)
+  run_command("--dance show/d.txt --plan")
 }
 
 pub fn refusal(message: Str) -> CommandResult {
