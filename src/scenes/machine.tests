@@ -66,6 +66,7 @@ pub fn files_in(folder: Str) -> Map<Text, List<u8>> {
 
 pub fn names_in(folder: Str) -> List<Text> { files_in(folder).keys().sorted() }
 
+// All the files and folders, for seeing that a run has changed none.
 pub fn everything() -> (Map<Text, List<u8>>, Map<Text, Bool>) {
   main_host().edit_disk(disk => (disk.files, disk.folders))
 }
