@@ -1,11 +1,10 @@
 // Saves the frames, and a picture of each one's folds.
 import cores
 import io
-import printf
 import tasks { Notify }
 import ./cancel { canceled, stop_if_canceled }
 import ./counts { Count, FrameCount }
-import ./file_names { Kind, file_name }
+import ./file_names { Kind }
 import ./folds { Folds }
 import ./geometry { Point }
 import ./grid { Grid }
@@ -16,9 +15,10 @@ import ./output { Output }
 import ./pace { Pace, Share }
 import ./picture { Channels }
 import ./png { Png, Writer }
+import ./report { FoldedFrame }
 import ./warp { Warp }
 
-// Saves every frame, and returns a line for each one that folds.
+// Saves every frame, and returns those that fold.
 pub fn save_all(
   take first: Png,
   take second: Png,
@@ -26,7 +26,7 @@ pub fn save_all(
   count: FrameCount,
   max_error: F32,
   output: Output,
-) -> List<Text> {
+) -> List<FoldedFrame> {
   // Both ends are saved, each from its own picture, and nothing else is saved under their numbers.
   claim if succeeds {
     save_picture(0, first) returned _ and save_picture(count - 1, second) returned _
@@ -121,7 +121,7 @@ data Job {
 // Frames are drawn side by side, but only this many pixels at once, however many cores there are.
 const max_pixels_at_once = 1 << 27
 
-// Saves a move's frames, and returns a line for each one that folds. `first` and `second` are the
+// Saves a move's frames, and returns those that fold. `first` and `second` are the
 // guides' pictures, whichever way it runs.
 pub fn save_between(
   take first: Png,
@@ -131,7 +131,7 @@ pub fn save_between(
   channels: Channels,
   max_error: F32,
   output: Output,
-) -> List<Text> {
+) -> List<FoldedFrame> {
   require channels >= morph.channels_for(first.picture, second.picture)
   claim before Job.save_frame(_, number, _) { move.start <= number < move.start + move.count }
   claim never uses Output.save except [Job.save_frame]
@@ -150,22 +150,22 @@ pub fn save_between(
 
   core_count = min(min(cores.count(), at_once), move.count)
   frames_each = min((max_unsynced / core_count).clamp(1, 4), open_files.frames_per_core())
-  with Progress = Tally { lines: List.filled<Text?>(move.count, none) } {
+  with Progress = Tally { folded: List.filled<FoldedFrame?>(move.count, none) } {
     cores.each(core_count, _ => {
       with Spare = SpareGrid { returned: Notify.new().core_local() } {
         tasks.each_index(frames_each, _ => {
           loop {
             index = Progress.next_index()
             if index >= move.count { break }
-            if job.save_frame(move.start + index, output) is some(line) {
-              Progress.report(index, line)
+            if job.save_frame(move.start + index, output) is some(frame) {
+              Progress.report(index, frame)
             }
           }
         })
       }
     })
 
-    Progress.all_lines()
+    Progress.all_folded()
   }
 }
 
@@ -188,26 +188,26 @@ fn SpareGrid.give_back(edit self, take grid: Grid) {
 }
 
 // Deals out the frames to the cores, and gathers what they report.
-locked port Progress = Tally { next_index, report, all_lines }
+locked port Progress = Tally { next_index, report, all_folded }
 
-type Tally { lines: List<Text?>, dealt: Size = 0 }
+type Tally { folded: List<FoldedFrame?>, dealt: Size = 0 }
 
 fn Tally.next_index(edit self) -> Size {
   @dealt += 1
   @dealt - 1
 }
 
-fn Tally.report(edit self, index: Int, line: Str) { @lines[index] = line }
-fn Tally.all_lines(self) -> List<Text> { @lines.filter_map(line => line) }
+fn Tally.report(edit self, index: Int, take frame: FoldedFrame) { @folded[index] = frame }
+fn Tally.all_folded(self) -> List<FoldedFrame> { @folded.filter_map(frame => frame) }
 
-// Saves a frame. If it folds, this saves a picture of that too, and returns a line about it.
-fn Job.save_frame(self, number: Int, output: Output) -> Text? {
+// Saves a frame. If it folds, this saves a picture of that too, and returns it for the report.
+fn Job.save_frame(self, number: Int, output: Output) -> FoldedFrame? {
   claim before io.Folder.save_with(holder, name) {
     output.is_place_of(:frame, number, holder, name)
       or output.is_place_of(:folds, number, holder, name)
   }
 
-  // A frame gets a line and a picture of its folds just when its warp folds.
+  // A frame is reported, and gets a picture of its folds, just when its warp folds.
   claim if succeeds {
     any Morph.warp(_, _, _, _) returned warp {
       (result is not none) == warp.has_folds
@@ -246,10 +246,13 @@ fn Job.save_frame(self, number: Int, output: Output) -> Text? {
   })
 
   (x, y) = try folds.most_visible
-  nearest = @morph.guides_by_distance(share.time(), Point { x: F64(x), y: F64(y) }).first_items(2)
-  names = printf.replace_control_chars(nearest.map(guide => "\"{guide}\"").join(" and "))
-  count = folds.count.with_noun("pixel", "pixels")
-  "{file_name(:folds, number)}: {count} folded, most visibly at {x},{y} near {names}"
+  guides = @morph.guides_by_distance(share.time(), Point { x: F64(x), y: F64(y) })
+  FoldedFrame {
+    number,
+    pixel_count: folds.count,
+    most_visible: (x, y),
+    nearest_guides: copy guides.first_items(2),
+  }
 }
 
 // Writes the frame's file, and the file of its folds if it has any.

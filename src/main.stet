@@ -16,6 +16,7 @@ import ./open_files
 import ./output { Output }
 import ./places { Moved, Places }
 import ./png { Png }
+import ./report { FoldedFrame }
 import ./show { Show }
 
 // Files are changed only by clearing the output folders and by saving pictures in them.
@@ -121,8 +122,8 @@ fn read_inputs(options: Pair) -> Inputs {
   Inputs { first, second, guides: all }
 }
 
-// Returns a line for each frame that folds.
-fn write_frames(take loaded: Inputs, options: Pair) -> List<Text> {
+// Returns the frames that fold.
+fn write_frames(take loaded: Inputs, options: Pair) -> List<FoldedFrame> {
   claim before frames.save_all(first, second, _, count, max_error, _) {
     first == loaded.first
       and second == loaded.second
@@ -170,8 +171,8 @@ fn run_dance(file: File, places: Places, max_error: F32) {
   claim if succeeds { Show.play returned _ }
 
   checked = Show.check(read_dance(file), file)
-  lines = checked.play(max_error, Output.prepare(places, checked.paths()))
-  print_folds(lines, checked.dance.frame_count)
+  folded = checked.play(max_error, Output.prepare(places, checked.paths()))
+  print_report(report.lines(folded, checked.dance.frame_count))
 }
 
 fn run_pair(options: Pair) {
@@ -180,12 +181,8 @@ fn run_pair(options: Pair) {
   }
 
   loaded = read_inputs(options)
-  lines = write_frames(loaded, options)
-  print_folds(lines, options.frames)
-}
-
-fn print_folds(lines: List<Text>, frame_count: FrameCount) {
-  print_report(lines + ["Wrote {frame_count} frames, {lines.size} with folds."])
+  folded = write_frames(loaded, options)
+  print_report(report.lines(folded, options.frames))
 }
 
 // If the reader has gone away, as after `| head`, the run ends quietly like any other command.

@@ -10,6 +10,7 @@ import ./inputs { File, Refused }
 import ./output { Output }
 import ./picture { Channels, Extent, Picture }
 import ./png { Png }
+import ./report { FoldedFrame }
 
 pub type Show {
   pub readonly dance: Dance,
@@ -80,8 +81,8 @@ pub fn Show.paths(self) -> List<Path> {
   [@dance_file.path] + @dance.steps.map(step => file_of(step, @dance_file).path)
 }
 
-// Saves every frame, and returns a line for each one that folds.
-pub fn Show.play(self, max_error: F32, output: Output) -> List<Text> {
+// Saves every frame, and returns those that fold.
+pub fn Show.play(self, max_error: F32, output: Output) -> List<FoldedFrame> {
   // Each step is played once, in order, and nothing else is saved.
   claim before Show.play_step(played, index, allowed, _) {
     identical(played, self) and index == Show.play_step.calls.size and identical(allowed, max_error)
@@ -93,13 +94,13 @@ pub fn Show.play(self, max_error: F32, output: Output) -> List<Text> {
 
   claim never uses Output.save except [Show.play_step]
 
-  var lines = List<Text>()
-  for index in 0..@dance.steps.size { lines += @play_step(index, max_error, output) }
+  var folded = List<FoldedFrame>()
+  for index in 0..@dance.steps.size { folded += @play_step(index, max_error, output) }
 
-  lines
+  folded
 }
 
-fn Show.play_step(self, index: Int, max_error: F32, output: Output) -> List<Text> {
+fn Show.play_step(self, index: Int, max_error: F32, output: Output) -> List<FoldedFrame> {
   require 0 <= index < @dance.steps.size
 
   // A pose holds its own picture, under its own numbers.
@@ -139,7 +140,7 @@ fn Show.play_step(self, index: Int, max_error: F32, output: Output) -> List<Text
       (first, second) = if pace.is_back { (to, from) } else { (from, to) }
       all = @guides.get(step.file) else panic("every move's guides were read")
       move = Move { start: step.start, count: step.count, pace }
-      lines = frames.save_between(
+      folded = frames.save_between(
         @read_pose(first),
         @read_pose(second),
         all,
@@ -148,7 +149,7 @@ fn Show.play_step(self, index: Int, max_error: F32, output: Output) -> List<Text
         max_error,
         output,
       )
-      lines.map(line => "{line} in {step.shown_file()}")
+      folded.map(frame => FoldedFrame { ..frame, guides_file: step.shown_file() })
     }
   }
 }
