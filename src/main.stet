@@ -50,7 +50,7 @@ Options is cli.Cli {
 }
 
 // What the options ask for.
-type Request = pair(Pair) | dance(cli.File, Places) | plan(cli.File)
+type Request = pair(Pair) | dance(Performance) | plan(cli.File)
 
 // A run on two pictures.
 data Pair {
@@ -61,6 +61,9 @@ data Pair {
   frames: FrameCount,
   max_error: MaxError,
 }
+
+// A run that plays a dance.
+data Performance { dance: cli.File, places: Places, max_error: MaxError }
 
 spec fn Options.names(self, places: Places) -> Bool {
   places.out == @out?.path() and places.folds == @folds?.path()
@@ -77,10 +80,14 @@ fn Options.request(self) -> Request {
       and identical(pair.max_error, @max_error)
   }
 
+  claim if succeeds and result is :dance(performance) {
+    identical(@dance, some(performance.dance)) and identical(performance.max_error, @max_error)
+  }
+
   claim if succeeds {
     match result {
       :pair(pair) => @names(pair.places)
-      :dance(_, places) => @names(places)
+      :dance(performance) => @names(performance.places)
       :plan(_) => true
     }
   }
@@ -96,7 +103,10 @@ fn Options.request(self) -> Request {
   if @plan { fail misuse("--plan needs --dance") }
   out = @out?.path() else fail misuse("--out is needed")
   places = Places(out, @folds?.path())
-  if @dance is some(file) { return :dance(file, places) }
+  if @dance is some(file) {
+    return :dance(Performance { dance: file, places, max_error: @max_error })
+  }
+
   (some(first), some(second), some(guides)) = (@first, @second, @guides)
     else fail misuse("too few arguments for FIRST SECOND GUIDES: expected 3")
 
@@ -149,7 +159,7 @@ fn run(options: Options) {
     any Options.request(given) returned request {
       identical(given, options) and match request {
         :pair(pair) => run_pair(pair) returned _
-        :dance(_, _) => run_dance(max_error: options.max_error) returned _
+        :dance(performance) => run_dance(performance) returned _
         :plan(_) => print_report returned _
       }
     }
@@ -160,18 +170,19 @@ fn run(options: Options) {
 
   match options.request() {
     :pair(pair) => run_pair(pair)
-    :dance(file, places) => run_dance(input(file), places, options.max_error)
+    :dance(performance) => run_dance(performance)
     :plan(file) => print_report(read_dance(input(file)).plan())
   }
 }
 
-fn run_dance(file: File, places: Places, max_error: F32) {
+fn run_dance(options: Performance) {
   claim before Output.prepare(_, _) { Show.check returned _ }
-  claim before Show.play(_, allowed, _) { identical(allowed, max_error) }
+  claim before Show.play(_, allowed, _) { identical(allowed, options.max_error) }
   claim if succeeds { Show.play returned _ }
 
+  file = input(options.dance)
   checked = Show.check(read_dance(file), file)
-  folded = checked.play(max_error, Output.prepare(places, checked.paths()))
+  folded = checked.play(options.max_error, Output.prepare(options.places, checked.paths()))
   print_report(report.lines(folded, checked.dance.frame_count))
 }
 
