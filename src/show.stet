@@ -4,9 +4,10 @@
 import io
 import system
 import ./dance { Dance, Step }
-import ./frames { Move }
+import ./frames
 import ./guides { Guide }
 import ./inputs { File, Refused }
+import ./job { Move }
 import ./output { Output }
 import ./picture { Channels, Extent, Picture }
 import ./png { Png }
