@@ -131,7 +131,7 @@ type Row = [F32; lanes]
 
 // Where the points are, as seen from one guide. `pull` starts as the square of their distance from
 // it, and becomes that distance and then their weight.
-data Places { along: Row = [0.0; lanes], aside: Row = [0.0; lanes], pull: Row = [0.0; lanes] }
+data Bearings { along: Row = [0.0; lanes], aside: Row = [0.0; lanes], pull: Row = [0.0; lanes] }
 
 // The total of the weights, and the weighted sums of the four numbers that make up Offsets.
 data Sums { total: Row = [0.0; lanes], parts: [Row; 4] = [[0.0; lanes]; 4] }
@@ -139,7 +139,7 @@ data Sums { total: Row = [0.0; lanes], parts: [Row; 4] = [[0.0; lanes]; 4] }
 // How far the work on a guide has got.
 spec type Stage = located | rooted | weighed
 
-spec fn Places.are_at(self, stage: Stage, pull: Pull, xs: Row, ys: Row) -> Bool {
+spec fn Bearings.are_at(self, stage: Stage, pull: Pull, xs: Row, ys: Row) -> Bool {
   every k in 0..lanes {
     squared = pull.squared_distance(xs[k], ys[k])
     so_far = match stage {
@@ -217,9 +217,9 @@ spec fn is_under_way(
   done: Int,
   xs: Row,
   ys: Row,
-  first: Places,
-  second: Places,
-  third: Places,
+  first: Bearings,
+  second: Bearings,
+  third: Bearings,
   sums: Sums,
 ) -> Bool {
   0 <= done
@@ -236,9 +236,9 @@ inline fn advance(
   done: Int,
   xs: Row,
   ys: Row,
-  edit first: Places,
-  edit second: Places,
-  edit third: Places,
+  edit first: Bearings,
+  edit second: Bearings,
+  edit third: Bearings,
   edit sums: Sums,
 ) {
   proved require is_under_way(pulls, done, xs, ys, first, second, third, sums)
@@ -265,46 +265,46 @@ inline fn Sums.averages(self) -> [Offsets; lanes] {
   row
 }
 
-inline fn Pull.locate(self, xs: Row, ys: Row) -> Places {
-  var places = Places {}
+inline fn Pull.locate(self, xs: Row, ys: Row) -> Bearings {
+  var bearings = Bearings {}
   for k in 0..lanes {
     (x, y) = (xs[k] - @start.x, ys[k] - @start.y)
     along = x * @direction.x + y * @direction.y
     aside = y * @direction.x - x * @direction.y
     past_start = if along > 0.0 { along } else { 0.0 }
     beyond = along - (if past_start < @length { past_start } else { @length })
-    (places.along[k], places.aside[k]) = (along, aside)
-    places.pull[k] = beyond * beyond + aside * aside
+    (bearings.along[k], bearings.aside[k]) = (along, aside)
+    bearings.pull[k] = beyond * beyond + aside * aside
   }
 
-  places
+  bearings
 }
 
-inline fn Places.take_root(edit self) {
+inline fn Bearings.take_root(edit self) {
   for k in 0..lanes { @pull[k] = @pull[k].sqrt() }
 }
 
-inline fn Places.weigh(edit self, pull: Pull) {
+inline fn Bearings.weigh(edit self, pull: Pull) {
   for k in 0..lanes {
     reach = 1.0 + @pull[k]
     @pull[k] = pull.length / ((reach * reach) * (reach * reach))
   }
 }
 
-inline fn Sums.add(edit self, pull: Pull, places: Places) {
+inline fn Sums.add(edit self, pull: Pull, bearings: Bearings) {
   claim every k in 0..lanes {
     identical(
       @lane(k),
-      (old self).lane(k).plus(pull, places.along[k], places.aside[k], places.pull[k]),
+      (old self).lane(k).plus(pull, bearings.along[k], bearings.aside[k], bearings.pull[k]),
     )
   }
 
   for k in 0..lanes {
     invariant every i in k..lanes { identical(@lane(i), (old self).lane(i)) }
 
-    weight = places.pull[k]
-    first = pull.first.at(places.along[k], places.aside[k])
-    second = pull.second.at(places.along[k], places.aside[k])
+    weight = bearings.pull[k]
+    first = pull.first.at(bearings.along[k], bearings.aside[k])
+    second = pull.second.at(bearings.along[k], bearings.aside[k])
     @total[k] += weight
     @parts[0][k] += weight * first.x
     @parts[1][k] += weight * first.y

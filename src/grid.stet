@@ -73,6 +73,13 @@ inline fn Node.point(self, i: Int) -> u32 { @points[slots[i].0] + slots[i].1 }
 
 const root_size = 2 * tile_size
 
+// How many nodes a grid makes room for at first, for each tile. It's a guess and not a limit. A
+// tile needs 5 if its cells are all 8 pixels wide, and 21 if they're all 4.
+const reserved_nodes_per_tile = 16
+
+// A node adds the 8 points inside it, and shares the 2 on each of its 4 sides with a neighbor.
+const points_per_node = 8 + 4 * 2 / 2
+
 // The roots are the first nodes after the blank, in reading order.
 pub type Grid {
   pub readonly columns: Size,  // of tiles, like the rows
@@ -111,9 +118,10 @@ pub fn Grid.rebuild<E>(
   (@columns, @rows) = (width.ceil_div(tile_size), height.ceil_div(tile_size))
 
   // Growing a list leaves its old memory behind, while room that's never used costs none.
+  room = reserved_nodes_per_tile * @columns * @rows
   @nodes.clear()
-  @nodes.reserve(16 * @columns * @rows)
-  @points.restart(field, 192 * @columns * @rows)
+  @nodes.reserve(room)
+  @points.restart(field, points_per_node * room)
   @add_roots()
   @compute_waiting(field, pause)
 

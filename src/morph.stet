@@ -92,7 +92,7 @@ pub fn Morph.draw<E>(
       invariant strip.width() == width.round_up(tile_size) and strip.is_drawn_to(column * tile_size)
 
       tile = Square.tile(column, tile_row)
-      patches.of_tile(grid, tile, edit tile_patches)
+      patches.fill_for_tile(grid, tile, edit tile_patches)
       painter.paint(tile, tile_patches, blend, edit strip)
       if not warp.has_folds { continue }
       (marks, count) = folds.mark(tile, tile_patches, width, height)

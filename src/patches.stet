@@ -13,8 +13,8 @@ import ./square { Square, tile_size }
 // Inside a patch, the offsets are interpolated between its corners, which are in reading order.
 pub data Patch { square: Square, corners: [Offsets; 4] }
 
-// Finds the patches that one of the grid's tiles is drawn with.
-pub fn of_tile(grid: Grid, tile: Square, edit patches: List<Patch>) {
+// Replaces what's in `patches` with those that one of the grid's tiles is drawn with.
+pub fn fill_for_tile(grid: Grid, tile: Square, edit patches: List<Patch>) {
   // Each pixel of the tile is in exactly one patch, and no other pixel is in any.
   claim every x: Int, y: Int { times_covered(patches, x, y) == Int(tile.has(x, y)) }
   claim if tile.is_tile() { is_tiling(patches, tile) }
@@ -23,14 +23,15 @@ pub fn of_tile(grid: Grid, tile: Square, edit patches: List<Patch>) {
   claim if is_cell(grid, tile) and tile.size == tile_size { are_stitched(grid, patches, 0) }
 
   // What was in the list before doesn't matter.
-  claim in_tile(grid, tile) is some(found) and identical(patches, found)
+  claim list_for_tile(grid, tile) is some(found) and identical(patches, found)
 
   patches.clear()
   add_square(grid, grid.cell_at(tile), tile, edit patches)
 }
 
-// It's optional so that claims can call it. To them it's none if it would panic.
-pub fn in_tile(grid: Grid, tile: Square) -> List<Patch>? {
+// The same patches as `fill_for_tile` finds, in a new list. Only claims need this.
+// It's optional so that they can call it. To them it's none if it would panic.
+pub fn list_for_tile(grid: Grid, tile: Square) -> List<Patch>? {
   var patches = List<Patch>()
   add_square(grid, grid.cell_at(tile), tile, edit patches)
   patches

@@ -99,7 +99,7 @@ pub fn tiles(grid: Grid) -> List<Square> {
 
 pub fn patches_in(grid: Grid, tile: Square) -> List<Patch> {
   var found = List<Patch>()
-  patches.of_tile(grid, tile, edit found)
+  patches.fill_for_tile(grid, tile, edit found)
   found
 }
 

@@ -1,18 +1,22 @@
 // Squares of pixels, which the grid halves again and again.
 import ./picture { max_extent }
 
-// The side of the largest square. A frame is covered by rows of these tiles.
+// The size of the largest square. A frame is covered by rows of these tiles.
 pub const tile_size = 32
 pub const tile_area = tile_size * tile_size
 
-pub type Side = Int where it is 1 | 2 | 4 | 8 | 16 | 32
+// How many tiles the largest picture has across, or down.
+pub const max_tiles = max_extent / tile_size
+
+// How many pixels wide and high a square is.
+pub type SquareSize = Int where it is 1 | 2 | 4 | 8 | 16 | 32
 
 // A quarter of a square, in reading order.
 pub type Quarter = Int where 0 <= it < 4
 
 // It holds the pixels from (x, y) up to (x + size, y + size), without that last row and column. Its
 // corners are pixel centers, which it shares with its neighbors.
-pub data Square { x: Int, y: Int, size: Side }
+pub data Square { x: Int, y: Int, size: SquareSize }
 
 pub fn Square.tile(column: Int, row: Int) -> Square {
   Square { x: column * tile_size, y: row * tile_size, size: tile_size }

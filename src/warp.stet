@@ -4,7 +4,7 @@ import ./folds
 import ./grid { Grid }
 import ./patches { Patch }
 import ./picture { Extent }
-import ./square { Square, tile_size }
+import ./square { Square, max_tiles, tile_size }
 
 pub type Warp {
   pub readonly grid: Grid,
@@ -30,15 +30,15 @@ pub spec fn folds_in_tile(
   column: Int,
   row: Int,
 ) -> Bool {
-  0 <= column < 256
-    and 0 <= row < 256
+  0 <= column < max_tiles
+    and 0 <= row < max_tiles
     and count_folded(grid, width, height, Square.tile(column, row)) is some(count)
     and count > 0
 }
 
 // It's optional so that claims can call it. To them it's none if it would panic.
 fn count_folded(grid: Grid, width: Extent, height: Extent, tile: Square) -> Int? {
-  folds.mark(tile, try patches.in_tile(grid, tile), width, height).1
+  folds.mark(tile, try patches.list_for_tile(grid, tile), width, height).1
 }
 
 // It takes over the memory of `grid`. `pause` is called often, and may fail in order to stop it.
@@ -73,7 +73,7 @@ fn find_fold<E>(
   end: Size,
   pause: fn() fails E,
 ) -> Bool {
-  require end <= 256
+  require end <= max_tiles
   claim if succeeds { result == folds_in_rows(grid, width, height, start, end) }
 
   var tile_patches = List<Patch>()
@@ -85,7 +85,7 @@ fn find_fold<E>(
       invariant every i in 0..column { not folds_in_tile(grid, width, height, i, row) }
 
       tile = Square.tile(column, row)
-      patches.of_tile(grid, tile, edit tile_patches)
+      patches.fill_for_tile(grid, tile, edit tile_patches)
       (_, count) = folds.mark(tile, tile_patches, width, height)
       prove (count > 0) == folds_in_tile(grid, width, height, column, row)
       if count > 0 { return true }
