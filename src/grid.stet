@@ -16,7 +16,7 @@ import masks
 import ./field { Field, Offsets }
 import ./points { Points }
 import ./probes { Probe }
-import ./square { Quarter, Square, is_multiple, tile_size }
+import ./square { Quarter, Side, Square, is_multiple, opposite, tile_size }
 
 // A node's position in the grid's list. The first node is a blank, which stands for none.
 type NodeId = u32
@@ -33,7 +33,7 @@ data Node {
   // Bit q is set if quarter q is split.
   split: u8 = 0,
 
-  // Bit 4 * q + s is set if the cell of the same size on side s of quarter q is split.
+  // Bit 4 * q + Int(s) is set if the cell of the same size on side s of quarter q is split.
   borders: u16 = 0,
 
   // The quarters have five by five corners and test points. These say where they are in the grid's
@@ -43,7 +43,7 @@ data Node {
   parent: NodeId = no_node,
   children: [NodeId; 4] = [no_node; 4],
 
-  // The nodes of the same size that are above, left, right and below.
+  // The nodes of the same size that are on each side.
   neighbors: [NodeId; 4] = [no_node; 4],
 }
 
@@ -62,8 +62,10 @@ fn find_slots() -> [(u8, u8); 25] {
   var found = [(u8(0), u8(0)); 25]
   for i in 0..9 { found[i / 3 * 10 + i % 3 * 2] = (u8(i), 0) }
   for i, point in inner_points { found[point] = (inner_slot, u8(i)) }
-  for side, pair in side_points {
-    for i, point in pair { found[point] = (u8(first_side_slot + side), u8(i)) }
+  for side in Side.all {
+    for i, point in side_points[Int(side)] {
+      found[point] = (u8(first_side_slot + Int(side)), u8(i))
+    }
   }
 
   found
@@ -302,7 +304,8 @@ fn Grid.add_root(edit self, x: Size, y: Size) {
     proof is_a_corner(@points.places, 2 * across + 1, 2 * down + 1, 2 * x + i % 3, 2 * y + i / 3)
   }
 
-  node.neighbors = [@root(x, y - 1), @root(x - 1, y), no_node, no_node]
+  node.neighbors[Int(Side.top)] = @root(x, y - 1)
+  node.neighbors[Int(Side.left)] = @root(x - 1, y)
   @push_node(node)
 }
 
@@ -441,8 +444,8 @@ simd fn Grid.split(edit self, cell: Cell) {
   if @is_split(cell) or x >= @columns * tile_size or y >= @rows * tile_size { return }
 
   if size < tile_size {
-    @split_beside(cell.node, if cell.quarter < 2 { 0 } else { 3 })
-    @split_beside(cell.node, 1 + (cell.quarter & 1))
+    @split_beside(cell.node, if cell.quarter < 2 { :top } else { :bottom })
+    @split_beside(cell.node, if cell.quarter & 1 == 0 { :left } else { :right })
   }
 
   proof may_be_split(self, cell)
@@ -451,7 +454,7 @@ simd fn Grid.split(edit self, cell: Cell) {
 }
 
 // Sees that a node has a neighbor on that side, unless the frame's edge is there.
-inline fn Grid.split_beside(edit self, id: NodeId, side: Quarter) {
+inline fn Grid.split_beside(edit self, id: NodeId, side: Side) {
   spec quad = (old self).node(id).quad()
   proved require @is_valid() and 0 < id < @nodes.size and quad.size < root_size
   claim @is_valid() and @extends(old self)
@@ -462,7 +465,7 @@ inline fn Grid.split_beside(edit self, id: NodeId, side: Quarter) {
     }
   }
 
-  if @nodes[id].neighbors[side] != no_node { return }
+  if @nodes[id].neighbors[Int(side)] != no_node { return }
   beside = @neighbor(@cell_of(id), side)
   proof if @shape().is_inside(quad.beside(side)) { cell_has_node(self, quad.beside(side)) }
   if beside.node != no_node { @split(beside) }
@@ -487,19 +490,19 @@ inline fn Grid.mark_split(edit self, cell: Cell) {
 
   @nodes[cell.node].mark_quarter(cell.quarter)
   spec marked = self
-  for side in 0..4 {
+  for done, side in Side.all {
     invariant every id in 1..@nodes.size {
       every i in 0..4 {
-        @nodes[id].says_split(i) == marked.nodes[id].says_split(i) and every s in 0..4 {
+        @nodes[id].says_split(i) == marked.nodes[id].says_split(i) and every s in Side.all {
           @nodes[id].says_border(i, s)
             == ((old self).nodes[id].says_border(i, s)
-              or (3 - s < side and (old self).neighbor_of(cell, 3 - s) == (id, i)))
+              or (Int(opposite(s)) < done and (old self).neighbor_of(cell, opposite(s)) == (id, i)))
         }
       }
     }
 
     beside = @neighbor(cell, side)
-    @nodes[beside.node].mark_border(beside.quarter, 3 - side)
+    @nodes[beside.node].mark_border(beside.quarter, opposite(side))
   }
 
   @splits = proof_only(@splits.with_key((quad.x, quad.y, quad.size)))
@@ -515,12 +518,12 @@ inline fn Grid.mark_split(edit self, cell: Cell) {
 
   prove every id in 1..@nodes.size {
     every i in 0..4 {
-      every s in 0..4 {
+      every s in Side.all {
         @nodes[id].says_border(i, s) == @shape().is_split(@nodes[id].quad().quarter(i).beside(s))
       }
     }
   } by {
-    is_the_neighbor(old self, cell, 3 - s, id, i)
+    is_the_neighbor(old self, cell, opposite(s), id, i)
   }
 }
 
@@ -531,15 +534,15 @@ inline fn Node.mark_quarter(edit self, quarter: Quarter) {
   @split |= u8(1) << quarter
 }
 
-inline fn Node.mark_border(edit self, quarter: Quarter, side: Quarter) {
+inline fn Node.mark_border(edit self, quarter: Quarter, side: Side) {
   claim self == Node { ..old self, borders: @borders }
   claim every i in 0..4 {
-    every s in 0..4 {
+    every s in Side.all {
       @says_border(i, s) == ((i == quarter and s == side) or (old self).says_border(i, s))
     }
   }
 
-  @borders |= 1 << (4 * quarter + side)
+  @borders |= 1 << (4 * quarter + Int(side))
 }
 
 // The cell that a node is the splitting of.
@@ -554,16 +557,17 @@ fn Grid.cell_of(self, id: NodeId) -> Cell {
 }
 
 // Returns the cell of the same size that's on a side. If there's none, its node is the blank.
-inline fn Grid.neighbor(self, cell: Cell, side: Quarter) -> Cell {
+inline fn Grid.neighbor(self, cell: Cell, side: Side) -> Cell {
   claim (Int(result.node), Int(result.quarter)) == @neighbor_of(cell, side)
   claim if @is_linked() and @has(cell) {
     quad = @quad_of(cell).beside(side)
     result.node == @id_of(quad.parent()) and quad.parent().quarter(result.quarter) == quad
   }
 
-  flip = if side == 0 or side == 3 { 2 } else { 1 }
-  is_sibling = (cell.quarter & flip != 0) == (side < 2)
-  node = if is_sibling { cell.node } else { @nodes[cell.node].neighbors[side] }
+  // A quarter's two bits say whether it's at the bottom, and whether it's on the right.
+  flip = if side is :top | :bottom { 2 } else { 1 }
+  is_sibling = (cell.quarter & flip != 0) == (side is :top | :left)
+  node = if is_sibling { cell.node } else { @nodes[cell.node].neighbors[Int(side)] }
   proof if @is_linked() and @has(cell) { finds_neighbor(self, cell, side) }
   Cell { node, quarter: cell.quarter ^ flip }
 }
@@ -581,11 +585,11 @@ inline fn Grid.add_node(edit self, cell: Cell, x: Int, y: Int, size: Int) {
   var node = Node { x: u16(x), y: u16(y), size: u16(size), parent: cell.node }
   proof quarter_has_parent(@nodes[cell.node].quad(), cell.quarter)
   node.points = @own_points(cell)
-  for side in 0..4 {
-    invariant every i in 0..side { node.neighbors[i] == @id_of(quad.beside(i)) }
+  for done, side in Side.all {
+    invariant every i in 0..done { node.neighbors[i] == @id_of(quad.beside(Side.all[i])) }
 
     beside = @neighbor(cell, side)
-    node.neighbors[side] = @nodes[beside.node].children[beside.quarter]
+    node.neighbors[Int(side)] = @nodes[beside.node].children[beside.quarter]
   }
 
   proof new_node_has_bits(self, node)
@@ -635,18 +639,18 @@ inline fn Grid.push_node(edit self, node: Node) {
   id = u32(@nodes.size)
   whole = Node { ..node, points: @points_for(node) }
   spec unlinked = self
-  for side in 0..4 {
-    other = node.neighbors[side]
-    if other != no_node { @nodes[other].neighbors[3 - side] = id }
+  for side in Side.all {
+    other = node.neighbors[Int(side)]
+    if other != no_node { @nodes[other].neighbors[Int(opposite(side))] = id }
   }
 
   prove every i in 0..id {
-    every side in 0..4 {
-      @nodes[i].neighbors[side]
-        == if i != 0 and i == node.neighbors[3 - side] {
+    every side in Side.all {
+      @nodes[i].neighbors[Int(side)]
+        == if i != 0 and i == node.neighbors[Int(opposite(side))] {
           id
         } else {
-          unlinked.nodes[i].neighbors[side]
+          unlinked.nodes[i].neighbors[Int(side)]
         }
     }
   }
@@ -670,18 +674,18 @@ inline fn Grid.points_for(edit self, node: Node) -> [u32; 14] {
   Node { x, y, size, .. } = node
   var found = node.points
   found[inner_slot] = @points.add(x, y, size / 4, inner_points)
-  for side in 0..4 {
+  for done, side in Side.all {
     invariant @points.extends(old @points)
-    invariant every i in 0..side {
+    invariant every i in 0..done {
       Node { ..node, points: found }.has_run(@points.places, first_side_slot + i, side_points[i])
     }
 
-    other = node.neighbors[side]
-    found[first_side_slot + side] = if other == no_node {
-      @points.add(x, y, size / 4, side_points[side])
+    other = node.neighbors[Int(side)]
+    found[first_side_slot + Int(side)] = if other == no_node {
+      @points.add(x, y, size / 4, side_points[Int(side)])
     } else {
       proof shares_side(node, @nodes[other], side, old @points.places)
-      @nodes[other].points[first_side_slot + 3 - side]
+      @nodes[other].points[first_side_slot + Int(opposite(side))]
     }
   }
 
@@ -721,13 +725,12 @@ pub inline fn Grid.quarter_of(self, cell: Cell, quarter: Quarter) -> Cell {
   Cell { node: @nodes[cell.node].children[cell.quarter], quarter }
 }
 
-// A bit for each of the cells of the same size that are above, left, right and below, if it's
-// split.
+// A bit for each side, which is set if the cell of the same size there is split.
 pub inline fn Grid.split_sides(self, cell: Cell) -> u16 {
   claim result < 16
   claim if @is_valid() and @has(cell) {
-    every side in 0..4 {
-      ((result >> side) & 1 == 1) == @shape().is_split(@quad_of(cell).beside(side))
+    every side in Side.all {
+      ((result >> Int(side)) & 1 == 1) == @shape().is_split(@quad_of(cell).beside(side))
     }
   }
 
@@ -748,7 +751,7 @@ pub inline fn Grid.corners(self, cell: Cell) -> [Offsets; 4] {
   [@exact_at(cell, 0, 0), @exact_at(cell, 2, 0), @exact_at(cell, 0, 2), @exact_at(cell, 2, 2)]
 }
 
-// The field's values at the middles of the edges, in the order of `split_sides`.
+// The field's values at the middles of the edges, in the order of `Side`.
 pub inline fn Grid.exact_middles(self, cell: Cell) -> [Offsets; 4] {
   [@exact_at(cell, 1, 0), @exact_at(cell, 0, 1), @exact_at(cell, 2, 1), @exact_at(cell, 1, 2)]
 }

@@ -3,8 +3,8 @@ part of grid
 
 import ./points { place_of }
 import ./shape {
-  Quad, Shape, is_near, parent_has_quarter, quarter_has_parent, quarters_have_parent,
-  quarter_may_split, stays_balanced,
+  Quad, Shape, across, is_inner_side, is_near, parent_has_quarter, quarter_has_parent,
+  quarters_have_parent, quarter_may_split, stays_balanced,
 }
 
 pub spec fn Grid.shape(self) -> Shape { Shape { columns: @columns, rows: @rows, splits: @splits } }
@@ -47,7 +47,9 @@ spec fn Grid.knows_neighbors(self) -> Bool {
 }
 
 spec fn Grid.has_neighbors(self, node: Node) -> Bool {
-  every side in 0..4 { node.neighbors[side] == @id_of(node.quad().beside(side)) }
+  every side in Side.all {
+    node.neighbors[Int(side)] == @id_of(node.quad().beside(side))
+  }
 }
 
 spec fn Grid.knows_points(self) -> Bool {
@@ -57,7 +59,9 @@ spec fn Grid.knows_points(self) -> Bool {
 spec fn Node.has_points(self, places: [(Int, Int)]) -> Bool {
   @has_own_points(places)
     and @has_run(places, inner_slot, inner_points)
-    and every side in 0..4 { @has_run(places, first_side_slot + side, side_points[side]) }
+    and every side in Side.all {
+      @has_run(places, first_side_slot + Int(side), side_points[Int(side)])
+    }
 }
 
 spec fn Node.has_own_points(self, places: [(Int, Int)]) -> Bool {
@@ -112,7 +116,7 @@ spec fn Grid.knows_splits(self) -> Bool {
 
 spec fn Node.has_bits(self, shape: Shape) -> Bool {
   every i in 0..4 {
-    @says_split(i) == shape.is_split(@quad().quarter(i)) and every side in 0..4 {
+    @says_split(i) == shape.is_split(@quad().quarter(i)) and every side in Side.all {
       @says_border(i, side) == shape.is_split(@quad().quarter(i).beside(side))
     }
   }
@@ -120,8 +124,8 @@ spec fn Node.has_bits(self, shape: Shape) -> Bool {
 
 spec fn Node.says_split(self, i: Int) -> Bool { 0 <= i < 4 and (@split >> i) & 1 == 1 }
 
-spec fn Node.says_border(self, i: Int, side: Int) -> Bool {
-  0 <= i < 4 and 0 <= side < 4 and (@borders >> (4 * i + side)) & 1 == 1
+spec fn Node.says_border(self, i: Int, side: Side) -> Bool {
+  0 <= i < 4 and (@borders >> (4 * i + Int(side))) & 1 == 1
 }
 
 // Whether this is `earlier`, perhaps with more nodes, splits and points.
@@ -166,34 +170,18 @@ spec fn Grid.lacks_node(self, lacking: Quad) -> Bool {
 }
 
 // The node and the quarter that `Grid.neighbor` finds.
-spec fn Grid.neighbor_of(self, cell: Cell, side: Int) -> (Int, Int) {
-  (quarter, node) = (Int(cell.quarter), @node(cell.node))
-  match side {
-    0 => if quarter >= 2 {
-      (Int(cell.node), quarter - 2)
-    } else {
-      (Int(node.neighbors[0]), quarter + 2)
-    }
-    1 => if quarter is 1 | 3 {
-      (Int(cell.node), quarter - 1)
-    } else {
-      (Int(node.neighbors[1]), quarter + 1)
-    }
-    2 => if quarter is 0 | 2 {
-      (Int(cell.node), quarter + 1)
-    } else {
-      (Int(node.neighbors[2]), quarter - 1)
-    }
-    else => if quarter < 2 {
-      (Int(cell.node), quarter + 2)
-    } else {
-      (Int(node.neighbors[3]), quarter - 2)
-    }
+spec fn Grid.neighbor_of(self, cell: Cell, side: Side) -> (Int, Int) {
+  beside = if is_inner_side(cell.quarter, side) {
+    cell.node
+  } else {
+    @node(cell.node).neighbors[Int(side)]
   }
+
+  (Int(beside), across(cell.quarter, side))
 }
 
-proof fn finds_neighbor(grid: Grid, cell: Cell, side: Int) {
-  require grid.is_linked(), grid.has(cell), 0 <= side < 4
+proof fn finds_neighbor(grid: Grid, cell: Cell, side: Side) {
+  require grid.is_linked(), grid.has(cell)
 
   spec quad = grid.quad_of(cell).beside(side)
   spec found = grid.neighbor_of(cell, side)
@@ -208,10 +196,10 @@ proof fn finds_neighbor(grid: Grid, cell: Cell, side: Int) {
     or quad == own.beside(side).quarter(found.1) and found.0 == grid.id_of(own.beside(side))
 }
 
-proof fn is_the_neighbor(grid: Grid, cell: Cell, side: Int, id: Int, i: Int) {
-  require grid.is_linked(), grid.has(cell), 0 <= side < 4, 0 < id < grid.nodes.size, 0 <= i < 4
+proof fn is_the_neighbor(grid: Grid, cell: Cell, side: Side, id: Int, i: Int) {
+  require grid.is_linked(), grid.has(cell), 0 < id < grid.nodes.size, 0 <= i < 4
   claim (grid.neighbor_of(cell, side) == (id, i))
-    == (grid.nodes[id].quad().quarter(i).beside(3 - side) == grid.quad_of(cell))
+    == (grid.nodes[id].quad().quarter(i).beside(opposite(side)) == grid.quad_of(cell))
 
   finds_neighbor(grid, cell, side)
   quarter_has_parent(grid.nodes[id].quad(), i)
@@ -250,13 +238,11 @@ proof fn more_points_keep(was: Node, now: Node, earlier: Points, later: Points) 
   claim now.has_points(later.places)
 }
 
-proof fn shares_side(node: Node, other: Node, side: Int, places: [(Int, Int)]) {
-  require 0 <= side < 4,
-    other.quad() == node.quad().beside(side),
-    other.has_points(places),
-    node.size % 4 == 0
+proof fn shares_side(node: Node, other: Node, side: Side, places: [(Int, Int)]) {
+  require other.quad() == node.quad().beside(side), other.has_points(places), node.size % 4 == 0
   claim every k in 0..2 {
-    places.get(other.points[first_side_slot + 3 - side] + k) == node.place(side_points[side][k])
+    places.get(other.points[first_side_slot + Int(opposite(side))] + k)
+      == node.place(side_points[Int(side)][k])
   }
 }
 
@@ -280,10 +266,11 @@ proof fn may_be_split(grid: Grid, cell: Cell) {
   spec quad = grid.quad_of(cell)
 
   require grid.is_valid(), grid.has(cell), grid.shape().is_inside(quad)
-  require own.size == root_size
-    or every side in [if cell.quarter < 2 { 0 } else { 3 }, 1 + cell.quarter % 2] {
-      if grid.shape().is_inside(own.beside(side)) { grid.shape().is_split(own.beside(side)) }
+  require own.size == root_size or every side in Side.all {
+    if not is_inner_side(cell.quarter, side) and grid.shape().is_inside(own.beside(side)) {
+      grid.shape().is_split(own.beside(side))
     }
+  }
 
   claim grid.shape().may_split(quad)
 

@@ -8,7 +8,7 @@ import ./field { Offsets }
 import ./grid { Cell, Grid, halfway, straight_middles }
 import ./seams { corners_of_quarter, is_patch_of, is_quarter, is_whole }
 import ./shape { Quad, quarters_have_parent }
-import ./square { Square, tile_size }
+import ./square { Side, Square, tile_size }
 
 // Inside a patch, the offsets are interpolated between its corners, which are in reading order.
 pub data Patch { square: Square, corners: [Offsets; 4] }
@@ -68,6 +68,9 @@ pub spec fn times_covered(patches: [Patch], x: Int, y: Int) -> Int {
   patches.count(patch => patch.square.has(x, y))
 }
 
+// A bit for each side, as in `Grid.split_sides`.
+const all_sides: u16 = 0b1111
+
 inline fn add_square(grid: Grid, cell: Cell, square: Square, edit patches: List<Patch>) {
   claim every x: Int, y: Int {
     times_covered(patches, x, y) == times_covered(old patches, x, y) + Int(square.has(x, y))
@@ -88,7 +91,7 @@ inline fn add_square(grid: Grid, cell: Cell, square: Square, edit patches: List<
   }
 
   // The pixels of a split cell of two have its test points as their corners.
-  exact_sides = if is_split { 15 } else { grid.split_sides(cell) }
+  exact_sides = if is_split { all_sides } else { grid.split_sides(cell) }
   if exact_sides == 0 {
     whole = Patch { square, corners: grid.corners(cell) }
     prove if is_cell_for(grid, cell, square) { is_whole(grid.shape(), grid.field(), whole) }
@@ -138,8 +141,8 @@ simd fn add_quarters(grid: Grid, cell: Cell, square: Square, edit patches: List<
 // Returns the corners for each quarter of a cell that has smaller neighbors.
 inline fn stitched_corners(grid: Grid, cell: Cell, exact_sides: u16) -> [[Offsets; 4]; 4] {
   spec quad = grid.quad_of(cell)
-  claim if grid.is_valid() and grid.has(cell) and every side in 0..4 {
-    ((exact_sides >> side) & 1 == 1)
+  claim if grid.is_valid() and grid.has(cell) and every side in Side.all {
+    ((exact_sides >> Int(side)) & 1 == 1)
       == (grid.shape().is_split(quad) or grid.shape().is_split(quad.beside(side)))
   } {
     every i in 0..4 {
@@ -151,17 +154,17 @@ inline fn stitched_corners(grid: Grid, cell: Cell, exact_sides: u16) -> [[Offset
   exact = grid.exact_middles(cell)
   var middles = straight_middles(corners)
   spec straight = middles
-  for side in 0..4 {
+  for done, side in Side.all {
     invariant every i in 0..4 {
       identical(
         middles[i],
-        if i < side and (exact_sides >> i) & 1 == 1 { exact[i] } else { straight[i] },
+        if i < done and (exact_sides >> i) & 1 == 1 { exact[i] } else { straight[i] },
       )
     }
 
-    is_exact = (exact_sides >> side) & 1 == 1
+    is_exact = (exact_sides >> Int(side)) & 1 == 1
     for k in 0..4 {
-      middles[side][k] = if is_exact { exact[side][k] } else { middles[side][k] }
+      middles[Int(side)][k] = if is_exact { exact[Int(side)][k] } else { middles[Int(side)][k] }
     }
   }
 
@@ -173,7 +176,8 @@ pub fn Patch.quarters(self) -> [Patch; 4] {
   require @square.size > 1
 
   middles = straight_middles(@corners)
-  corners = quarter_corners(@corners, middles, halfway(middles[0], middles[3]))
+  [top, _, _, bottom] = middles
+  corners = quarter_corners(@corners, middles, halfway(top, bottom))
   var quarters = [self; 4]
   for i, square in @square.quarters() { quarters[i] = Patch { square, corners: corners[i] } }
   quarters

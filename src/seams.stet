@@ -2,47 +2,49 @@
 // this is ever run.
 import ./field { Field, Offsets }
 import ./patches { Patch }
-import ./shape { Quad, Shape, beside_is_aligned, middle, quarters_have_parent }
-import ./square { tile_size }
+import ./shape {
+  Quad, Shape, across, beside_is_aligned, is_inner_side, middle, quarters_have_parent,
+}
+import ./square { Side, opposite, tile_size }
 
 // Whether `b` lies along some of that side of `a`, and not just at a corner.
-pub spec fn touches(a: Quad, side: Int, b: Quad) -> Bool {
+pub spec fn touches(a: Quad, side: Side, b: Quad) -> Bool {
   match side {
-    0 => b.y + b.size == a.y and b.x < a.x + a.size and a.x < b.x + b.size
-    1 => b.x + b.size == a.x and b.y < a.y + a.size and a.y < b.y + b.size
-    2 => b.x == a.x + a.size and b.y < a.y + a.size and a.y < b.y + b.size
-    else => b.y == a.y + a.size and b.x < a.x + a.size and a.x < b.x + b.size
+    :top => b.y + b.size == a.y and b.x < a.x + a.size and a.x < b.x + b.size
+    :left => b.x + b.size == a.x and b.y < a.y + a.size and a.y < b.y + b.size
+    :right => b.x == a.x + a.size and b.y < a.y + a.size and a.y < b.y + b.size
+    :bottom => b.y == a.y + a.size and b.x < a.x + a.size and a.x < b.x + b.size
   }
 }
 
 // The offsets at the two ends of a side, from the left or the top.
-spec fn edge(patch: Patch, side: Int) -> (Offsets, Offsets) {
+spec fn edge(patch: Patch, side: Side) -> (Offsets, Offsets) {
   match side {
-    0 => (patch.corners[0], patch.corners[1])
-    1 => (patch.corners[0], patch.corners[2])
-    2 => (patch.corners[1], patch.corners[3])
-    else => (patch.corners[2], patch.corners[3])
+    :top => (patch.corners[0], patch.corners[1])
+    :left => (patch.corners[0], patch.corners[2])
+    :right => (patch.corners[1], patch.corners[3])
+    :bottom => (patch.corners[2], patch.corners[3])
   }
 }
 
 // Whether the smaller patch's edge is the larger one's, or else exactly one half of it.
-pub spec fn meet(larger: Patch, side: Int, smaller: Patch) -> Bool {
+pub spec fn meet(larger: Patch, side: Side, smaller: Patch) -> Bool {
   (a, b) = (larger.square, smaller.square)
   (start, end) = edge(larger, side)
-  along = if side is 0 | 3 { b.x - a.x } else { b.y - a.y }
-  other = edge(smaller, 3 - side)
+  along = if side is :top | :bottom { b.x - a.x } else { b.y - a.y }
+  other = edge(smaller, opposite(side))
   (b.size == a.size and along == 0 and identical(other, (start, end)))
     or (2 * b.size == a.size and along == 0 and identical(other, (start, middle(start, end))))
     or (2 * b.size == a.size and along == b.size and identical(other, (middle(start, end), end)))
 }
 
 // Any two patches that touch meet, whether they're in one tile or in two.
-pub proof fn patches_meet(shape: Shape, field: Field?, larger: Patch, side: Int, smaller: Patch) {
+pub proof fn patches_meet(shape: Shape, field: Field?, larger: Patch, side: Side, smaller: Patch) {
   spec a = Quad.of(larger.square)
   spec b = Quad.of(smaller.square)
 
   require shape.is_balanced(), is_patch_of(shape, field, larger), is_patch_of(shape, field, smaller)
-  require 0 <= side < 4, b.size <= a.size, touches(a, side, b)
+  require b.size <= a.size, touches(a, side, b)
 
   claim meet(larger, side, smaller)
 
@@ -96,8 +98,10 @@ pub spec fn is_quarter(shape: Shape, field: Field?, patch: Patch, cell: Quad, i:
 }
 
 pub spec fn corners_of_quarter(shape: Shape, field: Field?, cell: Quad, i: Int) -> [Offsets; 4] {
-  (top, left) = (middle_of_side(shape, field, cell, 0), middle_of_side(shape, field, cell, 1))
-  (right, bottom) = (middle_of_side(shape, field, cell, 2), middle_of_side(shape, field, cell, 3))
+  (top, left) =
+    (middle_of_side(shape, field, cell, :top), middle_of_side(shape, field, cell, :left))
+  (right, bottom) =
+    (middle_of_side(shape, field, cell, :right), middle_of_side(shape, field, cell, :bottom))
   center = cell.value(field, 1, 1)
   match i {
     0 => [cell.value(field, 0, 0), top, left, center]
@@ -108,12 +112,12 @@ pub spec fn corners_of_quarter(shape: Shape, field: Field?, cell: Quad, i: Int) 
 }
 
 // It's exact if it's a corner of a cell, and otherwise stays on the straight line.
-pub spec fn middle_of_side(shape: Shape, field: Field?, cell: Quad, side: Int) -> Offsets {
+pub spec fn middle_of_side(shape: Shape, field: Field?, cell: Quad, side: Side) -> Offsets {
   (start, exact, end) = match side {
-    0 => (cell.value(field, 0, 0), cell.value(field, 1, 0), cell.value(field, 2, 0))
-    1 => (cell.value(field, 0, 0), cell.value(field, 0, 1), cell.value(field, 0, 2))
-    2 => (cell.value(field, 2, 0), cell.value(field, 2, 1), cell.value(field, 2, 2))
-    else => (cell.value(field, 0, 2), cell.value(field, 1, 2), cell.value(field, 2, 2))
+    :top => (cell.value(field, 0, 0), cell.value(field, 1, 0), cell.value(field, 2, 0))
+    :left => (cell.value(field, 0, 0), cell.value(field, 0, 1), cell.value(field, 0, 2))
+    :right => (cell.value(field, 2, 0), cell.value(field, 2, 1), cell.value(field, 2, 2))
+    :bottom => (cell.value(field, 0, 2), cell.value(field, 1, 2), cell.value(field, 2, 2))
   }
 
   if shape.is_split(cell) or shape.is_split(cell.beside(side)) { exact } else { middle(start, end) }
@@ -137,8 +141,8 @@ proof fn patch_is_not_split(shape: Shape, field: Field?, patch: Patch) {
   if not is_whole(shape, field, patch) { quarters_have_parent(quad.parent()) }
 }
 
-proof fn equals_are_beside(a: Quad, side: Int, b: Quad) {
-  require a.is_aligned(), b.is_aligned(), a.size == b.size, 0 <= side < 4, touches(a, side, b)
+proof fn equals_are_beside(a: Quad, side: Side, b: Quad) {
+  require a.is_aligned(), b.is_aligned(), a.size == b.size, touches(a, side, b)
   claim b == a.beside(side)
 }
 
@@ -147,14 +151,14 @@ proof fn holds_parent(outer: Quad, inner: Quad) {
   claim holds(outer, inner.parent()) and inner.parent().is_aligned()
 }
 
-proof fn touches_parent(a: Quad, side: Int, b: Quad) {
-  require a.is_aligned(), b.is_aligned(), b.size < a.size, 0 <= side < 4, touches(a, side, b)
+proof fn touches_parent(a: Quad, side: Side, b: Quad) {
+  require a.is_aligned(), b.is_aligned(), b.size < a.size, touches(a, side, b)
   claim b.parent().is_aligned() and b.parent().size <= a.size and touches(a, side, b.parent())
 }
 
-proof fn holds_what_is_across(a: Quad, side: Int, b: Quad) {
-  require a.is_aligned(), b.is_aligned(), b.size <= a.size, 0 <= side < 4, touches(a, side, b)
-  claim holds(a, b.beside(3 - side))
+proof fn holds_what_is_across(a: Quad, side: Side, b: Quad) {
+  require a.is_aligned(), b.is_aligned(), b.size <= a.size, touches(a, side, b)
+  claim holds(a, b.beside(opposite(side)))
 }
 
 // A square that has a smaller cell in it is split.
@@ -173,19 +177,18 @@ proof fn holder_is_split(shape: Shape, outer: Quad, inner: Quad) {
 
 // This is what the balance is for: a split cell that touches a patch would make that a whole cell,
 // with nothing split beside it.
-proof fn no_split_cell_touches(shape: Shape, field: Field?, patch: Patch, side: Int, other: Quad) {
+proof fn no_split_cell_touches(shape: Shape, field: Field?, patch: Patch, side: Side, other: Quad) {
   spec quad = Quad.of(patch.square)
 
   require shape.is_balanced(),
     is_patch_of(shape, field, patch),
-    0 <= side < 4,
     other.size <= quad.size,
     touches(quad, side, other)
 
   claim not shape.is_split(other)
 
   if shape.is_split(other) {
-    facing = other.beside(3 - side)
+    facing = other.beside(opposite(side))
     patch_is_not_split(shape, field, patch)
     holds_what_is_across(quad, side, other)
     if other.size < quad.size { holder_is_split(shape, quad, facing) }
@@ -193,12 +196,12 @@ proof fn no_split_cell_touches(shape: Shape, field: Field?, patch: Patch, side: 
 }
 
 // The smaller patch is a quarter of a whole cell that's as large as the other patch.
-proof fn is_half_as_large(shape: Shape, field: Field?, larger: Patch, side: Int, smaller: Patch) {
+proof fn is_half_as_large(shape: Shape, field: Field?, larger: Patch, side: Side, smaller: Patch) {
   spec a = Quad.of(larger.square)
   spec b = Quad.of(smaller.square)
 
   require shape.is_balanced(), is_patch_of(shape, field, larger), is_patch_of(shape, field, smaller)
-  require 0 <= side < 4, b.size < a.size, touches(a, side, b)
+  require b.size < a.size, touches(a, side, b)
 
   claim b.parent() == a.beside(side)
     and not shape.is_split(b.parent())
@@ -219,13 +222,10 @@ proof fn is_half_as_large(shape: Shape, field: Field?, larger: Patch, side: Int,
 }
 
 // Both ends of a patch's side are exact, if there's a cell of the same size on that side.
-proof fn edge_is_exact(shape: Shape, field: Field?, patch: Patch, side: Int) {
+proof fn edge_is_exact(shape: Shape, field: Field?, patch: Patch, side: Side) {
   spec quad = Quad.of(patch.square)
 
-  require is_patch_of(shape, field, patch),
-    0 <= side < 4,
-    shape.is_cell(quad.beside(side)),
-    quad.size >= 2
+  require is_patch_of(shape, field, patch), shape.is_cell(quad.beside(side)), quad.size >= 2
 
   claim identical(edge(patch, side), exact_edge(field, quad, side))
 
@@ -240,33 +240,19 @@ proof fn edge_is_exact(shape: Shape, field: Field?, patch: Patch, side: Int) {
   }
 }
 
-spec fn exact_edge(field: Field?, quad: Quad, side: Int) -> (Offsets, Offsets) {
+spec fn exact_edge(field: Field?, quad: Quad, side: Side) -> (Offsets, Offsets) {
   match side {
-    0 => (quad.value(field, 0, 0), quad.value(field, 2, 0))
-    1 => (quad.value(field, 0, 0), quad.value(field, 0, 2))
-    2 => (quad.value(field, 2, 0), quad.value(field, 2, 2))
-    else => (quad.value(field, 0, 2), quad.value(field, 2, 2))
+    :top => (quad.value(field, 0, 0), quad.value(field, 2, 0))
+    :left => (quad.value(field, 0, 0), quad.value(field, 0, 2))
+    :right => (quad.value(field, 2, 0), quad.value(field, 2, 2))
+    :bottom => (quad.value(field, 0, 2), quad.value(field, 2, 2))
   }
 }
 
-// The quarter that's across a side from quarter `i`, in the same square or the next.
-spec fn across(i: Int, side: Int) -> Int {
-  if side is 0 | 3 { (i + 2) % 4 } else if i % 2 == 0 { i + 1 } else { i - 1 }
-}
-
-spec fn is_inner_side(i: Int, side: Int) -> Bool {
-  match side {
-    0 => i >= 2
-    1 => i is 1 | 3
-    2 => i is 0 | 2
-    else => i < 2
-  }
-}
-
-proof fn quarter_has_beside(cell: Quad, i: Int, side: Int) {
+proof fn quarter_has_beside(cell: Quad, i: Int, side: Side) {
   spec other = if is_inner_side(i, side) { cell } else { cell.beside(side) }
 
-  require cell.is_aligned(), cell.size >= 2, 0 <= i < 4, 0 <= side < 4
+  require cell.is_aligned(), cell.size >= 2, 0 <= i < 4
 
   claim cell.size % 2 == 0 and cell.quarter(i).beside(side) == other.quarter(across(i, side))
 
@@ -276,28 +262,25 @@ proof fn quarter_has_beside(cell: Quad, i: Int, side: Int) {
   quarters_have_parent(other)
 }
 
-proof fn equals_meet(shape: Shape, field: Field?, one: Patch, side: Int, other: Patch) {
+proof fn equals_meet(shape: Shape, field: Field?, one: Patch, side: Side, other: Patch) {
   spec a = Quad.of(one.square)
   spec b = Quad.of(other.square)
 
-  require is_patch_of(shape, field, one),
-    is_patch_of(shape, field, other),
-    0 <= side < 4,
-    b == a.beside(side)
+  require is_patch_of(shape, field, one), is_patch_of(shape, field, other), b == a.beside(side)
 
-  claim identical(edge(one, side), edge(other, 3 - side))
+  claim identical(edge(one, side), edge(other, opposite(side)))
 
-  prove a == b.beside(3 - side)
-    and identical(exact_edge(field, a, side), exact_edge(field, b, 3 - side))
+  prove a == b.beside(opposite(side))
+    and identical(exact_edge(field, a, side), exact_edge(field, b, opposite(side)))
 
   // A whole cell's edge is exact. Two quarters are in one cell, or in two that agree on the middle.
-  if is_whole(shape, field, one) { edge_is_exact(shape, field, other, 3 - side) }
+  if is_whole(shape, field, one) { edge_is_exact(shape, field, other, opposite(side)) }
   if is_whole(shape, field, other) { edge_is_exact(shape, field, one, side) }
   prove every i in 0..4 {
     every j in 0..4 {
       if is_quarter(shape, field, one, a.parent(), i)
           and is_quarter(shape, field, other, b.parent(), j) {
-        identical(edge(one, side), edge(other, 3 - side))
+        identical(edge(one, side), edge(other, opposite(side)))
       }
     }
   } by {
@@ -305,14 +288,11 @@ proof fn equals_meet(shape: Shape, field: Field?, one: Patch, side: Int, other: 
   }
 }
 
-proof fn halves_meet(shape: Shape, field: Field?, larger: Patch, side: Int, smaller: Patch) {
+proof fn halves_meet(shape: Shape, field: Field?, larger: Patch, side: Side, smaller: Patch) {
   spec a = Quad.of(larger.square)
   spec b = Quad.of(smaller.square)
 
-  require is_patch_of(shape, field, larger),
-    is_patch_of(shape, field, smaller),
-    0 <= side < 4,
-    touches(a, side, b)
+  require is_patch_of(shape, field, larger), is_patch_of(shape, field, smaller), touches(a, side, b)
   require b.parent() == a.beside(side), not is_whole(shape, field, smaller)
   require not shape.is_split(a), not shape.is_split(b.parent())
 

@@ -2,7 +2,7 @@
 // is ever run.
 import ./field { Field, Offsets }
 import ./points { value_at }
-import ./square { Square, is_multiple, tile_size }
+import ./square { Side, Square, is_multiple, opposite, tile_size }
 
 // A square that may be of any size, and anywhere.
 pub spec data Quad { x: Int, y: Int, size: Int }
@@ -12,13 +12,13 @@ pub spec fn Quad.of(square: Square) -> Quad { Quad { x: square.x, y: square.y, s
 // Whether its size is a power of two up to 64, and its corner is at a multiple of that.
 pub spec fn Quad.is_aligned(self) -> Bool { is_multiple(@x, @size) and is_multiple(@y, @size) }
 
-// The sides are above, left, right and below.
-pub spec fn Quad.beside(self, side: Int) -> Quad {
+// The square of the same size that's on that side.
+pub spec fn Quad.beside(self, side: Side) -> Quad {
   match side {
-    0 => Quad { ..self, y: @y - @size }
-    1 => Quad { ..self, x: @x - @size }
-    2 => Quad { ..self, x: @x + @size }
-    else => Quad { ..self, y: @y + @size }
+    :top => Quad { ..self, y: @y - @size }
+    :left => Quad { ..self, x: @x - @size }
+    :right => Quad { ..self, x: @x + @size }
+    :bottom => Quad { ..self, y: @y + @size }
   }
 }
 
@@ -29,6 +29,21 @@ pub spec fn Quad.quarter(self, i: Int) -> Quad {
     x: if i is 1 | 3 { @x + half } else { @x },
     y: if i >= 2 { @y + half } else { @y },
     size: half,
+  }
+}
+
+// The quarter that's across a side from quarter `i`, in the same square or the next.
+pub spec fn across(i: Int, side: Side) -> Int {
+  if side is :top | :bottom { (i + 2) % 4 } else if i % 2 == 0 { i + 1 } else { i - 1 }
+}
+
+// Whether that side of quarter `i` is against another quarter of the same square.
+pub spec fn is_inner_side(i: Int, side: Side) -> Bool {
+  match side {
+    :top => i >= 2
+    :left => i is 1 | 3
+    :right => i is 0 | 2
+    :bottom => i < 2
   }
 }
 
@@ -74,7 +89,12 @@ pub proof fn parent_has_quarter(quad: Quad) {
   claim quad.parent().is_aligned() and any i in 0..4 { quad.parent().quarter(i) == quad }
 }
 
-pub proof fn beside_is_aligned(quad: Quad, side: Int) {
+// The code and the claims both use `opposite`, so this checks it against the squares themselves.
+pub proof fn opposite_leads_back(quad: Quad, side: Side) {
+  claim quad.beside(side).beside(opposite(side)) == quad
+}
+
+pub proof fn beside_is_aligned(quad: Quad, side: Side) {
   require quad.is_aligned()
   claim quad.beside(side).is_aligned()
 }
@@ -97,7 +117,7 @@ pub spec fn Shape.is_cell(self, quad: Quad) -> Bool {
 
 // A cell may only be split if there's a cell of its size on each side, or else the frame's edge.
 pub spec fn Shape.may_split(self, quad: Quad) -> Bool {
-  quad.size >= 2 and @is_cell(quad) and every side in 0..4 {
+  quad.size >= 2 and @is_cell(quad) and every side in Side.all {
     if @is_inside(quad.beside(side)) { @is_cell(quad.beside(side)) }
   }
 }
@@ -110,7 +130,7 @@ pub spec fn Shape.is_balanced(self) -> Bool {
 
 // Neither the square nor any beside it is split.
 pub spec fn Shape.is_clear_around(self, quad: Quad) -> Bool {
-  not @is_split(quad) and every side in 0..4 { not @is_split(quad.beside(side)) }
+  not @is_split(quad) and every side in Side.all { not @is_split(quad.beside(side)) }
 }
 
 pub proof fn stays_balanced(shape: Shape, earlier: Shape, quad: Quad) {
@@ -140,8 +160,8 @@ pub proof fn whole_is_clear(shape: Shape, quad: Quad, i: Int) {
 
   quarter = quad.quarter(i)
   quarter_has_parent(quad, i)
-  prove every side in 0..4 { not shape.is_split(quarter.beside(side)) } by {
-    prove quarter.beside(side).beside(3 - side) == quarter
+  prove every side in Side.all { not shape.is_split(quarter.beside(side)) } by {
+    opposite_leads_back(quarter, side)
   }
 }
 
@@ -149,14 +169,16 @@ pub proof fn whole_is_clear(shape: Shape, quad: Quad, i: Int) {
 pub proof fn quarter_may_split(shape: Shape, parent: Quad, i: Int) {
   require parent.is_aligned(), parent.size >= 4, 0 <= i < 4, shape.is_inside(parent.quarter(i))
   require parent.size == 2 * tile_size
-    or shape.is_split(parent) and every side in [if i < 2 { 0 } else { 3 }, 1 + i % 2] {
-      if shape.is_inside(parent.beside(side)) { shape.is_split(parent.beside(side)) }
+    or shape.is_split(parent) and every side in Side.all {
+      if not is_inner_side(i, side) and shape.is_inside(parent.beside(side)) {
+        shape.is_split(parent.beside(side))
+      }
     }
 
   claim shape.may_split(parent.quarter(i))
 
   quarters_have_parent(parent)
-  prove every side in 0..4 {
+  prove every side in Side.all {
     if shape.is_inside(parent.quarter(i).beside(side)) {
       shape.is_cell(parent.quarter(i).beside(side))
     }

@@ -14,6 +14,17 @@ pub type SquareSize = Int where it is 1 | 2 | 4 | 8 | 16 | 32
 // A quarter of a square, in reading order.
 pub type Quarter = Int where 0 <= it < 4
 
+// A side of a square, in the reading order of their middles. Where there's an item or a bit for
+// each side, it's at `Int(side)`.
+pub type Side = top | left | right | bottom
+
+pub table opposite(side: Side) -> Side {
+  :top    => :bottom
+  :left   => :right
+  :right  => :left
+  :bottom => :top
+}
+
 // It holds the pixels from (x, y) up to (x + size, y + size), without that last row and column. Its
 // corners are pixel centers, which it shares with its neighbors.
 pub data Square { x: Int, y: Int, size: SquareSize }
