@@ -4,15 +4,11 @@ import os
 import pathlib
 import shutil
 import signal
-import subprocess
 import sys
 
-from run import EXAMPLE, check_stops, load, morph, save
-
-
-def write(path, *steps):
-    pathlib.Path(path).write_text("\n".join(steps))
-    return path
+from harness import (
+    DANCE, FIRST, GUIDES, PAIR, SECOND, check_stops, contents, load, morph, run, save, write,
+)
 
 
 def frame(folder, number):
@@ -20,21 +16,17 @@ def frame(folder, number):
 
 
 def test_example():
-    report = morph("--dance", EXAMPLE / "dance.txt", "--out", "loop")
+    report = morph("--dance", DANCE, "--out", "loop")
     assert report.endswith(" in guides.txt\nWrote 64 frames, 46 with folds.\n"), report
-    for start, count, name in [(0, 12, "first.png"), (35, 6, "second.png")]:
-        assert load(f"loop/frame-{start:04}.png") == load(EXAMPLE / name)
+    for start, count, picture in [(0, 12, FIRST), (35, 6, SECOND)]:
+        assert load(f"loop/frame-{start:04}.png") == load(picture)
         assert all(frame("loop", start + i) == frame("loop", start) for i in range(count))
     assert all(frame("loop", 12 + i) == frame("loop", 63 - i) for i in range(23))
 
 
-def contents(folder):
-    return {path.name: path.read_bytes() for path in pathlib.Path(folder).iterdir()}
-
-
 def test_folds_apart():
     """It's compared with test_example's run, and then --folds is a link to --out."""
-    dance = ["--dance", EXAMPLE / "dance.txt", "--out", "screen"]
+    dance = ["--dance", DANCE, "--out", "screen"]
     morph(*dance, "--folds", "checks")
     assert sorted(os.listdir("screen")) == [f"frame-{number:04}.png" for number in range(64)]
     numbers = [*range(12, 35), *range(41, 64)]
@@ -48,25 +40,23 @@ def test_folds_apart():
 
 def test_plain_move():
     """Its files are named by absolute paths, from a dance file in another folder."""
-    first, second, guides = (EXAMPLE / name for name in ["first.png", "second.png", "guides.txt"])
     os.mkdir("show")
-    dance = write("show/d.txt", f"pose 1: {first}", f"move 7: {guides}", f"pose 1: {second}")
+    dance = write("show/d.txt", f"pose 1: {FIRST}", f"move 7: {GUIDES}", f"pose 1: {SECOND}")
     morph("--dance", dance, "--out", "plain")
-    morph(first, second, guides, "--out", "pair", "--frames", 9)
+    morph(*PAIR, "--out", "pair", "--frames", 9)
     assert all(frame("plain", number) == frame("pair", number) for number in range(9))
 
 
 def test_pipe():
     """A pose is read more than once, so a pipe would hang the run after the folder was cleared."""
     os.mkfifo("pipe")
-    command = [os.environ["PROGRAM"], "--dance", write("piped.txt", "pose 2: pipe"), "--out", "piped"]
-    run = subprocess.run(command, capture_output=True, text=True, timeout=60)
-    assert run.stderr == "inbetween: piped.txt: line 1: pipe: it isn't a plain file\n", run.stderr
-    assert run.returncode == 2 and not os.path.exists("piped")
+    code, _, message = run("--dance", write("piped.txt", "pose 2: pipe"), "--out", "piped", timeout=60)
+    assert message == "inbetween: piped.txt: line 1: pipe: it isn't a plain file\n", message
+    assert code == 2 and not os.path.exists("piped")
 
 
 def test_stopped():
-    dance = write("held.txt", f"pose 10000: {EXAMPLE / 'first.png'}")
+    dance = write("held.txt", f"pose 10000: {FIRST}")
     check_stops(["--dance", dance], "stopped", "frame-0020.png", 0, signal.SIGINT)
 
 
@@ -87,8 +77,8 @@ def peak_memory(dance):
         "import resource, subprocess, sys; subprocess.run(sys.argv[1:], check=True);"
         "print(resource.getrusage(resource.RUSAGE_CHILDREN).ru_maxrss)"
     )
-    command = [os.environ["PROGRAM"], "--dance", dance, "--out", "posters"]
-    return int(subprocess.check_output([sys.executable, "-c", measure, *command]).split()[-1])
+    output = morph("--dance", dance, "--out", "posters", launcher=[sys.executable, "-c", measure])
+    return int(output.split()[-1])
 
 
 def test_memory():

@@ -6,18 +6,17 @@ The limits in package.stet refuse some of those, and only the built program enfo
 import os
 import pathlib
 import random
-import subprocess
 
-from run import save
+from harness import run, save, write
 
 TOP = pathlib.Path.cwd().resolve()
 
 
-def morph_into(folder, options):
+def ending_in(folder, options):
+    """Returns the exit code and the messages of a small run that's started in that folder."""
     inputs = [TOP / "dot.png", TOP / "dot.png", TOP / "still"]
-    command = [os.environ["PROGRAM"], *inputs, "-n", "2", *options]
-    run = subprocess.run(command, cwd=folder, capture_output=True, text=True, timeout=60)
-    return run.returncode, run.stderr
+    code, _, messages = run(*inputs, "-n", 2, *options, cwd=folder, timeout=60)
+    return code, messages
 
 
 def advice(path, target):
@@ -33,19 +32,19 @@ def test_link_out_of_the_other_folder():
     (here / "screen").symlink_to(far)
 
     for one, other in [("--out", "--folds"), ("--folds", "--out")]:
-        ending = morph_into(here, [one, "screen", other, "."])
+        ending = ending_in(here, [one, "screen", other, "."])
         assert ending == advice("screen", far), ending
     assert sorted(os.listdir(here)) == ["folds-0007.png", "screen"]
     assert os.listdir(far) == ["folds-0007.png"]
 
-    assert morph_into(here, ["--out", far, "--folds", "."]) == (0, "")
-    assert morph_into(here, ["--out", "screen"]) == (0, "")
+    assert ending_in(here, ["--out", far, "--folds", "."]) == (0, "")
+    assert ending_in(here, ["--out", "screen"]) == (0, "")
 
     # A link with the name of a fold is in the way, wherever it leads.
     (here / "folds-0001.png").symlink_to(far)
     for one, other in [("--out", "--folds"), ("--folds", "--out")]:
         message = f"inbetween: folds-0001.png isn't a plain file, so {other} has to be another folder\n"
-        assert morph_into(here, [one, "folds-0001.png", other, "."]) == (2, message)
+        assert ending_in(here, [one, "folds-0001.png", other, "."]) == (2, message)
 
 
 def test_any_links():
@@ -72,11 +71,11 @@ def test_any_links():
                  for _ in range(rng.choice([1, 2, 2, 2]))]
         targets = [(here / path).resolve() for path in paths]
 
-        def morph_to(names):
-            return morph_into(here, [word for pair in zip(["--out", "--folds"], names) for word in pair])
+        def ending_for(names):
+            return ending_in(here, [word for pair in zip(["--out", "--folds"], names) for word in pair])
 
         before = list(os.walk(top))
-        ending = morph_to(paths)
+        ending = ending_for(paths)
         if ending == (0, ""):
             continue
         assert ending in map(advice, paths, targets), (case, paths, ending)
@@ -84,10 +83,10 @@ def test_any_links():
         assert any(link.is_relative_to(target) for link in links for target in targets), case
         for path, target in zip(paths, targets):
             assert "link" in path or not all(each.is_relative_to(target) for each in targets), case
-        assert morph_to(targets) == (0, ""), case
+        assert ending_for(targets) == (0, ""), case
 
 
 save("dot.png", 1, [bytes(3)])
-pathlib.Path("still").write_text("0,0 1,0 -> 0,0 1,0")
+write("still", "0,0 1,0 -> 0,0 1,0")
 test_link_out_of_the_other_folder()
 test_any_links()

@@ -1,94 +1,40 @@
 #!/usr/bin/env python3
-"""Runs the built program, $PROGRAM, on the example and on the largest pictures that it takes.
-
-It reads the PNG files with a decoder of its own, so a slip that the program's reader and writer
-share can't hide.
-"""
+"""Runs the built program, $PROGRAM, on the example and on the largest pictures that it takes."""
 import cmath
 import os
 import pathlib
 import random
 import signal
-import struct
-import subprocess
 import time
-import zlib
 
-EXAMPLE = pathlib.Path(__file__).resolve().parent.parent / "example"
-
-
-def morph(*args, **variables):
-    command, env = [os.environ["PROGRAM"], *map(str, args)], {**os.environ, **variables}
-    return subprocess.run(command, check=True, stdout=subprocess.PIPE, text=True, env=env).stdout
-
-
-def save(path, width, rows):
-    def chunk(name, body):
-        return struct.pack(">I", len(body)) + name + body + struct.pack(">I", zlib.crc32(name + body))
-
-    header = struct.pack(">IIBBBBB", width, len(rows), 8, 2, 0, 0, 0)
-    data = zlib.compress(b"".join(b"\0" + row for row in rows), 1)
-    chunks = chunk(b"IHDR", header) + chunk(b"IDAT", data) + chunk(b"IEND", b"")
-    pathlib.Path(path).write_bytes(b"\x89PNG\r\n\x1a\n" + chunks)
-
-
-def load(path):
-    """Returns the rows of an RGB file whose filters are None, Up or Average."""
-    file, at, data = pathlib.Path(path).read_bytes(), 8, b""
-    while at < len(file):
-        end = at + 8 + int.from_bytes(file[at : at + 4], "big")
-        assert zlib.crc32(file[at + 4 : end]) == int.from_bytes(file[end : end + 4], "big")
-        if file[at + 4 : at + 8] == b"IDAT":
-            data += file[at + 8 : end]
-        at = end + 4
-
-    width, height, depth, color = struct.unpack(">IIBB", file[16:26])
-    stored, size = zlib.decompress(data), 3 * width
-    assert (depth, color, len(stored)) == (8, 2, height * (size + 1))
-    rows = [bytes(size)]
-    for at in range(0, len(stored), size + 1):
-        row = stored[at + 1 : at + 1 + size]
-        assert stored[at] in (0, 2, 3)
-        if stored[at] == 2 and row == bytes(size):
-            row = rows[-1]
-        elif stored[at] == 2:
-            row = bytes((a + b) & 255 for a, b in zip(row, rows[-1]))
-        elif stored[at] == 3:
-            row = bytearray(row)
-            for i, above in enumerate(rows[-1]):
-                row[i] = (row[i] + ((row[i - 3] if i >= 3 else 0) + above) // 2) & 255
-        rows.append(bytes(row))
-    return rows[1:]
+from harness import FIRST, PAIR, SECOND, check_stops, load, morph, run, save, start_program
 
 
 def test_example():
-    inputs = [EXAMPLE / "first.png", EXAMPLE / "second.png", EXAMPLE / "guides.txt"]
-    report = morph(*inputs, "--out", "dance")
+    report = morph(*PAIR, "--out", "dance")
     assert report.endswith("Wrote 49 frames, 47 with folds.\n"), report
-    assert load("dance/frame-0000.png") == load(inputs[0])
-    assert load("dance/frame-0048.png") == load(inputs[1])
+    assert load("dance/frame-0000.png") == load(FIRST)
+    assert load("dance/frame-0048.png") == load(SECOND)
 
     # Halfway, the right forearm is solid skin at a place where neither picture has any.
     def color(path):
         return tuple(load(path)[180][3 * 372 : 3 * 373])
 
     assert color("dance/frame-0024.png") == (206, 140, 98)
-    assert color(inputs[0]) == color(inputs[1]) == (248, 232, 200)
+    assert color(FIRST) == color(SECOND) == (248, 232, 200)
 
     # Being a quarter of a pixel off can change a color by about a quarter of its range.
-    morph(*inputs, "--out", "exact", "--frames", 3, "--error", 0)
+    morph(*PAIR, "--out", "exact", "--frames", 3, "--error", 0)
     grid, exact = (b"".join(load(path)) for path in ["dance/frame-0024.png", "exact/frame-0001.png"])
     assert 0 < max(abs(a - b) for a, b in zip(grid, exact)) <= 64
 
 
 def test_report_lost():
     """A report that can't be written is a failed write. A reader that has gone away isn't."""
-    inputs = [EXAMPLE / "first.png", EXAMPLE / "second.png", EXAMPLE / "guides.txt"]
-    command = [os.environ["PROGRAM"], *inputs, "--out", "unreported", "--frames", "3"]
 
     def ending(output):
-        run = subprocess.run(command, stdout=output, stderr=subprocess.PIPE, text=True)
-        return run.returncode, run.stderr
+        code, _, message = run(*PAIR, "--out", "unreported", "--frames", 3, stdout=output)
+        return code, message
 
     reader, writer = os.pipe()
     os.close(reader)
@@ -98,28 +44,9 @@ def test_report_lost():
     assert code == 3 and message.startswith("inbetween: the report was lost: "), (code, message)
 
 
-def check_stops(args, folder, awaited, delay, kind):
-    """Sends a signal `delay` seconds after a file appears. Only whole pictures may be left."""
-    command = [os.environ["PROGRAM"], *args, "--out", folder]
-
-    def heed():
-        signal.signal(kind, signal.SIG_DFL)
-
-    with subprocess.Popen(command, stdout=subprocess.PIPE, stderr=subprocess.STDOUT, preexec_fn=heed) as run:
-        while not os.path.exists(f"{folder}/{awaited}") and run.poll() is None:
-            time.sleep(0.01)
-        time.sleep(delay)
-        run.send_signal(kind)
-        ending = (run.communicate()[0], run.returncode)
-        assert ending == (b"", -kind), ending
-    for path in pathlib.Path(folder).iterdir():
-        assert path.match("f????-????.png") and path.read_bytes()[-8:-4] == b"IEND", path
-
-
 def test_stopped():
-    inputs = [EXAMPLE / "first.png", EXAMPLE / "second.png", EXAMPLE / "guides.txt"]
     for kind in [signal.SIGTERM, signal.SIGINT, signal.SIGHUP]:
-        check_stops([*inputs, "--frames", "10000"], kind.name, "frame-0020.png", 0, kind)
+        check_stops([*PAIR, "--frames", "10000"], kind.name, "frame-0020.png", 0, kind)
 
 
 def test_stopped_in_a_slow_frame():
@@ -133,18 +60,16 @@ def test_stopped_in_a_slow_frame():
 
 def test_killed():
     """A run that's killed outright can't clean up, so the next one does."""
-    inputs = [EXAMPLE / "first.png", EXAMPLE / "second.png", EXAMPLE / "guides.txt"]
-    command = [os.environ["PROGRAM"], *inputs, "--out", "killed", "--frames", "10000"]
     os.mkdir("killed")
-    with subprocess.Popen(command) as run:
+    with start_program(*PAIR, "--out", "killed", "--frames", 10000) as process:
         # It's paused while the folder is looked at, so that it dies with a file unfinished.
         while not any(name.startswith(".") for name in os.listdir("killed")):
-            run.send_signal(signal.SIGCONT)
+            process.send_signal(signal.SIGCONT)
             time.sleep(0.1)
-            run.send_signal(signal.SIGSTOP)
-            assert os.WIFSTOPPED(os.waitpid(run.pid, os.WUNTRACED)[1])
-        run.kill()
-    morph(*inputs, "--out", "killed", "--frames", 2)
+            process.send_signal(signal.SIGSTOP)
+            assert os.WIFSTOPPED(os.waitpid(process.pid, os.WUNTRACED)[1])
+        process.kill()
+    morph(*PAIR, "--out", "killed", "--frames", 2)
     assert sorted(os.listdir("killed")) == ["frame-0000.png", "frame-0001.png"]
 
 
@@ -215,7 +140,7 @@ def test_poster():
                 assert abs(got - wanted) <= 1.5 + slope * 0.26, (x, y, got, wanted)
 
     # On one core, the same moment is drawn in a grid that three other frames have used.
-    morph(*inputs, "-o", "reused", "-n", 9, STET_CORES="1")
+    morph(*inputs, "-o", "reused", "-n", 9, cores=1)
     for kind in ["frame", "folds"]:
         fresh, reused = pathlib.Path(f"fresh/{kind}-0001.png"), pathlib.Path(f"reused/{kind}-0004.png")
         assert fresh.read_bytes() == reused.read_bytes(), kind
@@ -237,11 +162,10 @@ def test_largest():
         assert load(f"big/frame-{number:04}.png") == square_at(start)
 
 
-if __name__ == "__main__":
-    test_example()
-    test_report_lost()
-    test_stopped()
-    test_stopped_in_a_slow_frame()
-    test_killed()
-    test_poster()
-    test_largest()
+test_example()
+test_report_lost()
+test_stopped()
+test_stopped_in_a_slow_frame()
+test_killed()
+test_poster()
+test_largest()
