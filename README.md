@@ -1,46 +1,38 @@
 # In-Between Dance Poses
 
-`inbetween` morphs one drawing into another. You give it two pictures and matching line segments
-along arms, skirts and fans. It writes the frames between them, and shows where the guides make the
-image fold over. It can also play a whole dance of many poses.
+`inbetween` is a command that morphs one drawing into another, so that a poster's dancer can flow
+from pose to pose on a screen. You give it two pictures and some *guides*, which are matching line
+segments along arms, skirts and fans. It writes the frames between the pictures as PNG files. It
+also shows you any *folds*, which are places where the guides make the image double back on itself.
+It can play a whole dance of many poses too.
+
+## Morph two pictures
+From the project's folder, build the program and run it on the example:
 
     stet release -o out/inbetween
     out/inbetween example/first.png example/second.png example/guides.txt --out tmp/dance --frames 5
 
-That prints:
+The second command prints this report:
 
     folds-0001.png: 9,455 pixels folded, most visibly at 219,564 near "left foot" and "hem, left"
     folds-0002.png: 7,240 pixels folded, most visibly at 289,558 near "right foot" and "hem, right"
     folds-0003.png: 15,777 pixels folded, most visibly at 292,554 near "right foot" and "hem, right"
     Wrote 5 frames, 3 with folds.
 
-Play frame-0000.png, frame-0001.png and so on. A frame that folds also gets a folds-NNNN.png, which
-is washed out and has its folds in magenta. Folds in blank background do no harm. Those by the
-example's feet leave ghosts of the hem, because the hem sweeps past feet that hardly move.
+The frames are tmp/dance/frame-0000.png, frame-0001.png and so on, and they're evenly spaced in
+time. The first and last are your two pictures, which have to be PNG files of one size.
 
-| Option | |
-|-|-|
-| `-o`, `--out FOLDER` | Where to write. Any plain file named frame-NNNN.png or folds-NNNN.png that's there is removed first, with any that a killed run left unfinished. |
-| `--folds FOLDER` | Where to write the folds-NNNN.png instead, which may be inside `--out` or around it. It's made if it's missing. Any plain file named folds-NNNN.png that's there is removed first, with any that a killed run left unfinished. |
-| `-n`, `--frames N` | How many frames, counting the two pictures: 2 to 10,000, and 49 by default. |
-| `-e`, `--error PIXELS` | How far the grid may be off at a test point: 0.25 by default. 0 is slow and exact. |
-| `--dance FILE` | Play a dance, in place of the two pictures, the guides and `--frames`. |
-| `--plan` | With `--dance`, list each step's frames. It reads only the dance file, writes no files, and needs no `--out`. |
+A frame that folds also gets a folds-NNNN.png, which is washed out and has its folds in magenta.
+Folds in blank background do no harm. Those by the example's feet leave ghosts of the hem, because
+the hem sweeps past feet that hardly move.
 
-The pictures are PNG files of one size, up to 8192 pixels a side and 8 bits a channel. They may be
-transparent. The exit code is 0 even if there are folds, 2 for bad input, and 3 if writing failed.
+**A run first removes an earlier run's pictures.** That means any plain file in `--out` that's named
+frame-NNNN.png or folds-NNNN.png, whoever made it.
 
-A PNG that's slightly invalid is refused, even if other programs show it. An Exif rotation is
-dropped, and so are an animation's later pictures. If the two pictures have different color
-profiles, the frames switch from one to the other halfway, and the colors aren't converted.
-
-Either folder may be a link, but a link that's inside one of them can't lead out of it. So if
-`screen` links elsewhere, `--out screen --folds .` fails with 3 and clears nothing, and so does
-`--out . --folds screen`. Name the link's target instead, which the message gives.
-
-## Guides
-Each line has an optional name, a segment in the first picture, and the same segment in the second.
-Points are X,Y in pixels from the top left, and `#` starts a comment.
+## Write the guides
+Each line of a guides file is one guide. It has an optional name, a segment in the first picture,
+and the same segment in the second. Points are X,Y in pixels from the top left, and `#` starts a
+comment.
 
     upper arm: 280,204 336,166 -> 282,212 340,244
     forearm:   336,166 338,102 -> 340,244 398,226
@@ -53,11 +45,14 @@ An end that's in the same place in both pictures, like a planted foot, stays the
 A guide with one such end swings about it, the shorter way round. If an earlier guide has already
 placed its other end, it just joins the two.
 
-## Dances
+## Play a dance
+A dance holds poses and moves between them. This plays the example's:
+
     out/inbetween --dance example/dance.txt --out tmp/loop
 
-Each line of a dance file is a step, and `#` starts a comment. All after the first colon names a
-file, from the dance file's folder unless it's absolute. The counts total 2 to 10,000.
+Each line of a dance file is a step, and `#` starts a comment. Everything after the first colon is
+a file's path, from the dance file's folder unless it's absolute. The counts have to add up to
+between 2 and 10,000.
 
     pose 12: first.png
     move 23 ease: guides.txt
@@ -86,6 +81,148 @@ A screen that plays every picture in a folder would play the folds too. To keep 
 
     out/inbetween --dance example/dance.txt --out tmp/screen --folds tmp/checks
 
+## Options
+| Option | What it does |
+|-|-|
+| `-o`, `--out FOLDER` | It names the folder for the frames. |
+| `--folds FOLDER` | It names another folder for the folds-NNNN.png, which may be inside `--out` or around it. |
+| `-n`, `--frames N` | It sets how many frames there are, counting the two pictures. That may be 2 to 10,000, and is 49 by default. |
+| `-e`, `--error PIXELS` | It sets how far the drawing may be off at the points where it's tested (see "How it works"). That's 0.25 by default, and 0 is slow and exact. |
+| `--dance FILE` | It plays a dance, in place of the two pictures, the guides and `--frames`. |
+| `--plan` | With `--dance`, it lists each step's frames. It reads only the dance file, writes no files, and needs no `--out`. |
+
+The exit code is 0 even if there are folds, 2 for bad input, and 3 if writing failed.
+
+## Limits
+**Pictures** may be up to 8192 pixels a side and 8 bits a channel, and may be transparent. A PNG
+that's slightly invalid is refused, even if other programs show it. An Exif rotation is dropped, and
+so are an animation's later pictures. Each frame has the color profile of the nearer picture, and
+colors aren't converted, so if the two profiles differ, the frames switch halfway.
+
+**Folders** are made if they're missing, but bad input makes and changes neither. A separate
+`--folds` folder is cleared like `--out`, but only of plain files named folds-NNNN.png. Two runs
+that share a folder take turns, whichever option names it.
+
+**Links.** Either folder may be a link, but a link that's inside one of them can't lead out of it.
+So if `screen` links elsewhere, `--out screen --folds .` fails with 3 and clears nothing, and so
+does `--out . --folds screen`. Name the link's target instead, which the message gives.
+
+**Stopping.** Ctrl-C, SIGTERM or SIGHUP ends a run once its unfinished files are removed, or after 5
+seconds. So a run that's killed outright, or whose disk stalls for that long after the signal, can
+leave hidden, unfinished files. The next run into that folder removes them.
+
+**Open files.** Under a low `ulimit -n`, a run uses fewer cores and saves fewer frames at once. A
+limit of 24 is enough.
+
+NOTES.md has the finer rules.
+
+## What's proved, and what's only tested
+What's proved holds for any input, in a run that doesn't crash. Indexes and sums that aren't proved
+safe are checked at run time. `stet prove --thorough` checks the proofs, and
+`stet test --thorough --scripts` runs the tests.
+
+The proofs stop short of the files themselves. So for every rule below, these jobs are only tested:
+reading and understanding your files, compressing pixels and writing the right bytes to each file,
+and printing the report or the plan. The tests read the pictures back, both by the program and by
+zlib, and see that damaged pictures, guides and dance files don't crash it.
+
+### The first and last frames
+- **Proved:** A run on two pictures that succeeds has saved the first frame from the first picture
+  and the last frame from the second, and no other frame under their names. The PNG writer is given
+  each picture's size and every one of its pixels, unchanged (src/frames.stet, `png.encode`).
+- **Only tested:** Every frame between them is saved.
+
+### Dances
+- **Proved:** Every frame number belongs to exactly one step, in order, and none is missing
+  (`dance.one_step_each`). A dance that succeeds has played each step once, and no step saves a
+  frame under another's number (src/show.stet). It has saved each of a pose's frames from the
+  picture that was read for that step, in the same way as a first frame (`frames.save_held`).
+- **Only tested:** A step finds the right file, and a move saves every one of its frames. A dance's
+  frames, folds and report are those of its pictures and of runs on two of them, pixel for pixel,
+  with every easing and with `back`. All its frames have an alpha channel, or none has. Forty 4K
+  poses need less than one and a half times the memory of three (test/dance.py).
+
+### A move's times
+- **Proved:** They never reach either pose, and never stand still or turn round. Without an easing
+  or `back`, frame k of N is at k/(N+1). With `back`, the times are exactly the opposite move's in
+  reverse, where `ease-in` and `ease-out` change places (src/pace.stet). Drawing rounds these times,
+  so a frame that's very near a pose can still look the same as it.
+- **Only tested:** The easings follow their formulas, and a frame is drawn at its time from the
+  right pictures and guides.
+
+### How the guides move
+- **Proved:** A guide's end that's the same in both pictures is placed there at every time, whatever
+  the other guides and their order (`motion.pose_at`).
+- **Only tested:** The other ends move as described above. Guides start and end where they were
+  drawn, and stay joined. The drawing follows the guides, even a short one among long ones.
+
+### The allowed error
+- **Proved:** No cell of the grid is left whole if one of its five test points is off by more than
+  the allowed error, in either picture (`Grid.rebuild`). The error is measured against the warp as
+  the program works it out, in 32-bit floats (`Field.at`). This says nothing about the pixels
+  between those points.
+- **Only tested:** That warp follows your guides, cells are also checked along each guide, and they
+  aren't split needlessly. The built program's 4K frame agrees with Beier and Neely's formulas at
+  about 11,000 points (test/run.py).
+
+### No gaps
+- **Proved:** Each pixel is in exactly one cell. Wherever two cells touch, both take their shared
+  edge from the same place in the pictures, apart from rounding, even if they're of different sizes
+  (`seams.patches_meet`).
+- **Only tested:** The pixels that are drawn in a cell follow its edges closely.
+
+### Every pixel once
+- **Proved:** In a frame between two poses, each pixel is written exactly once, and the rows are
+  finished in order from the top (`Morph.draw`, src/strip.stet). Where a flat color carries on from
+  the rows above, its pixels count as written, and are proved to have that color.
+- **Only tested:** Each pixel has the right color, the rows reach the PNG writer, and the pictures
+  of folds are drawn correctly. The warp, the sampling and whole frames agree with slow, plain
+  versions. Frames and folds match one of them, src/model.tests, bit for bit, with up to 70 jointed
+  guides, and so do the patches of a 4K frame with 63. A 4K frame is the same whether or not its
+  core drew other frames first (test/run.py).
+
+### Folds
+- **Proved:** If any of a frame's pixels is marked as folded, the frame gets a folds-NNNN.png and is
+  handed on for the report, and otherwise neither happens (`Job.save_frame`). The report has a line
+  for each frame that reaches it, and one more (`report.lines`).
+- **Only tested:** Every fold is marked, and nothing else is, as a slow, plain version confirms.
+  Each such frame reaches the report, and its line gives the right count, place and guides.
+
+### Where the folds go
+- **Proved:** A frame is saved in `--out`. A picture of its folds is saved in the `--folds` folder,
+  or in `--out` if that option is missing or is found to name the same folder (`Output.prepare`,
+  `Job.save_frame`).
+- **Only tested:** The two folders are compared correctly, so that no picture of folds reaches
+  `--out` when they differ. With `--folds`, every picture and the report are the same, byte for
+  byte, as without it.
+
+### Other runs, and folders that move
+- **Proved:** Pictures are saved only in the folders that the run opened and checked, whatever
+  becomes of their names (`Output.prepare`, `Output.save`). Nothing is removed by way of a folder's
+  name either.
+- **Only tested:** A run stops if a name has come to lead elsewhere before it clears anything. Runs
+  that share either folder take turns, and don't mix their frames. A folder that's refused because
+  of a link is refused before anything is changed, with a target that works (test/links.py).
+
+### Your files
+- **Proved:** Clearing `--out` removes only what's named frame-NNNN.png or folds-NNNN.png, whoever
+  made it, and the hidden, unfinished files of those names. Clearing a separate `--folds` folder
+  removes only the folds' names. If an input, a link or a folder is found to have one of those
+  names, nothing is removed. Apart from clearing, making and locking the folders, the program
+  changes files only by saving whole ones. `--plan` changes none, and a dance changes none until its
+  files have passed their check.
+- **Only tested:** Such an input, link or folder is always found, and so is safe. So is a file whose
+  name differs from a frame's only in case. A dance's check refuses bad files, and bad input makes
+  and changes neither folder. Every earlier picture is removed.
+
+### Slow disks, power cuts and signals
+- **Proved:** A folder that anything is removed from is synced before any picture is saved.
+- **Only tested:** A simulated power cut never leaves old pictures among new ones, and clearing is
+  quicker than drawing on a simulated slow disk. A run that's stopped by Ctrl-C, SIGTERM or SIGHUP
+  leaves only whole pictures, even in the middle of a very slow frame. A run finishes with as few as
+  24 files allowed to be open, on 1 to 256 cores, and saves the same pictures (test/open_files.py).
+  A slow disk doesn't make it open more than it may.
+
 ## How it works
 Each guide says where the pixels near it come from (Beier and Neely's field morphing, in
 src/field.stet). That's computed only at the corners and five test points of square cells, which
@@ -96,14 +233,19 @@ warp and blend (src/paint.stet). Between the points that are tested, nothing lim
 the example it reaches 0.28 pixels when 0.25 is allowed.
 
 Each core draws a frame of its own, 32 rows at a time, and compresses the rows as they come
-(src/frames.stet), so no whole frame is ever in memory. Parts whose sources are all one color are
-filled and not sampled (src/flats.stet). The PNG writer knows only runs of a color and grain
-(src/deflate.stet), so a pattern that repeats is stored less compactly than it could be.
-
-Under a low `ulimit -n`, fewer frames are drawn at once (src/open_files.stet).
+(src/workers.stet, src/job.stet), so no whole frame is ever in memory. Parts whose sources are all
+one color are filled and not sampled (src/flats.stet). The PNG writer knows only runs of a color and
+grain (src/deflate.stet), so a pattern that repeats is stored less compactly than it could be.
 
 A dance is played a step at a time (src/show.stet). Each step reads the one or two pictures that it
 needs, and drops them when it's done.
+
+`Output.prepare`, in src/output.stet, has the steps that make, lock, check and clear the folders, in
+the order that keeps your files safe.
+
+A module's own tests are beside it. Those in src/scenes/ run the whole command on a simulated
+machine, with a file for each subject. The scripts in test/ run the built program, by way of
+test/harness.py.
 
 ## Speed
 `python3 slow/posters.py FOLDER` draws two 3840x2160 posters of three dancers, with 63 guides. On
@@ -120,101 +262,3 @@ frames take 4 s and 440 MB, and `--error 0` needs 3.7 GB.
 
 A dance of forty flat posters, with 720 frames, takes 9 s and 135 MB, where three take 120 MB. With
 scans, forty take 170 MB and three take 140 MB.
-
-## What's proved
-Each of these holds for any input, in a run that doesn't crash. Indexes and sums that aren't proved
-safe are checked at run time.
-
-The proofs stop short of the files themselves. So for every rule here, these jobs are only tested:
-reading and understanding your files, compressing pixels and writing the right bytes to each file,
-and printing the report or the plan.
-
-**The first and last frames.** A run on two pictures that succeeds has saved the first frame from
-the first picture and the last frame from the second, and no other frame under their names. The PNG
-writer is given each picture's size and every one of its pixels, unchanged (src/frames.stet,
-`png.encode`). That every frame between them is saved is only tested.
-
-**A dance's numbers.** Every frame number belongs to exactly one step, in order, and none is missing
-(`dance.one_step_each`). A dance that succeeds has played each step once, and no step saves a frame
-under another's number (src/show.stet). That a move saves every one of its frames is only tested.
-
-**Held frames.** A dance that succeeds has saved each of a pose's frames from the picture that was
-read for that step, in the same way as a first frame (`frames.save_held`). Finding the step's file
-is only tested.
-
-**A move's times.** They never reach either pose, and never stand still or turn round. Without an
-easing or `back`, frame k of N is at k/(N+1). With `back`, the times are exactly the opposite move's
-in reverse, where `ease-in` and `ease-out` change places (src/pace.stet). Drawing rounds these
-times, so a frame that's very near a pose can still look the same as it. The easings' formulas, and
-that a frame is drawn at its time from the right pictures and guides, are only tested.
-
-**Still ends.** A guide's end that's the same in both pictures is placed there at every time,
-whatever the other guides and their order (`motion.pose_at`). How the other ends move, and that the
-drawing follows the guides, are only tested.
-
-**Splitting.** No cell is left whole if one of its five test points is off by more than the allowed
-error, in either picture (`Grid.rebuild`). Nothing is proved about the pixels between those points.
-The error is measured against the warp as the program works it out, in 32-bit floats (`Field.at`).
-That this warp follows your guides, that cells are also checked along each guide, and that they
-aren't split needlessly, are only tested.
-
-**No gaps.** Each pixel is in exactly one cell. Wherever two cells touch, both take their shared
-edge from the same place in the pictures, apart from rounding, even if they're of different sizes
-(`seams.patches_meet`). That the pixels drawn in a cell follow its edges closely is only tested.
-
-**Every pixel once.** In a frame between two poses, each pixel is written exactly once, and the rows
-are finished in order from the top (`Morph.draw`, src/strip.stet). Where a flat color carries on
-from the rows above, its pixels count as written, and are proved to have that color. That each
-pixel's color is the right one, handing the rows to the PNG writer, and drawing the pictures of
-folds are only tested.
-
-**Folds.** A frame gets a folds-NNNN.png and a line for the report if any of its pixels is marked as
-folded, and otherwise gets neither (`Job.save_frame`). Finding the folds is only tested, so it isn't
-proved that every fold is marked, or that nothing else is. The count, the place and the guides that
-the line gives are only tested too.
-
-**Where the folds go.** A frame is saved in `--out`. A picture of its folds is saved in the
-`--folds` folder, or in `--out` if that option is missing or is found to name the same folder
-(`Output.prepare`, `Job.save_frame`). Comparing the two folders is only tested, and so it isn't
-proved that no picture of folds reaches `--out`.
-
-**A folder that's renamed or relinked.** Pictures are saved only in the folders that the run opened
-and checked, whatever becomes of their names (`Output.prepare`, `Output.save`). Nothing is removed
-by way of a folder's name either. That a run stops if a name has come to lead elsewhere before it
-clears anything is only tested.
-
-**Your files.** Clearing `--out` removes only what's named frame-NNNN.png or folds-NNNN.png, whoever
-made it, and the hidden, unfinished files of those names. Clearing a separate `--folds` folder
-removes only the folds' names. Apart from that, and making and locking the folders, the program
-changes files only by saving whole ones. `--plan` changes none, and a dance changes none until its
-files have passed their check. A folder that anything is removed from is synced before any picture
-is saved. If an input, a link or a folder is found to have one of those names, nothing is removed.
-Finding them is only tested, so it isn't proved that an input with such a name is safe. What a
-dance's check refuses, and that every earlier picture is removed, are only tested too.
-
-## What's only tested
-- The warp, the sampling, whole frames and the folded pixels agree with slow, plain versions. Frames
-  and folds match one of them, src/model.tests, bit for bit, with up to 70 jointed guides. So do the
-  patches of a 4K frame with 63.
-- The built program's 4K frame agrees with the paper's formulas at about 11,000 points, and is the
-  same whether or not its core drew other frames first (test/run.py).
-- A dance's frames, folds and report are those of its pictures and of runs on two of them, pixel
-  for pixel, with every easing and with `back`. All its frames have an alpha channel, or none has.
-- With `--folds`, every picture and the report are the same, byte for byte, as without it. Bad input
-  makes and changes neither folder. Runs that share either folder take turns.
-- Forty 4K poses need less than one and a half times the memory of three (test/dance.py).
-- What the PNG writer writes is read back the same, by the program and by zlib.
-- Guides start and end where they were drawn, and stay joined. The drawn warp follows a short guide
-  among long ones.
-- A run won't remove or write over one of its own inputs, a link, a folder, or a file whose name
-  differs from a frame's only in case. Two runs at once don't mix their frames.
-- Clearing is quicker than drawing on a simulated slow disk, and a simulated power cut never leaves
-  old pictures among new ones.
-- A folder that's refused because of a link is refused before anything is changed, with a target
-  that works (test/links.py).
-- A run finishes with as few as 24 files allowed to be open, on 1 to 256 cores, and saves the same
-  pictures (test/open_files.py). A slow disk doesn't make it open more than it may.
-- A run that's stopped by Ctrl-C, SIGTERM or SIGHUP leaves only whole pictures, even in the middle
-  of a very slow frame. One that's killed outright, or whose disk stalls for 5 seconds after the
-  signal, can leave hidden, unfinished files. The next run into that folder removes them.
-- Damaged pictures, guides and dance files don't crash it.
