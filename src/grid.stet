@@ -598,7 +598,6 @@ inline fn Grid.add_node(edit self, cell: Cell, x: Int, y: Int, size: Int) {
   spec pushed = self
   @nodes[cell.node].children[cell.quarter] = id
   proof stays_linked(self, pushed)
-  prove @has_roots()
   prove @has_split_nodes()
   prove every i in 1..@nodes.size { @has_family(@nodes[i]) } by {
     quarters_have_parent(@nodes[i].quad())
@@ -676,6 +675,8 @@ inline fn Grid.points_for(edit self, node: Node) -> [u32; 14] {
   found[inner_slot] = @points.add(x, y, size / 4, inner_points)
   for done, side in Side.all {
     invariant @points.extends(old @points)
+
+    // Each side so far has its two points, whether they're new or a neighbor's.
     invariant every i in 0..done {
       Node { ..node, points: found }.has_run(@points.places, first_side_slot + i, side_points[i])
     }

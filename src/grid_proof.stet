@@ -225,17 +225,7 @@ proof fn stays_linked(grid: Grid, earlier: Grid) {
 
   claim grid.is_linked()
 
-  prove every id in 1..grid.nodes.size { grid.nodes[id].has_points(grid.points.places) } by {
-    more_points_keep(earlier.nodes[id], grid.nodes[id], earlier.points, grid.points)
-  }
-}
-
-proof fn more_points_keep(was: Node, now: Node, earlier: Points, later: Points) {
-  require was.has_points(earlier.places),
-    later.extends(earlier),
-    now.quad() == was.quad(),
-    now.points == was.points
-  claim now.has_points(later.places)
+  prove every id in 1..grid.nodes.size { grid.nodes[id].has_points(grid.points.places) }
 }
 
 proof fn shares_side(node: Node, other: Node, side: Side, places: [(Int, Int)]) {
