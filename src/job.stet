@@ -93,6 +93,8 @@ pub fn Job.save_frame(
     give_back(drawn.into_grid())
   })
 
+  prove (folds.most_visible is not none) == has_folds
+  prove (Output.save(kind: Kind.folds) called) == has_folds
   @describe(number, folds)
 }
 
@@ -103,6 +105,8 @@ fn save_files(
   output: Output,
   fill: fn(fn([u8]) fails io.Error, fn([u8]) fails io.Error) fails io.Error,
 ) {
+  claim if succeeds { (Output.save(kind: Kind.folds) called) == has_folds }
+
   output.save(:frame, number, write_frame => {
     if has_folds {
       output.save(:folds, number, write_folds => fill(write_frame, write_folds))
@@ -143,6 +147,8 @@ fn Job.draw(
 
 // Returns none if the frame has no folds.
 fn Job.describe(self, number: Int, folds: Folds) -> FoldedFrame? {
+  claim (result is not none) == (folds.most_visible is not none)
+
   (x, y) = try folds.most_visible
   guides = @morph.guides_by_distance(@move.share_at(number).time(), Point { x: F64(x), y: F64(y) })
   FoldedFrame {
