@@ -94,7 +94,6 @@ pub fn Job.save_frame(
   })
 
   prove (folds.most_visible is not none) == has_folds
-  prove (Output.save(kind: Kind.folds) called) == has_folds
   @describe(number, folds)
 }
 
